@@ -1,0 +1,42 @@
+// Streams whose items are already at hand.
+import ../demand { End, Failure, Items, Status, Stream }
+import ../buffers
+
+pub type Range { next: Int, end: Int }
+
+pub fn Range.new(start: Int, end: Int) -> Range { Range { next: start, end } }
+
+pub Range is Items, Stream {
+  Item = Int
+
+  fn pull(edit self, wanted: Size, edit out: Deque<Int>) -> Status {
+    stop = if @next.checked_add(wanted) is some(sum) { min(sum, @end) } else { @end }
+    while @next < stop {
+      out.push_back(@next)
+      @next += 1
+    }
+
+    if @next >= @end { :ended(:complete) } else { ready_unless_idle(wanted) }
+  }
+}
+
+pub type Listed<T: Owned> { items: Deque<T>, end: End }
+
+pub fn Listed.new(take items: List<T>, take failure: Failure?) -> Listed<T> {
+  end: End = if take failure is some(cause) { :failed(cause) } else { :complete }
+  Listed { items: Deque.of(items), end }
+}
+
+pub Listed<T: Owned> is Items, Stream {
+  Item = T
+
+  fn pull(edit self, wanted: Size, edit out: Deque<T>) -> Status {
+    buffers.move_items(edit @items, edit out, min(wanted, @items.size))
+    if @items.is_empty() { :ended(@end) } else { ready_unless_idle(wanted) }
+  }
+}
+
+// The status of a stream that has more items, and only needs to be asked for them.
+fn ready_unless_idle(wanted: Size) -> Status {
+  if wanted > 0 { :ready } else { :waiting }
+}

@@ -1,0 +1,51 @@
+import ./demand { Failure, from_list, range }
+
+test "nothing arrives before it's requested, and requests add up" {
+  range(0, 10).subscribe((edit numbers) => {
+    expect numbers.try_next() is none
+    numbers.request(1)
+    numbers.request(1)
+    expect numbers.try_next() == :item(0)
+    expect numbers.try_next() == :item(1)
+    expect numbers.try_next() is none and not numbers.is_over()
+  })
+}
+
+test "completion needs no request, and nothing follows it" {
+  range(0, 1).subscribe((edit numbers) => {
+    numbers.request(1)
+    expect numbers.try_next() == :item(0)
+    expect numbers.try_next() == :complete
+    numbers.request(5)
+    expect numbers.try_next() is none and numbers.is_over()
+  })
+}
+
+test "a failure waits behind the items before it, and nothing follows it" {
+  offline = Failure { code: "offline" }
+  from_list<Text>(["a"], offline).subscribe((edit letters) => {
+    expect letters.try_next() is none
+    letters.request(9)
+    expect letters.try_next() == :item("a")
+    expect letters.try_next() == :failed(offline)
+    expect letters.try_next() is none and letters.is_over()
+  })
+}
+
+test "an empty or backward range completes at once" {
+  range(5, each(5, 0, Int.min_value()))
+    .subscribe((edit numbers) => { expect numbers.try_next() == :complete })
+}
+
+test "the largest requests and ranges don't overflow" {
+  last = Int.max_value() - 1
+  range(last, last + 1).subscribe((edit numbers) => {
+    numbers.request(unlimited)
+    numbers.request(unlimited)
+    expect numbers.try_next() == :item(last)
+    expect numbers.try_next() == :complete
+  })
+}
+
+expect "{Failure { code: "offline" }}" == "offline"
+expect "{Failure { code: "http", message: "status 503" }}" == "http: status 503"
