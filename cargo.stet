@@ -1,9 +1,41 @@
 // What passes between threads.
 //
 // One hub carries the traffic of every crossing in a graph, and those have different types of item.
-// So each stream names a cargo type, which is a variant of everything that can cross inside it.
+// So each stream names a cargo type, which is a variant of everything that can cross inside it. A
+// call to the hub is wrapped in those variants on its way out, and unwrapped on its way back.
+import tasks { Notify }
+import ./hub { Call, LaneId, Reply }
+
+// How a stream calls the hub.
+internal type Link<C> = fn(take Call, edit C?) -> Reply
 
 pub trait Cargo: Owned {
   // Moves the items of `later` behind this one's. Both are batches from the same lane.
   absorb(edit self, edit later: Self) uses nothing
+
+  // Does the job that this cargo holds, which is to be the producer of `lane`.
+  concurrent produce(edit self, lane: LaneId, wake: Notify, link: Link<Self>)
+}
+
+// The cargo of a stream that has no crossings. It's never sent.
+pub type NoCargo {}
+
+pub NoCargo is Cargo {
+  fn absorb(edit self, edit _later: NoCargo) {}
+  fn produce(edit self, _lane: LaneId, _wake: Notify, _link: Link<NoCargo>) {}
+}
+
+// Makes a call for an inner stream, through the link of the stream around it.
+internal fn relay<Inner: Owned, Outer: Owned>(
+  link: Link<Outer>,
+  take call: Call,
+  edit cargo: Inner?,
+  wrap: fn(take Inner) -> Outer,
+  unwrap: fn(take Outer) -> Inner,
+) -> Reply {
+  var wrapped: Outer? = none
+  if take cargo.take() is some(inner) { wrapped = wrap(inner) }
+  reply = link(call, edit wrapped)
+  if take wrapped is some(outer) { cargo = unwrap(outer) }
+  reply
 }

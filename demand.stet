@@ -2,8 +2,13 @@
 
 pub module
 
+import tasks
+import ./cargo { Cargo, Link }
+import ./hub { Hub, Lanes, Stats }
+import ./operators/crossing
 import ./operators/values
 import ./subscription
+import ./threads
 
 // Why a stream failed. All streams share this type, so that sources from different teams can be
 // joined. `code` is for programs to match on, and `message` is for people.
@@ -30,14 +35,34 @@ pub trait Items: Owned { type Item: Owned }
 
 // A description of where items come from. Nothing runs until it has a subscriber.
 pub trait Stream: Items {
+  type Cargo: Cargo
+
   // Requests `wanted` items, and adds those that are ready to the back of `out`. A pull of 0 asks
   // only whether the stream has ended. A stream that has ended is never pulled again.
-  internal concurrent pull(edit self, wanted: Size, edit out: Deque<Self.Item>) -> Status
+  internal concurrent pull(
+    edit self,
+    wanted: Size,
+    edit out: Deque<Self.Item>,
+    link: Link<Self.Cargo>,
+  ) -> Status
+
+  // Closes the stream's lanes. Its owner calls this once, when it has ended or is no longer wanted.
+  internal concurrent cancel(edit self, _link: Link<Self.Cargo>) {}
 }
 
 // The types of streams, for naming what a function returns.
 pub type Range = values.Range
 pub type Listed<T: Owned> = values.Listed<T>
+pub type Crossed<S: Stream> = crossing.Crossed<S>
+
+// A number of items that a buffer holds, or that come in one batch.
+pub type BatchSize = Size where it >= 1
+
+pub const default_buffer: BatchSize = 256
+
+// Threads are numbered from 0, which is the one that calls `run`. The runtime allows 256.
+pub type Thread = Int where 0 <= it < 256
+pub type ThreadCount = Int where 1 <= it <= 256
 
 // The numbers from `start` up to but not including `end`.
 pub fn range(start: Int, end: Int) -> Range { values.Range.new(start, end) }
@@ -45,6 +70,16 @@ pub fn range(start: Int, end: Int) -> Range { values.Range.new(start, end) }
 // The items of a list, followed by `failure` if there is one, and otherwise by completion.
 pub fn from_list<T: Owned>(take items: List<T>, take failure: Failure? = none) -> Listed<T> {
   values.Listed.new(items, failure)
+}
+
+// Runs this stream on `thread`, and brings its signals to whichever thread reads the result. It
+// gets at most `buffer` items ahead, and is asked for more when half of that many have been read.
+pub fn Stream.on_thread(
+  take self,
+  thread: Thread,
+  buffer: BatchSize = default_buffer,
+) -> Crossed<Self> {
+  crossing.Crossed.new(self, thread, buffer)
 }
 
 // What a subscriber receives. A stream gives any number of items, and then at most one of the
@@ -56,10 +91,50 @@ pub type Subscription<S: Stream> = subscription.Subscription<S>
 // Request this many to receive everything.
 pub const unlimited: Size = 1 << 56
 
-// Calls `subscriber` with a subscription that has requested nothing yet, and returns its result.
+// Returns the state that this stream's threads share, to be provided around `run`:
+//
+//     with Hub = stream.hub(threads: 2) { stream.run((edit subscription) => …) }
+//
+// It serves any number of subscriptions to streams of this type. It's a panic if one of them names
+// a thread that isn't below `threads`.
+pub fn Stream.hub(self, threads: ThreadCount) -> Lanes<Self.Cargo> uses tasks { Lanes.new(threads) }
+
+// The system refused to start a thread.
+pub data NoThread { thread: Thread }
+
+// Starts the hub's threads, subscribes on this one, and stops them when `subscriber` returns. Only
+// main's own task can call it.
+pub fn Stream.run<Self: Copy, R: Copy + Owned, E: Copy>(
+  self,
+  subscriber: concurrent fn(edit Subscription<Self>) -> R fails E,
+) -> R fails E | NoThread uses tasks, Hub {
+  count = Hub<Self.Cargo>.thread_count()
+  with_threads(count, thread => @serve(thread), () => (copy self).subscribe(subscriber))
+}
+
+// The next three functions are the parts of `run`, for an app that has several subscribers.
+
+// Runs `serve` on each of `count` threads and `body` on this one, and cancels the calls of `serve`
+// when `body` returns. Only main's own task can call it.
+pub fn with_threads<R: Copy + Owned, E: Copy>(
+  count: ThreadCount,
+  serve: concurrent fn(Thread),
+  body: concurrent fn() -> R fails E,
+) -> R fails E | NoThread uses tasks {
+  threads.with_threads(count, serve, body)
+}
+
+// Runs the parts of this type of stream that are marked for `thread`, until the task is canceled.
+pub fn Stream.serve(self, thread: Thread) uses tasks, Hub { threads.serve<Self.Cargo>(thread) }
+
+// Calls `subscriber` with a subscription that has requested nothing yet, and cancels that when it
+// returns or fails. Any task on any thread can call this.
 pub fn Stream.subscribe<R: Owned, E>(
   take self,
   subscriber: fn(edit Subscription<Self>) -> R fails E,
-) -> R fails E {
+) -> R fails E uses tasks, Hub {
   subscription.subscribe(self, subscriber)
 }
+
+// Reports on the hub that serves this type of stream.
+pub fn Stream.stats(self) -> Stats uses Hub { Hub<Self.Cargo>.stats() }

@@ -3,6 +3,9 @@
 // A lane has one consumer and one producer, which are tasks. The consumer opens the lane with a job
 // for some thread, and a worker on that thread claims the job and becomes the producer. Requests go
 // one way and batches of items go the other. A side is woken only if it has found nothing to do.
+
+pub module
+
 import tasks { Notify }
 import ./cargo { Cargo }
 import ./demand { End }
@@ -88,7 +91,7 @@ internal fn Lanes.new(thread_count: Size) -> Lanes<C> {
 }
 
 pub Lanes<C: Cargo> is Hub<C> {
-  fn call(edit self, caller: Notify, take call: Call, edit cargo: C?) -> Reply {
+  fn call(edit self, caller: Notify, take call: Call, edit cargo: C?) -> Reply uses tasks {
     match take call {
       :open(thread) => :opened(@open(caller, thread, cargo.take()))
       :request(id, count) => {
@@ -117,7 +120,7 @@ pub Lanes<C: Cargo> is Hub<C> {
     true
   }
 
-  fn claim(edit self, thread: Int, worker: Worker) -> Job<C>? {
+  fn claim(edit self, thread: Int, worker: Worker) -> Job<C>? uses tasks {
     edit desk = @desks[thread]
     id = try desk.unclaimed.pop_front()
     desk.idle_workers -= 1

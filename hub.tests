@@ -1,7 +1,10 @@
+import ./cargo { Link }
+
 data Batch { numbers: List<Int> }
 
 Batch is Cargo {
   fn absorb(edit self, edit later: Batch) { @numbers.append(replace(edit later.numbers, [])) }
+  fn produce(edit self, _lane: LaneId, _wake: Notify, _link: Link<Batch>) {}
 }
 
 fn call(take call: Call, take numbers: List<Int> = []) -> (Reply, List<Int>) {

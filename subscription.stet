@@ -1,16 +1,21 @@
 // The subscriber's end of a stream, which keeps count of its requests.
-import ./buffers
-import ./demand { End, Signal, Stream, unlimited }
 
-// The end is held back in `ending` until the items that came with it have been returned.
-type Stage = open | ending(End) | over
+pub module
+
+import tasks { CancelReason, Notify }
+import ./buffers
+import ./demand { BatchSize, Signal, Status, Stream, default_buffer, unlimited }
+import ./hub { Hub }
+import ./input { Input }
 
 // Every method that returns a signal edits the subscription, so only one can run at a time.
 pub unique type Subscription<S: Stream> {
-  stream: S,
-  stage: Stage = :open,
+  input: Input<S>,
+  wake: Notify,
   // How many items have been requested and not yet received.
   pub readonly outstanding: Size = 0,
+  // Whether it has been canceled or has returned its end, so that it will return nothing more.
+  pub readonly is_over: Bool = false,
   // Holds the items of one pull, and is empty between calls.
   arrived: Deque<S.Item> = Deque(),
 }
@@ -19,8 +24,14 @@ internal fn subscribe<S: Stream, R: Owned, E>(
   take stream: S,
   subscriber: fn(edit Subscription<S>) -> R fails E,
 ) -> R fails E {
-  var subscription = Subscription { stream }
-  subscriber(edit subscription)
+  var subscription = Subscription { input: Input.new(stream), wake: Notify.new() }
+  result = subscriber(edit subscription) catch failure {
+    subscription.cancel()
+    fail failure
+  }
+
+  subscription.cancel()
+  result
 }
 
 // Allows `count` more items. Requests add up, as far as `unlimited`.
@@ -28,29 +39,75 @@ pub fn Subscription.request(edit self, count: Size) {
   @outstanding = min(@outstanding + count, unlimited)
 }
 
-// Whether completion or a failure has been returned, so that nothing more will be.
-pub fn Subscription.is_over(self) -> Bool { @stage is :over }
+// Stops the stream's sources. No signal follows, not even an end.
+pub fn Subscription.cancel(edit self) uses Hub {
+  @input.cancel((call, edit cargo) => Hub<S.Cargo>.call(@wake, call, edit cargo))
+  @is_over = true
+}
 
-// Returns the next signal, or none if there isn't one that may be returned right now.
-pub fn Subscription.try_next(edit self) -> Signal<S.Item>? {
-  @pull(1)
-  if @arrived.is_empty() { @take_end() } else { :item(buffers.pop(edit @arrived)) }
+// Waits for the next signal. Returns none, without waiting, if the subscription is over, or if no
+// items are outstanding and the stream hasn't ended. It fails if the task is canceled or past its
+// deadline, and then no signal is lost.
+pub fn Subscription.next(edit self) -> Signal<S.Item>? fails CancelReason uses tasks, Hub {
+  @wait_for_items(1)
+  @take_signal()
+}
+
+// Like `next`, but returns all of the outstanding items that are ready, up to `max_items`, as one
+// signal. That's several times faster for each item.
+pub fn Subscription.next_batch(
+  edit self,
+  max_items: BatchSize = default_buffer,
+) -> Signal<List<S.Item>>? fails CancelReason uses tasks, Hub {
+  @wait_for_items(max_items)
+  if @arrived.is_empty() { @take_end() } else { :item(replace(edit @arrived, Deque()).into_list()) }
+}
+
+// Like `next`, but never waits, and returns none if no signal is ready yet.
+pub fn Subscription.try_next(edit self) -> Signal<S.Item>? uses Hub {
+  _ = @pull(1)
+  @take_signal()
+}
+
+// Pulls until some items have arrived, or there's nothing to wait for.
+fn Subscription.wait_for_items(edit self, max_items: BatchSize) {
+  while not @is_over {
+    // The streams that are marked for this thread have to get their turn, even if it never waits.
+    if not tasks.yield_now() {
+      fail tasks.cancel_reason() else panic("the task was canceled")
+    }
+
+    wake = @wake
+    is_done = wake.watch(watch => {
+      status = @pull(max_items)
+      if not @arrived.is_empty() or @outstanding == 0 or status is :ended(_) { return true }
+      if status is :waiting { _ = watch.wait() }
+      false
+    })
+
+    if is_done { return }
+  }
 }
 
 // Asks the stream for up to `max_items` of the outstanding items.
-fn Subscription.pull(edit self, max_items: Size) {
-  if @stage is not :open { return }
-  status = @stream.pull(min(max_items, @outstanding), edit @arrived)
+fn Subscription.pull(edit self, max_items: BatchSize) -> Status {
+  wanted = min(max_items, @outstanding)
+  status = @input.pull(
+    wanted,
+    edit @arrived,
+    (call, edit cargo) => Hub<S.Cargo>.call(@wake, call, edit cargo),
+  )
   @outstanding -= @arrived.size
-  if take status is :ended(end) { @stage = :ending(end) }
+  status
+}
+
+fn Subscription.take_signal(edit self) -> Signal<S.Item>? {
+  if @arrived.is_empty() { @take_end() } else { :item(buffers.pop(edit @arrived)) }
 }
 
 // Returns the stream's end, if it has come, and never returns it again.
 fn Subscription.take_end<S: Stream, T>(edit self) -> Signal<T>? {
-  if @stage is not :ending(_) { return none }
-  if take replace(edit @stage, :over) is :ending(:failed(failure)) {
-    :failed(failure)
-  } else {
-    :complete
-  }
+  if @is_over or @input.end is none { return none }
+  @is_over = true
+  if @input.end is some(:failed(failure)) { :failed(failure) } else { :complete }
 }

@@ -1,4 +1,8 @@
+import ./cargo { NoCargo }
 import ./demand { Failure, from_list, range }
+import ./hub { Lanes }
+
+with Hub = Lanes<NoCargo>.new(1)
 
 test "nothing arrives before it's requested, and requests add up" {
   range(0, 10).subscribe((edit numbers) => {
@@ -7,7 +11,7 @@ test "nothing arrives before it's requested, and requests add up" {
     numbers.request(1)
     expect numbers.try_next() == :item(0)
     expect numbers.try_next() == :item(1)
-    expect numbers.try_next() is none and not numbers.is_over()
+    expect numbers.try_next() is none and not numbers.is_over
   })
 }
 
@@ -17,7 +21,7 @@ test "completion needs no request, and nothing follows it" {
     expect numbers.try_next() == :item(0)
     expect numbers.try_next() == :complete
     numbers.request(5)
-    expect numbers.try_next() is none and numbers.is_over()
+    expect numbers.try_next() is none and numbers.is_over
   })
 }
 
@@ -28,7 +32,7 @@ test "a failure waits behind the items before it, and nothing follows it" {
     letters.request(9)
     expect letters.try_next() == :item("a")
     expect letters.try_next() == :failed(offline)
-    expect letters.try_next() is none and letters.is_over()
+    expect letters.try_next() is none and letters.is_over
   })
 }
 
@@ -44,6 +48,31 @@ test "the largest requests and ranges don't overflow" {
     numbers.request(unlimited)
     expect numbers.try_next() == :item(last)
     expect numbers.try_next() == :complete
+  })
+}
+
+test "next returns none and doesn't wait when nothing is outstanding" {
+  range(0, 10).subscribe((edit numbers) => expect numbers.next() is none)
+}
+
+test "a batch is limited by the requests, and by its own size" {
+  range(0, 10).subscribe((edit numbers) => {
+    numbers.request(5)
+    expect numbers.next_batch(3) == :item([0, 1, 2]) and numbers.outstanding == 2
+    expect numbers.next_batch() == :item([3, 4])
+    expect numbers.next_batch() is none
+    numbers.request(99)
+    expect numbers.next_batch() == :item([5, 6, 7, 8, 9])
+    expect numbers.next_batch() == :complete
+    expect numbers.next_batch() is none
+  })
+}
+
+test "nothing follows a cancel" {
+  range(0, 10).subscribe((edit numbers) => {
+    numbers.request(5)
+    numbers.cancel()
+    expect numbers.try_next() is none and numbers.next() is none and numbers.is_over
   })
 }
 

@@ -1,4 +1,5 @@
 // Streams whose items are already at hand.
+import ../cargo { Link, NoCargo }
 import ../demand { End, Failure, Items, Status, Stream }
 import ../buffers
 
@@ -8,8 +9,9 @@ pub fn Range.new(start: Int, end: Int) -> Range { Range { next: start, end } }
 
 pub Range is Items, Stream {
   Item = Int
+  Cargo = NoCargo
 
-  fn pull(edit self, wanted: Size, edit out: Deque<Int>) -> Status {
+  fn pull(edit self, wanted: Size, edit out: Deque<Int>, _link: Link<NoCargo>) -> Status {
     stop = if @next.checked_add(wanted) is some(sum) { min(sum, @end) } else { @end }
     while @next < stop {
       out.push_back(@next)
@@ -29,8 +31,9 @@ pub fn Listed.new(take items: List<T>, take failure: Failure?) -> Listed<T> {
 
 pub Listed<T: Owned> is Items, Stream {
   Item = T
+  Cargo = NoCargo
 
-  fn pull(edit self, wanted: Size, edit out: Deque<T>) -> Status {
+  fn pull(edit self, wanted: Size, edit out: Deque<T>, _link: Link<NoCargo>) -> Status {
     buffers.move_items(edit @items, edit out, min(wanted, @items.size))
     if @items.is_empty() { :ended(@end) } else { ready_unless_idle(wanted) }
   }

@@ -1,0 +1,96 @@
+import tasks
+import ../demand { from_list, range, unlimited, with_threads }
+import ../helpers { Received, broken, collect, numbers, read_all }
+import ../hub { Hub }
+
+test "items cross in order, whatever the sizes of the buffer and the requests" {
+  stream = range(0, 20).on_thread(1, buffer: each(1, 2, 3, 256))
+  expect collect(stream, each(1, 3, unlimited)) == Received { items: numbers(0, 20) }
+}
+
+test "items and then a failure cross several threads, in any order of tasks" {
+  stream = from_list(numbers(0, 7), broken).on_thread(1, 2).on_thread(2, 3).on_thread(0, 1)
+  received = simulate(only: [], () => collect(stream, 2))
+  expect received == Received { items: numbers(0, 7), failure: broken }
+}
+
+test "an end crosses without a request" {
+  stream = from_list<Int>([], broken).on_thread(1)
+  with Hub = stream.hub(threads: 2) {
+    stream.run((edit subscription) => {
+      _ = subscription.try_next()
+      _ = tasks.sleep(1s)
+      expect subscription.try_next() == :failed(broken)
+    })
+  }
+}
+
+test "canceling closes every lane upstream" {
+  stream = range(0, 1000).on_thread(1, 4).on_thread(2, 4)
+  with Hub = stream.hub(threads: 3) {
+    simulate(only: [], () => stream.run((edit subscription) => {
+      subscription.request(1)
+      expect subscription.next() == :item(0) and stream.stats().open_lanes == 2
+      subscription.cancel()
+      _ = tasks.sleep(1m)
+      expect stream.stats().open_lanes == 0
+    }))
+  }
+}
+
+test "a subscriber's failure stops the threads, and closes the lanes" {
+  stream = range(0, 1000).on_thread(1, 4).on_thread(2, 4)
+  with Hub = stream.hub(threads: 3) {
+    expect stream.run((edit subscription) => {
+      subscription.request(1)
+      if subscription.next() is not none { fail broken }
+    }) fails Failure { code: "broken", .. }
+
+    expect stream.stats().open_lanes == 0
+  }
+}
+
+test "each side is woken about once for every half of the buffer" {
+  stream = range(0, 6400).on_thread(1, buffer: 128)
+  with Hub = stream.hub(threads: 2) {
+    expect stream.run((edit subscription) => read_all(edit subscription, 1)).items.size == 6400
+    expect stream.stats().wakeups <= 2 * 6400 / 64 + 2
+  }
+}
+
+test "several subscribers share the threads at the same time" {
+  stream = range(0, 6).on_thread(1, 2)
+  with Hub = stream.hub(threads: 2) {
+    all = simulate(
+      only: [],
+      () => with_threads(
+        2,
+        thread => stream.serve(thread),
+        () => {
+          tasks.map_index(3, i => stream.subscribe((edit own) => read_all(edit own, i + 1)))
+        },
+      ),
+    )
+
+    expect all == List.filled(3, Received { items: numbers(0, 6) })
+  }
+}
+
+test "a subscriber hears of it if the thread that feeds it stops serving" {
+  stream = range(0, 1000).on_thread(1, 2)
+  with Hub = stream.hub(threads: 2) {
+    received = with_threads(
+      2,
+      thread => tasks.limit_waits(1s, () => stream.serve(thread)),
+      () => {
+        stream.subscribe((edit subscription) => {
+          _ = subscription.try_next()
+          _ = tasks.sleep(1m)
+          read_all(edit subscription)
+        })
+      },
+    )
+
+    expect received.items == [0, 1] and received.failure?.code == "interrupted"
+  }
+}
