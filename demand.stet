@@ -6,9 +6,12 @@ import tasks
 import ./cargo { Cargo, Link }
 import ./hub { Hub, Lanes, Stats }
 import ./operators/crossing
+import ./operators/fetching
 import ./operators/values
 import ./subscription
 import ./threads
+
+pub type NoCargo = cargo.NoCargo
 
 // Why a stream failed. All streams share this type, so that sources from different teams can be
 // joined. `code` is for programs to match on, and `message` is for people.
@@ -50,10 +53,26 @@ pub trait Stream: Items {
   internal concurrent cancel(edit self, _link: Link<Self.Cargo>) {}
 }
 
+// An app's own feed, search or download. `from_source` makes a stream of it.
+pub trait Source: Items {
+  // Sends up to `outlet.wanted` items, which is at least 1. It may wait and use ports, but should
+  // return once it has something, since that's when its items leave. If it fails, the items that it
+  // has sent come before the failure. If its stream is canceled, so are its waits, and then its
+  // result is ignored.
+  concurrent fetch(edit self, edit outlet: Outlet<Self.Item>) -> Progress fails Failure
+}
+
+pub type Outlet<T: Owned> = fetching.Outlet<T>
+
+// Whether a source should be asked again.
+pub type Progress = more | complete
+
 // The types of streams, for naming what a function returns.
 pub type Range = values.Range
 pub type Listed<T: Owned> = values.Listed<T>
 pub type Crossed<S: Stream> = crossing.Crossed<S>
+pub type Fetching<F: Source> = fetching.Fetching<F>
+pub type Fetched<F: Source> = Crossed<Fetching<F>>
 
 // A number of items that a buffer holds, or that come in one batch.
 pub type BatchSize = Size where it >= 1
@@ -70,6 +89,16 @@ pub fn range(start: Int, end: Int) -> Range { values.Range.new(start, end) }
 // The items of a list, followed by `failure` if there is one, and otherwise by completion.
 pub fn from_list<T: Owned>(take items: List<T>, take failure: Failure? = none) -> Listed<T> {
   values.Listed.new(items, failure)
+}
+
+// The items of `source`, which is run in a task of its own on `thread`. It gets at most `buffer`
+// items ahead, and is asked for at most half of that many at a time.
+pub fn from_source<F: Source>(
+  take source: F,
+  thread: Thread,
+  buffer: BatchSize = default_buffer,
+) -> Fetched<F> {
+  fetching.Fetching.new(source).on_thread(thread, buffer)
 }
 
 // Runs this stream on `thread`, and brings its signals to whichever thread reads the result. It

@@ -1,5 +1,8 @@
 import tasks
-import ./demand { BatchSize, Failure, Stream, Subscription, unlimited }
+import ./demand {
+  BatchSize, Failure, Fetched, Items, Outlet, Progress, Source, Stream, Subscription, Thread,
+  from_source, unlimited,
+}
 import ./hub { Hub }
 
 pub const broken = Failure { code: "broken" }
@@ -45,3 +48,54 @@ pub fn collect<S: Copy + Stream of Copy>(
 }
 
 pub fn numbers(start: Int, end: Int) -> List<Int> { List.filled_by(end - start, i => start + i) }
+
+// A source's next step: to send a number, to sleep, or to fail with `broken`.
+pub type Step = send(Int) | pause(Duration) | break_down
+
+// A source that takes one step in each fetch, and completes when it has none left.
+pub data Script { steps: Deque<Step> }
+
+pub Script is Items, Source {
+  Item = Int
+
+  fn fetch(edit self, edit outlet: Outlet<Int>) -> Progress fails Failure {
+    step = @steps.pop_front() else return :complete
+    match step {
+      :send(number) => outlet.send(number)
+      :pause(time) => _ = tasks.sleep(time)
+      :break_down => fail broken
+    }
+
+    :more
+  }
+}
+
+pub fn scripted(take steps: List<Step>, thread: Thread = 1) -> Fetched<Script> {
+  from_source(Script { steps: Deque.of(steps) }, thread)
+}
+
+// Records how many items each fetch of a Flood was asked for.
+pub locked port Requests = RequestLog { add, all }
+
+pub data RequestLog { sizes: List<Int> = [] }
+
+pub fn RequestLog.add(edit self, size: Int) { @sizes.push(size) }
+
+pub fn RequestLog.all(self) -> List<Int> { @sizes }
+
+// A source that counts up forever, as fast as it's allowed to.
+pub data Flood { next: Int = 0 }
+
+pub Flood is Items, Source {
+  Item = Int
+
+  fn fetch(edit self, edit outlet: Outlet<Int>) -> Progress {
+    Requests.add(outlet.wanted)
+    while outlet.wanted > 0 {
+      outlet.send(@next)
+      @next += 1
+    }
+
+    :more
+  }
+}
