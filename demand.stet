@@ -7,6 +7,7 @@ import ./cargo { Cargo, Link }
 import ./hub { Hub, Lanes, Stats }
 import ./operators/crossing
 import ./operators/fetching
+import ./operators/mapping
 import ./operators/values
 import ./subscription
 import ./threads
@@ -32,6 +33,10 @@ internal type End = complete | failed(Failure)
 // - `waiting`: the same pull would find nothing more until the caller is woken.
 // - `ended`: the items that were just added are the last.
 internal type Status = ready | waiting | ended(End)
+
+// How many items an operator may go through in one pull without filling it. It then returns
+// `ready`, so that an endless run of dropped items can't keep a cancel or another stream waiting.
+internal const max_steps = 1024
 
 // Names the type of a stream's items.
 pub trait Items: Owned { type Item: Owned }
@@ -73,6 +78,8 @@ pub type Listed<T: Owned> = values.Listed<T>
 pub type Crossed<S: Stream> = crossing.Crossed<S>
 pub type Fetching<F: Source> = fetching.Fetching<F>
 pub type Fetched<F: Source> = Crossed<Fetching<F>>
+pub type Mapped<S: Stream, U: Owned> = mapping.Mapped<S, U>
+pub type Filtered<S: Stream> = mapping.Filtered<S>
 
 // A number of items that a buffer holds, or that come in one batch.
 pub type BatchSize = Size where it >= 1
@@ -109,6 +116,16 @@ pub fn Stream.on_thread(
   buffer: BatchSize = default_buffer,
 ) -> Crossed<Self> {
   crossing.Crossed.new(self, thread, buffer)
+}
+
+// Converts each item. A stream stores its functions, so pass a named one or a call with `_`.
+pub fn Stream.map<U: Owned>(take self, take convert: fn(Self.Item) -> U) -> Mapped<Self, U> {
+  mapping.Mapped.new(self, convert)
+}
+
+// Passes on only the items for which `keep` is true.
+pub fn Stream.filter(take self, take keep: fn(Self.Item) -> Bool) -> Filtered<Self> {
+  mapping.Filtered.new(self, keep)
 }
 
 // What a subscriber receives. A stream gives any number of items, and then at most one of the
