@@ -39,3 +39,60 @@ internal fn relay<Inner: Owned, Outer: Owned>(
   if take wrapped is some(outer) { cargo = unwrap(outer) }
   reply
 }
+
+// The cargo of a stream that has inputs of two types.
+pub type Either<A: Cargo, B: Cargo> = left(A) | right(B)
+
+pub Either<A: Cargo, B: Cargo> is Cargo {
+  fn absorb(edit self, edit later: Either<A, B>) {
+    if edit self is :left(to) and edit later is :left(from) {
+      to.absorb(edit from)
+    } else if edit self is :right(to) and edit later is :right(from) {
+      to.absorb(edit from)
+    } else {
+      panic("a lane's batches all have the same type")
+    }
+  }
+
+  fn produce(edit self, lane: LaneId, wake: Notify, link: Link<Either<A, B>>) {
+    match edit self {
+      :left(job) => job.produce(lane, wake, (call, edit cargo) => call_left(link, call, edit cargo))
+      :right(job) =>
+        job.produce(lane, wake, (call, edit cargo) => call_right(link, call, edit cargo))
+    }
+  }
+}
+
+internal fn call_left<A: Cargo, B: Cargo>(
+  link: Link<Either<A, B>>,
+  take call: Call,
+  edit cargo: A?,
+) -> Reply {
+  relay(
+    link,
+    call,
+    edit cargo,
+    inner => :left(inner),
+    either => {
+      :left(inner) = take either else panic("a lane's cargo keeps its type")
+      inner
+    },
+  )
+}
+
+internal fn call_right<A: Cargo, B: Cargo>(
+  link: Link<Either<A, B>>,
+  take call: Call,
+  edit cargo: B?,
+) -> Reply {
+  relay(
+    link,
+    call,
+    edit cargo,
+    inner => :right(inner),
+    either => {
+      :right(inner) = take either else panic("a lane's cargo keeps its type")
+      inner
+    },
+  )
+}

@@ -8,11 +8,11 @@ import ./hub { Hub, Lanes, Stats }
 import ./operators/crossing
 import ./operators/fetching
 import ./operators/mapping
+import ./operators/merging
+import ./operators/one_of
 import ./operators/values
 import ./subscription
 import ./threads
-
-pub type NoCargo = cargo.NoCargo
 
 // Why a stream failed. All streams share this type, so that sources from different teams can be
 // joined. `code` is for programs to match on, and `message` is for people.
@@ -80,6 +80,10 @@ pub type Fetching<F: Source> = fetching.Fetching<F>
 pub type Fetched<F: Source> = Crossed<Fetching<F>>
 pub type Mapped<S: Stream, U: Owned> = mapping.Mapped<S, U>
 pub type Filtered<S: Stream> = mapping.Filtered<S>
+pub type Merged<S: Stream> = merging.Merged<S>
+
+// A stream that's either `:left(a)` or `:right(b)`, for a function that chooses between two types.
+pub type OneOf<A: Stream, B: Stream + Items of A.Item> = one_of.OneOf<A, B>
 
 // A number of items that a buffer holds, or that come in one batch.
 pub type BatchSize = Size where it >= 1
@@ -126,6 +130,18 @@ pub fn Stream.map<U: Owned>(take self, take convert: fn(Self.Item) -> U) -> Mapp
 // Passes on only the items for which `keep` is true.
 pub fn Stream.filter(take self, take keep: fn(Self.Item) -> Bool) -> Filtered<Self> {
   mapping.Filtered.new(self, keep)
+}
+
+// The items of all the streams, as they come. Each stream's own items stay in order, and streams
+// that both have items take turns. It completes when they all have, and fails as soon as one does.
+pub fn merge_all<S: Stream>(take streams: List<S>) -> Merged<S> { merging.Merged.new(streams) }
+
+// Like `merge_all`, for two streams of different types.
+pub fn Stream.merge<B: Stream + Items of Self.Item>(
+  take self,
+  take other: B,
+) -> Merged<OneOf<Self, B>> {
+  merge_all<OneOf<Self, B>>([:left(self), :right(other)])
 }
 
 // What a subscriber receives. A stream gives any number of items, and then at most one of the
@@ -184,3 +200,7 @@ pub fn Stream.subscribe<R: Owned, E>(
 
 // Reports on the hub that serves this type of stream.
 pub fn Stream.stats(self) -> Stats uses Hub { Hub<Self.Cargo>.stats() }
+
+// These appear in the type of a hub. An app doesn't need to name them.
+pub type NoCargo = cargo.NoCargo
+pub type Either<A: Cargo, B: Cargo> = cargo.Either<A, B>
