@@ -11,6 +11,7 @@ import ./operators/mapping
 import ./operators/merging
 import ./operators/one_of
 import ./operators/values
+import ./operators/zipping
 import ./subscription
 import ./threads
 
@@ -81,6 +82,7 @@ pub type Fetched<F: Source> = Crossed<Fetching<F>>
 pub type Mapped<S: Stream, U: Owned> = mapping.Mapped<S, U>
 pub type Filtered<S: Stream> = mapping.Filtered<S>
 pub type Merged<S: Stream> = merging.Merged<S>
+pub type Zipped<A: Stream, B: Stream> = zipping.Zipped<A, B>
 
 // A stream that's either `:left(a)` or `:right(b)`, for a function that chooses between two types.
 pub type OneOf<A: Stream, B: Stream + Items of A.Item> = one_of.OneOf<A, B>
@@ -142,6 +144,12 @@ pub fn Stream.merge<B: Stream + Items of Self.Item>(
   take other: B,
 ) -> Merged<OneOf<Self, B>> {
   merge_all<OneOf<Self, B>>([:left(self), :right(other)])
+}
+
+// Pairs the first items of the two streams, then the second, and so on. It ends when either stream
+// has ended and all of that one's items have been paired.
+pub fn Stream.zip<B: Stream>(take self, take other: B) -> Zipped<Self, B> {
+  zipping.Zipped.new(self, other)
 }
 
 // What a subscriber receives. A stream gives any number of items, and then at most one of the

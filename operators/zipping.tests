@@ -1,0 +1,42 @@
+import tasks
+import ../demand { from_list, from_source, range, unlimited }
+import ../helpers { Flood, Received, RequestLog, Requests, broken, collect, scripted }
+import ../hub { Hub }
+
+with Requests = RequestLog {}
+
+test "items of different types are paired across threads, in any order of tasks" {
+  stream = range(0, 100).on_thread(1, 2).zip(from_list<Text>(["a", "b", "c"]).on_thread(2, 1))
+  received = simulate(only: [], () => collect(stream.on_thread(1, 2), 1))
+  expect received == Received { items: [(0, "a"), (1, "b"), (2, "c")] }
+}
+
+test "a failure waits for the items before it to be paired" {
+  stream = from_list([1, 2], broken)
+    .zip(scripted([:pause(1s), :send(7), :pause(1s), :send(8), :pause(1h)]))
+  expect collect(stream, each(1, unlimited))
+    == Received { items: [(1, 7), (2, 8)], failure: broken }
+}
+
+test "a failure beyond the shorter side's end is never reached" {
+  expect collect(from_list([1, 2], broken).zip(range(0, 1))) == Received { items: [(1, 0)] }
+}
+
+test "if both sides end together, a failure wins" {
+  expect collect(from_list([1], broken).zip(range(0, 1))).failure == broken
+  expect collect(range(0, 1).zip(from_list([1], broken))).failure == broken
+}
+
+test "a fast side doesn't run away from a silent one" {
+  stream = from_source(Flood {}, 1, buffer: 8).zip(scripted([:pause(1h)]))
+  with Hub = stream.hub(threads: 2) {
+    stream.run((edit subscription) => {
+      subscription.request(unlimited)
+      expect tasks.limit_waits(
+        1m,
+        () => subscription.next_batch(4),
+      ) fails tasks.CancelReason.timed_out
+      expect Requests.all().sum() == 8 + 4
+    })
+  }
+}
