@@ -5,6 +5,7 @@ pub module
 import tasks
 import ./cargo { Cargo, Link }
 import ./hub { Hub, Lanes, Stats }
+import ./operators/concatenating
 import ./operators/crossing
 import ./operators/fetching
 import ./operators/mapping
@@ -83,6 +84,7 @@ pub type Mapped<S: Stream, U: Owned> = mapping.Mapped<S, U>
 pub type Filtered<S: Stream> = mapping.Filtered<S>
 pub type Merged<S: Stream> = merging.Merged<S>
 pub type Zipped<A: Stream, B: Stream> = zipping.Zipped<A, B>
+pub type Concatenated<S: Stream, Inner: Stream> = concatenating.Concatenated<S, Inner>
 
 // A stream that's either `:left(a)` or `:right(b)`, for a function that chooses between two types.
 pub type OneOf<A: Stream, B: Stream + Items of A.Item> = one_of.OneOf<A, B>
@@ -150,6 +152,17 @@ pub fn Stream.merge<B: Stream + Items of Self.Item>(
 // has ended and all of that one's items have been paired.
 pub fn Stream.zip<B: Stream>(take self, take other: B) -> Zipped<Self, B> {
   zipping.Zipped.new(self, other)
+}
+
+// Expands each item into a stream, and passes on all of one's items before any of the next's. The
+// next `ahead` streams are started early, and fill their own buffers while they wait for their
+// turn. A failure also waits for its turn.
+pub fn Stream.concat_map<Inner: Stream>(
+  take self,
+  take expand: fn(Self.Item) -> Inner,
+  ahead: Size = 0,
+) -> Concatenated<Self, Inner> {
+  concatenating.Concatenated.new(self, expand, ahead)
 }
 
 // What a subscriber receives. A stream gives any number of items, and then at most one of the

@@ -1,0 +1,97 @@
+// Ordered expansion: each item of an outer stream becomes an inner stream, and those are read one
+// after another.
+import ../buffers
+import ../cargo { Either, Link, call_left, call_right }
+import ../demand { Items, Status, Stream, max_steps }
+import ../input { Input }
+
+// The outer stream is asked for this many items, each time that the last ones have been expanded.
+const outer_batch = 32
+
+pub type Concatenated<S: Stream, Inner: Stream> {
+  outer: Input<S>,
+  expand: fn(S.Item) -> Inner,
+  ahead: Size,
+  unexpanded: Deque<S.Item> = Deque(),
+  // The inner stream that's being read, and up to `ahead` that have been started early.
+  inners: Deque<Input<Inner>> = Deque(),
+}
+
+pub fn Concatenated.new(
+  take outer: S,
+  take expand: fn(S.Item) -> Inner,
+  ahead: Size,
+) -> Concatenated<S, Inner> {
+  Concatenated { outer: Input.new(outer), expand, ahead }
+}
+
+pub Concatenated<S: Stream, Inner: Stream> is Items, Stream {
+  Item = Inner.Item
+  Cargo = Either<S.Cargo, Inner.Cargo>
+
+  // What one inner stream leaves of the request is passed to the next.
+  fn pull(
+    edit self,
+    wanted: Size,
+    edit out: Deque<Inner.Item>,
+    link: Link<Either<S.Cargo, Inner.Cargo>>,
+  ) -> Status {
+    before = out.size
+    for _ in 0..max_steps {
+      outer = @expand_more(edit out, link)
+      var inner: Status = :waiting
+      if edit @inners.first() is some(current) {
+        missing = wanted - (out.size - before)
+        inner =
+          current.pull(missing, edit out, (call, edit cargo) => call_right(link, call, edit cargo))
+      } else if outer is :ended(_) {
+        return outer
+      }
+
+      match inner {
+        :ended(:complete) => _ = @inners.pop_front()
+        :ended(:failed(_)) | :ready => return inner
+        :waiting => return if out.size > before or outer is :ready { :ready } else { :waiting }
+      }
+    }
+
+    :ready
+  }
+
+  fn cancel(edit self, link: Link<Either<S.Cargo, Inner.Cargo>>) {
+    @outer.cancel((call, edit cargo) => call_left(link, call, edit cargo))
+    for at in 0..@inners.size {
+      @inners[at].cancel((call, edit cargo) => call_right(link, call, edit cargo))
+    }
+  }
+}
+
+// Starts as many inner streams as there's room for. If the outer stream has too few items for that,
+// it returns that stream's status. It adds nothing to `out`.
+fn Concatenated.expand_more(
+  edit self,
+  edit out: Deque<Inner.Item>,
+  link: Link<Either<S.Cargo, Inner.Cargo>>,
+) -> Status {
+  while @inners.size <= @ahead {
+    if @unexpanded.is_empty() {
+      status = @outer.pull(
+        outer_batch,
+        edit @unexpanded,
+        (call, edit cargo) => call_left(link, call, edit cargo),
+      )
+      if @unexpanded.is_empty() { return status }
+    }
+
+    var inner = Input.new(@expand(buffers.pop(edit @unexpanded)))
+
+    // Its Input remembers an early end until its turn comes.
+    if not @inners.is_empty() {
+      _ = inner.pull(0, edit out, (call, edit cargo) => call_right(link, call, edit cargo))
+    }
+
+    @inners.push_back(inner)
+  }
+
+  :waiting
+}
