@@ -11,6 +11,7 @@ import ./operators/fetching
 import ./operators/mapping
 import ./operators/merging
 import ./operators/one_of
+import ./operators/switching
 import ./operators/values
 import ./operators/zipping
 import ./subscription
@@ -85,6 +86,7 @@ pub type Filtered<S: Stream> = mapping.Filtered<S>
 pub type Merged<S: Stream> = merging.Merged<S>
 pub type Zipped<A: Stream, B: Stream> = zipping.Zipped<A, B>
 pub type Concatenated<S: Stream, Inner: Stream> = concatenating.Concatenated<S, Inner>
+pub type Switched<S: Stream, Inner: Stream> = switching.Switched<S, Inner>
 
 // A stream that's either `:left(a)` or `:right(b)`, for a function that chooses between two types.
 pub type OneOf<A: Stream, B: Stream + Items of A.Item> = one_of.OneOf<A, B>
@@ -163,6 +165,16 @@ pub fn Stream.concat_map<Inner: Stream>(
   ahead: Size = 0,
 ) -> Concatenated<Self, Inner> {
   concatenating.Concatenated.new(self, expand, ahead)
+}
+
+// Expands each item into a stream, and passes on the items of only the latest. A newer item cancels
+// the stream before it, and drops whatever that still held. It completes when this stream and the
+// latest one both have, and fails as soon as either does.
+pub fn Stream.switch_map<Inner: Stream>(
+  take self,
+  take expand: fn(Self.Item) -> Inner,
+) -> Switched<Self, Inner> {
+  switching.Switched.new(self, expand)
 }
 
 // What a subscriber receives. A stream gives any number of items, and then at most one of the

@@ -1,0 +1,73 @@
+// Switch-to-latest: each item of an outer stream becomes an inner stream, which replaces the last.
+//
+// The switch has no buffer of inner items. They stay in their own stream until they're requested,
+// so they're dropped with it.
+import ../cargo { Either, Link, call_left, call_right }
+import ../demand { Items, Status, Stream, max_steps }
+import ../input { Input }
+
+// The outer stream is asked for this many items at a time, of which only the last is kept.
+const outer_batch = 256
+
+pub type Switched<S: Stream, Inner: Stream> {
+  outer: Input<S>,
+  expand: fn(S.Item) -> Inner,
+  current: Input<Inner>? = none,
+  // Empty between pulls.
+  scratch: Deque<S.Item> = Deque(),
+}
+
+pub fn Switched.new(take outer: S, take expand: fn(S.Item) -> Inner) -> Switched<S, Inner> {
+  Switched { outer: Input.new(outer), expand }
+}
+
+pub Switched<S: Stream, Inner: Stream> is Items, Stream {
+  Item = Inner.Item
+  Cargo = Either<S.Cargo, Inner.Cargo>
+
+  // The outer stream is read first, whatever is wanted, so that nothing stale is passed on.
+  fn pull(
+    edit self,
+    wanted: Size,
+    edit out: Deque<Inner.Item>,
+    link: Link<Either<S.Cargo, Inner.Cargo>>,
+  ) -> Status {
+    (latest, outer) = @read_outer((call, edit cargo) => call_left(link, call, edit cargo))
+    if outer is :ended(:failed(_)) { return outer }
+    if latest is some(item) {
+      @cancel_current((call, edit cargo) => call_right(link, call, edit cargo))
+      @current = Input.new(@expand(item))
+    }
+
+    edit current = @current else return outer
+    match current.pull(wanted, edit out, (call, edit cargo) => call_right(link, call, edit cargo)) {
+      :ended(:failed(failure)) => :ended(:failed(failure))
+      :ended(:complete) => outer
+      :ready => :ready
+      :waiting => if outer is :ready { :ready } else { :waiting }
+    }
+  }
+
+  fn cancel(edit self, link: Link<Either<S.Cargo, Inner.Cargo>>) {
+    @outer.cancel((call, edit cargo) => call_left(link, call, edit cargo))
+    @cancel_current((call, edit cargo) => call_right(link, call, edit cargo))
+  }
+}
+
+// Returns the last of the outer items that are ready, and the outer stream's status. The others
+// would be replaced before they could pass anything on, so they're never expanded.
+fn Switched.read_outer(edit self, link: Link<S.Cargo>) -> (S.Item?, Status) {
+  var latest: S.Item? = none, examined = 0
+  loop {
+    status = @outer.pull(outer_batch, edit @scratch, link)
+    examined += @scratch.size
+    last = @scratch.pop_back() else return (latest, status)
+    latest = last
+    @scratch.clear()
+    if status is not :ready or examined >= max_steps { return (latest, status) }
+  }
+}
+
+fn Switched.cancel_current(edit self, link: Link<Inner.Cargo>) {
+  if edit @current is some(current) { current.cancel(link) }
+}

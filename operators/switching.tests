@@ -1,0 +1,62 @@
+import tasks
+import ../demand { Crossed, Fetched, Range, from_list, range, unlimited }
+import ../helpers { Received, Script, Step, broken, collect, numbers, scripted }
+import ../hub { Hub }
+
+// The results for query 1 are 100, 101 and so on.
+fn instant_search(query: Int) -> Crossed<Range> {
+  range(query * 100, query * 100 + 5).on_thread(2, 4)
+}
+
+// Finds a result every 10 seconds, and fails after the second if the query is negative.
+fn slow_search(query: Int) -> Fetched<Script> {
+  var steps: List<Step> = [:pause(10s), :send(query * 100), :pause(10s), :send(query * 100 + 1)]
+  if query < 0 { steps.push(:break_down) }
+  scripted(steps, 2)
+}
+
+test "a newer query cancels the search before it, and the last one is read to its end" {
+  queries = scripted([:send(1), :pause(15s), :send(2), :pause(5s), :send(3)])
+  expect collect(queries.switch_map(slow_search), each(1, unlimited))
+    == Received { items: [100, 300, 301] }
+}
+
+test "results that were ready for a slow screen are dropped by a newer query" {
+  stream = scripted([:send(1), :pause(10s), :send(2), :pause(1h)]).switch_map(instant_search)
+  with Hub = stream.hub(threads: 3) {
+    stream.run((edit screen) => {
+      screen.request(3)
+      expect screen.next() == :item(100)
+      _ = tasks.sleep(1m)
+      expect screen.next() == :item(200) and screen.next() == :item(201)
+      expect stream.stats().open_lanes == 2
+    })
+  }
+}
+
+test "nothing from an old source follows a newer one's items, in any order of tasks" {
+  queries = range(1, 4).on_thread(1, 1)
+  items = simulate(only: [], () => collect(queries.switch_map(instant_search), 2)).items
+  expect items.is_sorted() and items.last_items(5) == numbers(300, 305)
+}
+
+test "of the queries that are ready together, only the last is searched" {
+  expect collect(range(0, 1000).switch_map(instant_search)).items == numbers(99_900, 99_905)
+}
+
+test "the latest search's failure is passed on, and a replaced one's isn't" {
+  latest = scripted([:send(-1), :pause(1h)]).switch_map(slow_search)
+  expect collect(latest) == Received { items: [-100, -99], failure: broken }
+
+  replaced = scripted([:send(-1), :pause(15s), :send(2)]).switch_map(slow_search)
+  expect collect(replaced) == Received { items: [-100, 200, 201] }
+}
+
+test "the outer stream's failure cancels the search" {
+  stream = scripted([:send(1), :pause(15s), :break_down]).switch_map(slow_search)
+  expect collect(stream) == Received { items: [100], failure: broken }
+}
+
+test "with no queries, it completes" {
+  expect collect(from_list<Int>([]).switch_map(slow_search)) == Received { items: [] }
+}
