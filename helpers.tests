@@ -15,19 +15,21 @@ pub fn read_all<S: Stream>(
   edit subscription: Subscription<S>,
   page: BatchSize = unlimited,
 ) -> Received<S.Item> {
-  var items = List<S.Item>()
+  var items = List<S.Item>(), requested = Int(subscription.outstanding)
   loop {
     subscription.request(page)
-    before = items.size
+    requested += page
     while take subscription.next() is some(signal) {
       match take signal {
         :item(item) => items.push(item)
         :complete => return Received { items }
         :failed(failure) => return Received { items, failure }
       }
+
+      expect items.size <= requested
     }
 
-    expect items.size - before == page
+    expect items.size == requested
   }
 }
 

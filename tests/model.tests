@@ -1,0 +1,233 @@
+// Runs generated graphs for generated subscribers, in many orders of tasks, and compares what they
+// receive with what plain lists say that they should.
+import tasks
+import ../demand {
+  Crossed, Failure, Fetched, Listed, OneOf, Signal, Stream, Subscription, from_list, from_source,
+  merge_all,
+}
+import ../helpers { Received, Script, Step, broken, read_all }
+import ../hub { Hub }
+
+type Small = Int where 1 <= it <= 4
+type Count = Int where 0 <= it <= 6
+type ThreadNumber = Int where 0 <= it <= 2
+
+// Where a leaf of the graph runs. A source sleeps for that many seconds before each step.
+type Place = here | crossed(ThreadNumber, Small) | source(ThreadNumber, Small, Count)
+data Plan { count: Count, is_broken: Bool, place: Place }
+type Plans = List<Plan> where it.size <= 4
+
+type Action = request(Count) | next | try_next | next_batch(Small) | sleep(Count)
+type Actions = List<Action> where it.size <= 12
+
+// The subscriber takes its actions, and then reads the rest a page at a time.
+data Reader { actions: Actions, page: Small, thread: ThreadNumber, buffer: Small, is_remote: Bool }
+
+type Leaf = OneOf<Listed<Int>, OneOf<Crossed<Listed<Int>>, Fetched<Script>>>
+
+// Leaf 3's items are 300, 301 and so on.
+fn items_of(id: Int, plan: Plan) -> List<Int> { List.filled_by(plan.count, i => id * 100 + i) }
+
+fn failure_of(plan: Plan) -> Failure? {
+  if plan.is_broken { broken } else { none }
+}
+
+fn leaf(id: Int, plan: Plan) -> Leaf {
+  listed = from_list(items_of(id, plan), failure_of(plan))
+  match plan.place {
+    :here => :left(listed)
+    :crossed(thread, buffer) => :right(:left(listed.on_thread(thread, buffer)))
+    :source(thread, buffer, seconds) => {
+      pause = Step.pause(Duration.from_seconds(seconds))
+      var steps = Deque<Step>()
+      for item in items_of(id, plan) {
+        steps.push_back(pause)
+        steps.push_back(:send(item))
+      }
+
+      steps.push_back(pause)
+      if plan.is_broken { steps.push_back(:break_down) }
+      :right(:right(from_source(Script { steps }, thread, buffer)))
+    }
+  }
+}
+
+// The outer stream is always leaf 0, so its items are the numbers of the inner leaves.
+fn inner_plan(id: Int, plans: [Plan]) -> Plan {
+  plans.get(id) else Plan { count: 0, is_broken: false, place: :here }
+}
+
+fn inner_leaf(id: Int, plans: [Plan]) -> Leaf { leaf(id, inner_plan(id, plans)) }
+
+fn receive<S: Copy + Stream of Copy>(stream: S, reader: Reader) -> Received<S.Item> {
+  if reader.is_remote {
+    receive_here(stream.on_thread(reader.thread, reader.buffer), reader)
+  } else {
+    receive_here(stream, reader)
+  }
+}
+
+fn receive_here<S: Copy + Stream of Copy>(stream: S, reader: Reader) -> Received<S.Item> {
+  with Hub = stream.hub(threads: 3) {
+    simulate(only: [], () => stream.run((edit subscription) => {
+      received = follow(edit subscription, reader)
+      subscription.request(1)
+      _ = tasks.sleep(1m)
+      expect subscription.next() is none and stream.stats().open_lanes == 0
+      received
+    }))
+  }
+}
+
+// Keeps its own count of requests, and expects no signal to break the protocol.
+fn follow<S: Stream of Copy>(
+  edit subscription: Subscription<S>,
+  reader: Reader,
+) -> Received<S.Item> {
+  var received = Received<S.Item> { items: [] }, requested = 0, has_ended = false
+  for action in reader.actions {
+    var signal: Signal<List<S.Item>>? = none
+    match action {
+      :request(count) => {
+        subscription.request(count)
+        requested += count
+      }
+      :next => signal = as_batch(subscription.next())
+      :try_next => signal = as_batch(subscription.try_next())
+      :next_batch(size) => signal = subscription.next_batch(size)
+      :sleep(seconds) => _ = tasks.sleep(Duration.from_seconds(seconds))
+    }
+
+    expect not has_ended or signal is none
+    given = signal else continue
+    match given {
+      :item(items) => received.items.extend(items)
+      :complete => has_ended = true
+      :failed(failure) => (received.failure, has_ended) = (failure, true)
+    }
+
+    expect received.items.size <= requested
+    expect subscription.outstanding == requested - received.items.size
+  }
+
+  if has_ended { return received }
+  rest = read_all(edit subscription, reader.page)
+  Received { items: received.items + rest.items, failure: rest.failure }
+}
+
+fn as_batch<T: Copy + Owned>(signal: Signal<T>?) -> Signal<List<T>>? {
+  match try signal {
+    :item(item) => :item([item])
+    :complete => :complete
+    :failed(failure) => :failed(failure)
+  }
+}
+
+fn plain_zip(left: Received<Int>, right: Received<Int>) -> List<(Int, Int)> {
+  List.filled_by(min(left.items.size, right.items.size), i => (left.items[i], right.items[i]))
+}
+
+fn plain_leaf(id: Int, plan: Plan) -> Received<Int> {
+  Received { items: items_of(id, plan), failure: failure_of(plan) }
+}
+
+fn plain_concat(outer: Plan, inners: [Plan]) -> Received<Int> {
+  var items = List<Int>()
+  for id in 0..outer.count {
+    plan = inner_plan(id, inners)
+    items.extend(items_of(id, plan))
+    if plan.is_broken { return Received { items, failure: broken } }
+  }
+
+  Received { items, failure: failure_of(outer) }
+}
+
+// How many items came from that leaf. They have to be its first ones, in order.
+fn count_from(id: Int, plan: Plan, received: Received<Int>) -> Int {
+  own = received.items.filter(item => item / 100 == id)
+  expect own == items_of(id, plan).first_items(own.size)
+  own.size
+}
+
+fn is_odd(number: Int) -> Bool { number % 2 == 1 }
+
+fn tripled(number: Int) -> Int { number * 3 }
+
+test "map and filter agree with a list's" (plan: Plan, reader: Reader) {
+  items = items_of(1, plan).filter(is_odd).map(tripled)
+  expect receive(leaf(1, plan).filter(is_odd).map(tripled), reader)
+    == Received { items, failure: failure_of(plan) }
+}
+
+test "a merge interleaves its inputs, up to the end of one that fails" (
+  plans: Plans,
+  reader: Reader,
+) {
+  received = receive(merge_all(List.filled_by(plans.size, id => leaf(id, plans[id]))), reader)
+  counts = List.filled_by(plans.size, id => count_from(id, plans[id], received))
+  expect counts.sum() == received.items.size
+  if plans.any(plan => plan.is_broken) {
+    expect received.failure == broken
+    expect List
+      .filled_by(plans.size, id => id)
+      .any(id => plans[id].is_broken and counts[id] == plans[id].count)
+  } else {
+    expect received.failure is none and counts == plans.map(plan => plan.count)
+  }
+}
+
+test "a zip pairs by position, and ends as its shorter side does" (
+  left: Plan,
+  right: Plan,
+  reader: Reader,
+) {
+  received = receive(leaf(1, left).zip(leaf(2, right)), reader)
+  expect received.items == plain_zip(plain_leaf(1, left), plain_leaf(2, right))
+  shortest = [left, right].filter(plan => plan.count == received.items.size)
+  expect shortest.any(plan => failure_of(plan) == received.failure)
+}
+
+test "an expansion joins its inner streams in order" (
+  outer: Plan,
+  inners: Plans,
+  ahead: Count,
+  reader: Reader,
+) {
+  stream = leaf(0, outer).concat_map(inner_leaf(_, inners), ahead)
+  expect receive(stream, reader) == plain_concat(outer, inners)
+}
+
+test "a switch never goes back, and finishes its last source" (
+  outer: Plan,
+  inners: Plans,
+  reader: Reader,
+) {
+  received = receive(leaf(0, outer).switch_map(inner_leaf(_, inners)), reader)
+  plans = List.filled_by(outer.count, id => inner_plan(id, inners))
+  counts = List.filled_by(plans.size, id => count_from(id, plans[id], received))
+  expect received.items.is_sorted() and counts.sum() == received.items.size
+  if received.failure is none {
+    expect not outer.is_broken
+    expect plans.last()?.count == counts.last() and plans.last()?.is_broken != true
+  } else if not outer.is_broken {
+    // Some source was read to its failure, and nothing came from a later one.
+    expect List.filled_by(plans.size, id => id).any(id => {
+      plans[id].is_broken and counts[id] == plans[id].count and counts[id + 1..].sum() == 0
+    })
+  }
+}
+
+fn first_is_odd(pair: (Int, Int)) -> Bool { is_odd(pair.0) }
+
+test "operators can be stacked across threads" (
+  outer: Plan,
+  inners: Plans,
+  other: Plan,
+  ahead: Count,
+  reader: Reader,
+) {
+  expanded = leaf(0, outer).concat_map(inner_leaf(_, inners), ahead).on_thread(1, 2)
+  stream = merge_all([expanded.zip(leaf(9, other))]).filter(first_is_odd)
+  pairs = plain_zip(plain_concat(outer, inners), plain_leaf(9, other))
+  expect receive(stream, reader).items == pairs.filter(first_is_odd)
+}
