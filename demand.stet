@@ -15,7 +15,7 @@ import ./operators/switching
 import ./operators/values
 import ./operators/zipping
 import ./subscription
-import ./threads
+import ./workers
 
 // Why a stream failed. All streams share this type, so that sources from different teams can be
 // joined. `code` is for programs to match on, and `message` is for people.
@@ -96,9 +96,8 @@ pub type BatchSize = Size where it >= 1
 
 pub const default_buffer: BatchSize = 256
 
-// Threads are numbered from 0, which is the one that calls `run`. The runtime allows 256.
-pub type Thread = Int where 0 <= it < 256
-pub type ThreadCount = Int where 1 <= it <= 256
+// Threads are numbered as `cores.each` numbers them, so 0 is the one that main runs on.
+pub type Thread = Size
 
 // The numbers from `start` up to but not including `end`.
 pub fn range(start: Int, end: Int) -> Range { values.Range.new(start, end) }
@@ -186,41 +185,47 @@ pub type Subscription<S: Stream> = subscription.Subscription<S>
 // Request this many to receive everything.
 pub const unlimited: Size = 1 << 56
 
-// Returns the state that this stream's threads share, to be provided around `run`:
+// Returns the state that this stream's threads share. A package can't start threads, so the app
+// provides this around its own call of `cores.each`:
 //
-//     with Hub = stream.hub(threads: 2) { stream.run((edit subscription) => …) }
+//     with Hub = stream.hub(threads: 2) {
+//       cores.each(2, thread => stream.run(thread, (edit subscription) => …))
+//     }
 //
-// It serves any number of subscriptions to streams of this type. It's a panic if one of them names
-// a thread that isn't below `threads`.
-pub fn Stream.hub(self, threads: ThreadCount) -> Lanes<Self.Cargo> uses tasks { Lanes.new(threads) }
+// It serves any number of subscriptions to streams of this type, until it's stopped. It's a panic
+// if one of them names a thread that isn't below `threads`.
+pub fn Stream.hub(self, threads: Size) -> Lanes<Self.Cargo> uses tasks { Lanes.new(threads) }
 
-// The system refused to start a thread.
-pub data NoThread { thread: Thread }
-
-// Starts the hub's threads, subscribes on this one, and stops them when `subscriber` returns. Only
-// main's own task can call it.
-pub fn Stream.run<Self: Copy, R: Copy + Owned, E: Copy>(
+// Call this on each of the hub's threads. It serves that thread, and on thread 0 it also runs
+// `subscriber`. When that returns or fails, it stops the hub, and so all of the calls return.
+pub fn Stream.run<Self: Copy, E>(
   self,
-  subscriber: concurrent fn(edit Subscription<Self>) -> R fails E,
-) -> R fails E | NoThread uses tasks, Hub {
-  count = Hub<Self.Cargo>.thread_count()
-  with_threads(count, thread => @serve(thread), () => (copy self).subscribe(subscriber))
+  thread: Thread,
+  subscriber: fn(edit Subscription<Self>) fails E,
+) fails E uses tasks, Hub {
+  if thread > 0 { return @serve(thread) }
+
+  _ = tasks.all(
+    () => {
+      (copy self).subscribe(subscriber) catch failure {
+        @stop()
+        fail failure
+      }
+
+      @stop()
+    },
+    () => @serve(0),
+  )
 }
 
-// The next three functions are the parts of `run`, for an app that has several subscribers.
+// `serve`, `stop` and `subscribe` are the parts of `run`, for an app that has several subscribers.
 
-// Runs `serve` on each of `count` threads and `body` on this one, and cancels the calls of `serve`
-// when `body` returns. Only main's own task can call it.
-pub fn with_threads<R: Copy + Owned, E: Copy>(
-  count: ThreadCount,
-  serve: concurrent fn(Thread),
-  body: concurrent fn() -> R fails E,
-) -> R fails E | NoThread uses tasks {
-  threads.with_threads(count, serve, body)
-}
+// Runs the parts of this type of stream that are marked for `thread`, until the hub is stopped or
+// the task is canceled.
+pub fn Stream.serve(self, thread: Thread) uses tasks, Hub { workers.serve<Self.Cargo>(thread) }
 
-// Runs the parts of this type of stream that are marked for `thread`, until the task is canceled.
-pub fn Stream.serve(self, thread: Thread) uses tasks, Hub { threads.serve<Self.Cargo>(thread) }
+// Stops the hub for good. A crossing that hasn't ended then fails, with the code "interrupted".
+pub fn Stream.stop(self) uses Hub { Hub<Self.Cargo>.stop() }
 
 // Calls `subscriber` with a subscription that has requested nothing yet, and cancels that when it
 // returns or fails. Any task on any thread can call this.

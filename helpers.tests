@@ -1,3 +1,4 @@
+import cores
 import tasks
 import ./demand {
   BatchSize, Failure, Fetched, Items, Outlet, Progress, Source, Stream, Subscription, Thread,
@@ -33,13 +34,42 @@ pub fn read_all<S: Stream>(
   }
 }
 
-// Runs a stream on three threads, and expects it to leave no lane open.
+// Brings a result out of `cores.each`.
+port Outcome<R: Copy + Owned> {
+  put(take result: R)
+  get() -> R?
+}
+
+locked type Slot<R: Copy + Owned> { result: R? = none }
+
+Slot<R: Copy + Owned> is Outcome<R> {
+  fn put(edit self, take result: R) { @result = result }
+  fn get(self) -> R? { @result }
+}
+
+pub const thread_count = 3
+
+// Runs a stream as an app would, and returns its subscriber's result.
+pub fn run<S: Copy + Stream, R: Copy + Owned, E: Copy>(
+  stream: S,
+  subscriber: concurrent fn(edit Subscription<S>) -> R fails E,
+) -> R fails E {
+  with Outcome = Slot<R> {} {
+    cores.each(thread_count, thread => stream.run(thread, (edit subscription) => {
+      Outcome<R>.put(subscriber(edit subscription))
+    }))
+
+    Outcome<R>.get() else panic("thread 0 has run the subscriber")
+  }
+}
+
+// Runs a stream, and expects it to leave no lane open.
 pub fn collect<S: Copy + Stream of Copy>(
   stream: S,
   page: BatchSize = unlimited,
 ) -> Received<S.Item> {
-  with Hub = stream.hub(threads: 3) {
-    stream.run((edit subscription) => {
+  with Hub = stream.hub(thread_count) {
+    run(stream, (edit subscription) => {
       received = read_all(edit subscription, page)
       expect subscription.next() is none
       _ = tasks.sleep(1s)

@@ -8,7 +8,7 @@ pub module
 
 import tasks { Notify }
 import ./cargo { Cargo }
-import ./demand { End }
+import ./demand { End, Failure, Thread }
 
 // An id is never used twice, so a producer can't mistake a new lane for its own closed one.
 internal type LaneId = distinct Int
@@ -21,7 +21,7 @@ internal type LaneId = distinct Int
 // - `close`: the cargo is set to whatever the lane held, so that it's dropped outside the lock.
 // - `deliver`: the cargo holds that many items, and comes back empty or as none.
 internal type Call =
-  | open(Int)
+  | open(Thread)
   | request(LaneId, Size)
   | collect(LaneId)
   | close(LaneId)
@@ -35,8 +35,15 @@ internal data Worker { wake: Notify, stop: Notify }
 
 internal data Job<C> { lane: LaneId, cargo: C }
 
-// The keys that wake a thread when it has a job for an idle worker, and when it has too few.
-internal data Bells { job_posted: Notify, short_of_workers: Notify }
+// The keys that wake a thread when it has a job for an idle worker, when it has too few workers,
+// and when the hub is stopped.
+internal data Bells { job_posted: Notify, short_of_workers: Notify, stopped: Notify }
+
+// How a lane ends if its thread stops serving it.
+internal const interrupted = Failure {
+  code: "interrupted",
+  message: "the thread that ran this stream was stopped",
+}
 
 // `open_lanes` counts the crossings that are in use. `wakeups` counts the times that one side of a
 // lane has had to wake the other with items, an end or a request.
@@ -45,22 +52,23 @@ pub data Stats { open_lanes: Size, wakeups: Int }
 pub port Hub<C: Cargo> {
   internal call(caller: Notify, take call: Call, edit cargo: C?) -> Reply
   internal is_open(lane: LaneId) -> Bool
-  internal thread_count() -> Int
-  internal bells(thread: Int) -> Bells
+  internal stop()
+  internal is_stopped() -> Bool
+  internal bells(thread: Thread) -> Bells
 
   // Counts `count` more idle workers and returns true, if the thread has more jobs than those.
-  internal hire(thread: Int, count: Size) -> Bool
+  internal hire(thread: Thread, count: Size) -> Bool
 
   // Gives the thread's oldest job to an idle worker.
-  internal claim(thread: Int, worker: Worker) -> Job<C>?
+  internal claim(thread: Thread, worker: Worker) -> Job<C>?
 
   // Records that a worker has finished its job, or with -1 that an idle one has quit.
-  internal add_idle(thread: Int, change: Int)
+  internal add_idle(thread: Thread, change: Int)
   internal stats() -> Stats
 }
 
 type Lane<C: Cargo> {
-  thread: Int,
+  thread: Thread,
   consumer: Notify,
   producer: Worker? = none,
   // The job until it's claimed, and after that a buffer that holds `ready` items.
@@ -80,11 +88,18 @@ pub locked type Lanes<C: Cargo> {
   lanes: Map<LaneId, Lane<C>> = Map(),
   next_id: LaneId = 0,
   wakeups: Int = 0,
+  has_stopped: Bool = false,
 }
 
 internal fn Lanes.new(thread_count: Size) -> Lanes<C> {
   desks = List.filled_by(thread_count, _ => {
-    Desk { bells: Bells { job_posted: Notify.new(), short_of_workers: Notify.new() } }
+    Desk {
+      bells: Bells {
+        job_posted: Notify.new(),
+        short_of_workers: Notify.new(),
+        stopped: Notify.new(),
+      },
+    }
   })
 
   Lanes { desks }
@@ -109,18 +124,24 @@ pub Lanes<C: Cargo> is Hub<C> {
 
   fn is_open(self, lane: LaneId) -> Bool { @lanes.has(lane) }
 
-  fn thread_count(self) -> Int { @desks.size }
+  fn stop(edit self) uses tasks {
+    @has_stopped = true
+    for desk in @desks { desk.bells.stopped.wake_all() }
+    for _, lane in @lanes { lane.consumer.wake_all() }
+  }
 
-  fn bells(self, thread: Int) -> Bells { @desks[thread].bells }
+  fn is_stopped(self) -> Bool { @has_stopped }
 
-  fn hire(edit self, thread: Int, count: Size) -> Bool {
+  fn bells(self, thread: Thread) -> Bells { @desks[thread].bells }
+
+  fn hire(edit self, thread: Thread, count: Size) -> Bool {
     edit desk = @desks[thread]
     if not desk.is_short_of_workers() { return false }
     desk.idle_workers += count
     true
   }
 
-  fn claim(edit self, thread: Int, worker: Worker) -> Job<C>? uses tasks {
+  fn claim(edit self, thread: Thread, worker: Worker) -> Job<C>? uses tasks {
     edit desk = @desks[thread]
     id = try desk.unclaimed.pop_front()
     desk.idle_workers -= 1
@@ -133,7 +154,7 @@ pub Lanes<C: Cargo> is Hub<C> {
     Job { lane: id, cargo: lane.cargo.take() else panic("an unclaimed lane holds its job") }
   }
 
-  fn add_idle(edit self, thread: Int, change: Int) { @desks[thread].idle_workers += change }
+  fn add_idle(edit self, thread: Thread, change: Int) { @desks[thread].idle_workers += change }
 
   fn stats(self) -> Stats { Stats { open_lanes: @lanes.size, wakeups: @wakeups } }
 }
@@ -146,7 +167,7 @@ fn Desk.ring(self) {
   if @is_short_of_workers() { @bells.short_of_workers.wake_one() }
 }
 
-fn Lanes.open(edit self, consumer: Notify, thread: Int, take job: C?) -> LaneId {
+fn Lanes.open(edit self, consumer: Notify, thread: Thread, take job: C?) -> LaneId {
   edit desk = @desks.get(thread) else panic("a stream names a thread that its hub doesn't have")
   id = @next_id
   @next_id += 1
@@ -172,7 +193,7 @@ fn Lanes.collect(edit self, id: LaneId, edit buffer: C?) -> End? {
   lane.is_consumer_waiting = lane.ready == 0
   if lane.ready > 0 { swap(edit lane.cargo, edit buffer) }
   lane.ready = 0
-  lane.end
+  if @has_stopped and lane.end is none { :failed(interrupted) } else { lane.end }
 }
 
 fn Lanes.close(edit self, id: LaneId) -> C? {

@@ -1,6 +1,8 @@
 import tasks
 import ../demand { Crossed, Fetched, Range, from_list, from_source, range, unlimited }
-import ../helpers { Flood, Received, RequestLog, Requests, Script, broken, collect, scripted }
+import ../helpers {
+  Flood, Received, RequestLog, Requests, Script, broken, collect, run, scripted, thread_count,
+}
 import ../hub { Hub }
 
 with Requests = RequestLog {}
@@ -44,8 +46,8 @@ test "a failure in an expansion that was started ahead waits for its turn" {
 
 test "a slow expansion holds back the outer source" {
   stream = from_source(Flood {}, 1, buffer: 64).concat_map(stall, ahead: 3)
-  with Hub = stream.hub(threads: 2) {
-    stream.run((edit subscription) => {
+  with Hub = stream.hub(thread_count) {
+    run(stream, (edit subscription) => {
       subscription.request(unlimited)
       expect tasks.limit_waits(1m, () => subscription.next()) fails tasks.CancelReason.timed_out
       expect Requests.all().sum() == 64 + outer_batch and stream.stats().open_lanes == 1 + 4

@@ -5,8 +5,8 @@
 import tasks { Notify }
 import ../buffers
 import ../cargo { Cargo, Link, relay }
-import ../demand { BatchSize, End, Failure, Items, Status, Stream, Thread }
-import ../hub { Call, LaneId, Reply }
+import ../demand { BatchSize, End, Items, Status, Stream, Thread }
+import ../hub { Call, LaneId, Reply, interrupted }
 import ../input { Input }
 
 // A stream, on its way to the thread that will run it.
@@ -129,12 +129,7 @@ fn Producer.run(edit self, lane: LaneId, wake: Notify, link: Link<Parcel<S>>) {
 
   // The task was canceled. If the consumer is still there, it mustn't be left waiting.
   if owed is not none {
-    failure = Failure {
-      code: "interrupted",
-      message: "the thread that ran this stream was stopped",
-    }
-
-    _ = send(link, :deliver(lane, 0, :failed(failure)), none)
+    _ = send(link, :deliver(lane, 0, :failed(interrupted)), none)
   }
 }
 

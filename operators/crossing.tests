@@ -1,6 +1,7 @@
+import cores
 import tasks
-import ../demand { from_list, range, unlimited, with_threads }
-import ../helpers { Received, broken, collect, numbers, read_all }
+import ../demand { Failure, from_list, range, unlimited }
+import ../helpers { Received, broken, collect, numbers, read_all, run, thread_count }
 import ../hub { Hub }
 
 test "items cross in order, whatever the sizes of the buffer and the requests" {
@@ -16,8 +17,8 @@ test "items and then a failure cross several threads, in any order of tasks" {
 
 test "an end crosses without a request" {
   stream = from_list<Int>([], broken).on_thread(1)
-  with Hub = stream.hub(threads: 2) {
-    stream.run((edit subscription) => {
+  with Hub = stream.hub(thread_count) {
+    run(stream, (edit subscription) => {
       _ = subscription.try_next()
       _ = tasks.sleep(1s)
       expect subscription.try_next() == :failed(broken)
@@ -27,8 +28,8 @@ test "an end crosses without a request" {
 
 test "canceling closes every lane upstream" {
   stream = range(0, 1000).on_thread(1, 4).on_thread(2, 4)
-  with Hub = stream.hub(threads: 3) {
-    simulate(only: [], () => stream.run((edit subscription) => {
+  with Hub = stream.hub(thread_count) {
+    simulate(only: [], () => run(stream, (edit subscription) => {
       subscription.request(1)
       expect subscription.next() == :item(0) and stream.stats().open_lanes == 2
       subscription.cancel()
@@ -40,8 +41,8 @@ test "canceling closes every lane upstream" {
 
 test "a subscriber's failure stops the threads, and closes the lanes" {
   stream = range(0, 1000).on_thread(1, 4).on_thread(2, 4)
-  with Hub = stream.hub(threads: 3) {
-    expect stream.run((edit subscription) => {
+  with Hub = stream.hub(thread_count) {
+    expect run(stream, (edit subscription) => {
       subscription.request(1)
       if subscription.next() is not none { fail broken }
     }) fails Failure { code: "broken", .. }
@@ -52,45 +53,55 @@ test "a subscriber's failure stops the threads, and closes the lanes" {
 
 test "each side is woken about once for every half of the buffer" {
   stream = range(0, 6400).on_thread(1, buffer: 128)
-  with Hub = stream.hub(threads: 2) {
-    expect stream.run((edit subscription) => read_all(edit subscription, 1)).items.size == 6400
+  with Hub = stream.hub(thread_count) {
+    expect run(stream, (edit subscription) => read_all(edit subscription, 1)).items.size == 6400
     expect stream.stats().wakeups <= 2 * 6400 / 64 + 2
   }
 }
 
-test "several subscribers share the threads at the same time" {
+test "several subscribers on several threads share a hub at the same time" {
   stream = range(0, 6).on_thread(1, 2)
   with Hub = stream.hub(threads: 2) {
-    all = simulate(
-      only: [],
-      () => with_threads(
-        2,
-        thread => stream.serve(thread),
-        () => {
-          tasks.map_index(3, i => stream.subscribe((edit own) => read_all(edit own, i + 1)))
-        },
-      ),
-    )
-
-    expect all == List.filled(3, Received { items: numbers(0, 6) })
+    simulate(only: [], () => cores.each(2, thread => {
+      tasks.limit_waits(1h, () => {
+        _ = tasks.all(
+          () => tasks.each_index(2, i => {
+            received = stream.subscribe((edit own) => read_all(edit own, i + 1))
+            expect received == Received { items: numbers(0, 6) }
+          }),
+          () => stream.serve(thread),
+        )
+      })
+    }))
   }
 }
 
 test "a subscriber hears of it if the thread that feeds it stops serving" {
   stream = range(0, 1000).on_thread(1, 2)
   with Hub = stream.hub(threads: 2) {
-    received = with_threads(
-      2,
-      thread => tasks.limit_waits(1s, () => stream.serve(thread)),
+    cores.each(2, thread => {
+      if thread == 1 { return tasks.limit_waits(1s, () => stream.serve(1)) }
+      stream.subscribe((edit subscription) => {
+        _ = subscription.try_next()
+        _ = tasks.sleep(1m)
+        expect read_all(edit subscription) == Received { items: [0, 1], failure: interrupted }
+      })
+    })
+  }
+}
+
+test "stopping the hub fails the subscribers that are waiting, and any that come later" {
+  stream = range(0, 10).on_thread(0)
+  with Hub = stream.hub(threads: 1) {
+    (waiting, _) = tasks.all(
+      () => stream.subscribe((edit subscription) => read_all(edit subscription)),
       () => {
-        stream.subscribe((edit subscription) => {
-          _ = subscription.try_next()
-          _ = tasks.sleep(1m)
-          read_all(edit subscription)
-        })
+        _ = tasks.sleep(1s)
+        stream.stop()
       },
     )
 
-    expect received.items == [0, 1] and received.failure?.code == "interrupted"
+    later = stream.subscribe((edit subscription) => read_all(edit subscription))
+    expect waiting == Received { items: [], failure: interrupted } and later == waiting
   }
 }

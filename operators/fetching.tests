@@ -1,6 +1,8 @@
 import tasks
 import ../demand { Failure, Outlet, Progress, from_source, unlimited }
-import ../helpers { Flood, Received, RequestLog, Requests, broken, collect, scripted }
+import ../helpers {
+  Flood, Received, RequestLog, Requests, broken, collect, run, scripted, thread_count,
+}
 import ../hub { Hub }
 
 with Requests = RequestLog {}
@@ -28,8 +30,8 @@ test "items that were sent by a fetch that fails come before the failure" {
 
 test "a fast source stays a buffer ahead of a slow subscriber, and is asked in batches" {
   stream = from_source(Flood {}, 1, buffer: 8)
-  with Hub = stream.hub(threads: 2) {
-    stream.run((edit screen) => {
+  with Hub = stream.hub(thread_count) {
+    run(stream, (edit screen) => {
       for shown in 1..=20 {
         screen.request(1)
         expect screen.next() == :item(shown - 1)
@@ -42,8 +44,8 @@ test "a fast source stays a buffer ahead of a slow subscriber, and is asked in b
 
 test "an item isn't held up by its source's next wait, and a deadline loses nothing" {
   stream = scripted([:send(1), :pause(1h), :send(2)])
-  with Hub = stream.hub(threads: 2) {
-    stream.run((edit subscription) => {
+  with Hub = stream.hub(thread_count) {
+    run(stream, (edit subscription) => {
       subscription.request(unlimited)
       expect tasks.limit_waits(1m, () => subscription.next()) == :item(1)
       expect tasks.limit_waits(1m, () => subscription.next()) fails tasks.CancelReason.timed_out
@@ -69,8 +71,8 @@ Sleeper is Items, Source {
 
 test "canceling interrupts a source's wait" {
   stream = from_source(Sleeper {}, each(0, 1))
-  with Hub = stream.hub(threads: 2) {
-    stream.run((edit subscription) => {
+  with Hub = stream.hub(thread_count) {
+    run(stream, (edit subscription) => {
       _ = subscription.try_next()
       _ = tasks.sleep(10.5s)
       subscription.cancel()

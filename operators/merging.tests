@@ -1,6 +1,8 @@
 import tasks
 import ../demand { Range, from_list, from_source, merge_all, range, unlimited }
-import ../helpers { Flood, Received, RequestLog, Requests, broken, collect, numbers, scripted }
+import ../helpers {
+  Flood, Received, RequestLog, Requests, broken, collect, numbers, run, scripted, thread_count,
+}
 import ../hub { Hub }
 
 with Requests = RequestLog {}
@@ -42,8 +44,8 @@ test "a failure ends the merge, and cancels the other inputs" {
 
 test "an endless input doesn't keep the others from starting, or from being heard" {
   stream = from_source(Flood {}, 1).merge(scripted([:send(-1)], 0))
-  with Hub = stream.hub(threads: 2) {
-    stream.run((edit subscription) => {
+  with Hub = stream.hub(thread_count) {
+    run(stream, (edit subscription) => {
       _ = subscription.try_next()
       _ = tasks.sleep(1s)
       subscription.request(3)

@@ -1,6 +1,6 @@
 import tasks
 import ../demand { Crossed, Fetched, Range, from_list, range, unlimited }
-import ../helpers { Received, Script, Step, broken, collect, numbers, scripted }
+import ../helpers { Received, Script, Step, broken, collect, numbers, run, scripted, thread_count }
 import ../hub { Hub }
 
 // The results for query 1 are 100, 101 and so on.
@@ -23,8 +23,8 @@ test "a newer query cancels the search before it, and the last one is read to it
 
 test "results that were ready for a slow screen are dropped by a newer query" {
   stream = scripted([:send(1), :pause(10s), :send(2), :pause(1h)]).switch_map(instant_search)
-  with Hub = stream.hub(threads: 3) {
-    stream.run((edit screen) => {
+  with Hub = stream.hub(thread_count) {
+    run(stream, (edit screen) => {
       screen.request(3)
       expect screen.next() == :item(100)
       _ = tasks.sleep(1m)

@@ -1,6 +1,8 @@
 import tasks
 import ../demand { from_list, from_source, range, unlimited }
-import ../helpers { Flood, Received, RequestLog, Requests, broken, collect, scripted }
+import ../helpers {
+  Flood, Received, RequestLog, Requests, broken, collect, run, scripted, thread_count,
+}
 import ../hub { Hub }
 
 with Requests = RequestLog {}
@@ -29,8 +31,8 @@ test "if both sides end together, a failure wins" {
 
 test "a fast side doesn't run away from a silent one" {
   stream = from_source(Flood {}, 1, buffer: 8).zip(scripted([:pause(1h)]))
-  with Hub = stream.hub(threads: 2) {
-    stream.run((edit subscription) => {
+  with Hub = stream.hub(thread_count) {
+    run(stream, (edit subscription) => {
       subscription.request(unlimited)
       expect tasks.limit_waits(
         1m,

@@ -5,7 +5,7 @@ import ../demand {
   Crossed, Failure, Fetched, Listed, OneOf, Signal, Stream, Subscription, from_list, from_source,
   merge_all,
 }
-import ../helpers { Received, Script, Step, broken, read_all }
+import ../helpers { Received, Script, Step, broken, read_all, run, thread_count }
 import ../hub { Hub }
 
 type Small = Int where 1 <= it <= 4
@@ -68,8 +68,8 @@ fn receive<S: Copy + Stream of Copy>(stream: S, reader: Reader) -> Received<S.It
 }
 
 fn receive_here<S: Copy + Stream of Copy>(stream: S, reader: Reader) -> Received<S.Item> {
-  with Hub = stream.hub(threads: 3) {
-    simulate(only: [], () => stream.run((edit subscription) => {
+  with Hub = stream.hub(thread_count) {
+    simulate(only: [], () => run(stream, (edit subscription) => {
       received = follow(edit subscription, reader)
       subscription.request(1)
       _ = tasks.sleep(1m)

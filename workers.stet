@@ -1,64 +1,30 @@
-// The threads, and the tasks on them that do the hub's jobs.
+// The tasks that do the hub's jobs on one thread.
 //
 // Each job has a task to itself, so a stream that waits doesn't hold up the others on its thread.
 // These aren't `tasks.workers`, since that would copy every batch on its way through the hub, and
 // would leave a consumer waiting forever after a panic.
-import cores
 import tasks { Notify }
 import ./cargo { Cargo }
-import ./demand { NoThread, Thread, ThreadCount }
+import ./demand { Thread }
 import ./hub { Hub, Worker }
 
-locked port Crew = cores.Crew<Thread>
-locked port Shift = ShiftState { end, has_ended }
-
-type ShiftState { is_over: Bool = false }
-
-fn ShiftState.end(edit self, ended: Notify) {
-  @is_over = true
-  ended.wake_all()
-}
-
-fn ShiftState.has_ended(self) -> Bool { @is_over }
-
-internal fn with_threads<R: Copy + Owned, E: Copy>(
-  count: ThreadCount,
-  serve: concurrent fn(Thread),
-  body: concurrent fn() -> R fails E,
-) -> R fails E | NoThread {
-  ended = Notify.new()
-  with Crew = cores.Crew<Thread>.new(), Shift = ShiftState {} {
-    cores.with_threads(
-      Crew,
-      () => {
-        for thread in 1..count {
-          if not Crew.start(thread) { fail NoThread { thread } }
-        }
-
-        // If `body` fails, `cores.with_threads` cancels the other threads.
-        result = tasks.cancel_when(body, () => {
-          serve(0)
-          _ = tasks.sleep(forever)  // Returning would cancel `body`.
-        })
-
-        Shift.end(ended)
-        result
-      },
-      thread => tasks.cancel_when(
-        () => serve(thread),
-        () => { _ = ended.wait_until(() => Shift.has_ended()) },
-      ),
-    )
-  }
+// Does the thread's jobs until the hub is stopped or the task is canceled.
+internal fn serve<C: Cargo>(thread: Thread) {
+  bell = Hub<C>.bells(thread).stopped
+  tasks.cancel_when(
+    () => hire<C>(thread, 1),
+    () => { _ = bell.wait_until(() => Hub<C>.is_stopped()) },
+  )
 }
 
 // Hires `count` workers when the thread first runs short, twice as many the next time, and so on.
-internal fn serve<C: Cargo>(thread: Thread, count: Size = 1) {
+// allow(may-not-terminate): each call waits for more jobs than there are workers, and a cancel ends it.
+fn hire<C: Cargo>(thread: Thread, count: Size) {
   bell = Hub<C>.bells(thread).short_of_workers
   if tasks.is_canceled() or not bell.wait_until(() => Hub<C>.hire(thread, count)) { return }
   _ = tasks.all(
     () => tasks.each_index(count, _ => work<C>(thread)),
-    () => serve<C>(thread, count * 2),
+    () => hire<C>(thread, count * 2),
   )
 }
 
