@@ -4,6 +4,9 @@
 internal fn move_items<T: Owned>(edit from: Deque<T>, edit to: Deque<T>, count: Size) {
   require count <= from.size
 
+  if count > 0 and count == from.size and to.is_empty() { return swap(edit from, edit to) }
+
+  to.reserve(count)
   for _ in 0..count { to.push_back(pop(edit from)) }
 }
 

@@ -8,6 +8,10 @@ import ./demand { BatchSize, Signal, Status, Stream, default_buffer, unlimited }
 import ./hub { Hub }
 import ./input { Input }
 
+// A subscriber that never has to wait still has to notice a cancel, and let the streams that are
+// marked for its thread have their turn. Checking for that costs several times as much as an item.
+const items_between_yields = 16
+
 // Every method that returns a signal edits the subscription, so only one can run at a time.
 pub unique type Subscription<S: Stream> {
   input: Input<S>,
@@ -18,6 +22,7 @@ pub unique type Subscription<S: Stream> {
   pub readonly is_over: Bool = false,
   // Holds the items of one pull, and is empty between calls.
   arrived: Deque<S.Item> = Deque(),
+  items_until_yield: Size = 0,
 }
 
 internal fn subscribe<S: Stream, R: Owned, E>(
@@ -46,8 +51,8 @@ pub fn Subscription.cancel(edit self) uses Hub {
 }
 
 // Waits for the next signal. Returns none, without waiting, if the subscription is over, or if no
-// items are outstanding and the stream hasn't ended. It fails if the task is canceled or past its
-// deadline, and then no signal is lost.
+// items are outstanding and the stream hasn't ended. Once the task is canceled or past its
+// deadline, it fails in place of waiting, or within a few more items. No signal is lost by that.
 pub fn Subscription.next(edit self) -> Signal<S.Item>? fails CancelReason uses tasks, Hub {
   @wait_for_items(1)
   @take_signal()
@@ -71,13 +76,22 @@ pub fn Subscription.try_next(edit self) -> Signal<S.Item>? uses Hub {
 
 // Pulls until some items have arrived, or there's nothing to wait for.
 fn Subscription.wait_for_items(edit self, max_items: BatchSize) {
-  while not @is_over {
-    // The streams that are marked for this thread have to get their turn, even if it never waits.
+  if @is_over { return }
+
+  // Most calls find an item at once, and needn't pay for a yield or a watch.
+  if max_items < @items_until_yield {
+    @items_until_yield -= max_items
+    _ = @pull(max_items)
+    if not @arrived.is_empty() { return }
+  }
+
+  @items_until_yield = items_between_yields
+  wake = @wake
+  loop {
     if not tasks.yield_now() {
       fail tasks.cancel_reason() else panic("the task was canceled")
     }
 
-    wake = @wake
     is_done = wake.watch(watch => {
       status = @pull(max_items)
       if not @arrived.is_empty() or @outstanding == 0 or status is :ended(_) { return true }

@@ -68,6 +68,17 @@ test "a batch is limited by the requests, and by its own size" {
   })
 }
 
+test "a subscriber that never has to wait still notices its deadline" {
+  range(0, Int.max_value()).subscribe((edit numbers) => {
+    numbers.request(unlimited)
+    expect numbers.next() == :item(0)
+    expect tasks.limit_waits(1s, () => {
+      _ = tasks.sleep(1m)
+      for _ in 0..items_between_yields { _ = numbers.next() }
+    }) fails CancelReason.timed_out
+  })
+}
+
 test "nothing follows a cancel" {
   range(0, 10).subscribe((edit numbers) => {
     numbers.request(5)

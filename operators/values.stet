@@ -13,6 +13,7 @@ pub Range is Items, Stream {
 
   fn pull(edit self, wanted: Size, edit out: Deque<Int>, _link: Link<NoCargo>) -> Status {
     stop = if @next.checked_add(wanted) is some(sum) { min(sum, @end) } else { @end }
+    if @next < stop { out.reserve(stop - @next) }
     while @next < stop {
       out.push_back(@next)
       @next += 1
