@@ -1,0 +1,109 @@
+// Runs long streams on real threads, where the tests have only simulated ones. The buffers are
+// small, so that the threads put each other to sleep often, and a lost wakeup shows as a timeout.
+import cores
+import demand { Crossed, Range, Stream, Subscription, merge_all, range, unlimited }
+import tasks
+import demand/hub { Hub }
+
+const thread_count = 4
+
+fn check(holds: Bool, what: Str) {
+  if holds { return }
+  Log.line("failed: {what}")
+  panic("a check failed")
+}
+
+fn run<S: Copy + Stream of Copy, E: Copy>(
+  stream: S,
+  subscriber: concurrent fn(edit Subscription<S>) fails E,
+) {
+  cores.each(thread_count, thread => stream.run(thread, (edit subscription) => {
+    tasks.limit_waits(2m, () => subscriber(edit subscription))
+    check(subscription.is_over, "the stream ends")
+  }))
+
+  check(stream.stats().open_lanes == 0, "every lane is closed")
+}
+
+fn as_text(number: Int) -> Text { "item {number}" }
+
+fn page(number: Int, size: Int) -> Crossed<Range> {
+  range(number * size, (number + 1) * size).on_thread(number % thread_count, buffer: 3)
+}
+
+fn check_chain() {
+  count = 50_000
+  texts = range(0, count).on_thread(1, 1).map(as_text).on_thread(2, 2).on_thread(3, 5)
+  stream = range(0, count).on_thread(3, 2).zip(texts)
+  with Hub = stream.hub(thread_count) {
+    run(stream, (edit pairs) => {
+      var seen = 0
+      while not pairs.is_over {
+        requested = 1 + seen % 7
+        limit = seen + requested
+        pairs.request(requested)
+        while pairs.next() is some(:item((number, text))) {
+          check(number == seen and text == as_text(seen), "pairs come in order")
+          seen += 1
+        }
+
+        check(seen == min(limit, count), "exactly the requested items come")
+      }
+    })
+  }
+}
+
+fn check_expansion() {
+  stream = range(0, 10_000).on_thread(1, 4).concat_map(page(_, 5), ahead: 6)
+  with Hub = stream.hub(thread_count) {
+    run(stream, (edit numbers) => {
+      var seen = 0
+      numbers.request(unlimited)
+      while numbers.next() is some(:item(number)) {
+        check(number == seen, "expansions come in order")
+        seen += 1
+      }
+
+      check(seen == 50_000, "no expansion is lost")
+    })
+  }
+}
+
+fn check_switch() {
+  stream = range(0, 50_000).on_thread(1, 1).switch_map(page(_, 100))
+  with Hub = stream.hub(thread_count) {
+    run(stream, (edit numbers) => {
+      var last = -1
+      numbers.request(unlimited)
+      while numbers.next() is some(:item(number)) {
+        check(number == last + 1 or (number > last and number % 100 == 0), "a switch only goes on")
+        last = number
+      }
+
+      check(last == 50_000 * 100 - 1, "the last source is read to its end")
+    })
+  }
+}
+
+fn check_wide_merge(width: Int) {
+  stream = merge_all(List.filled_by(width, number => page(number, 10)))
+  with Hub = stream.hub(thread_count) {
+    run(stream, (edit numbers) => {
+      var seen = List.filled(width, 0)
+      numbers.request(unlimited)
+      while numbers.next() is some(:item(number)) {
+        check(number % 10 == seen[number / 10], "each input's items come in order")
+        seen[number / 10] += 1
+      }
+
+      check(seen.all(count => count == 10), "no input is lost")
+    })
+  }
+}
+
+fn main() {
+  check_chain()
+  check_expansion()
+  check_switch()
+  check_wide_merge(10_000)
+}
