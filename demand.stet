@@ -56,6 +56,7 @@ pub trait Stream: Items {
     edit out: Deque<Self.Item>,
     link: Link<Self.Cargo>,
   ) -> Status
+    claim old out.size <= out.size <= old out.size + wanted
 
   // Closes the stream's lanes. Its owner calls this once, when it has ended or is no longer wanted.
   internal concurrent cancel(edit self, _link: Link<Self.Cargo>) {}

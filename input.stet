@@ -13,6 +13,8 @@ internal fn Input.pull(
   edit out: Deque<S.Item>,
   link: Link<S.Cargo>,
 ) -> Status {
+  claim old out.size <= out.size <= old out.size + wanted
+
   if @end is some(end) { return :ended(end) }
   status = @stream.pull(wanted, edit out, link)
   if status is :ended(end) {

@@ -24,6 +24,12 @@ pub unique type Subscription<S: Stream> {
   arrived: Deque<S.Item> = Deque(),
   items_until_yield: Size = 0,
 }
+  // The stream never supplies an item that wasn't requested.
+  claim @arrived.size <= @outstanding
+  claim if @is_over { @arrived.is_empty() }
+  claim every pub method {
+    if old @is_over { @is_over }
+  }
 
 internal fn subscribe<S: Stream, R: Owned, E>(
   take stream: S,
@@ -41,12 +47,17 @@ internal fn subscribe<S: Stream, R: Owned, E>(
 
 // Allows `count` more items. Requests add up, as far as `unlimited`.
 pub fn Subscription.request(edit self, count: Size) {
+  claim @outstanding == min(old @outstanding + count, unlimited)
+
   @outstanding = min(@outstanding + count, unlimited)
 }
 
 // Stops the stream's sources. No signal follows, not even an end.
 pub fn Subscription.cancel(edit self) uses Hub {
+  claim @is_over and @outstanding == old @outstanding
+
   @input.cancel((call, edit cargo) => Hub<S.Cargo>.call(@wake, call, edit cargo))
+  @arrived.clear()
   @is_over = true
 }
 
@@ -54,6 +65,9 @@ pub fn Subscription.cancel(edit self) uses Hub {
 // items are outstanding and the stream hasn't ended. Once the task is canceled or past its
 // deadline, it fails in place of waiting, or within a few more items. No signal is lost by that.
 pub fn Subscription.next(edit self) -> Signal<S.Item>? fails CancelReason uses tasks, Hub {
+  claim @outstanding == old @outstanding - if succeeds { items_in(result) } else { 0 }
+  claim if succeeds { ends_once(old @is_over, result, @is_over) }
+
   @wait_for_items(1)
   @take_signal()
 }
@@ -64,18 +78,30 @@ pub fn Subscription.next_batch(
   edit self,
   max_items: BatchSize = default_buffer,
 ) -> Signal<List<S.Item>>? fails CancelReason uses tasks, Hub {
+  claim @outstanding == old @outstanding - if succeeds { items_in_batch(result) } else { 0 }
+  claim if succeeds { ends_once(old @is_over, result, @is_over) }
+
   @wait_for_items(max_items)
-  if @arrived.is_empty() { @take_end() } else { :item(replace(edit @arrived, Deque()).into_list()) }
+  if @arrived.is_empty() { return @take_end() }
+  batch = replace(edit @arrived, Deque()).into_list()
+  @outstanding -= batch.size
+  :item(batch)
 }
 
 // Like `next`, but never waits, and returns none if no signal is ready yet.
 pub fn Subscription.try_next(edit self) -> Signal<S.Item>? uses Hub {
+  claim @outstanding == old @outstanding - items_in(result)
+  claim ends_once(old @is_over, result, @is_over)
+
+  if @is_over { return none }
   _ = @pull(1)
   @take_signal()
 }
 
 // Pulls until some items have arrived, or there's nothing to wait for.
 fn Subscription.wait_for_items(edit self, max_items: BatchSize) {
+  claim @outstanding == old @outstanding and @is_over == old @is_over
+
   if @is_over { return }
 
   // Most calls find an item at once, and needn't pay for a yield or a watch.
@@ -105,23 +131,42 @@ fn Subscription.wait_for_items(edit self, max_items: BatchSize) {
 
 // Asks the stream for up to `max_items` of the outstanding items.
 fn Subscription.pull(edit self, max_items: BatchSize) -> Status {
-  wanted = min(max_items, @outstanding)
-  status = @input.pull(
+  proved require not @is_over
+  claim @outstanding == old @outstanding and not @is_over
+
+  wanted = min(max_items, @outstanding - @arrived.size)
+  @input.pull(
     wanted,
     edit @arrived,
     (call, edit cargo) => Hub<S.Cargo>.call(@wake, call, edit cargo),
   )
-  @outstanding -= @arrived.size
-  status
 }
 
 fn Subscription.take_signal(edit self) -> Signal<S.Item>? {
-  if @arrived.is_empty() { @take_end() } else { :item(buffers.pop(edit @arrived)) }
+  if @arrived.is_empty() { return @take_end() }
+  item = buffers.pop(edit @arrived)
+  @outstanding -= 1
+  :item(item)
 }
 
 // Returns the stream's end, if it has come, and never returns it again.
 fn Subscription.take_end<S: Stream, T>(edit self) -> Signal<T>? {
+  proved require @arrived.is_empty()
+
   if @is_over or @input.end is none { return none }
   @is_over = true
   if @input.end is some(:failed(failure)) { :failed(failure) } else { :complete }
+}
+
+spec fn items_in<T>(signal: Signal<T>?) -> Int {
+  if signal is some(:item(_)) { 1 } else { 0 }
+}
+
+spec fn items_in_batch<T>(signal: Signal<List<T>>?) -> Int {
+  if signal is some(:item(batch)) { batch.size } else { 0 }
+}
+
+// Nothing is returned once a subscription is over, and only returning an end makes it so.
+spec fn ends_once<T>(was_over: Bool, signal: Signal<T>?, is_over: Bool) -> Bool {
+  if was_over { signal is none } else { is_over == (signal is some(:complete | :failed(_))) }
 }

@@ -9,6 +9,7 @@ pub type Mapped<S: Stream, U: Owned> {
   convert: fn(S.Item) -> U,
   scratch: Deque<S.Item> = Deque(),
 }
+  claim @scratch.is_empty()
 
 pub fn Mapped.new(take upstream: S, take convert: fn(S.Item) -> U) -> Mapped<S, U> {
   Mapped { upstream, convert }
@@ -32,6 +33,7 @@ pub type Filtered<S: Stream> {
   keep: fn(S.Item) -> Bool,
   scratch: Deque<S.Item> = Deque(),
 }
+  claim @scratch.is_empty()
 
 pub fn Filtered.new(take upstream: S, take keep: fn(S.Item) -> Bool) -> Filtered<S> {
   Filtered { upstream, keep }

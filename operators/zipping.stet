@@ -9,6 +9,7 @@ import ../input { Input }
 
 // Between pulls, only one side has items that are unpaired.
 pub type Zipped<A: Stream, B: Stream> { left: Side<A>, right: Side<B> }
+  claim @left.unpaired.is_empty() or @right.unpaired.is_empty()
 
 type Side<S: Stream> { input: Input<S>, unpaired: Deque<S.Item> = Deque() }
 
@@ -29,7 +30,11 @@ pub Zipped<A: Stream, B: Stream> is Items, Stream {
     left = @left.fill(wanted, (call, edit cargo) => call_left(link, call, edit cargo))
     right = @right.fill(wanted, (call, edit cargo) => call_right(link, call, edit cargo))
     pairs = min(@left.unpaired.size, @right.unpaired.size)
-    for _ in 0..pairs {
+    spec (lefts, rights) = (@left.unpaired.size, @right.unpaired.size)
+    for paired in 0..pairs {
+      invariant out.size == old out.size + paired
+      invariant @left.unpaired.size == lefts - paired and @right.unpaired.size == rights - paired
+
       out.push_back((buffers.pop(edit @left.unpaired), buffers.pop(edit @right.unpaired)))
     }
 
@@ -44,6 +49,8 @@ pub Zipped<A: Stream, B: Stream> is Items, Stream {
 }
 
 fn Side.fill(edit self, wanted: Size, link: Link<S.Cargo>) -> Status {
+  claim @unpaired.size <= max(old @unpaired.size, wanted)
+
   @input.pull(max(wanted - @unpaired.size, 0), edit @unpaired, link)
 }
 
