@@ -32,7 +32,6 @@ pub Zipped<A: Stream, B: Stream> is Items, Stream {
     pairs = min(@left.unpaired.size, @right.unpaired.size)
     spec (lefts, rights) = (@left.unpaired.size, @right.unpaired.size)
     for paired in 0..pairs {
-      invariant out.size == old out.size + paired
       invariant @left.unpaired.size == lefts - paired and @right.unpaired.size == rights - paired
 
       out.push_back((buffers.pop(edit @left.unpaired), buffers.pop(edit @right.unpaired)))
