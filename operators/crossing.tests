@@ -105,3 +105,16 @@ test "stopping the hub fails the subscribers that are waiting, and any that come
     expect waiting == Received { items: [], failure: interrupted } and later == waiting
   }
 }
+
+test "streams of different types share threads, with a hub for each" {
+  digits = range(0, 3).on_thread(1)
+  letters = from_list<Text>(["a", "b"]).on_thread(1)
+  with Hub = digits.hub(threads: 2), Hub = letters.hub(threads: 2) {
+    simulate(only: [], () => cores.each(2, thread => {
+      _ = tasks.all(
+        () => digits.run(thread, (edit own) => expect read_all(edit own).items == [0, 1, 2]),
+        () => letters.run(thread, (edit own) => expect read_all(edit own).items == ["a", "b"]),
+      )
+    }))
+  }
+}

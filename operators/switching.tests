@@ -60,3 +60,7 @@ test "the outer stream's failure cancels the search" {
 test "with no queries, it completes" {
   expect collect(from_list<Int>([]).switch_map(slow_search)) == Received { items: [] }
 }
+
+test "a flood of queries is worked through, even while the search is silent" {
+  expect collect(range(0, 5000).switch_map(slow_search)).items == [499_900, 499_901]
+}
