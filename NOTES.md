@@ -1,8 +1,8 @@
 # Notes
 
 ## Open questions about the spec
-- Does "passes on nothing more from the old one" also cover items that a switch passed on earlier, and that now wait in the buffer of a zip or a thread crossing below it? I took it not to: the rule is about the switch's own output.
-- Does "errors come out in order" mean that an error waits behind the items before it? I took it to, so an error never overtakes an item of its own stream.
+- Does "passes on nothing more from the old one" also cover items that a switch passed on earlier, and that now wait in the buffer of a zip or a thread crossing below it? I took it not to: the rule is about the switch's own output. For the freshest screen, put the switch last, on the subscriber's thread.
+- Does "errors come out in order" mean that an error waits behind the items before it? I took it to, so an error never overtakes an item of its own stream. But a merge or a switch doesn't wait for its other inputs' items.
 
 ## Rules that must always hold
 1. I never receive more items than I requested.
@@ -10,5 +10,21 @@
 3. Nothing follows completion or an error.
 4. Once a switch accepts a newer source, it passes on nothing more from the old one.
 5. Items, errors and completion come out in order, and no item is lost or repeated on the way.
-6. A fast source can't flood me: it's never asked to get further ahead than the buffers that I chose.
+6. A fast source can't flood me: it's never asked to get further ahead than the fixed buffers between us.
 7. If I've requested an item that a source has produced, I get it. Nothing stays asleep with work to do.
+
+## Other rules that a user would notice
+- Nothing starts until the subscriber first reads. From then on, each crossing fills its buffer whether or not anything has been requested.
+- Completion and failures need no request, but come only after the items before them have been requested and read. A filter needs an outstanding request to get past items that it drops.
+- Requests add up, as far as `unlimited`. A request of 0 does nothing.
+- The operators on the subscriber's side of the last crossing run only while it's reading, so that's when a switch there accepts a newer source.
+- A crossing or a source that's marked for the subscriber's own thread runs when the subscriber waits, or every so often inside `next` and `next_batch`. `try_next` never gives it a turn.
+- A crossing sends its items in batches of up to half its buffer, and notices a cancel between batches. So give a small buffer to one whose `map` is slow.
+- A source's items leave when its `fetch` returns. A cancel interrupts the waits inside `fetch`, and the source is then dropped.
+- A merge fails as soon as it reaches a failure in any input, and cancels the others. A merge of no streams completes.
+- A zip ends as its shorter side does, and drops the other side's unpaired items and any failure behind them. If it finds both ends together, a failure wins over a completion.
+- In `concat_map`, the outer stream's failure comes after the expansions of all the items before it, and an expansion that was started early keeps its failure until its turn.
+- Of the outer items that a switch finds ready together, it expands only the last. It keeps reading its outer stream even when nothing is requested. That stream's failure ends the switch at once, and a replaced source's failure is dropped.
+- If a thread stops serving, or the hub is stopped, the crossings that it was running fail with the code "interrupted". A stopped hub can't be started again.
+- Naming a thread that the hub doesn't have is a panic, and so is sending more than `outlet.wanted`. A crossing whose thread never calls `run` or `serve` waits until it does.
+- A panic in a source or an operator's function ends the program.

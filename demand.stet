@@ -33,7 +33,8 @@ internal type End = complete | failed(Failure)
 // What a pull found, besides the items that it added.
 //
 // - `ready`: another pull may find more at once.
-// - `waiting`: the same pull would find nothing more until the caller is woken.
+// - `waiting`: no pull would find more until the caller is woken. After a pull of 0, that's only
+//   promised of another pull of 0.
 // - `ended`: the items that were just added are the last.
 internal type Status = ready | waiting | ended(End)
 
