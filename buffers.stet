@@ -1,19 +1,28 @@
-// Helpers for the buffers that items pass through.
+// The buffer that items wait in.
 
-// Moves the first `count` items of `from` to the back of `to`.
-internal fn move_items<T: Owned>(edit from: Deque<T>, edit to: Deque<T>, count: Size) {
-  require count <= from.size
-  claim to.size == old to.size + count and from.size == old from.size - count
+// Items that are put in all at once, and taken out one by one. They're kept in reverse, since
+// popping a List is much cheaper than popping a Deque.
+internal type Backlog<T: Owned> { reversed: List<T> }
 
-  if count > 0 and count == from.size and to.is_empty() { return swap(edit from, edit to) }
-
-  to.reserve(count)
-  for _ in 0..count { to.push_back(pop(edit from)) }
+internal fn Backlog.of(take items: List<T>) -> Backlog<T> {
+  items.reverse()
+  Backlog { reversed: items }
 }
 
-// Removes the first item of a buffer that's known to have one.
-internal inline fn pop<T: Owned>(edit buffer: Deque<T>) -> T {
-  claim buffer.size == old buffer.size - 1
+internal inline fn Backlog.size(self) -> Size { @reversed.size }
 
-  buffer.pop_front() else panic("the buffer's size was checked")
+internal inline fn Backlog.is_empty(self) -> Bool { @reversed.is_empty() }
+
+// Gives up the memory of an empty backlog, so that it can be filled again.
+internal inline fn Backlog.take_room(edit self) -> List<T> {
+  require @is_empty()
+
+  @reversed.take()
+}
+
+// Passes on up to `wanted` of the oldest items, and returns how many that was.
+internal inline fn Backlog.pass_on(edit self, wanted: Size, emit: fn(take T)) -> Size {
+  count = min(wanted, @reversed.size)
+  for _ in 0..count { emit(@reversed.pop() else panic("the size was checked")) }
+  count
 }

@@ -27,16 +27,19 @@ Failure is Shown {
   }
 }
 
-// How a stream ended.
-internal type End = complete | failed(Failure)
+// How a stream ended. The box keeps a Status small enough to be returned in registers.
+internal type End = complete | failed(Box<Failure>)
 
-// What a pull found, besides the items that it added.
+// What a pull found, besides the items that it passed on.
 //
 // - `ready`: another pull may find more at once.
 // - `waiting`: no pull would find more until the caller is woken. After a pull of 0, that's only
 //   promised of another pull of 0.
-// - `ended`: the items that were just added are the last.
+// - `ended`: the items that were just passed on are the last.
 internal type Status = ready | waiting | ended(End)
+
+// Takes the items of a pull, one by one.
+internal type Emit<T> = fn(take T)
 
 // How many items an operator may go through in one pull without filling it. It then returns
 // `ready`, so that an endless run of dropped items can't keep a cancel or another stream waiting.
@@ -49,15 +52,24 @@ pub trait Items: Owned { type Item: Owned }
 pub trait Stream: Items {
   type Cargo: Cargo
 
-  // Requests `wanted` items, and adds those that are ready to the back of `out`. A pull of 0 asks
-  // only whether the stream has ended. A stream that has ended is never pulled again.
+  // Requests `wanted` items, and passes those that are ready to `emit`, but never more. A pull of 0
+  // asks only whether the stream has ended. A stream that has ended is never pulled again.
   internal concurrent pull(
     edit self,
     wanted: Size,
-    edit out: Deque<Self.Item>,
+    emit: Emit<Self.Item>,
     link: Link<Self.Cargo>,
   ) -> Status
-    claim old out.size <= out.size <= old out.size + wanted
+
+  // A pull that puts its items in `batch`, which is empty.
+  internal concurrent fill(
+    edit self,
+    wanted: Size,
+    edit batch: List<Self.Item>,
+    link: Link<Self.Cargo>,
+  ) -> Status {
+    @pull(wanted, item => batch.push(item), link)
+  }
 
   // Closes the stream's lanes. Its owner calls this once, when it has ended or is no longer wanted.
   internal concurrent cancel(edit self, _link: Link<Self.Cargo>) {}

@@ -193,7 +193,7 @@ fn Lanes.collect(edit self, id: LaneId, edit buffer: C?) -> End? {
   lane.is_consumer_waiting = lane.ready == 0
   if lane.ready > 0 { swap(edit lane.cargo, edit buffer) }
   lane.ready = 0
-  if @has_stopped and lane.end is none { :failed(interrupted) } else { lane.end }
+  if @has_stopped and lane.end is none { :failed(Box.of(interrupted)) } else { lane.end }
 }
 
 fn Lanes.close(edit self, id: LaneId) -> C? {

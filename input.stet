@@ -1,33 +1,42 @@
 // An operator's or a subscriber's hold on a stream that it reads.
 import ./cargo { Link }
-import ./demand { End, Status, Stream }
+import ./demand { Emit, End, Status, Stream }
 
 // Once the stream has ended, this releases it and answers for it, so nothing can follow the end.
 internal type Input<S: Stream> { stream: S, pub readonly end: End? = none }
 
 internal fn Input.new(take stream: S) -> Input<S> { Input { stream } }
 
-internal fn Input.pull(
+internal inline fn Input.pull(
   edit self,
   wanted: Size,
-  edit out: Deque<S.Item>,
+  emit: Emit<S.Item>,
   link: Link<S.Cargo>,
 ) -> Status {
-  claim old out.size <= out.size <= old out.size + wanted
-
   if @end is some(end) { return :ended(end) }
-  status = @stream.pull(wanted, edit out, link)
-  if status is :ended(end) {
-    @stream.cancel(link)
-    @end = end
-  }
+  status = @stream.pull(wanted, emit, link)
+  if status is :ended(end) { @finish(end, link) }
+  status
+}
 
+internal inline fn Input.fill(
+  edit self,
+  wanted: Size,
+  edit batch: List<S.Item>,
+  link: Link<S.Cargo>,
+) -> Status {
+  if @end is some(end) { return :ended(end) }
+  status = @stream.fill(wanted, edit batch, link)
+  if status is :ended(end) { @finish(end, link) }
   status
 }
 
 // Releases the stream, which counts as complete from now on unless it had already ended.
 internal fn Input.cancel(edit self, link: Link<S.Cargo>) {
-  if @end is not none { return }
+  if @end is none { @finish(:complete, link) }
+}
+
+fn Input.finish(edit self, take end: End, link: Link<S.Cargo>) {
   @stream.cancel(link)
-  @end = :complete
+  @end = end
 }

@@ -3,10 +3,10 @@
 pub module
 
 import tasks { CancelReason, Notify }
-import ./buffers
-import ./demand { BatchSize, Signal, Status, Stream, default_buffer, unlimited }
+import ./demand { BatchSize, Emit, Signal, Status, Stream, default_buffer, unlimited }
 import ./hub { Hub }
 import ./input { Input }
+import ./pacer { Pacer }
 
 // A subscriber that never has to wait still has to notice a cancel, and let the streams that are
 // marked for its thread have their turn. Checking for that costs several times as much as an item.
@@ -20,13 +20,11 @@ pub unique type Subscription<S: Stream> {
   pub readonly outstanding: Size = 0,
   // Whether it has been canceled or has returned its end, so that it will return nothing more.
   pub readonly is_over: Bool = false,
-  // Holds the items of one pull, and is empty between calls.
-  arrived: Deque<S.Item> = Deque(),
   items_until_yield: Size = 0,
+  // The most items that the next batch makes room for before they have come.
+  batch_room: Size = 0,
+  pacer: Pacer = Pacer.new(),
 }
-  // The stream never supplies an item that wasn't requested.
-  claim @arrived.size <= @outstanding
-  claim if @is_over { @arrived.is_empty() }
   claim every pub method {
     if old @is_over { @is_over }
   }
@@ -57,19 +55,19 @@ pub fn Subscription.cancel(edit self) uses Hub {
   claim @is_over and @outstanding == old @outstanding
 
   @input.cancel((call, edit cargo) => Hub<S.Cargo>.call(@wake, call, edit cargo))
-  @arrived.clear()
   @is_over = true
 }
 
 // Waits for the next signal. Returns none, without waiting, if the subscription is over, or if no
 // items are outstanding and the stream hasn't ended. Once the task is canceled or past its
 // deadline, it fails in place of waiting, or within a few more items. No signal is lost by that.
-pub fn Subscription.next(edit self) -> Signal<S.Item>? fails CancelReason uses tasks, Hub {
+pub inline fn Subscription.next(edit self) -> Signal<S.Item>? fails CancelReason uses tasks, Hub {
   claim @outstanding == old @outstanding - if succeeds { items_in(result) } else { 0 }
   claim if succeeds { ends_once(old @is_over, result, @is_over) }
 
-  @wait_for_items(1)
-  @take_signal()
+  var arrived: S.Item? = none
+  @wait_for_items(1, item => arrived = item)
+  @signal(arrived)
 }
 
 // Like `next`, but returns all of the outstanding items that are ready, up to `max_items`, as one
@@ -81,9 +79,15 @@ pub fn Subscription.next_batch(
   claim @outstanding == old @outstanding - if succeeds { items_in_batch(result) } else { 0 }
   claim if succeeds { ends_once(old @is_over, result, @is_over) }
 
-  @wait_for_items(max_items)
-  if @arrived.is_empty() { return @take_end() }
-  batch = replace(edit @arrived, Deque()).into_list()
+  var batch = List<S.Item>()
+  room = min(min(max_items, @outstanding), @batch_room)
+  @wait_for_items(max_items, item => {
+    if batch.is_empty() { batch.reserve_exact(room) }
+    batch.push(item)
+  })
+
+  if batch.is_empty() { return @take_end() }
+  @batch_room = 2 * batch.size
   @outstanding -= batch.size
   :item(batch)
 }
@@ -94,68 +98,63 @@ pub fn Subscription.try_next(edit self) -> Signal<S.Item>? uses Hub {
   claim ends_once(old @is_over, result, @is_over)
 
   if @is_over { return none }
-  _ = @pull(1)
-  @take_signal()
+  var arrived: S.Item? = none
+  _ = @pull(1, item => arrived = item)
+  @signal(arrived)
 }
 
 // Pulls until some items have arrived, or there's nothing to wait for.
-fn Subscription.wait_for_items(edit self, max_items: BatchSize) {
+inline fn Subscription.wait_for_items(edit self, max_items: BatchSize, emit: Emit<S.Item>) {
   claim @outstanding == old @outstanding and @is_over == old @is_over
 
   if @is_over { return }
-
-  // Most calls find an item at once, and needn't pay for a yield or a watch.
-  if max_items < @items_until_yield {
-    @items_until_yield -= max_items
-    _ = @pull(max_items)
-    if not @arrived.is_empty() { return }
-  }
-
-  @items_until_yield = items_between_yields
-  wake = @wake
+  if max_items < @items_until_yield { @items_until_yield -= max_items } else { @yield() }
   loop {
-    if not tasks.yield_now() {
-      fail tasks.cancel_reason() else panic("the task was canceled")
-    }
-
-    is_done = wake.watch(watch => {
-      status = @pull(max_items)
-      if not @arrived.is_empty() or @outstanding == 0 or status is :ended(_) { return true }
-      if status is :waiting { _ = watch.wait() }
-      false
+    var has_items = false
+    status = @pull(max_items, item => {
+      has_items = true
+      emit(item)
     })
 
-    if is_done { return }
+    if has_items { return }
+    if @outstanding == 0 or status is :ended(_) { return @yield() }
+
+    // A pull never waits, so no wake since it began can be missed.
+    if status is :waiting { _ = @wake.wait() }
+    @yield()
+  }
+}
+
+// Lets other tasks run if they're due, and fails if this one is canceled.
+fn Subscription.yield(edit self) {
+  @items_until_yield = items_between_yields
+  if not @pacer.tick() {
+    fail tasks.cancel_reason() else panic("the task was canceled")
   }
 }
 
 // Asks the stream for up to `max_items` of the outstanding items.
-fn Subscription.pull(edit self, max_items: BatchSize) -> Status {
+inline fn Subscription.pull(edit self, max_items: BatchSize, emit: Emit<S.Item>) -> Status {
   proved require not @is_over
-  claim @outstanding == old @outstanding and not @is_over
 
-  wanted = min(max_items, @outstanding - @arrived.size)
   @input.pull(
-    wanted,
-    edit @arrived,
+    min(max_items, @outstanding),
+    emit,
     (call, edit cargo) => Hub<S.Cargo>.call(@wake, call, edit cargo),
   )
 }
 
-fn Subscription.take_signal(edit self) -> Signal<S.Item>? {
-  if @arrived.is_empty() { return @take_end() }
-  item = buffers.pop(edit @arrived)
+inline fn Subscription.signal(edit self, take arrived: S.Item?) -> Signal<S.Item>? {
+  item = take arrived else return @take_end()
   @outstanding -= 1
   :item(item)
 }
 
 // Returns the stream's end, if it has come, and never returns it again.
 fn Subscription.take_end<S: Stream, T>(edit self) -> Signal<T>? {
-  proved require @arrived.is_empty()
-
   if @is_over or @input.end is none { return none }
   @is_over = true
-  if @input.end is some(:failed(failure)) { :failed(failure) } else { :complete }
+  if @input.end is some(:failed(failure)) { :failed(failure.value) } else { :complete }
 }
 
 spec fn items_in<T>(signal: Signal<T>?) -> Int {

@@ -1,8 +1,7 @@
 // Ordered expansion: each item of an outer stream becomes an inner stream, and those are read one
 // after another.
-import ../buffers
 import ../cargo { Either, Link, call_left, call_right }
-import ../demand { Items, Status, Stream, max_steps }
+import ../demand { Emit, Items, Status, Stream, max_steps }
 import ../input { Input }
 
 // The outer stream is asked for this many items, each time that the last ones have been expanded.
@@ -33,17 +32,22 @@ pub Concatenated<S: Stream, Inner: Stream> is Items, Stream {
   fn pull(
     edit self,
     wanted: Size,
-    edit out: Deque<Inner.Item>,
+    emit: Emit<Inner.Item>,
     link: Link<Either<S.Cargo, Inner.Cargo>>,
   ) -> Status {
-    before = out.size
+    var missing = wanted
     for _ in 0..max_steps {
-      outer = @expand_more(edit out, link)
+      outer = @expand_more(emit, link)
       var inner: Status = :waiting
       if edit @inners.first() is some(current) {
-        missing = wanted - (out.size - before)
-        inner =
-          current.pull(missing, edit out, (call, edit cargo) => call_right(link, call, edit cargo))
+        inner = current.pull(
+          missing,
+          item => {
+            missing -= 1
+            emit(item)
+          },
+          (call, edit cargo) => call_right(link, call, edit cargo),
+        )
       } else if outer is :ended(_) {
         return outer
       }
@@ -51,7 +55,7 @@ pub Concatenated<S: Stream, Inner: Stream> is Items, Stream {
       match inner {
         :ended(:complete) => _ = @inners.pop_front()
         :ended(:failed(_)) | :ready => return inner
-        :waiting => return if out.size > before or outer is :ready { :ready } else { :waiting }
+        :waiting => return if missing < wanted or outer is :ready { :ready } else { :waiting }
       }
     }
 
@@ -67,27 +71,28 @@ pub Concatenated<S: Stream, Inner: Stream> is Items, Stream {
 }
 
 // Starts as many inner streams as there's room for. If the outer stream has too few items for that,
-// it returns that stream's status. It adds nothing to `out`.
+// it returns that stream's status. It passes nothing to `emit`.
 fn Concatenated.expand_more(
   edit self,
-  edit out: Deque<Inner.Item>,
+  emit: Emit<Inner.Item>,
   link: Link<Either<S.Cargo, Inner.Cargo>>,
 ) -> Status {
   while @inners.size <= @ahead {
     if @unexpanded.is_empty() {
       status = @outer.pull(
         outer_batch,
-        edit @unexpanded,
+        item => @unexpanded.push_back(item),
         (call, edit cargo) => call_left(link, call, edit cargo),
       )
       if @unexpanded.is_empty() { return status }
     }
 
-    var inner = Input.new(@expand(buffers.pop(edit @unexpanded)))
+    item = @unexpanded.pop_front() else panic("it was just found to have an item")
+    var inner = Input.new(@expand(item))
 
     // Its Input remembers an early end until its turn comes.
     if not @inners.is_empty() {
-      _ = inner.pull(0, edit out, (call, edit cargo) => call_right(link, call, edit cargo))
+      _ = inner.pull(0, emit, (call, edit cargo) => call_right(link, call, edit cargo))
     }
 
     @inners.push_back(inner)

@@ -2,10 +2,11 @@
 //
 // The consumer requests a buffer's worth of items when it starts, and afterward only as many as it
 // has passed on. So the items in the lane and at both of its ends never add up to more than that.
+import hint
 import tasks { Notify }
-import ../buffers
+import ../buffers { Backlog }
 import ../cargo { Cargo, Link, relay }
-import ../demand { BatchSize, End, Items, Status, Stream, Thread }
+import ../demand { BatchSize, Emit, End, Items, Status, Stream, Thread }
 import ../hub { Call, LaneId, Reply, interrupted }
 import ../input { Input }
 
@@ -18,14 +19,14 @@ pub type Crossed<S: Stream> {
   stage: Stage<S>,
   buffer: BatchSize,
   // The items that have been collected from the lane, and then the end if that came with them.
-  collected: Deque<S.Item> = Deque(),
+  collected: Backlog<S.Item> = Backlog.of([]),
   end: End? = none,
   // How many items have been passed on since the last request.
   passed_on: Size = 0,
 }
 
 // `upstream` is for the crossings inside S.
-pub type Parcel<S: Stream> = job(Box<Producer<S>>) | items(Deque<S.Item>) | upstream(S.Cargo)
+pub type Parcel<S: Stream> = job(Box<Producer<S>>) | items(List<S.Item>) | upstream(S.Cargo)
 
 pub fn Crossed.new(take stream: S, thread: Thread, buffer: BatchSize) -> Crossed<S> {
   producer = Producer { input: Input.new(stream), buffer }
@@ -39,18 +40,12 @@ pub Crossed<S: Stream> is Items, Stream {
   Item = S.Item
   Cargo = Parcel<S>
 
-  fn pull(edit self, wanted: Size, edit out: Deque<S.Item>, link: Link<Parcel<S>>) -> Status {
-    lane = if @stage is :running(id) { id } else { @start(link) }
-    if @collected.is_empty() and @end is none { @collect(lane, link) }
-
-    count = min(wanted, @collected.size)
-    buffers.move_items(edit @collected, edit out, count)
-    if @end is some(end) {
-      if @collected.is_empty() { return :ended(end) }
-    } else {
-      @replenish(lane, count, link)
-    }
-
+  inline fn pull(edit self, wanted: Size, emit: Emit<S.Item>, link: Link<Parcel<S>>) -> Status {
+    if @collected.is_empty() { @collect(link) }
+    count = @collected.pass_on(wanted, emit)
+    @passed_on += count
+    if @passed_on * 2 >= @buffer { @replenish(link) }
+    if @collected.is_empty() and take @end.take() is some(end) { return :ended(end) }
     if count > 0 { :ready } else { :waiting }
   }
 
@@ -68,24 +63,27 @@ fn Crossed.start(edit self, link: Link<Parcel<S>>) -> LaneId {
   lane
 }
 
-fn Crossed.collect(edit self, lane: LaneId, link: Link<Parcel<S>>) {
-  :collected(end) = take exchange(link, :collect(lane), edit @collected)
+fn Crossed.collect(edit self, link: Link<Parcel<S>>) {
+  hint.no_inline()
+  lane = if @stage is :running(id) { id } else { @start(link) }
+  var items = @collected.take_room()
+  :collected(end) = take exchange(link, :collect(lane), edit items)
     else panic("the hub answers a collect with the lane's end")
+  @collected = Backlog.of(items)
   @end = end
 }
 
-fn Crossed.replenish(edit self, lane: LaneId, count: Size, link: Link<Parcel<S>>) {
-  @passed_on += count
-  if @passed_on < half(@buffer) { return }
-  _ = send(link, :request(lane, @passed_on), none)
+fn Crossed.replenish(edit self, link: Link<Parcel<S>>) {
+  hint.no_inline()
+  if @end is none and @stage is :running(lane) { _ = send(link, :request(lane, @passed_on), none) }
   @passed_on = 0
 }
 
 pub Parcel<S: Stream> is Cargo {
   fn absorb(edit self, edit later: Parcel<S>) {
     if edit self is :items(to) and edit later is :items(from) {
-      count = from.size
-      buffers.move_items(edit from, edit to, count)
+      from.reverse()
+      while take from.pop() is some(item) { to.push(item) }
     } else if edit self is :upstream(to) and edit later is :upstream(from) {
       to.absorb(edit from)
     } else {
@@ -105,13 +103,12 @@ pub Parcel<S: Stream> is Cargo {
 
 // Pulls and delivers until the stream ends, the lane is closed or the task is canceled.
 fn Producer.run(edit self, lane: LaneId, wake: Notify, link: Link<Parcel<S>>) {
-  var batch = Deque<S.Item>(), owed: Size? = 0
+  var batch = List<S.Item>(), owed: Size? = 0
   while owed is some(count) and tasks.yield_now() {
     owed = wake.watch(watch => {
       wanted = min(count, half(@buffer))
-      batch.reserve(@buffer)
       status =
-        @input.pull(wanted, edit batch, (call, edit cargo) => call_upstream(link, call, edit cargo))
+        @input.fill(wanted, edit batch, (call, edit cargo) => call_upstream(link, call, edit cargo))
 
       // A source whose wait was cut short may wrongly think that it has finished.
       if tasks.is_canceled() { return count }
@@ -129,7 +126,7 @@ fn Producer.run(edit self, lane: LaneId, wake: Notify, link: Link<Parcel<S>>) {
 
   // The task was canceled. If the consumer is still there, it mustn't be left waiting.
   if owed is not none {
-    _ = send(link, :deliver(lane, 0, :failed(interrupted)), none)
+    _ = send(link, :deliver(lane, 0, :failed(Box.of(interrupted))), none)
   }
 }
 
@@ -139,12 +136,8 @@ fn send<S: Stream>(link: Link<Parcel<S>>, take call: Call, take parcel: Parcel<S
 }
 
 // Lends `buffer` to the hub, which may swap it for another or keep it.
-fn exchange<S: Stream>(
-  link: Link<Parcel<S>>,
-  take call: Call,
-  edit buffer: Deque<S.Item>,
-) -> Reply {
-  var cargo: Parcel<S>? = :items(replace(edit buffer, Deque()))
+fn exchange<S: Stream>(link: Link<Parcel<S>>, take call: Call, edit buffer: List<S.Item>) -> Reply {
+  var cargo: Parcel<S>? = :items(buffer.take())
   reply = link(call, edit cargo)
   if take cargo is some(:items(returned)) { buffer = returned }
   reply

@@ -1,15 +1,8 @@
 // The operators that look at one item at a time.
-//
-// Each has a scratch buffer, which is empty between pulls and never holds more than was requested.
 import ../cargo { Link }
-import ../demand { Items, Status, Stream, max_steps }
+import ../demand { Emit, Items, Status, Stream, max_steps }
 
-pub type Mapped<S: Stream, U: Owned> {
-  upstream: S,
-  convert: fn(S.Item) -> U,
-  scratch: Deque<S.Item> = Deque(),
-}
-  claim @scratch.is_empty()
+pub type Mapped<S: Stream, U: Owned> { upstream: S, convert: fn(S.Item) -> U }
 
 pub fn Mapped.new(take upstream: S, take convert: fn(S.Item) -> U) -> Mapped<S, U> {
   Mapped { upstream, convert }
@@ -19,21 +12,14 @@ pub Mapped<S: Stream, U: Owned> is Items, Stream {
   Item = U
   Cargo = S.Cargo
 
-  fn pull(edit self, wanted: Size, edit out: Deque<U>, link: Link<S.Cargo>) -> Status {
-    status = @upstream.pull(wanted, edit @scratch, link)
-    while @scratch.pop_front() is some(item) { out.push_back(@convert(item)) }
-    status
+  fn pull(edit self, wanted: Size, emit: Emit<U>, link: Link<S.Cargo>) -> Status {
+    @upstream.pull(wanted, item => emit(@convert(item)), link)
   }
 
   fn cancel(edit self, link: Link<S.Cargo>) { @upstream.cancel(link) }
 }
 
-pub type Filtered<S: Stream> {
-  upstream: S,
-  keep: fn(S.Item) -> Bool,
-  scratch: Deque<S.Item> = Deque(),
-}
-  claim @scratch.is_empty()
+pub type Filtered<S: Stream> { upstream: S, keep: fn(S.Item) -> Bool }
 
 pub fn Filtered.new(take upstream: S, take keep: fn(S.Item) -> Bool) -> Filtered<S> {
   Filtered { upstream, keep }
@@ -44,20 +30,19 @@ pub Filtered<S: Stream> is Items, Stream {
   Cargo = S.Cargo
 
   // Requests again to make up for the items that it drops.
-  fn pull(edit self, wanted: Size, edit out: Deque<S.Item>, link: Link<S.Cargo>) -> Status {
+  fn pull(edit self, wanted: Size, emit: Emit<S.Item>, link: Link<S.Cargo>) -> Status {
     var missing = wanted, examined = 0
     loop {
-      status = @upstream.pull(missing, edit @scratch, link)
-      count = @scratch.size
-      while take @scratch.pop_front() is some(item) {
+      before = examined
+      status = @upstream.pull(missing, item => {
+        examined += 1
         if @keep(item) {
-          out.push_back(item)
           missing -= 1
+          emit(item)
         }
-      }
+      }, link)
 
-      examined += count
-      if status is not :ready or count == 0 or missing == 0 or examined >= max_steps {
+      if missing == 0 or status is not :ready or examined == before or examined >= max_steps {
         return status
       }
     }

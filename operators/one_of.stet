@@ -1,6 +1,6 @@
 // A stream whose type is chosen while the program runs.
 import ../cargo { Either, Link, call_left, call_right }
-import ../demand { Items, Status, Stream }
+import ../demand { Emit, Items, Status, Stream }
 
 pub type OneOf<A: Stream, B: Stream + Items of A.Item> = left(A) | right(B)
 
@@ -11,13 +11,12 @@ pub OneOf<A: Stream, B: Stream + Items of A.Item> is Items, Stream {
   fn pull(
     edit self,
     wanted: Size,
-    edit out: Deque<A.Item>,
+    emit: Emit<A.Item>,
     link: Link<Either<A.Cargo, B.Cargo>>,
   ) -> Status {
     match edit self {
-      :left(a) => a.pull(wanted, edit out, (call, edit cargo) => call_left(link, call, edit cargo))
-      :right(b) =>
-        b.pull(wanted, edit out, (call, edit cargo) => call_right(link, call, edit cargo))
+      :left(a) => a.pull(wanted, emit, (call, edit cargo) => call_left(link, call, edit cargo))
+      :right(b) => b.pull(wanted, emit, (call, edit cargo) => call_right(link, call, edit cargo))
     }
   }
 

@@ -3,7 +3,7 @@
 // The switch has no buffer of inner items. They stay in their own stream until they're requested,
 // so they're dropped with it.
 import ../cargo { Either, Link, call_left, call_right }
-import ../demand { Items, Status, Stream, max_steps }
+import ../demand { Emit, Items, Status, Stream, max_steps }
 import ../input { Input }
 
 // The outer stream is asked for this many items at a time, of which only the last is kept.
@@ -13,8 +13,6 @@ pub type Switched<S: Stream, Inner: Stream> {
   outer: Input<S>,
   expand: fn(S.Item) -> Inner,
   current: Input<Inner>? = none,
-  // Empty between pulls.
-  scratch: Deque<S.Item> = Deque(),
 }
 
 pub fn Switched.new(take outer: S, take expand: fn(S.Item) -> Inner) -> Switched<S, Inner> {
@@ -29,7 +27,7 @@ pub Switched<S: Stream, Inner: Stream> is Items, Stream {
   fn pull(
     edit self,
     wanted: Size,
-    edit out: Deque<Inner.Item>,
+    emit: Emit<Inner.Item>,
     link: Link<Either<S.Cargo, Inner.Cargo>>,
   ) -> Status {
     (latest, outer) = @read_outer((call, edit cargo) => call_left(link, call, edit cargo))
@@ -40,7 +38,7 @@ pub Switched<S: Stream, Inner: Stream> is Items, Stream {
     }
 
     edit current = @current else return outer
-    match current.pull(wanted, edit out, (call, edit cargo) => call_right(link, call, edit cargo)) {
+    match current.pull(wanted, emit, (call, edit cargo) => call_right(link, call, edit cargo)) {
       :ended(:failed(failure)) => :ended(:failed(failure))
       :ended(:complete) => outer
       :ready => :ready
@@ -59,12 +57,15 @@ pub Switched<S: Stream, Inner: Stream> is Items, Stream {
 fn Switched.read_outer(edit self, link: Link<S.Cargo>) -> (S.Item?, Status) {
   var latest: S.Item? = none, examined = 0
   loop {
-    status = @outer.pull(outer_batch, edit @scratch, link)
-    examined += @scratch.size
-    last = @scratch.pop_back() else return (latest, status)
-    latest = last
-    @scratch.clear()
-    if status is not :ready or examined >= max_steps { return (latest, status) }
+    before = examined
+    status = @outer.pull(outer_batch, item => {
+      latest = item
+      examined += 1
+    }, link)
+
+    if status is not :ready or examined == before or examined >= max_steps {
+      return (latest, status)
+    }
   }
 }
 

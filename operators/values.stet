@@ -1,7 +1,7 @@
 // Streams whose items are already at hand.
 import ../cargo { Link, NoCargo }
-import ../demand { End, Failure, Items, Status, Stream }
-import ../buffers
+import ../demand { Emit, End, Failure, Items, Status, Stream }
+import ../buffers { Backlog }
 
 pub type Range { next: Int, end: Int }
 
@@ -11,31 +11,27 @@ pub Range is Items, Stream {
   Item = Int
   Cargo = NoCargo
 
-  fn pull(edit self, wanted: Size, edit out: Deque<Int>, _link: Link<NoCargo>) -> Status {
+  fn pull(edit self, wanted: Size, emit: Emit<Int>, _link: Link<NoCargo>) -> Status {
     stop = if @next.checked_add(wanted) is some(sum) { min(sum, @end) } else { @end }
-    if @next < stop { out.reserve(stop - @next) }
-    while @next < stop {
-      out.push_back(@next)
-      @next += 1
-    }
-
+    for number in @next..stop { emit(number) }
+    @next = max(@next, stop)
     if @next >= @end { :ended(:complete) } else { ready_unless_idle(wanted) }
   }
 }
 
-pub type Listed<T: Owned> { items: Deque<T>, end: End }
+pub type Listed<T: Owned> { items: Backlog<T>, end: End }
 
 pub fn Listed.new(take items: List<T>, take failure: Failure?) -> Listed<T> {
-  end: End = if take failure is some(cause) { :failed(cause) } else { :complete }
-  Listed { items: Deque.of(items), end }
+  end: End = if take failure is some(cause) { :failed(Box.of(cause)) } else { :complete }
+  Listed { items: Backlog.of(items), end }
 }
 
 pub Listed<T: Owned> is Items, Stream {
   Item = T
   Cargo = NoCargo
 
-  fn pull(edit self, wanted: Size, edit out: Deque<T>, _link: Link<NoCargo>) -> Status {
-    buffers.move_items(edit @items, edit out, min(wanted, @items.size))
+  fn pull(edit self, wanted: Size, emit: Emit<T>, _link: Link<NoCargo>) -> Status {
+    _ = @items.pass_on(wanted, emit)
     if @items.is_empty() { :ended(@end) } else { ready_unless_idle(wanted) }
   }
 }

@@ -2,14 +2,13 @@
 //
 // Each side is asked for what it lacks to make the wanted number of pairs. So a fast side is never
 // further ahead of a slow one than the largest pull.
-import ../buffers
 import ../cargo { Either, Link, call_left, call_right }
-import ../demand { End, Items, Status, Stream }
+import ../demand { Emit, End, Items, Status, Stream }
 import ../input { Input }
 
 // Between pulls, only one side has items that are unpaired.
 pub type Zipped<A: Stream, B: Stream> { left: Side<A>, right: Side<B> }
-  claim @left.unpaired.is_empty() or @right.unpaired.is_empty()
+  tested claim @left.unpaired.is_empty() or @right.unpaired.is_empty()
 
 type Side<S: Stream> { input: Input<S>, unpaired: Deque<S.Item> = Deque() }
 
@@ -24,21 +23,34 @@ pub Zipped<A: Stream, B: Stream> is Items, Stream {
   fn pull(
     edit self,
     wanted: Size,
-    edit out: Deque<(A.Item, B.Item)>,
+    emit: Emit<(A.Item, B.Item)>,
     link: Link<Either<A.Cargo, B.Cargo>>,
   ) -> Status {
-    left = @left.fill(wanted, (call, edit cargo) => call_left(link, call, edit cargo))
-    right = @right.fill(wanted, (call, edit cargo) => call_right(link, call, edit cargo))
-    pairs = min(@left.unpaired.size, @right.unpaired.size)
-    spec (lefts, rights) = (@left.unpaired.size, @right.unpaired.size)
-    for paired in 0..pairs {
-      invariant @left.unpaired.size == lefts - paired and @right.unpaired.size == rights - paired
+    left_lacks = @left.lack(wanted)
+    right_lacks = @right.lack(wanted)
+    var has_paired = false
+    left = @left.input.pull(
+      left_lacks,
+      item => {
+        other = @right.unpaired.pop_front() else return @left.unpaired.push_back(item)
+        has_paired = true
+        emit((item, other))
+      },
+      (call, edit cargo) => call_left(link, call, edit cargo),
+    )
 
-      out.push_back((buffers.pop(edit @left.unpaired), buffers.pop(edit @right.unpaired)))
-    }
+    right = @right.input.pull(
+      right_lacks,
+      item => {
+        other = @left.unpaired.pop_front() else return @right.unpaired.push_back(item)
+        has_paired = true
+        emit((other, item))
+      },
+      (call, edit cargo) => call_right(link, call, edit cargo),
+    )
 
     if joint_end(@left.end(), @right.end()) is some(end) { return :ended(end) }
-    if pairs > 0 or left is :ready or right is :ready { :ready } else { :waiting }
+    if has_paired or left is :ready or right is :ready { :ready } else { :waiting }
   }
 
   fn cancel(edit self, link: Link<Either<A.Cargo, B.Cargo>>) {
@@ -47,11 +59,8 @@ pub Zipped<A: Stream, B: Stream> is Items, Stream {
   }
 }
 
-fn Side.fill(edit self, wanted: Size, link: Link<S.Cargo>) -> Status {
-  claim @unpaired.size <= max(old @unpaired.size, wanted)
-
-  @input.pull(max(wanted - @unpaired.size, 0), edit @unpaired, link)
-}
+// How many more items this side needs for that many pairs.
+fn Side.lack(self, pairs: Size) -> Size { max(pairs - @unpaired.size, 0) }
 
 // A side's end counts once all of its items have been paired.
 fn Side.end(self) -> End? {

@@ -1,9 +1,10 @@
 // Runs generated graphs for generated subscribers, in many orders of tasks, and compares what they
 // receive with what plain lists say that they should.
 import tasks
+import ../cargo { Link }
 import ../demand {
-  Crossed, Failure, Fetched, Listed, OneOf, Signal, Stream, Subscription, from_list, from_source,
-  merge_all,
+  Crossed, Emit, Failure, Fetched, Items, Listed, OneOf, Signal, Status, Stream, Subscription,
+  from_list, from_source, merge_all,
 }
 import ../helpers { Received, Script, Step, broken, read_all, run, thread_count }
 import ../hub { Hub }
@@ -59,11 +60,33 @@ fn inner_plan(id: Int, plans: [Plan]) -> Plan {
 
 fn inner_leaf(id: Int, plans: [Plan]) -> Leaf { leaf(id, inner_plan(id, plans)) }
 
+// Expects each pull of a stream to pass on no more than it was asked for.
+type Counted<S: Stream> { stream: S }
+
+Counted<S: Stream> is Items, Stream {
+  Item = S.Item
+  Cargo = S.Cargo
+
+  fn pull(edit self, wanted: Size, emit: Emit<S.Item>, link: Link<S.Cargo>) -> Status {
+    var count = 0
+    status = @stream.pull(wanted, item => {
+      count += 1
+      emit(item)
+    }, link)
+
+    expect count <= wanted
+    status
+  }
+
+  fn cancel(edit self, link: Link<S.Cargo>) { @stream.cancel(link) }
+}
+
 fn receive<S: Copy + Stream of Copy>(stream: S, reader: Reader) -> Received<S.Item> {
+  counted = Counted { stream }
   if reader.is_remote {
-    receive_here(stream.on_thread(reader.thread, reader.buffer), reader)
+    receive_here(counted.on_thread(reader.thread, reader.buffer), reader)
   } else {
-    receive_here(stream, reader)
+    receive_here(counted, reader)
   }
 }
 
