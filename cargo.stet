@@ -4,7 +4,8 @@
 // So each stream names a cargo type, which is a variant of everything that can cross inside it. A
 // call to the hub is wrapped in those variants on its way out, and unwrapped on its way back.
 import tasks { Notify }
-import ./hub { Call, LaneId, Reply }
+import ./calls { Call, Reply }
+import ./hub { Address }
 
 // How a stream calls the hub.
 internal type Link<C> = fn(take Call, edit C?) -> Reply
@@ -14,7 +15,7 @@ pub trait Cargo: Owned {
   absorb(edit self, edit later: Self) uses nothing
 
   // Does the job that this cargo holds, which is to be the producer of `lane`.
-  concurrent produce(edit self, lane: LaneId, wake: Notify, link: Link<Self>)
+  concurrent produce(edit self, lane: Address, wake: Notify, link: Link<Self>)
 }
 
 // The cargo of a stream that has no crossings. It's never sent.
@@ -22,11 +23,11 @@ pub type NoCargo {}
 
 pub NoCargo is Cargo {
   fn absorb(edit self, edit _later: NoCargo) {}
-  fn produce(edit self, _lane: LaneId, _wake: Notify, _link: Link<NoCargo>) {}
+  fn produce(edit self, _lane: Address, _wake: Notify, _link: Link<NoCargo>) {}
 }
 
 // Makes a call for an inner stream, through the link of the stream around it.
-internal fn relay<Inner: Owned, Outer: Owned>(
+internal inline fn relay<Inner: Owned, Outer: Owned>(
   link: Link<Outer>,
   take call: Call,
   edit cargo: Inner?,
@@ -54,7 +55,7 @@ pub Either<A: Cargo, B: Cargo> is Cargo {
     }
   }
 
-  fn produce(edit self, lane: LaneId, wake: Notify, link: Link<Either<A, B>>) {
+  fn produce(edit self, lane: Address, wake: Notify, link: Link<Either<A, B>>) {
     match edit self {
       :left(job) => job.produce(lane, wake, (call, edit cargo) => call_left(link, call, edit cargo))
       :right(job) =>
@@ -63,7 +64,7 @@ pub Either<A: Cargo, B: Cargo> is Cargo {
   }
 }
 
-internal fn call_left<A: Cargo, B: Cargo>(
+internal inline fn call_left<A: Cargo, B: Cargo>(
   link: Link<Either<A, B>>,
   take call: Call,
   edit cargo: A?,
@@ -80,7 +81,7 @@ internal fn call_left<A: Cargo, B: Cargo>(
   )
 }
 
-internal fn call_right<A: Cargo, B: Cargo>(
+internal inline fn call_right<A: Cargo, B: Cargo>(
   link: Link<Either<A, B>>,
   take call: Call,
   edit cargo: B?,

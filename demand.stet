@@ -3,6 +3,7 @@
 pub module
 
 import tasks
+import ./calls
 import ./cargo { Cargo, Link }
 import ./hub { Hub, Lanes, Stats }
 import ./operators/concatenating
@@ -208,7 +209,7 @@ pub const unlimited: Size = 1 << 56
 //
 // It serves any number of subscriptions to streams of this type, until it's stopped. It's a panic
 // if one of them names a thread that isn't below `threads`.
-pub fn Stream.hub(self, threads: Size) -> Lanes<Self.Cargo> uses tasks { Lanes.new(threads) }
+pub fn Stream.hub(self, threads: Size) -> Lanes<Self.Cargo> uses tasks { hub.new(threads) }
 
 // Call this on each of the hub's threads. It serves that thread, and on thread 0 it also runs
 // `subscriber`. When that returns or fails, it stops the hub, and so all of the calls return.
@@ -239,7 +240,7 @@ pub fn Stream.run<Self: Copy, E>(
 pub fn Stream.serve(self, thread: Thread) uses tasks, Hub { workers.serve<Self.Cargo>(thread) }
 
 // Stops the hub for good. A crossing that hasn't ended then fails, with the code "interrupted".
-pub fn Stream.stop(self) uses Hub { Hub<Self.Cargo>.stop() }
+pub fn Stream.stop(self) uses tasks, Hub { calls.stop<Self.Cargo>() }
 
 // Calls `subscriber` with a subscription that has requested nothing yet, and cancels that when it
 // returns or fails. Any task on any thread can call this.
@@ -251,7 +252,7 @@ pub fn Stream.subscribe<R: Owned, E>(
 }
 
 // Reports on the hub that serves this type of stream.
-pub fn Stream.stats(self) -> Stats uses Hub { Hub<Self.Cargo>.stats() }
+pub fn Stream.stats(self) -> Stats uses Hub { calls.stats<Self.Cargo>() }
 
 // These appear in the type of a hub. An app doesn't need to name them.
 pub type NoCargo = cargo.NoCargo

@@ -1,43 +1,15 @@
 // The only state that threads share: a lane for each crossing that's in use.
 //
-// A lane has one consumer and one producer, which are tasks. The consumer opens the lane with a job
-// for some thread, and a worker on that thread claims the job and becomes the producer. Requests go
-// one way and batches of items go the other. A side is woken only if it has found nothing to do.
+// The lanes are spread over stripes, which each have their own lock, so the two ends of a lane
+// seldom meet anyone else there. A thread that finds a lock taken loses far more time than the call
+// would have taken. So an operation only says who needs waking, and calls.stet does that afterward.
 
 pub module
 
 import tasks { Notify }
 import ./cargo { Cargo }
 import ./demand { End, Failure, Thread }
-
-// An id is never used twice, so a producer can't mistake a new lane for its own closed one.
-internal type LaneId = distinct Int
-
-// A call from either end of a lane. Each comes with a cargo, which the hub may exchange.
-//
-// - `open`: the cargo is a job for that thread.
-// - `request`: the producer may deliver that many more items.
-// - `collect`: the cargo is an empty buffer, which is swapped for the delivered items, if any.
-// - `close`: the cargo is set to whatever the lane held, so that it's dropped outside the lock.
-// - `deliver`: the cargo holds that many items, and comes back empty or as none.
-internal type Call =
-  | open(Thread)
-  | request(LaneId, Size)
-  | collect(LaneId)
-  | close(LaneId)
-  | deliver(LaneId, Size, End?)
-
-// `owed` answers a delivery with the number of items that have been requested and not delivered.
-internal type Reply = done | opened(LaneId) | collected(End?) | owed(Size) | closed
-
-// The keys that wake a worker when its lane has new requests, and when its lane is closed.
-internal data Worker { wake: Notify, stop: Notify }
-
-internal data Job<C> { lane: LaneId, cargo: C }
-
-// The keys that wake a thread when it has a job for an idle worker, when it has too few workers,
-// and when the hub is stopped.
-internal data Bells { job_posted: Notify, short_of_workers: Notify, stopped: Notify }
+import ./lane { Closing, Collection, Delivery, Keys, Lane }
 
 // How a lane ends if its thread stops serving it.
 internal const interrupted = Failure {
@@ -49,197 +21,167 @@ internal const interrupted = Failure {
 // lane has had to wake the other with items, an end or a request.
 pub data Stats { open_lanes: Size, wakeups: Int }
 
+// Where a lane is kept.
+internal data Address { stripe: u32, at: u32 }
+
+// The keys that wake a thread when it has a lane with no worker, and when the hub is stopped.
+internal data Bells { lane_added: Notify, stopped: Notify }
+
+// Each operation's first argument picks a stripe. A thread's number picks the one with its desk.
 pub port Hub<C: Cargo> {
-  internal call(caller: Notify, take call: Call, edit cargo: C?) -> Reply
-  internal is_open(lane: LaneId) -> Bool
-  internal stop()
-  internal is_stopped() -> Bool
-  internal bells(thread: Thread) -> Bells
+  internal stripe_count(stripe: Int) -> Size
+  internal stats(stripe: Int) -> Stats
 
-  // Counts `count` more idle workers and returns true, if the thread has more jobs than those.
-  internal hire(thread: Thread, count: Size) -> Bool
+  // Stops one stripe, and returns the keys of all who need to hear of it.
+  internal stop(stripe: Int) -> List<Notify>
+  internal is_stopped(stripe: Int) -> Bool
+  internal bells(thread: Int) -> Bells
 
-  // Gives the thread's oldest job to an idle worker.
-  internal claim(thread: Thread, worker: Worker) -> Job<C>?
+  // Takes one of the thread's free lanes, or adds one.
+  internal reserve(thread: Int) -> Address
+  internal release(thread: Int, lane: Address)
+  internal lane_count(thread: Int) -> Size
 
-  // Records that a worker has finished its job, or with -1 that an idle one has quit.
-  internal add_idle(thread: Thread, change: Int)
-  internal stats() -> Stats
+  // Where the thread's lane with that number is, or will be.
+  internal address(thread: Int, number: Size) -> Address
+
+  // These are the methods of Lane. `open` also says whether the hub has stopped.
+  internal keys(stripe: Int, at: u32) -> Keys
+  internal open(stripe: Int, at: u32, consumer: Notify, count: Size, edit job: C?) -> (Notify, Bool)
+  internal claim(stripe: Int, at: u32) -> C?
+  internal request(stripe: Int, at: u32, count: Size) -> Notify?
+  internal collect(stripe: Int, at: u32, edit buffer: C?) -> Collection
+  internal close(stripe: Int, at: u32, edit leftovers: C?) -> Closing
+  internal deliver(stripe: Int, at: u32, count: Size, take end: End?, edit batch: C?) -> Delivery?
+  internal is_abandoned(stripe: Int, at: u32) -> Bool
 }
 
-type Lane<C: Cargo> {
-  thread: Thread,
-  consumer: Notify,
-  producer: Worker? = none,
-  // The job until it's claimed, and after that a buffer that holds `ready` items.
-  cargo: C?,
-  ready: Size = 0,
-  owed: Size = 0,
-  end: End? = none,
-  is_consumer_waiting: Bool = false,
-  is_producer_waiting: Bool = false,
-}
+// A thread's lanes. The last one to be freed is used first, since it's likeliest to be in a cache.
+type Desk { thread: Thread, bells: Bells, lane_count: Size = 0, free: List<Address> = [] }
 
-// One thread's jobs and workers.
-type Desk { bells: Bells, unclaimed: Deque<LaneId> = Deque(), idle_workers: Size = 0 }
-
-pub locked type Lanes<C: Cargo> {
-  desks: List<Desk>,
-  lanes: Map<LaneId, Lane<C>> = Map(),
-  next_id: LaneId = 0,
-  wakeups: Int = 0,
+// Whatever changes often is boxed, so that it doesn't share a cache line with the next stripe.
+pub locked type Stripe<C: Cargo> {
+  thread_count: Size,
+  stripe_count: Size,
+  desk: Box<Desk>?,
+  lanes: List<Box<Lane<C>>> = [],
   has_stopped: Bool = false,
 }
 
-internal fn Lanes.new(thread_count: Size) -> Lanes<C> {
-  desks = List.filled_by(thread_count, _ => {
-    Desk {
-      bells: Bells {
-        job_posted: Notify.new(),
-        short_of_workers: Notify.new(),
-        stopped: Notify.new(),
-      },
+pub type Lanes<C: Cargo> = List<Stripe<C>>
+
+// More stripes than this would share locks.
+const max_locks = 128
+
+internal fn new<C: Cargo>(thread_count: Size) -> Lanes<C> {
+  owners = max(thread_count, 1)
+  stripe_count = owners * max(max_locks / owners, 1)
+  List.filled_by(stripe_count, stripe => {
+    var desk: Box<Desk>? = none
+    if stripe < thread_count {
+      desk = Box.of(Desk {
+        thread: stripe,
+        bells: Bells { lane_added: Notify.new(), stopped: Notify.new() },
+      })
     }
+
+    Stripe { thread_count, stripe_count, desk }
   })
-
-  Lanes { desks }
 }
 
-pub Lanes<C: Cargo> is Hub<C> {
-  fn call(edit self, caller: Notify, take call: Call, edit cargo: C?) -> Reply uses tasks {
-    match take call {
-      :open(thread) => :opened(@open(caller, thread, cargo.take()))
-      :request(id, count) => {
-        @request(id, count)
-        :done
-      }
-      :collect(id) => :collected(@collect(id, edit cargo))
-      :close(id) => {
-        cargo = @close(id)
-        :done
-      }
-      :deliver(id, count, end) => @deliver(id, count, end, edit cargo)
+pub Stripe<C: Cargo> is Hub<C> {
+  fn stripe_count(self, _stripe: Int) -> Size { @stripe_count }
+
+  fn stats(self, _stripe: Int) -> Stats {
+    Stats {
+      open_lanes: @lanes.count(lane => lane.is_open()),
+      wakeups: @lanes.sum(lane => lane.wakeups),
     }
   }
 
-  fn is_open(self, lane: LaneId) -> Bool { @lanes.has(lane) }
-
-  fn stop(edit self) uses tasks {
+  fn stop(edit self, _stripe: Int) -> List<Notify> {
     @has_stopped = true
-    for desk in @desks { desk.bells.stopped.wake_all() }
-    for _, lane in @lanes { lane.consumer.wake_all() }
+    var keys = @lanes.filter_map(lane => lane.consumer)
+    if @desk is some(desk) { keys.push(desk.bells.stopped) }
+    keys
   }
 
-  fn is_stopped(self) -> Bool { @has_stopped }
+  fn is_stopped(self, _stripe: Int) -> Bool { @has_stopped }
 
-  fn bells(self, thread: Thread) -> Bells { @desks[thread].bells }
+  fn bells(self, thread: Int) -> Bells { desk_of(@desk, thread).bells }
 
-  fn hire(edit self, thread: Thread, count: Size) -> Bool {
-    edit desk = @desks[thread]
-    if not desk.is_short_of_workers() { return false }
-    desk.idle_workers += count
-    true
+  fn reserve(edit self, thread: Int) -> Address uses tasks {
+    edit desk = desk_of(edit @desk, thread)
+    if desk.free.pop() is some(lane) { return lane }
+    number = desk.lane_count
+    desk.lane_count += 1
+    desk.bells.lane_added.wake_all()
+    @locate(thread, number)
   }
 
-  fn claim(edit self, thread: Thread, worker: Worker) -> Job<C>? uses tasks {
-    edit desk = @desks[thread]
-    id = try desk.unclaimed.pop_front()
-    desk.idle_workers -= 1
+  fn release(edit self, thread: Int, lane: Address) { desk_of(edit @desk, thread).free.push(lane) }
 
-    // Two quick wakes may both have gone to this worker.
-    if not desk.unclaimed.is_empty() { desk.ring() }
+  fn lane_count(self, thread: Int) -> Size { desk_of(@desk, thread).lane_count }
 
-    edit lane = @lanes.get(id) else panic("closing a lane withdraws its job")
-    lane.producer = worker
-    Job { lane: id, cargo: lane.cargo.take() else panic("an unclaimed lane holds its job") }
+  fn address(self, thread: Int, number: Size) -> Address { @locate(thread, number) }
+
+  fn keys(edit self, _stripe: Int, at: u32) -> Keys uses tasks {
+    @add_lanes_through(at)
+    @lanes[at].keys
   }
 
-  fn add_idle(edit self, thread: Thread, change: Int) { @desks[thread].idle_workers += change }
-
-  fn stats(self) -> Stats { Stats { open_lanes: @lanes.size, wakeups: @wakeups } }
-}
-
-fn Desk.is_short_of_workers(self) -> Bool { @unclaimed.size > @idle_workers }
-
-// Has somebody come for the unclaimed jobs.
-fn Desk.ring(self) {
-  if @idle_workers > 0 { @bells.job_posted.wake_one() }
-  if @is_short_of_workers() { @bells.short_of_workers.wake_one() }
-}
-
-fn Lanes.open(edit self, consumer: Notify, thread: Thread, take job: C?) -> LaneId {
-  edit desk = @desks.get(thread) else panic("a stream names a thread that its hub doesn't have")
-  id = @next_id
-  @next_id += 1
-  @lanes[id] = Lane { thread, consumer, cargo: job }
-  desk.unclaimed.push_back(id)
-  desk.ring()
-  id
-}
-
-fn Lanes.request(edit self, id: LaneId, count: Size) {
-  edit lane = @lanes.get(id) else panic("only its consumer closes a lane")
-  lane.owed += count
-  if lane.is_producer_waiting and lane.producer is some(producer) {
-    lane.is_producer_waiting = false
-    producer.wake.wake_all()
-    @wakeups += 1
-  }
-}
-
-// The end is returned with the last items, since it's recorded only after they were delivered.
-fn Lanes.collect(edit self, id: LaneId, edit buffer: C?) -> End? {
-  edit lane = @lanes.get(id) else panic("only its consumer closes a lane")
-  lane.is_consumer_waiting = lane.ready == 0
-  if lane.ready > 0 { swap(edit lane.cargo, edit buffer) }
-  lane.ready = 0
-  if @has_stopped and lane.end is none { :failed(Box.of(interrupted)) } else { lane.end }
-}
-
-fn Lanes.close(edit self, id: LaneId) -> C? {
-  var lane = @lanes.swap_remove(id) else panic("a lane is closed once")
-  if lane.producer is some(producer) {
-    if lane.end is none { producer.stop.wake_all() }
-  } else {
-    @desks[lane.thread].withdraw(id)
+  fn open(
+    edit self,
+    _stripe: Int,
+    at: u32,
+    consumer: Notify,
+    count: Size,
+    edit job: C?,
+  ) -> (Notify, Bool) uses tasks {
+    @add_lanes_through(at)
+    (@lanes[at].open(consumer, count, edit job), @has_stopped)
   }
 
-  lane.cargo.take()
-}
+  fn claim(edit self, _stripe: Int, at: u32) -> C? { @lanes[at].claim() }
 
-fn Desk.withdraw(edit self, id: LaneId) {
-  for at in 0..@unclaimed.size {
-    if @unclaimed[at] == id {
-      @unclaimed.remove(at)
-      return
-    }
-  }
-}
+  fn request(edit self, _stripe: Int, at: u32, count: Size) -> Notify? { @lanes[at].request(count) }
 
-fn Lanes.deliver(edit self, id: LaneId, count: Size, take end: End?, edit batch: C?) -> Reply {
-  edit lane = @lanes.get(id) else return :closed
-  if count > 0 { lane.store(count, edit batch) }
-  lane.end = end
-  lane.is_producer_waiting = lane.owed == 0 and lane.end is none
-  if lane.is_consumer_waiting and (count > 0 or lane.end is not none) {
-    lane.is_consumer_waiting = false
-    lane.consumer.wake_all()
-    @wakeups += 1
+  fn collect(edit self, _stripe: Int, at: u32, edit buffer: C?) -> Collection {
+    found = @lanes[at].collect(edit buffer)
+    if @has_stopped and found is :more { :interrupted } else { found }
   }
 
-  :owed(lane.owed)
-}
-
-// If the consumer has kept up, the buffers are swapped and no item is moved.
-fn Lane.store(edit self, count: Size, edit batch: C?) {
-  require count <= @owed
-
-  if @ready > 0 and edit @cargo is some(earlier) and edit batch is some(later) {
-    earlier.absorb(edit later)
-  } else {
-    swap(edit @cargo, edit batch)
+  fn close(edit self, _stripe: Int, at: u32, edit leftovers: C?) -> Closing {
+    @lanes[at].close(edit leftovers)
   }
 
-  @ready += count
-  @owed -= count
+  fn deliver(
+    edit self,
+    _stripe: Int,
+    at: u32,
+    count: Size,
+    take end: End?,
+    edit batch: C?,
+  ) -> Delivery? {
+    @lanes[at].deliver(count, end, edit batch)
+  }
+
+  fn is_abandoned(self, _stripe: Int, at: u32) -> Bool { @lanes[at].is_abandoned() }
+}
+
+// A key wraps around, so a thread that the hub doesn't have could reach another's desk.
+fn desk_of(desk: Box<Desk>?, thread: Thread) -> edit Desk {
+  if desk?.thread != thread { panic("a stream names a thread that its hub doesn't have") }
+  (desk else panic("it was just found")).value
+}
+
+// Each thread has its own stripes. Its lanes begin at the second, to leave its desk's lock free.
+fn Stripe.locate(self, thread: Thread, number: Size) -> Address {
+  place = (number + 1) * @thread_count + thread
+  Address { stripe: u32(place % @stripe_count), at: u32(place / @stripe_count) }
+}
+
+// A lane is made by its worker or by its first consumer, whichever comes first.
+fn Stripe.add_lanes_through(edit self, at: u32) {
+  while @lanes.size <= at { @lanes.push(Box.of(Lane.new())) }
 }

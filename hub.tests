@@ -1,86 +1,106 @@
+import ./calls { Call, Reply }
 import ./cargo { Link }
 
 data Batch { numbers: List<Int> }
 
 Batch is Cargo {
   fn absorb(edit self, edit later: Batch) { @numbers.append(replace(edit later.numbers, [])) }
-  fn produce(edit self, _lane: LaneId, _wake: Notify, _link: Link<Batch>) {}
+  fn produce(edit self, _lane: Address, _wake: Notify, _link: Link<Batch>) {}
 }
 
 fn call(take call: Call, take numbers: List<Int> = []) -> (Reply, List<Int>) {
   var cargo: Batch? = Batch { numbers }
-  reply = Hub<Batch>.call(Notify.new(), call, edit cargo)
+  reply = calls.answer(Notify.new(), call, edit cargo)
   (reply, cargo?.numbers else [])
 }
 
-fn open(job: Int) -> LaneId {
-  (:opened(lane), _) = call(:open(0), [job]) else panic("a lane always opens")
+fn open(job: Int, count: Size = 1) -> Address {
+  (:opened(lane, _), _) = call(:open(0, count), [job]) else panic("a lane always opens")
   lane
 }
 
-fn claim_job() -> Job<Batch>? {
-  Hub<Batch>.claim(0, Worker { wake: Notify.new(), stop: Notify.new() })
-}
+fn claim_job(lane: Address) -> Batch? { Hub<Batch>.claim(lane.stripe, lane.at) }
 
 // Opens a lane that has a producer, and has requested `count` items.
-fn running_lane(count: Size) -> LaneId {
-  lane = open(0)
-  expect Hub<Batch>.hire(0, 1) and claim_job() is not none
-  _ = call(:request(lane, count))
+fn running_lane(count: Size) -> Address {
+  lane = open(0, count)
+  expect claim_job(lane) is not none
   lane
 }
 
-with Hub = Lanes<Batch>.new(1)
+with Hub = new<Batch>(1)
 
 test "deliveries are collected in order, and the end comes with the last" {
   lane = running_lane(5)
   expect call(:deliver(lane, 2, none), [1, 2]) == (:owed(3), [])
   expect call(:deliver(lane, 1, none), [3]) == (:owed(2), [])
-  expect call(:collect(lane)) == (:collected(none), [1, 2, 3])
-  expect call(:collect(lane)) == (:collected(none), [])
+  expect call(:collect(0, lane)) == (:collected(:more), [1, 2, 3])
+  expect call(:collect(0, lane)) == (:collected(:more), [])
   _ = call(:deliver(lane, 1, :complete), [4])
-  expect call(:collect(lane)) == (:collected(:complete), [4])
+  expect call(:collect(0, lane)) == (:collected(:ended(:complete)), [4])
 }
 
 test "a consumer is woken once, and only after it has found nothing" {
   lane = running_lane(9)
   _ = call(:deliver(lane, 1, none), [1])
-  _ = call(:collect(lane))
+  _ = call(:collect(0, lane))
   _ = call(:deliver(lane, 1, none), [2])
-  _ = call(:collect(lane))
-  expect Hub<Batch>.stats().wakeups == 0
+  _ = call(:collect(0, lane))
 
-  _ = call(:collect(lane))
+  // It had nothing when it opened the lane.
+  expect calls.stats<Batch>().wakeups == 1
+
+  _ = call(:collect(0, lane))
   _ = call(:deliver(lane, 1, none), [3])
   _ = call(:deliver(lane, 1, none), [4])
-  expect Hub<Batch>.stats().wakeups == 1
+  expect calls.stats<Batch>().wakeups == 2
 }
 
 test "a producer is woken once, and only after it has run out of requests" {
   lane = running_lane(1)
   _ = call(:request(lane, 1))
   expect call(:deliver(lane, 2, none), [1, 2]).0 == :owed(0)
-  expect Hub<Batch>.stats().wakeups == 0
+
+  // This one is the consumer's.
+  expect calls.stats<Batch>().wakeups == 1
 
   _ = call(:request(lane, 1))
   _ = call(:request(lane, 1))
-  expect Hub<Batch>.stats().wakeups == 1
+  expect calls.stats<Batch>().wakeups == 2
 }
 
 test "a closed lane hands back its items, and takes no more" {
   lane = running_lane(5)
   _ = call(:deliver(lane, 1, none), [1])
-  expect call(:close(lane)) == (:done, [1])
+  expect call(:close(0, lane)) == (:done, [1])
   expect call(:deliver(lane, 1, none), [2]) == (:closed, [2])
-  expect not Hub<Batch>.is_open(lane) and Hub<Batch>.stats().open_lanes == 0
+  expect not Hub<Batch>.is_abandoned(lane.stripe, lane.at) and calls.stats<Batch>().open_lanes == 0
 }
 
-test "jobs are claimed oldest first, apart from those that were withdrawn" {
-  lanes = [10, 20, 30].map(open)
-  expect call(:collect(lanes[0])) == (:collected(none), [])
-  expect call(:close(lanes[1])) == (:done, [20])
-  expect Hub<Batch>.hire(0, 2) and not Hub<Batch>.hire(0, 1)
-  expect claim_job() == Job { lane: lanes[0], cargo: Batch { numbers: [10] } }
-  expect claim_job() == Job { lane: lanes[2], cargo: Batch { numbers: [30] } }
-  expect claim_job() is none
+test "each job is claimed once, apart from those that were withdrawn" {
+  lanes = [10, 20, 30].map(job => open(job))
+  expect call(:collect(0, lanes[0])) == (:collected(:more), [])
+  expect call(:close(0, lanes[1])) == (:done, [20])
+  expect lanes.map(claim_job) == [Batch { numbers: [10] }, none, Batch { numbers: [30] }]
+  expect lanes.all(lane => claim_job(lane) is none)
+}
+
+test "a lane is used again only when both of its ends have finished with it" {
+  abandoned = running_lane(1)
+  _ = call(:close(0, abandoned))
+  unread = running_lane(1)
+  _ = call(:deliver(unread, 1, :complete), [1])
+  another = open(0)
+  expect unread != abandoned and another != abandoned and another != unread
+
+  _ = call(each(Call.collect(0, unread), Call.close(0, unread)))
+  expect running_lane(1) == unread and call(:collect(0, unread)) == (:collected(:more), [])
+}
+
+test "no two lanes have the same address, however many threads there are" {
+  threads = each(1, 3, 128, 200)
+  with Hub = new<Batch>(threads) {
+    lanes = List.filled_by(600, i => Hub<Batch>.reserve(i % threads))
+    expect Set.of(lanes).size == 600
+  }
 }

@@ -1,8 +1,8 @@
 import ./cargo { NoCargo }
 import ./demand { Failure, from_list, range }
-import ./hub { Lanes }
+import ./hub
 
-with Hub = Lanes<NoCargo>.new(1)
+with Hub = hub.new<NoCargo>(1)
 
 test "nothing arrives before it's requested, and requests add up" {
   range(0, 10).subscribe((edit numbers) => {

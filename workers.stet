@@ -1,53 +1,75 @@
 // The tasks that do the hub's jobs on one thread.
 //
-// Each job has a task to itself, so a stream that waits doesn't hold up the others on its thread.
+// Each lane has a task to itself, so a stream that waits doesn't hold up the others on its thread.
 // These aren't `tasks.workers`, since that would copy every batch on its way through the hub, and
 // would leave a consumer waiting forever after a panic.
-import tasks { Notify }
+import tasks
+import ./calls
 import ./cargo { Cargo }
 import ./demand { Thread }
-import ./hub { Hub, Worker }
+import ./hub { Address, Hub }
+import ./lane { Keys }
 
 // Does the thread's jobs until the hub is stopped or the task is canceled.
 internal fn serve<C: Cargo>(thread: Thread) {
   bell = Hub<C>.bells(thread).stopped
   tasks.cancel_when(
-    () => hire<C>(thread, 1),
-    () => { _ = bell.wait_until(() => Hub<C>.is_stopped()) },
+    () => hire<C>(thread, 0),
+    () => { _ = bell.wait_until(() => Hub<C>.is_stopped(thread)) },
   )
 }
 
-// Hires `count` workers when the thread first runs short, twice as many the next time, and so on.
-// allow(may-not-terminate): each call waits for more jobs than there are workers, and a cancel ends it.
-fn hire<C: Cargo>(thread: Thread, count: Size) {
-  bell = Hub<C>.bells(thread).short_of_workers
-  if tasks.is_canceled() or not bell.wait_until(() => Hub<C>.hire(thread, count)) { return }
+// Starts workers for the thread's lanes from number `first` on, as those are added. It starts a few
+// more than are needed, so that a slow growth doesn't take a call for each lane.
+// allow(may-not-terminate): each call waits for more lanes than there are workers, and a cancel ends it.
+fn hire<C: Cargo>(thread: Thread, first: Size) {
+  bell = Hub<C>.bells(thread).lane_added
+  if tasks.is_canceled() or not bell.wait_until(() => Hub<C>.lane_count(thread) > first) { return }
+  count = max(Hub<C>.lane_count(thread) - first, first / 4)
   _ = tasks.all(
-    () => tasks.each_index(count, _ => work<C>(thread)),
-    () => hire<C>(thread, count * 2),
+    () => tasks.each_index(count, i => work<C>(thread, Hub<C>.address(thread, first + i))),
+    () => hire<C>(thread, first + count),
   )
 }
 
-// Does one job after another, until the task is canceled.
-fn work<C: Cargo>(thread: Thread) {
-  bell = Hub<C>.bells(thread).job_posted
-  worker = Worker { wake: Notify.new(), stop: Notify.new() }
-  while take bell.wait_for_item(() => Hub<C>.claim(thread, worker)) is :ok(job) {
-    lane = job.lane
-    var cargo = take job.cargo
+// Does a lane's jobs, until the task is canceled.
+fn work<C: Cargo>(thread: Thread, lane: Address) {
+  keys = Hub<C>.keys(lane.stripe, lane.at)
+  while tasks.may_wait() {
+    // Closing the lane interrupts whatever its stream is waiting for. The task that watches for
+    // that is kept from job to job, and is gone before a closed lane is used again.
+    job = take next_job<C>(lane, keys) else return
+    var first: C? = job
+    was_abandoned = tasks.cancel_when(
+      () => {
+        while take (first.take() else next_job<C>(lane, keys)) is some(cargo) {
+          if not produce(cargo, lane, keys) { return true }
+        }
 
-    // Closing the lane interrupts whatever its stream is waiting for.
-    tasks.cancel_when(
-      () => cargo.produce(
-        lane,
-        worker.wake,
-        (call, edit sent) => Hub<C>.call(worker.wake, call, edit sent),
-      ),
-      () => { _ = worker.stop.wait_until(() => not Hub<C>.is_open(lane)) },
+        false
+      },
+      () => {
+        _ = keys.stop.wait_until(() => Hub<C>.is_abandoned(lane.stripe, lane.at))
+      },
     )
 
-    Hub<C>.add_idle(thread, 1)
+    if was_abandoned { Hub<C>.release(thread, lane) }
   }
+}
 
-  Hub<C>.add_idle(thread, -1)
+fn next_job<C: Cargo>(lane: Address, keys: Keys) -> C? {
+  :ok(job) = take keys.wake.wait_for_item(() => Hub<C>.claim(lane.stripe, lane.at)) else return none
+  job
+}
+
+// Does one job, and returns false if its lane was closed before the end could be delivered.
+fn produce<C: Cargo>(take job: C, lane: Address, keys: Keys) -> Bool {
+  var is_open = true
+  job.produce(lane, keys.wake, (call, edit cargo) => {
+    reply = calls.answer(keys.wake, call, edit cargo)
+    if reply is :closed { is_open = false }
+    reply
+  })
+
+  is_open
 }

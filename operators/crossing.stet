@@ -5,18 +5,21 @@
 import hint
 import tasks { Notify }
 import ../buffers { Backlog }
+import ../calls { Call, Reply }
 import ../cargo { Cargo, Link, relay }
 import ../demand { BatchSize, Emit, End, Items, Status, Stream, Thread }
-import ../hub { Call, LaneId, Reply, interrupted }
+import ../hub { Address, interrupted }
 import ../input { Input }
+import ../pacer { Pacer }
 
 // A stream, on its way to the thread that will run it.
 type Producer<S: Stream> { input: Input<S>, buffer: BatchSize }
 
-type Stage<S: Stream> = unstarted(Thread, Box<Producer<S>>) | running(LaneId) | closed
+type Stage<S: Stream> = unstarted(Box<Producer<S>>) | running(Address) | closed
 
 pub type Crossed<S: Stream> {
   stage: Stage<S>,
+  thread: Thread,
   buffer: BatchSize,
   // The items that have been collected from the lane, and then the end if that came with them.
   collected: Backlog<S.Item> = Backlog.of([]),
@@ -30,7 +33,7 @@ pub type Parcel<S: Stream> = job(Box<Producer<S>>) | items(List<S.Item>) | upstr
 
 pub fn Crossed.new(take stream: S, thread: Thread, buffer: BatchSize) -> Crossed<S> {
   producer = Producer { input: Input.new(stream), buffer }
-  Crossed { stage: :unstarted(thread, Box.of(producer)), buffer }
+  Crossed { stage: :unstarted(Box.of(producer)), thread, buffer }
 }
 
 // Each side works in halves of the buffer, so that one half can be filled while the other is read.
@@ -50,27 +53,37 @@ pub Crossed<S: Stream> is Items, Stream {
   }
 
   fn cancel(edit self, link: Link<Parcel<S>>) {
-    if take replace(edit @stage, :closed) is :running(lane) { _ = send(link, :close(lane), none) }
+    if take replace(edit @stage, :closed) is :running(lane) {
+      _ = send(link, :close(@thread, lane), none)
+    }
   }
 }
 
-fn Crossed.start(edit self, link: Link<Parcel<S>>) -> LaneId {
-  :unstarted(thread, producer) =
+// A new lane has nothing to collect yet.
+fn Crossed.start(edit self, link: Link<Parcel<S>>) {
+  :unstarted(producer) =
     take replace(edit @stage, :closed) else panic("a canceled stream isn't pulled")
-  :opened(lane) = send(link, :open(thread), :job(producer)) else panic("a lane always opens")
-  _ = send(link, :request(lane, @buffer), none)
+  :opened(lane, has_stopped) =
+    send(link, :open(@thread, @buffer), :job(producer)) else panic("a lane always opens")
   @stage = :running(lane)
-  lane
+  if has_stopped { @end = :failed(Box.of(interrupted)) }
 }
 
 fn Crossed.collect(edit self, link: Link<Parcel<S>>) {
   hint.no_inline()
-  lane = if @stage is :running(id) { id } else { @start(link) }
+  :running(lane) = @stage else return @start(link)
   var items = @collected.take_room()
-  :collected(end) = take exchange(link, :collect(lane), edit items)
-    else panic("the hub answers a collect with the lane's end")
+  :collected(found) = take exchange(link, :collect(@thread, lane), edit items)
+    else panic("the hub answers a collect with what follows its items")
   @collected = Backlog.of(items)
-  @end = end
+  match take found {
+    :more => {}
+    :interrupted => @end = :failed(Box.of(interrupted))
+    :ended(end) => {
+      @stage = :closed
+      @end = end
+    }
+  }
 }
 
 fn Crossed.replenish(edit self, link: Link<Parcel<S>>) {
@@ -91,7 +104,7 @@ pub Parcel<S: Stream> is Cargo {
     }
   }
 
-  fn produce(edit self, lane: LaneId, wake: Notify, link: Link<Parcel<S>>) uses tasks {
+  fn produce(edit self, lane: Address, wake: Notify, link: Link<Parcel<S>>) uses tasks {
     match edit self {
       :job(producer) => producer.run(lane, wake, link)
       :upstream(inner) =>
@@ -102,48 +115,71 @@ pub Parcel<S: Stream> is Cargo {
 }
 
 // Pulls and delivers until the stream ends, the lane is closed or the task is canceled.
-fn Producer.run(edit self, lane: LaneId, wake: Notify, link: Link<Parcel<S>>) {
-  var batch = List<S.Item>(), owed: Size? = 0
-  while owed is some(count) and tasks.yield_now() {
-    owed = wake.watch(watch => {
-      wanted = min(count, half(@buffer))
-      status =
-        @input.fill(wanted, edit batch, (call, edit cargo) => call_upstream(link, call, edit cargo))
-
-      // A source whose wait was cut short may wrongly think that it has finished.
-      if tasks.is_canceled() { return count }
-
-      is_idle = batch.is_empty() and status is :waiting
-      :owed(now) =
-        exchange(link, :deliver(lane, batch.size, @input.end), edit batch) else return none
-      if @input.end is not none { return none }
-      if is_idle and (wanted > 0 or now == 0) { _ = watch.wait() }
-      now
-    })
-  }
-
+fn Producer.run(edit self, lane: Address, wake: Notify, link: Link<Parcel<S>>) {
+  has_finished = @pump(lane, wake, link)
   @input.cancel((call, edit cargo) => call_upstream(link, call, edit cargo))
 
   // The task was canceled. If the consumer is still there, it mustn't be left waiting.
-  if owed is not none {
+  if not has_finished {
     _ = send(link, :deliver(lane, 0, :failed(Box.of(interrupted))), none)
   }
 }
 
-fn send<S: Stream>(link: Link<Parcel<S>>, take call: Call, take parcel: Parcel<S>?) -> Reply {
+// Returns false if it's the task's cancel that stopped it.
+inline fn Producer.pump(edit self, lane: Address, wake: Notify, link: Link<Parcel<S>>) -> Bool {
+  var batch = List<S.Item>(), owed: Size = @buffer, pacer = Pacer.new()
+  most = half(@buffer)
+  while not tasks.is_canceled() {
+    wanted = min(owed, most)
+    status =
+      @input.fill(wanted, edit batch, (call, edit cargo) => call_upstream(link, call, edit cargo))
+
+    // A source whose wait was cut short may wrongly think that it has finished.
+    if tasks.is_canceled() { return false }
+
+    count = batch.size
+    if count == 0 and status is not :ended(_) {
+      // A pull that's left waiting hasn't let other tasks run, and with nothing owed, nor has this
+      // loop since its last delivery. So a wake from upstream or for a request can't be missed.
+      if status is :waiting { _ = wake.wait() }
+      if not pacer.tick() { return false }
+    }
+
+    :owed(now) = exchange(link, :deliver(lane, count, @input.end), edit batch) else return true
+    if @input.end is not none { return true }
+    owed = now
+    if count > 0 and owed > 0 and not pacer.tick() { return false }
+  }
+
+  false
+}
+
+inline fn send<S: Stream>(
+  link: Link<Parcel<S>>,
+  take call: Call,
+  take parcel: Parcel<S>?,
+) -> Reply {
   var cargo = parcel
   link(call, edit cargo)
 }
 
 // Lends `buffer` to the hub, which may swap it for another or keep it.
-fn exchange<S: Stream>(link: Link<Parcel<S>>, take call: Call, edit buffer: List<S.Item>) -> Reply {
+inline fn exchange<S: Stream>(
+  link: Link<Parcel<S>>,
+  take call: Call,
+  edit buffer: List<S.Item>,
+) -> Reply {
   var cargo: Parcel<S>? = :items(buffer.take())
   reply = link(call, edit cargo)
   if take cargo is some(:items(returned)) { buffer = returned }
   reply
 }
 
-fn call_upstream<S: Stream>(link: Link<Parcel<S>>, take call: Call, edit cargo: S.Cargo?) -> Reply {
+inline fn call_upstream<S: Stream>(
+  link: Link<Parcel<S>>,
+  take call: Call,
+  edit cargo: S.Cargo?,
+) -> Reply {
   relay(
     link,
     call,

@@ -1,0 +1,74 @@
+// What streams ask of the hub. Each call makes its changes under one lock at a time, and wakes
+// whoever needs it once that lock is free.
+import tasks { Notify }
+import ./cargo { Cargo }
+import ./demand { End, Thread }
+import ./hub { Address, Hub, Stats }
+import ./lane { Collection }
+
+// A call from either end of a lane. Each comes with a cargo, which the hub may exchange.
+//
+// - `open`: the cargo is a job for that thread, which may deliver that many items.
+// - `request`: the producer may deliver that many more items.
+// - `collect`: the cargo is an empty buffer, which is swapped for the delivered items, if any.
+// - `close`: the cargo is set to whatever the lane held.
+// - `deliver`: the cargo holds that many items, and comes back empty or as none.
+internal type Call =
+  | open(Thread, Size)
+  | request(Address, Size)
+  | collect(Thread, Address)
+  | close(Thread, Address)
+  | deliver(Address, Size, End?)
+
+// - `opened`: the new lane, and whether the hub has stopped.
+// - `owed`: answers a delivery with the number of items that are requested and not delivered.
+internal type Reply = done | opened(Address, Bool) | collected(Collection) | owed(Size) | closed
+
+// `caller` is the key that the calling task waits on.
+internal inline fn answer<C: Cargo>(caller: Notify, take call: Call, edit cargo: C?) -> Reply {
+  match take call {
+    :open(thread, count) => {
+      lane = Hub<C>.reserve(thread)
+      (worker, has_stopped) = Hub<C>.open(lane.stripe, lane.at, caller, count, edit cargo)
+      worker.wake_all()
+      :opened(lane, has_stopped)
+    }
+    :request(lane, count) => {
+      if Hub<C>.request(lane.stripe, lane.at, count) is some(producer) { producer.wake_all() }
+      :done
+    }
+    :collect(thread, lane) => {
+      found = Hub<C>.collect(lane.stripe, lane.at, edit cargo)
+      if found is :ended(_) { Hub<C>.release(thread, lane) }
+      :collected(found)
+    }
+    :close(thread, lane) => {
+      match Hub<C>.close(lane.stripe, lane.at, edit cargo) {
+        :release => Hub<C>.release(thread, lane)
+        :interrupt(producer) => producer.wake_all()
+      }
+
+      :done
+    }
+    :deliver(lane, count, end) => {
+      delivery = Hub<C>.deliver(lane.stripe, lane.at, count, end, edit cargo) else return :closed
+      if delivery.to_wake is some(consumer) { consumer.wake_all() }
+      :owed(delivery.owed)
+    }
+  }
+}
+
+// Nobody is woken until every stripe has stopped.
+internal fn stop<C: Cargo>() {
+  var keys = List<Notify>()
+  for stripe in 0..Hub<C>.stripe_count(0) { keys.append(Hub<C>.stop(stripe)) }
+  for key in keys { key.wake_all() }
+}
+
+internal fn stats<C: Cargo>() -> Stats {
+  parts = List.filled_by(Hub<C>.stripe_count(0), stripe => Hub<C>.stats(stripe))
+  Stats {
+    open_lanes: parts.sum(part => Int(part.open_lanes)),
+    wakeups: parts.sum(part => part.wakeups),
+  }
+}

@@ -1,0 +1,141 @@
+// What the two ends of a crossing share.
+//
+// A lane belongs to one thread, and has a worker there. A consumer opens it with a job, and the
+// worker claims that and becomes the producer. Requests go one way and batches of items go the
+// other. A side is woken only if it has found nothing to do. Whichever side is the last to finish
+// with the lane releases it for another crossing, so neither can reach somebody else's.
+import tasks { Notify }
+import ./cargo { Cargo }
+import ./demand { End }
+
+// The keys that wake a lane's worker when it has a job or new requests, and when it's abandoned.
+internal data Keys { wake: Notify, stop: Notify }
+
+// What follows the items that were collected. With `ended`, the lane has been closed as well, and
+// has to be released.
+internal type Collection = more | ended(End) | interrupted
+
+// What's left to do after closing a lane: to release it, or to wake the producer, which will.
+internal type Closing = release | interrupt(Notify)
+
+// How many items are requested and not delivered, and the consumer if it has to be woken.
+internal data Delivery { owed: Size, to_wake: Notify? }
+
+// What the worker is doing. It's `starved` when it has delivered all that was requested.
+type Work = idle | posted | producing | starved
+
+internal type Lane<C: Cargo> {
+  // The job until it's claimed, and after that a buffer that holds `ready` items.
+  cargo: C? = none,
+  ready: Size = 0,
+  owed: Size = 0,
+  end: End? = none,
+  work: Work = :idle,
+  is_consumer_waiting: Bool = false,
+  pub readonly wakeups: Int = 0,
+  pub readonly consumer: Notify? = none,
+  pub readonly keys: Keys,
+}
+
+internal fn Lane.new() -> Lane<C> {
+  Lane { keys: Keys { wake: Notify.new(), stop: Notify.new() } }
+}
+
+internal fn Lane.is_open(self) -> Bool { @consumer is not none }
+
+// Whether it has been closed, and its producer has yet to find that out.
+internal fn Lane.is_abandoned(self) -> Bool { not @is_open() and @work is not :idle }
+
+// Takes the job, and requests `count` items for a consumer that now waits. Returns whom to wake.
+internal fn Lane.open(edit self, consumer: Notify, count: Size, edit job: C?) -> Notify {
+  require not @is_open() and @work is :idle
+
+  swap(edit @cargo, edit job)
+  @owed = count
+  @work = :posted
+  @consumer = consumer
+  @is_consumer_waiting = true
+  @keys.wake
+}
+
+internal fn Lane.claim(edit self) -> C? {
+  if @work is not :posted { return none }
+  @work = :producing
+  @cargo.take()
+}
+
+// Lets the producer deliver `count` more items. Returns whom to wake.
+internal fn Lane.request(edit self, count: Size) -> Notify? {
+  @owed += count
+  if @work is not :starved { return none }
+  @work = :producing
+  @wakeups += 1
+  @keys.wake
+}
+
+// Swaps an empty buffer for the delivered items, if there are any. The end comes with the last.
+internal inline fn Lane.collect(edit self, edit buffer: C?) -> Collection {
+  @is_consumer_waiting = @ready == 0
+  if @ready > 0 { swap(edit @cargo, edit buffer) }
+  @ready = 0
+  if @end is none { return :more }
+
+  @consumer = none
+  @cargo = none
+  :ended(@end.take() else panic("it was just found to have ended"))
+}
+
+// Sets `leftovers` to whatever the lane held, so that it's dropped outside the lock.
+internal fn Lane.close(edit self, edit leftovers: C?) -> Closing {
+  require @is_open()
+
+  leftovers = @cargo.take()
+  @consumer = none
+  @ready = 0
+  @end = none
+  if @work is :producing | :starved { return :interrupt(@keys.stop) }
+  @work = :idle
+  :release
+}
+
+// Takes the `count` items in `batch`, which comes back empty or as none. Returns none if the lane
+// has been closed, and the producer then has to release it.
+internal inline fn Lane.deliver(
+  edit self,
+  count: Size,
+  take end: End?,
+  edit batch: C?,
+) -> Delivery? {
+  if not @is_open() {
+    @work = :idle
+    return none
+  }
+
+  if count > 0 { @store(count, edit batch) }
+  has_news = count > 0 or end is not none
+  if end is not none {
+    @work = :idle
+    @end = end
+  } else if @owed == 0 {
+    @work = :starved
+  }
+
+  if not (has_news and @is_consumer_waiting) { return Delivery { owed: @owed, to_wake: none } }
+  @is_consumer_waiting = false
+  @wakeups += 1
+  Delivery { owed: @owed, to_wake: @consumer }
+}
+
+// If the consumer has kept up, the buffers are swapped and no item is moved.
+inline fn Lane.store(edit self, count: Size, edit batch: C?) {
+  require count <= @owed
+
+  if @ready > 0 and edit @cargo is some(earlier) and edit batch is some(later) {
+    earlier.absorb(edit later)
+  } else {
+    swap(edit @cargo, edit batch)
+  }
+
+  @ready += count
+  @owed -= count
+}
