@@ -1,35 +1,49 @@
 // What streams ask of the hub. Each call makes its changes under one lock at a time, and wakes
 // whoever needs it once that lock is free.
 import tasks { Notify }
+import ./board { Listener }
 import ./cargo { Cargo }
 import ./demand { End, Thread }
 import ./hub { Address, Hub, Stats }
 import ./lane { Collection }
 
-// A call from either end of a lane. Each comes with a cargo, which the hub may exchange.
+// A call from a merge or an end of a lane. Each comes with a cargo, which the hub may exchange.
 //
 // - `open`: the cargo is a job for that thread, which may deliver that many items.
 // - `request`: the producer may deliver that many more items.
 // - `collect`: the cargo is an empty buffer, which is swapped for the delivered items, if any.
 // - `close`: the cargo is set to whatever the lane held.
 // - `deliver`: the cargo holds that many items, and comes back empty or as none.
+//
+// A lane or a board that's opened with no listener reports to the calling task.
 internal type Call =
-  | open(Thread, Size)
+  | open(Thread, Size, Listener?)
   | request(Address, Size)
   | collect(Thread, Address)
   | close(Thread, Address)
   | deliver(Address, Size, End?)
+  | open_board(Listener?)
+  | read_board(Address)
+  | close_board(Address)
 
 // - `opened`: the new lane, and whether the hub has stopped.
 // - `owed`: answers a delivery with the number of items that are requested and not delivered.
-internal type Reply = done | opened(Address, Bool) | collected(Collection) | owed(Size) | closed
+internal type Reply =
+  | done
+  | opened(Address, Bool)
+  | collected(Collection)
+  | owed(Size)
+  | closed
+  | board(Address)
+  | posted(List<u32>)
 
 // `caller` is the key that the calling task waits on.
 internal inline fn answer<C: Cargo>(caller: Notify, take call: Call, edit cargo: C?) -> Reply {
   match take call {
-    :open(thread, count) => {
+    :open(thread, count, listener) => {
       lane = Hub<C>.reserve(thread)
-      (worker, has_stopped) = Hub<C>.open(lane.stripe, lane.at, caller, count, edit cargo)
+      (worker, has_stopped) =
+        Hub<C>.open(lane.stripe, lane.at, listener else :task(caller), count, edit cargo)
       worker.wake_all()
       :opened(lane, has_stopped)
     }
@@ -52,17 +66,37 @@ internal inline fn answer<C: Cargo>(caller: Notify, take call: Call, edit cargo:
     }
     :deliver(lane, count, end) => {
       delivery = Hub<C>.deliver(lane.stripe, lane.at, count, end, edit cargo) else return :closed
-      if delivery.to_wake is some(consumer) { consumer.wake_all() }
+      if delivery.to_wake is some(consumer) { tell<C>(consumer) }
       :owed(delivery.owed)
+    }
+    :open_board(listener) => {
+      stripe = Hub<C>.place_board(0)
+      :board(Address { stripe, at: Hub<C>.open_board(stripe, listener else :task(caller)) })
+    }
+    :read_board(board) => :posted(Hub<C>.read_board(board.stripe, board.at))
+    :close_board(board) => {
+      Hub<C>.close_board(board.stripe, board.at)
+      :done
+    }
+  }
+}
+
+// Passes news down through the merges on its way, to the task that reads them.
+fn tell<C: Cargo>(first: Listener) {
+  var listener = first
+  loop {
+    match listener {
+      :task(key) => return key.wake_all()
+      :merge(board, input) => listener = Hub<C>.post(board.stripe, board.at, input) else return
     }
   }
 }
 
 // Nobody is woken until every stripe has stopped.
 internal fn stop<C: Cargo>() {
-  var keys = List<Notify>()
-  for stripe in 0..Hub<C>.stripe_count(0) { keys.append(Hub<C>.stop(stripe)) }
-  for key in keys { key.wake_all() }
+  var listeners = List<Listener>()
+  for stripe in 0..Hub<C>.stripe_count(0) { listeners.append(Hub<C>.stop(stripe)) }
+  for listener in listeners { tell<C>(listener) }
 }
 
 internal fn stats<C: Cargo>() -> Stats {

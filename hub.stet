@@ -7,6 +7,7 @@
 pub module
 
 import tasks { Notify }
+import ./board { Board, Listener }
 import ./cargo { Cargo }
 import ./demand { End, Failure, Thread }
 import ./lane { Closing, Collection, Delivery, Keys, Lane }
@@ -21,7 +22,7 @@ internal const interrupted = Failure {
 // lane has had to wake the other with items, an end or a request.
 pub data Stats { open_lanes: Size, wakeups: Int }
 
-// Where a lane is kept.
+// Where a lane or a board is kept.
 internal data Address { stripe: u32, at: u32 }
 
 // The keys that wake a thread when it has a lane with no worker, and when the hub is stopped.
@@ -32,8 +33,8 @@ pub port Hub<C: Cargo> {
   internal stripe_count(stripe: Int) -> Size
   internal stats(stripe: Int) -> Stats
 
-  // Stops one stripe, and returns the keys of all who need to hear of it.
-  internal stop(stripe: Int) -> List<Notify>
+  // Stops one stripe, and returns all who need to hear of it.
+  internal stop(stripe: Int) -> List<Listener>
   internal is_stopped(stripe: Int) -> Bool
   internal bells(thread: Int) -> Bells
 
@@ -47,13 +48,29 @@ pub port Hub<C: Cargo> {
 
   // These are the methods of Lane. `open` also says whether the hub has stopped.
   internal keys(stripe: Int, at: u32) -> Keys
-  internal open(stripe: Int, at: u32, consumer: Notify, count: Size, edit job: C?) -> (Notify, Bool)
+
+  internal open(
+    stripe: Int,
+    at: u32,
+    consumer: Listener,
+    count: Size,
+    edit job: C?,
+  ) -> (Notify, Bool)
+
   internal claim(stripe: Int, at: u32) -> C?
   internal request(stripe: Int, at: u32, count: Size) -> Notify?
   internal collect(stripe: Int, at: u32, edit buffer: C?) -> Collection
   internal close(stripe: Int, at: u32, edit leftovers: C?) -> Closing
   internal deliver(stripe: Int, at: u32, count: Size, take end: End?, edit batch: C?) -> Delivery?
   internal is_abandoned(stripe: Int, at: u32) -> Bool
+
+  internal open_board(stripe: Int, listener: Listener) -> u32
+  internal post(stripe: Int, at: u32, input: u32) -> Listener?
+  internal read_board(stripe: Int, at: u32) -> List<u32>
+  internal close_board(stripe: Int, at: u32)
+
+  // Picks a stripe for a new board. Boards are dealt out from the last, and lanes from the first.
+  internal place_board(stripe: Int) -> u32
 }
 
 // A thread's lanes. The last one to be freed is used first, since it's likeliest to be in a cache.
@@ -66,6 +83,9 @@ pub locked type Stripe<C: Cargo> {
   desk: Box<Desk>?,
   lanes: List<Box<Lane<C>>> = [],
   has_stopped: Bool = false,
+  boards: List<Board> = [],
+  free_boards: List<u32> = [],
+  last_board_stripe: Size = 0,
 }
 
 pub type Lanes<C: Cargo> = List<Stripe<C>>
@@ -99,11 +119,11 @@ pub Stripe<C: Cargo> is Hub<C> {
     }
   }
 
-  fn stop(edit self, _stripe: Int) -> List<Notify> {
+  fn stop(edit self, _stripe: Int) -> List<Listener> {
     @has_stopped = true
-    var keys = @lanes.filter_map(lane => lane.consumer)
-    if @desk is some(desk) { keys.push(desk.bells.stopped) }
-    keys
+    var listeners = @lanes.filter_map(lane => lane.consumer)
+    if @desk is some(desk) { listeners.push(:task(desk.bells.stopped)) }
+    listeners
   }
 
   fn is_stopped(self, _stripe: Int) -> Bool { @has_stopped }
@@ -134,7 +154,7 @@ pub Stripe<C: Cargo> is Hub<C> {
     edit self,
     _stripe: Int,
     at: u32,
-    consumer: Notify,
+    consumer: Listener,
     count: Size,
     edit job: C?,
   ) -> (Notify, Bool) uses tasks {
@@ -167,6 +187,30 @@ pub Stripe<C: Cargo> is Hub<C> {
   }
 
   fn is_abandoned(self, _stripe: Int, at: u32) -> Bool { @lanes[at].is_abandoned() }
+
+  fn open_board(edit self, _stripe: Int, listener: Listener) -> u32 {
+    if @free_boards.pop() is some(at) {
+      @boards[at] = Board.new(listener)
+      return at
+    }
+
+    @boards.push(Board.new(listener))
+    u32(@boards.size - 1)
+  }
+
+  fn post(edit self, _stripe: Int, at: u32, input: u32) -> Listener? { @boards[at].post(input) }
+
+  fn read_board(edit self, _stripe: Int, at: u32) -> List<u32> { @boards[at].read() }
+
+  fn close_board(edit self, _stripe: Int, at: u32) {
+    @boards[at] = Board.new(none)
+    @free_boards.push(at)
+  }
+
+  fn place_board(edit self, _stripe: Int) -> u32 {
+    @last_board_stripe = (@last_board_stripe - 1).floor_mod(@stripe_count)
+    u32(@last_board_stripe)
+  }
 }
 
 // A key wraps around, so a thread that the hub doesn't have could reach another's desk.

@@ -15,7 +15,7 @@ fn call(take call: Call, take numbers: List<Int> = []) -> (Reply, List<Int>) {
 }
 
 fn open(job: Int, count: Size = 1) -> Address {
-  (:opened(lane, _), _) = call(:open(0, count), [job]) else panic("a lane always opens")
+  (:opened(lane, _), _) = call(:open(0, count, none), [job]) else panic("a lane always opens")
   lane
 }
 

@@ -5,6 +5,7 @@
 // other. A side is woken only if it has found nothing to do. Whichever side is the last to finish
 // with the lane releases it for another crossing, so neither can reach somebody else's.
 import tasks { Notify }
+import ./board { Listener }
 import ./cargo { Cargo }
 import ./demand { End }
 
@@ -19,7 +20,7 @@ internal type Collection = more | ended(End) | interrupted
 internal type Closing = release | interrupt(Notify)
 
 // How many items are requested and not delivered, and the consumer if it has to be woken.
-internal data Delivery { owed: Size, to_wake: Notify? }
+internal data Delivery { owed: Size, to_wake: Listener? }
 
 // What the worker is doing. It's `starved` when it has delivered all that was requested.
 type Work = idle | posted | producing | starved
@@ -33,7 +34,7 @@ internal type Lane<C: Cargo> {
   work: Work = :idle,
   is_consumer_waiting: Bool = false,
   pub readonly wakeups: Int = 0,
-  pub readonly consumer: Notify? = none,
+  pub readonly consumer: Listener? = none,
   pub readonly keys: Keys,
 }
 
@@ -47,7 +48,7 @@ internal fn Lane.is_open(self) -> Bool { @consumer is not none }
 internal fn Lane.is_abandoned(self) -> Bool { not @is_open() and @work is not :idle }
 
 // Takes the job, and requests `count` items for a consumer that now waits. Returns whom to wake.
-internal fn Lane.open(edit self, consumer: Notify, count: Size, edit job: C?) -> Notify {
+internal fn Lane.open(edit self, consumer: Listener, count: Size, edit job: C?) -> Notify {
   require not @is_open() and @work is :idle
 
   swap(edit @cargo, edit job)

@@ -64,7 +64,7 @@ fn Crossed.start(edit self, link: Link<Parcel<S>>) {
   :unstarted(producer) =
     take replace(edit @stage, :closed) else panic("a canceled stream isn't pulled")
   :opened(lane, has_stopped) =
-    send(link, :open(@thread, @buffer), :job(producer)) else panic("a lane always opens")
+    send(link, :open(@thread, @buffer, none), :job(producer)) else panic("a lane always opens")
   @stage = :running(lane)
   if has_stopped { @end = :failed(Box.of(interrupted)) }
 }

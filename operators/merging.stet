@@ -1,18 +1,32 @@
 // Merge, which takes items from its inputs in turn.
 //
 // Each input is asked only for what the ones before it didn't supply. So it never gets more than
-// was requested, and needs no buffer of its own.
+// was requested, and needs no buffer of its own. An input that has nothing is passed over until one
+// of its lanes posts it on the merge's board.
+import hint
+import ../calls { Call }
 import ../cargo { Link }
 import ../demand { Emit, Items, Status, Stream }
-import ../input { Input }
+import ../hub { Address }
+import ../index_set { IndexSet }
 
-// The inputs that haven't ended, in the order of their next turns.
-pub type Merged<S: Stream> { inputs: Deque<Input<S>>, has_started: Bool = false }
+pub type Merged<S: Stream> {
+  // Each is none once it has ended. Of the rest, those that aren't awake are asleep.
+  inputs: List<S?>,
+  awake: IndexSet,
+  awake_count: Size,
+  asleep_count: Size = 0,
+  // The first input to consider for the next turn.
+  cursor: Size = 0,
+  board: Address? = none,
+}
 
 pub fn Merged.new(take streams: List<S>) -> Merged<S> {
-  var inputs = Deque<Input<S>>()
-  for stream in take streams { inputs.push_back(Input.new(stream)) }
-  Merged { inputs }
+  count = streams.size
+  var inputs = List<S?>()
+  inputs.reserve_exact(count)
+  for stream in take streams { inputs.push(stream) }
+  Merged { inputs, awake: IndexSet.full(count), awake_count: count }
 }
 
 pub Merged<S: Stream> is Items, Stream {
@@ -21,43 +35,126 @@ pub Merged<S: Stream> is Items, Stream {
 
   fn pull(edit self, wanted: Size, emit: Emit<S.Item>, link: Link<S.Cargo>) -> Status {
     // A round may stop early, so an empty one comes first to start every input.
-    if not replace(edit @has_started, true) {
-      if take @round(0, emit, link) is :ended(end) { return :ended(end) }
+    loop {
+      has_started = @board is not none
+      board = @board else @open_board(link)
+      status = @round(board, if has_started { wanted } else { 0 }, emit, link)
+      if has_started or status is :ended(_) { return status }
     }
-
-    @round(wanted, emit, link)
   }
 
   fn cancel(edit self, link: Link<S.Cargo>) {
-    while take @inputs.pop_front() is some(input) {
-      var released = input
-      released.cancel(link)
+    for edit input in @inputs {
+      if edit input is some(stream) { stream.cancel(link) }
+      input = none
     }
+
+    var cargo: S.Cargo? = none
+    if @board.take() is some(board) { _ = link(:close_board(board), edit cargo) }
   }
 }
 
 // Gives each input a turn, until one fails or supplies the last of the wanted items.
-fn Merged.round(edit self, wanted: Size, emit: Emit<S.Item>, link: Link<S.Cargo>) -> Status {
-  var missing = wanted, status: Status = :waiting
-  for _ in 0..@inputs.size {
-    var input = @inputs.pop_front() else panic("each input has one turn")
-    found = input.pull(missing, item => {
-      missing -= 1
-      emit(item)
-    }, link)
+inline fn Merged.round(
+  edit self,
+  board: Address,
+  wanted: Size,
+  emit: Emit<S.Item>,
+  link: Link<S.Cargo>,
+) -> Status {
+  count = @inputs.size
+  var missing = wanted, turns_left = Int(count), is_ready = false, has_read_board = false
+  while turns_left > 0 {
+    at = @cursor
+    if not @awake.has(at) {
+      // Nobody is passed over without a look at the board.
+      if not has_read_board and @asleep_count > 0 {
+        has_read_board = true
+        if @read_board(board, link) { is_ready = true }
+      }
 
-    match take found {
-      :ready => status = :ready
-      :waiting | :ended(:complete) => {}
-      :ended(:failed(failure)) => return :ended(:failed(failure))
+      next = min(@awake.first_from(at) else count, at + turns_left)
+      turns_left -= next - at
+      @cursor = if next == count { 0 } else { next }
+      continue
     }
 
-    if input.end is none { @inputs.push_back(input) }
+    turns_left -= 1
+    @cursor = if at + 1 == count { 0 } else { at + 1 }
+    edit input = @inputs[at] else panic("an input that has ended isn't awake")
+    status = input.pull(
+      missing,
+      item => {
+        missing -= 1
+        emit(item)
+      },
+      (call, edit cargo) => link(for_input(call, board, at), edit cargo),
+    )
+
+    match status {
+      :ready => is_ready = true
+      :waiting => if wanted > 0 { @put_to_sleep(at) }
+      :ended(end) => {
+        @remove(at, link)
+        if end is :failed(_) { return status }
+      }
+    }
+
     if wanted > 0 and missing == 0 {
-      status = :ready
+      is_ready = true
       break
     }
   }
 
-  if @inputs.is_empty() { :ended(:complete) } else { status }
+  if @awake_count + @asleep_count == 0 { return :ended(:complete) }
+
+  // A board that has unread posts doesn't wake anybody.
+  if is_ready or (not has_read_board and @read_board(board, link)) { :ready } else { :waiting }
+}
+
+// Has whatever an input opens report to the board, unless a merge inside it has spoken for that.
+inline fn for_input(take call: Call, board: Address, at: Size) -> Call {
+  match call {
+    :open(thread, count, none) => :open(thread, count, :merge(board, u32(at)))
+    :open_board(none) => :open_board(:merge(board, u32(at)))
+    else => call
+  }
+}
+
+fn Merged.open_board(edit self, link: Link<S.Cargo>) -> Address {
+  hint.no_inline()
+  var cargo: S.Cargo? = none
+  :board(board) = link(:open_board(none), edit cargo) else panic("a board always opens")
+  @board = board
+  board
+}
+
+// Wakes the inputs that have been posted, and returns whether there were any posts.
+fn Merged.read_board(edit self, board: Address, link: Link<S.Cargo>) -> Bool {
+  hint.no_inline()
+  var cargo: S.Cargo? = none
+  :posted(posted) = link(:read_board(board), edit cargo) else panic("a board can always be read")
+  for at in posted {
+    if at < @inputs.size and @inputs[at] is not none and not @awake.has(at) {
+      @awake.add(at)
+      @awake_count += 1
+      @asleep_count -= 1
+    }
+  }
+
+  not posted.is_empty()
+}
+
+fn Merged.put_to_sleep(edit self, at: Size) {
+  @awake.remove(at)
+  @awake_count -= 1
+  @asleep_count += 1
+}
+
+fn Merged.remove(edit self, at: Size, link: Link<S.Cargo>) {
+  hint.no_inline()
+  if edit @inputs[at] is some(stream) { stream.cancel(link) }
+  @inputs[at] = none
+  @awake.remove(at)
+  @awake_count -= 1
 }

@@ -1,9 +1,10 @@
 import tasks
-import ../demand { Range, from_list, from_source, merge_all, range, unlimited }
+import ../demand { Fetched, Range, from_list, from_source, merge_all, range, unlimited }
 import ../helpers {
-  Flood, Received, RequestLog, Requests, broken, collect, numbers, run, scripted, thread_count,
+  Flood, Received, RequestLog, Requests, Script, Step, broken, collect, numbers, read_all, run,
+  scripted, thread_count,
 }
-import ../hub { Hub }
+import ../hub { Hub, interrupted }
 
 with Requests = RequestLog {}
 
@@ -51,5 +52,91 @@ test "an endless input doesn't keep the others from starting, or from being hear
       subscription.request(3)
       expect List.filled_by(3, _ => subscription.next()) == [:item(0), :item(-1), :item(1)]
     })
+  }
+}
+
+// The plain merge, which looks at every input in turn. `ready` counts the items that each crossing
+// has collected, and `sent` those in its lane, which it collects when it has run out.
+fn plain_turns(edit sent: [Int], edit ready: [Int], edit cursor: Int, wanted: Int) -> List<Int> {
+  var items = List<Int>()
+  for _ in 0..ready.size {
+    if ready[cursor] == 0 { ready[cursor] = replace(edit sent[cursor], 0) }
+    count = min(ready[cursor], wanted - items.size)
+    items.grow_by(count, cursor)
+    ready[cursor] -= count
+    cursor = (cursor + 1) % ready.size
+    if items.size == wanted { break }
+  }
+
+  items
+}
+
+type Minute = Int where 0 <= it <= 5
+type Minutes = List<Minute> where it.size <= 4
+type Schedules = List<Minutes> where 1 <= it.size <= 6
+
+// Sends its own number at each of those minutes, and stays open.
+fn on_schedule(number: Int, minutes: [Minute]) -> Fetched<Script> {
+  var steps = List<Step>(), now = 0
+  for minute in minutes.sorted() {
+    steps.push(:pause(1m * (minute - now)))
+    steps.push(:send(number))
+    now = minute
+  }
+
+  steps.push(:pause(1h))
+  scripted(steps, number % thread_count)
+}
+
+test "inputs that fall quiet keep the turns of a plain merge" (
+  schedules: Schedules,
+  sizes: [u8; 12],
+) {
+  stream = merge_all(List.filled_by(schedules.size, i => on_schedule(i, schedules[i])))
+  with Hub = stream.hub(thread_count) {
+    run(stream, (edit screen) => {
+      var sent = List.filled(schedules.size, 0)
+      var ready = List.filled(schedules.size, 0), cursor = 0
+      screen.request(unlimited)
+      expect screen.try_next() is none
+      _ = tasks.sleep(30s)
+      for minute, size in sizes {
+        for i, minutes in schedules { sent[i] += minutes.count(at => at == minute) }
+        wanted = 1 + Int(size) % 4
+        expected = plain_turns(edit sent, edit ready, edit cursor, wanted)
+        if expected.is_empty() {
+          expect screen.try_next() is none
+        } else {
+          expect screen.next_batch(wanted) == :item(expected)
+        }
+
+        _ = tasks.sleep(1m)
+      }
+    })
+  }
+}
+
+test "news passes through merges inside merges, in any order of tasks" {
+  inner = List.filled_by(2, i => merge_all([
+    scripted([:pause(1s), :send(i), :pause(1s), :send(i + 2)], 1),
+    scripted([:send(i + 4), :pause(1s)], 2),
+  ]))
+
+  received = simulate(only: [], () => collect(merge_all(inner).on_thread(1, 1), 1))
+  expect received.items.sorted() == numbers(0, 6) and received.failure is none
+}
+
+test "stopping the hub fails a merge whose inputs are all quiet" {
+  stream = merge_all([merge_all([range(0, 1).on_thread(0)])])
+  with Hub = stream.hub(threads: 1) {
+    (received, _) = tasks.all(
+      () => stream.subscribe((edit subscription) => read_all(edit subscription)),
+      () => {
+        _ = tasks.sleep(1s)
+        stream.stop()
+      },
+    )
+
+    expect received == Received { items: [], failure: interrupted }
   }
 }

@@ -1,0 +1,20 @@
+// How a merge hears which of its inputs have news, so that it needn't look at the quiet ones.
+import tasks { Notify }
+import ./hub { Address }
+
+// Whom a lane or a board tells of news: a task, or a merge's board, with the number of an input.
+internal type Listener = task(Notify) | merge(Address, u32)
+
+internal type Board { listener: Listener? = none, posted: List<u32> = [] }
+
+internal fn Board.new(listener: Listener?) -> Board { Board { listener } }
+
+// Returns whom to tell, unless they've been told since they last read the board.
+internal fn Board.post(edit self, input: u32) -> Listener? {
+  listener = try @listener
+  @posted.push(input)
+  if @posted.size == 1 { listener } else { none }
+}
+
+// Takes the inputs that have been posted. A late post may have been meant for an earlier merge.
+internal fn Board.read(edit self) -> List<u32> { @posted.take() }
