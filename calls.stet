@@ -11,9 +11,10 @@ import ./lane { Collection }
 //
 // - `open`: the cargo is a job for that thread, which may deliver that many items.
 // - `request`: the producer may deliver that many more items.
-// - `collect`: the cargo is an empty buffer, which is swapped for the delivered items, if any.
+// - `collect`: the cargo is a buffer of spent items, which is swapped for the delivered items, if
+//   any.
 // - `close`: the cargo is set to whatever the lane held.
-// - `deliver`: the cargo holds that many items, and comes back empty or as none.
+// - `deliver`: the cargo holds that many items, and comes back with only spent ones.
 //
 // A lane or a board that's opened with no listener reports to the calling task.
 internal type Call =
@@ -27,11 +28,12 @@ internal type Call =
   | close_board(Address)
 
 // - `opened`: the new lane, and whether the hub has stopped.
+// - `collected`: how many items have come, and what follows them.
 // - `owed`: answers a delivery with the number of items that are requested and not delivered.
 internal type Reply =
   | done
   | opened(Address, Bool)
-  | collected(Collection)
+  | collected(Size, Collection)
   | owed(Size)
   | closed
   | board(Address)
@@ -52,9 +54,9 @@ internal inline fn answer<C: Cargo>(caller: Notify, take call: Call, edit cargo:
       :done
     }
     :collect(thread, lane) => {
-      found = Hub<C>.collect(lane.stripe, lane.at, edit cargo)
+      (count, found) = Hub<C>.collect(lane.stripe, lane.at, edit cargo)
       if found is :ended(_) { Hub<C>.release(thread, lane) }
-      :collected(found)
+      :collected(count, found)
     }
     :close(thread, lane) => {
       match Hub<C>.close(lane.stripe, lane.at, edit cargo) {

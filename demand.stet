@@ -41,6 +41,7 @@ internal type Status = ready | waiting | ended(End)
 
 // Takes the items of a pull, one by one.
 internal type Emit<T> = fn(take T)
+internal type Sift<T> = fn(take T) -> T?
 
 // How many items an operator may go through in one pull without filling it. It then returns
 // `ready`, so that an endless run of dropped items can't keep a cancel or another stream waiting.
@@ -70,6 +71,16 @@ pub trait Stream: Items {
     link: Link<Self.Cargo>,
   ) -> Status {
     @pull(wanted, item => batch.push(item), link)
+  }
+
+  // A pull for a map or a filter. `sift` returns each item that it has no more use for.
+  internal concurrent sift(
+    edit self,
+    wanted: Size,
+    sift: Sift<Self.Item>,
+    link: Link<Self.Cargo>,
+  ) -> Status {
+    @pull(wanted, item => { _ = sift(item) }, link)
   }
 
   // Closes the stream's lanes. Its owner calls this once, when it has ended or is no longer wanted.

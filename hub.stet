@@ -46,7 +46,8 @@ pub port Hub<C: Cargo> {
   // Where the thread's lane with that number is, or will be.
   internal address(thread: Int, number: Size) -> Address
 
-  // These are the methods of Lane. `open` also says whether the hub has stopped.
+  // These are the methods of Lane. `open` also says whether the hub has stopped, and `collect` how
+  // many items it found.
   internal keys(stripe: Int, at: u32) -> Keys
 
   internal open(
@@ -59,7 +60,7 @@ pub port Hub<C: Cargo> {
 
   internal claim(stripe: Int, at: u32) -> C?
   internal request(stripe: Int, at: u32, count: Size) -> Notify?
-  internal collect(stripe: Int, at: u32, edit buffer: C?) -> Collection
+  internal collect(stripe: Int, at: u32, edit buffer: C?) -> (Size, Collection)
   internal close(stripe: Int, at: u32, edit leftovers: C?) -> Closing
   internal deliver(stripe: Int, at: u32, count: Size, take end: End?, edit batch: C?) -> Delivery?
   internal is_abandoned(stripe: Int, at: u32) -> Bool
@@ -166,9 +167,10 @@ pub Stripe<C: Cargo> is Hub<C> {
 
   fn request(edit self, _stripe: Int, at: u32, count: Size) -> Notify? { @lanes[at].request(count) }
 
-  fn collect(edit self, _stripe: Int, at: u32, edit buffer: C?) -> Collection {
+  fn collect(edit self, _stripe: Int, at: u32, edit buffer: C?) -> (Size, Collection) {
+    count = @lanes[at].ready
     found = @lanes[at].collect(edit buffer)
-    if @has_stopped and found is :more { :interrupted } else { found }
+    (count, if @has_stopped and found is :more { :interrupted } else { found })
   }
 
   fn close(edit self, _stripe: Int, at: u32, edit leftovers: C?) -> Closing {

@@ -34,10 +34,10 @@ test "deliveries are collected in order, and the end comes with the last" {
   lane = running_lane(5)
   expect call(:deliver(lane, 2, none), [1, 2]) == (:owed(3), [])
   expect call(:deliver(lane, 1, none), [3]) == (:owed(2), [])
-  expect call(:collect(0, lane)) == (:collected(:more), [1, 2, 3])
-  expect call(:collect(0, lane)) == (:collected(:more), [])
+  expect call(:collect(0, lane)) == (:collected(3, :more), [1, 2, 3])
+  expect call(:collect(0, lane)) == (:collected(0, :more), [])
   _ = call(:deliver(lane, 1, :complete), [4])
-  expect call(:collect(0, lane)) == (:collected(:ended(:complete)), [4])
+  expect call(:collect(0, lane)) == (:collected(1, :ended(:complete)), [4])
 }
 
 test "a consumer is woken once, and only after it has found nothing" {
@@ -79,7 +79,7 @@ test "a closed lane hands back its items, and takes no more" {
 
 test "each job is claimed once, apart from those that were withdrawn" {
   lanes = [10, 20, 30].map(job => open(job))
-  expect call(:collect(0, lanes[0])) == (:collected(:more), [])
+  expect call(:collect(0, lanes[0])) == (:collected(0, :more), [])
   expect call(:close(0, lanes[1])) == (:done, [20])
   expect lanes.map(claim_job) == [Batch { numbers: [10] }, none, Batch { numbers: [30] }]
   expect lanes.all(lane => claim_job(lane) is none)
@@ -94,7 +94,7 @@ test "a lane is used again only when both of its ends have finished with it" {
   expect unread != abandoned and another != abandoned and another != unread
 
   _ = call(each(Call.collect(0, unread), Call.close(0, unread)))
-  expect running_lane(1) == unread and call(:collect(0, unread)) == (:collected(:more), [])
+  expect running_lane(1) == unread and call(:collect(0, unread)) == (:collected(0, :more), [])
 }
 
 test "no two lanes have the same address, however many threads there are" {
@@ -103,4 +103,13 @@ test "no two lanes have the same address, however many threads there are" {
     lanes = List.filled_by(600, i => Hub<Batch>.reserve(i % threads))
     expect Set.of(lanes).size == 600
   }
+}
+
+test "spent items go back to the producer, unless it has fallen quiet" {
+  lane = running_lane(9)
+  _ = call(:deliver(lane, 1, none), [3])
+  expect call(:collect(0, lane), [1, 2]) == (:collected(1, :more), [3])
+  expect call(:deliver(lane, 1, none), [4]) == (:owed(7), [1, 2])
+  expect call(:collect(0, lane), [3]) == (:collected(1, :more), [4])
+  expect call(:collect(0, lane), [4]) == (:collected(0, :more), [4, 3])
 }

@@ -26,9 +26,10 @@ internal data Delivery { owed: Size, to_wake: Listener? }
 type Work = idle | posted | producing | starved
 
 internal type Lane<C: Cargo> {
-  // The job until it's claimed, and after that a buffer that holds `ready` items.
+  // The job until it's claimed, and after that a buffer that holds `ready` items or else spent
+  // ones.
   cargo: C? = none,
-  ready: Size = 0,
+  pub readonly ready: Size = 0,
   owed: Size = 0,
   end: End? = none,
   work: Work = :idle,
@@ -74,10 +75,17 @@ internal fn Lane.request(edit self, count: Size) -> Notify? {
   @keys.wake
 }
 
-// Swaps an empty buffer for the delivered items, if there are any. The end comes with the last.
+// Swaps `buffer` for the delivered items, if there are any, and the end comes with the last. Any
+// items that were in `buffer` are spent, and go to the producer. But if nothing has been delivered,
+// that may take long, so all the spent items are left in `buffer`.
 internal inline fn Lane.collect(edit self, edit buffer: C?) -> Collection {
   @is_consumer_waiting = @ready == 0
-  if @ready > 0 { swap(edit @cargo, edit buffer) }
+  if @ready > 0 {
+    swap(edit @cargo, edit buffer)
+  } else if @work is not :posted and edit buffer is some(own) and edit @cargo is some(earlier) {
+    own.absorb(edit earlier)
+  }
+
   @ready = 0
   if @end is none { return :more }
 
@@ -99,7 +107,7 @@ internal fn Lane.close(edit self, edit leftovers: C?) -> Closing {
   :release
 }
 
-// Takes the `count` items in `batch`, which comes back empty or as none. Returns none if the lane
+// Takes the `count` items in `batch`, which comes back with spent ones. Returns none if the lane
 // has been closed, and the producer then has to release it.
 internal inline fn Lane.deliver(
   edit self,

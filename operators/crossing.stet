@@ -7,7 +7,7 @@ import tasks { Notify }
 import ../buffers { Backlog }
 import ../calls { Call, Reply }
 import ../cargo { Cargo, Link, relay }
-import ../demand { BatchSize, Emit, End, Items, Status, Stream, Thread }
+import ../demand { BatchSize, Emit, End, Items, Sift, Status, Stream, Thread }
 import ../hub { Address, interrupted }
 import ../input { Input }
 import ../pacer { Pacer }
@@ -24,6 +24,9 @@ pub type Crossed<S: Stream> {
   // The items that have been collected from the lane, and then the end if that came with them.
   collected: Backlog<S.Item> = Backlog.of([]),
   end: End? = none,
+  // Those that a map or a filter has finished with. They go back at the next collect, since the
+  // thread that allocated an item can free it several times faster.
+  spent: List<S.Item> = [],
   // How many items have been passed on since the last request.
   passed_on: Size = 0,
 }
@@ -44,8 +47,18 @@ pub Crossed<S: Stream> is Items, Stream {
   Cargo = Parcel<S>
 
   inline fn pull(edit self, wanted: Size, emit: Emit<S.Item>, link: Link<Parcel<S>>) -> Status {
+    @sift(wanted, item => {
+      emit(item)
+      none
+    }, link)
+  }
+
+  inline fn sift(edit self, wanted: Size, sift: Sift<S.Item>, link: Link<Parcel<S>>) -> Status {
     if @collected.is_empty() { @collect(link) }
-    count = @collected.pass_on(wanted, emit)
+    count = @collected.pass_on(wanted, item => {
+      if take sift(item) is some(spent) { @spent.push(spent) }
+    })
+
     @passed_on += count
     if @passed_on * 2 >= @buffer { @replenish(link) }
     if @collected.is_empty() and take @end.take() is some(end) { return :ended(end) }
@@ -73,8 +86,10 @@ fn Crossed.collect(edit self, link: Link<Parcel<S>>) {
   hint.no_inline()
   :running(lane) = @stage else return @start(link)
   var items = @collected.take_room()
-  :collected(found) = take exchange(link, :collect(@thread, lane), edit items)
+  if not @spent.is_empty() { swap(edit items, edit @spent) }
+  :collected(count, found) = take exchange(link, :collect(@thread, lane), edit items)
     else panic("the hub answers a collect with what follows its items")
+  items.truncate(count)
   @collected = Backlog.of(items)
   match take found {
     :more => {}
@@ -148,6 +163,7 @@ inline fn Producer.pump(edit self, lane: Address, wake: Notify, link: Link<Parce
     :owed(now) = exchange(link, :deliver(lane, count, @input.end), edit batch) else return true
     if @input.end is not none { return true }
     owed = now
+    batch.clear()
     if count > 0 and owed > 0 and not pacer.tick() { return false }
   }
 

@@ -1,6 +1,6 @@
 // The operators that look at one item at a time.
 import ../cargo { Link }
-import ../demand { Emit, Items, Status, Stream, max_steps }
+import ../demand { Emit, Items, Sift, Status, Stream, max_steps }
 
 pub type Mapped<S: Stream, U: Owned> { upstream: S, convert: fn(S.Item) -> U }
 
@@ -12,8 +12,11 @@ pub Mapped<S: Stream, U: Owned> is Items, Stream {
   Item = U
   Cargo = S.Cargo
 
-  fn pull(edit self, wanted: Size, emit: Emit<U>, link: Link<S.Cargo>) -> Status {
-    @upstream.pull(wanted, item => emit(@convert(item)), link)
+  inline fn pull(edit self, wanted: Size, emit: Emit<U>, link: Link<S.Cargo>) -> Status {
+    @upstream.sift(wanted, item => {
+      emit(@convert(item))
+      item
+    }, link)
   }
 
   fn cancel(edit self, link: Link<S.Cargo>) { @upstream.cancel(link) }
@@ -29,17 +32,23 @@ pub Filtered<S: Stream> is Items, Stream {
   Item = S.Item
   Cargo = S.Cargo
 
+  inline fn pull(edit self, wanted: Size, emit: Emit<S.Item>, link: Link<S.Cargo>) -> Status {
+    @sift(wanted, item => {
+      emit(item)
+      none
+    }, link)
+  }
+
   // Requests again to make up for the items that it drops.
-  fn pull(edit self, wanted: Size, emit: Emit<S.Item>, link: Link<S.Cargo>) -> Status {
+  inline fn sift(edit self, wanted: Size, sift: Sift<S.Item>, link: Link<S.Cargo>) -> Status {
     var missing = wanted, examined = 0
     loop {
       before = examined
-      status = @upstream.pull(missing, item => {
+      status = @upstream.sift(missing, item => {
         examined += 1
-        if @keep(item) {
-          missing -= 1
-          emit(item)
-        }
+        if not @keep(item) { return item }
+        missing -= 1
+        sift(item)
       }, link)
 
       if missing == 0 or status is not :ready or examined == before or examined >= max_steps {
