@@ -20,9 +20,14 @@ internal inline fn Backlog.take_room(edit self) -> List<T> {
   @reversed.take()
 }
 
+// Removes the oldest item of a backlog that's known to have one.
+internal inline fn Backlog.pop(edit self) -> T {
+  @reversed.pop() else panic("the size was checked")
+}
+
 // Passes on up to `wanted` of the oldest items, and returns how many that was.
 internal inline fn Backlog.pass_on(edit self, wanted: Size, emit: fn(take T)) -> Size {
   count = min(wanted, @reversed.size)
-  for _ in 0..count { emit(@reversed.pop() else panic("the size was checked")) }
+  for _ in 0..count { emit(@pop()) }
   count
 }

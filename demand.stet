@@ -83,6 +83,12 @@ pub trait Stream: Items {
     @pull(wanted, item => { _ = sift(item) }, link)
   }
 
+  // A shortcut for `next`. If a stream has an item to spare, a pull of 1 would only pass that on
+  // and return `ready`, and `take_spare` does the same. It's always right to say that there's none.
+  internal has_spare(self) -> Bool uses nothing { false }
+
+  internal take_spare(edit self) -> Self.Item uses nothing { panic("it has no item to spare") }
+
   // Closes the stream's lanes. Its owner calls this once, when it has ended or is no longer wanted.
   internal concurrent cancel(edit self, _link: Link<Self.Cargo>) {}
 }

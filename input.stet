@@ -31,6 +31,10 @@ internal inline fn Input.fill(
   status
 }
 
+internal inline fn Input.has_spare(self) -> Bool { @end is none and @stream.has_spare() }
+
+internal inline fn Input.take_spare(edit self) -> S.Item { @stream.take_spare() }
+
 // Releases the stream, which counts as complete from now on unless it had already ended.
 internal fn Input.cancel(edit self, link: Link<S.Cargo>) {
   if @end is none { @finish(:complete, link) }

@@ -66,6 +66,12 @@ pub inline fn Subscription.next(edit self) -> Signal<S.Item>? fails CancelReason
   claim @outstanding == old @outstanding - if succeeds { items_in(result) } else { 0 }
   claim if succeeds { ends_once(old @is_over, result, @is_over) }
 
+  if not @is_over and @outstanding > 0 and @items_until_yield > 1 and @input.has_spare() {
+    @items_until_yield -= 1
+    @outstanding -= 1
+    return :item(@input.take_spare())
+  }
+
   var arrived: S.Item? = none
   @wait_for_items(1, item => arrived = item)
   @signal(arrived)

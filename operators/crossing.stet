@@ -65,6 +65,13 @@ pub Crossed<S: Stream> is Items, Stream {
     if count > 0 { :ready } else { :waiting }
   }
 
+  inline fn has_spare(self) -> Bool { @collected.size() > 1 and (@passed_on + 1) * 2 < @buffer }
+
+  inline fn take_spare(edit self) -> S.Item {
+    @passed_on += 1
+    @collected.pop()
+  }
+
   fn cancel(edit self, link: Link<Parcel<S>>) {
     if take replace(edit @stage, :closed) is :running(lane) {
       _ = send(link, :close(@thread, lane), none)

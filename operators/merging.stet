@@ -43,6 +43,18 @@ pub Merged<S: Stream> is Items, Stream {
     }
   }
 
+  // An input that's asleep has nothing to spare.
+  inline fn has_spare(self) -> Bool {
+    @inputs.get(@cursor) is some(some(input)) and input.has_spare()
+  }
+
+  inline fn take_spare(edit self) -> S.Item {
+    at = @cursor
+    @cursor = if at + 1 == @inputs.size { 0 } else { at + 1 }
+    edit input = @inputs[at] else panic("an input that has ended has nothing to spare")
+    input.take_spare()
+  }
+
   fn cancel(edit self, link: Link<S.Cargo>) {
     for edit input in @inputs {
       if edit input is some(stream) { stream.cancel(link) }

@@ -53,11 +53,19 @@ pub Zipped<A: Stream, B: Stream> is Items, Stream {
     if has_paired or left is :ready or right is :ready { :ready } else { :waiting }
   }
 
+  inline fn has_spare(self) -> Bool { @left.has_spare() and @right.has_spare() }
+
+  inline fn take_spare(edit self) -> (A.Item, B.Item) {
+    (@left.input.take_spare(), @right.input.take_spare())
+  }
+
   fn cancel(edit self, link: Link<Either<A.Cargo, B.Cargo>>) {
     @left.input.cancel((call, edit cargo) => call_left(link, call, edit cargo))
     @right.input.cancel((call, edit cargo) => call_right(link, call, edit cargo))
   }
 }
+
+inline fn Side.has_spare(self) -> Bool { @unpaired.is_empty() and @input.has_spare() }
 
 // How many more items this side needs for that many pairs.
 fn Side.lack(self, pairs: Size) -> Size { max(pairs - @unpaired.size, 0) }
