@@ -10,6 +10,9 @@ import ../demand { Emit, Items, Status, Stream }
 import ../hub { Address }
 import ../index_set { IndexSet }
 
+// A merge that's never idle still reads its board this often, so that posts can't pile up there.
+const max_rounds_unread = 1024
+
 pub type Merged<S: Stream> {
   // Each is none once it has ended. Of the rest, those that aren't awake are asleep.
   inputs: List<S?>,
@@ -19,6 +22,7 @@ pub type Merged<S: Stream> {
   // The first input to consider for the next turn.
   cursor: Size = 0,
   board: Address? = none,
+  rounds_unread: Size = 0,
 }
 
 pub fn Merged.new(take streams: List<S>) -> Merged<S> {
@@ -121,7 +125,9 @@ inline fn Merged.round(
   if @awake_count + @asleep_count == 0 { return :ended(:complete) }
 
   // A board that has unread posts doesn't wake anybody.
-  if is_ready or (not has_read_board and @read_board(board, link)) { :ready } else { :waiting }
+  @rounds_unread += 1
+  is_due = not (is_ready or has_read_board) or @rounds_unread > max_rounds_unread
+  if (is_due and @read_board(board, link)) or is_ready { :ready } else { :waiting }
 }
 
 // Has whatever an input opens report to the board, unless a merge inside it has spoken for that.
@@ -146,6 +152,7 @@ fn Merged.read_board(edit self, board: Address, link: Link<S.Cargo>) -> Bool {
   hint.no_inline()
   var cargo: S.Cargo? = none
   :posted(posted) = link(:read_board(board), edit cargo) else panic("a board can always be read")
+  @rounds_unread = 0
   for at in posted {
     if at < @inputs.size and @inputs[at] is not none and not @awake.has(at) {
       @awake.add(at)
