@@ -39,18 +39,24 @@ internal type Reply =
   | board(Address)
   | posted(List<u32>)
 
-// `caller` is the key that the calling task waits on.
-internal inline fn answer<C: Cargo>(caller: Notify, take call: Call, edit cargo: C?) -> Reply {
+// `caller` is the key that the calling task waits on, and `wake` wakes the tasks that wait on a
+// key.
+internal inline fn answer<C: Cargo>(
+  caller: Notify,
+  wake: fn(Notify),
+  take call: Call,
+  edit cargo: C?,
+) -> Reply {
   match take call {
     :open(thread, count, listener) => {
       lane = Hub<C>.reserve(thread)
       (worker, has_stopped) =
         Hub<C>.open(lane.stripe, lane.at, listener else :task(caller), count, edit cargo)
-      worker.wake_all()
+      wake(worker)
       :opened(lane, has_stopped)
     }
     :request(lane, count) => {
-      if Hub<C>.request(lane.stripe, lane.at, count) is some(producer) { producer.wake_all() }
+      if Hub<C>.request(lane.stripe, lane.at, count) is some(producer) { wake(producer) }
       :done
     }
     :collect(thread, lane) => {
@@ -61,14 +67,14 @@ internal inline fn answer<C: Cargo>(caller: Notify, take call: Call, edit cargo:
     :close(thread, lane) => {
       match Hub<C>.close(lane.stripe, lane.at, edit cargo) {
         :release => Hub<C>.release(thread, lane)
-        :interrupt(producer) => producer.wake_all()
+        :interrupt(producer) => wake(producer)
       }
 
       :done
     }
     :deliver(lane, count, end) => {
       delivery = Hub<C>.deliver(lane.stripe, lane.at, count, end, edit cargo) else return :closed
-      if delivery.to_wake is some(consumer) { tell<C>(consumer) }
+      if delivery.to_wake is some(consumer) { tell<C>(consumer, wake) }
       :owed(delivery.owed)
     }
     :open_board(listener) => {
@@ -83,12 +89,21 @@ internal inline fn answer<C: Cargo>(caller: Notify, take call: Call, edit cargo:
   }
 }
 
+// A subscriber's wakes go through the hub, so that `try_next` and `cancel` use no other port.
+internal inline fn answer_subscriber<C: Cargo>(
+  caller: Notify,
+  take call: Call,
+  edit cargo: C?,
+) -> Reply {
+  answer(caller, key => Hub<C>.wake(0, key), call, edit cargo)
+}
+
 // Passes news down through the merges on its way, to the task that reads them.
-fn tell<C: Cargo>(first: Listener) {
+fn tell<C: Cargo>(first: Listener, wake: fn(Notify)) {
   var listener = first
   loop {
     match listener {
-      :task(key) => return key.wake_all()
+      :task(key) => return wake(key)
       :merge(board, input) => listener = Hub<C>.post(board.stripe, board.at, input) else return
     }
   }
@@ -98,7 +113,7 @@ fn tell<C: Cargo>(first: Listener) {
 internal fn stop<C: Cargo>() {
   var listeners = List<Listener>()
   for stripe in 0..Hub<C>.stripe_count(0) { listeners.append(Hub<C>.stop(stripe)) }
-  for listener in listeners { tell<C>(listener) }
+  for listener in listeners { tell<C>(listener, key => Hub<C>.wake(0, key)) }
 }
 
 internal fn stats<C: Cargo>() -> Stats {

@@ -257,7 +257,7 @@ pub fn Stream.run<Self: Copy, E>(
 pub fn Stream.serve(self, thread: Thread) uses tasks, Hub { workers.serve<Self.Cargo>(thread) }
 
 // Stops the hub for good. A crossing that hasn't ended then fails, with the code "interrupted".
-pub fn Stream.stop(self) uses tasks, Hub { calls.stop<Self.Cargo>() }
+pub fn Stream.stop(self) uses Hub { calls.stop<Self.Cargo>() }
 
 // Calls `subscriber` with a subscription that has requested nothing yet, and cancels that when it
 // returns or fails. Any task on any thread can call this.

@@ -32,6 +32,7 @@ internal data Bells { lane_added: Notify, stopped: Notify }
 pub port Hub<C: Cargo> {
   internal stripe_count(stripe: Int) -> Size
   internal stats(stripe: Int) -> Stats
+  internal wake(stripe: Int, key: Notify)
 
   // Stops one stripe, and returns all who need to hear of it.
   internal stop(stripe: Int) -> List<Listener>
@@ -112,6 +113,8 @@ internal fn new<C: Cargo>(thread_count: Size) -> Lanes<C> {
 
 pub Stripe<C: Cargo> is Hub<C> {
   fn stripe_count(self, _stripe: Int) -> Size { @stripe_count }
+
+  fn wake(self, _stripe: Int, key: Notify) uses tasks { key.wake_all() }
 
   fn stats(self, _stripe: Int) -> Stats {
     Stats {

@@ -10,7 +10,7 @@ Batch is Cargo {
 
 fn call(take call: Call, take numbers: List<Int> = []) -> (Reply, List<Int>) {
   var cargo: Batch? = Batch { numbers }
-  reply = calls.answer(Notify.new(), call, edit cargo)
+  reply = calls.answer_subscriber(Notify.new(), call, edit cargo)
   (reply, cargo?.numbers else [])
 }
 

@@ -52,10 +52,10 @@ pub fn Subscription.request(edit self, count: Size) {
 }
 
 // Stops the stream's sources. No signal follows, not even an end.
-pub fn Subscription.cancel(edit self) uses tasks, Hub {
+pub fn Subscription.cancel(edit self) uses Hub {
   claim @is_over and @outstanding == old @outstanding
 
-  @input.cancel((call, edit cargo) => calls.answer(@wake, call, edit cargo))
+  @input.cancel((call, edit cargo) => calls.answer_subscriber(@wake, call, edit cargo))
   @is_over = true
 }
 
@@ -100,7 +100,7 @@ pub fn Subscription.next_batch(
 }
 
 // Like `next`, but never waits, and returns none if no signal is ready yet.
-pub fn Subscription.try_next(edit self) -> Signal<S.Item>? uses tasks, Hub {
+pub fn Subscription.try_next(edit self) -> Signal<S.Item>? uses Hub {
   claim @outstanding == old @outstanding - items_in(result)
   claim ends_once(old @is_over, result, @is_over)
 
@@ -147,7 +147,7 @@ inline fn Subscription.pull(edit self, max_items: BatchSize, emit: Emit<S.Item>)
   @input.pull(
     min(max_items, @outstanding),
     emit,
-    (call, edit cargo) => calls.answer(@wake, call, edit cargo),
+    (call, edit cargo) => calls.answer_subscriber(@wake, call, edit cargo),
   )
 }
 

@@ -1,5 +1,5 @@
 import ./cargo { NoCargo }
-import ./demand { Failure, from_list, range }
+import ./demand { Failure, Range, from_list, range }
 import ./hub
 
 with Hub = hub.new<NoCargo>(1)
@@ -89,3 +89,15 @@ test "nothing follows a cancel" {
 
 expect "{Failure { code: "offline" }}" == "offline"
 expect "{Failure { code: "http", message: "status 503" }}" == "http: status 503"
+
+// A caller's list of ports needs only the hub for these.
+fn peek_and_leave(edit numbers: Subscription<Range>) -> Signal<Int>? uses Hub {
+  signal = numbers.try_next()
+  numbers.cancel()
+  range(0, 0).stop()
+  signal
+}
+
+test "the calls that never wait can be made by code that only uses the hub" {
+  expect range(0, 0).subscribe(peek_and_leave) == :complete
+}

@@ -66,7 +66,7 @@ fn next_job<C: Cargo>(lane: Address, keys: Keys) -> C? {
 fn produce<C: Cargo>(take job: C, lane: Address, keys: Keys) -> Bool {
   var is_open = true
   job.produce(lane, keys.wake, (call, edit cargo) => {
-    reply = calls.answer(keys.wake, call, edit cargo)
+    reply = calls.answer(keys.wake, tasks.Notify.wake_all, call, edit cargo)
     if reply is :closed { is_open = false }
     reply
   })
