@@ -1,5 +1,4 @@
-// What streams ask of the hub. Each call makes its changes under one lock at a time, and wakes
-// whoever needs it once that lock is free.
+// What streams ask of the hub. Each call makes its changes under one lock at a time.
 import tasks { Notify }
 import ./board { Listener }
 import ./cargo { Cargo }
@@ -50,13 +49,12 @@ internal inline fn answer<C: Cargo>(
   match take call {
     :open(thread, count, listener) => {
       lane = Hub<C>.reserve(thread)
-      (worker, has_stopped) =
+      has_stopped =
         Hub<C>.open(lane.stripe, lane.at, listener else :task(caller), count, edit cargo)
-      wake(worker)
       :opened(lane, has_stopped)
     }
     :request(lane, count) => {
-      if Hub<C>.request(lane.stripe, lane.at, count) is some(producer) { wake(producer) }
+      Hub<C>.request(lane.stripe, lane.at, count)
       :done
     }
     :collect(thread, lane) => {

@@ -1,8 +1,7 @@
 // The only state that threads share: a lane for each crossing that's in use.
 //
 // The lanes are spread over stripes, which each have their own lock, so the two ends of a lane
-// seldom meet anyone else there. A thread that finds a lock taken loses far more time than the call
-// would have taken. So an operation only says who needs waking, and calls.stet does that afterward.
+// seldom meet anyone else there.
 
 pub module
 
@@ -47,20 +46,14 @@ pub port Hub<C: Cargo> {
   // Where the thread's lane with that number is, or will be.
   internal address(thread: Int, number: Size) -> Address
 
-  // These are the methods of Lane. `open` also says whether the hub has stopped, and `collect` how
-  // many items it found.
+  // These call the methods of Lane. `open` and `request` wake the worker themselves. `open` returns
+  // whether the hub has stopped, and `collect` also says how many items it found.
   internal keys(stripe: Int, at: u32) -> Keys
 
-  internal open(
-    stripe: Int,
-    at: u32,
-    consumer: Listener,
-    count: Size,
-    edit job: C?,
-  ) -> (Notify, Bool)
+  internal open(stripe: Int, at: u32, consumer: Listener, count: Size, edit job: C?) -> Bool
 
   internal claim(stripe: Int, at: u32) -> C?
-  internal request(stripe: Int, at: u32, count: Size) -> Notify?
+  internal request(stripe: Int, at: u32, count: Size)
   internal collect(stripe: Int, at: u32, edit buffer: C?) -> (Size, Collection)
   internal close(stripe: Int, at: u32, edit leftovers: C?) -> Closing
   internal deliver(stripe: Int, at: u32, count: Size, take end: End?, edit batch: C?) -> Delivery?
@@ -154,21 +147,18 @@ pub Stripe<C: Cargo> is Hub<C> {
     @lanes[at].keys
   }
 
-  fn open(
-    edit self,
-    _stripe: Int,
-    at: u32,
-    consumer: Listener,
-    count: Size,
-    edit job: C?,
-  ) -> (Notify, Bool) uses tasks {
+  fn open(edit self, _stripe: Int, at: u32, consumer: Listener, count: Size, edit job: C?) -> Bool
+      uses tasks {
     @add_lanes_through(at)
-    (@lanes[at].open(consumer, count, edit job), @has_stopped)
+    @lanes[at].open(consumer, count, edit job).wake_all()
+    @has_stopped
   }
 
   fn claim(edit self, _stripe: Int, at: u32) -> C? { @lanes[at].claim() }
 
-  fn request(edit self, _stripe: Int, at: u32, count: Size) -> Notify? { @lanes[at].request(count) }
+  fn request(edit self, _stripe: Int, at: u32, count: Size) uses tasks {
+    if @lanes[at].request(count) is some(producer) { producer.wake_all() }
+  }
 
   fn collect(edit self, _stripe: Int, at: u32, edit buffer: C?) -> (Size, Collection) {
     count = @lanes[at].ready

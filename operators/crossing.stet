@@ -2,7 +2,6 @@
 //
 // The consumer requests a buffer's worth of items when it starts, and afterward only as many as it
 // has passed on. So the items in the lane and at both of its ends never add up to more than that.
-import hint
 import tasks { Notify }
 import ../buffers { Backlog }
 import ../calls { Call, Reply }
@@ -90,7 +89,6 @@ fn Crossed.start(edit self, link: Link<Parcel<S>>) {
 }
 
 fn Crossed.collect(edit self, link: Link<Parcel<S>>) {
-  hint.no_inline()
   :running(lane) = @stage else return @start(link)
   var items = @collected.take_room()
   if not @spent.is_empty() { swap(edit items, edit @spent) }
@@ -109,7 +107,6 @@ fn Crossed.collect(edit self, link: Link<Parcel<S>>) {
 }
 
 fn Crossed.replenish(edit self, link: Link<Parcel<S>>) {
-  hint.no_inline()
   if @end is none and @stage is :running(lane) { _ = send(link, :request(lane, @passed_on), none) }
   @passed_on = 0
 }

@@ -3,7 +3,6 @@
 // Each input is asked only for what the ones before it didn't supply. So it never gets more than
 // was requested, and needs no buffer of its own. An input that has nothing is passed over until one
 // of its lanes posts it on the merge's board.
-import hint
 import ../calls { Call }
 import ../cargo { Link }
 import ../demand { Emit, Items, Status, Stream }
@@ -37,7 +36,7 @@ pub Merged<S: Stream> is Items, Stream {
   Item = S.Item
   Cargo = S.Cargo
 
-  fn pull(edit self, wanted: Size, emit: Emit<S.Item>, link: Link<S.Cargo>) -> Status {
+  inline fn pull(edit self, wanted: Size, emit: Emit<S.Item>, link: Link<S.Cargo>) -> Status {
     // A round may stop early, so an empty one comes first to start every input.
     loop {
       has_started = @board is not none
@@ -140,7 +139,6 @@ inline fn for_input(take call: Call, board: Address, at: Size) -> Call {
 }
 
 fn Merged.open_board(edit self, link: Link<S.Cargo>) -> Address {
-  hint.no_inline()
   var cargo: S.Cargo? = none
   :board(board) = link(:open_board(none), edit cargo) else panic("a board always opens")
   @board = board
@@ -149,7 +147,6 @@ fn Merged.open_board(edit self, link: Link<S.Cargo>) -> Address {
 
 // Wakes the inputs that have been posted, and returns whether there were any posts.
 fn Merged.read_board(edit self, board: Address, link: Link<S.Cargo>) -> Bool {
-  hint.no_inline()
   var cargo: S.Cargo? = none
   :posted(posted) = link(:read_board(board), edit cargo) else panic("a board can always be read")
   @rounds_unread = 0
@@ -171,7 +168,6 @@ fn Merged.put_to_sleep(edit self, at: Size) {
 }
 
 fn Merged.remove(edit self, at: Size, link: Link<S.Cargo>) {
-  hint.no_inline()
   if edit @inputs[at] is some(stream) { stream.cancel(link) }
   @inputs[at] = none
   @awake.remove(at)
