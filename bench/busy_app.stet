@@ -59,7 +59,9 @@ fn Tally.add(edit self, story: Story) {
   @items += 1
   @total += story.number
   @last = story.number
-  @bytes += story.text.size
+
+  // It looks at the text, as a screen would, so that the compiler can't leave a map's copy out.
+  if story.text[0] == 'S' { @bytes += story.text.size }
 }
 
 fn Tally.add_pair(edit self, pair: (Story, Story)) {
