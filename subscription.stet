@@ -95,7 +95,7 @@ pub fn Subscription.next_batch(
 
   if batch.is_empty() { return @take_end() }
   @batch_room = 2 * batch.size
-  @outstanding -= batch.size
+  @count_received(batch.size)
   :item(batch)
 }
 
@@ -153,8 +153,13 @@ inline fn Subscription.pull(edit self, max_items: BatchSize, emit: Emit<S.Item>)
 
 inline fn Subscription.signal(edit self, take arrived: S.Item?) -> Signal<S.Item>? {
   item = take arrived else return @take_end()
-  @outstanding -= 1
+  @count_received(1)
   :item(item)
+}
+
+inline fn Subscription.count_received(edit self, count: Size) {
+  if count > @outstanding { panic("a pull passes on no more items than are wanted") }
+  @outstanding -= count
 }
 
 // Returns the stream's end, if it has come, and never returns it again.

@@ -101,7 +101,17 @@ fn check_wide_merge(width: Int) {
   }
 }
 
+// The compiler can see that this subscriber has no requests, and once refused to build it.
+fn check_no_requests() {
+  with Hub = range(0, 3).hub(1) {
+    range(0, 3).subscribe((edit numbers) => check(numbers.next() is none, "next needs a request"))
+    range(0, 3).subscribe((edit numbers) => check(numbers.try_next() is none, "so does try_next"))
+    range(0, 3).subscribe((edit numbers) => check(numbers.next_batch() is none, "so does a batch"))
+  }
+}
+
 fn main() {
+  check_no_requests()
   check_chain()
   check_expansion()
   check_switch()
