@@ -6,14 +6,19 @@ import ../cargo { Either, Link, call_left, call_right }
 import ../demand { Emit, End, Items, Status, Stream }
 import ../input { Input }
 
-// Between pulls, only one side has items that are unpaired.
-pub type Zipped<A: Stream, B: Stream> { left: Side<A>, right: Side<B> }
-  tested claim @left.unpaired.is_empty() or @right.unpaired.is_empty()
+pub type Zipped<A: Stream, B: Stream> {
+  left: Input<A>,
+  right: Input<B>,
+  unpaired: Unpaired<A.Item, B.Item>,
+}
 
-type Side<S: Stream> { input: Input<S>, unpaired: Deque<S.Item> = Deque() }
+// The items that are waiting for the other side's. Only one side ever has any. The claim isn't on
+// Zipped, since a pull's closures change these while a side is being edited.
+type Unpaired<L: Owned, R: Owned> { left: Deque<L> = Deque(), right: Deque<R> = Deque() }
+  claim @left.is_empty() or @right.is_empty()
 
 pub fn Zipped.new(take left: A, take right: B) -> Zipped<A, B> {
-  Zipped { left: Side { input: Input.new(left) }, right: Side { input: Input.new(right) } }
+  Zipped { left: Input.new(left), right: Input.new(right), unpaired: Unpaired {} }
 }
 
 pub Zipped<A: Stream, B: Stream> is Items, Stream {
@@ -26,56 +31,64 @@ pub Zipped<A: Stream, B: Stream> is Items, Stream {
     emit: Emit<(A.Item, B.Item)>,
     link: Link<Either<A.Cargo, B.Cargo>>,
   ) -> Status {
-    left_lacks = @left.lack(wanted)
-    right_lacks = @right.lack(wanted)
+    left_lacks = max(wanted - @unpaired.left.size, 0)
+    right_lacks = max(wanted - @unpaired.right.size, 0)
     var has_paired = false
-    left = @left.input.pull(
+    left = @left.pull(
       left_lacks,
       item => {
-        other = @right.unpaired.pop_front() else return @left.unpaired.push_back(item)
+        pair = take @unpaired.add_left(item) else return
         has_paired = true
-        emit((item, other))
+        emit(pair)
       },
       (call, edit cargo) => call_left(link, call, edit cargo),
     )
 
-    right = @right.input.pull(
+    right = @right.pull(
       right_lacks,
       item => {
-        other = @left.unpaired.pop_front() else return @right.unpaired.push_back(item)
+        pair = take @unpaired.add_right(item) else return
         has_paired = true
-        emit((other, item))
+        emit(pair)
       },
       (call, edit cargo) => call_right(link, call, edit cargo),
     )
 
-    if joint_end(@left.end(), @right.end()) is some(end) { return :ended(end) }
+    if @end() is some(end) { return :ended(end) }
     if has_paired or left is :ready or right is :ready { :ready } else { :waiting }
   }
 
-  inline fn has_spare(self) -> Bool { @left.has_spare() and @right.has_spare() }
-
-  inline fn take_spare(edit self) -> (A.Item, B.Item) {
-    (@left.input.take_spare(), @right.input.take_spare())
+  inline fn has_spare(self) -> Bool {
+    @unpaired.is_empty() and @left.has_spare() and @right.has_spare()
   }
+
+  inline fn take_spare(edit self) -> (A.Item, B.Item) { (@left.take_spare(), @right.take_spare()) }
 
   fn cancel(edit self, link: Link<Either<A.Cargo, B.Cargo>>) {
-    @left.input.cancel((call, edit cargo) => call_left(link, call, edit cargo))
-    @right.input.cancel((call, edit cargo) => call_right(link, call, edit cargo))
+    @left.cancel((call, edit cargo) => call_left(link, call, edit cargo))
+    @right.cancel((call, edit cargo) => call_right(link, call, edit cargo))
   }
 }
 
-inline fn Side.has_spare(self) -> Bool { @unpaired.is_empty() and @input.has_spare() }
-
-// How many more items this side needs for that many pairs.
-fn Side.lack(self, pairs: Size) -> Size { max(pairs - @unpaired.size, 0) }
-
-// A side's end counts once all of its items have been paired.
-fn Side.end(self) -> End? {
-  if @unpaired.is_empty() { @input.end } else { none }
+// Either side's end is the zip's, once all of that side's items have been paired. If both have
+// come, a failure isn't hidden by a completion.
+fn Zipped.end(self) -> End? {
+  left = if @unpaired.left.is_empty() { @left.end } else { none }
+  right = if @unpaired.right.is_empty() { @right.end } else { none }
+  if left is some(:failed(_)) or right is none { left } else { right }
 }
 
-// Either side's end is the zip's. If both have come, a failure isn't hidden by a completion.
-fn joint_end(left: End?, right: End?) -> End? {
-  if left is some(:failed(_)) or right is none { left } else { right }
+inline fn Unpaired.is_empty(self) -> Bool { @left.is_empty() and @right.is_empty() }
+
+// Pairs the item with the oldest from the other side, or else keeps it.
+inline fn Unpaired.add_left(edit self, take item: L) -> (L, R)? {
+  if take @right.pop_front() is some(other) { return (item, other) }
+  @left.push_back(item)
+  none
+}
+
+inline fn Unpaired.add_right(edit self, take item: R) -> (L, R)? {
+  if take @left.pop_front() is some(other) { return (other, item) }
+  @right.push_back(item)
+  none
 }

@@ -1,7 +1,8 @@
 import tasks
 import ../demand { from_list, from_source, range, unlimited }
 import ../helpers {
-  Flood, Received, RequestLog, Requests, broken, collect, run, scripted, thread_count,
+  Flood, Received, RequestLog, Requests, Step, broken, collect, numbers, read_all, run, scripted,
+  thread_count,
 }
 import ../hub { Hub }
 
@@ -39,6 +40,22 @@ test "a fast side doesn't run away from a silent one" {
         () => subscription.next_batch(4),
       ) fails tasks.CancelReason.timed_out
       expect Requests.all().sum() == 8 + 4
+    })
+  }
+}
+
+test "next pairs the items that a batch left waiting, whichever side is the slow one" {
+  fast = scripted(numbers(0, 40).map(number => Step.send(number)))
+  slow = scripted([Step.pause(1m)] + numbers(0, 40).map(number => Step.send(number)), 2)
+  stream = each(fast.zip(slow), slow.zip(fast))
+  with Hub = stream.hub(thread_count) {
+    run(stream, (edit pairs) => {
+      _ = pairs.try_next()
+      _ = tasks.sleep(1s)
+      pairs.request(unlimited)
+      expect tasks.limit_waits(1s, () => pairs.next_batch(8)) fails tasks.CancelReason.timed_out
+      _ = tasks.sleep(1h)
+      expect read_all(edit pairs).items == numbers(0, 40).map(number => (number, number))
     })
   }
 }
