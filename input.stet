@@ -3,7 +3,7 @@ import ./cargo { Link }
 import ./demand { Emit, End, Status, Stream }
 
 // Once the stream has ended, this releases it and answers for it, so nothing can follow the end.
-internal type Input<S: Stream> { stream: S, pub readonly end: End? = none }
+internal type Input<S: Stream> { pub readonly stream: S, pub readonly end: End? = none }
 
 internal fn Input.new(take stream: S) -> Input<S> { Input { stream } }
 

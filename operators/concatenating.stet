@@ -35,7 +35,7 @@ pub Concatenated<S: Stream, Inner: Stream> is Items, Stream {
     emit: Emit<Inner.Item>,
     link: Link<Either<S.Cargo, Inner.Cargo>>,
   ) -> Status {
-    var missing = wanted
+    var missing: Int = wanted
     for _ in 0..max_steps {
       outer = @expand_more(emit, link)
       var inner: Status = :waiting

@@ -41,7 +41,7 @@ pub Filtered<S: Stream> is Items, Stream {
 
   // Requests again to make up for the items that it drops.
   inline fn sift(edit self, wanted: Size, sift: Sift<S.Item>, link: Link<S.Cargo>) -> Status {
-    var missing = wanted, examined = 0
+    var missing: Int = wanted, examined = 0
     loop {
       before = examined
       status = @upstream.sift(missing, item => {

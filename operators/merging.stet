@@ -37,13 +37,8 @@ pub Merged<S: Stream> is Items, Stream {
   Cargo = S.Cargo
 
   inline fn pull(edit self, wanted: Size, emit: Emit<S.Item>, link: Link<S.Cargo>) -> Status {
-    // A round may stop early, so an empty one comes first to start every input.
-    loop {
-      has_started = @board is not none
-      board = @board else @open_board(link)
-      status = @round(board, if has_started { wanted } else { 0 }, emit, link)
-      if has_started or status is :ended(_) { return status }
-    }
+    if @board is none and take @start(link) is :ended(end) { return :ended(end) }
+    @round(@board else panic("it has started"), wanted, emit, link)
   }
 
   // An input that's asleep has nothing to spare.
@@ -78,7 +73,7 @@ inline fn Merged.round(
   link: Link<S.Cargo>,
 ) -> Status {
   count = @inputs.size
-  var missing = wanted, turns_left = Int(count), is_ready = false, has_read_board = false
+  var missing: Int = wanted, turns_left = Int(count), is_ready = false, has_read_board = false
   while turns_left > 0 {
     at = @cursor
     if not @awake.has(at) {
@@ -138,11 +133,12 @@ inline fn for_input(take call: Call, board: Address, at: Size) -> Call {
   }
 }
 
-fn Merged.open_board(edit self, link: Link<S.Cargo>) -> Address {
+// A round may stop early, so an empty one comes first to start every input.
+fn Merged.start(edit self, link: Link<S.Cargo>) -> Status {
   var cargo: S.Cargo? = none
   :board(board) = link(:open_board(none), edit cargo) else panic("a board always opens")
   @board = board
-  board
+  @round(board, 0, _ => panic("a pull of 0 passes on nothing"), link)
 }
 
 // Wakes the inputs that have been posted, and returns whether there were any posts.

@@ -78,6 +78,12 @@ fn Zipped.end(self) -> End? {
   if left is some(:failed(_)) or right is none { left } else { right }
 }
 
+// What proofs/zipping.stet needs to see.
+pub spec fn Zipped.left_side(self) -> A { @left.stream }
+pub spec fn Zipped.right_side(self) -> B { @right.stream }
+pub spec fn Zipped.left_unpaired(self) -> Int { @unpaired.left.size }
+pub spec fn Zipped.right_unpaired(self) -> Int { @unpaired.right.size }
+
 inline fn Unpaired.is_empty(self) -> Bool { @left.is_empty() and @right.is_empty() }
 
 // Pairs the item with the oldest from the other side, or else keeps it.

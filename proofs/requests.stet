@@ -1,0 +1,74 @@
+// No stream passes on more items than it was asked for.
+part of proved
+
+// These are the three ways to ask for items. Each returns how many the stream passed on.
+
+fn count_pulled<S: Stream>(edit stream: S, wanted: Size, link: Link<S.Cargo>) -> Int {
+  claim result <= wanted
+
+  var count = 0
+  _ = stream.pull(wanted, _ => count += 1, link)
+  count
+}
+
+fn count_sifted<S: Stream>(edit stream: S, wanted: Size, link: Link<S.Cargo>) -> Int {
+  claim result <= wanted
+
+  var count = 0
+  _ = stream.sift(wanted, item => {
+    count += 1
+    item
+  }, link)
+
+  count
+}
+
+fn count_filled<S: Stream>(edit stream: S, wanted: Size, link: Link<S.Cargo>) -> Int {
+  claim result <= wanted
+
+  var batch = List<S.Item>()
+  _ = stream.fill(wanted, edit batch, link)
+  batch.size
+}
+
+// A new operator needs a field here, and a line below. A zip's law is in zipping.stet.
+pub data EveryStream {
+  arbitrary: Arbitrary,
+  range: Range,
+  listed: Listed<Int>,
+  fetching: Fetching<ArbitrarySource>,
+  mapped: Mapped<Arbitrary, Int>,
+  filtered: Filtered<Arbitrary>,
+  merged: Merged<Arbitrary>,
+  crossed: Crossed<Arbitrary>,
+  one_of: OneOf<Arbitrary, Arbitrary>,
+  concatenated: Concatenated<Arbitrary, Arbitrary>,
+  switched: Switched<Arbitrary, Arbitrary>,
+}
+
+// Has the laws proved for each kind of stream, in any state and whatever the hub replies.
+pub fn ask_every_stream(
+  edit streams: EveryStream,
+  wanted: Size,
+  link: Link<NoCargo>,
+  lane_link: Link<Parcel<Arbitrary>>,
+  pair_link: PairLink,
+) {
+  _ = count_pulled(edit streams.range, wanted, link)
+  _ = count_pulled(edit streams.listed, wanted, link)
+  _ = count_pulled(edit streams.fetching, wanted, link)
+  _ = count_pulled(edit streams.mapped, wanted, link)
+  _ = count_pulled(edit streams.filtered, wanted, link)
+  _ = count_pulled(edit streams.merged, wanted, link)
+  _ = count_pulled(edit streams.crossed, wanted, lane_link)
+  _ = count_pulled(edit streams.one_of, wanted, pair_link)
+  _ = count_pulled(edit streams.concatenated, wanted, pair_link)
+  _ = count_pulled(edit streams.switched, wanted, pair_link)
+
+  // Arbitrary has the trait's own `sift` and `fill`, which only pull. The others replace one.
+  _ = count_sifted(edit streams.arbitrary, wanted, link)
+  _ = count_sifted(edit streams.filtered, wanted, link)
+  _ = count_sifted(edit streams.crossed, wanted, lane_link)
+  _ = count_filled(edit streams.arbitrary, wanted, link)
+  _ = count_filled(edit streams.fetching, wanted, link)
+}

@@ -1,0 +1,17 @@
+// The laws that are about what a stream passes to its closure, which no claim on `pull` can name.
+// Each is a function that calls the real code and watches. Nothing runs them, and the package's
+// users can't import them.
+//
+// An operator's laws are proved over Arbitrary inputs, which may do anything but pass on more than
+// was wanted. Since each operator keeps that rule in turn, it can be the input of any other.
+//
+// A law says nothing about a call that panics. So operators count what's `missing` in an Int, since
+// the guard on a Size would meet the law by ending the program.
+part proofs/arbitrary, proofs/requests, proofs/zipping
+
+import ./cargo { Either, Link, NoCargo }
+import ./demand {
+  Concatenated, Crossed, Emit, Failure, Fetching, Filtered, Items, Listed, Mapped, Merged, OneOf,
+  Outlet, Progress, Range, Sift, Source, Status, Stream, Switched, Zipped,
+}
+import ./operators/crossing { Parcel }
