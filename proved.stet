@@ -7,11 +7,12 @@
 //
 // A law says nothing about a call that panics. So operators count what's `missing` in an Int, since
 // the guard on a Size would meet the law by ending the program.
-part proofs/arbitrary, proofs/requests, proofs/zipping
+part proofs/arbitrary, proofs/requests, proofs/subscribing, proofs/zipping
 
 import ./cargo { Either, Link, NoCargo }
 import ./demand {
-  Concatenated, Crossed, Emit, Failure, Fetching, Filtered, Items, Listed, Mapped, Merged, OneOf,
-  Outlet, Progress, Range, Sift, Source, Status, Stream, Switched, Zipped,
+  BatchSize, Signal, Subscription, Concatenated, Crossed, Emit, Failure, Fetching, Filtered, Items,
+  Listed, Mapped, Merged, OneOf, Outlet, Progress, Range, Sift, Source, Status, Stream, Switched,
+  Zipped,
 }
 import ./operators/crossing { Parcel }

@@ -73,7 +73,7 @@ pub inline fn Subscription.next(edit self) -> Signal<S.Item>? fails CancelReason
   }
 
   var arrived: S.Item? = none
-  @wait_for_items(1, item => arrived = item)
+  @wait_for_items(1, item => receive(edit arrived, item))
   @signal(arrived)
 }
 
@@ -106,7 +106,7 @@ pub fn Subscription.try_next(edit self) -> Signal<S.Item>? uses Hub {
 
   if @is_over { return none }
   var arrived: S.Item? = none
-  _ = @pull(1, item => arrived = item)
+  _ = @pull(1, item => receive(edit arrived, item))
   @signal(arrived)
 }
 
@@ -151,6 +151,11 @@ inline fn Subscription.pull(edit self, max_items: BatchSize, emit: Emit<S.Item>)
   )
 }
 
+inline fn receive<T: Owned>(edit arrived: T?, take item: T) {
+  if arrived is not none { panic("a pull of 1 passes on no more than one item") }
+  arrived = item
+}
+
 inline fn Subscription.signal(edit self, take arrived: S.Item?) -> Signal<S.Item>? {
   item = take arrived else return @take_end()
   @count_received(1)
@@ -168,6 +173,9 @@ fn Subscription.take_end<S: Stream, T>(edit self) -> Signal<T>? {
   @is_over = true
   if @input.end is some(:failed(failure)) { :failed(failure.value) } else { :complete }
 }
+
+// What proofs/subscribing.stet needs to see.
+pub spec fn Subscription.stream(self) -> S { @input.stream }
 
 spec fn items_in<T>(signal: Signal<T>?) -> Int {
   if signal is some(:item(_)) { 1 } else { 0 }
