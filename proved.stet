@@ -7,7 +7,7 @@
 //
 // A law says nothing about a call that panics. So operators count what's `missing` in an Int, since
 // the guard on a Size would meet the law by ending the program.
-part proofs/arbitrary, proofs/requests, proofs/subscribing, proofs/zipping
+part proofs/arbitrary, proofs/requests, proofs/subscribing, proofs/switching, proofs/zipping
 
 import ./cargo { Either, Link, NoCargo }
 import ./demand {

@@ -15,6 +15,10 @@ pub type Switched<S: Stream, Inner: Stream> {
   current: Input<Inner>? = none,
 }
 
+// The last of the outer items that a pull has examined.
+type Latest<T: Owned> { item: T? = none, examined: Size = 0 }
+  claim (@item is none) == (@examined == 0)
+
 pub fn Switched.new(take outer: S, take expand: fn(S.Item) -> Inner) -> Switched<S, Inner> {
   Switched { outer: Input.new(outer), expand }
 }
@@ -55,20 +59,27 @@ pub Switched<S: Stream, Inner: Stream> is Items, Stream {
 // Returns the last of the outer items that are ready, and the outer stream's status. The others
 // would be replaced before they could pass anything on, so they're never expanded.
 fn Switched.read_outer(edit self, link: Link<S.Cargo>) -> (S.Item?, Status) {
-  var latest: S.Item? = none, examined = 0
+  var latest = Latest<S.Item> {}
   loop {
-    before = examined
-    status = @outer.pull(outer_batch, item => {
-      latest = item
-      examined += 1
-    }, link)
-
-    if status is not :ready or examined == before or examined >= max_steps {
-      return (latest, status)
+    before = latest.examined
+    status = @outer.pull(outer_batch, item => latest.add(item), link)
+    if status is not :ready or latest.examined == before or latest.examined >= max_steps {
+      return (take latest.item, status)
     }
   }
+}
+
+inline fn Latest.add(edit self, take item: T) {
+  @item = item
+  @examined += 1
 }
 
 fn Switched.cancel_current(edit self, link: Link<Inner.Cargo>) {
   if edit @current is some(current) { current.cancel(link) }
 }
+
+// What proofs/switching.stet needs to see.
+pub spec fn Switched.outer_stream(self) -> S { @outer.stream }
+pub spec fn Switched.has_outer_failed(self) -> Bool { @outer.end is some(:failed(_)) }
+pub spec fn Switched.expansion_of(self, item: S.Item) -> Inner { @expand(item) }
+pub spec fn Switched.inner_stream(self) -> Inner? { @current?.stream }

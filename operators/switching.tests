@@ -1,5 +1,5 @@
 import tasks
-import ../demand { Crossed, Fetched, Range, from_list, range, unlimited }
+import ../demand { Crossed, Fetched, OneOf, Range, from_list, range, unlimited }
 import ../helpers { Received, Script, Step, broken, collect, numbers, run, scripted, thread_count }
 import ../hub { Hub }
 
@@ -7,6 +7,8 @@ import ../hub { Hub }
 fn instant_search(query: Int) -> Crossed<Range> {
   range(query * 100, query * 100 + 5).on_thread(2, 4)
 }
+
+fn long_search(query: Int) -> Crossed<Range> { range(query * 100, query * 100 + 99).on_thread(2) }
 
 // Finds a result every 10 seconds, and fails after the second if the query is negative.
 fn slow_search(query: Int) -> Fetched<Script> {
@@ -63,4 +65,73 @@ test "with no queries, it completes" {
 
 test "a flood of queries is worked through, even while the search is silent" {
   expect collect(range(0, 5000).switch_map(slow_search)).items == [499_900, 499_901]
+}
+
+type Few = Int where 0 <= it <= 3
+
+// In each minute the user types some queries, and then the screen requests some results and reads.
+data Minute { queries: Few, requests: Few, reads: Few }
+type Minutes = List<Minute> where it.size <= 10
+
+const result_count = 5
+
+// An even query's results are at hand, and an odd one's take 10 seconds.
+fn mixed_search(query: Int) -> OneOf<Range, Fetched<Script>> {
+  first = query * 100
+  if query % 2 == 0 { return :left(range(first, first + result_count)) }
+  results = numbers(first, first + result_count).map(number => Step.send(number))
+  :right(scripted([Step.pause(10s)] + results, 2))
+}
+
+// Types queries 1, 2 and so on, and then falls silent.
+fn typing(minutes: [Minute]) -> Fetched<Script> {
+  var steps = List<Step>(), query = 0
+  for minute in minutes {
+    steps.extend(List.filled_by(minute.queries, i => Step.send(query + 1 + i)))
+    steps.push(:pause(1m))
+    query += minute.queries
+  }
+
+  scripted(steps + [Step.pause(1h)])
+}
+
+test "each read takes up the latest query at once, and gives only its results" (minutes: Minutes) {
+  stream = typing(minutes).switch_map(mixed_search)
+  with Hub = stream.hub(thread_count) {
+    simulate(only: [], () => run(stream, (edit screen) => {
+      var typed = 0, accepted = 0, shown = 0, outstanding = 0
+      expect screen.try_next() is none
+      _ = tasks.sleep(30s)
+      for minute in minutes {
+        typed += minute.queries
+        screen.request(minute.requests)
+        outstanding += minute.requests
+        has_results = typed > 0 and (typed % 2 == 0 or typed == accepted)
+        for _ in 0..minute.reads {
+          if accepted < typed { (accepted, shown) = (typed, 0) }
+          if has_results and outstanding > 0 and shown < result_count {
+            expect screen.try_next() == :item(typed * 100 + shown)
+            shown += 1
+            outstanding -= 1
+          } else {
+            expect screen.try_next() is none
+          }
+        }
+
+        _ = tasks.sleep(1m)
+      }
+    }))
+  }
+}
+
+test "next drops an old source's items, even those that it could take without a pull" {
+  stream = scripted([:send(1), :pause(10s), :send(2), :pause(1h)]).switch_map(long_search)
+  with Hub = stream.hub(thread_count) {
+    run(stream, (edit screen) => {
+      screen.request(unlimited)
+      expect screen.next() == :item(100)
+      _ = tasks.sleep(1m)
+      expect screen.next() == :item(200)
+    })
+  }
 }
