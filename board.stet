@@ -6,15 +6,24 @@ import ./hub { Address }
 internal type Listener = task(Notify) | merge(Address, u32)
 
 internal type Board { listener: Listener? = none, posted: List<u32> = [] }
+  claim if @listener is none { @posted.is_empty() }
 
 internal fn Board.new(listener: Listener?) -> Board { Board { listener } }
 
 // Returns whom to tell, unless they've been told since they last read the board.
 internal fn Board.post(edit self, input: u32) -> Listener? {
+  claim identical(@listener, old @listener)
+  claim @posted == if @listener is none { old @posted } else { old @posted + [input] }
+  claim identical(result, if (old @posted).is_empty() { @listener } else { none })
+
   listener = try @listener
   @posted.push(input)
   if @posted.size == 1 { listener } else { none }
 }
 
 // Takes the inputs that have been posted. A late post may have been meant for an earlier merge.
-internal fn Board.read(edit self) -> List<u32> { @posted.take() }
+internal fn Board.read(edit self) -> List<u32> {
+  claim result == old @posted and @posted.is_empty() and identical(@listener, old @listener)
+
+  @posted.take()
+}

@@ -38,6 +38,24 @@ internal type Lane<C: Cargo> {
   pub readonly consumer: Listener? = none,
   pub readonly keys: Keys,
 }
+  // Neither side is left waiting for what's already here.
+  claim if @is_consumer_waiting { @ready == 0 and @end is none }
+  claim if @work is :starved { @owed == 0 }
+
+  // An open lane has an end, or else a job or a producer that will give it one.
+  claim if @consumer is not none { (@end is not none) == (@work is :idle) }
+
+  // A closed lane keeps nothing for the next crossing to find.
+  claim if @consumer is none {
+    @ready == 0 and @end is none and @cargo is none and @work is not :posted
+  }
+
+  // A job isn't mistaken for items.
+  claim if @work is :posted { @ready == 0 }
+
+  // A waiting side is woken by the keys and the listener that it's waiting on.
+  claim every pub method { identical(@keys, old @keys) }
+  claim every pub method except [open] { @consumer is none or identical(@consumer, old @consumer) }
 
 internal fn Lane.new() -> Lane<C> {
   Lane { keys: Keys { wake: Notify.new(), stop: Notify.new() } }
@@ -48,9 +66,17 @@ internal fn Lane.is_open(self) -> Bool { @consumer is not none }
 // Whether it has been closed, and its producer has yet to find that out.
 internal fn Lane.is_abandoned(self) -> Bool { not @is_open() and @work is not :idle }
 
+// Whether both sides have finished with it. The call that makes it so says to release it.
+internal fn Lane.is_free(self) -> Bool { not @is_open() and @work is :idle }
+
+internal fn Lane.has_producer(self) -> Bool { @work is :producing | :starved }
+
 // Takes the job, and requests `count` items for a consumer that now waits. Returns whom to wake.
 internal fn Lane.open(edit self, consumer: Listener, count: Size, edit job: C?) -> Notify {
-  require not @is_open() and @work is :idle
+  require @is_free()
+  claim identical(@cargo, old job) and @work is :posted and identical(result, @keys.wake)
+  claim @owed == count and @is_consumer_waiting
+  claim @consumer is some(own) and identical(own, consumer)
 
   swap(edit @cargo, edit job)
   @owed = count
@@ -61,6 +87,15 @@ internal fn Lane.open(edit self, consumer: Listener, count: Size, edit job: C?) 
 }
 
 internal fn Lane.claim(edit self) -> C? {
+  // A job is handed out once.
+  claim if old @work is :posted {
+    identical(result, old @cargo) and @work is :producing and @is_open()
+  } else {
+    result is none and identical(self, old self)
+  }
+
+  claim @owed == old @owed and @is_consumer_waiting == old @is_consumer_waiting
+
   if @work is not :posted { return none }
   @work = :producing
   @cargo.take()
@@ -68,6 +103,17 @@ internal fn Lane.claim(edit self) -> C? {
 
 // Lets the producer deliver `count` more items. Returns whom to wake.
 internal fn Lane.request(edit self, count: Size) -> Notify? {
+  require @is_open()
+  claim if old @work is :starved {
+    result is some(key) and identical(key, @keys.wake)
+  } else {
+    result is none
+  }
+
+  claim identical(self, Lane { ..old self, owed: @owed, work: @work, wakeups: @wakeups })
+  claim @owed == old @owed + count
+  claim @work == if old @work is :starved { :producing } else { old @work }
+
   @owed += count
   if @work is not :starved { return none }
   @work = :producing
@@ -79,6 +125,19 @@ internal fn Lane.request(edit self, count: Size) -> Notify? {
 // items that were in `buffer` are spent, and go to the producer. But if nothing has been delivered,
 // that may take long, so all the spent items are left in `buffer`.
 internal inline fn Lane.collect(edit self, edit buffer: C?) -> Collection {
+  require @is_open()
+  claim @ready == 0 and @owed == old @owed and @work == old @work
+
+  // A consumer that finds nothing is woken by the next delivery, and no other is.
+  claim @is_consumer_waiting == (old @ready == 0)
+  claim if old @end is some(end) {
+    result is :ended(given) and identical(given, end) and @is_free()
+  } else {
+    result is :more and @is_open()
+  }
+
+  claim if @work is :posted { identical(@cargo, old @cargo) }
+
   @is_consumer_waiting = @ready == 0
   if @ready > 0 {
     swap(edit @cargo, edit buffer)
@@ -97,6 +156,12 @@ internal inline fn Lane.collect(edit self, edit buffer: C?) -> Collection {
 // Sets `leftovers` to whatever the lane held, so that it's dropped outside the lock.
 internal fn Lane.close(edit self, edit leftovers: C?) -> Closing {
   require @is_open()
+  claim not @is_open() and @is_free() == not (old self).has_producer()
+  claim if @is_free() {
+    result is :release
+  } else {
+    result is :interrupt(key) and identical(key, @keys.stop)
+  }
 
   leftovers = @cargo.take()
   @consumer = none
@@ -115,12 +180,32 @@ internal inline fn Lane.deliver(
   take end: End?,
   edit batch: C?,
 ) -> Delivery? {
+  require @has_producer() and count <= @owed
+  claim @is_open() == (old self).is_open() and (result is none) == @is_free()
+  claim if result is some(delivery) {
+    @ready == old @ready + count
+      and @owed == old @owed - count
+      and delivery.owed == @owed
+      and identical(@end, old end)
+  }
+
+  // A waiting consumer is woken once there's news, and a producer with nothing owed will be.
+  claim if result is some(delivery) {
+    has_news = count > 0 or old end is not none
+    is_woken = old @is_consumer_waiting and has_news
+    identical(delivery.to_wake, if is_woken { @consumer } else { none })
+      and @is_consumer_waiting == (old @is_consumer_waiting and not has_news)
+      and (@work is :starved) == (@owed == 0 and old end is none)
+  }
+
   if not @is_open() {
     @work = :idle
     return none
   }
 
-  if count > 0 { @store(count, edit batch) }
+  if count > 0 { store(edit @cargo, @ready, edit batch) }
+  @ready += count
+  @owed -= count
   has_news = count > 0 or end is not none
   if end is not none {
     @work = :idle
@@ -136,15 +221,10 @@ internal inline fn Lane.deliver(
 }
 
 // If the consumer has kept up, the buffers are swapped and no item is moved.
-inline fn Lane.store(edit self, count: Size, edit batch: C?) {
-  require count <= @owed
-
-  if @ready > 0 and edit @cargo is some(earlier) and edit batch is some(later) {
+inline fn store<C: Cargo>(edit cargo: C?, ready: Size, edit batch: C?) {
+  if ready > 0 and edit cargo is some(earlier) and edit batch is some(later) {
     earlier.absorb(edit later)
   } else {
-    swap(edit @cargo, edit batch)
+    swap(edit cargo, edit batch)
   }
-
-  @ready += count
-  @owed -= count
 }
