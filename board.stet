@@ -10,6 +10,8 @@ internal type Board { listener: Listener? = none, posted: List<u32> = [] }
 
 internal fn Board.new(listener: Listener?) -> Board { Board { listener } }
 
+internal fn Board.is_open(self) -> Bool { @listener is not none }
+
 // Returns whom to tell, unless they've been told since they last read the board.
 internal fn Board.post(edit self, input: u32) -> Listener? {
   claim identical(@listener, old @listener)

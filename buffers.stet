@@ -31,3 +31,17 @@ internal inline fn Backlog.pass_on(edit self, wanted: Size, emit: fn(take T)) ->
   for _ in 0..count { emit(@pop()) }
   count
 }
+
+// Moves the items of `from` behind those of `to`. Unlike `append`, it leaves `from` its memory.
+internal inline fn move_all<T: Owned>(edit from: List<T>, edit to: List<T>) {
+  claim identical(to, old to + old from) and from.is_empty()
+
+  from.reverse()
+  while take from.pop() is some(item) {
+    invariant from.size <= (old from).size
+    invariant identical(to, old to + (old from)[..(old from).size - from.size])
+    invariant every i in 0..from.size { identical(from[i], (old from)[(old from).size - 1 - i]) }
+
+    to.push(item)
+  }
+}

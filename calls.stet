@@ -46,6 +46,16 @@ internal inline fn answer<C: Cargo>(
   take call: Call,
   edit cargo: C?,
 ) -> Reply {
+  // Whatever a lane leaves to its caller is done.
+  claim after Hub<C>.deliver returned delivery { delivery?.to_wake is none or tell called }
+  claim after Hub<C>.collect returned (_, found) { found is not :ended(_) or Hub<C>.release called }
+  claim after Hub<C>.close returned closing { closing is not :release or Hub<C>.release called }
+
+  // A lane is released only by a call that has freed it.
+  claim before Hub<C>.release {
+    Hub<C>.collect returned (_, :ended(_)) or Hub<C>.close returned :release
+  }
+
   match take call {
     :open(thread, count, listener) => {
       lane = Hub<C>.reserve(thread)

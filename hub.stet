@@ -82,6 +82,15 @@ pub locked type Stripe<C: Cargo> {
   free_boards: List<u32> = [],
   last_board_stripe: Size = 0,
 }
+  // No two merges are given the same board.
+  claim every at in @free_boards { at < @boards.size and not @boards[at].is_open() }
+  claim every i in 0..@free_boards.size {
+    every j in 0..i { @free_boards[i] != @free_boards[j] }
+  }
+
+  claim every method {
+    if old @has_stopped { @has_stopped }
+  }
 
 pub type Lanes<C: Cargo> = List<Stripe<C>>
 
@@ -117,6 +126,11 @@ pub Stripe<C: Cargo> is Hub<C> {
   }
 
   fn stop(edit self, _stripe: Int) -> List<Listener> {
+    claim @has_stopped
+    claim every lane in @lanes {
+      if lane.consumer is some(consumer) { result.has(consumer) }
+    }
+
     @has_stopped = true
     var listeners = @lanes.filter_map(lane => lane.consumer)
     if @desk is some(desk) { listeners.push(:task(desk.bells.stopped)) }
@@ -149,18 +163,28 @@ pub Stripe<C: Cargo> is Hub<C> {
 
   fn open(edit self, _stripe: Int, at: u32, consumer: Listener, count: Size, edit job: C?) -> Bool
       uses tasks {
+    claim result == @has_stopped
+    claim wake_worker(@lanes[at].keys.wake) called
+
     @add_lanes_through(at)
-    @lanes[at].open(consumer, count, edit job).wake_all()
+    wake_worker(@lanes[at].open(consumer, count, edit job))
     @has_stopped
   }
 
   fn claim(edit self, _stripe: Int, at: u32) -> C? { @lanes[at].claim() }
 
   fn request(edit self, _stripe: Int, at: u32, count: Size) uses tasks {
-    if @lanes[at].request(count) is some(producer) { producer.wake_all() }
+    claim if (old @lanes)[at].is_starved() { wake_worker(@lanes[at].keys.wake) called }
+
+    if @lanes[at].request(count) is some(producer) { wake_worker(producer) }
   }
 
   fn collect(edit self, _stripe: Int, at: u32, edit buffer: C?) -> (Size, Collection) {
+    claim result.0 == (old @lanes)[at].ready
+
+    // Nobody is told to wait for a hub that has stopped.
+    claim if @has_stopped { result.1 is not :more }
+
     count = @lanes[at].ready
     found = @lanes[at].collect(edit buffer)
     (count, if @has_stopped and found is :more { :interrupted } else { found })
@@ -184,6 +208,12 @@ pub Stripe<C: Cargo> is Hub<C> {
   fn is_abandoned(self, _stripe: Int, at: u32) -> Bool { @lanes[at].is_abandoned() }
 
   fn open_board(edit self, _stripe: Int, listener: Listener) -> u32 {
+    claim result >= (old @boards).size or not (old @boards)[result].is_open()
+    claim identical(@boards[result], Board.new(listener))
+    claim every at in 0..(old @boards).size {
+      at == result or identical(@boards[at], (old @boards)[at])
+    }
+
     if @free_boards.pop() is some(at) {
       @boards[at] = Board.new(listener)
       return at
@@ -198,6 +228,7 @@ pub Stripe<C: Cargo> is Hub<C> {
   fn read_board(edit self, _stripe: Int, at: u32) -> List<u32> { @boards[at].read() }
 
   fn close_board(edit self, _stripe: Int, at: u32) {
+    if not @boards[at].is_open() { panic("a board is closed only once") }
     @boards[at] = Board.new(none)
     @free_boards.push(at)
   }
@@ -207,6 +238,9 @@ pub Stripe<C: Cargo> is Hub<C> {
     u32(@last_board_stripe)
   }
 }
+
+// A claim can't name `wake_all` itself.
+inline fn wake_worker(key: Notify) { key.wake_all() }
 
 // A key wraps around, so a thread that the hub doesn't have could reach another's desk.
 fn desk_of(desk: Box<Desk>?, thread: Thread) -> edit Desk {

@@ -28,7 +28,7 @@ type Work = idle | posted | producing | starved
 internal type Lane<C: Cargo> {
   // The job until it's claimed, and after that a buffer that holds `ready` items or else spent
   // ones.
-  cargo: C? = none,
+  pub readonly cargo: C? = none,
   pub readonly ready: Size = 0,
   owed: Size = 0,
   end: End? = none,
@@ -68,6 +68,8 @@ internal fn Lane.is_abandoned(self) -> Bool { not @is_open() and @work is not :i
 
 // Whether both sides have finished with it. The call that makes it so says to release it.
 internal fn Lane.is_free(self) -> Bool { not @is_open() and @work is :idle }
+
+internal spec fn Lane.is_starved(self) -> Bool { @work is :starved }
 
 internal fn Lane.has_producer(self) -> Bool { @work is :producing | :starved }
 

@@ -7,12 +7,18 @@
 //
 // A law says nothing about a call that panics. So operators count what's `missing` in an Int, since
 // the guard on a Size would meet the law by ending the program.
-part proofs/arbitrary, proofs/requests, proofs/subscribing, proofs/switching, proofs/zipping
+part proofs/arbitrary
+part proofs/lanes
+part proofs/requests
+part proofs/subscribing
+part proofs/switching
+part proofs/zipping
 
 import ./cargo { Either, Link, NoCargo }
 import ./demand {
-  BatchSize, Signal, Subscription, Concatenated, Crossed, Emit, Failure, Fetching, Filtered, Items,
-  Listed, Mapped, Merged, OneOf, Outlet, Progress, Range, Sift, Source, Status, Stream, Switched,
-  Zipped,
+  BatchSize, Signal, Subscription, Concatenated, Crossed, Emit, End, Failure, Fetching, Filtered,
+  Items, Listed, Mapped, Merged, OneOf, Outlet, Progress, Range, Sift, Source, Status, Stream,
+  Switched, Zipped,
 }
+import ./lane { Lane }
 import ./operators/crossing { Parcel }

@@ -3,7 +3,7 @@
 // The consumer requests a buffer's worth of items when it starts, and afterward only as many as it
 // has passed on. So the items in the lane and at both of its ends never add up to more than that.
 import tasks { Notify }
-import ../buffers { Backlog }
+import ../buffers { Backlog, move_all }
 import ../calls { Call, Reply }
 import ../cargo { Cargo, Link, relay }
 import ../demand { BatchSize, Emit, End, Items, Sift, Status, Stream, Thread }
@@ -114,8 +114,7 @@ fn Crossed.replenish(edit self, link: Link<Parcel<S>>) {
 pub Parcel<S: Stream> is Cargo {
   fn absorb(edit self, edit later: Parcel<S>) {
     if edit self is :items(to) and edit later is :items(from) {
-      from.reverse()
-      while take from.pop() is some(item) { to.push(item) }
+      move_all(edit from, edit to)
     } else if edit self is :upstream(to) and edit later is :upstream(from) {
       to.absorb(edit from)
     } else {
