@@ -8,16 +8,18 @@
 // A law says nothing about a call that panics. So operators count what's `missing` in an Int, since
 // the guard on a Size would meet the law by ending the program.
 part proofs/arbitrary
+part proofs/crossing
 part proofs/lanes
 part proofs/requests
 part proofs/subscribing
 part proofs/switching
 part proofs/zipping
 
+import ./calls { Call }
 import ./cargo { Either, Link, NoCargo }
 import ./demand {
-  BatchSize, Signal, Subscription, Concatenated, Crossed, Emit, End, Failure, Fetching, Filtered,
-  Items, Listed, Mapped, Merged, OneOf, Outlet, Progress, Range, Sift, Source, Status, Stream,
+  BatchSize, Concatenated, Crossed, Emit, End, Failure, Fetching, Filtered, Items, Listed, Mapped,
+  Merged, OneOf, Outlet, Progress, Range, Sift, Signal, Source, Status, Stream, Subscription,
   Switched, Zipped,
 }
 import ./lane { Lane }

@@ -210,3 +210,12 @@ inline fn call_upstream<S: Stream>(
     },
   )
 }
+
+// What proofs/crossing.stet needs to see.
+pub spec fn Crossed.buffer_size(self) -> Int { @buffer }
+pub spec fn Crossed.expects_more(self) -> Bool { @stage is :running(_) and @end is none }
+
+// The room in the buffer that it hasn't yet asked the producer to fill.
+pub spec fn Crossed.unrequested(self) -> Int {
+  @passed_on + if @stage is :unstarted(_) { @buffer } else { 0 }
+}

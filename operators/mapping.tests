@@ -1,6 +1,9 @@
-import ../demand { from_list, range, unlimited }
-import ../helpers { Received, broken, collect }
+import tasks
+import ../demand { Stream, from_list, from_source, range, unlimited }
+import ../helpers { Flood, Received, RequestLog, Requests, broken, collect, run, thread_count }
 import ../hub { Hub }
+
+with Requests = RequestLog {}
 
 fn label(number: Int, prefix: Str) -> Text { "{prefix}{number}" }
 
@@ -26,5 +29,56 @@ test "a filter that drops everything still returns" {
       subscription.request(1)
       expect subscription.try_next() is none
     })
+  }
+}
+
+type Buffer = Int where 1 <= it <= 40
+
+// A size of 1 is read by `next`.
+type ReadSize = Int where 1 <= it <= 12
+type ReadSizes = List<ReadSize> where it.size <= 30
+
+fn unchanged(number: Int) -> Int { number }
+
+// Reads a stream of a Flood's numbers, and lets the Flood get as far ahead as it can each time.
+fn expect_to_keep_pace<S: Copy + Stream of Copy>(
+  stream: S,
+  buffer: Buffer,
+  sizes: [ReadSize],
+  number_of: concurrent fn(S.Item) -> Int,
+) {
+  with Hub = stream.hub(thread_count) {
+    run(stream, (edit screen) => {
+      for size in sizes {
+        screen.request(size)
+        var last = 0
+        while screen.outstanding > 0 {
+          if size == 1 and screen.next() is some(:item(item)) { last = number_of(item) }
+          if size > 1 and screen.next_batch() is some(:item(batch)) {
+            last = number_of(batch[batch.size - 1])
+          }
+        }
+
+        _ = tasks.sleep(1s)
+        ahead = Requests.all().sum() - (last + 1)
+        expect buffer < 2 * ahead and ahead <= buffer
+      }
+    })
+  }
+}
+
+type Reader = direct | map | filter | filter_and_map
+
+test "a fast source stays between half a buffer and a whole one ahead, whatever reads it" (
+  buffer: Buffer,
+  sizes: ReadSizes,
+) {
+  flood = from_source(Flood {}, 1, buffer)
+  match each(Reader.all) {
+    :direct => expect_to_keep_pace(flood, buffer, sizes, unchanged)
+    :map => expect_to_keep_pace(flood.map(unchanged), buffer, sizes, unchanged)
+    :filter => expect_to_keep_pace(flood.filter(is_multiple(_, 3)), buffer, sizes, unchanged)
+    :filter_and_map =>
+      expect_to_keep_pace(flood.filter(is_multiple(_, 3)).map(unchanged), buffer, sizes, unchanged)
   }
 }
