@@ -63,7 +63,14 @@ pub fn run<S: Copy + Stream, R: Copy + Owned, E: Copy>(
   }
 }
 
-// Runs a stream, and expects it to leave no lane open.
+// How many merges of that type of stream have a board in the hub.
+pub fn open_boards<S: Stream>(_stream: S) -> Int {
+  List
+    .filled_by(Hub<S.Cargo>.stripe_count(0), stripe => Hub<S.Cargo>.open_board_count(stripe))
+    .sum()
+}
+
+// Runs a stream, and expects it to leave no lane or board open.
 pub fn collect<S: Copy + Stream of Copy>(
   stream: S,
   page: BatchSize = unlimited,
@@ -73,7 +80,7 @@ pub fn collect<S: Copy + Stream of Copy>(
       received = read_all(edit subscription, page)
       expect subscription.next() is none
       _ = tasks.sleep(1s)
-      expect stream.stats().open_lanes == 0
+      expect stream.stats().open_lanes == 0 and open_boards(stream) == 0
       received
     })
   }

@@ -63,6 +63,7 @@ pub port Hub<C: Cargo> {
   internal post(stripe: Int, at: u32, input: u32) -> Listener?
   internal read_board(stripe: Int, at: u32) -> List<u32>
   internal close_board(stripe: Int, at: u32)
+  internal open_board_count(stripe: Int) -> Int
 
   // Picks a stripe for a new board. Boards are dealt out from the last, and lanes from the first.
   internal place_board(stripe: Int) -> u32
@@ -232,6 +233,8 @@ pub Stripe<C: Cargo> is Hub<C> {
     @boards[at] = Board.new(none)
     @free_boards.push(at)
   }
+
+  fn open_board_count(self, _stripe: Int) -> Int { @boards.size - @free_boards.size }
 
   fn place_board(edit self, _stripe: Int) -> u32 {
     @last_board_stripe = (@last_board_stripe - 1).floor_mod(@stripe_count)

@@ -113,3 +113,13 @@ test "spent items go back to the producer, unless it has fallen quiet" {
   expect call(:collect(0, lane), [3]) == (:collected(1, :more), [4])
   expect call(:collect(0, lane), [4]) == (:collected(0, :more), [4, 3])
 }
+
+test "a closed board is used again, and keeps no posts for its next merge" {
+  at = Hub<Batch>.open_board(0, :task(Notify.new()))
+  other = Hub<Batch>.open_board(0, :task(Notify.new()))
+  expect Hub<Batch>.post(0, at, 7) is not none
+  Hub<Batch>.close_board(0, at)
+  expect Hub<Batch>.post(0, at, 8) is none
+  expect Hub<Batch>.open_board(0, :task(Notify.new())) == at and other != at
+  expect Hub<Batch>.read_board(0, at).is_empty()
+}

@@ -1,10 +1,10 @@
 import tasks
-import ../demand { Fetched, Range, from_list, from_source, merge_all, range, unlimited }
+import ../demand { Failure, Fetched, Range, from_list, from_source, merge_all, range, unlimited }
 import ../helpers {
-  Flood, Received, RequestLog, Requests, Script, Step, broken, collect, numbers, read_all, run,
-  scripted, thread_count,
+  Flood, Received, RequestLog, Requests, Script, Step, broken, collect, numbers, open_boards,
+  read_all, run, scripted, thread_count,
 }
-import ../hub { Hub, interrupted }
+import ../hub { Address, Hub, interrupted }
 
 with Requests = RequestLog {}
 
@@ -16,6 +16,17 @@ test "inputs take turns, an item or a batch at a time" {
       subscription.request(unlimited)
       batches = List.filled_by(4, _ => subscription.next_batch(2))
       expect batches == [:item([0, 1]), :item([10, 20]), :item([2, 3]), :item([21, 22])]
+    })
+  }
+}
+
+test "inputs take turns when next finds their items at hand" {
+  stream = merge_all(List.filled_by(3, i => range(i * 100, i * 100 + 40).on_thread(1)))
+  with Hub = stream.hub(thread_count) {
+    run(stream, (edit screen) => {
+      _ = screen.try_next()
+      _ = tasks.sleep(1s)
+      expect read_all(edit screen).items == numbers(0, 40).flat_map(n => [n, 100 + n, 200 + n])
     })
   }
 }
@@ -138,5 +149,44 @@ test "stopping the hub fails a merge whose inputs are all quiet" {
     )
 
     expect received == Received { items: [], failure: interrupted }
+  }
+}
+
+// Pulls one item, and returns the calls that the merge made for it.
+fn calls_of_pull(edit merge: Merged<Range>) -> List<Call> {
+  var calls = List<Call>()
+  _ = merge.pull(
+    1,
+    _ => {},
+    (call, edit _cargo) => {
+      calls.push(call)
+      if call is :open_board(_) { :board(Address { stripe: 0, at: 0 }) } else { :posted([]) }
+    },
+  )
+
+  calls
+}
+
+test "a merge that's never idle reads its board, but only now and then" {
+  var merge = merge_all([range(0, 10_000), range(0, 10_000)])
+  _ = calls_of_pull(edit merge)
+  for _ in 0..3 {
+    var calls = List<Call>()
+    for _ in 0..=max_rounds_unread { calls.append(calls_of_pull(edit merge)) }
+    expect calls == [:read_board(Address { stripe: 0, at: 0 })]
+  }
+}
+
+test "a merge closes its board, whether it completes, fails or is canceled" {
+  (failure, wanted) = each<(Failure?, Size)>((none, 9), (broken, 9), (none, 1))
+  stream = merge_all([merge_all([from_list([1, 2], failure)])])
+  with Hub = stream.hub(threads: 1) {
+    stream.subscribe((edit screen) => {
+      screen.request(wanted)
+      while screen.next() is not none {}
+      expect open_boards(stream) == if wanted == 9 { 0 } else { 2 }
+    })
+
+    expect open_boards(stream) == 0
   }
 }
