@@ -1,30 +1,87 @@
 // Runs generated graphs for generated subscribers, in many orders of tasks, and compares what they
 // receive with what plain lists say that they should.
 import tasks
-import ../cargo { Link }
+import ../cargo { Either, Link, call_left, call_right }
 import ../demand {
-  Crossed, Emit, Failure, Fetched, Items, Listed, OneOf, Signal, Status, Stream, Subscription,
+  Crossed, Emit, Failure, Fetched, Items, Listed, OneOf, Sift, Signal, Status, Stream, Subscription,
   from_list, from_source, merge_all,
 }
-import ../helpers { Received, Script, Step, broken, read_all, run, thread_count }
+import ../helpers { Received, Script, Step, broken, open_boards, read_all, run, thread_count }
 import ../hub { Hub }
 
 type Small = Int where 1 <= it <= 4
 type Count = Int where 0 <= it <= 6
 type ThreadNumber = Int where 0 <= it <= 2
 
+// A crossing has items to spare only if both of these are well above 1.
+type Buffer = Int where 1 <= it <= 24
+type Length = Int where 0 <= it <= 24
+
 // Where a leaf of the graph runs. A source sleeps for that many seconds before each step.
-type Place = here | crossed(ThreadNumber, Small) | source(ThreadNumber, Small, Count)
-data Plan { count: Count, is_broken: Bool, place: Place }
+type Place = here | crossed(ThreadNumber, Buffer) | source(ThreadNumber, Buffer, Count)
+data Plan { count: Length, is_broken: Bool, place: Place }
 type Plans = List<Plan> where it.size <= 4
 
-type Action = request(Count) | next | try_next | next_batch(Small) | sleep(Count)
+type Action = request(Length) | next | try_next | next_batch(Buffer) | sleep(Count)
 type Actions = List<Action> where it.size <= 12
 
-// The subscriber takes its actions, and then reads the rest a page at a time.
-data Reader { actions: Actions, page: Small, thread: ThreadNumber, buffer: Small, is_remote: Bool }
+// The subscriber takes its actions, perhaps lets the buffers fill, and then reads the rest a page
+// at a time.
+data Reader {
+  actions: Actions,
+  rests: Bool,
+  page: Buffer,
+  thread: ThreadNumber,
+  buffer: Buffer,
+  is_remote: Bool,
+}
 
-type Leaf = OneOf<Listed<Int>, OneOf<Crossed<Listed<Int>>, Fetched<Script>>>
+// A OneOf that also forwards the shortcuts of the stream inside it.
+type Choice<A: Stream, B: Stream + Items of A.Item> { chosen: OneOf<A, B> }
+
+Choice<A: Stream, B: Stream + Items of A.Item> is Items, Stream {
+  Item = A.Item
+  Cargo = Either<A.Cargo, B.Cargo>
+
+  fn pull(
+    edit self,
+    wanted: Size,
+    emit: Emit<A.Item>,
+    link: Link<Either<A.Cargo, B.Cargo>>,
+  ) -> Status {
+    @chosen.pull(wanted, emit, link)
+  }
+
+  fn sift(
+    edit self,
+    wanted: Size,
+    sift: Sift<A.Item>,
+    link: Link<Either<A.Cargo, B.Cargo>>,
+  ) -> Status {
+    match edit @chosen {
+      :left(a) => a.sift(wanted, sift, (call, edit cargo) => call_left(link, call, edit cargo))
+      :right(b) => b.sift(wanted, sift, (call, edit cargo) => call_right(link, call, edit cargo))
+    }
+  }
+
+  fn has_spare(self) -> Bool {
+    match @chosen {
+      :left(a) => a.has_spare()
+      :right(b) => b.has_spare()
+    }
+  }
+
+  fn take_spare(edit self) -> A.Item {
+    match edit @chosen {
+      :left(a) => a.take_spare()
+      :right(b) => b.take_spare()
+    }
+  }
+
+  fn cancel(edit self, link: Link<Either<A.Cargo, B.Cargo>>) { @chosen.cancel(link) }
+}
+
+type Leaf = Choice<Listed<Int>, Choice<Crossed<Listed<Int>>, Fetched<Script>>>
 
 // Leaf 3's items are 300, 301 and so on.
 fn items_of(id: Int, plan: Plan) -> List<Int> { List.filled_by(plan.count, i => id * 100 + i) }
@@ -36,8 +93,10 @@ fn failure_of(plan: Plan) -> Failure? {
 fn leaf(id: Int, plan: Plan) -> Leaf {
   listed = from_list(items_of(id, plan), failure_of(plan))
   match plan.place {
-    :here => :left(listed)
-    :crossed(thread, buffer) => :right(:left(listed.on_thread(thread, buffer)))
+    :here => Choice { chosen: :left(listed) }
+    :crossed(thread, buffer) => Choice {
+      chosen: :right(Choice { chosen: :left(listed.on_thread(thread, buffer)) }),
+    }
     :source(thread, buffer, seconds) => {
       pause = Step.pause(Duration.from_seconds(seconds))
       var steps = Deque<Step>()
@@ -48,7 +107,9 @@ fn leaf(id: Int, plan: Plan) -> Leaf {
 
       steps.push_back(pause)
       if plan.is_broken { steps.push_back(:break_down) }
-      :right(:right(from_source(Script { steps }, thread, buffer)))
+      Choice {
+        chosen: :right(Choice { chosen: :right(from_source(Script { steps }, thread, buffer)) }),
+      }
     }
   }
 }
@@ -60,14 +121,16 @@ fn inner_plan(id: Int, plans: [Plan]) -> Plan {
 
 fn inner_leaf(id: Int, plans: [Plan]) -> Leaf { leaf(id, inner_plan(id, plans)) }
 
-// Expects each pull of a stream to pass on no more than it was asked for.
-type Counted<S: Stream> { stream: S }
+// Expects each pull of a stream to pass on no more than it was asked for, and its shortcut to do
+// what a pull of 1 would.
+type Counted<S: Copy + Stream + Items of Equal> { stream: S }
 
-Counted<S: Stream> is Items, Stream {
+Counted<S: Copy + Stream + Items of Equal> is Items, Stream {
   Item = S.Item
   Cargo = S.Cargo
 
   fn pull(edit self, wanted: Size, emit: Emit<S.Item>, link: Link<S.Cargo>) -> Status {
+    if @stream.has_spare() { expect_spare_to_match_pull(@stream) }
     var count = 0
     status = @stream.pull(wanted, item => {
       count += 1
@@ -78,15 +141,32 @@ Counted<S: Stream> is Items, Stream {
     status
   }
 
+  fn has_spare(self) -> Bool { @stream.has_spare() }
+
+  fn take_spare(edit self) -> S.Item { @stream.take_spare() }
+
   fn cancel(edit self, link: Link<S.Cargo>) { @stream.cancel(link) }
 }
 
+fn counted<S: Copy + Stream + Items of Equal>(take stream: S) -> Counted<S> { Counted { stream } }
+
+// The two leave the same item to come next, too.
+fn expect_spare_to_match_pull<S: Copy + Stream + Items of Equal>(stream: S) {
+  var spared = copy stream, pulled = copy stream, items = List<S.Item>()
+  status = pulled.pull(1, item => items.push(item), (_, edit _cargo) => panic("it needed the hub"))
+  expect items == [spared.take_spare()] and status is :ready
+  expect next_spare(spared) == next_spare(pulled)
+}
+
+fn next_spare<S: Stream>(take stream: S) -> S.Item? {
+  if stream.has_spare() { stream.take_spare() } else { none }
+}
+
 fn receive<S: Copy + Stream of Copy>(stream: S, reader: Reader) -> Received<S.Item> {
-  counted = Counted { stream }
   if reader.is_remote {
-    receive_here(counted.on_thread(reader.thread, reader.buffer), reader)
+    receive_here(stream.on_thread(reader.thread, reader.buffer), reader)
   } else {
-    receive_here(counted, reader)
+    receive_here(stream, reader)
   }
 }
 
@@ -97,6 +177,7 @@ fn receive_here<S: Copy + Stream of Copy>(stream: S, reader: Reader) -> Received
       subscription.request(1)
       _ = tasks.sleep(1m)
       expect subscription.next() is none and stream.stats().open_lanes == 0
+      expect open_boards(stream) == 0
       received
     }))
   }
@@ -134,6 +215,7 @@ fn follow<S: Stream of Copy>(
   }
 
   if has_ended { return received }
+  if reader.rests { _ = tasks.sleep(5m) }
   rest = read_all(edit subscription, reader.page)
   Received { items: received.items + rest.items, failure: rest.failure }
 }
@@ -178,7 +260,7 @@ fn tripled(number: Int) -> Int { number * 3 }
 
 test "map and filter agree with a list's" (plan: Plan, reader: Reader) {
   items = items_of(1, plan).filter(is_odd).map(tripled)
-  expect receive(leaf(1, plan).filter(is_odd).map(tripled), reader)
+  expect receive(counted(leaf(1, plan).filter(is_odd).map(tripled)), reader)
     == Received { items, failure: failure_of(plan) }
 }
 
@@ -186,7 +268,8 @@ test "a merge interleaves its inputs, up to the end of one that fails" (
   plans: Plans,
   reader: Reader,
 ) {
-  received = receive(merge_all(List.filled_by(plans.size, id => leaf(id, plans[id]))), reader)
+  stream = merge_all(List.filled_by(plans.size, id => leaf(id, plans[id])))
+  received = receive(counted(stream), reader)
   counts = List.filled_by(plans.size, id => count_from(id, plans[id], received))
   expect counts.sum() == received.items.size
   if plans.any(plan => plan.is_broken) {
@@ -204,7 +287,7 @@ test "a zip pairs by position, and ends as its shorter side does" (
   right: Plan,
   reader: Reader,
 ) {
-  received = receive(leaf(1, left).zip(leaf(2, right)), reader)
+  received = receive(counted(leaf(1, left).zip(leaf(2, right))), reader)
   expect received.items == plain_zip(plain_leaf(1, left), plain_leaf(2, right))
   shortest = [left, right].filter(plan => plan.count == received.items.size)
   expect shortest.any(plan => failure_of(plan) == received.failure)
@@ -217,7 +300,7 @@ test "an expansion joins its inner streams in order" (
   reader: Reader,
 ) {
   stream = leaf(0, outer).concat_map(inner_leaf(_, inners), ahead)
-  expect receive(stream, reader) == plain_concat(outer, inners)
+  expect receive(counted(stream), reader) == plain_concat(outer, inners)
 }
 
 test "a switch never goes back, and finishes its last source" (
@@ -225,7 +308,7 @@ test "a switch never goes back, and finishes its last source" (
   inners: Plans,
   reader: Reader,
 ) {
-  received = receive(leaf(0, outer).switch_map(inner_leaf(_, inners)), reader)
+  received = receive(counted(leaf(0, outer).switch_map(inner_leaf(_, inners))), reader)
   plans = List.filled_by(outer.count, id => inner_plan(id, inners))
   counts = List.filled_by(plans.size, id => count_from(id, plans[id], received))
   expect received.items.is_sorted() and counts.sum() == received.items.size
@@ -252,5 +335,15 @@ test "operators can be stacked across threads" (
   expanded = leaf(0, outer).concat_map(inner_leaf(_, inners), ahead).on_thread(1, 2)
   stream = merge_all([expanded.zip(leaf(9, other))]).filter(first_is_odd)
   pairs = plain_zip(plain_concat(outer, inners), plain_leaf(9, other))
-  expect receive(stream, reader).items == pairs.filter(first_is_odd)
+  expect receive(counted(stream), reader).items == pairs.filter(first_is_odd)
+}
+
+test "shortcuts pass through zips and merges inside each other" (
+  left: Plan,
+  right: Plan,
+  reader: Reader,
+) {
+  stream = merge_all([merge_all([leaf(1, left)]).zip(merge_all([leaf(2, right)]))])
+  expect receive(counted(stream), reader).items
+    == plain_zip(plain_leaf(1, left), plain_leaf(2, right))
 }
