@@ -1,13 +1,14 @@
 // Runs generated graphs for generated subscribers, in many orders of tasks, and compares what they
 // receive with what plain lists say that they should.
 import tasks
-import ../cargo { Either, Link, call_left, call_right }
+import ../cargo { Either, Link, NoCargo, call_left, call_right }
 import ../demand {
-  Crossed, Emit, Failure, Fetched, Items, Listed, OneOf, Sift, Signal, Status, Stream, Subscription,
-  from_list, from_source, merge_all,
+  Crossed, Emit, Failure, Fetched, Fetching, Items, Listed, OneOf, Sift, Signal, Status, Stream,
+  Subscription, from_list, from_source, merge_all,
 }
 import ../helpers { Received, Script, Step, broken, open_boards, read_all, run, thread_count }
 import ../hub { Hub }
+import ../operators/crossing { Parcel }
 
 type Small = Int where 1 <= it <= 4
 type Count = Int where 0 <= it <= 6
@@ -19,11 +20,19 @@ type Length = Int where 0 <= it <= 24
 
 // Where a leaf of the graph runs. A source sleeps for that many seconds before each step.
 type Place = here | crossed(ThreadNumber, Buffer) | source(ThreadNumber, Buffer, Count)
-data Plan { count: Length, is_broken: Bool, place: Place }
+
+// A filter may answer in two more ways. It `stalls` by saying that it's ready with nothing to show,
+// and `drains` its input until that's waiting, which it then says along with its items.
+type Manner = plain | stalls | drains
+data Plan { count: Length, is_broken: Bool, place: Place, manner: Manner = :plain }
 type Plans = List<Plan> where it.size <= 4
 
 type Action = request(Length) | next | try_next | next_batch(Buffer) | sleep(Count)
 type Actions = List<Action> where it.size <= 12
+
+// What's between the graph and its subscriber. A merge stops pulling a stream that says it's
+// waiting, so a graph that says so wrongly hangs there.
+type Route = direct | remote | merged
 
 // The subscriber takes its actions, perhaps lets the buffers fill, and then reads the rest a page
 // at a time.
@@ -33,7 +42,7 @@ data Reader {
   page: Buffer,
   thread: ThreadNumber,
   buffer: Buffer,
-  is_remote: Bool,
+  route: Route,
 }
 
 // A OneOf that also forwards the shortcuts of the stream inside it.
@@ -81,7 +90,46 @@ Choice<A: Stream, B: Stream + Items of A.Item> is Items, Stream {
   fn cancel(edit self, link: Link<Either<A.Cargo, B.Cargo>>) { @chosen.cancel(link) }
 }
 
-type Leaf = Choice<Listed<Int>, Choice<Crossed<Listed<Int>>, Fetched<Script>>>
+type Placed = Choice<Listed<Int>, Choice<Crossed<Listed<Int>>, Fetched<Script>>>
+
+type LeafCargo = Either<NoCargo, Either<Parcel<Listed<Int>>, Parcel<Fetching<Script>>>>
+
+// `stalls` counts those since its last item.
+type Leaf { stream: Placed, manner: Manner, stalls: Int = 0 }
+
+Leaf is Items, Stream {
+  Item = Int
+  Cargo = LeafCargo
+
+  fn pull(edit self, wanted: Size, emit: Emit<Int>, link: Link<LeafCargo>) -> Status {
+    @sift(wanted, item => {
+      emit(item)
+      none
+    }, link)
+  }
+
+  fn sift(edit self, wanted: Size, sift: Sift<Int>, link: Link<LeafCargo>) -> Status {
+    if @manner is :stalls and wanted > 0 and @stalls < 2 {
+      @stalls += 1
+      return :ready
+    }
+
+    var missing = wanted
+    loop {
+      status = @stream.sift(missing, item => {
+        missing -= 1
+        @stalls = 0
+        sift(item)
+      }, link)
+
+      if @manner is not :drains or missing == 0 or status is not :ready { return status }
+    }
+  }
+
+  fn has_spare(self) -> Bool { @manner is not :stalls and @stream.has_spare() }
+  fn take_spare(edit self) -> Int { @stream.take_spare() }
+  fn cancel(edit self, link: Link<LeafCargo>) { @stream.cancel(link) }
+}
 
 // Leaf 3's items are 300, 301 and so on.
 fn items_of(id: Int, plan: Plan) -> List<Int> { List.filled_by(plan.count, i => id * 100 + i) }
@@ -90,7 +138,9 @@ fn failure_of(plan: Plan) -> Failure? {
   if plan.is_broken { broken } else { none }
 }
 
-fn leaf(id: Int, plan: Plan) -> Leaf {
+fn leaf(id: Int, plan: Plan) -> Leaf { Leaf { stream: placed(id, plan), manner: plan.manner } }
+
+fn placed(id: Int, plan: Plan) -> Placed {
   listed = from_list(items_of(id, plan), failure_of(plan))
   match plan.place {
     :here => Choice { chosen: :left(listed) }
@@ -163,10 +213,10 @@ fn next_spare<S: Stream>(take stream: S) -> S.Item? {
 }
 
 fn receive<S: Copy + Stream of Copy>(stream: S, reader: Reader) -> Received<S.Item> {
-  if reader.is_remote {
-    receive_here(stream.on_thread(reader.thread, reader.buffer), reader)
-  } else {
-    receive_here(stream, reader)
+  match reader.route {
+    :direct => receive_here(stream, reader)
+    :remote => receive_here(stream.on_thread(reader.thread, reader.buffer), reader)
+    :merged => receive_here(merge_all([stream]), reader)
   }
 }
 
