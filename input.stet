@@ -31,7 +31,11 @@ internal inline fn Input.fill(
   status
 }
 
-internal inline fn Input.has_spare(self) -> Bool { @end is none and @stream.has_spare() }
+internal inline fn Input.has_spare(self) -> Bool {
+  claim if result { @end is none }
+
+  @end is none and @stream.has_spare()
+}
 
 internal inline fn Input.take_spare(edit self) -> S.Item { @stream.take_spare() }
 

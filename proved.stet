@@ -22,5 +22,6 @@ import ./demand {
   Merged, OneOf, Outlet, Progress, Range, Sift, Signal, Source, Status, Stream, Subscription,
   Switched, Zipped,
 }
+import ./input { Input }
 import ./lane { Lane }
 import ./operators/crossing { Parcel }

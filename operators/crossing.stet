@@ -89,6 +89,9 @@ fn Crossed.start(edit self, link: Link<Parcel<S>>) {
 }
 
 fn Crossed.collect(edit self, link: Link<Parcel<S>>) {
+  // Spent items can't pile up here.
+  claim if old @stage is :running(_) { @spent.is_empty() }
+
   :running(lane) = @stage else return @start(link)
   var items = @collected.take_room()
   if not @spent.is_empty() { swap(edit items, edit @spent) }

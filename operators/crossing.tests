@@ -1,6 +1,6 @@
 import cores
 import tasks
-import ../demand { Failure, from_list, range, unlimited }
+import ../demand { Failure, Range, from_list, range, unlimited }
 import ../helpers { Received, broken, collect, numbers, read_all, run, thread_count }
 import ../hub { Hub }
 
@@ -116,5 +116,36 @@ test "streams of different types share threads, with a hub for each" {
         () => letters.run(thread, (edit own) => expect read_all(edit own).items == ["a", "b"]),
       )
     }))
+  }
+}
+
+test "the lanes of canceled streams are used again" {
+  stream = range(0, 1000).on_thread(1, 4)
+  with Hub = stream.hub(thread_count) {
+    run(stream, (edit _unused) => {
+      for _ in 0..5 {
+        stream.subscribe((edit subscription) => {
+          subscription.request(1)
+          expect subscription.next() == :item(0)
+        })
+
+        _ = tasks.sleep(1s)
+      }
+
+      expect Hub<Parcel<Range>>.lane_count(1) == 1
+    })
+  }
+}
+
+fn is_negative(number: Int) -> Bool { number < 0 }
+
+test "a producer that's busy with nothing to deliver still shares its thread" {
+  stream =
+    range(0, Int.max_value()).filter(is_negative).on_thread(0).merge(range(7, 8).on_thread(0))
+  with Hub = stream.hub(threads: 1) {
+    stream.run(0, (edit subscription) => {
+      subscription.request(1)
+      expect subscription.next() == :item(7)
+    })
   }
 }

@@ -190,3 +190,22 @@ test "a merge closes its board, whether it completes, fails or is canceled" {
     expect open_boards(stream) == 0
   }
 }
+
+test "a merge ignores late posts for inputs that have ended, or that it never had" {
+  var merge = merge_all([range(0, 0), range(0, 3)]), items = List<Int>()
+  for _ in 0..3 {
+    _ = merge.pull(
+      1,
+      item => items.push(item),
+      (call, edit _cargo) => {
+        if call is :open_board(_) {
+          :board(Address { stripe: 0, at: 0 })
+        } else {
+          :posted([0, 2, 999])
+        }
+      },
+    )
+  }
+
+  expect items == [0, 1, 2]
+}

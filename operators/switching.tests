@@ -64,7 +64,11 @@ test "with no queries, it completes" {
 }
 
 test "a flood of queries is worked through, even while the search is silent" {
+  start = Clock.monotonic()
   expect collect(range(0, 5000).switch_map(slow_search)).items == [499_900, 499_901]
+
+  // Only the last search is waited for, and then `collect` sleeps for a second.
+  expect (Clock.monotonic() - start).seconds() == 20 + 1
 }
 
 type Few = Int where 0 <= it <= 3
@@ -132,6 +136,18 @@ test "next drops an old source's items, even those that it could take without a 
       expect screen.next() == :item(100)
       _ = tasks.sleep(1m)
       expect screen.next() == :item(200)
+    })
+  }
+}
+
+fn one_result(query: Int) -> Range { range(query, query + 1) }
+
+test "an endless flood of queries doesn't keep a read from returning" {
+  stream = range(0, Int.max_value()).switch_map(one_result)
+  with Hub = stream.hub(threads: 1) {
+    stream.subscribe((edit screen) => {
+      screen.request(1)
+      expect screen.try_next() == :item(max_steps - 1)
     })
   }
 }

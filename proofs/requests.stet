@@ -31,6 +31,22 @@ fn count_filled<S: Stream>(edit stream: S, wanted: Size, link: Link<S.Cargo>) ->
   batch.size
 }
 
+// Subscriptions and most operators read through an Input. Once its stream has ended or been
+// canceled, it passes on nothing more, even if the stream would.
+pub fn count_from_input(
+  edit input: Input<Arbitrary>,
+  wanted: Size,
+  link: Link<NoCargo>,
+) -> (Int, Status) {
+  claim result.0 <= wanted
+  claim (result.1 is :ended(_)) == (input.end is not none)
+  claim if (old input).end is not none { result.0 == 0 and identical(input.end, (old input).end) }
+
+  var count = 0
+  status = input.pull(wanted, _ => count += 1, link)
+  (count, status)
+}
+
 // A new operator needs a field here, and a line below. A zip's law is in zipping.stet.
 pub data EveryStream {
   arbitrary: Arbitrary,
