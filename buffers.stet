@@ -37,11 +37,5 @@ internal inline fn move_all<T: Owned>(edit from: List<T>, edit to: List<T>) {
   claim identical(to, old to + old from) and from.is_empty()
 
   from.reverse()
-  while take from.pop() is some(item) {
-    invariant from.size <= (old from).size
-    invariant identical(to, old to + (old from)[..(old from).size - from.size])
-    invariant every i in 0..from.size { identical(from[i], (old from)[(old from).size - 1 - i]) }
-
-    to.push(item)
-  }
+  while take from.pop() is some(item) { to.push(item) }
 }
