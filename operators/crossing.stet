@@ -34,6 +34,8 @@ pub type Crossed<S: Stream> {
 pub type Parcel<S: Stream> = job(Box<Producer<S>>) | items(List<S.Item>) | upstream(S.Cargo)
 
 pub fn Crossed.new(take stream: S, thread: Thread, buffer: BatchSize) -> Crossed<S> {
+  claim result.unrequested() == buffer and result.buffer_size() == buffer
+
   producer = Producer { input: Input.new(stream), buffer }
   Crossed { stage: :unstarted(Box.of(producer)), thread, buffer }
 }
