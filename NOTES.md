@@ -25,7 +25,7 @@
 - A merge fails as soon as it reaches a failure in any input, and cancels the others. A merge of no streams completes.
 - A zip ends as its shorter side does, and drops the other side's unpaired items and any failure behind them. If it finds both ends together, a failure wins over a completion.
 - In `concat_map`, the outer stream's failure comes after the expansions of all the items before it, and an expansion that was started early keeps its failure until its turn.
-- Of the outer items that a switch finds ready together, it expands only the last. It keeps reading its outer stream even when nothing is requested. That stream's failure ends the switch at once, and a replaced source's failure is dropped.
+- Of the outer items that a switch finds ready together, up to about a thousand in one read, it expands only the last. It keeps reading its outer stream even when nothing is requested. That stream's failure ends the switch at once, and a replaced source's failure is dropped.
 - If a thread stops serving, or the hub is stopped, the crossings that it was running fail with the code "interrupted". A stopped hub can't be started again.
 - Naming a thread that the hub doesn't have is a panic, and so is sending more than `outlet.wanted`. A crossing whose thread never calls `run` or `serve` waits until it does.
 - A panic in a source or an operator's function ends the program.

@@ -56,6 +56,7 @@ pub trait Stream: Items {
 
   // Requests `wanted` items, and passes those that are ready to `emit`, but never more. A pull of 0
   // asks only whether the stream has ended. A stream that has ended is never pulled again.
+  // proofs/requests.stet proves the bound for each kind of stream.
   internal concurrent pull(
     edit self,
     wanted: Size,
