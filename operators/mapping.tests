@@ -32,6 +32,19 @@ test "a filter that drops everything still returns" {
   }
 }
 
+test "a filter that drops everything notices a cancel, however large a batch is asked for" {
+  stream = range(0, 10_000_000).filter(is_negative)
+  with Hub = stream.hub(threads: 1) {
+    stream.subscribe((edit subscription) => {
+      subscription.request(unlimited)
+      expect tasks.cancel_when(
+        () => subscription.next_batch(unlimited),
+        () => { _ = tasks.sleep(1ms) },
+      ) fails tasks.CancelReason.by_sibling
+    })
+  }
+}
+
 type Buffer = Int where 1 <= it <= 40
 
 // A size of 1 is read by `next`.

@@ -59,3 +59,17 @@ test "next pairs the items that a batch left waiting, whichever side is the slow
     })
   }
 }
+
+test "a huge batch doesn't let a fast side run away either" {
+  stream = from_source(Flood {}, 1, buffer: 256).zip(scripted([:pause(1h)]))
+  with Hub = stream.hub(thread_count) {
+    run(stream, (edit subscription) => {
+      subscription.request(unlimited)
+      expect tasks.limit_waits(
+        1m,
+        () => subscription.next_batch(100_000),
+      ) fails tasks.CancelReason.timed_out
+      expect Requests.all().sum() == 256 + 1024
+    })
+  }
+}
