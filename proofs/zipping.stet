@@ -10,9 +10,9 @@ spec fn rights_paired(zip: AnyZip) -> Int { zip.right_side().passed_on - zip.rig
 pub fn count_pairs(edit zip: AnyZip, wanted: Size, link: PairLink) -> Int {
   claim result <= wanted
 
-  // A side never holds more than the largest pull, however far ahead it could be.
-  claim zip.left_unpaired() <= max((old zip).left_unpaired(), wanted)
-  claim zip.right_unpaired() <= max((old zip).right_unpaired(), wanted)
+  // A side never holds more than the largest pull, or than a fixed number however much is wanted.
+  claim zip.left_unpaired() <= max((old zip).left_unpaired(), min(wanted, 1024))
+  claim zip.right_unpaired() <= max((old zip).right_unpaired(), min(wanted, 1024))
 
   // Each item that a side passes on is either held or in exactly one pair.
   claim lefts_paired(zip) == lefts_paired(old zip) + result
