@@ -77,8 +77,8 @@ pub inline fn Subscription.next(edit self) -> Signal<S.Item>? fails CancelReason
   @signal(arrived)
 }
 
-// Like `next`, but returns all of the outstanding items that are ready, up to `max_items`, as one
-// signal. That's several times faster for each item.
+// Like `next`, but returns up to `max_items` of the outstanding items that are ready, as one
+// signal. That's several times faster for each item. More may be ready after a short batch.
 pub fn Subscription.next_batch(
   edit self,
   max_items: BatchSize = default_buffer,

@@ -44,7 +44,7 @@ pub Filtered<S: Stream> is Items, Stream {
     var missing: Int = wanted, examined = 0
     loop {
       before = examined
-      status = @upstream.sift(missing, item => {
+      status = @upstream.sift(min(missing, max_steps), item => {
         examined += 1
         if not @keep(item) { return item }
         missing -= 1

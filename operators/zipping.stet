@@ -1,10 +1,12 @@
 // Zip, which pairs the items of two streams by their positions.
 //
 // Each side is asked for what it lacks to make the wanted number of pairs. So a fast side is never
-// further ahead of a slow one than the largest pull.
+// further ahead of a slow one than the largest pull, or than `max_unpaired`.
 import ../cargo { Either, Link, call_left, call_right }
 import ../demand { Emit, End, Items, Status, Stream }
 import ../input { Input }
+
+const max_unpaired = 1024
 
 pub type Zipped<A: Stream, B: Stream> {
   left: Input<A>,
@@ -31,8 +33,9 @@ pub Zipped<A: Stream, B: Stream> is Items, Stream {
     emit: Emit<(A.Item, B.Item)>,
     link: Link<Either<A.Cargo, B.Cargo>>,
   ) -> Status {
-    left_lacks = max(wanted - @unpaired.left.size, 0)
-    right_lacks = max(wanted - @unpaired.right.size, 0)
+    pairs = min(wanted, max_unpaired)
+    left_lacks = max(pairs - @unpaired.left.size, 0)
+    right_lacks = max(pairs - @unpaired.right.size, 0)
     var has_paired = false
     left = @left.pull(
       left_lacks,
