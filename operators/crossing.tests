@@ -119,6 +119,24 @@ test "streams of different types share threads, with a hub for each" {
   }
 }
 
+fn is_odd(number: Int) -> Bool { number % 2 == 1 }
+
+test "a screen that finishes doesn't stop another, whose stream differs only below its crossing" {
+  short = range(0, 3).on_thread(1)
+  long = range(0, 6).on_thread(1, 2).filter(is_odd)
+  with Hub = short.hub(threads: 2), Hub = long.hub(threads: 2) {
+    cores.each(2, thread => {
+      _ = tasks.all(
+        () => short.run(thread, (edit own) => expect read_all(edit own).items == [0, 1, 2]),
+        () => long.run(thread, (edit own) => {
+          _ = tasks.sleep(1m)
+          expect read_all(edit own) == Received { items: [1, 3, 5] }
+        }),
+      )
+    })
+  }
+}
+
 test "the lanes of canceled streams are used again" {
   stream = range(0, 1000).on_thread(1, 4)
   with Hub = stream.hub(thread_count) {
