@@ -5,6 +5,7 @@
 // call to the hub is wrapped in those variants on its way out, and unwrapped on its way back.
 import tasks { Notify }
 import ./calls { Call, Reply }
+import ./demand { Stream }
 import ./hub { Address }
 
 // How a stream calls the hub.
@@ -39,6 +40,26 @@ internal inline fn relay<Inner: Owned, Outer: Owned>(
   reply = link(call, edit wrapped)
   if take wrapped is some(outer) { cargo = unwrap(outer) }
   reply
+}
+
+// The cargo of a whole graph, whose type picks its hub. Streams of different types can have the
+// same cargo, and without this they'd share a hub, so that stopping one would stop the other.
+pub type GraphCargo<S: Stream> { inner: S.Cargo }
+
+pub GraphCargo<S: Stream> is Cargo {
+  fn absorb(edit self, edit later: GraphCargo<S>) { @inner.absorb(edit later.inner) }
+
+  fn produce(edit self, lane: Address, wake: Notify, link: Link<GraphCargo<S>>) {
+    @inner.produce(lane, wake, (call, edit cargo) => call_hub<S>(link, call, edit cargo))
+  }
+}
+
+internal inline fn call_hub<S: Stream>(
+  link: Link<GraphCargo<S>>,
+  take call: Call,
+  edit cargo: S.Cargo?,
+) -> Reply {
+  relay(link, call, edit cargo, inner => GraphCargo { inner }, graph => take graph.inner)
 }
 
 // The cargo of a stream that has inputs of two types.

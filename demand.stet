@@ -227,7 +227,7 @@ pub const unlimited: Size = 1 << 56
 //
 // It serves any number of subscriptions to streams of this type, until it's stopped. It's a panic
 // if one of them names a thread that isn't below `threads`.
-pub fn Stream.hub(self, threads: Size) -> Lanes<Self.Cargo> uses tasks { hub.new(threads) }
+pub fn Stream.hub(self, threads: Size) -> Lanes<GraphCargo<Self>> uses tasks { hub.new(threads) }
 
 // Call this on each of the hub's threads. It serves that thread, and on thread 0 it also runs
 // `subscriber`. When that returns or fails, it stops the hub, and so all of the calls return.
@@ -255,10 +255,12 @@ pub fn Stream.run<Self: Copy, E>(
 
 // Runs the parts of this type of stream that are marked for `thread`, until the hub is stopped or
 // the task is canceled.
-pub fn Stream.serve(self, thread: Thread) uses tasks, Hub { workers.serve<Self.Cargo>(thread) }
+pub fn Stream.serve(self, thread: Thread) uses tasks, Hub {
+  workers.serve<GraphCargo<Self>>(thread)
+}
 
 // Stops the hub for good. A crossing that hasn't ended then fails, with the code "interrupted".
-pub fn Stream.stop(self) uses Hub { calls.stop<Self.Cargo>() }
+pub fn Stream.stop(self) uses Hub { calls.stop<GraphCargo<Self>>() }
 
 // Calls `subscriber` with a subscription that has requested nothing yet, and cancels that when it
 // returns or fails. Any task on any thread can call this.
@@ -270,8 +272,9 @@ pub fn Stream.subscribe<R: Owned, E>(
 }
 
 // Reports on the hub that serves this type of stream.
-pub fn Stream.stats(self) -> Stats uses Hub { calls.stats<Self.Cargo>() }
+pub fn Stream.stats(self) -> Stats uses Hub { calls.stats<GraphCargo<Self>>() }
 
 // These appear in the type of a hub. An app doesn't need to name them.
+pub type GraphCargo<S: Stream> = cargo.GraphCargo<S>
 pub type NoCargo = cargo.NoCargo
 pub type Either<A: Cargo, B: Cargo> = cargo.Either<A, B>

@@ -1,8 +1,8 @@
 import cores
 import tasks
 import ./demand {
-  BatchSize, Failure, Fetched, Items, Outlet, Progress, Source, Stream, Subscription, Thread,
-  from_source, unlimited,
+  BatchSize, Failure, Fetched, GraphCargo, Items, Outlet, Progress, Source, Stream, Subscription,
+  Thread, from_source, unlimited,
 }
 import ./hub { Hub }
 
@@ -66,7 +66,10 @@ pub fn run<S: Copy + Stream, R: Copy + Owned, E: Copy>(
 // How many merges of that type of stream have a board in the hub.
 pub fn open_boards<S: Stream>(_stream: S) -> Int {
   List
-    .filled_by(Hub<S.Cargo>.stripe_count(0), stripe => Hub<S.Cargo>.open_board_count(stripe))
+    .filled_by(
+      Hub<GraphCargo<S>>.stripe_count(0),
+      stripe => Hub<GraphCargo<S>>.open_board_count(stripe),
+    )
     .sum()
 }
 

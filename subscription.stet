@@ -3,7 +3,8 @@
 pub module
 
 import tasks { CancelReason, Notify }
-import ./calls
+import ./calls { Call, Reply }
+import ./cargo { call_hub }
 import ./demand { BatchSize, Emit, Signal, Status, Stream, default_buffer, unlimited }
 import ./hub { Hub }
 import ./input { Input }
@@ -55,7 +56,7 @@ pub fn Subscription.request(edit self, count: Size) {
 pub fn Subscription.cancel(edit self) uses Hub {
   claim @is_over and @outstanding == old @outstanding
 
-  @input.cancel((call, edit cargo) => calls.answer_subscriber(@wake, call, edit cargo))
+  @input.cancel((call, edit cargo) => answer<S>(@wake, call, edit cargo))
   @is_over = true
 }
 
@@ -147,7 +148,15 @@ inline fn Subscription.pull(edit self, max_items: BatchSize, emit: Emit<S.Item>)
   @input.pull(
     min(max_items, @outstanding),
     emit,
-    (call, edit cargo) => calls.answer_subscriber(@wake, call, edit cargo),
+    (call, edit cargo) => answer<S>(@wake, call, edit cargo),
+  )
+}
+
+inline fn answer<S: Stream>(wake: Notify, take call: Call, edit cargo: S.Cargo?) -> Reply {
+  call_hub<S>(
+    (sent, edit graph) => calls.answer_subscriber(wake, sent, edit graph),
+    call,
+    edit cargo,
   )
 }
 

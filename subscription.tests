@@ -1,8 +1,6 @@
-import ./cargo { NoCargo }
 import ./demand { Failure, Range, from_list, range }
-import ./hub
 
-with Hub = hub.new<NoCargo>(1)
+with Hub = range(0, 0).hub(1), Hub = from_list<Text>([]).hub(1)
 
 test "nothing arrives before it's requested, and requests add up" {
   range(0, 10).subscribe((edit numbers) => {

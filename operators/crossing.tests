@@ -1,6 +1,6 @@
 import cores
 import tasks
-import ../demand { Failure, Range, from_list, range, unlimited }
+import ../demand { Failure, GraphCargo, Range, from_list, range, unlimited }
 import ../helpers { Received, broken, collect, numbers, read_all, run, thread_count }
 import ../hub { Hub }
 
@@ -150,7 +150,7 @@ test "the lanes of canceled streams are used again" {
         _ = tasks.sleep(1s)
       }
 
-      expect Hub<Parcel<Range>>.lane_count(1) == 1
+      expect Hub<GraphCargo<Crossed<Range>>>.lane_count(1) == 1
     })
   }
 }
