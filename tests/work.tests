@@ -1,8 +1,8 @@
-// Counts the work that operators do, which mustn't grow with how much a subscriber asks for.
+// Counts the work that operators do, which has to stay in proportion to what they pass on.
 import ../cargo { Link, NoCargo }
 import ../demand { Emit, Items, Range, Status, Stream, merge_all, range, unlimited }
 import ../helpers { RequestLog, Requests }
-import ../hub { Address }
+import ../hub { Address, Hub }
 
 with Requests = RequestLog {}
 
@@ -70,4 +70,19 @@ test "however much is wanted, no operator takes many more items than it passes o
     :concat_silent => expect_small_surplus(fast.concat_map(silent, ahead: 3), wanted)
     :switch => expect_small_surplus(fast.switch_map(silent), wanted)
   }
+}
+
+test "a wide merge doesn't look at all of its inputs after each page" {
+  stream = merge_all(List.filled(200, Tap { ready: 1 }))
+  with Hub = stream.hub(threads: 1) {
+    stream.subscribe((edit screen) => {
+      for _ in 0..200 {
+        screen.request(1)
+        expect screen.next() == :item(0) and screen.next() is none
+      }
+    })
+  }
+
+  // Each input is started, gives its item, and is asked whether that was its last.
+  expect Requests.all().size <= 3 * 200
 }
