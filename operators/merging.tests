@@ -54,6 +54,21 @@ test "a failure ends the merge, and cancels the other inputs" {
   expect collect(stream, each(1, unlimited)) == Received { items: [1], failure: broken }
 }
 
+test "a late failure needs no request, whether its input was asked for items or not" {
+  failing = merge_all([scripted([:pause(1m), :break_down])])
+  stream = merge_all([merge_all([scripted([:send(1), :send(2), :pause(1h)])]), failing])
+  count = each(0, 1, 2)
+  with Hub = stream.hub(thread_count) {
+    run(stream, (edit screen) => {
+      screen.request(count)
+      for number in 1..=count { expect screen.next() == :item(number) }
+      expect screen.try_next() is none
+      _ = tasks.sleep(2m)
+      expect screen.try_next() == :failed(broken)
+    })
+  }
+}
+
 test "an endless input doesn't keep the others from starting, or from being heard" {
   stream = from_source(Flood {}, 1).merge(scripted([:send(-1)], 0))
   with Hub = stream.hub(thread_count) {

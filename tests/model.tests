@@ -397,3 +397,32 @@ test "shortcuts pass through zips and merges inside each other" (
   expect receive(counted(stream), reader).items
     == plain_zip(plain_leaf(1, left), plain_leaf(2, right))
 }
+
+// Requests just `count` items, a page at a time, and then looks for the end once a minute.
+fn read_exactly<S: Copy + Stream of Copy>(stream: S, count: Size, page: Size) -> Signal<S.Item>? {
+  with Hub = stream.hub(thread_count) {
+    simulate(only: [], () => run(stream, (edit subscription) => {
+      var requested = 0
+      while requested < count {
+        more = min(page, count - requested)
+        subscription.request(more)
+        requested += more
+        for _ in 0..more { expect subscription.next() is some(:item(_)) }
+        if requested < count { expect subscription.next() is none }
+      }
+
+      if subscription.try_next() is some(end) { return end }
+      _ = tasks.sleep(1m)
+      subscription.try_next()
+    }))
+  }
+}
+
+test "a merge's end needs no request" (plans: Plans, page: Small, buffer: Buffer) {
+  leaves = List.filled_by(plans.size, id => leaf(id, Plan { ..plans[id], is_broken: false }))
+  count = plans.sum(plan => Int(plan.count))
+  expect read_exactly(merge_all(leaves), count, page) == :complete
+  nested = merge_all(leaves.map(one => merge_all([one])))
+  expect read_exactly(nested, count, page) == :complete
+  expect read_exactly(nested.on_thread(1, buffer), count, page) == :complete
+}

@@ -1,7 +1,8 @@
 // Counts the work that operators do, which has to stay in proportion to what they pass on.
+import tasks
 import ../cargo { Link, NoCargo }
 import ../demand { Emit, Items, Range, Status, Stream, merge_all, range, unlimited }
-import ../helpers { RequestLog, Requests }
+import ../helpers { RequestLog, Requests, run, thread_count }
 import ../hub { Address, Hub }
 
 with Requests = RequestLog {}
@@ -85,4 +86,46 @@ test "a wide merge doesn't look at all of its inputs after each page" {
 
   // Each input is started, gives its item, and is asked whether that was its last.
   expect Requests.all().size <= 3 * 200
+}
+
+type Width = Int where 1 <= it <= 200
+type Few = Int where 1 <= it <= 8
+
+// Each page ends with a read that has no request left.
+fn read_pages<S: Copy + Stream of Copy>(stream: S, pages: Size, page: Size) {
+  with Hub = stream.hub(thread_count) {
+    run(stream, (edit screen) => {
+      for _ in 0..pages {
+        screen.request(page)
+        while screen.next() is not none {}
+        expect screen.outstanding == 0
+        _ = tasks.sleep(1s)
+      }
+    })
+  }
+}
+
+fn tap_of(_number: Int) -> Tap { Tap { ready: 1 } }
+
+type Shape = merged | nested | crossed | zipped | half_quiet | started_ahead
+
+test "however wide a graph is, it pulls its inputs only a few times for each input and item" (
+  width: Width,
+  page: Few,
+  buffer: Few,
+) {
+  pages = 20
+  fast = Tap { ready: 1 }
+  wide = merge_all(List.filled(width, fast))
+  match each(Shape.all) {
+    :merged => read_pages(wide, pages, page)
+    :nested => read_pages(merge_all(List.filled(width, merge_all([fast]))), pages, page)
+    :crossed => read_pages(wide.on_thread(1, buffer), pages, page)
+    :zipped => read_pages(wide.zip(range(0, 1000).on_thread(1, buffer)), pages, page)
+    :half_quiet =>
+      read_pages(merge_all(List.filled_by(width, i => Tap { ready: (i + 1) % 2 })), pages, page)
+    :started_ahead => read_pages(range(0, 1000).concat_map(tap_of, ahead: width), pages, page)
+  }
+
+  expect Requests.all().size <= 4 * (width + pages * page + buffer)
 }
