@@ -5,7 +5,7 @@
 // of its lanes posts it on the merge's board.
 import ../calls { Call }
 import ../cargo { Link }
-import ../demand { Emit, Items, Status, Stream }
+import ../demand { BatchSize, Emit, Items, Status, Stream }
 import ../hub { Address }
 import ../index_set { IndexSet }
 
@@ -18,6 +18,9 @@ pub type Merged<S: Stream> {
   awake: IndexSet,
   awake_count: Size,
   asleep_count: Size = 0,
+  // The awake inputs in which a pull of 0 may find something. The others were waiting at their last
+  // one, and have had no turn and no post since.
+  unsettled: IndexSet,
   // The first input to consider for the next turn.
   cursor: Size = 0,
   board: Address? = none,
@@ -29,7 +32,12 @@ pub fn Merged.new(take streams: List<S>) -> Merged<S> {
   var inputs = List<S?>()
   inputs.reserve_exact(count)
   for stream in take streams { inputs.push(stream) }
-  Merged { inputs, awake: IndexSet.full(count), awake_count: count }
+  Merged {
+    inputs,
+    awake: IndexSet.full(count),
+    awake_count: count,
+    unsettled: IndexSet.full(count),
+  }
 }
 
 pub Merged<S: Stream> is Items, Stream {
@@ -37,7 +45,12 @@ pub Merged<S: Stream> is Items, Stream {
   Cargo = S.Cargo
 
   inline fn pull(edit self, wanted: Size, emit: Emit<S.Item>, link: Link<S.Cargo>) -> Status {
-    if @board is none and take @start(link) is :ended(end) { return :ended(end) }
+    // A round may stop early, so an empty one comes first to start every input.
+    if wanted == 0 or @board is none {
+      status = @empty_round(emit, link)
+      if wanted == 0 or status is :ended(_) { return status }
+    }
+
     @round(@board else panic("it has started"), wanted, emit, link)
   }
 
@@ -49,6 +62,7 @@ pub Merged<S: Stream> is Items, Stream {
   inline fn take_spare(edit self) -> S.Item {
     at = @cursor
     @cursor = if at + 1 == @inputs.size { 0 } else { at + 1 }
+    @unsettled.add(at)
     edit input = @inputs[at] else panic("an input that has ended has nothing to spare")
     input.take_spare()
   }
@@ -68,7 +82,7 @@ pub Merged<S: Stream> is Items, Stream {
 inline fn Merged.round(
   edit self,
   board: Address,
-  wanted: Size,
+  wanted: BatchSize,
   emit: Emit<S.Item>,
   link: Link<S.Cargo>,
 ) -> Status {
@@ -102,15 +116,18 @@ inline fn Merged.round(
     )
 
     match status {
-      :ready => is_ready = true
-      :waiting => if wanted > 0 { @put_to_sleep(at) }
+      :ready => {
+        is_ready = true
+        @unsettled.add(at)
+      }
+      :waiting => @put_to_sleep(at)
       :ended(end) => {
         @remove(at, link)
         if end is :failed(_) { return status }
       }
     }
 
-    if wanted > 0 and missing == 0 {
+    if missing == 0 {
       is_ready = true
       break
     }
@@ -133,12 +150,34 @@ inline fn for_input(take call: Call, board: Address, at: Size) -> Call {
   }
 }
 
-// A round may stop early, so an empty one comes first to start every input.
-fn Merged.start(edit self, link: Link<S.Cargo>) -> Status {
+// Gives a pull of 0 to each input that may have ended, or has yet to start.
+inline fn Merged.empty_round(edit self, emit: Emit<S.Item>, link: Link<S.Cargo>) -> Status {
+  board = @board else @open_board(link)
+  _ = @read_board(board, link)
+  var from: Size = 0, is_ready = false
+  while from < @inputs.size and @unsettled.first_from(from) is some(at) {
+    from = at + 1
+    edit input = @inputs[at] else panic("an input that has ended is settled")
+    status = input.pull(0, emit, (call, edit cargo) => link(for_input(call, board, at), edit cargo))
+    match status {
+      :ready => is_ready = true
+      :waiting => @unsettled.remove(at)
+      :ended(end) => {
+        @remove(at, link)
+        if end is :failed(_) { return status }
+      }
+    }
+  }
+
+  if @awake_count + @asleep_count == 0 { return :ended(:complete) }
+  if is_ready { :ready } else { :waiting }
+}
+
+fn Merged.open_board(edit self, link: Link<S.Cargo>) -> Address {
   var cargo: S.Cargo? = none
   :board(board) = link(:open_board(none), edit cargo) else panic("a board always opens")
   @board = board
-  @round(board, 0, _ => panic("a pull of 0 passes on nothing"), link)
+  board
 }
 
 // Wakes the inputs that have been posted, and returns whether there were any posts.
@@ -147,7 +186,9 @@ fn Merged.read_board(edit self, board: Address, link: Link<S.Cargo>) -> Bool {
   :posted(posted) = link(:read_board(board), edit cargo) else panic("a board can always be read")
   @rounds_unread = 0
   for at in posted {
-    if at < @inputs.size and @inputs[at] is not none and not @awake.has(at) {
+    if at >= @inputs.size or @inputs[at] is none { continue }
+    @unsettled.add(at)
+    if not @awake.has(at) {
       @awake.add(at)
       @awake_count += 1
       @asleep_count -= 1
@@ -159,6 +200,7 @@ fn Merged.read_board(edit self, board: Address, link: Link<S.Cargo>) -> Bool {
 
 fn Merged.put_to_sleep(edit self, at: Size) {
   @awake.remove(at)
+  @unsettled.remove(at)
   @awake_count -= 1
   @asleep_count += 1
 }
@@ -167,5 +209,6 @@ fn Merged.remove(edit self, at: Size, link: Link<S.Cargo>) {
   if edit @inputs[at] is some(stream) { stream.cancel(link) }
   @inputs[at] = none
   @awake.remove(at)
+  @unsettled.remove(at)
   @awake_count -= 1
 }
