@@ -9,7 +9,7 @@ import ./demand { Stream }
 import ./hub { Address }
 
 // How a stream calls the hub.
-internal type Link<C> = fn(take Call, edit C?) -> Reply
+internal type Link<C> = nonblocking fn(take Call, edit C?) -> Reply
 
 pub trait Cargo: Owned {
   // Moves the items of `later` behind this one's. Both are batches from the same lane.

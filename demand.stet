@@ -40,8 +40,8 @@ internal type End = complete | failed(Box<Failure>)
 internal type Status = ready | waiting | ended(End)
 
 // Takes the items of a pull, one by one.
-internal type Emit<T> = fn(take T)
-internal type Sift<T> = fn(take T) -> T?
+internal type Emit<T> = nonblocking fn(take T)
+internal type Sift<T> = nonblocking fn(take T) -> T?
 
 // How many items an operator may go through in one pull without filling it. It then returns
 // `ready`, so that an endless run of dropped items can't keep a cancel or another stream waiting.
@@ -57,14 +57,15 @@ pub trait Stream: Items {
   // Requests `wanted` items, and passes those that are ready to `emit`, but never more. A pull of 0
   // asks only whether the stream has ended. A stream that has ended is never pulled again.
   // proofs/requests.stet proves the bound for each kind of stream.
-  internal concurrent pull(
+  internal concurrent nonblocking pull(
     edit self,
     wanted: Size,
     emit: Emit<Self.Item>,
     link: Link<Self.Cargo>,
   ) -> Status
 
-  // A pull that puts its items in `batch`, which is empty.
+  // A pull that puts its items in `batch`, which is empty. It's the only kind that may wait, and
+  // only a crossing's producer calls it.
   internal concurrent fill(
     edit self,
     wanted: Size,
@@ -75,7 +76,7 @@ pub trait Stream: Items {
   }
 
   // A pull for a map or a filter. `sift` returns each item that it has no more use for.
-  internal concurrent sift(
+  internal concurrent nonblocking sift(
     edit self,
     wanted: Size,
     sift: Sift<Self.Item>,
@@ -91,7 +92,7 @@ pub trait Stream: Items {
   internal take_spare(edit self) -> Self.Item uses nothing { panic("it has no item to spare") }
 
   // Closes the stream's lanes. Its owner calls this once, when it has ended or is no longer wanted.
-  internal concurrent cancel(edit self, _link: Link<Self.Cargo>) {}
+  internal concurrent nonblocking cancel(edit self, _link: Link<Self.Cargo>) {}
 }
 
 // An app's own feed, search or download. `from_source` makes a stream of it.

@@ -2,8 +2,9 @@
 import ../cargo { Link, NoCargo }
 import ../demand { Emit, Items, Source, Status, Stream }
 
-// This is the only stream whose pull may wait. It's always put directly behind a crossing, so it
-// waits in a task of its own, and everything that it fetched earlier has been delivered by then.
+// If its source waits, this can only be read by `fill`, and so only directly behind a crossing.
+// There it waits in a task of its own, and everything that it fetched earlier has been delivered by
+// then.
 pub type Fetching<F: Source> { source: F }
 
 pub fn Fetching.new(take source: F) -> Fetching<F> { Fetching { source } }

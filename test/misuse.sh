@@ -1,5 +1,5 @@
 #!/bin/sh
-# An app can't make a stream of its source without a crossing, since a read of that could wait.
+# An app can't read a source that waits, except through a crossing.
 set -eu
 mkdir -p tmp
 folder=$(mktemp -d tmp/misuse.XXXXXX)
@@ -34,14 +34,17 @@ END
   stet check "$folder/app.stet" > "$folder/report" 2>&1
 }
 
+# Expects the error $1 for the stream $2.
 expect_refused() {
-  if check "$1"; then
-    echo "this should be refused: $1"
+  if check "$2" || ! grep -q "error: $1:" "$folder/report"; then
+    echo "this should be refused with the error '$1': $2"
+    cat "$folder/report"
     exit 1
   fi
 }
 
 check 'demand.from_source(Slow {}, 0)' || { cat "$folder/report"; exit 1; }
-expect_refused 'demand.Fetching<Slow>.new(Slow {})'
-expect_refused 'demand.Fetching<Slow>.new(Slow {}).zip(demand.range(0, 9)).on_thread(0)'
-expect_refused 'demand.Fetching<Slow> { source: Slow {} }'
+expect_refused waits 'demand.Fetching<Slow>.new(Slow {})'
+expect_refused waits 'demand.Fetching<Slow>.new(Slow {}).zip(demand.range(0, 9)).on_thread(0)'
+expect_refused waits 'demand.merge_all([demand.Fetching<Slow>.new(Slow {})]).on_thread(0)'
+expect_refused private-field 'demand.Fetching<Slow> { source: Slow {} }'
