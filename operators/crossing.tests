@@ -167,3 +167,18 @@ test "a producer that's busy with nothing to deliver still shares its thread" {
     })
   }
 }
+
+// Answers as the hub would for a lane that delivers three items along with its end.
+fn answer_with_last_batch(take call: Call, edit cargo: Parcel<Range>?) -> Reply {
+  if call is :open(_, _, _) { return :opened(Address { stripe: 0, at: 0 }, false) }
+  cargo = :items([0, 1, 2])
+  :collected(3, :ended(:complete))
+}
+
+test "a crossing that has ended keeps none of the items that a map has finished with" {
+  var crossing = range(0, 3).on_thread(1)
+  expect crossing.sift(9, item => item, answer_with_last_batch) is :waiting
+  expect crossing.sift(9, item => item, answer_with_last_batch) is :ended(:complete)
+  crossing.cancel(answer_with_last_batch)
+  expect crossing.spent == []
+}
