@@ -74,6 +74,9 @@ pub Crossed<S: Stream> is Items, Stream {
   }
 
   fn cancel(edit self, link: Link<Parcel<S>>) {
+    // Its owner may keep it for long after this.
+    claim @spent.is_empty() and @collected.is_empty()
+
     if take replace(edit @stage, :closed) is :running(lane) {
       _ = send(link, :close(@thread, lane), none)
     }
