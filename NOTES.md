@@ -20,7 +20,7 @@
 - The operators on the subscriber's side of the last crossing run only while it's reading, so that's when a switch there accepts a newer source.
 - A crossing or a source that's marked for the subscriber's own thread runs when the subscriber waits, or every so often inside `next` and `next_batch`. `try_next` never gives it a turn.
 - A crossing sends its items in batches of up to half its buffer, and notices a cancel between batches. So give a small buffer to one whose `map` is slow.
-- When a map or a filter reads a crossing, the items that it has finished with may be dropped a batch or two later, on the thread that sent them. None is kept once a read finds the crossing empty, or the subscription is gone.
+- When a map or a filter reads a crossing, the items that it has finished with may be dropped a batch or two later, on the thread that sent them. None is kept once a read finds the crossing empty, or it has ended or been canceled.
 - A source's items leave when its `fetch` returns. A cancel interrupts the waits inside `fetch`, and the source is then dropped.
 - A merge fails as soon as it reaches a failure in any input, and cancels the others. A merge of no streams completes.
 - A zip ends as its shorter side does, and drops the other side's unpaired items and any failure behind them. If it finds both ends together, a failure wins over a completion.

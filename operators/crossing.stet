@@ -77,6 +77,8 @@ pub Crossed<S: Stream> is Items, Stream {
     // Its owner may keep it for long after this.
     claim @spent.is_empty() and @collected.is_empty()
 
+    @spent = []
+    @collected = Backlog.of([])
     if take replace(edit @stage, :closed) is :running(lane) {
       _ = send(link, :close(@thread, lane), none)
     }
