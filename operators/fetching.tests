@@ -96,3 +96,26 @@ test "a source that was interrupted doesn't seem to have completed" {
     expect signal is some(:failed(Failure { code: "interrupted", .. }))
   }
 }
+
+// Sends one item in each fetch, and never waits.
+data Drip {}
+
+Drip is Items, Source {
+  Item = Int
+
+  fn fetch(edit self, edit outlet: Outlet<Int>) -> Progress {
+    Requests.add(1)
+    outlet.send(0)
+    :more
+  }
+}
+
+test "a source that never waits shares its thread before its buffer is full" {
+  stream = from_source(Drip {}, 0, buffer: 100_000)
+  with Hub = stream.hub(threads: 1) {
+    stream.run(0, (edit screen) => {
+      screen.request(1)
+      expect screen.next() == :item(0) and Requests.all().size < 100_000
+    })
+  }
+}

@@ -1,4 +1,5 @@
 import tasks
+import ../cargo { NoCargo }
 import ../demand { from_list, from_source, range, unlimited }
 import ../helpers {
   Flood, Received, RequestLog, Requests, Step, broken, collect, numbers, read_all, run, scripted,
@@ -72,4 +73,25 @@ test "a huge batch doesn't let a fast side run away either" {
       expect Requests.all().sum() == 256 + 1024
     })
   }
+}
+
+// Has nothing for its first pull. After that it has one item for each, and says that it's waiting.
+data Late { has_begun: Bool = false }
+
+Late is Items, Stream {
+  Item = Int
+  Cargo = NoCargo
+
+  fn pull(edit self, wanted: Size, emit: Emit<Int>, _link: Link<NoCargo>) -> Status {
+    if replace(edit @has_begun, true) and wanted > 0 { emit(7) }
+    :waiting
+  }
+}
+
+fn is_odd(number: Int) -> Bool { number % 2 == 1 }
+
+test "a zip that has used up one side's items isn't waiting, since that side may have an end" {
+  var pairs = from_list([1, 2]).filter(is_odd).zip(Late {})
+  statuses = List.filled_by(3, _ => pairs.pull(1, _ => {}, (_, edit _cargo) => :done))
+  expect statuses == [:ready, :ready, :ended(:complete)]
 }
