@@ -69,6 +69,17 @@ test "a late failure needs no request, whether its input was asked for items or 
   }
 }
 
+fn empty(_number: Int) -> Range { range(0, 0) }
+
+test "with no request, a merge keeps looking at an input that needs many pulls to find its end" {
+  stream = merge_all([merge_all([range(0, 5000).concat_map(empty)])])
+  with Hub = stream.hub(threads: 1) {
+    stream.subscribe((edit screen) => {
+      expect List.filled_by(9, _ => screen.try_next()).has(:complete)
+    })
+  }
+}
+
 test "an endless input doesn't keep the others from starting, or from being heard" {
   stream = from_source(Flood {}, 1).merge(scripted([:send(-1)], 0))
   with Hub = stream.hub(thread_count) {

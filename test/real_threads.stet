@@ -101,6 +101,27 @@ fn check_wide_merge(width: Int) {
   }
 }
 
+// With small buffers and pages, both merges are often asked for nothing but their end.
+fn check_paged_merges() {
+  width = 300
+  groups = List.filled_by(width, number => merge_all([page(number, 100)]))
+  stream = merge_all([merge_all(groups).on_thread(1, 2)])
+  with Hub = stream.hub(thread_count) {
+    run(stream, (edit numbers) => {
+      var seen = List.filled(width, 0)
+      while not numbers.is_over {
+        numbers.request(3)
+        while numbers.next() is some(:item(number)) {
+          check(number % 100 == seen[number / 100], "each input's items come in order")
+          seen[number / 100] += 1
+        }
+      }
+
+      check(seen.all(count => count == 100), "no input is lost")
+    })
+  }
+}
+
 // The compiler can see that this subscriber has no requests, and once refused to build it.
 fn check_no_requests() {
   with Hub = range(0, 3).hub(1) {
@@ -116,4 +137,5 @@ fn main() {
   check_expansion()
   check_switch()
   check_wide_merge(10_000)
+  check_paged_merges()
 }
