@@ -1,8 +1,10 @@
 # Notes
 
 ## Open questions about the spec
-- Does "passes on nothing more from the old one" also cover items that a switch passed on earlier, and that now wait in the buffer of a zip or a thread crossing below it? I took it not to: the rule is about the switch's own output. For the freshest screen, put the switch last, on the subscriber's thread.
+- Does "passes on nothing more from the old one" also cover items that a switch passed on earlier, and that now wait in the buffer of a zip, a thread crossing or a `concat_map` below it? I took it not to: the rule is about the switch's own output. So a slow screen can still get up to a crossing's whole buffer of an old query's results, or the expansions of 32 of them and of any that were started ahead. For the freshest screen, put the switch last, on the subscriber's thread. The alternative is to mark each item with its source, and drop stale ones in every buffer.
 - Does "errors come out in order" mean that an error waits behind the items before it? I took it to, so an error never overtakes an item of its own stream. But a merge or a switch doesn't wait for its other inputs' items.
+- Should a subscriber's panic cancel its stream? It matters only where a panic doesn't end the program, as in `tasks.isolated` or a server's request. Today it doesn't: the stream's sources fill their buffers and then stay open until the hub is stopped. The alternative is for the hub to track each subscription's lanes and boards, and close them in a cleanup.
+- Should a crossing fail if it starts after its thread has stopped serving, while the hub is still running? Today it waits, since that thread may serve again. The alternative is to fail it with "interrupted".
 
 ## Rules that must always hold
 1. I never receive more items than I requested.
@@ -19,6 +21,7 @@
 - Requests add up, as far as `unlimited`. A request of 0 does nothing.
 - The operators on the subscriber's side of the last crossing run only while it's reading, so that's when a switch there accepts a newer source.
 - A crossing or a source that's marked for the subscriber's own thread runs when the subscriber waits, or every so often inside `next` and `next_batch`. `try_next` never gives it a turn.
+- A filter looks for a cancel after about a thousand items of its own input. Filters in a row multiply that, so join ones that each keep very few into a single filter.
 - A crossing sends its items in batches of up to half its buffer, and notices a cancel between batches. So give a small buffer to one whose `map` is slow.
 - When a map or a filter reads a crossing, the items that it has finished with may be dropped a batch or two later, on the thread that sent them. None is kept once a read finds the crossing empty, or it has ended or been canceled.
 - A source's items leave when its `fetch` returns. A cancel interrupts the waits inside `fetch`, and the source is then dropped.
@@ -28,4 +31,5 @@
 - Of the outer items that a switch finds ready together, up to about a thousand in one read, it expands only the last. It keeps reading its outer stream even when nothing is requested. That stream's failure ends the switch at once, and a replaced source's failure is dropped.
 - If a thread stops serving, or the hub is stopped, the crossings that it was running fail with the code "interrupted". A stopped hub can't be started again.
 - Naming a thread that the hub doesn't have is a panic, and so is sending more than `outlet.wanted`. A crossing whose thread never calls `run` or `serve` waits until it does.
-- A panic in a source or an operator's function ends the program.
+- A panic in a source or an operator's function ends the task's unit of work, which is the whole program unless the app has started a smaller one.
+- Sources and items move between threads, so the compiler refuses one that has a `cleanup` or holds a `net.Conn`. A source can keep a `net.MovableConn`, but then can't be copied, so it needs `serve` and `subscribe` in place of `run`.
