@@ -1,8 +1,6 @@
 # Notes
 
 ## Open questions about the spec
-- Does "passes on nothing more from the old one" also cover items that a switch passed on earlier, and that now wait in the buffer of a zip, a thread crossing or a `concat_map` below it? I took it not to: the rule is about the switch's own output. So a slow screen can still get up to a crossing's whole buffer of an old query's results, or the expansions of 32 of them and of any that were started ahead. For the freshest screen, put the switch last, on the subscriber's thread. The alternative is to mark each item with its source, and drop stale ones in every buffer.
-- Does "errors come out in order" mean that an error waits behind the items before it? I took it to, so an error never overtakes an item of its own stream. But a merge or a switch doesn't wait for its other inputs' items.
 - Should a subscriber's panic cancel its stream? It matters only where a panic doesn't end the program, as in `tasks.isolated` or a server's request. Today it doesn't: the stream's sources fill their buffers and then stay open until the hub is stopped. The alternative is for the hub to track each subscription's lanes and boards, and close them in a cleanup.
 - Should a crossing fail if it starts after its thread has stopped serving, while the hub is still running? Today it waits, since that thread may serve again. The alternative is to fail it with "interrupted".
 
@@ -25,6 +23,7 @@
 - A crossing sends its items in batches of up to half its buffer, and notices a cancel between batches. So give a small buffer to one whose `map` is slow.
 - When a map or a filter reads a crossing, the items that it has finished with may be dropped a batch or two later, on the thread that sent them. None is kept once a read finds the crossing empty, or it has ended or been canceled.
 - A source's items leave when its `fetch` returns. A cancel interrupts the waits inside `fetch`, and the source is then dropped.
+- A failure waits behind its own stream's items, and not behind those of a merge's or a switch's other inputs.
 - A merge fails as soon as it reaches a failure in any input, and cancels the others. A merge of no streams completes.
 - A zip ends as its shorter side does, and drops the other side's unpaired items and any failure behind them. If it finds both ends together, a failure wins over a completion.
 - In `concat_map`, the outer stream's failure comes after the expansions of all the items before it, and an expansion that was started early keeps its failure until its turn.

@@ -203,6 +203,9 @@ pub fn Stream.concat_map<Inner: Stream>(
 // Expands each item into a stream, and passes on the items of only the latest. A newer item cancels
 // the stream before it, and drops whatever that still held. It completes when this stream and the
 // latest one both have, and fails as soon as either does.
+//
+// Items that it has already passed into a crossing, a zip or a `concat_map` are still delivered, so
+// put the switch last.
 pub fn Stream.switch_map<Inner: Stream>(
   take self,
   take expand: fn(Self.Item) -> Inner,
