@@ -1,8 +1,8 @@
 // Several screens that each call `run` on one hub.
 import cores
 import tasks
-import ../demand { Failure, Fetched, Stream, Thread }
-import ../helpers { Received, Script, Step, broken, numbers, read_all, scripted }
+import ../demand { Crossed, Failure, Fetched, Stream, Subscription, Thread }
+import ../helpers { Received, Script, Step, broken, numbers, read_all, scripted, thread_count }
 import ../hub { Hub }
 
 // Sends the numbers from 1 to `count`, one every 10 ms.
@@ -58,4 +58,44 @@ test "a screen that leaves without waiting doesn't cut off one that was started 
     thread => feed(3, 1).run(thread, (edit _screen) => {}),
     thread => run_to_completion(30, 1, thread),
   )
+}
+
+type Few = Int where 0 <= it <= 4
+type ThreadNumber = Int where 0 <= it <= 2
+type Exit = returns | fails_itself
+
+// A screen idles for a while, and then reads up to `wanted` of a feed that crosses two threads.
+data Screen { idles: Few, count: Few, wanted: Few, route: [ThreadNumber; 2], exit: Exit }
+type Screens = List<Screen> where 1 <= it.size <= 4
+
+fn Screen.stream(self) -> Crossed<Fetched<Script>> {
+  feed(@count, @route[0]).on_thread(@route[1], buffer: 2)
+}
+
+// Expects what the screen would get if it were alone.
+fn Screen.show(self, edit subscription: Subscription<Crossed<Fetched<Script>>>) {
+  _ = tasks.sleep(1s + 10ms * @idles)
+  subscription.request(@wanted)
+  for number in 1..=min(@wanted, @count) { expect subscription.next() == :item(number) }
+  if @wanted > @count { expect subscription.next() == :complete }
+  if @exit is :fails_itself { fail broken }
+}
+
+fn Screen.run(self, thread: Thread) {
+  var exit = Exit.returns
+  @stream().run(thread, (edit own) => @show(edit own)) catch Failure(_) { exit = :fails_itself }
+  expect exit == if thread == 0 { @exit } else { :returns }
+}
+
+test "however the others end, each screen gets what it would alone, and every run returns" (
+  screens: Screens,
+) {
+  any_stream = screens[0].stream()
+  with Hub = any_stream.hub(thread_count) {
+    simulate(only: [], () => cores.each(thread_count, thread => {
+      tasks.each_index(screens.size, at => screens[at].run(thread))
+    }))
+
+    expect any_stream.stats().open_lanes == 0
+  }
 }
