@@ -124,6 +124,13 @@ internal fn stop<C: Cargo>() {
   for listener in listeners { tell<C>(listener, key => Hub<C>.wake(0, key)) }
 }
 
+// Stops the hub if this was the last `run` that had its subscriber going.
+internal fn end_run<C: Cargo>(run: Notify) {
+  // A `run` that was started along with this one may not have had a turn yet.
+  _ = tasks.sleep(0s)
+  if Hub<C>.end_run(0, run) { stop<C>() }
+}
+
 internal fn stats<C: Cargo>() -> Stats {
   parts = List.filled_by(Hub<C>.stripe_count(0), stripe => Hub<C>.stats(stripe))
   Stats {

@@ -234,7 +234,8 @@ pub const unlimited: Size = 1 << 56
 pub fn Stream.hub(self, threads: Size) -> Lanes<GraphCargo<Self>> uses tasks { hub.new(threads) }
 
 // Call this on each of the hub's threads. It serves that thread, and on thread 0 it also runs
-// `subscriber`. When that returns or fails, it stops the hub, and so all of the calls return.
+// `subscriber`. The hub is stopped once no `run` on it has its subscriber going, and then all of
+// the calls return. This one then fails if its subscriber did.
 pub fn Stream.run<Self: Copy, E>(
   self,
   thread: Thread,
@@ -242,17 +243,20 @@ pub fn Stream.run<Self: Copy, E>(
 ) fails E uses tasks, Hub {
   if thread > 0 { return @serve(thread) }
 
+  run = tasks.Notify.new()
+  Hub<GraphCargo<Self>>.begin_run(0, run)
+
+  // A failure is held back, since it would cancel the workers that other screens may be using.
+  var failure: E? = none
   _ = tasks.all(
     () => {
-      (copy self).subscribe(subscriber) catch failure {
-        @stop()
-        fail failure
-      }
-
-      @stop()
+      (copy self).subscribe(subscriber) catch cause { failure = cause }
+      calls.end_run<GraphCargo<Self>>(run)
     },
     () => @serve(0),
   )
+
+  if take failure is some(cause) { fail cause }
 }
 
 // `serve`, `stop` and `subscribe` are the parts of `run`, for an app that has several subscribers.

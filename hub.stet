@@ -38,6 +38,11 @@ pub port Hub<C: Cargo> {
   internal is_stopped(stripe: Int) -> Bool
   internal bells(thread: Int) -> Bells
 
+  // The first stripe lists the calls of `run` whose subscribers are still going. `end_run` returns
+  // whether none is left.
+  internal begin_run(stripe: Int, run: Notify)
+  internal end_run(stripe: Int, run: Notify) -> Bool
+
   // Takes one of the thread's free lanes, or adds one.
   internal reserve(thread: Int) -> Address
   internal release(thread: Int, lane: Address)
@@ -79,6 +84,7 @@ pub locked type Stripe<C: Cargo> {
   desk: Box<Desk>?,
   lanes: List<Box<Lane<C>>> = [],
   has_stopped: Bool = false,
+  runs: Set<Notify> = Set(),
   boards: List<Board> = [],
   free_boards: List<u32> = [],
   last_board_stripe: Size = 0,
@@ -141,6 +147,13 @@ pub Stripe<C: Cargo> is Hub<C> {
   fn is_stopped(self, _stripe: Int) -> Bool { @has_stopped }
 
   fn bells(self, thread: Int) -> Bells { desk_of(@desk, thread).bells }
+
+  fn begin_run(edit self, _stripe: Int, run: Notify) { @runs.add(run) }
+
+  fn end_run(edit self, _stripe: Int, run: Notify) -> Bool {
+    @runs.swap_remove(run)
+    @runs.is_empty()
+  }
 
   fn reserve(edit self, thread: Int) -> Address uses tasks {
     edit desk = desk_of(edit @desk, thread)
