@@ -141,3 +141,27 @@ pub Flood is Items, Source {
     :more
   }
 }
+
+// Serves the stream's hub while `work` runs on thread 0, and then stops it.
+pub fn while_serving<S: Stream, E: Copy>(stream: S, work: concurrent fn() fails E) fails E {
+  cores.each(thread_count, thread => {
+    if thread > 0 { return stream.serve(thread) }
+    tasks.cancel_when(work, () => stream.serve(0)) catch failure {
+      stream.stop()
+      fail failure
+    }
+
+    stream.stop()
+  })
+}
+
+// Expects nothing to be open, and each lane that was ever used to have been released just once.
+pub fn expect_all_released<S: Stream>(stream: S) {
+  expect stream.stats().open_lanes == 0 and open_boards(stream) == 0
+  for thread in 0..thread_count {
+    count = Hub<GraphCargo<S>>.lane_count(thread)
+    lanes = List.filled_by(count + 1, _ => Hub<GraphCargo<S>>.reserve(thread))
+    expect Set.of(lanes).size == count + 1 and Hub<GraphCargo<S>>.lane_count(thread) == count + 1
+    for lane in lanes { Hub<GraphCargo<S>>.release(thread, lane) }
+  }
+}

@@ -1,0 +1,95 @@
+// Screens that a panic or a limit stops, in a program that goes on.
+import sim
+import tasks { StopReason, StopReport }
+import ../demand {
+  Concatenated, Crossed, Fetched, Items, Merged, Outlet, Progress, Range, Source, Stream,
+  from_source, merge_all, range, unlimited,
+}
+import ../helpers {
+  RequestLog, Requests, expect_all_released, numbers, read_all, thread_count, while_serving,
+}
+import ../hub { Hub }
+
+with Requests = RequestLog {}
+
+// Why `work` was stopped, if it was.
+fn stop_of<E: Copy>(cpu: tasks.Cpu, work: concurrent fn() fails E) -> StopReason? {
+  tasks.isolated(limits: tasks.Limits { cpu }, work) catch StopReport(report) {
+    return report.reason
+  }
+
+  none
+}
+
+fn three_feeds(length: Int) -> Merged<Crossed<Range>> {
+  merge_all(List.filled_by(3, i => range(i * length, (i + 1) * length).on_thread(i, buffer: 4)))
+}
+
+test "screens that panic leave nothing open, and another screen notices nothing" {
+  sim.allow_panics(100)
+  feeds = three_feeds(1000)
+  with Hub = feeds.hub(thread_count) {
+    while_serving(feeds, () => {
+      (received, _) = tasks.all(
+        () => feeds.subscribe((edit screen) => read_all(edit screen, 10)),
+        () => for _ in 0..100 {
+          expect stop_of(:unset, () => feeds.subscribe((edit screen) => {
+            screen.request(1)
+            if screen.next() is some(:item(_)) { panic("the screen has a bug") }
+          })) == :panic
+        },
+      )
+
+      expect received.items.sorted() == numbers(0, 3000) and received.failure is none
+      _ = tasks.sleep(1s)
+      expect_all_released(feeds)
+    })
+  }
+}
+
+// Sends its number, and then sleeps for an hour. It logs its number if that's interrupted.
+data Download { number: Int, has_sent: Bool = false }
+
+Download is Items, Source {
+  Item = Int
+
+  fn fetch(edit self, edit outlet: Outlet<Int>) -> Progress {
+    if not replace(edit @has_sent, true) {
+      outlet.send(@number)
+    } else if tasks.sleep(1h) is not :woke {
+      Requests.add(@number)
+    }
+
+    :more
+  }
+}
+
+fn download(number: Int) -> Fetched<Download> { from_source(Download { number }, 2) }
+
+fn downloads(_query: Int) -> Concatenated<Range, Fetched<Download>> {
+  range(0, 9).concat_map(download, ahead: 2)
+}
+
+fn compute_forever() {
+  var state = u64(1)
+  while state != 0 { state = (state *% 6364136223846793005) | 1 }
+}
+
+test "a screen that passes its CPU limit has its downloads interrupted" {
+  sim.allow_panics(1)
+  stream = range(0, 1).on_thread(1).switch_map(downloads)
+  with Hub = stream.hub(thread_count) {
+    while_serving(stream, () => {
+      expect stop_of(:total(50ms), () => stream.subscribe((edit screen) => {
+        screen.request(1)
+        expect screen.next() == :item(0)
+        _ = tasks.sleep(1s)
+        compute_forever()
+      })) == :cpu
+
+      _ = tasks.sleep(1s)
+      expect Requests.all().sorted() == [0, 1, 2]
+      expect_all_released(stream)
+    })
+  }
+}
