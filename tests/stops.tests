@@ -2,7 +2,7 @@
 import sim
 import tasks { StopReason, StopReport }
 import ../demand {
-  Concatenated, Crossed, Fetched, Items, Merged, Outlet, Progress, Range, Source, Stream,
+  Concatenated, Crossed, Fetched, Items, Merged, Outlet, Progress, Range, Source, Stream, Zipped,
   from_source, merge_all, range, unlimited,
 }
 import ../helpers {
@@ -91,5 +91,64 @@ test "a screen that passes its CPU limit has its downloads interrupted" {
       expect Requests.all().sorted() == [0, 1, 2]
       expect_all_released(stream)
     })
+  }
+}
+
+// A stream that never ends, and keeps opening and closing lanes and boards at two depths. Its feeds
+// end by themselves if they're short, and otherwise are canceled by the zip.
+type Churn = Concatenated<Crossed<Range>, Zipped<Range, Merged<Crossed<Merged<Crossed<Range>>>>>>
+
+fn churn(length: Int, ahead: Size) -> Churn {
+  range(0, Int.max_value()).on_thread(1, 2).concat_map(page(_, length), ahead)
+}
+
+fn page(number: Int, length: Int) -> Zipped<Range, Merged<Crossed<Merged<Crossed<Range>>>>> {
+  feeds = merge_all([range(0, length).on_thread(number % thread_count, 2)])
+  range(0, 3).zip(merge_all([feeds.on_thread((number + 1) % thread_count, 2)]))
+}
+
+// Panics at the second item of a page, if it has a bug.
+fn checked(pair: (Int, Int), has_bug: Bool) -> Int {
+  if has_bug and pair.0 == 1 { panic("the map has a bug") }
+  pair.1
+}
+
+type Ending = panic_after(Few) | panic_in_map | cpu_limit(Micros)
+type Few = Int where 0 <= it <= 4
+type Micros = Int where 1 <= it <= 3000
+type Length = Int where 2 <= it <= 6
+data Screen { length: Length, ahead: Few, ending: Ending }
+type Screens = List<Screen> where it.size <= 3
+
+fn Screen.run_until_stopped(self) {
+  stream = churn(@length, @ahead).map(checked(_, @ending is :panic_in_map))
+  cpu: tasks.Cpu = if @ending is :cpu_limit(micros) { :total(1us * micros) } else { :unset }
+  reason = stop_of(cpu, () => stream.subscribe((edit screen) => {
+    screen.request(if @ending is :panic_after(count) { count } else { unlimited })
+    while screen.next() is some(signal) { expect signal is :item(_) }
+    panic("the screen has a bug")
+  }))
+
+  expect reason == if @ending is :cpu_limit(_) { :cpu } else { :panic }
+}
+
+test "wherever screens are stopped, all that they held is released, and another reads on" (
+  screens: Screens,
+) {
+  sim.allow_panics(screens.size)
+  stream = churn(2, 1).map(checked(_, false))
+  with Hub = stream.hub(thread_count) {
+    simulate(only: [], () => while_serving(stream, () => {
+      _ = tasks.all(
+        () => stream.subscribe((edit screen) => {
+          screen.request(10)
+          for at in 0..10 { expect screen.next() == :item(at % 2) }
+        }),
+        () => tasks.each_index(screens.size, at => screens[at].run_until_stopped()),
+      )
+
+      _ = tasks.sleep(1m)
+      expect_all_released(stream)
+    }))
   }
 }
