@@ -1,7 +1,6 @@
 # Notes
 
 ## Open questions about the spec
-- Should a subscriber's panic cancel its stream? It matters only where a panic doesn't end the program, as in `tasks.isolated` or a server's request. Today it doesn't: the stream's sources fill their buffers and then stay open until the hub is stopped. The alternative is for the hub to track each subscription's lanes and boards, and close them in a cleanup.
 - Should a crossing fail if it starts after its thread has stopped serving, while the hub is still running? Today it waits, since that thread may serve again. The alternative is to fail it with "interrupted".
 
 ## Rules that must always hold
@@ -12,6 +11,7 @@
 5. Items, errors and completion come out in order, and no item is lost or repeated on the way.
 6. A fast source can't flood me: it's never asked to get further ahead than the fixed buffers between us.
 7. If I've requested an item that a source has produced, I get it. Nothing stays asleep with work to do.
+8. However a screen ends, all of its sources are released, each just once, and no other screen's items or end change.
 
 ## Other rules that a user would notice
 - Nothing starts until the subscriber first reads. From then on, each crossing fills its buffer whether or not anything has been requested.
@@ -32,4 +32,5 @@
 - If a thread stops serving, or the hub is stopped, the crossings that it was running fail with the code "interrupted". A stopped hub can't be started again.
 - Naming a thread that the hub doesn't have is a panic, and so is sending more than `outlet.wanted`. A crossing whose thread never calls `run` or `serve` waits until it does.
 - A panic in a source or an operator's function ends the task's unit of work, which is the whole program unless the app has started a smaller one.
+- A stopped subscriber's stream is canceled by another call of `serve`, `subscribe` or `run` on its hub, as soon as that has a turn. If there's none, it's done by the next such call, or by `stats`. A stopped `run` counts as one whose subscriber has ended.
 - Sources and items move between threads, so the compiler refuses one that has a `cleanup` or holds a `net.Conn`. A source can keep a `net.MovableConn`, but then can't be copied, so it needs `serve` and `subscribe` in place of `run`.

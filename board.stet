@@ -1,16 +1,21 @@
 // How a merge hears which of its inputs have news, so that it needn't look at the quiet ones.
-import tasks { Notify }
+import tasks { Notify, UnitId }
 import ./hub { Address }
 
 // Whom a lane or a board tells of news: a task, or a merge's board, with the number of an input.
 internal type Listener = task(Notify) | merge(Address, u32)
 
-internal type Board { listener: Listener? = none, posted: List<u32> = [] }
+// `holder` is the unit of work that has to close it.
+internal type Board { listener: Listener? = none, holder: UnitId? = none, posted: List<u32> = [] }
   claim if @listener is none { @posted.is_empty() }
 
-internal fn Board.new(listener: Listener?) -> Board { Board { listener } }
+internal fn Board.new(listener: Listener, holder: UnitId) -> Board { Board { listener, holder } }
+
+internal fn Board.closed() -> Board { Board {} }
 
 internal fn Board.is_open(self) -> Bool { @listener is not none }
+
+internal fn Board.is_held_by(self, unit: UnitId) -> Bool { @holder == unit }
 
 // Returns whom to tell, unless they've been told since they last read the board.
 internal fn Board.post(edit self, input: u32) -> Listener? {

@@ -58,10 +58,10 @@ internal inline fn answer<C: Cargo>(
 
   match take call {
     :open(thread, count, listener) => {
-      lane = Hub<C>.reserve(thread)
+      lease = Hub<C>.reserve(thread)
       has_stopped =
-        Hub<C>.open(lane.stripe, lane.at, listener else :task(caller), count, edit cargo)
-      :opened(lane, has_stopped)
+        Hub<C>.open(lease.lane.stripe, lease, listener else :task(caller), count, edit cargo)
+      :opened(lease.lane, has_stopped)
     }
     :request(lane, count) => {
       Hub<C>.request(lane.stripe, lane.at, count)
@@ -73,11 +73,7 @@ internal inline fn answer<C: Cargo>(
       :collected(count, found)
     }
     :close(thread, lane) => {
-      match Hub<C>.close(lane.stripe, lane.at, edit cargo) {
-        :release => Hub<C>.release(thread, lane)
-        :interrupt(producer) => wake(producer)
-      }
-
+      if Hub<C>.close(lane.stripe, lane.at, edit cargo) is :release { Hub<C>.release(thread, lane) }
       :done
     }
     :deliver(lane, count, end) => {

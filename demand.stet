@@ -6,6 +6,7 @@ import tasks
 import ./calls
 import ./cargo { Cargo, Link }
 import ./hub { Hub, Lanes, Stats }
+import ./janitor { Janitor }
 import ./operators/concatenating
 import ./operators/crossing
 import ./operators/fetching
@@ -243,18 +244,19 @@ pub fn Stream.run<Self: Copy, E>(
 ) fails E uses tasks, Hub {
   if thread > 0 { return @serve(thread) }
 
-  run = tasks.Notify.new()
-  Hub<GraphCargo<Self>>.begin_run(0, run)
-
   // A failure is held back, since it would cancel the workers that other screens may be using.
   var failure: E? = none
-  _ = tasks.all(
-    () => {
-      (copy self).subscribe(subscriber) catch cause { failure = cause }
-      calls.end_run<GraphCargo<Self>>(run)
-    },
-    () => @serve(0),
-  )
+  Janitor<GraphCargo<Self>>.attend(() => {
+    run = tasks.Notify.new()
+    Hub<GraphCargo<Self>>.begin_run(0, run)
+    _ = tasks.all(
+      () => {
+        (copy self).subscribe(subscriber) catch cause { failure = cause }
+        calls.end_run<GraphCargo<Self>>(run)
+      },
+      () => @serve(0),
+    )
+  })
 
   if take failure is some(cause) { fail cause }
 }
@@ -271,7 +273,7 @@ pub fn Stream.serve(self, thread: Thread) uses tasks, Hub {
 pub fn Stream.stop(self) uses Hub { calls.stop<GraphCargo<Self>>() }
 
 // Calls `subscriber` with a subscription that has requested nothing yet, and cancels that when it
-// returns or fails. Any task on any thread can call this.
+// returns or fails, or when a panic or a limit stops it. Any task on any thread can call this.
 pub fn Stream.subscribe<R: Owned, E>(
   take self,
   subscriber: fn(edit Subscription<Self>) -> R fails E,
@@ -280,7 +282,10 @@ pub fn Stream.subscribe<R: Owned, E>(
 }
 
 // Reports on the hub that serves this type of stream.
-pub fn Stream.stats(self) -> Stats uses Hub { calls.stats<GraphCargo<Self>>() }
+pub fn Stream.stats(self) -> Stats uses Hub {
+  Janitor<GraphCargo<Self>>.sweep()
+  calls.stats<GraphCargo<Self>>()
+}
 
 // These appear in the type of a hub. An app doesn't need to name them.
 pub type GraphCargo<S: Stream> = cargo.GraphCargo<S>

@@ -157,10 +157,11 @@ pub fn while_serving<S: Stream, E: Copy>(stream: S, work: concurrent fn() fails 
 
 // Expects nothing to be open, and each lane that was ever used to have been released just once.
 pub fn expect_all_released<S: Stream>(stream: S) {
-  expect stream.stats().open_lanes == 0 and open_boards(stream) == 0
+  // The boards come first, since `stats` would clean up if no janitor had.
+  expect open_boards(stream) == 0 and stream.stats().open_lanes == 0
   for thread in 0..thread_count {
     count = Hub<GraphCargo<S>>.lane_count(thread)
-    lanes = List.filled_by(count + 1, _ => Hub<GraphCargo<S>>.reserve(thread))
+    lanes = List.filled_by(count + 1, _ => Hub<GraphCargo<S>>.reserve(thread).lane)
     expect Set.of(lanes).size == count + 1 and Hub<GraphCargo<S>>.lane_count(thread) == count + 1
     for lane in lanes { Hub<GraphCargo<S>>.release(thread, lane) }
   }

@@ -5,10 +5,11 @@
 
 pub module
 
-import tasks { Notify }
+import tasks { EndWake, Notify, UnitId }
 import ./board { Board, Listener }
 import ./cargo { Cargo }
 import ./demand { End, Failure, Thread }
+import ./roster { Roster }
 import ./lane { Closing, Collection, Delivery, Keys, Lane }
 
 // How a lane ends if its thread stops serving it.
@@ -24,12 +25,17 @@ pub data Stats { open_lanes: Size, wakeups: Int }
 // Where a lane or a board is kept.
 internal data Address { stripe: u32, at: u32 }
 
+// One use of a lane, from when `unit` reserves it until it's released. Later ones have higher
+// serial numbers.
+internal data Lease { lane: Address, serial: Int, unit: UnitId }
+
 // The keys that wake a thread when it has a lane with no worker, and when the hub is stopped.
 internal data Bells { lane_added: Notify, stopped: Notify }
 
 // Each operation's first argument picks a stripe. A thread's number picks the one with its desk.
 pub port Hub<C: Cargo> {
   internal stripe_count(stripe: Int) -> Size
+  internal thread_count(stripe: Int) -> Size
   internal stats(stripe: Int) -> Stats
   internal wake(stripe: Int, key: Notify)
 
@@ -38,24 +44,29 @@ pub port Hub<C: Cargo> {
   internal is_stopped(stripe: Int) -> Bool
   internal bells(thread: Int) -> Bells
 
-  // The first stripe lists the calls of `run` whose subscribers are still going. `end_run` returns
-  // whether none is left.
+  // These call the methods of the Roster, which is in the first stripe.
+  internal sign_in(stripe: Int) -> (Notify, EndWake)
+  internal sign_out(stripe: Int, end_wake: EndWake)
+  internal adopt_stopped(stripe: Int) -> List<UnitId>
+  internal forget(stripe: Int, unit: UnitId)
   internal begin_run(stripe: Int, run: Notify)
   internal end_run(stripe: Int, run: Notify) -> Bool
+  internal end_runs_of(stripe: Int, unit: UnitId) -> Bool
 
   // Takes one of the thread's free lanes, or adds one.
-  internal reserve(thread: Int) -> Address
+  internal reserve(thread: Int) -> Lease
   internal release(thread: Int, lane: Address)
   internal lane_count(thread: Int) -> Size
+  internal leases(thread: Int) -> List<Lease>
 
   // Where the thread's lane with that number is, or will be.
   internal address(thread: Int, number: Size) -> Address
 
-  // These call the methods of Lane. `open` and `request` wake the worker themselves. `open` returns
-  // whether the hub has stopped, and `collect` also says how many items it found.
+  // These call the methods of Lane. `open`, `request` and `close` wake the worker themselves.
+  // `open` returns whether the hub has stopped, and `collect` also says how many items it found.
   internal keys(stripe: Int, at: u32) -> Keys
 
-  internal open(stripe: Int, at: u32, consumer: Listener, count: Size, edit job: C?) -> Bool
+  internal open(stripe: Int, lease: Lease, consumer: Listener, count: Size, edit job: C?) -> Bool
 
   internal claim(stripe: Int, at: u32) -> C?
   internal request(stripe: Int, at: u32, count: Size)
@@ -70,21 +81,33 @@ pub port Hub<C: Cargo> {
   internal close_board(stripe: Int, at: u32)
   internal open_board_count(stripe: Int) -> Int
 
+  // Does what a stopped unit had left to do with the lane, and returns whether that leaves it to be
+  // released. If this closes it, its producer cancels whatever is above it.
+  internal evict(stripe: Int, lease: Lease, unit: UnitId) -> Bool
+  internal close_boards_of(stripe: Int, unit: UnitId)
+
   // Picks a stripe for a new board. Boards are dealt out from the last, and lanes from the first.
   internal place_board(stripe: Int) -> u32
 }
 
 // A thread's lanes. The last one to be freed is used first, since it's likeliest to be in a cache.
-type Desk { thread: Thread, bells: Bells, lane_count: Size = 0, free: List<Address> = [] }
+// `leases` has an entry for each lane, by its number.
+type Desk {
+  thread: Thread,
+  bells: Bells,
+  leases: List<Lease?> = [],
+  last_serial: Int = 0,
+  free: List<Size> = [],
+}
 
 // Whatever changes often is boxed, so that it doesn't share a cache line with the next stripe.
 pub locked type Stripe<C: Cargo> {
   thread_count: Size,
   stripe_count: Size,
   desk: Box<Desk>?,
+  roster: Box<Roster>?,
   lanes: List<Box<Lane<C>>> = [],
   has_stopped: Bool = false,
-  runs: Set<Notify> = Set(),
   boards: List<Board> = [],
   free_boards: List<u32> = [],
   last_board_stripe: Size = 0,
@@ -116,12 +139,15 @@ internal fn new<C: Cargo>(thread_count: Size) -> Lanes<C> {
       })
     }
 
-    Stripe { thread_count, stripe_count, desk }
+    roster: Box<Roster>? = if stripe == 0 { Box.of(Roster.new()) } else { none }
+    Stripe { thread_count, stripe_count, desk, roster }
   })
 }
 
 pub Stripe<C: Cargo> is Hub<C> {
   fn stripe_count(self, _stripe: Int) -> Size { @stripe_count }
+
+  fn thread_count(self, _stripe: Int) -> Size { @thread_count }
 
   fn wake(self, _stripe: Int, key: Notify) uses tasks { key.wake_all() }
 
@@ -148,25 +174,52 @@ pub Stripe<C: Cargo> is Hub<C> {
 
   fn bells(self, thread: Int) -> Bells { desk_of(@desk, thread).bells }
 
-  fn begin_run(edit self, _stripe: Int, run: Notify) { @runs.add(run) }
-
-  fn end_run(edit self, _stripe: Int, run: Notify) -> Bool {
-    @runs.swap_remove(run)
-    @runs.is_empty()
+  fn sign_in(edit self, _stripe: Int) -> (Notify, EndWake) uses tasks {
+    roster_of(edit @roster).sign_in()
   }
 
-  fn reserve(edit self, thread: Int) -> Address uses tasks {
+  fn sign_out(edit self, _stripe: Int, end_wake: EndWake) uses tasks {
+    roster_of(edit @roster).sign_out(end_wake)
+  }
+
+  fn adopt_stopped(edit self, _stripe: Int) -> List<UnitId> uses tasks {
+    roster_of(edit @roster).adopt_stopped()
+  }
+
+  fn forget(edit self, _stripe: Int, unit: UnitId) { roster_of(edit @roster).forget(unit) }
+
+  fn begin_run(edit self, _stripe: Int, run: Notify) uses tasks {
+    roster_of(edit @roster).begin_run(run)
+  }
+
+  fn end_run(edit self, _stripe: Int, run: Notify) -> Bool { roster_of(edit @roster).end_run(run) }
+
+  fn end_runs_of(edit self, _stripe: Int, unit: UnitId) -> Bool {
+    roster_of(edit @roster).end_runs_of(unit)
+  }
+
+  fn reserve(edit self, thread: Int) -> Lease uses tasks {
+    number = desk_of(edit @desk, thread).take_free_lane()
+    lane = @locate(thread, number)
     edit desk = desk_of(edit @desk, thread)
-    if desk.free.pop() is some(lane) { return lane }
-    number = desk.lane_count
-    desk.lane_count += 1
-    desk.bells.lane_added.wake_all()
-    @locate(thread, number)
+    desk.last_serial += 1
+    lease = Lease { lane, serial: desk.last_serial, unit: tasks.current_unit() }
+    desk.leases[number] = lease
+    lease
   }
 
-  fn release(edit self, thread: Int, lane: Address) { desk_of(edit @desk, thread).free.push(lane) }
+  fn release(edit self, thread: Int, lane: Address) {
+    number = @number_of(lane)
+    edit desk = desk_of(edit @desk, thread)
+    if desk.leases[number].take() is none { panic("a lane is released only once") }
+    desk.free.push(number)
+  }
 
-  fn lane_count(self, thread: Int) -> Size { desk_of(@desk, thread).lane_count }
+  fn lane_count(self, thread: Int) -> Size { desk_of(@desk, thread).leases.size }
+
+  fn leases(self, thread: Int) -> List<Lease> {
+    desk_of(@desk, thread).leases.filter_map(lease => lease)
+  }
 
   fn address(self, thread: Int, number: Size) -> Address { @locate(thread, number) }
 
@@ -175,17 +228,25 @@ pub Stripe<C: Cargo> is Hub<C> {
     @lanes[at].keys
   }
 
-  fn open(edit self, _stripe: Int, at: u32, consumer: Listener, count: Size, edit job: C?) -> Bool
-      uses tasks {
+  fn open(
+    edit self,
+    _stripe: Int,
+    lease: Lease,
+    consumer: Listener,
+    count: Size,
+    edit job: C?,
+  ) -> Bool uses tasks {
     claim result == @has_stopped
-    claim wake_worker(@lanes[at].keys.wake) called
+    claim wake_worker(@lanes[lease.lane.at].keys.wake) called
 
-    @add_lanes_through(at)
-    wake_worker(@lanes[at].open(consumer, count, edit job))
+    @add_lanes_through(lease.lane.at)
+    wake_worker(@lanes[lease.lane.at].open(lease, consumer, count, edit job))
     @has_stopped
   }
 
-  fn claim(edit self, _stripe: Int, at: u32) -> C? { @lanes[at].claim() }
+  fn claim(edit self, _stripe: Int, at: u32) -> C? uses tasks {
+    @lanes[at].claim(tasks.current_unit())
+  }
 
   fn request(edit self, _stripe: Int, at: u32, count: Size) uses tasks {
     claim if (old @lanes)[at].is_starved() { wake_worker(@lanes[at].keys.wake) called }
@@ -204,8 +265,8 @@ pub Stripe<C: Cargo> is Hub<C> {
     (count, if @has_stopped and found is :more { :interrupted } else { found })
   }
 
-  fn close(edit self, _stripe: Int, at: u32, edit leftovers: C?) -> Closing {
-    @lanes[at].close(edit leftovers)
+  fn close(edit self, _stripe: Int, at: u32, edit leftovers: C?) -> Closing uses tasks {
+    close_lane(edit @lanes[at].value, edit leftovers)
   }
 
   fn deliver(
@@ -221,19 +282,20 @@ pub Stripe<C: Cargo> is Hub<C> {
 
   fn is_abandoned(self, _stripe: Int, at: u32) -> Bool { @lanes[at].is_abandoned() }
 
-  fn open_board(edit self, _stripe: Int, listener: Listener) -> u32 {
+  fn open_board(edit self, _stripe: Int, listener: Listener) -> u32 uses tasks {
     claim result >= (old @boards).size or not (old @boards)[result].is_open()
-    claim identical(@boards[result], Board.new(listener))
+    claim any unit: UnitId { identical(@boards[result], Board.new(listener, unit)) }
     claim every at in 0..(old @boards).size {
       at == result or identical(@boards[at], (old @boards)[at])
     }
 
+    board = Board.new(listener, tasks.current_unit())
     if @free_boards.pop() is some(at) {
-      @boards[at] = Board.new(listener)
+      @boards[at] = board
       return at
     }
 
-    @boards.push(Board.new(listener))
+    @boards.push(board)
     u32(@boards.size - 1)
   }
 
@@ -241,13 +303,26 @@ pub Stripe<C: Cargo> is Hub<C> {
 
   fn read_board(edit self, _stripe: Int, at: u32) -> List<u32> { @boards[at].read() }
 
-  fn close_board(edit self, _stripe: Int, at: u32) {
-    if not @boards[at].is_open() { panic("a board is closed only once") }
-    @boards[at] = Board.new(none)
-    @free_boards.push(at)
-  }
+  fn close_board(edit self, _stripe: Int, at: u32) { @free_board(at) }
 
   fn open_board_count(self, _stripe: Int) -> Int { @boards.size - @free_boards.size }
+
+  fn evict(edit self, _stripe: Int, lease: Lease, unit: UnitId) -> Bool uses tasks {
+    // The lease may not have opened its lane yet, or may have ended since it was listed.
+    serial = @lanes.get(lease.lane.at)?.serial else 0
+    if serial != lease.serial { return serial < lease.serial and lease.unit == unit }
+
+    edit lane = @lanes[lease.lane.at].value
+    var leftovers: C? = none
+    if lane.is_open() and lane.holder == unit { _ = close_lane(edit lane, edit leftovers) }
+    lane.is_free() and lane.holder == unit
+  }
+
+  fn close_boards_of(edit self, _stripe: Int, unit: UnitId) {
+    for at in 0..@boards.size {
+      if @boards[at].is_held_by(unit) { @free_board(u32(at)) }
+    }
+  }
 
   fn place_board(edit self, _stripe: Int) -> u32 {
     @last_board_stripe = (@last_board_stripe - 1).floor_mod(@stripe_count)
@@ -258,16 +333,47 @@ pub Stripe<C: Cargo> is Hub<C> {
 // A claim can't name `wake_all` itself.
 inline fn wake_worker(key: Notify) { key.wake_all() }
 
+// The producer is woken here, since a caller could be stopped before it got to that.
+fn close_lane<C: Cargo>(edit lane: Lane<C>, edit leftovers: C?) -> Closing {
+  claim if (old lane).has_producer() { wake_worker(lane.keys.stop) called }
+
+  closing = lane.close(edit leftovers)
+  if closing is :interrupt(producer) { wake_worker(producer) }
+  closing
+}
+
+fn Stripe.free_board(edit self, at: u32) {
+  if not @boards[at].is_open() { panic("a board is closed only once") }
+  @boards[at] = Board.closed()
+  @free_boards.push(at)
+}
+
 // A key wraps around, so a thread that the hub doesn't have could reach another's desk.
 fn desk_of(desk: Box<Desk>?, thread: Thread) -> edit Desk {
   if desk?.thread != thread { panic("a stream names a thread that its hub doesn't have") }
   (desk else panic("it was just found")).value
 }
 
+fn roster_of(roster: Box<Roster>?) -> edit Roster {
+  (roster else panic("the roster is in the first stripe")).value
+}
+
+// Returns the lane's number. If none is free, it adds one.
+fn Desk.take_free_lane(edit self) -> Size {
+  if @free.pop() is some(number) { return number }
+  @leases.push(none)
+  @bells.lane_added.wake_all()
+  @leases.size - 1
+}
+
 // Each thread has its own stripes. Its lanes begin at the second, to leave its desk's lock free.
 fn Stripe.locate(self, thread: Thread, number: Size) -> Address {
   place = (number + 1) * @thread_count + thread
   Address { stripe: u32(place % @stripe_count), at: u32(place / @stripe_count) }
+}
+
+fn Stripe.number_of(self, lane: Address) -> Size {
+  (Int(lane.at) * @stripe_count + Int(lane.stripe)) / @thread_count - 1
 }
 
 // A lane is made by its worker or by its first consumer, whichever comes first.

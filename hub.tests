@@ -100,7 +100,7 @@ test "a lane is used again only when both of its ends have finished with it" {
 test "no two lanes have the same address, however many threads there are" {
   threads = each(1, 3, 128, 200)
   with Hub = new<Batch>(threads) {
-    lanes = List.filled_by(600, i => Hub<Batch>.reserve(i % threads))
+    lanes = List.filled_by(600, i => Hub<Batch>.reserve(i % threads).lane)
     expect Set.of(lanes).size == 600
   }
 }

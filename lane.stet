@@ -4,10 +4,11 @@
 // worker claims that and becomes the producer. Requests go one way and batches of items go the
 // other. A side is woken only if it has found nothing to do. Whichever side is the last to finish
 // with the lane releases it for another crossing, so neither can reach somebody else's.
-import tasks { Notify }
+import tasks { Notify, UnitId }
 import ./board { Listener }
 import ./cargo { Cargo }
 import ./demand { End }
+import ./hub { Lease }
 
 // The keys that wake a lane's worker when it has a job or new requests, and when it's abandoned.
 internal data Keys { wake: Notify, stop: Notify }
@@ -37,6 +38,12 @@ internal type Lane<C: Cargo> {
   pub readonly wakeups: Int = 0,
   pub readonly consumer: Listener? = none,
   pub readonly keys: Keys,
+  // The serial number of the last lease that opened it.
+  pub readonly serial: Int = 0,
+  // The unit of work that has to release it: the consumer's, until that leaves it to the
+  // producer's.
+  pub readonly holder: UnitId? = none,
+  producer: UnitId? = none,
 }
   // Neither side is left waiting for what's already here.
   claim if @is_consumer_waiting { @ready == 0 and @end is none }
@@ -57,6 +64,9 @@ internal type Lane<C: Cargo> {
   claim every pub method { identical(@keys, old @keys) }
   claim every pub method except [open] { @consumer is none or identical(@consumer, old @consumer) }
 
+  // A lane changes hands only when it's abandoned, so a janitor closes none of another unit's.
+  claim every pub method except [open] { @consumer is none or @holder == old @holder }
+
 internal fn Lane.new() -> Lane<C> {
   Lane { keys: Keys { wake: Notify.new(), stop: Notify.new() } }
 }
@@ -74,21 +84,30 @@ internal spec fn Lane.is_starved(self) -> Bool { @work is :starved }
 internal fn Lane.has_producer(self) -> Bool { @work is :producing | :starved }
 
 // Takes the job, and requests `count` items for a consumer that now waits. Returns whom to wake.
-internal fn Lane.open(edit self, consumer: Listener, count: Size, edit job: C?) -> Notify {
+internal fn Lane.open(
+  edit self,
+  lease: Lease,
+  consumer: Listener,
+  count: Size,
+  edit job: C?,
+) -> Notify {
   require @is_free()
   claim identical(@cargo, old job) and @work is :posted and identical(result, @keys.wake)
   claim @owed == count and @is_consumer_waiting
   claim @consumer is some(own) and identical(own, consumer)
+  claim @holder == lease.unit and @serial == lease.serial
 
   swap(edit @cargo, edit job)
   @owed = count
   @work = :posted
   @consumer = consumer
+  @serial = lease.serial
+  @holder = lease.unit
   @is_consumer_waiting = true
   @keys.wake
 }
 
-internal fn Lane.claim(edit self) -> C? {
+internal fn Lane.claim(edit self, producer: UnitId) -> C? {
   // A job is handed out once.
   claim if old @work is :posted {
     identical(result, old @cargo) and @work is :producing and @is_open()
@@ -100,6 +119,7 @@ internal fn Lane.claim(edit self) -> C? {
 
   if @work is not :posted { return none }
   @work = :producing
+  @producer = producer
   @cargo.take()
 }
 
@@ -165,11 +185,17 @@ internal fn Lane.close(edit self, edit leftovers: C?) -> Closing {
     result is :interrupt(key) and identical(key, @keys.stop)
   }
 
+  claim @holder == if @is_free() { old @holder } else { @producer }
+
   leftovers = @cargo.take()
   @consumer = none
   @ready = 0
   @end = none
-  if @work is :producing | :starved { return :interrupt(@keys.stop) }
+  if @work is :producing | :starved {
+    @holder = @producer
+    return :interrupt(@keys.stop)
+  }
+
   @work = :idle
   :release
 }

@@ -4,10 +4,11 @@ pub module
 
 import tasks { CancelReason, Notify }
 import ./calls { Call, Reply }
-import ./cargo { call_hub }
+import ./cargo { GraphCargo, call_hub }
 import ./demand { BatchSize, Emit, Signal, Status, Stream, default_buffer, unlimited }
 import ./hub { Hub }
 import ./input { Input }
+import ./janitor { Janitor }
 import ./pacer { Pacer }
 
 // A subscriber that never has to wait still has to notice a cancel, and let the streams that are
@@ -36,13 +37,15 @@ internal fn subscribe<S: Stream, R: Owned, E>(
   subscriber: fn(edit Subscription<S>) -> R fails E,
 ) -> R fails E {
   var subscription = Subscription { input: Input.new(stream), wake: Notify.new() }
-  result = subscriber(edit subscription) catch failure {
-    subscription.cancel()
-    fail failure
-  }
+  Janitor<GraphCargo<S>>.attend(() => {
+    result = subscriber(edit subscription) catch failure {
+      subscription.cancel()
+      fail failure
+    }
 
-  subscription.cancel()
-  result
+    subscription.cancel()
+    result
+  })
 }
 
 // Allows `count` more items. Requests add up, as far as `unlimited`.

@@ -8,14 +8,17 @@ import ./calls
 import ./cargo { Cargo }
 import ./demand { Thread }
 import ./hub { Address, Hub }
+import ./janitor { Janitor }
 import ./lane { Keys }
 
 // Does the thread's jobs until the hub is stopped or the task is canceled.
 internal fn serve<C: Cargo>(thread: Thread) {
   bell = Hub<C>.bells(thread).stopped
-  tasks.cancel_when(
-    () => hire<C>(thread, 0),
-    () => { _ = bell.wait_until(() => Hub<C>.is_stopped(thread)) },
+  Janitor<C>.attend(
+    () => tasks.cancel_when(
+      () => hire<C>(thread, 0),
+      () => { _ = bell.wait_until(() => Hub<C>.is_stopped(thread)) },
+    )
   )
 }
 

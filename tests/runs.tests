@@ -1,9 +1,10 @@
 // Several screens that each call `run` on one hub.
 import cores
+import sim
 import tasks
 import ../demand { Crossed, Failure, Fetched, Stream, Subscription, Thread }
 import ../helpers { Received, Script, Step, broken, numbers, read_all, scripted, thread_count }
-import ../hub { Hub }
+import ../hub { Hub, interrupted }
 
 // Sends the numbers from 1 to `count`, one every 10 ms.
 fn feed(count: Int, thread: Thread) -> Fetched<Script> {
@@ -58,6 +59,26 @@ test "a screen that leaves without waiting doesn't cut off one that was started 
     thread => feed(3, 1).run(thread, (edit _screen) => {}),
     thread => run_to_completion(30, 1, thread),
   )
+}
+
+fn run_until_panic(wanted: Size, thread: Thread) {
+  tasks.isolated(() => feed(3, 1).run(thread, (edit screen) => {
+    screen.request(wanted)
+    _ = screen.next()
+    panic("the screen has a bug")
+  })) catch tasks.StopReport(_) {}
+}
+
+test "a run whose subscriber panics no longer counts as going" {
+  sim.allow_panics(1)
+  wanted = each(0, 1)
+  run_both(thread => run_until_panic(wanted, thread), thread => run_to_completion(30, 1, thread))
+}
+
+test "if the only run's subscriber panics, the other threads' calls return" {
+  sim.allow_panics(1)
+  cores.each(2, thread => run_until_panic(1, thread))
+  expect feed(3, 1).subscribe((edit screen) => read_all(edit screen)).failure == interrupted
 }
 
 type Few = Int where 0 <= it <= 4

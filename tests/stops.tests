@@ -120,10 +120,14 @@ type Length = Int where 2 <= it <= 6
 data Screen { length: Length, ahead: Few, ending: Ending }
 type Screens = List<Screen> where it.size <= 3
 
+// A limit stops a unit that owns a cleanup just at a call of the hub, which is the worst place.
+unique type Footprint {} cleanup Requests.add(0)
+
 fn Screen.run_until_stopped(self) {
   stream = churn(@length, @ahead).map(checked(_, @ending is :panic_in_map))
   cpu: tasks.Cpu = if @ending is :cpu_limit(micros) { :total(1us * micros) } else { :unset }
   reason = stop_of(cpu, () => stream.subscribe((edit screen) => {
+    _footprint = Footprint {}
     screen.request(if @ending is :panic_after(count) { count } else { unlimited })
     while screen.next() is some(signal) { expect signal is :item(_) }
     panic("the screen has a bug")
@@ -150,5 +154,19 @@ test "wherever screens are stopped, all that they held is released, and another 
       _ = tasks.sleep(1m)
       expect_all_released(stream)
     }))
+  }
+}
+
+test "a stopped screen leaves nothing open, even if nobody was using the hub" {
+  sim.allow_panics(1)
+  feeds = three_feeds(1)
+  with Hub = feeds.hub(thread_count) {
+    expect stop_of(:unset, () => feeds.subscribe((edit screen) => {
+      _ = screen.try_next()
+      panic("the screen has a bug")
+    })) == :panic
+
+    expect feeds.stats().open_lanes == 0
+    expect_all_released(feeds)
   }
 }

@@ -1,0 +1,47 @@
+// Cleans up after a unit of work that a panic or a limit has stopped while it was using the hub.
+//
+// A `cleanup` can't do that, since it can't name a port that has a type parameter. So the hub
+// records which unit holds each lane and board, and whoever else is using the hub does the work.
+// A limit can stop a unit between any two calls of the hub, and that includes a janitor's.
+import tasks { UnitId }
+import ./calls
+import ./cargo { Cargo }
+import ./hub { Hub }
+
+// The type only names the hub.
+internal type Janitor<C: Cargo> {}
+
+// Runs `work`, and meanwhile cleans up after the others. They do the same if this unit is stopped.
+internal fn Janitor.attend<C: Cargo, R: Owned, E>(work: fn() -> R fails E) -> R fails E {
+  (alarm, end_wake) = Hub<C>.sign_in(0)
+  result = tasks.cancel_when(work, () => watch<C>(alarm)) catch failure {
+    Hub<C>.sign_out(0, end_wake)
+    fail failure
+  }
+
+  Hub<C>.sign_out(0, end_wake)
+  result
+}
+
+// Sweeps at once, and then at each alarm until the task is canceled.
+fn watch<C: Cargo>(alarm: tasks.Notify) {
+  _ = alarm.wait_until(() => {
+    Janitor<C>.sweep()
+    false
+  })
+}
+
+// Cleans up after each stopped unit that nobody else is seeing to. Every step is safe to repeat.
+internal fn Janitor.sweep() {
+  for unit in Hub<C>.adopt_stopped(0) {
+    for thread in 0..Hub<C>.thread_count(0) {
+      for lease in Hub<C>.leases(thread) {
+        if Hub<C>.evict(lease.lane.stripe, lease, unit) { Hub<C>.release(thread, lease.lane) }
+      }
+    }
+
+    for stripe in 0..Hub<C>.stripe_count(0) { Hub<C>.close_boards_of(stripe, unit) }
+    if Hub<C>.end_runs_of(0, unit) { calls.stop<C>() }
+    Hub<C>.forget(0, unit)
+  }
+}

@@ -1,0 +1,62 @@
+// The units of work that are using a hub, and the calls of `run` whose subscribers are going.
+import tasks { EndWake, Notify, UnitId }
+
+// `keeper` is the unit that will take the entry away: the unit itself, or else its janitor's.
+type Entry { calls: Size = 0, keeper: UnitId }
+
+internal type Roster {
+  alarm: Notify,
+  units: Map<UnitId, Entry> = Map(),
+  runs: Map<Notify, UnitId> = Map(),
+  has_had_runs: Bool = false,
+}
+
+internal fn Roster.new() -> Roster { Roster { alarm: Notify.new() } }
+
+// Adds a call by the current unit. Returns the key that wakes a janitor when any unit is stopped,
+// and what `sign_out` needs.
+internal fn Roster.sign_in(edit self) -> (Notify, EndWake) {
+  unit = tasks.current_unit()
+  @units.get_or_insert(unit, Entry { keeper: unit }).calls += 1
+  (@alarm, @alarm.wake_one_at_end())
+}
+
+internal fn Roster.sign_out(edit self, end_wake: EndWake) {
+  end_wake.cancel()
+  unit = tasks.current_unit()
+  edit entry = @units.get(unit) else panic("a unit signs in before it signs out")
+  entry.calls -= 1
+  if entry.calls == 0 { @forget(unit) }
+}
+
+// Returns the stopped units that have no janitor, or whose janitor was stopped in turn. They're now
+// the caller's to clean up after, and then to forget.
+internal fn Roster.adopt_stopped(edit self) -> List<UnitId> {
+  var adopted = List<UnitId>()
+  for unit, edit entry in @units {
+    if not entry.keeper.has_ended() { continue }
+    entry.keeper = tasks.current_unit()
+    adopted.push(unit)
+  }
+
+  adopted
+}
+
+internal fn Roster.forget(edit self, unit: UnitId) { @units.swap_remove(unit) }
+
+internal fn Roster.begin_run(edit self, run: Notify) {
+  @runs[run] = tasks.current_unit()
+  @has_had_runs = true
+}
+
+// Returns whether it was the last, so that the hub has to be stopped.
+internal fn Roster.end_run(edit self, run: Notify) -> Bool {
+  @runs.swap_remove(run)
+  @runs.is_empty()
+}
+
+// The same, for any runs that a stopped unit had going.
+internal fn Roster.end_runs_of(edit self, unit: UnitId) -> Bool {
+  @runs.retain((_, own) => own != unit)
+  @has_had_runs and @runs.is_empty()
+}
