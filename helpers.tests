@@ -166,3 +166,8 @@ pub fn expect_all_released<S: Stream>(stream: S) {
     for lane in lanes { Hub<GraphCargo<S>>.release(thread, lane) }
   }
 }
+
+// A limit stops a unit that owns a cleanup just at a call of the hub, which is the worst place.
+pub unique type Footprint {} cleanup Requests.add(0)
+
+pub fn Footprint.new() -> Footprint { Footprint {} }

@@ -3,9 +3,12 @@ import cores
 import sim
 import tasks
 import ../demand {
-  Crossed, Items, Listed, Outlet, Progress, Source, Stream, from_list, from_source,
+  Crossed, Items, Listed, Merged, Outlet, Progress, Range, Source, Stream, from_list, from_source,
+  merge_all, range,
 }
-import ../helpers { Received, read_all }
+import ../helpers {
+  Footprint, Received, RequestLog, Requests, expect_all_released, numbers, read_all, thread_count,
+}
 import ../hub { Hub, interrupted }
 
 fn download() -> Crossed<Listed<Int>> { from_list([1, 2, 3]).on_thread(1) }
@@ -64,5 +67,93 @@ test "a screen doesn't wait for a thread whose serving was stopped by a panic" {
           == Received { items, failure: interrupted }
       }
     })
+  }
+}
+
+type Few = Int where 0 <= it <= 5
+
+// A call of `serve` on thread 1, in whole hours. Screens start at half past.
+data Shift { from: Few, hours: Few }
+type Shifts = List<Shift> where 1 <= it.size <= 3
+
+fn plain_download(hour: Int, shifts: [Shift]) -> Received<Int> {
+  is_served = shifts.any(shift => shift.from <= hour < shift.from + shift.hours)
+  has_served = shifts.any(shift => shift.from <= hour)
+  if has_served and not is_served {
+    Received { items: [], failure: interrupted }
+  } else {
+    Received { items: [1, 2, 3] }
+  }
+}
+
+test "whenever a thread's calls of serve begin and end, a screen waits only for the first" (
+  shifts: Shifts,
+) {
+  first = shifts.map(shift => shift.from).min() else 0
+  with Hub = download().hub(thread_count) {
+    simulate(only: [], () => cores.each(2, thread => {
+      if thread == 1 {
+        return tasks.each_index(shifts.size, at => {
+          _ = tasks.sleep(1h * shifts[at].from)
+          serve_for(1h * shifts[at].hours + 1m)
+        })
+      }
+
+      tasks.each_index(8, hour => {
+        _ = tasks.sleep(1h * hour + 30m)
+        received = tasks.limit_waits(
+          1h * max(first - hour, 0) + 1m,
+          () => download().subscribe((edit screen) => read_all(edit screen)),
+        )
+
+        expect received == plain_download(hour, shifts)
+      })
+    }))
+
+    expect_all_released(download())
+  }
+}
+
+// A page comes from thread 2, by way of thread 1 and two merges.
+fn page(number: Int) -> Merged<Merged<Crossed<Crossed<Range>>>> {
+  merge_all([merge_all([range(number * 2, number * 2 + 2).on_thread(2, 1).on_thread(1, 1)])])
+}
+
+type Micros = Int where 1 <= it <= 3000
+type Ending = deadline(Micros) | cpu_limit(Micros)
+
+fn serve_until<S: Stream>(stream: S, ending: Ending) {
+  match ending {
+    :deadline(micros) => tasks.limit_waits(1s + 100us * micros, () => stream.serve(1))
+    :cpu_limit(micros) => tasks.isolated(limits: tasks.Limits { cpu: :total(1us * micros) }, () => {
+      _footprint = Footprint.new()
+      stream.serve(1)
+    }) catch tasks.StopReport(_) {}
+  }
+}
+
+test "wherever a busy thread stops serving, its screen hears of it and nothing is left open" (
+  ending: Ending,
+  ahead: Few,
+) with Requests = RequestLog {} {
+  sim.allow_panics(1)
+  stream = range(0, 100).concat_map(page, ahead)
+  with Hub = stream.hub(thread_count) {
+    simulate(only: [], () => cores.each(thread_count, thread => {
+      if thread == 2 { return stream.serve(2) }
+      if thread == 1 {
+        // A call that's stopped before it has begun doesn't count as serving.
+        tasks.limit_waits(0s, () => stream.serve(1))
+        return serve_until(stream, ending)
+      }
+
+      _ = tasks.sleep(1s)
+      received = tasks.limit_waits(1h, () => stream.subscribe((edit own) => read_all(edit own)))
+      expect received.items == numbers(0, received.items.size)
+      expect received.failure == if received.items.size < 200 { interrupted } else { none }
+      _ = tasks.sleep(1m)
+      expect_all_released(stream)
+      stream.stop()
+    }))
   }
 }

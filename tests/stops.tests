@@ -6,7 +6,8 @@ import ../demand {
   from_source, merge_all, range, unlimited,
 }
 import ../helpers {
-  RequestLog, Requests, expect_all_released, numbers, read_all, thread_count, while_serving,
+  Footprint, RequestLog, Requests, expect_all_released, numbers, read_all, thread_count,
+  while_serving,
 }
 import ../hub { Hub }
 
@@ -120,14 +121,11 @@ type Length = Int where 2 <= it <= 6
 data Screen { length: Length, ahead: Few, ending: Ending }
 type Screens = List<Screen> where it.size <= 3
 
-// A limit stops a unit that owns a cleanup just at a call of the hub, which is the worst place.
-unique type Footprint {} cleanup Requests.add(0)
-
 fn Screen.run_until_stopped(self) {
   stream = churn(@length, @ahead).map(checked(_, @ending is :panic_in_map))
   cpu: tasks.Cpu = if @ending is :cpu_limit(micros) { :total(1us * micros) } else { :unset }
   reason = stop_of(cpu, () => stream.subscribe((edit screen) => {
-    _footprint = Footprint {}
+    _footprint = Footprint.new()
     screen.request(if @ending is :panic_after(count) { count } else { unlimited })
     while screen.next() is some(signal) { expect signal is :item(_) }
     panic("the screen has a bug")
