@@ -1,7 +1,7 @@
 # Notes
 
 ## Open questions about the spec
-- Should a crossing fail if it starts after its thread has stopped serving, while the hub is still running? Today it waits, since that thread may serve again. The alternative is to fail it with "interrupted".
+None.
 
 ## Rules that must always hold
 1. I never receive more items than I requested.
@@ -12,6 +12,7 @@
 6. A fast source can't flood me: it's never asked to get further ahead than the fixed buffers between us.
 7. If I've requested an item that a source has produced, I get it. Nothing stays asleep with work to do.
 8. However a screen ends, all of its sources are released, each just once, and no other screen's items or end change.
+9. I never wait on a thread that has stopped serving.
 
 ## Other rules that a user would notice
 - Nothing starts until the subscriber first reads. From then on, each crossing fills its buffer whether or not anything has been requested.
@@ -29,8 +30,9 @@
 - In `concat_map`, the outer stream's failure comes after the expansions of all the items before it, and an expansion that was started early keeps its failure until its turn.
 - Of the outer items that a switch finds ready together, up to about a thousand in one read, it expands only the last. It keeps reading its outer stream even when nothing is requested. That stream's failure ends the switch at once, and a replaced source's failure is dropped.
 - A `run` counts as going from when it's called on thread 0 until its subscriber ends, and one that begins after the last has ended finds the hub stopped. `run` doesn't wait for plain `subscribe` calls. It does wait for every other `run`, so a subscriber opens a screen of its own with `subscribe`.
-- If a thread stops serving, or the hub is stopped, the crossings that it was running fail with the code "interrupted". A stopped hub can't be started again.
-- Naming a thread that the hub doesn't have is a panic, and so is sending more than `outlet.wanted`. A crossing whose thread never calls `run` or `serve` waits until it does.
+- If a call of `serve` ends in any way, or the hub is stopped, the crossings that it was running fail with the code "interrupted". A stopped hub can't be started again.
+- If a thread has served and no call is serving it now, its crossings that haven't begun to run fail at once with "interrupted". Once it serves again, those that start after that run as usual.
+- Naming a thread that the hub doesn't have is a panic, and so is sending more than `outlet.wanted`. A crossing whose thread has never called `run` or `serve` waits until it does.
 - A panic in a source or an operator's function ends the task's unit of work, which is the whole program unless the app has started a smaller one.
 - A stopped subscriber's stream is canceled by another call of `serve`, `subscribe` or `run` on its hub, as soon as that has a turn. If there's none, it's done by the next such call, or by `stats`. A stopped `run` counts as one whose subscriber has ended.
 - Sources and items move between threads, so the compiler refuses one that has a `cleanup` or holds a `net.Conn`. A source can keep a `net.MovableConn`, but then can't be copied, so it needs `serve` and `subscribe` in place of `run`.

@@ -6,7 +6,11 @@ import ./hub { Address }
 internal type Listener = task(Notify) | merge(Address, u32)
 
 // `holder` is the unit of work that has to close it.
-internal type Board { listener: Listener? = none, holder: UnitId? = none, posted: List<u32> = [] }
+internal type Board {
+  pub readonly listener: Listener? = none,
+  holder: UnitId? = none,
+  posted: List<u32> = [],
+}
   claim if @listener is none { @posted.is_empty() }
 
 internal fn Board.new(listener: Listener, holder: UnitId) -> Board { Board { listener, holder } }

@@ -3,7 +3,7 @@ import tasks { Notify }
 import ./board { Listener }
 import ./cargo { Cargo }
 import ./demand { End, Thread }
-import ./hub { Address, Hub, Stats }
+import ./hub { Address, Hub, Server, Stats }
 import ./lane { Collection }
 
 // A call from a merge or an end of a lane. Each comes with a cargo, which the hub may exchange.
@@ -26,7 +26,7 @@ internal type Call =
   | read_board(Address)
   | close_board(Address)
 
-// - `opened`: the new lane, and whether the hub has stopped.
+// - `opened`: the new lane, and whether the hub or its thread has stopped.
 // - `collected`: how many items have come, and what follows them.
 // - `owed`: answers a delivery with the number of items that are requested and not delivered.
 internal type Reply =
@@ -113,11 +113,30 @@ fn tell<C: Cargo>(first: Listener, wake: fn(Notify)) {
   }
 }
 
+internal fn tell_all<C: Cargo>(listeners: [Listener]) {
+  for listener in listeners { tell<C>(listener, key => Hub<C>.wake(0, key)) }
+}
+
 // Nobody is woken until every stripe has stopped.
 internal fn stop<C: Cargo>() {
   var listeners = List<Listener>()
   for stripe in 0..Hub<C>.stripe_count(0) { listeners.append(Hub<C>.stop(stripe)) }
-  for listener in listeners { tell<C>(listener, key => Hub<C>.wake(0, key)) }
+  tell_all<C>(listeners)
+}
+
+// The thread's first stripe is the first to be joined and the last to be left. So it lists every
+// server that any of them does, even one that was stopped halfway.
+internal fn join<C: Cargo>(thread: Thread, server: Server) {
+  for stripe in stripes_of<C>(thread) { Hub<C>.join(stripe, server) }
+}
+
+internal fn leave<C: Cargo>(thread: Thread, server: Server) {
+  for stripe in stripes_of<C>(thread).reversed() { tell_all<C>(Hub<C>.leave(stripe, server)) }
+}
+
+fn stripes_of<C: Cargo>(thread: Thread) -> List<Int> {
+  threads = Hub<C>.thread_count(0)
+  List.filled_by(Hub<C>.stripe_count(0) / threads, round => round * threads + thread)
 }
 
 // Stops the hub if this was the last `run` that had its subscriber going.

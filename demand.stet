@@ -264,7 +264,8 @@ pub fn Stream.run<Self: Copy, E>(
 // `serve`, `stop` and `subscribe` are the parts of `run`, for an app that has several subscribers.
 
 // Runs the parts of this type of stream that are marked for `thread`, until the hub is stopped or
-// the task is canceled.
+// the task is canceled. The crossings that it was running then fail, with the code "interrupted".
+// So do those that start later, for as long as no call is serving that thread.
 pub fn Stream.serve(self, thread: Thread) uses tasks, Hub {
   workers.serve<GraphCargo<Self>>(thread)
 }

@@ -29,6 +29,9 @@ internal data Address { stripe: u32, at: u32 }
 // serial numbers.
 internal data Lease { lane: Address, serial: Int, unit: UnitId }
 
+// A call of `serve`.
+internal data Server { unit: UnitId }
+
 // The keys that wake a thread when it has a lane with no worker, and when the hub is stopped.
 internal data Bells { lane_added: Notify, stopped: Notify }
 
@@ -43,6 +46,15 @@ pub port Hub<C: Cargo> {
   internal stop(stripe: Int) -> List<Listener>
   internal is_stopped(stripe: Int) -> Bool
   internal bells(thread: Int) -> Bells
+
+  // Each of a thread's stripes lists its servers. If the last one leaves, the jobs that are waiting
+  // there fail, and `leave` returns who needs to hear of that.
+  internal join(stripe: Int, server: Server)
+  internal leave(stripe: Int, server: Server) -> List<Listener>
+  internal servers(stripe: Int) -> List<Server>
+
+  // All who listen to any of the stripe's lanes and boards.
+  internal listeners(stripe: Int) -> List<Listener>
 
   // These call the methods of the Roster, which is in the first stripe.
   internal sign_in(stripe: Int) -> (Notify, EndWake)
@@ -63,7 +75,8 @@ pub port Hub<C: Cargo> {
   internal address(thread: Int, number: Size) -> Address
 
   // These call the methods of Lane. `open`, `request` and `close` wake the worker themselves.
-  // `open` returns whether the hub has stopped, and `collect` also says how many items it found.
+  // `open` returns whether the hub or the thread has stopped, and `collect` also says how many
+  // items it found.
   internal keys(stripe: Int, at: u32) -> Keys
 
   internal open(stripe: Int, lease: Lease, consumer: Listener, count: Size, edit job: C?) -> Bool
@@ -82,7 +95,8 @@ pub port Hub<C: Cargo> {
   internal open_board_count(stripe: Int) -> Int
 
   // Does what a stopped unit had left to do with the lane, and returns whether that leaves it to be
-  // released. If this closes it, its producer cancels whatever is above it.
+  // released. If this closes it, its producer cancels whatever is above it. If the unit was its
+  // producer, it fails, and the caller has to tell its consumer.
   internal evict(stripe: Int, lease: Lease, unit: UnitId) -> Bool
   internal close_boards_of(stripe: Int, unit: UnitId)
 
@@ -108,10 +122,17 @@ pub locked type Stripe<C: Cargo> {
   roster: Box<Roster>?,
   lanes: List<Box<Lane<C>>> = [],
   has_stopped: Bool = false,
+  servers: List<Server> = [],
+  has_lost_a_server: Bool = false,
   boards: List<Board> = [],
   free_boards: List<u32> = [],
   last_board_stripe: Size = 0,
 }
+  // No job waits for a thread that has stopped serving.
+  claim if @has_lost_a_server and @servers.is_empty() {
+    every lane in @lanes { not lane.has_job() }
+  }
+
   // No two merges are given the same board.
   claim every at in @free_boards { at < @boards.size and not @boards[at].is_open() }
   claim every i in 0..@free_boards.size {
@@ -173,6 +194,28 @@ pub Stripe<C: Cargo> is Hub<C> {
   fn is_stopped(self, _stripe: Int) -> Bool { @has_stopped }
 
   fn bells(self, thread: Int) -> Bells { desk_of(@desk, thread).bells }
+
+  fn join(edit self, _stripe: Int, server: Server) { @servers.push(server) }
+
+  fn leave(edit self, _stripe: Int, server: Server) -> List<Listener> uses tasks {
+    var listeners = List<Listener>()
+    if @servers.find(server) is some(at) { _ = @servers.swap_remove(at) }
+    @has_lost_a_server = true
+    if not @servers.is_empty() { return listeners }
+    for edit lane in @lanes {
+      if lane.has_job() and refuse_job(edit lane.value) is some(consumer) {
+        listeners.push(consumer)
+      }
+    }
+
+    listeners
+  }
+
+  fn servers(self, _stripe: Int) -> List<Server> { @servers }
+
+  fn listeners(self, _stripe: Int) -> List<Listener> {
+    @lanes.filter_map(lane => lane.consumer) + @boards.filter_map(board => board.listener)
+  }
 
   fn sign_in(edit self, _stripe: Int) -> (Notify, EndWake) uses tasks {
     roster_of(edit @roster).sign_in()
@@ -236,12 +279,14 @@ pub Stripe<C: Cargo> is Hub<C> {
     count: Size,
     edit job: C?,
   ) -> Bool uses tasks {
-    claim result == @has_stopped
+    claim result == (@has_stopped or (@has_lost_a_server and @servers.is_empty()))
     claim wake_worker(@lanes[lease.lane.at].keys.wake) called
 
     @add_lanes_through(lease.lane.at)
     wake_worker(@lanes[lease.lane.at].open(lease, consumer, count, edit job))
-    @has_stopped
+    is_deserted = @has_lost_a_server and @servers.is_empty()
+    if is_deserted { _ = refuse_job(edit @lanes[lease.lane.at].value) }
+    @has_stopped or is_deserted
   }
 
   fn claim(edit self, _stripe: Int, at: u32) -> C? uses tasks {
@@ -314,6 +359,7 @@ pub Stripe<C: Cargo> is Hub<C> {
 
     edit lane = @lanes[lease.lane.at].value
     var leftovers: C? = none
+    if lane.has_producer() and lane.producer == unit { _ = interrupt(edit lane) }
     if lane.is_open() and lane.holder == unit { _ = close_lane(edit lane, edit leftovers) }
     lane.is_free() and lane.holder == unit
   }
@@ -332,6 +378,18 @@ pub Stripe<C: Cargo> is Hub<C> {
 
 // A claim can't name `wake_all` itself.
 inline fn wake_worker(key: Notify) { key.wake_all() }
+
+// Ends a lane in place of its producer, and returns the consumer if that has to be woken.
+fn interrupt<C: Cargo>(edit lane: Lane<C>) -> Listener? {
+  var batch: C? = none
+  lane.deliver(0, :failed(Box.of(interrupted)), edit batch)?.to_wake
+}
+
+// The same, for a lane whose job no worker has claimed.
+fn refuse_job<C: Cargo>(edit lane: Lane<C>) -> Listener? {
+  _ = lane.claim(tasks.current_unit())
+  interrupt(edit lane)
+}
 
 // The producer is woken here, since a caller could be stopped before it got to that.
 fn close_lane<C: Cargo>(edit lane: Lane<C>, edit leftovers: C?) -> Closing {

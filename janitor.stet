@@ -35,6 +35,10 @@ fn watch<C: Cargo>(alarm: tasks.Notify) {
 internal fn Janitor.sweep() {
   for unit in Hub<C>.adopt_stopped(0) {
     for thread in 0..Hub<C>.thread_count(0) {
+      for server in Hub<C>.servers(thread) {
+        if server.unit == unit { calls.leave<C>(thread, server) }
+      }
+
       for lease in Hub<C>.leases(thread) {
         if Hub<C>.evict(lease.lane.stripe, lease, unit) { Hub<C>.release(thread, lease.lane) }
       }
@@ -42,6 +46,9 @@ internal fn Janitor.sweep() {
 
     for stripe in 0..Hub<C>.stripe_count(0) { Hub<C>.close_boards_of(stripe, unit) }
     if Hub<C>.end_runs_of(0, unit) { calls.stop<C>() }
+
+    // The unit may have been stopped while it was passing news down, so everyone looks again.
+    for stripe in 0..Hub<C>.stripe_count(0) { calls.tell_all<C>(Hub<C>.listeners(stripe)) }
     Hub<C>.forget(0, unit)
   }
 }

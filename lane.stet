@@ -43,7 +43,7 @@ internal type Lane<C: Cargo> {
   // The unit of work that has to release it: the consumer's, until that leaves it to the
   // producer's.
   pub readonly holder: UnitId? = none,
-  producer: UnitId? = none,
+  pub readonly producer: UnitId? = none,
 }
   // Neither side is left waiting for what's already here.
   claim if @is_consumer_waiting { @ready == 0 and @end is none }
@@ -80,6 +80,8 @@ internal fn Lane.is_abandoned(self) -> Bool { not @is_open() and @work is not :i
 internal fn Lane.is_free(self) -> Bool { not @is_open() and @work is :idle }
 
 internal spec fn Lane.is_starved(self) -> Bool { @work is :starved }
+
+internal fn Lane.has_job(self) -> Bool { @work is :posted }
 
 internal fn Lane.has_producer(self) -> Bool { @work is :producing | :starved }
 

@@ -7,19 +7,25 @@ import tasks
 import ./calls
 import ./cargo { Cargo }
 import ./demand { Thread }
-import ./hub { Address, Hub }
+import ./hub { Address, Hub, Server }
 import ./janitor { Janitor }
 import ./lane { Keys }
 
 // Does the thread's jobs until the hub is stopped or the task is canceled.
 internal fn serve<C: Cargo>(thread: Thread) {
   bell = Hub<C>.bells(thread).stopped
-  Janitor<C>.attend(
-    () => tasks.cancel_when(
+  Janitor<C>.attend(() => {
+    server = Server { unit: tasks.current_unit() }
+    calls.join<C>(thread, server)
+    tasks.cancel_when(
       () => hire<C>(thread, 0),
-      () => { _ = bell.wait_until(() => Hub<C>.is_stopped(thread)) },
+      () => {
+        // It leaves as soon as it's canceled, since its workers' sources may be slow to finish.
+        _ = bell.wait_until(() => Hub<C>.is_stopped(thread))
+        calls.leave<C>(thread, server)
+      },
     )
-  )
+  })
 }
 
 // Starts workers for the thread's lanes from number `first` on, as those are added. It starts a few
