@@ -75,6 +75,21 @@ test "a run whose subscriber panics no longer counts as going" {
   run_both(thread => run_until_panic(wanted, thread), thread => run_to_completion(30, 1, thread))
 }
 
+test "a run that's stopped doesn't take another screen's crossing with it" {
+  sim.allow_panics(1)
+  run_both(thread => run_until_panic(1, thread), thread => run_to_completion(30, 0, thread))
+}
+
+test "a run that's canceled on every thread doesn't take another screen's crossing with it" {
+  feed_thread = each(0, 1)
+  run_both(
+    thread => tasks.limit_waits(50ms, () => {
+      feed(30, 1).run(thread, (edit _screen) => { _ = tasks.sleep(1h) })
+    }),
+    thread => run_to_completion(30, feed_thread, thread),
+  )
+}
+
 test "if the only run's subscriber panics, the other threads' calls return" {
   sim.allow_panics(1)
   cores.each(2, thread => run_until_panic(1, thread))
