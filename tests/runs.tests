@@ -98,7 +98,7 @@ test "if the only run's subscriber panics, the other threads' calls return" {
 
 type Few = Int where 0 <= it <= 4
 type ThreadNumber = Int where 0 <= it <= 2
-type Exit = returns | fails_itself
+type Exit = returns | fails_itself | panics | is_canceled
 
 // A screen idles for a while, and then reads up to `wanted` of a feed that crosses two threads.
 data Screen { idles: Few, count: Few, wanted: Few, route: [ThreadNumber; 2], exit: Exit }
@@ -108,28 +108,57 @@ fn Screen.stream(self) -> Crossed<Fetched<Script>> {
   feed(@count, @route[0]).on_thread(@route[1], buffer: 2)
 }
 
-// Expects what the screen would get if it were alone.
-fn Screen.show(self, edit subscription: Subscription<Crossed<Fetched<Script>>>) {
-  _ = tasks.sleep(1s + 10ms * @idles)
+// Expects what the screen would get if it were alone. Waking `closing` cancels it on every thread.
+fn Screen.show(
+  self,
+  edit subscription: Subscription<Crossed<Fetched<Script>>>,
+  closing: tasks.Notify,
+) {
+  _ = tasks.sleep(10ms * @idles)
   subscription.request(@wanted)
   for number in 1..=min(@wanted, @count) { expect subscription.next() == :item(number) }
   if @wanted > @count { expect subscription.next() == :complete }
-  if @exit is :fails_itself { fail broken }
+  match @exit {
+    :returns => {}
+    :fails_itself => fail broken
+    :panics => panic("the screen has a bug")
+    :is_canceled => closing.wake_all()
+  }
 }
 
-fn Screen.run(self, thread: Thread) {
-  var exit = Exit.returns
-  @stream().run(thread, (edit own) => @show(edit own)) catch Failure(_) { exit = :fails_itself }
-  expect exit == if thread == 0 { @exit } else { :returns }
+fn Screen.run(self, thread: Thread, start: MonotonicTime, closing: tasks.Notify) {
+  exit = tasks.isolated(() => tasks.cancel_on_wake(closing, () => {
+    @stream().run(thread, (edit own) => {
+      _ = tasks.sleep(start - Clock.monotonic())
+      @show(edit own, closing)
+    }) catch Failure(_) {
+      return Exit.fails_itself
+    }
+
+    :returns
+  })) catch tasks.StopReport(_) {
+    :panics
+  }
+
+  expect exit == if thread > 0 or @exit is :is_canceled { :returns } else { @exit }
 }
 
 test "however the others end, each screen gets what it would alone, and every run returns" (
   screens: Screens,
 ) {
+  sim.allow_panics(screens.count(screen => screen.exit is :panics))
   any_stream = screens[0].stream()
+  closings = screens.map(_ => tasks.Notify.new())
+  start = Clock.monotonic() + 1m
+
+  // Runs that are canceled have to be called in the same order on every thread.
+  gap = if screens.any(screen => screen.exit is :is_canceled) { 10s } else { 0s }
   with Hub = any_stream.hub(thread_count) {
     simulate(only: [], () => cores.each(thread_count, thread => {
-      tasks.each_index(screens.size, at => screens[at].run(thread))
+      tasks.each_index(screens.size, at => {
+        _ = tasks.sleep(gap * at)
+        screens[at].run(thread, start, closings[at])
+      })
     }))
 
     expect any_stream.stats().open_lanes == 0
