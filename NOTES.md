@@ -30,7 +30,8 @@ None.
 - In `concat_map`, the outer stream's failure comes after the expansions of all the items before it, and an expansion that was started early keeps its failure until its turn.
 - Of the outer items that a switch finds ready together, up to about a thousand in one read, it expands only the last. It keeps reading its outer stream even when nothing is requested. That stream's failure ends the switch at once, and a replaced source's failure is dropped.
 - A `run` counts as going from when it's called on thread 0 until its subscriber ends, and one that begins after the last has ended finds the hub stopped. `run` doesn't wait for plain `subscribe` calls. It does wait for every other `run`, so a subscriber opens a screen of its own with `subscribe`.
-- If a call of `serve` ends in any way, or the hub is stopped, the crossings that it was running fail with the code "interrupted". A stopped hub can't be started again.
+- A screen's crossings are run by its own calls of `run`, which are matched across threads by the order in which each thread made them. A plain `subscribe`'s are run by a plain `serve`. On a thread that has no such call, any other takes them.
+- If a call of `serve` or `run` ends in any way, or the hub is stopped, the crossings that it was running fail with the code "interrupted". A stopped hub can't be started again.
 - If a thread has served and no call is serving it now, its crossings that haven't begun to run fail at once with "interrupted". Once it serves again, those that start after that run as usual.
 - Naming a thread that the hub doesn't have is a panic, and so is sending more than `outlet.wanted`. A crossing whose thread has never called `run` or `serve` waits until it does.
 - A panic in a source or an operator's function ends the task's unit of work, which is the whole program unless the app has started a smaller one.

@@ -3,7 +3,7 @@ import tasks { Notify }
 import ./board { Listener }
 import ./cargo { Cargo }
 import ./demand { End, Thread }
-import ./hub { Address, Hub, Server, Stats }
+import ./hub { Address, Hub, Run, Server, Stats }
 import ./lane { Collection }
 
 // A call from a merge or an end of a lane. Each comes with a cargo, which the hub may exchange.
@@ -38,10 +38,12 @@ internal type Reply =
   | board(Address)
   | posted(List<u32>)
 
-// `caller` is the key that the calling task waits on, and `wake` wakes the tasks that wait on a
-// key.
+// The key that the calling task waits on, and the `run` that it's working for.
+internal data Caller { key: Notify, run: Run? = none }
+
+// `wake` wakes the tasks that wait on a key.
 internal inline fn answer<C: Cargo>(
-  caller: Notify,
+  caller: Caller,
   wake: fn(Notify),
   take call: Call,
   edit cargo: C?,
@@ -59,8 +61,14 @@ internal inline fn answer<C: Cargo>(
   match take call {
     :open(thread, count, listener) => {
       lease = Hub<C>.reserve(thread)
-      has_stopped =
-        Hub<C>.open(lease.lane.stripe, lease, listener else :task(caller), count, edit cargo)
+      has_stopped = Hub<C>.open(
+        lease.lane.stripe,
+        lease,
+        listener else :task(caller.key),
+        caller.run,
+        count,
+        edit cargo,
+      )
       :opened(lease.lane, has_stopped)
     }
     :request(lane, count) => {
@@ -83,7 +91,7 @@ internal inline fn answer<C: Cargo>(
     }
     :open_board(listener) => {
       stripe = Hub<C>.place_board(0)
-      :board(Address { stripe, at: Hub<C>.open_board(stripe, listener else :task(caller)) })
+      :board(Address { stripe, at: Hub<C>.open_board(stripe, listener else :task(caller.key)) })
     }
     :read_board(board) => :posted(Hub<C>.read_board(board.stripe, board.at))
     :close_board(board) => {
@@ -95,7 +103,7 @@ internal inline fn answer<C: Cargo>(
 
 // A subscriber's wakes go through the hub, so that `try_next` and `cancel` use no other port.
 internal inline fn answer_subscriber<C: Cargo>(
-  caller: Notify,
+  caller: Caller,
   take call: Call,
   edit cargo: C?,
 ) -> Reply {
@@ -140,7 +148,7 @@ fn stripes_of<C: Cargo>(thread: Thread) -> List<Int> {
 }
 
 // Stops the hub if this was the last `run` that had its subscriber going.
-internal fn end_run<C: Cargo>(run: Notify) {
+internal fn end_run<C: Cargo>(run: Run) {
   // A `run` that was started along with this one may not have had a turn yet.
   _ = tasks.sleep(0s)
   if Hub<C>.end_run(0, run) { stop<C>() }

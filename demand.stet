@@ -237,25 +237,22 @@ pub fn Stream.hub(self, threads: Size) -> Lanes<GraphCargo<Self>> uses tasks { h
 // Call this on each of the hub's threads. It serves that thread, and on thread 0 it also runs
 // `subscriber`. The hub is stopped once no `run` on it has its subscriber going, and then all of
 // the calls return. This one then fails if its subscriber did.
+//
+// If a screen's calls may be canceled, make the screens' calls in the same order on every thread.
 pub fn Stream.run<Self: Copy, E>(
   self,
   thread: Thread,
   subscriber: fn(edit Subscription<Self>) fails E,
 ) fails E uses tasks, Hub {
-  if thread > 0 { return @serve(thread) }
+  run = Hub<GraphCargo<Self>>.next_run(thread)
 
   // A failure is held back, since it would cancel the workers that other screens may be using.
   var failure: E? = none
-  Janitor<GraphCargo<Self>>.attend(() => {
-    run = tasks.Notify.new()
+  workers.serve<GraphCargo<Self>>(thread, run, () => {
+    if thread > 0 { return }
     Hub<GraphCargo<Self>>.begin_run(0, run)
-    _ = tasks.all(
-      () => {
-        (copy self).subscribe(subscriber) catch cause { failure = cause }
-        calls.end_run<GraphCargo<Self>>(run)
-      },
-      () => @serve(0),
-    )
+    subscription.subscribe(copy self, run, subscriber) catch cause { failure = cause }
+    calls.end_run<GraphCargo<Self>>(run)
   })
 
   if take failure is some(cause) { fail cause }
@@ -267,7 +264,7 @@ pub fn Stream.run<Self: Copy, E>(
 // the task is canceled. The crossings that it was running then fail, with the code "interrupted".
 // So do those that start later, for as long as no call is serving that thread.
 pub fn Stream.serve(self, thread: Thread) uses tasks, Hub {
-  workers.serve<GraphCargo<Self>>(thread)
+  workers.serve<GraphCargo<Self>>(thread, none, () => {})
 }
 
 // Stops the hub for good. A crossing that hasn't ended then fails, with the code "interrupted".
@@ -279,7 +276,7 @@ pub fn Stream.subscribe<R: Owned, E>(
   take self,
   subscriber: fn(edit Subscription<Self>) -> R fails E,
 ) -> R fails E uses tasks, Hub {
-  subscription.subscribe(self, subscriber)
+  subscription.subscribe(self, none, subscriber)
 }
 
 // Reports on the hub that serves this type of stream.

@@ -29,8 +29,15 @@ internal data Address { stripe: u32, at: u32 }
 // serial numbers.
 internal data Lease { lane: Address, serial: Int, unit: UnitId }
 
-// A call of `serve`.
-internal data Server { unit: UnitId }
+// Each thread numbers its calls of `run` in order, and those with the same number count as one
+// screen's. Nothing else could match them up.
+internal type Run = Size
+
+// The lanes that a job opens are for the same run.
+internal data Job<C: Cargo> { cargo: C, run: Run? }
+
+// A call of `serve`, which may be part of a `run`.
+internal data Server { unit: UnitId, run: Run? }
 
 // The keys that wake a thread when it has a lane with no worker, and when the hub is stopped.
 internal data Bells { lane_added: Notify, stopped: Notify }
@@ -46,6 +53,7 @@ pub port Hub<C: Cargo> {
   internal stop(stripe: Int) -> List<Listener>
   internal is_stopped(stripe: Int) -> Bool
   internal bells(thread: Int) -> Bells
+  internal next_run(thread: Int) -> Run
 
   // Each of a thread's stripes lists its servers. If the last one leaves, the jobs that are waiting
   // there fail, and `leave` returns who needs to hear of that.
@@ -61,8 +69,8 @@ pub port Hub<C: Cargo> {
   internal sign_out(stripe: Int, end_wake: EndWake)
   internal adopt_stopped(stripe: Int) -> List<UnitId>
   internal forget(stripe: Int, unit: UnitId)
-  internal begin_run(stripe: Int, run: Notify)
-  internal end_run(stripe: Int, run: Notify) -> Bool
+  internal begin_run(stripe: Int, run: Run)
+  internal end_run(stripe: Int, run: Run) -> Bool
   internal end_runs_of(stripe: Int, unit: UnitId) -> Bool
 
   // Takes one of the thread's free lanes, or adds one.
@@ -79,9 +87,19 @@ pub port Hub<C: Cargo> {
   // items it found.
   internal keys(stripe: Int, at: u32) -> Keys
 
-  internal open(stripe: Int, lease: Lease, consumer: Listener, count: Size, edit job: C?) -> Bool
+  internal open(
+    stripe: Int,
+    lease: Lease,
+    consumer: Listener,
+    run: Run?,
+    count: Size,
+    edit job: C?,
+  ) -> Bool
 
-  internal claim(stripe: Int, at: u32) -> C?
+  // A job is left for the server of its own run, if that's here, so that one screen's end doesn't
+  // interrupt another's crossings.
+  internal claim(stripe: Int, at: u32, server: Server) -> Job<C>?
+
   internal request(stripe: Int, at: u32, count: Size)
   internal collect(stripe: Int, at: u32, edit buffer: C?) -> (Size, Collection)
   internal close(stripe: Int, at: u32, edit leftovers: C?) -> Closing
@@ -112,6 +130,7 @@ type Desk {
   leases: List<Lease?> = [],
   last_serial: Int = 0,
   free: List<Size> = [],
+  run_count: Size = 0,
 }
 
 // Whatever changes often is boxed, so that it doesn't share a cache line with the next stripe.
@@ -195,15 +214,24 @@ pub Stripe<C: Cargo> is Hub<C> {
 
   fn bells(self, thread: Int) -> Bells { desk_of(@desk, thread).bells }
 
+  fn next_run(edit self, thread: Int) -> Run {
+    edit desk = desk_of(edit @desk, thread)
+    desk.run_count += 1
+    desk.run_count
+  }
+
   fn join(edit self, _stripe: Int, server: Server) { @servers.push(server) }
 
   fn leave(edit self, _stripe: Int, server: Server) -> List<Listener> uses tasks {
     var listeners = List<Listener>()
     if @servers.find(server) is some(at) { _ = @servers.swap_remove(at) }
     @has_lost_a_server = true
-    if not @servers.is_empty() { return listeners }
     for edit lane in @lanes {
-      if lane.has_job() and refuse_job(edit lane.value) is some(consumer) {
+      if not lane.has_job() { continue }
+      if not @servers.is_empty() {
+        // The job may have been left for this server.
+        wake_worker(lane.keys.wake)
+      } else if refuse_job(edit lane.value) is some(consumer) {
         listeners.push(consumer)
       }
     }
@@ -231,11 +259,11 @@ pub Stripe<C: Cargo> is Hub<C> {
 
   fn forget(edit self, _stripe: Int, unit: UnitId) { roster_of(edit @roster).forget(unit) }
 
-  fn begin_run(edit self, _stripe: Int, run: Notify) uses tasks {
+  fn begin_run(edit self, _stripe: Int, run: Run) uses tasks {
     roster_of(edit @roster).begin_run(run)
   }
 
-  fn end_run(edit self, _stripe: Int, run: Notify) -> Bool { roster_of(edit @roster).end_run(run) }
+  fn end_run(edit self, _stripe: Int, run: Run) -> Bool { roster_of(edit @roster).end_run(run) }
 
   fn end_runs_of(edit self, _stripe: Int, unit: UnitId) -> Bool {
     roster_of(edit @roster).end_runs_of(unit)
@@ -276,6 +304,7 @@ pub Stripe<C: Cargo> is Hub<C> {
     _stripe: Int,
     lease: Lease,
     consumer: Listener,
+    run: Run?,
     count: Size,
     edit job: C?,
   ) -> Bool uses tasks {
@@ -283,14 +312,16 @@ pub Stripe<C: Cargo> is Hub<C> {
     claim wake_worker(@lanes[lease.lane.at].keys.wake) called
 
     @add_lanes_through(lease.lane.at)
-    wake_worker(@lanes[lease.lane.at].open(lease, consumer, count, edit job))
+    wake_worker(@lanes[lease.lane.at].open(lease, consumer, run, count, edit job))
     is_deserted = @has_lost_a_server and @servers.is_empty()
     if is_deserted { _ = refuse_job(edit @lanes[lease.lane.at].value) }
     @has_stopped or is_deserted
   }
 
-  fn claim(edit self, _stripe: Int, at: u32) -> C? uses tasks {
-    @lanes[at].claim(tasks.current_unit())
+  fn claim(edit self, _stripe: Int, at: u32, server: Server) -> Job<C>? {
+    run = @lanes[at].run
+    if server.run != run and @servers.any(other => other.run == run) { return none }
+    Job { cargo: try @lanes[at].claim(server.unit), run }
   }
 
   fn request(edit self, _stripe: Int, at: u32, count: Size) uses tasks {

@@ -1,4 +1,4 @@
-import ./calls { Call, Reply }
+import ./calls { Call, Caller, Reply }
 import ./cargo { Link }
 
 data Batch { numbers: List<Int> }
@@ -10,7 +10,7 @@ Batch is Cargo {
 
 fn call(take call: Call, take numbers: List<Int> = []) -> (Reply, List<Int>) {
   var cargo: Batch? = Batch { numbers }
-  reply = calls.answer_subscriber(Notify.new(), call, edit cargo)
+  reply = calls.answer_subscriber(Caller { key: Notify.new() }, call, edit cargo)
   (reply, cargo?.numbers else [])
 }
 
@@ -19,7 +19,9 @@ fn open(job: Int, count: Size = 1) -> Address {
   lane
 }
 
-fn claim_job(lane: Address) -> Batch? { Hub<Batch>.claim(lane.stripe, lane.at) }
+fn claim_job(lane: Address) -> Batch? {
+  Hub<Batch>.claim(lane.stripe, lane.at, Server { unit: tasks.current_unit(), run: none })?.cargo
+}
 
 // Opens a lane that has a producer, and has requested `count` items.
 fn running_lane(count: Size) -> Address {

@@ -8,7 +8,7 @@ import tasks { Notify, UnitId }
 import ./board { Listener }
 import ./cargo { Cargo }
 import ./demand { End }
-import ./hub { Lease }
+import ./hub { Lease, Run }
 
 // The keys that wake a lane's worker when it has a job or new requests, and when it's abandoned.
 internal data Keys { wake: Notify, stop: Notify }
@@ -38,6 +38,7 @@ internal type Lane<C: Cargo> {
   pub readonly wakeups: Int = 0,
   pub readonly consumer: Listener? = none,
   pub readonly keys: Keys,
+  pub readonly run: Run? = none,
   // The serial number of the last lease that opened it.
   pub readonly serial: Int = 0,
   // The unit of work that has to release it: the consumer's, until that leaves it to the
@@ -90,6 +91,7 @@ internal fn Lane.open(
   edit self,
   lease: Lease,
   consumer: Listener,
+  run: Run?,
   count: Size,
   edit job: C?,
 ) -> Notify {
@@ -103,6 +105,7 @@ internal fn Lane.open(
   @owed = count
   @work = :posted
   @consumer = consumer
+  @run = run
   @serial = lease.serial
   @holder = lease.unit
   @is_consumer_waiting = true

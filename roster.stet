@@ -1,5 +1,6 @@
 // The units of work that are using a hub, and the calls of `run` whose subscribers are going.
 import tasks { EndWake, Notify, UnitId }
+import ./hub { Run }
 
 // `keeper` is the unit that will take the entry away: the unit itself, or else its janitor's.
 type Entry { calls: Size = 0, keeper: UnitId }
@@ -7,7 +8,7 @@ type Entry { calls: Size = 0, keeper: UnitId }
 internal type Roster {
   alarm: Notify,
   units: Map<UnitId, Entry> = Map(),
-  runs: Map<Notify, UnitId> = Map(),
+  runs: Map<Run, UnitId> = Map(),
   has_had_runs: Bool = false,
 }
 
@@ -44,13 +45,13 @@ internal fn Roster.adopt_stopped(edit self) -> List<UnitId> {
 
 internal fn Roster.forget(edit self, unit: UnitId) { @units.swap_remove(unit) }
 
-internal fn Roster.begin_run(edit self, run: Notify) {
+internal fn Roster.begin_run(edit self, run: Run) {
   @runs[run] = tasks.current_unit()
   @has_had_runs = true
 }
 
 // Returns whether it was the last, so that the hub has to be stopped.
-internal fn Roster.end_run(edit self, run: Notify) -> Bool {
+internal fn Roster.end_run(edit self, run: Run) -> Bool {
   @runs.swap_remove(run)
   @runs.is_empty()
 }

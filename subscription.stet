@@ -3,10 +3,10 @@
 pub module
 
 import tasks { CancelReason, Notify }
-import ./calls { Call, Reply }
+import ./calls { Call, Caller, Reply }
 import ./cargo { GraphCargo, call_hub }
 import ./demand { BatchSize, Emit, Signal, Status, Stream, default_buffer, unlimited }
-import ./hub { Hub }
+import ./hub { Hub, Run }
 import ./input { Input }
 import ./janitor { Janitor }
 import ./pacer { Pacer }
@@ -18,7 +18,7 @@ const items_between_yields = 16
 // Every method that returns a signal edits the subscription, so only one can run at a time.
 pub unique type Subscription<S: Stream> {
   input: Input<S>,
-  wake: Notify,
+  caller: Caller,
   // How many items have been requested and not yet received.
   pub readonly outstanding: Size = 0,
   // Whether it has been canceled or has returned its end, so that it will return nothing more.
@@ -34,9 +34,14 @@ pub unique type Subscription<S: Stream> {
 
 internal fn subscribe<S: Stream, R: Owned, E>(
   take stream: S,
+  run: Run?,
   subscriber: fn(edit Subscription<S>) -> R fails E,
 ) -> R fails E {
-  var subscription = Subscription { input: Input.new(stream), wake: Notify.new() }
+  var subscription = Subscription {
+    input: Input.new(stream),
+    caller: Caller { key: Notify.new(), run },
+  }
+
   Janitor<GraphCargo<S>>.attend(() => {
     result = subscriber(edit subscription) catch failure {
       subscription.cancel()
@@ -59,7 +64,7 @@ pub fn Subscription.request(edit self, count: Size) {
 pub fn Subscription.cancel(edit self) uses Hub {
   claim @is_over and @outstanding == old @outstanding
 
-  @input.cancel((call, edit cargo) => answer<S>(@wake, call, edit cargo))
+  @input.cancel((call, edit cargo) => answer<S>(@caller, call, edit cargo))
   @is_over = true
 }
 
@@ -131,7 +136,7 @@ inline fn Subscription.wait_for_items(edit self, max_items: BatchSize, emit: Emi
     if @outstanding == 0 or status is :ended(_) { return @yield() }
 
     // A pull never waits, so no wake since it began can be missed.
-    if status is :waiting { _ = @wake.wait() }
+    if status is :waiting { _ = @caller.key.wait() }
     @yield()
   }
 }
@@ -151,13 +156,13 @@ inline fn Subscription.pull(edit self, max_items: BatchSize, emit: Emit<S.Item>)
   @input.pull(
     min(max_items, @outstanding),
     emit,
-    (call, edit cargo) => answer<S>(@wake, call, edit cargo),
+    (call, edit cargo) => answer<S>(@caller, call, edit cargo),
   )
 }
 
-inline fn answer<S: Stream>(wake: Notify, take call: Call, edit cargo: S.Cargo?) -> Reply {
+inline fn answer<S: Stream>(caller: Caller, take call: Call, edit cargo: S.Cargo?) -> Reply {
   call_hub<S>(
-    (sent, edit graph) => calls.answer_subscriber(wake, sent, edit graph),
+    (sent, edit graph) => calls.answer_subscriber(caller, sent, edit graph),
     call,
     edit cargo,
   )

@@ -4,55 +4,60 @@
 // These aren't `tasks.workers`, since that would copy every batch on its way through the hub, and
 // would leave a consumer waiting forever after a panic.
 import tasks
-import ./calls
+import ./calls { Caller }
 import ./cargo { Cargo }
 import ./demand { Thread }
-import ./hub { Address, Hub, Server }
+import ./hub { Address, Hub, Job, Run, Server }
 import ./janitor { Janitor }
 import ./lane { Keys }
 
-// Does the thread's jobs until the hub is stopped or the task is canceled.
-internal fn serve<C: Cargo>(thread: Thread) {
+// Does the thread's jobs until the hub is stopped or the task is canceled. `beside` runs meanwhile,
+// and the thread counts as served before that begins.
+internal fn serve<C: Cargo>(thread: Thread, run: Run?, beside: fn()) {
   bell = Hub<C>.bells(thread).stopped
+  server = Server { unit: tasks.current_unit(), run }
   Janitor<C>.attend(() => {
-    server = Server { unit: tasks.current_unit() }
     calls.join<C>(thread, server)
-    tasks.cancel_when(
-      () => hire<C>(thread, 0),
-      () => {
-        // It leaves as soon as it's canceled, since its workers' sources may be slow to finish.
-        _ = bell.wait_until(() => Hub<C>.is_stopped(thread))
-        calls.leave<C>(thread, server)
-      },
-    )
+    _ = tasks.all(beside, () => serve_until<C>(thread, server, bell))
   })
+}
+
+fn serve_until<C: Cargo>(thread: Thread, server: Server, bell: tasks.Notify) {
+  tasks.cancel_when(
+    () => hire<C>(thread, server, 0),
+    () => {
+      // It leaves as soon as it's canceled, since its workers' sources may be slow to finish.
+      _ = bell.wait_until(() => Hub<C>.is_stopped(thread))
+      calls.leave<C>(thread, server)
+    },
+  )
 }
 
 // Starts workers for the thread's lanes from number `first` on, as those are added. It starts a few
 // more than are needed, so that a slow growth doesn't take a call for each lane.
 // allow(may-not-terminate): each call waits for more lanes than there are workers, and a cancel ends it.
-fn hire<C: Cargo>(thread: Thread, first: Size) {
+fn hire<C: Cargo>(thread: Thread, server: Server, first: Size) {
   bell = Hub<C>.bells(thread).lane_added
   if tasks.is_canceled() or not bell.wait_until(() => Hub<C>.lane_count(thread) > first) { return }
   count = max(Hub<C>.lane_count(thread) - first, first / 4)
   _ = tasks.all(
-    () => tasks.each_index(count, i => work<C>(thread, Hub<C>.address(thread, first + i))),
-    () => hire<C>(thread, first + count),
+    () => tasks.each_index(count, i => work<C>(thread, server, Hub<C>.address(thread, first + i))),
+    () => hire<C>(thread, server, first + count),
   )
 }
 
 // Does a lane's jobs, until the task is canceled.
-fn work<C: Cargo>(thread: Thread, lane: Address) {
+fn work<C: Cargo>(thread: Thread, server: Server, lane: Address) {
   keys = Hub<C>.keys(lane.stripe, lane.at)
   while tasks.may_wait() {
     // Closing the lane interrupts whatever its stream is waiting for. The task that watches for
     // that is kept from job to job, and is gone before a closed lane is used again.
-    job = take next_job<C>(lane, keys) else return
-    var first: C? = job
+    job = take next_job<C>(server, lane, keys) else return
+    var first: Job<C>? = job
     was_abandoned = tasks.cancel_when(
       () => {
-        while take (first.take() else next_job<C>(lane, keys)) is some(cargo) {
-          if not produce(cargo, lane, keys) { return true }
+        while take (first.take() else next_job<C>(server, lane, keys)) is some(next) {
+          if not produce(next, lane, keys) { return true }
         }
 
         false
@@ -66,16 +71,18 @@ fn work<C: Cargo>(thread: Thread, lane: Address) {
   }
 }
 
-fn next_job<C: Cargo>(lane: Address, keys: Keys) -> C? {
-  :ok(job) = take keys.wake.wait_for_item(() => Hub<C>.claim(lane.stripe, lane.at)) else return none
+fn next_job<C: Cargo>(server: Server, lane: Address, keys: Keys) -> Job<C>? {
+  :ok(job) =
+    take keys.wake.wait_for_item(() => Hub<C>.claim(lane.stripe, lane.at, server)) else return none
   job
 }
 
 // Does one job, and returns false if its lane was closed before the end could be delivered.
-fn produce<C: Cargo>(take job: C, lane: Address, keys: Keys) -> Bool {
+fn produce<C: Cargo>(take job: Job<C>, lane: Address, keys: Keys) -> Bool {
   var is_open = true
-  job.produce(lane, keys.wake, (call, edit cargo) => {
-    reply = calls.answer(keys.wake, tasks.Notify.wake_all, call, edit cargo)
+  caller = Caller { key: keys.wake, run: job.run }
+  job.cargo.produce(lane, keys.wake, (call, edit cargo) => {
+    reply = calls.answer(caller, tasks.Notify.wake_all, call, edit cargo)
     if reply is :closed { is_open = false }
     reply
   })
