@@ -131,7 +131,38 @@ fn check_no_requests() {
   }
 }
 
+fn is_multiple(number: Int, of: Int) -> Bool { number % of == 0 }
+
+fn is_negative(number: Int) -> Bool { number < 0 }
+
+fn empty(_number: Int) -> Range { range(0, 0) }
+
+// The fastest of three tries is checked, since a busy machine may hold up any one of them.
+fn check_deadline<S: Copy + Stream of Copy>(stream: S) {
+  with Hub = stream.hub(1) {
+    times = List.filled_by(3, _ => (copy stream).subscribe((edit screen) => {
+      screen.request(1)
+      start = Clock.monotonic()
+      _ = tasks.limit_waits(50ms, () => screen.next()) catch :timed_out {
+        return Clock.monotonic() - start
+      }
+
+      forever
+    }))
+
+    check(times.any(time => time < 100ms), "selective operators in a row notice a deadline")
+  }
+}
+
+fn check_deadlines() {
+  millions =
+    range(1, 1_000_000_000_000_000).filter(is_multiple(_, 1000)).filter(is_multiple(_, 1_000_000))
+  check_deadline(millions.filter(is_negative))
+  check_deadline(millions.concat_map(empty))
+}
+
 fn main() {
+  check_deadlines()
   check_no_requests()
   check_chain()
   check_expansion()
