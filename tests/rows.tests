@@ -1,9 +1,13 @@
 // However many operators are in a row, one read does a bounded amount of work.
 import tasks
 import ../cargo { Link, NoCargo }
-import ../demand { Emit, Filtered, Items, Range, Status, Stream, range, unlimited }
-import ../helpers { Received, collect }
-import ../hub { Hub }
+import ../demand {
+  Concatenated, Mapped, Merged, Switched, Zipped, merge_all, Emit, Filtered, Items, Range, Status,
+  Stream, range, unlimited,
+}
+import ../helpers { Received, collect, numbers }
+import ../hub { Address, Hub }
+import ../calls { Call, Reply }
 
 // The bound in README.md, for a graph with that many operators.
 fn most_items(operators: Int) -> Int { 4096 + 1024 * operators }
@@ -82,4 +86,148 @@ test "selective filters in a row still find all of their items" {
 test "selective filters in a row still find all of their items behind a crossing" {
   expect collect(millions(range(1, 3_000_001)).on_thread(1))
     == Received { items: [1_000_000, 2_000_000, 3_000_000] }
+}
+
+// Counts one pull's work, and fails as soon as that's too much.
+shared port Work = Meter { restart, count_items, count_pull }
+
+data Meter { items_left: Int = 0, pulls_left: Int = 0 }
+
+fn Meter.restart(edit self, items: Int, pulls: Int) { (@items_left, @pulls_left) = (items, pulls) }
+
+fn Meter.count_items(edit self, count: Int) -> Bool {
+  @items_left -= count
+  @items_left >= 0
+}
+
+fn Meter.count_pull(edit self) -> Bool {
+  @pulls_left -= 1
+  @pulls_left >= 0
+}
+
+// Any graph of operators, over feeds that count from `next` up to `end`.
+type Graph =
+  | feed(Feed)
+  | map(Box<Mapped<Graph, Int>>)
+  | filter(Box<Filtered<Graph>>)
+  | merge(Box<Merged<Graph>>)
+  | zip(Box<Zipped<Graph, Graph>>)
+  | concat(Box<Concatenated<Graph, Graph>>)
+  | switch(Box<Switched<Graph, Graph>>)
+
+data Feed { next: Int = 0, end: Int = Int.max_value() }
+
+Graph is Items, Stream {
+  Item = Int
+  Cargo = NoCargo
+
+  fn pull(edit self, wanted: Size, emit: Emit<Int>, _link: Link<NoCargo>) -> Status {
+    (items, status) = @pull_list(wanted)
+    for item in items { emit(item) }
+    status
+  }
+}
+
+fn answer_merge<C>(take call: Call, edit _cargo: C?) -> Reply {
+  if call is :open_board(_) { :board(Address { stripe: 0, at: 0 }) } else { :posted([]) }
+}
+
+fn Graph.pull_list(edit self, wanted: Size) -> (List<Int>, Status) {
+  var items = List<Int>()
+  status = match edit self {
+    :feed(feed) => feed.fill(wanted, edit items)
+    :map(stream) => stream.pull(wanted, item => items.push(item), answer_merge)
+    :filter(stream) => stream.pull(wanted, item => items.push(item), answer_merge)
+    :merge(stream) => stream.pull(wanted, item => items.push(item), answer_merge)
+    :zip(stream) => stream.pull(wanted, pair => items.push(pair.0), answer_merge)
+    :concat(stream) => stream.pull(wanted, item => items.push(item), answer_merge)
+    :switch(stream) => stream.pull(wanted, item => items.push(item), answer_merge)
+  }
+
+  (items, status)
+}
+
+fn Feed.fill(edit self, wanted: Size, edit items: List<Int>) -> Status {
+  count = min(wanted, @end - @next)
+  expect Work.count_pull() and Work.count_items(count)
+  items = numbers(@next, @next + count)
+  @next += count
+  if @next == @end { :ended(:complete) } else if count > 0 { :ready } else { :waiting }
+}
+
+fn finite(start: Int, count: Int) -> Graph { :feed(Feed { next: start, end: start + count }) }
+
+fn endless() -> Graph { :feed(Feed {}) }
+
+type Rate = half | one_in_1000 | nothing
+
+fn is_kept(number: Int, rate: Rate) -> Bool {
+  match rate {
+    :half => number % 2 == 1
+    :one_in_1000 => number % 1000 == 999
+    :nothing => false
+  }
+}
+
+// Its items are numbered again, so that another filter below it drops as many.
+fn renumbered(number: Int, rate: Rate) -> Int {
+  if rate is :half { number / 2 } else { number / 1000 }
+}
+
+fn filtered(take graph: Graph, rate: Rate) -> Graph {
+  kept = Graph.filter(Box.of(graph.filter(is_kept(_, rate))))
+  :map(Box.of(kept.map(renumbered(_, rate))))
+}
+
+// Each way in which an expansion can take much work and give little.
+type Expansion = kept(Rate) | wide | unpaired | sifted | restless
+
+fn expanded(number: Int, expansion: Expansion) -> Graph {
+  match expansion {
+    :kept(rate) => finite(renumbered(number, rate), if is_kept(number, rate) { 1 } else { 0 })
+    :wide => :merge(Box.of(merge_all(List.filled(100, finite(0, 0)))))
+    :unpaired => :zip(Box.of(endless().zip(finite(0, 0))))
+    :sifted => filtered(finite(0, 900), :nothing)
+    :restless => :switch(Box.of(endless().switch_map(expanded(_, :kept(:nothing)))))
+  }
+}
+
+type Layer =
+  | filter(Rate)
+  | merge_with_itself
+  | zip_left
+  | zip_right
+  | concat(Expansion, Ahead)
+  | switch(Expansion)
+
+type Ahead = Int where 0 <= it <= 100
+type Layers = List<Layer> where 2 <= it.size <= 4
+type Wanted = Int where 0 <= it <= 1024
+
+fn stacked(take graph: Graph, layer: Layer) -> Graph {
+  match layer {
+    :filter(rate) => filtered(graph, rate)
+    :merge_with_itself => :merge(Box.of(merge_all([copy graph, graph])))
+    :zip_left => :zip(Box.of(graph.zip(endless())))
+    :zip_right => :zip(Box.of(endless().zip(graph)))
+    :concat(expansion, ahead) => :concat(Box.of(graph.concat_map(expanded(_, expansion), ahead)))
+    :switch(expansion) => :switch(Box.of(graph.switch_map(expanded(_, expansion))))
+  }
+}
+
+test "whichever operators are in a row, the work of one pull doesn't multiply" (
+  layers: Layers,
+  wanted: Wanted,
+) with Work = Meter {} {
+  var graph = endless()
+  for layer in layers { graph = stacked(graph, layer) }
+
+  // This counts every feed, and an item that a zip pairs takes one from each side.
+  feeds = 1 + layers.count(layer => layer is :zip_left | :zip_right)
+  most = feeds * most_items(layers.size + 1)
+  for _ in 0..3 {
+    Work.restart(most, 2 * most)
+    (items, status) = graph.pull_list(wanted)
+    expect items.size <= wanted and status is not :ended(_)
+  }
 }
