@@ -20,7 +20,7 @@ None.
 - Requests add up, as far as `unlimited`. A request of 0 does nothing.
 - The operators on the subscriber's side of the last crossing run only while it's reading, so that's when a switch there accepts a newer source.
 - A crossing or a source that's marked for the subscriber's own thread runs when the subscriber waits, or every so often inside `next` and `next_batch`. `try_next` never gives it a turn.
-- A filter looks for a cancel after about a thousand items of its own input. Filters in a row multiply that, so join ones that each keep very few into a single filter.
+- A read that reaches the bound on its work stops there, and the next one goes on. So `try_next`, or a `next` with nothing requested, may return none although a signal could be found. A switch may then expand an item that has newer ones behind it, and a `concat_map` may start those ahead a read later.
 - A crossing sends its items in batches of up to half its buffer, and notices a cancel between batches. So give a small buffer to one whose `map` is slow.
 - When a map or a filter reads a crossing, the items that it has finished with may be dropped a batch or two later, on the thread that sent them. None is kept once a read finds the crossing empty, or it has ended or been canceled.
 - A source's items leave when its `fetch` returns. A cancel interrupts the waits inside `fetch`, and the source is then dropped.

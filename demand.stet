@@ -3,6 +3,7 @@
 pub module
 
 import tasks
+import ./budget { Budget }
 import ./calls
 import ./cargo { Cargo, Link }
 import ./hub { Hub, Lanes, Stats }
@@ -46,6 +47,7 @@ internal type Sift<T> = nonblocking fn(take T) -> T?
 
 // How many items an operator may go through in one pull without filling it. It then returns
 // `ready`, so that an endless run of dropped items can't keep a cancel or another stream waiting.
+// It stops sooner if the pull's Budget is spent.
 internal const max_steps = 1024
 
 // Names the type of a stream's items.
@@ -57,10 +59,11 @@ pub trait Stream: Items {
 
   // Requests `wanted` items, and passes those that are ready to `emit`, but never more. A pull of 0
   // asks only whether the stream has ended. A stream that has ended is never pulled again.
-  // proofs/requests.stet proves the bound for each kind of stream.
+  // proofs/requests.stet proves the bound for each kind of stream. Its inputs share its `budget`.
   internal concurrent nonblocking pull(
     edit self,
     wanted: Size,
+    edit budget: Budget,
     emit: Emit<Self.Item>,
     link: Link<Self.Cargo>,
   ) -> Status
@@ -70,20 +73,22 @@ pub trait Stream: Items {
   internal concurrent fill(
     edit self,
     wanted: Size,
+    edit budget: Budget,
     edit batch: List<Self.Item>,
     link: Link<Self.Cargo>,
   ) -> Status {
-    @pull(wanted, item => batch.push(item), link)
+    @pull(wanted, edit budget, item => batch.push(item), link)
   }
 
   // A pull for a map or a filter. `sift` returns each item that it has no more use for.
   internal concurrent nonblocking sift(
     edit self,
     wanted: Size,
+    edit budget: Budget,
     sift: Sift<Self.Item>,
     link: Link<Self.Cargo>,
   ) -> Status {
-    @pull(wanted, item => { _ = sift(item) }, link)
+    @pull(wanted, edit budget, item => { _ = sift(item) }, link)
   }
 
   // A shortcut for `next`. If a stream has an item to spare, a pull of 1 would only pass that on

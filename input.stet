@@ -1,4 +1,5 @@
 // An operator's or a subscriber's hold on a stream that it reads.
+import ./budget { Budget }
 import ./cargo { Link }
 import ./demand { Emit, End, Status, Stream }
 
@@ -10,11 +11,12 @@ internal fn Input.new(take stream: S) -> Input<S> { Input { stream } }
 internal inline fn Input.pull(
   edit self,
   wanted: Size,
+  edit budget: Budget,
   emit: Emit<S.Item>,
   link: Link<S.Cargo>,
 ) -> Status {
   if @end is some(end) { return :ended(end) }
-  status = @stream.pull(wanted, emit, link)
+  status = @stream.pull(wanted, edit budget, emit, link)
   if status is :ended(end) { @finish(end, link) }
   status
 }
@@ -22,11 +24,12 @@ internal inline fn Input.pull(
 internal inline fn Input.fill(
   edit self,
   wanted: Size,
+  edit budget: Budget,
   edit batch: List<S.Item>,
   link: Link<S.Cargo>,
 ) -> Status {
   if @end is some(end) { return :ended(end) }
-  status = @stream.fill(wanted, edit batch, link)
+  status = @stream.fill(wanted, edit budget, edit batch, link)
   if status is :ended(end) { @finish(end, link) }
   status
 }

@@ -15,6 +15,7 @@ part proofs/subscribing
 part proofs/switching
 part proofs/zipping
 
+import ./budget { Budget }
 import ./calls { Call }
 import ./cargo { Either, Link, NoCargo }
 import ./demand {

@@ -3,6 +3,7 @@
 pub module
 
 import tasks { CancelReason, Notify }
+import ./budget { Budget }
 import ./calls { Call, Caller, Reply }
 import ./cargo { GraphCargo, call_hub }
 import ./demand { BatchSize, Emit, Signal, Status, Stream, default_buffer, unlimited }
@@ -14,6 +15,9 @@ import ./pacer { Pacer }
 // A subscriber that never has to wait still has to notice a cancel, and let the streams that are
 // marked for its thread have their turn. Checking for that costs several times as much as an item.
 const items_between_yields = 16
+
+// A pull that spends more steps than this is followed by a yield, whatever it found.
+const max_steps_without_yield = 64
 
 // Every method that returns a signal edits the subscription, so only one can run at a time.
 pub unique type Subscription<S: Stream> {
@@ -153,11 +157,16 @@ fn Subscription.yield(edit self) {
 inline fn Subscription.pull(edit self, max_items: BatchSize, emit: Emit<S.Item>) -> Status {
   proved require not @is_over
 
-  @input.pull(
+  var budget = Budget.new()
+  status = @input.pull(
     min(max_items, @outstanding),
+    edit budget,
     emit,
     (call, edit cargo) => answer<S>(@caller, call, edit cargo),
   )
+
+  if budget.spent > max_steps_without_yield { @items_until_yield = 0 }
+  status
 }
 
 inline fn answer<S: Stream>(caller: Caller, take call: Call, edit cargo: S.Cargo?) -> Reply {

@@ -1,5 +1,6 @@
 // Ordered expansion: each item of an outer stream becomes an inner stream, and those are read one
 // after another.
+import ../budget { Budget }
 import ../cargo { Either, Link, call_left, call_right }
 import ../demand { Emit, Items, Status, Stream, max_steps }
 import ../input { Input }
@@ -32,16 +33,18 @@ pub Concatenated<S: Stream, Inner: Stream> is Items, Stream {
   fn pull(
     edit self,
     wanted: Size,
+    edit budget: Budget,
     emit: Emit<Inner.Item>,
     link: Link<Either<S.Cargo, Inner.Cargo>>,
   ) -> Status {
     var missing: Int = wanted
     for _ in 0..max_steps {
-      outer = @expand_more(emit, link)
+      outer = @expand_more(edit budget, emit, link)
       var inner: Status = :waiting
       if edit @inners.first() is some(current) {
         inner = current.pull(
           missing,
+          edit budget,
           item => {
             missing -= 1
             emit(item)
@@ -57,6 +60,9 @@ pub Concatenated<S: Stream, Inner: Stream> is Items, Stream {
         :ended(:failed(_)) | :ready => return inner
         :waiting => return if missing < wanted or outer is :ready { :ready } else { :waiting }
       }
+
+      budget.spend(1)
+      if budget.is_spent() { break }
     }
 
     :ready
@@ -70,10 +76,11 @@ pub Concatenated<S: Stream, Inner: Stream> is Items, Stream {
   }
 }
 
-// Starts as many inner streams as there's room for. If the outer stream has too few items for that,
-// it returns that stream's status. It passes nothing to `emit`.
+// Starts as many inner streams as there's room and budget for. If the outer stream has too few
+// items for that, it returns that stream's status. It passes nothing to `emit`.
 fn Concatenated.expand_more(
   edit self,
+  edit budget: Budget,
   emit: Emit<Inner.Item>,
   link: Link<Either<S.Cargo, Inner.Cargo>>,
 ) -> Status {
@@ -81,9 +88,11 @@ fn Concatenated.expand_more(
     if @unexpanded.is_empty() {
       status = @outer.pull(
         outer_batch,
+        edit budget,
         item => @unexpanded.push_back(item),
         (call, edit cargo) => call_left(link, call, edit cargo),
       )
+      budget.spend(@unexpanded.size)
       if @unexpanded.is_empty() { return status }
     }
 
@@ -92,10 +101,11 @@ fn Concatenated.expand_more(
 
     // Its Input remembers an early end until its turn comes.
     if not @inners.is_empty() {
-      _ = inner.pull(0, emit, (call, edit cargo) => call_right(link, call, edit cargo))
+      _ = inner.pull(0, edit budget, emit, (call, edit cargo) => call_right(link, call, edit cargo))
     }
 
     @inners.push_back(inner)
+    if budget.is_spent() and @inners.size <= @ahead { return :ready }
   }
 
   :waiting

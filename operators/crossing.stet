@@ -3,6 +3,7 @@
 // The consumer requests a buffer's worth of items when it starts, and afterward only as many as it
 // has passed on. So the items in the lane and at both of its ends never add up to more than that.
 import tasks { Notify }
+import ../budget { Budget }
 import ../buffers { Backlog, move_all }
 import ../calls { Call, Reply }
 import ../cargo { Cargo, Link, relay }
@@ -47,14 +48,26 @@ pub Crossed<S: Stream> is Items, Stream {
   Item = S.Item
   Cargo = Parcel<S>
 
-  inline fn pull(edit self, wanted: Size, emit: Emit<S.Item>, link: Link<Parcel<S>>) -> Status {
-    @sift(wanted, item => {
+  inline fn pull(
+    edit self,
+    wanted: Size,
+    edit budget: Budget,
+    emit: Emit<S.Item>,
+    link: Link<Parcel<S>>,
+  ) -> Status {
+    @sift(wanted, edit budget, item => {
       emit(item)
       none
     }, link)
   }
 
-  inline fn sift(edit self, wanted: Size, sift: Sift<S.Item>, link: Link<Parcel<S>>) -> Status {
+  inline fn sift(
+    edit self,
+    wanted: Size,
+    edit budget: Budget,
+    sift: Sift<S.Item>,
+    link: Link<Parcel<S>>,
+  ) -> Status {
     if @collected.is_empty() { @collect(link) }
     count = @collected.pass_on(wanted, item => {
       if take sift(item) is some(spent) { @spent.push(spent) }
@@ -159,8 +172,13 @@ inline fn Producer.pump(edit self, lane: Address, wake: Notify, link: Link<Parce
   most = half(@buffer)
   while not tasks.is_canceled() {
     wanted = min(owed, most)
-    status =
-      @input.fill(wanted, edit batch, (call, edit cargo) => call_upstream(link, call, edit cargo))
+    var budget = Budget.new()
+    status = @input.fill(
+      wanted,
+      edit budget,
+      edit batch,
+      (call, edit cargo) => call_upstream(link, call, edit cargo),
+    )
 
     // A source whose wait was cut short may wrongly think that it has finished.
     if tasks.is_canceled() { return false }

@@ -176,9 +176,9 @@ fn answer_with_last_batch(take call: Call, edit cargo: Parcel<Range>?) -> Reply 
 }
 
 test "a crossing that has ended keeps none of the items that a map has finished with" {
-  var crossing = range(0, 3).on_thread(1)
-  expect crossing.sift(9, item => item, answer_with_last_batch) is :waiting
-  expect crossing.sift(9, item => item, answer_with_last_batch) is :ended(:complete)
+  var crossing = range(0, 3).on_thread(1), budget = Budget.new()
+  expect crossing.sift(9, edit budget, item => item, answer_with_last_batch) is :waiting
+  expect crossing.sift(9, edit budget, item => item, answer_with_last_batch) is :ended(:complete)
   crossing.cancel(answer_with_last_batch)
   expect crossing.spent == []
 }

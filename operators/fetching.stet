@@ -1,4 +1,5 @@
 // Turns an app's Source into a stream.
+import ../budget { Budget }
 import ../cargo { Link, NoCargo }
 import ../demand { Emit, Items, Source, Status, Stream }
 
@@ -24,11 +25,23 @@ pub Fetching<F: Source> is Items, Stream {
   Item = F.Item
   Cargo = NoCargo
 
-  fn fill(edit self, wanted: Size, edit batch: List<F.Item>, _link: Link<NoCargo>) -> Status {
+  fn fill(
+    edit self,
+    wanted: Size,
+    edit _budget: Budget,
+    edit batch: List<F.Item>,
+    _link: Link<NoCargo>,
+  ) -> Status {
     @fetch(wanted, edit batch)
   }
 
-  fn pull(edit self, wanted: Size, emit: Emit<F.Item>, _link: Link<NoCargo>) -> Status {
+  fn pull(
+    edit self,
+    wanted: Size,
+    edit _budget: Budget,
+    emit: Emit<F.Item>,
+    _link: Link<NoCargo>,
+  ) -> Status {
     var batch = List<F.Item>()
     status = @fetch(wanted, edit batch)
     for item in take batch { emit(item) }

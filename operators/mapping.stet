@@ -1,4 +1,5 @@
 // The operators that look at one item at a time.
+import ../budget { Budget }
 import ../cargo { Link }
 import ../demand { Emit, Items, Sift, Status, Stream, max_steps }
 
@@ -12,8 +13,14 @@ pub Mapped<S: Stream, U: Owned> is Items, Stream {
   Item = U
   Cargo = S.Cargo
 
-  inline fn pull(edit self, wanted: Size, emit: Emit<U>, link: Link<S.Cargo>) -> Status {
-    @upstream.sift(wanted, item => {
+  inline fn pull(
+    edit self,
+    wanted: Size,
+    edit budget: Budget,
+    emit: Emit<U>,
+    link: Link<S.Cargo>,
+  ) -> Status {
+    @upstream.sift(wanted, edit budget, item => {
       emit(@convert(item))
       item
     }, link)
@@ -32,28 +39,45 @@ pub Filtered<S: Stream> is Items, Stream {
   Item = S.Item
   Cargo = S.Cargo
 
-  inline fn pull(edit self, wanted: Size, emit: Emit<S.Item>, link: Link<S.Cargo>) -> Status {
-    @sift(wanted, item => {
+  inline fn pull(
+    edit self,
+    wanted: Size,
+    edit budget: Budget,
+    emit: Emit<S.Item>,
+    link: Link<S.Cargo>,
+  ) -> Status {
+    @sift(wanted, edit budget, item => {
       emit(item)
       none
     }, link)
   }
 
   // Requests again to make up for the items that it drops.
-  inline fn sift(edit self, wanted: Size, sift: Sift<S.Item>, link: Link<S.Cargo>) -> Status {
+  inline fn sift(
+    edit self,
+    wanted: Size,
+    edit budget: Budget,
+    sift: Sift<S.Item>,
+    link: Link<S.Cargo>,
+  ) -> Status {
     var missing: Int = wanted, examined = 0
     loop {
       before = examined
-      status = @upstream.sift(min(missing, max_steps), item => {
+      var dropped: Size = 0
+      status = @upstream.sift(min(missing, max_steps), edit budget, item => {
         examined += 1
-        if not @keep(item) { return item }
+        if not @keep(item) {
+          dropped += 1
+          return item
+        }
+
         missing -= 1
         sift(item)
       }, link)
 
-      if missing == 0 or status is not :ready or examined == before or examined >= max_steps {
-        return status
-      }
+      budget.spend(dropped)
+      if missing == 0 or status is not :ready or examined == before { return status }
+      if examined >= max_steps or budget.is_spent() { return :ready }
     }
   }
 

@@ -3,6 +3,7 @@
 // Each input is asked only for what the ones before it didn't supply. So it never gets more than
 // was requested, and needs no buffer of its own. An input that has nothing is passed over until one
 // of its lanes posts it on the merge's board.
+import ../budget { Budget }
 import ../calls { Call }
 import ../cargo { Link }
 import ../demand { BatchSize, Emit, Items, Status, Stream }
@@ -44,14 +45,21 @@ pub Merged<S: Stream> is Items, Stream {
   Item = S.Item
   Cargo = S.Cargo
 
-  inline fn pull(edit self, wanted: Size, emit: Emit<S.Item>, link: Link<S.Cargo>) -> Status {
+  inline fn pull(
+    edit self,
+    wanted: Size,
+    edit budget: Budget,
+    emit: Emit<S.Item>,
+    link: Link<S.Cargo>,
+  ) -> Status {
     // A round may stop early, so an empty one comes first to start every input.
+    if @board is none { budget.spend(@inputs.size) }
     if wanted == 0 or @board is none {
-      status = @empty_round(emit, link)
+      status = @empty_round(edit budget, emit, link)
       if wanted == 0 or status is :ended(_) { return status }
     }
 
-    @round(@board else panic("it has started"), wanted, emit, link)
+    @round(@board else panic("it has started"), wanted, edit budget, emit, link)
   }
 
   // An input that's asleep has nothing to spare.
@@ -78,11 +86,13 @@ pub Merged<S: Stream> is Items, Stream {
   }
 }
 
-// Gives each input a turn, until one fails or supplies the last of the wanted items.
+// Gives each input a turn, until one fails, supplies the last of the wanted items or spends the
+// last of the budget.
 inline fn Merged.round(
   edit self,
   board: Address,
   wanted: BatchSize,
+  edit budget: Budget,
   emit: Emit<S.Item>,
   link: Link<S.Cargo>,
 ) -> Status {
@@ -108,6 +118,7 @@ inline fn Merged.round(
     edit input = @inputs[at] else panic("an input that has ended isn't awake")
     status = input.pull(
       missing,
+      edit budget,
       item => {
         missing -= 1
         emit(item)
@@ -127,7 +138,7 @@ inline fn Merged.round(
       }
     }
 
-    if missing == 0 {
+    if missing == 0 or budget.is_spent() {
       is_ready = true
       break
     }
@@ -151,14 +162,24 @@ inline fn for_input(take call: Call, board: Address, at: Size) -> Call {
 }
 
 // Gives a pull of 0 to each input that may have ended, or has yet to start.
-inline fn Merged.empty_round(edit self, emit: Emit<S.Item>, link: Link<S.Cargo>) -> Status {
+inline fn Merged.empty_round(
+  edit self,
+  edit budget: Budget,
+  emit: Emit<S.Item>,
+  link: Link<S.Cargo>,
+) -> Status {
   board = @board else @open_board(link)
   _ = @read_board(board, link)
   var from: Size = 0, is_ready = false
   while from < @inputs.size and @unsettled.first_from(from) is some(at) {
     from = at + 1
     edit input = @inputs[at] else panic("an input that has ended is settled")
-    status = input.pull(0, emit, (call, edit cargo) => link(for_input(call, board, at), edit cargo))
+    status = input.pull(
+      0,
+      edit budget,
+      emit,
+      (call, edit cargo) => link(for_input(call, board, at), edit cargo),
+    )
     match status {
       :ready => is_ready = true
       :waiting => @unsettled.remove(at)

@@ -180,9 +180,10 @@ test "stopping the hub fails a merge whose inputs are all quiet" {
 
 // Pulls one item, and returns the calls that the merge made for it.
 fn calls_of_pull(edit merge: Merged<Range>) -> List<Call> {
-  var calls = List<Call>()
+  var calls = List<Call>(), budget = Budget.new()
   _ = merge.pull(
     1,
+    edit budget,
     _ => {},
     (call, edit _cargo) => {
       calls.push(call)
@@ -218,10 +219,11 @@ test "a merge closes its board, whether it completes, fails or is canceled" {
 }
 
 test "a merge ignores late posts for inputs that have ended, or that it never had" {
-  var merge = merge_all([range(0, 0), range(0, 3)]), items = List<Int>()
+  var merge = merge_all([range(0, 0), range(0, 3)]), items = List<Int>(), budget = Budget.new()
   for _ in 0..3 {
     _ = merge.pull(
       1,
+      edit budget,
       item => items.push(item),
       (call, edit _cargo) => {
         if call is :open_board(_) {

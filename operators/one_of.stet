@@ -1,4 +1,5 @@
 // A stream whose type is chosen while the program runs.
+import ../budget { Budget }
 import ../cargo { Either, Link, call_left, call_right }
 import ../demand { Emit, Items, Status, Stream }
 
@@ -11,12 +12,15 @@ pub OneOf<A: Stream, B: Stream + Items of A.Item> is Items, Stream {
   fn pull(
     edit self,
     wanted: Size,
+    edit budget: Budget,
     emit: Emit<A.Item>,
     link: Link<Either<A.Cargo, B.Cargo>>,
   ) -> Status {
     match edit self {
-      :left(a) => a.pull(wanted, emit, (call, edit cargo) => call_left(link, call, edit cargo))
-      :right(b) => b.pull(wanted, emit, (call, edit cargo) => call_right(link, call, edit cargo))
+      :left(a) =>
+        a.pull(wanted, edit budget, emit, (call, edit cargo) => call_left(link, call, edit cargo))
+      :right(b) =>
+        b.pull(wanted, edit budget, emit, (call, edit cargo) => call_right(link, call, edit cargo))
     }
   }
 

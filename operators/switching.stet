@@ -2,6 +2,7 @@
 //
 // The switch has no buffer of inner items. They stay in their own stream until they're requested,
 // so they're dropped with it.
+import ../budget { Budget }
 import ../cargo { Either, Link, call_left, call_right }
 import ../demand { Emit, Items, Status, Stream, max_steps }
 import ../input { Input }
@@ -31,10 +32,12 @@ pub Switched<S: Stream, Inner: Stream> is Items, Stream {
   fn pull(
     edit self,
     wanted: Size,
+    edit budget: Budget,
     emit: Emit<Inner.Item>,
     link: Link<Either<S.Cargo, Inner.Cargo>>,
   ) -> Status {
-    (latest, outer) = @read_outer((call, edit cargo) => call_left(link, call, edit cargo))
+    (latest, outer) =
+      @read_outer(edit budget, (call, edit cargo) => call_left(link, call, edit cargo))
     if outer is :ended(:failed(_)) { return outer }
     if latest is some(item) {
       @cancel_current((call, edit cargo) => call_right(link, call, edit cargo))
@@ -42,7 +45,12 @@ pub Switched<S: Stream, Inner: Stream> is Items, Stream {
     }
 
     edit current = @current else return outer
-    match current.pull(wanted, emit, (call, edit cargo) => call_right(link, call, edit cargo)) {
+    match current.pull(
+      wanted,
+      edit budget,
+      emit,
+      (call, edit cargo) => call_right(link, call, edit cargo),
+    ) {
       :ended(:failed(failure)) => :ended(:failed(failure))
       :ended(:complete) => outer
       :ready => :ready
@@ -58,12 +66,14 @@ pub Switched<S: Stream, Inner: Stream> is Items, Stream {
 
 // Returns the last of the outer items that are ready, and the outer stream's status. The others
 // would be replaced before they could pass anything on, so they're never expanded.
-fn Switched.read_outer(edit self, link: Link<S.Cargo>) -> (S.Item?, Status) {
+fn Switched.read_outer(edit self, edit budget: Budget, link: Link<S.Cargo>) -> (S.Item?, Status) {
   var latest = Latest<S.Item> {}
   loop {
     before = latest.examined
-    status = @outer.pull(outer_batch, item => latest.add(item), link)
-    if status is not :ready or latest.examined == before or latest.examined >= max_steps {
+    status = @outer.pull(outer_batch, edit budget, item => latest.add(item), link)
+    budget.spend(latest.examined - before)
+    is_done = latest.examined >= max_steps or budget.is_spent()
+    if status is not :ready or latest.examined == before or is_done {
       return (take latest.item, status)
     }
   }

@@ -1,4 +1,5 @@
 // Streams whose items are already at hand.
+import ../budget { Budget }
 import ../cargo { Link, NoCargo }
 import ../demand { Emit, End, Failure, Items, Status, Stream }
 import ../buffers { Backlog }
@@ -11,7 +12,13 @@ pub Range is Items, Stream {
   Item = Int
   Cargo = NoCargo
 
-  fn pull(edit self, wanted: Size, emit: Emit<Int>, _link: Link<NoCargo>) -> Status {
+  fn pull(
+    edit self,
+    wanted: Size,
+    edit _budget: Budget,
+    emit: Emit<Int>,
+    _link: Link<NoCargo>,
+  ) -> Status {
     stop = if @next.checked_add(wanted) is some(sum) { min(sum, @end) } else { @end }
     for number in @next..stop { emit(number) }
     @next = max(@next, stop)
@@ -30,7 +37,13 @@ pub Listed<T: Owned> is Items, Stream {
   Item = T
   Cargo = NoCargo
 
-  fn pull(edit self, wanted: Size, emit: Emit<T>, _link: Link<NoCargo>) -> Status {
+  fn pull(
+    edit self,
+    wanted: Size,
+    edit _budget: Budget,
+    emit: Emit<T>,
+    _link: Link<NoCargo>,
+  ) -> Status {
     _ = @items.pass_on(wanted, emit)
     if @items.is_empty() { :ended(@end) } else { ready_unless_idle(wanted) }
   }

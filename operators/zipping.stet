@@ -2,6 +2,7 @@
 //
 // Each side is asked for what it lacks to make the wanted number of pairs. So a fast side is never
 // further ahead of a slow one than the largest pull, or than `max_unpaired`.
+import ../budget { Budget }
 import ../cargo { Either, Link, call_left, call_right }
 import ../demand { Emit, End, Items, Status, Stream }
 import ../input { Input }
@@ -30,15 +31,18 @@ pub Zipped<A: Stream, B: Stream> is Items, Stream {
   fn pull(
     edit self,
     wanted: Size,
+    edit budget: Budget,
     emit: Emit<(A.Item, B.Item)>,
     link: Link<Either<A.Cargo, B.Cargo>>,
   ) -> Status {
     pairs = min(wanted, max_unpaired)
     left_lacks = max(pairs - @unpaired.left.size, 0)
     right_lacks = max(pairs - @unpaired.right.size, 0)
+    held = @unpaired.size()
     var has_paired = false
     left = @left.pull(
       left_lacks,
+      edit budget,
       item => {
         pair = take @unpaired.add_left(item) else return
         has_paired = true
@@ -49,6 +53,7 @@ pub Zipped<A: Stream, B: Stream> is Items, Stream {
 
     right = @right.pull(
       right_lacks,
+      edit budget,
       item => {
         pair = take @unpaired.add_right(item) else return
         has_paired = true
@@ -57,6 +62,7 @@ pub Zipped<A: Stream, B: Stream> is Items, Stream {
       (call, edit cargo) => call_right(link, call, edit cargo),
     )
 
+    budget.spend(max(@unpaired.size() - held, 0))
     if @end() is some(end) { return :ended(end) }
     if has_paired or left is :ready or right is :ready { :ready } else { :waiting }
   }
@@ -86,6 +92,8 @@ pub spec fn Zipped.left_side(self) -> A { @left.stream }
 pub spec fn Zipped.right_side(self) -> B { @right.stream }
 pub spec fn Zipped.left_unpaired(self) -> Int { @unpaired.left.size }
 pub spec fn Zipped.right_unpaired(self) -> Int { @unpaired.right.size }
+
+inline fn Unpaired.size(self) -> Int { @left.size + @right.size }
 
 inline fn Unpaired.is_empty(self) -> Bool { @left.is_empty() and @right.is_empty() }
 

@@ -82,7 +82,13 @@ Late is Items, Stream {
   Item = Int
   Cargo = NoCargo
 
-  fn pull(edit self, wanted: Size, emit: Emit<Int>, _link: Link<NoCargo>) -> Status {
+  fn pull(
+    edit self,
+    wanted: Size,
+    edit budget: Budget,
+    emit: Emit<Int>,
+    _link: Link<NoCargo>,
+  ) -> Status {
     if replace(edit @has_begun, true) and wanted > 0 { emit(7) }
     :waiting
   }
@@ -91,7 +97,7 @@ Late is Items, Stream {
 fn is_odd(number: Int) -> Bool { number % 2 == 1 }
 
 test "a zip that has used up one side's items isn't waiting, since that side may have an end" {
-  var pairs = from_list([1, 2]).filter(is_odd).zip(Late {})
-  statuses = List.filled_by(3, _ => pairs.pull(1, _ => {}, (_, edit _cargo) => :done))
+  var pairs = from_list([1, 2]).filter(is_odd).zip(Late {}), budget = Budget.new()
+  statuses = List.filled_by(3, _ => pairs.pull(1, edit budget, _ => {}, (_, edit _cargo) => :done))
   expect statuses == [:ready, :ready, :ended(:complete)]
 }

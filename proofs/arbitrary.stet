@@ -4,8 +4,8 @@ part of proved
 // An item that says where it came from, and how many came from there before it.
 pub data Numbered { source: Int, number: Size }
 
-// What one pull finds, and whether there was an item to spare before it.
-pub data Turn { ready: Size, status: Status, has_spare: Bool }
+// What one pull finds and spends, and whether there was an item to spare before it.
+pub data Turn { ready: Size, steps: Size, status: Status, has_spare: Bool }
 
 pub data Arbitrary { source: Int, passed_on: Size, turns: List<Turn> }
 
@@ -13,8 +13,15 @@ pub Arbitrary is Items, Stream {
   Item = Numbered
   Cargo = NoCargo
 
-  fn pull(edit self, wanted: Size, emit: Emit<Numbered>, _link: Link<NoCargo>) -> Status {
+  fn pull(
+    edit self,
+    wanted: Size,
+    edit budget: Budget,
+    emit: Emit<Numbered>,
+    _link: Link<NoCargo>,
+  ) -> Status {
     turn = take @turns.pop() else return :waiting
+    budget.spend(turn.steps)
     for _ in 0..min(turn.ready, wanted) { emit(@next_item()) }
     turn.status
   }

@@ -18,6 +18,7 @@ pub fn read_crossing(
   edit crossing: AnyCrossing,
   reading: Reading,
   wanted: Size,
+  edit budget: Budget,
   sift: Sift<Numbered>,
   link: Link<Parcel<Arbitrary>>,
 ) -> Traffic {
@@ -37,6 +38,7 @@ pub fn read_crossing(
   match reading {
     :pull => status = crossing.pull(
       wanted,
+      edit budget,
       _ => passed_on += 1,
       (call, edit cargo) => {
         requested += items_requested(call)
@@ -45,6 +47,7 @@ pub fn read_crossing(
     )
     :sift => status = crossing.sift(
       wanted,
+      edit budget,
       item => {
         passed_on += 1
         sift(item)

@@ -3,19 +3,29 @@ part of proved
 
 // These are the three ways to ask for items. Each returns how many the stream passed on.
 
-fn count_pulled<S: Stream>(edit stream: S, wanted: Size, link: Link<S.Cargo>) -> Int {
+fn count_pulled<S: Stream>(
+  edit stream: S,
+  wanted: Size,
+  edit budget: Budget,
+  link: Link<S.Cargo>,
+) -> Int {
   claim result <= wanted
 
   var count = 0
-  _ = stream.pull(wanted, _ => count += 1, link)
+  _ = stream.pull(wanted, edit budget, _ => count += 1, link)
   count
 }
 
-fn count_sifted<S: Stream>(edit stream: S, wanted: Size, link: Link<S.Cargo>) -> Int {
+fn count_sifted<S: Stream>(
+  edit stream: S,
+  wanted: Size,
+  edit budget: Budget,
+  link: Link<S.Cargo>,
+) -> Int {
   claim result <= wanted
 
   var count = 0
-  _ = stream.sift(wanted, item => {
+  _ = stream.sift(wanted, edit budget, item => {
     count += 1
     item
   }, link)
@@ -23,11 +33,16 @@ fn count_sifted<S: Stream>(edit stream: S, wanted: Size, link: Link<S.Cargo>) ->
   count
 }
 
-fn count_filled<S: Stream>(edit stream: S, wanted: Size, link: Link<S.Cargo>) -> Int {
+fn count_filled<S: Stream>(
+  edit stream: S,
+  wanted: Size,
+  edit budget: Budget,
+  link: Link<S.Cargo>,
+) -> Int {
   claim result <= wanted
 
   var batch = List<S.Item>()
-  _ = stream.fill(wanted, edit batch, link)
+  _ = stream.fill(wanted, edit budget, edit batch, link)
   batch.size
 }
 
@@ -36,6 +51,7 @@ fn count_filled<S: Stream>(edit stream: S, wanted: Size, link: Link<S.Cargo>) ->
 pub fn count_from_input(
   edit input: Input<Arbitrary>,
   wanted: Size,
+  edit budget: Budget,
   link: Link<NoCargo>,
 ) -> (Int, Status) {
   claim result.0 <= wanted
@@ -43,7 +59,7 @@ pub fn count_from_input(
   claim if (old input).end is not none { result.0 == 0 and identical(input.end, (old input).end) }
 
   var count = 0
-  status = input.pull(wanted, _ => count += 1, link)
+  status = input.pull(wanted, edit budget, _ => count += 1, link)
   (count, status)
 }
 
@@ -66,25 +82,26 @@ pub data EveryStream {
 pub fn ask_every_stream(
   edit streams: EveryStream,
   wanted: Size,
+  edit budget: Budget,
   link: Link<NoCargo>,
   lane_link: Link<Parcel<Arbitrary>>,
   pair_link: PairLink,
 ) {
-  _ = count_pulled(edit streams.range, wanted, link)
-  _ = count_pulled(edit streams.listed, wanted, link)
-  _ = count_pulled(edit streams.fetching, wanted, link)
-  _ = count_pulled(edit streams.mapped, wanted, link)
-  _ = count_pulled(edit streams.filtered, wanted, link)
-  _ = count_pulled(edit streams.merged, wanted, link)
-  _ = count_pulled(edit streams.crossed, wanted, lane_link)
-  _ = count_pulled(edit streams.one_of, wanted, pair_link)
-  _ = count_pulled(edit streams.concatenated, wanted, pair_link)
-  _ = count_pulled(edit streams.switched, wanted, pair_link)
+  _ = count_pulled(edit streams.range, wanted, edit budget, link)
+  _ = count_pulled(edit streams.listed, wanted, edit budget, link)
+  _ = count_pulled(edit streams.fetching, wanted, edit budget, link)
+  _ = count_pulled(edit streams.mapped, wanted, edit budget, link)
+  _ = count_pulled(edit streams.filtered, wanted, edit budget, link)
+  _ = count_pulled(edit streams.merged, wanted, edit budget, link)
+  _ = count_pulled(edit streams.crossed, wanted, edit budget, lane_link)
+  _ = count_pulled(edit streams.one_of, wanted, edit budget, pair_link)
+  _ = count_pulled(edit streams.concatenated, wanted, edit budget, pair_link)
+  _ = count_pulled(edit streams.switched, wanted, edit budget, pair_link)
 
   // Arbitrary has the trait's own `sift` and `fill`, which only pull. The others replace one.
-  _ = count_sifted(edit streams.arbitrary, wanted, link)
-  _ = count_sifted(edit streams.filtered, wanted, link)
-  _ = count_sifted(edit streams.crossed, wanted, lane_link)
-  _ = count_filled(edit streams.arbitrary, wanted, link)
-  _ = count_filled(edit streams.fetching, wanted, link)
+  _ = count_sifted(edit streams.arbitrary, wanted, edit budget, link)
+  _ = count_sifted(edit streams.filtered, wanted, edit budget, link)
+  _ = count_sifted(edit streams.crossed, wanted, edit budget, lane_link)
+  _ = count_filled(edit streams.arbitrary, wanted, edit budget, link)
+  _ = count_filled(edit streams.fetching, wanted, edit budget, link)
 }

@@ -17,7 +17,12 @@ spec fn is_done_with_old(switch: AnySwitch) -> Bool {
 }
 
 // Returns how many of the old source's items one pull passes on.
-pub fn count_stale(edit switch: AnySwitch, wanted: Size, link: PairLink) -> Int {
+pub fn count_stale(
+  edit switch: AnySwitch,
+  wanted: Size,
+  edit budget: Budget,
+  link: PairLink,
+) -> Int {
   proved require every item: Numbered { switch.expansion_of(item).source != old_source }
 
   // It's done with the old source from the pull in which it accepts another, and stays so.
@@ -25,6 +30,6 @@ pub fn count_stale(edit switch: AnySwitch, wanted: Size, link: PairLink) -> Int 
   claim if is_done_with_old(old switch) { is_done_with_old(switch) and result == 0 }
 
   var stale = 0
-  _ = switch.pull(wanted, item => if item.source == old_source { stale += 1 }, link)
+  _ = switch.pull(wanted, edit budget, item => if item.source == old_source { stale += 1 }, link)
   stale
 }

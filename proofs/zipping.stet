@@ -7,7 +7,7 @@ pub type AnyZip = Zipped<Arbitrary, Arbitrary>
 spec fn lefts_paired(zip: AnyZip) -> Int { zip.left_side().passed_on - zip.left_unpaired() }
 spec fn rights_paired(zip: AnyZip) -> Int { zip.right_side().passed_on - zip.right_unpaired() }
 
-pub fn count_pairs(edit zip: AnyZip, wanted: Size, link: PairLink) -> Int {
+pub fn count_pairs(edit zip: AnyZip, wanted: Size, edit budget: Budget, link: PairLink) -> Int {
   claim result <= wanted
 
   // A side never holds more than the largest pull, or than a fixed number however much is wanted.
@@ -19,7 +19,7 @@ pub fn count_pairs(edit zip: AnyZip, wanted: Size, link: PairLink) -> Int {
   claim rights_paired(zip) == rights_paired(old zip) + result
 
   var count = 0
-  _ = zip.pull(wanted, _ => count += 1, link)
+  _ = zip.pull(wanted, edit budget, _ => count += 1, link)
   count
 }
 

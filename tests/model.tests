@@ -1,6 +1,7 @@
 // Runs generated graphs for generated subscribers, in many orders of tasks, and compares what they
 // receive with what plain lists say that they should.
 import tasks
+import ../budget { Budget }
 import ../cargo { Either, Link, NoCargo, call_left, call_right }
 import ../demand {
   Crossed, Emit, Failure, Fetched, Fetching, Items, Listed, OneOf, Sift, Signal, Status, Stream,
@@ -22,8 +23,9 @@ type Length = Int where 0 <= it <= 24
 type Place = here | crossed(ThreadNumber, Buffer) | source(ThreadNumber, Buffer, Count)
 
 // A filter may answer in two more ways. It `stalls` by saying that it's ready with nothing to show,
-// and `drains` its input until that's waiting, which it then says along with its items.
-type Manner = plain | stalls | drains
+// and `drains` its input until that's waiting, which it then says along with its items. A row of
+// them `exhausts` the budget in every pull.
+type Manner = plain | stalls | drains | exhausts
 data Plan { count: Length, is_broken: Bool, place: Place, manner: Manner = :plain }
 type Plans = List<Plan> where it.size <= 4
 
@@ -55,21 +57,25 @@ Choice<A: Stream, B: Stream + Items of A.Item> is Items, Stream {
   fn pull(
     edit self,
     wanted: Size,
+    edit budget: Budget,
     emit: Emit<A.Item>,
     link: Link<Either<A.Cargo, B.Cargo>>,
   ) -> Status {
-    @chosen.pull(wanted, emit, link)
+    @chosen.pull(wanted, edit budget, emit, link)
   }
 
   fn sift(
     edit self,
     wanted: Size,
+    edit budget: Budget,
     sift: Sift<A.Item>,
     link: Link<Either<A.Cargo, B.Cargo>>,
   ) -> Status {
     match edit @chosen {
-      :left(a) => a.sift(wanted, sift, (call, edit cargo) => call_left(link, call, edit cargo))
-      :right(b) => b.sift(wanted, sift, (call, edit cargo) => call_right(link, call, edit cargo))
+      :left(a) =>
+        a.sift(wanted, edit budget, sift, (call, edit cargo) => call_left(link, call, edit cargo))
+      :right(b) =>
+        b.sift(wanted, edit budget, sift, (call, edit cargo) => call_right(link, call, edit cargo))
     }
   }
 
@@ -101,14 +107,27 @@ Leaf is Items, Stream {
   Item = Int
   Cargo = LeafCargo
 
-  fn pull(edit self, wanted: Size, emit: Emit<Int>, link: Link<LeafCargo>) -> Status {
-    @sift(wanted, item => {
+  fn pull(
+    edit self,
+    wanted: Size,
+    edit budget: Budget,
+    emit: Emit<Int>,
+    link: Link<LeafCargo>,
+  ) -> Status {
+    @sift(wanted, edit budget, item => {
       emit(item)
       none
     }, link)
   }
 
-  fn sift(edit self, wanted: Size, sift: Sift<Int>, link: Link<LeafCargo>) -> Status {
+  fn sift(
+    edit self,
+    wanted: Size,
+    edit budget: Budget,
+    sift: Sift<Int>,
+    link: Link<LeafCargo>,
+  ) -> Status {
+    if @manner is :exhausts { budget.spend(1_000_000) }
     if @manner is :stalls and wanted > 0 and @stalls < 2 {
       @stalls += 1
       return :ready
@@ -116,7 +135,7 @@ Leaf is Items, Stream {
 
     var missing = wanted
     loop {
-      status = @stream.sift(missing, item => {
+      status = @stream.sift(missing, edit budget, item => {
         missing -= 1
         @stalls = 0
         sift(item)
@@ -179,10 +198,16 @@ Counted<S: Copy + Stream + Items of Equal> is Items, Stream {
   Item = S.Item
   Cargo = S.Cargo
 
-  fn pull(edit self, wanted: Size, emit: Emit<S.Item>, link: Link<S.Cargo>) -> Status {
+  fn pull(
+    edit self,
+    wanted: Size,
+    edit budget: Budget,
+    emit: Emit<S.Item>,
+    link: Link<S.Cargo>,
+  ) -> Status {
     if @stream.has_spare() { expect_spare_to_match_pull(@stream) }
     var count = 0
-    status = @stream.pull(wanted, item => {
+    status = @stream.pull(wanted, edit budget, item => {
       count += 1
       emit(item)
     }, link)
@@ -202,8 +227,13 @@ fn counted<S: Copy + Stream + Items of Equal>(take stream: S) -> Counted<S> { Co
 
 // The two leave the same item to come next, too.
 fn expect_spare_to_match_pull<S: Copy + Stream + Items of Equal>(stream: S) {
-  var spared = copy stream, pulled = copy stream, items = List<S.Item>()
-  status = pulled.pull(1, item => items.push(item), (_, edit _cargo) => panic("it needed the hub"))
+  var spared = copy stream, pulled = copy stream, items = List<S.Item>(), budget = Budget.new()
+  status = pulled.pull(
+    1,
+    edit budget,
+    item => items.push(item),
+    (_, edit _cargo) => panic("it needed the hub"),
+  )
   expect items == [spared.take_spare()] and status is :ready
   expect next_spare(spared) == next_spare(pulled)
 }

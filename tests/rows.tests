@@ -1,5 +1,6 @@
 // However many operators are in a row, one read does a bounded amount of work.
 import tasks
+import ../budget { Budget }
 import ../cargo { Link, NoCargo }
 import ../demand {
   Concatenated, Mapped, Merged, Switched, Zipped, merge_all, Emit, Filtered, Items, Range, Status,
@@ -19,7 +20,13 @@ Metered is Items, Stream {
   Item = Int
   Cargo = NoCargo
 
-  fn pull(edit self, wanted: Size, emit: Emit<Int>, _link: Link<NoCargo>) -> Status {
+  fn pull(
+    edit self,
+    wanted: Size,
+    edit budget: Budget,
+    emit: Emit<Int>,
+    _link: Link<NoCargo>,
+  ) -> Status {
     expect wanted <= @limit - @taken
     for number in 1..=wanted { emit(@taken + number) }
     @taken += wanted
@@ -121,8 +128,14 @@ Graph is Items, Stream {
   Item = Int
   Cargo = NoCargo
 
-  fn pull(edit self, wanted: Size, emit: Emit<Int>, _link: Link<NoCargo>) -> Status {
-    (items, status) = @pull_list(wanted)
+  fn pull(
+    edit self,
+    wanted: Size,
+    edit budget: Budget,
+    emit: Emit<Int>,
+    _link: Link<NoCargo>,
+  ) -> Status {
+    (items, status) = @pull_list(wanted, edit budget)
     for item in items { emit(item) }
     status
   }
@@ -132,16 +145,16 @@ fn answer_merge<C>(take call: Call, edit _cargo: C?) -> Reply {
   if call is :open_board(_) { :board(Address { stripe: 0, at: 0 }) } else { :posted([]) }
 }
 
-fn Graph.pull_list(edit self, wanted: Size) -> (List<Int>, Status) {
+fn Graph.pull_list(edit self, wanted: Size, edit budget: Budget) -> (List<Int>, Status) {
   var items = List<Int>()
   status = match edit self {
     :feed(feed) => feed.fill(wanted, edit items)
-    :map(stream) => stream.pull(wanted, item => items.push(item), answer_merge)
-    :filter(stream) => stream.pull(wanted, item => items.push(item), answer_merge)
-    :merge(stream) => stream.pull(wanted, item => items.push(item), answer_merge)
-    :zip(stream) => stream.pull(wanted, pair => items.push(pair.0), answer_merge)
-    :concat(stream) => stream.pull(wanted, item => items.push(item), answer_merge)
-    :switch(stream) => stream.pull(wanted, item => items.push(item), answer_merge)
+    :map(stream) => stream.pull(wanted, edit budget, item => items.push(item), answer_merge)
+    :filter(stream) => stream.pull(wanted, edit budget, item => items.push(item), answer_merge)
+    :merge(stream) => stream.pull(wanted, edit budget, item => items.push(item), answer_merge)
+    :zip(stream) => stream.pull(wanted, edit budget, pair => items.push(pair.0), answer_merge)
+    :concat(stream) => stream.pull(wanted, edit budget, item => items.push(item), answer_merge)
+    :switch(stream) => stream.pull(wanted, edit budget, item => items.push(item), answer_merge)
   }
 
   (items, status)
@@ -227,7 +240,37 @@ test "whichever operators are in a row, the work of one pull doesn't multiply" (
   most = feeds * most_items(layers.size + 1)
   for _ in 0..3 {
     Work.restart(most, 2 * most)
-    (items, status) = graph.pull_list(wanted)
+    var budget = Budget.new()
+    (items, status) = graph.pull_list(wanted, edit budget)
     expect items.size <= wanted and status is not :ended(_)
+  }
+}
+
+fn is_lucky(number: Int) -> Bool { number % 900 == 899 }
+
+test "an input that spends the whole budget doesn't keep another from being heard" {
+  hog = millions(range(1, Int.max_value())).filter(is_negative)
+  lucky = range(0, 2000).filter(is_lucky)
+  stream = merge_all([hog, hog]).merge(lucky)
+  with Hub = stream.hub(threads: 1) {
+    stream.subscribe((edit screen) => {
+      screen.request(2)
+      signals = List.filled_by(4, _ => screen.try_next())
+      expect signals.filter_map(signal => signal) == [:item(899), :item(1799)]
+    })
+  }
+}
+
+test "next looks for a cancel after an item that took much work to find" {
+  stream = range(0, Int.max_value()).filter(is_lucky)
+  with Hub = stream.hub(threads: 1) {
+    stream.subscribe((edit screen) => {
+      screen.request(unlimited)
+      expect screen.next() == :item(899)
+      expect tasks.limit_waits(1s, () => {
+        _ = tasks.sleep(1m)
+        screen.next()
+      }) fails tasks.CancelReason.timed_out
+    })
   }
 }

@@ -1,5 +1,6 @@
 // Counts the work that operators do, which has to stay in proportion to what they pass on.
 import tasks
+import ../budget { Budget }
 import ../cargo { Link, NoCargo }
 import ../demand { Emit, Items, Range, Status, Stream, merge_all, range, unlimited }
 import ../helpers { RequestLog, Requests, run, thread_count }
@@ -14,7 +15,13 @@ Tap is Items, Stream {
   Item = Int
   Cargo = NoCargo
 
-  fn pull(edit self, wanted: Size, emit: Emit<Int>, _link: Link<NoCargo>) -> Status {
+  fn pull(
+    edit self,
+    wanted: Size,
+    edit budget: Budget,
+    emit: Emit<Int>,
+    _link: Link<NoCargo>,
+  ) -> Status {
     count = min(wanted, @ready)
     Requests.add(count)
     for number in 0..count { emit(number) }
@@ -24,9 +31,10 @@ Tap is Items, Stream {
 
 // Returns how many items the stream passed on. None of its inputs ever has news.
 fn pull_once<S: Stream>(edit stream: S, wanted: Size) -> Int {
-  var count = 0
+  var count = 0, budget = Budget.new()
   _ = stream.pull(
     wanted,
+    edit budget,
     _ => count += 1,
     (call, edit _cargo) => {
       if call is :open_board(_) { :board(Address { stripe: 0, at: 0 }) } else { :posted([]) }
