@@ -1,5 +1,5 @@
 // What streams ask of the hub. Each call makes its changes under one lock at a time.
-import tasks { Notify }
+import tasks { Notify, UnitId }
 import ./board { Listener }
 import ./cargo { Cargo }
 import ./demand { End, Thread }
@@ -38,8 +38,8 @@ internal type Reply =
   | board(Address)
   | posted(List<u32>)
 
-// The key that the calling task waits on, and the `run` that it's working for.
-internal data Caller { key: Notify, run: Run? = none }
+// The key that the calling task waits on, its unit of work, and the `run` that it's working for.
+internal data Caller { key: Notify, unit: UnitId, run: Run? = none }
 
 // `wake` wakes the tasks that wait on a key.
 internal inline fn answer<C: Cargo>(
@@ -60,7 +60,7 @@ internal inline fn answer<C: Cargo>(
 
   match take call {
     :open(thread, count, listener) => {
-      lease = Hub<C>.reserve(thread)
+      lease = Hub<C>.reserve(thread, caller.unit)
       has_stopped = Hub<C>.open(
         lease.lane.stripe,
         lease,
@@ -91,7 +91,10 @@ internal inline fn answer<C: Cargo>(
     }
     :open_board(listener) => {
       stripe = Hub<C>.place_board(0)
-      :board(Address { stripe, at: Hub<C>.open_board(stripe, listener else :task(caller.key)) })
+      :board(Address {
+        stripe,
+        at: Hub<C>.open_board(stripe, listener else :task(caller.key), caller.unit),
+      })
     }
     :read_board(board) => :posted(Hub<C>.read_board(board.stripe, board.at))
     :close_board(board) => {

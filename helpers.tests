@@ -161,7 +161,8 @@ pub fn expect_all_released<S: Stream>(stream: S) {
   expect open_boards(stream) == 0 and stream.stats().open_lanes == 0
   for thread in 0..thread_count {
     count = Hub<GraphCargo<S>>.lane_count(thread)
-    lanes = List.filled_by(count + 1, _ => Hub<GraphCargo<S>>.reserve(thread).lane)
+    lanes =
+      List.filled_by(count + 1, _ => Hub<GraphCargo<S>>.reserve(thread, tasks.current_unit()).lane)
     expect Set.of(lanes).size == count + 1 and Hub<GraphCargo<S>>.lane_count(thread) == count + 1
     for lane in lanes { Hub<GraphCargo<S>>.release(thread, lane) }
   }

@@ -74,7 +74,7 @@ pub port Hub<C: Cargo> {
   internal end_runs_of(stripe: Int, unit: UnitId) -> Bool
 
   // Takes one of the thread's free lanes, or adds one.
-  internal reserve(thread: Int) -> Lease
+  internal reserve(thread: Int, unit: UnitId) -> Lease
   internal release(thread: Int, lane: Address)
   internal lane_count(thread: Int) -> Size
   internal leases(thread: Int) -> List<Lease>
@@ -106,7 +106,7 @@ pub port Hub<C: Cargo> {
   internal deliver(stripe: Int, at: u32, count: Size, take end: End?, edit batch: C?) -> Delivery?
   internal is_abandoned(stripe: Int, at: u32) -> Bool
 
-  internal open_board(stripe: Int, listener: Listener) -> u32
+  internal open_board(stripe: Int, listener: Listener, unit: UnitId) -> u32
   internal post(stripe: Int, at: u32, input: u32) -> Listener?
   internal read_board(stripe: Int, at: u32) -> List<u32>
   internal close_board(stripe: Int, at: u32)
@@ -269,12 +269,12 @@ pub Stripe<C: Cargo> is Hub<C> {
     roster_of(edit @roster).end_runs_of(unit)
   }
 
-  fn reserve(edit self, thread: Int) -> Lease uses tasks {
+  fn reserve(edit self, thread: Int, unit: UnitId) -> Lease uses tasks {
     number = desk_of(edit @desk, thread).take_free_lane()
     lane = @locate(thread, number)
     edit desk = desk_of(edit @desk, thread)
     desk.last_serial += 1
-    lease = Lease { lane, serial: desk.last_serial, unit: tasks.current_unit() }
+    lease = Lease { lane, serial: desk.last_serial, unit }
     desk.leases[number] = lease
     lease
   }
@@ -358,14 +358,14 @@ pub Stripe<C: Cargo> is Hub<C> {
 
   fn is_abandoned(self, _stripe: Int, at: u32) -> Bool { @lanes[at].is_abandoned() }
 
-  fn open_board(edit self, _stripe: Int, listener: Listener) -> u32 uses tasks {
+  fn open_board(edit self, _stripe: Int, listener: Listener, unit: UnitId) -> u32 {
     claim result >= (old @boards).size or not (old @boards)[result].is_open()
-    claim any unit: UnitId { identical(@boards[result], Board.new(listener, unit)) }
+    claim identical(@boards[result], Board.new(listener, unit))
     claim every at in 0..(old @boards).size {
       at == result or identical(@boards[at], (old @boards)[at])
     }
 
-    board = Board.new(listener, tasks.current_unit())
+    board = Board.new(listener, unit)
     if @free_boards.pop() is some(at) {
       @boards[at] = board
       return at

@@ -10,7 +10,11 @@ Batch is Cargo {
 
 fn call(take call: Call, take numbers: List<Int> = []) -> (Reply, List<Int>) {
   var cargo: Batch? = Batch { numbers }
-  reply = calls.answer_subscriber(Caller { key: Notify.new() }, call, edit cargo)
+  reply = calls.answer_subscriber(
+    Caller { key: Notify.new(), unit: tasks.current_unit() },
+    call,
+    edit cargo,
+  )
   (reply, cargo?.numbers else [])
 }
 
@@ -102,7 +106,7 @@ test "a lane is used again only when both of its ends have finished with it" {
 test "no two lanes have the same address, however many threads there are" {
   threads = each(1, 3, 128, 200)
   with Hub = new<Batch>(threads) {
-    lanes = List.filled_by(600, i => Hub<Batch>.reserve(i % threads).lane)
+    lanes = List.filled_by(600, i => Hub<Batch>.reserve(i % threads, tasks.current_unit()).lane)
     expect Set.of(lanes).size == 600
   }
 }
@@ -117,11 +121,11 @@ test "spent items go back to the producer, unless it has fallen quiet" {
 }
 
 test "a closed board is used again, and keeps no posts for its next merge" {
-  at = Hub<Batch>.open_board(0, :task(Notify.new()))
-  other = Hub<Batch>.open_board(0, :task(Notify.new()))
+  at = Hub<Batch>.open_board(0, :task(Notify.new()), tasks.current_unit())
+  other = Hub<Batch>.open_board(0, :task(Notify.new()), tasks.current_unit())
   expect Hub<Batch>.post(0, at, 7) is not none
   Hub<Batch>.close_board(0, at)
   expect Hub<Batch>.post(0, at, 8) is none
-  expect Hub<Batch>.open_board(0, :task(Notify.new())) == at and other != at
+  expect Hub<Batch>.open_board(0, :task(Notify.new()), tasks.current_unit()) == at and other != at
   expect Hub<Batch>.read_board(0, at).is_empty()
 }

@@ -43,7 +43,7 @@ internal fn subscribe<S: Stream, R: Owned, E>(
 ) -> R fails E {
   var subscription = Subscription {
     input: Input.new(stream),
-    caller: Caller { key: Notify.new(), run },
+    caller: Caller { key: Notify.new(), unit: tasks.current_unit(), run },
   }
 
   Janitor<GraphCargo<S>>.attend(() => {

@@ -57,7 +57,7 @@ fn work<C: Cargo>(thread: Thread, server: Server, lane: Address) {
     was_abandoned = tasks.cancel_when(
       () => {
         while take (first.take() else next_job<C>(server, lane, keys)) is some(next) {
-          if not produce(next, lane, keys) { return true }
+          if not produce(next, server, lane, keys) { return true }
         }
 
         false
@@ -78,9 +78,9 @@ fn next_job<C: Cargo>(server: Server, lane: Address, keys: Keys) -> Job<C>? {
 }
 
 // Does one job, and returns false if its lane was closed before the end could be delivered.
-fn produce<C: Cargo>(take job: Job<C>, lane: Address, keys: Keys) -> Bool {
+fn produce<C: Cargo>(take job: Job<C>, server: Server, lane: Address, keys: Keys) -> Bool {
   var is_open = true
-  caller = Caller { key: keys.wake, run: job.run }
+  caller = Caller { key: keys.wake, unit: server.unit, run: job.run }
   job.cargo.produce(lane, keys.wake, (call, edit cargo) => {
     reply = calls.answer(caller, tasks.Notify.wake_all, call, edit cargo)
     if reply is :closed { is_open = false }
