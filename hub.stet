@@ -9,8 +9,8 @@ import tasks { EndWake, Notify, UnitId }
 import ./board { Board, Listener }
 import ./cargo { Cargo }
 import ./demand { End, Failure, Thread }
-import ./roster { Roster }
 import ./lane { Closing, Collection, Delivery, Keys, Lane }
+import ./roster { Roster }
 
 // How a lane ends if its thread stops serving it.
 internal const interrupted = Failure {
@@ -231,7 +231,7 @@ pub Stripe<C: Cargo> is Hub<C> {
       if not @servers.is_empty() {
         // The job may have been left for this server.
         wake_worker(lane.keys.wake)
-      } else if refuse_job(edit lane.value) is some(consumer) {
+      } else if lane.interrupt() is some(consumer) {
         listeners.push(consumer)
       }
     }
@@ -314,7 +314,7 @@ pub Stripe<C: Cargo> is Hub<C> {
     @add_lanes_through(lease.lane.at)
     wake_worker(@lanes[lease.lane.at].open(lease, consumer, run, count, edit job))
     is_deserted = @has_lost_a_server and @servers.is_empty()
-    if is_deserted { _ = refuse_job(edit @lanes[lease.lane.at].value) }
+    if is_deserted { _ = @lanes[lease.lane.at].interrupt() }
     @has_stopped or is_deserted
   }
 
@@ -384,18 +384,43 @@ pub Stripe<C: Cargo> is Hub<C> {
   fn open_board_count(self, _stripe: Int) -> Int { @boards.size - @free_boards.size }
 
   fn evict(edit self, _stripe: Int, lease: Lease, unit: UnitId) -> Bool uses tasks {
+    spec at = lease.lane.at
+
+    // The unit is left with no part in the lane, and a lane that it had no part in isn't touched.
+    claim if at < @lanes.size and @lanes[at].serial == lease.serial {
+      not @lanes[at].involves(unit)
+    }
+
+    claim every other in 0..(old @lanes).size {
+      (old @lanes)[other].involves(unit) or identical(@lanes[other], (old @lanes)[other])
+    }
+
+    // A lane isn't released while that lease is still using it.
+    claim if result and at < @lanes.size {
+      @lanes[at].serial < lease.serial or @lanes[at].is_free()
+    }
+
     // The lease may not have opened its lane yet, or may have ended since it was listed.
     serial = @lanes.get(lease.lane.at)?.serial else 0
     if serial != lease.serial { return serial < lease.serial and lease.unit == unit }
 
     edit lane = @lanes[lease.lane.at].value
     var leftovers: C? = none
-    if lane.has_producer() and lane.producer == unit { _ = interrupt(edit lane) }
+    if lane.has_producer() and lane.producer == unit { _ = lane.interrupt() }
     if lane.is_open() and lane.holder == unit { _ = close_lane(edit lane, edit leftovers) }
     lane.is_free() and lane.holder == unit
   }
 
   fn close_boards_of(edit self, _stripe: Int, unit: UnitId) {
+    claim @boards.size == (old @boards).size
+    claim every at in 0..@boards.size {
+      if (old @boards)[at].is_held_by(unit) {
+        not @boards[at].is_open()
+      } else {
+        identical(@boards[at], (old @boards)[at])
+      }
+    }
+
     for at in 0..@boards.size {
       if @boards[at].is_held_by(unit) { @free_board(u32(at)) }
     }
@@ -409,18 +434,6 @@ pub Stripe<C: Cargo> is Hub<C> {
 
 // A claim can't name `wake_all` itself.
 inline fn wake_worker(key: Notify) { key.wake_all() }
-
-// Ends a lane in place of its producer, and returns the consumer if that has to be woken.
-fn interrupt<C: Cargo>(edit lane: Lane<C>) -> Listener? {
-  var batch: C? = none
-  lane.deliver(0, :failed(Box.of(interrupted)), edit batch)?.to_wake
-}
-
-// The same, for a lane whose job no worker has claimed.
-fn refuse_job<C: Cargo>(edit lane: Lane<C>) -> Listener? {
-  _ = lane.claim(tasks.current_unit())
-  interrupt(edit lane)
-}
 
 // The producer is woken here, since a caller could be stopped before it got to that.
 fn close_lane<C: Cargo>(edit lane: Lane<C>, edit leftovers: C?) -> Closing {

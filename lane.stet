@@ -8,7 +8,7 @@ import tasks { Notify, UnitId }
 import ./board { Listener }
 import ./cargo { Cargo }
 import ./demand { End }
-import ./hub { Lease, Run }
+import ./hub { Lease, Run, interrupted }
 
 // The keys that wake a lane's worker when it has a job or new requests, and when it's abandoned.
 internal data Keys { wake: Notify, stop: Notify }
@@ -85,6 +85,11 @@ internal spec fn Lane.is_starved(self) -> Bool { @work is :starved }
 internal fn Lane.has_job(self) -> Bool { @work is :posted }
 
 internal fn Lane.has_producer(self) -> Bool { @work is :producing | :starved }
+
+// Whether `unit` is its consumer or its producer.
+internal spec fn Lane.involves(self, unit: UnitId) -> Bool {
+  (@is_open() and @holder == unit) or (@has_producer() and @producer == unit)
+}
 
 // Takes the job, and requests `count` items for a consumer that now waits. Returns whom to wake.
 internal fn Lane.open(
@@ -251,6 +256,25 @@ internal inline fn Lane.deliver(
   @is_consumer_waiting = false
   @wakeups += 1
   Delivery { owed: @owed, to_wake: @consumer }
+}
+
+// Fails the lane in place of a producer that has gone, or will never come. Returns whom to wake.
+internal fn Lane.interrupt(edit self) -> Listener? {
+  require @has_job() or @has_producer()
+  claim @work is :idle and @is_open() == (old self).is_open()
+  claim if @is_open() {
+    @end is some(:failed(_))
+      and identical(result, if old @is_consumer_waiting { @consumer } else { none })
+  }
+
+  // The items that were delivered still come first.
+  claim @ready == old @ready and ((old self).has_job() or identical(@cargo, old @cargo))
+
+  if @has_job() { @cargo = none }
+  @work = :idle
+  if not @is_open() { return none }
+  @end = :failed(Box.of(interrupted))
+  if replace(edit @is_consumer_waiting, false) { @consumer } else { none }
 }
 
 // If the consumer has kept up, the buffers are swapped and no item is moved.
