@@ -36,4 +36,5 @@ None.
 - Naming a thread that the hub doesn't have is a panic, and so is sending more than `outlet.wanted`. A crossing whose thread has never called `run` or `serve` waits until it does.
 - A panic in a source or an operator's function ends the task's unit of work, which is the whole program unless the app has started a smaller one.
 - A stopped subscriber's stream is canceled by another call of `serve`, `subscribe` or `run` on its hub, as soon as that has a turn. If there's none, it's done by the next such call, or by `stats`. A stopped `run` counts as one whose subscriber has ended.
+- `subscribe` has a task that waits beside the subscriber. So `tasks.within` around it says `:cut_short` whenever the deadline passes, even if the subscriber wasn't waiting.
 - Sources and items move between threads, so the compiler refuses one that has a `cleanup` or holds a `net.Conn`. A source can keep a `net.MovableConn`, but then can't be copied, so it needs `serve` and `subscribe` in place of `run`.

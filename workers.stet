@@ -1,8 +1,7 @@
 // The tasks that do the hub's jobs on one thread.
 //
 // Each lane has a task to itself, so a stream that waits doesn't hold up the others on its thread.
-// These aren't `tasks.workers`, since that would copy every batch on its way through the hub, and
-// would leave a consumer waiting forever after a panic.
+// These aren't `tasks.workers`, since that would copy every batch on its way through the hub.
 import tasks
 import ./calls { Caller }
 import ./cargo { Cargo }

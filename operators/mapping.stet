@@ -62,6 +62,8 @@ pub Filtered<S: Stream> is Items, Stream {
   ) -> Status {
     var missing: Int = wanted, examined = 0
     loop {
+      invariant examined == 0 or not budget.is_spent()
+
       before = examined
       var dropped: Size = 0
       status = @upstream.sift(min(missing, max_steps), edit budget, item => {
@@ -83,3 +85,6 @@ pub Filtered<S: Stream> is Items, Stream {
 
   fn cancel(edit self, link: Link<S.Cargo>) { @upstream.cancel(link) }
 }
+
+// What proofs/budget.stet needs to see.
+pub spec fn Filtered.upstream_stream(self) -> S { @upstream }
