@@ -230,7 +230,7 @@ pub Stripe<C: Cargo> is Hub<C> {
       if not lane.has_job() { continue }
       if not @servers.is_empty() {
         // The job may have been left for this server.
-        wake_worker(lane.keys.wake)
+        wake_worker(lane.keys.job)
       } else if lane.interrupt() is some(consumer) {
         listeners.push(consumer)
       }
@@ -309,7 +309,7 @@ pub Stripe<C: Cargo> is Hub<C> {
     edit job: C?,
   ) -> Bool uses tasks {
     claim result == (@has_stopped or (@has_lost_a_server and @servers.is_empty()))
-    claim wake_worker(@lanes[lease.lane.at].keys.wake) called
+    claim wake_worker(@lanes[lease.lane.at].keys.job) called
 
     @add_lanes_through(lease.lane.at)
     wake_worker(@lanes[lease.lane.at].open(lease, consumer, run, count, edit job))

@@ -10,8 +10,9 @@ import ./cargo { Cargo }
 import ./demand { End }
 import ./hub { Lease, Run, interrupted }
 
-// The keys that wake a lane's worker when it has a job or new requests, and when it's abandoned.
-internal data Keys { wake: Notify, stop: Notify }
+// The keys that wake a lane's workers when it has a job, its producer when it has requests or news,
+// and when it's abandoned. Every call of `serve` has a worker there, so `job` can wake many.
+internal data Keys { job: Notify, wake: Notify, stop: Notify }
 
 // What follows the items that were collected. With `ended`, the lane has been closed as well, and
 // has to be released.
@@ -69,7 +70,7 @@ internal type Lane<C: Cargo> {
   claim every pub method except [open] { @consumer is none or @holder == old @holder }
 
 internal fn Lane.new() -> Lane<C> {
-  Lane { keys: Keys { wake: Notify.new(), stop: Notify.new() } }
+  Lane { keys: Keys { job: Notify.new(), wake: Notify.new(), stop: Notify.new() } }
 }
 
 internal fn Lane.is_open(self) -> Bool { @consumer is not none }
@@ -101,7 +102,7 @@ internal fn Lane.open(
   edit job: C?,
 ) -> Notify {
   require @is_free()
-  claim identical(@cargo, old job) and @work is :posted and identical(result, @keys.wake)
+  claim identical(@cargo, old job) and @work is :posted and identical(result, @keys.job)
   claim @owed == count and @is_consumer_waiting
   claim @consumer is some(own) and identical(own, consumer)
   claim @holder == lease.unit and @serial == lease.serial
@@ -114,7 +115,7 @@ internal fn Lane.open(
   @serial = lease.serial
   @holder = lease.unit
   @is_consumer_waiting = true
-  @keys.wake
+  @keys.job
 }
 
 internal fn Lane.claim(edit self, producer: UnitId) -> C? {

@@ -72,7 +72,7 @@ fn work<C: Cargo>(thread: Thread, server: Server, lane: Address) {
 
 fn next_job<C: Cargo>(server: Server, lane: Address, keys: Keys) -> Job<C>? {
   :ok(job) =
-    take keys.wake.wait_for_item(() => Hub<C>.claim(lane.stripe, lane.at, server)) else return none
+    take keys.job.wait_for_item(() => Hub<C>.claim(lane.stripe, lane.at, server)) else return none
   job
 }
 
