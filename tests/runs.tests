@@ -164,3 +164,25 @@ test "however the others end, each screen gets what it would alone, and every ru
     expect any_stream.stats().open_lanes == 0
   }
 }
+
+test "a job that was left for a run's server is taken by another if that one ends first" {
+  sim.set_max_delay(0ms)
+  closing = tasks.Notify.new()
+  simulate(
+    only: [],
+    () => run_both(
+      thread => tasks.cancel_on_wake(if thread == 1 { closing } else { tasks.Notify.new() }, () => {
+        feed(3, 1).run(thread, (edit screen) => {
+          _ = tasks.sleep(1s)
+          closing.wake_all()
+          expect tasks.limit_waits(1m, () => read_all(edit screen)) succeeds
+        })
+      }),
+      thread => feed(3, 1).run(thread, (edit screen) => {
+        _ = screen.try_next()
+        screen.cancel()
+        _ = tasks.sleep(1h)
+      }),
+    ),
+  )
+}
