@@ -273,7 +273,7 @@ internal fn Lane.interrupt(edit self) -> Listener? {
 
   if @has_job() { @cargo = none }
   @work = :idle
-  if not @is_open() { return none }
+  if @consumer is none { return none }
   @end = :failed(Box.of(interrupted))
   if replace(edit @is_consumer_waiting, false) { @consumer } else { none }
 }

@@ -103,17 +103,23 @@ test "the calls that never wait can be made by code that only uses the hub" {
 fn is_negative(number: Int) -> Bool { number < 0 }
 
 test "a deadline around a whole subscription is reported as one, and only if it passes" {
-  stream = range(0, Int.max_value()).filter(is_negative)
+  stream = range(0, 0).filter(is_negative)
   with Hub = stream.hub(1) {
     simulate(only: [], () => {
       expect tasks.within(1m, () => stream.subscribe((edit _screen) => tasks.sleep(1s)))
         == :whole(:woke)
       expect tasks.limit_waits(1m, () => stream.subscribe((edit _screen) => tasks.sleep(1h)))
         == :timed_out
-      expect tasks.limit_waits(50ms, () => stream.subscribe((edit screen) => {
-        screen.request(1)
-        screen.next()
-      })) fails CancelReason.timed_out
     })
+  }
+}
+
+test "a deadline around a whole subscription is reported as one by a read that's busy" {
+  stream = range(0, Int.max_value()).filter(is_negative)
+  with Hub = stream.hub(1) {
+    expect tasks.limit_waits(50ms, () => stream.subscribe((edit screen) => {
+      screen.request(1)
+      screen.next()
+    })) fails CancelReason.timed_out
   }
 }
