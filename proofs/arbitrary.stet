@@ -7,8 +7,7 @@ pub data Numbered { source: Int, number: Size }
 // What one pull finds and spends, and whether there was an item to spare before it.
 pub data Turn { ready: Size, steps: Size, status: Status, has_spare: Bool }
 
-// `late_pulls` counts those that began with the budget already spent.
-pub data Arbitrary { source: Int, passed_on: Size, late_pulls: Size, turns: List<Turn> }
+pub data Arbitrary { source: Int, passed_on: Size, turns: List<Turn> }
 
 pub Arbitrary is Items, Stream {
   Item = Numbered
@@ -21,7 +20,6 @@ pub Arbitrary is Items, Stream {
     emit: Emit<Numbered>,
     _link: Link<NoCargo>,
   ) -> Status {
-    if budget.is_spent() { @late_pulls += 1 }
     turn = take @turns.pop() else return :waiting
     budget.spend(turn.steps)
     for _ in 0..min(turn.ready, wanted) { emit(@next_item()) }
