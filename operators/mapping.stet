@@ -62,6 +62,7 @@ pub Filtered<S: Stream> is Items, Stream {
   ) -> Status {
     var missing: Int = wanted, examined = 0
     loop {
+      // Only its first request can come after the budget is spent.
       invariant examined == 0 or not budget.is_spent()
 
       before = examined
