@@ -319,7 +319,7 @@ pub Stripe<C: Cargo> is Hub<C> {
   }
 
   fn claim(edit self, _stripe: Int, at: u32, server: Server) -> Job<C>? {
-    run = @lanes[at].run
+    run = @lanes[at].tenancy.run
     if server.run != run and @servers.any(other => other.run == run) { return none }
     Job { cargo: try @lanes[at].claim(server.unit), run }
   }
@@ -387,7 +387,7 @@ pub Stripe<C: Cargo> is Hub<C> {
     spec at = lease.lane.at
 
     // The unit is left with no part in the lane, and a lane that it had no part in isn't touched.
-    claim if at < @lanes.size and @lanes[at].serial == lease.serial {
+    claim if at < @lanes.size and @lanes[at].tenancy.serial == lease.serial {
       not @lanes[at].involves(unit)
     }
 
@@ -397,18 +397,18 @@ pub Stripe<C: Cargo> is Hub<C> {
 
     // A lane isn't released while that lease is still using it.
     claim if result and at < @lanes.size {
-      @lanes[at].serial < lease.serial or @lanes[at].is_free()
+      @lanes[at].tenancy.serial < lease.serial or @lanes[at].is_free()
     }
 
     // The lease may not have opened its lane yet, or may have ended since it was listed.
-    serial = @lanes.get(lease.lane.at)?.serial else 0
+    serial = @lanes.get(lease.lane.at)?.tenancy.serial else 0
     if serial != lease.serial { return serial < lease.serial and lease.unit == unit }
 
     edit lane = @lanes[lease.lane.at].value
     var leftovers: C? = none
-    if lane.has_producer() and lane.producer == unit { _ = lane.interrupt() }
-    if lane.is_open() and lane.holder == unit { _ = close_lane(edit lane, edit leftovers) }
-    lane.is_free() and lane.holder == unit
+    if lane.has_producer() and lane.tenancy.producer == unit { _ = lane.interrupt() }
+    if lane.is_open() and lane.tenancy.holder == unit { _ = close_lane(edit lane, edit leftovers) }
+    lane.is_free() and lane.tenancy.holder == unit
   }
 
   fn close_boards_of(edit self, _stripe: Int, unit: UnitId) {

@@ -27,6 +27,17 @@ internal data Delivery { owed: Size, to_wake: Listener? }
 // What the worker is doing. It's `starved` when it has delivered all that was requested.
 type Work = idle | posted | producing | starved
 
+// Who is using a lane, or used it last.
+internal data Tenancy {
+  run: Run? = none,
+  // The serial number of the lease that opened it.
+  serial: Int = 0,
+  // The unit of work that has to release it: the consumer's, until that leaves it to the
+  // producer's.
+  holder: UnitId? = none,
+  producer: UnitId? = none,
+}
+
 internal type Lane<C: Cargo> {
   // The job until it's claimed, and after that a buffer that holds `ready` items or else spent
   // ones.
@@ -39,13 +50,8 @@ internal type Lane<C: Cargo> {
   pub readonly wakeups: Int = 0,
   pub readonly consumer: Listener? = none,
   pub readonly keys: Keys,
-  pub readonly run: Run? = none,
-  // The serial number of the last lease that opened it.
-  pub readonly serial: Int = 0,
-  // The unit of work that has to release it: the consumer's, until that leaves it to the
-  // producer's.
-  pub readonly holder: UnitId? = none,
-  pub readonly producer: UnitId? = none,
+  // This is boxed, since a larger lane is slower for two threads to pass back and forth.
+  pub readonly tenancy: Box<Tenancy> = Box.of(Tenancy {}),
 }
   // Neither side is left waiting for what's already here.
   claim if @is_consumer_waiting { @ready == 0 and @end is none }
@@ -67,7 +73,9 @@ internal type Lane<C: Cargo> {
   claim every pub method except [open] { @consumer is none or identical(@consumer, old @consumer) }
 
   // A lane changes hands only when it's abandoned, so a janitor closes none of another unit's.
-  claim every pub method except [open] { @consumer is none or @holder == old @holder }
+  claim every pub method except [open] {
+    @consumer is none or @tenancy.holder == old @tenancy.holder
+  }
 
 internal fn Lane.new() -> Lane<C> {
   Lane { keys: Keys { job: Notify.new(), wake: Notify.new(), stop: Notify.new() } }
@@ -89,7 +97,7 @@ internal fn Lane.has_producer(self) -> Bool { @work is :producing | :starved }
 
 // Whether `unit` is its consumer or its producer.
 internal spec fn Lane.involves(self, unit: UnitId) -> Bool {
-  (@is_open() and @holder == unit) or (@has_producer() and @producer == unit)
+  (@is_open() and @tenancy.holder == unit) or (@has_producer() and @tenancy.producer == unit)
 }
 
 // Takes the job, and requests `count` items for a consumer that now waits. Returns whom to wake.
@@ -105,15 +113,15 @@ internal fn Lane.open(
   claim identical(@cargo, old job) and @work is :posted and identical(result, @keys.job)
   claim @owed == count and @is_consumer_waiting
   claim @consumer is some(own) and identical(own, consumer)
-  claim @holder == lease.unit and @serial == lease.serial
+  claim @tenancy.holder == lease.unit and @tenancy.serial == lease.serial
 
   swap(edit @cargo, edit job)
   @owed = count
   @work = :posted
   @consumer = consumer
-  @run = run
-  @serial = lease.serial
-  @holder = lease.unit
+  @tenancy.run = run
+  @tenancy.serial = lease.serial
+  @tenancy.holder = lease.unit
   @is_consumer_waiting = true
   @keys.job
 }
@@ -130,7 +138,7 @@ internal fn Lane.claim(edit self, producer: UnitId) -> C? {
 
   if @work is not :posted { return none }
   @work = :producing
-  @producer = producer
+  @tenancy.producer = producer
   @cargo.take()
 }
 
@@ -196,14 +204,14 @@ internal fn Lane.close(edit self, edit leftovers: C?) -> Closing {
     result is :interrupt(key) and identical(key, @keys.stop)
   }
 
-  claim @holder == if @is_free() { old @holder } else { @producer }
+  claim @tenancy.holder == if @is_free() { old @tenancy.holder } else { @tenancy.producer }
 
   leftovers = @cargo.take()
   @consumer = none
   @ready = 0
   @end = none
   if @work is :producing | :starved {
-    @holder = @producer
+    @tenancy.holder = @tenancy.producer
     return :interrupt(@keys.stop)
   }
 
