@@ -1,7 +1,7 @@
 # Notes
 
 ## Open questions about the spec
-None.
+- Should a timeout fire on a late read that finds its stream still going through items, such as a filter's or a `concat_map`'s outer ones? That stream may only be late because nobody was reading it, so rule 10 wins and it gets more time (see below). The price is that a screen whose reads are always more than the limit apart never times out a stream that keeps dropping items.
 
 ## Rules that must always hold
 1. I never receive more items than I requested.
@@ -13,6 +13,8 @@ None.
 7. If I've requested an item that a source has produced, I get it. Nothing stays asleep with work to do.
 8. However a screen ends, all of its sources are released, each just once, and no other screen's items or end change.
 9. I never wait on a thread that has stopped serving.
+10. A timeout never comes until its stream has been asked for an item and has given none for the whole limit. Being slow to ask never causes one.
+11. A retry or a fallback has at most one stream open at a time, and passes on nothing more from one that it has given up.
 
 ## Other rules that a user would notice
 - Nothing starts until the subscriber first reads. From then on, each crossing fills its buffer whether or not anything has been requested.
@@ -29,6 +31,11 @@ None.
 - A zip ends as its shorter side does, and drops the other side's unpaired items and any failure behind them. If it finds both ends together, a failure wins over a completion.
 - In `concat_map`, the outer stream's failure comes after the expansions of all the items before it, and an expansion that was started early keeps its failure until its turn.
 - Of the outer items that a switch finds ready together, up to about a thousand in one read, it expands only the last. It keeps reading its outer stream even when nothing is requested. That stream's failure ends the switch at once, and a replaced source's failure is dropped.
+- A retry and a fallback need no request to go on to their next stream. A pause begins at the read that finds the failure, and the next attempt is made by the first read after it.
+- A stream that's given up is canceled before the next is made. Its source hears of that on its own thread, so it may still be leaving `fetch` when the next one begins.
+- Any failure with the code "interrupted" is passed on, without a call of the retry's test or the fallback's function. On a stopped hub, every pause ends with it, even one of 0.
+- A timeout comes only in a read that asks its stream for an item. A crossing, a switch and a `concat_map` ask for items before the subscriber does, so they start the clock of a timeout above them.
+- If a read comes after a timeout's limit, and finds that the stream had work waiting but no item yet, the clock runs on for as long as that read was late, up to the limit. That happens once, except that a read that's a whole limit late starts the clock afresh.
 - A `run` counts as going from when it's called on thread 0 until its subscriber ends, and one that begins after the last has ended finds the hub stopped. `run` doesn't wait for plain `subscribe` calls. It does wait for every other `run`, so a subscriber opens a screen of its own with `subscribe`.
 - A screen's crossings are run by its own calls of `run`, which are matched across threads by the order in which each thread made them. A plain `subscribe`'s are run by a plain `serve`. On a thread that has no such call, any other takes them.
 - If a call of `serve` or `run` ends in any way, or the hub is stopped, the crossings that it was running fail with the code "interrupted". A stopped hub can't be started again.
