@@ -10,6 +10,7 @@ import ./hub { Hub, Lanes, Stats }
 import ./janitor { Janitor }
 import ./operators/concatenating
 import ./operators/crossing
+import ./operators/falling_back
 import ./operators/fetching
 import ./operators/mapping
 import ./operators/merging
@@ -29,6 +30,9 @@ Failure is Shown {
     if @message.is_empty() { @code } else { "{@code}: {@message}" }
   }
 }
+
+// Whether a hub or a thread has stopped, so that no other stream should be tried.
+internal fn Failure.is_interruption(self) -> Bool { @code == hub.interrupted.code }
 
 // How a stream ended. The box keeps a Status small enough to be returned in registers.
 internal type End = complete | failed(Box<Failure>)
@@ -128,6 +132,9 @@ pub type Zipped<A: Stream, B: Stream> = zipping.Zipped<A, B>
 pub type Concatenated<S: Stream, Inner: Stream> = concatenating.Concatenated<S, Inner>
 pub type Switched<S: Stream, Inner: Stream> = switching.Switched<S, Inner>
 
+pub type WithFallback<S: Stream, Second: Stream + Items of S.Item> =
+  falling_back.WithFallback<S, Second>
+
 // A stream that's either `:left(a)` or `:right(b)`, for a function that chooses between two types.
 pub type OneOf<A: Stream, B: Stream + Items of A.Item> = one_of.OneOf<A, B>
 
@@ -217,6 +224,15 @@ pub fn Stream.switch_map<Inner: Stream>(
   take expand: fn(Self.Item) -> Inner,
 ) -> Switched<Self, Inner> {
   switching.Switched.new(self, expand)
+}
+
+// Passes on this stream's items. If it then fails, it's released, and the stream that `replacement`
+// makes of the failure takes over. The failure "interrupted" is never replaced.
+pub fn Stream.fallback<Second: Stream + Items of Self.Item>(
+  take self,
+  take replacement: fn(Failure) -> Second,
+) -> WithFallback<Self, Second> {
+  falling_back.WithFallback.new(self, replacement)
 }
 
 // What a subscriber receives. A stream gives any number of items, and then at most one of the

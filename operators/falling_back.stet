@@ -1,0 +1,47 @@
+// Fallback: a second stream takes over if the first one fails.
+import ../budget { Budget }
+import ../cargo { Either, Link }
+import ../demand { Emit, Failure, Items, OneOf, Status, Stream }
+
+pub type WithFallback<S: Stream, Second: Stream + Items of S.Item> {
+  current: OneOf<S, Second>,
+  replacement: fn(Failure) -> Second,
+}
+
+pub fn WithFallback.new(
+  take first: S,
+  take replacement: fn(Failure) -> Second,
+) -> WithFallback<S, Second> {
+  WithFallback { current: :left(first), replacement }
+}
+
+pub WithFallback<S: Stream, Second: Stream + Items of S.Item> is Items, Stream {
+  Item = S.Item
+  Cargo = Either<S.Cargo, Second.Cargo>
+
+  // What the first stream leaves of the request is passed to the second.
+  fn pull(
+    edit self,
+    wanted: Size,
+    edit budget: Budget,
+    emit: Emit<S.Item>,
+    link: Link<Either<S.Cargo, Second.Cargo>>,
+  ) -> Status {
+    var missing: Int = wanted
+    status = @current.pull(wanted, edit budget, item => {
+      missing -= 1
+      emit(item)
+    }, link)
+
+    :ended(:failed(failure)) = status else return status
+    if @current is :right(_) or failure.is_interruption() { return status }
+
+    @current.cancel(link)
+    @current = :right(@replacement(failure.value))
+    budget.spend(1)
+    if budget.is_spent() { return :ready }
+    @current.pull(missing, edit budget, emit, link)
+  }
+
+  fn cancel(edit self, link: Link<Either<S.Cargo, Second.Cargo>>) { @current.cancel(link) }
+}
