@@ -1,12 +1,13 @@
 // What streams ask of the hub. Each call makes its changes under one lock at a time.
 import tasks { Notify, UnitId }
+import ./alarms { Alarm, Alarms }
 import ./board { Listener }
 import ./cargo { Cargo }
 import ./demand { End, Thread }
 import ./hub { Address, Hub, Run, Server, Stats }
 import ./lane { Collection }
 
-// A call from a merge or an end of a lane. Each comes with a cargo, which the hub may exchange.
+// A call from an operator or an end of a lane. Each comes with a cargo, which the hub may exchange.
 //
 // - `open`: the cargo is a job for that thread, which may deliver that many items.
 // - `request`: the producer may deliver that many more items.
@@ -14,8 +15,10 @@ import ./lane { Collection }
 //   any.
 // - `close`: the cargo is set to whatever the lane held.
 // - `deliver`: the cargo holds that many items, and comes back with only spent ones.
+// - `set_alarm`: the stream has news at that time, unless it clears the alarm first.
+// - `ring_alarms`, `time_to_alarm`: a producer makes these before it pulls, and before it waits.
 //
-// A lane or a board that's opened with no listener reports to the calling task.
+// A lane, a board or an alarm that's given no listener reports to the calling task.
 internal type Call =
   | open(Thread, Size, Listener?)
   | request(Address, Size)
@@ -25,6 +28,11 @@ internal type Call =
   | open_board(Listener?)
   | read_board(Address)
   | close_board(Address)
+  | read_clock
+  | set_alarm(MonotonicTime, Listener?)
+  | clear_alarm(Alarm)
+  | ring_alarms
+  | time_to_alarm
 
 // - `opened`: the new lane, and whether the hub or its thread has stopped.
 // - `collected`: how many items have come, and what follows them.
@@ -37,13 +45,17 @@ internal type Reply =
   | closed
   | board(Address)
   | posted(List<u32>)
+  | time(MonotonicTime)
+  | alarm(Alarm)
+  | time_left(Duration)
 
-// The key that the calling task waits on, its unit of work, and the `run` that it's working for.
-internal data Caller { key: Notify, unit: UnitId, run: Run? = none }
+// The key that the calling task waits on, its unit of work, the `run` that it's working for, and
+// the alarms that its streams have set.
+internal data Caller { key: Notify, unit: UnitId, run: Run? = none, alarms: Alarms = Alarms.new() }
 
 // `wake` wakes the tasks that wait on a key.
 internal inline fn answer<C: Cargo>(
-  caller: Caller,
+  edit caller: Caller,
   wake: fn(Notify),
   take call: Call,
   edit cargo: C?,
@@ -101,16 +113,44 @@ internal inline fn answer<C: Cargo>(
       Hub<C>.close_board(board.stripe, board.at)
       :done
     }
+    :read_clock => :time(C.now() else panic("a stream that has a timer says so in its cargo"))
+    :set_alarm(due, listener) => :alarm(caller.alarms.set(due, listener else :task(caller.key)))
+    :clear_alarm(alarm) => {
+      caller.alarms.clear(alarm)
+      :done
+    }
+    :ring_alarms => {
+      ring_alarms<C>(edit caller.alarms)
+      :done
+    }
+    :time_to_alarm => :time_left(time_to_alarm<C>(caller.alarms))
   }
+}
+
+// Has the merges look again at each input whose alarm is due. Their task is the caller, which is
+// about to pull them, so it isn't woken.
+internal inline fn ring_alarms<C: Cargo>(edit alarms: Alarms) {
+  if alarms.next_due() is none { return }
+  now = C.now() else return
+  while alarms.take_due(now) is some(listener) {
+    tell<C>(listener, _ => {})
+  }
+}
+
+// How long a reader may wait, if nothing wakes it.
+internal inline fn time_to_alarm<C: Cargo>(alarms: Alarms) -> Duration {
+  due = alarms.next_due() else return forever
+  now = C.now() else return forever
+  max(due - now, 0s)
 }
 
 // A subscriber's wakes go through the hub, so that `try_next` and `cancel` use no other port.
 internal inline fn answer_subscriber<C: Cargo>(
-  caller: Caller,
+  edit caller: Caller,
   take call: Call,
   edit cargo: C?,
 ) -> Reply {
-  answer(caller, key => Hub<C>.wake(0, key), call, edit cargo)
+  answer(edit caller, key => Hub<C>.wake(0, key), call, edit cargo)
 }
 
 // Passes news down through the merges on its way, to the task that reads them.

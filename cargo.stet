@@ -17,6 +17,10 @@ pub trait Cargo: Owned {
 
   // Does the job that this cargo holds, which is to be the producer of `lane`.
   concurrent produce(edit self, lane: Address, wake: Notify, link: Link<Self>)
+
+  // Reads the clock, if the graph has a timer. The type decides, so that an app whose graphs have
+  // none doesn't reach Clock, needn't grant it, and pays nothing for alarms.
+  internal concurrent nonblocking now() -> MonotonicTime? { none }
 }
 
 // The cargo of a stream that has no crossings. It's never sent.
@@ -52,6 +56,8 @@ pub GraphCargo<S: Stream> is Cargo {
   fn produce(edit self, lane: Address, wake: Notify, link: Link<GraphCargo<S>>) {
     @inner.produce(lane, wake, (call, edit cargo) => call_hub<S>(link, call, edit cargo))
   }
+
+  inline fn now() -> MonotonicTime? { S.Cargo.now() }
 }
 
 internal inline fn call_hub<S: Stream>(
@@ -83,6 +89,8 @@ pub Either<A: Cargo, B: Cargo> is Cargo {
         job.produce(lane, wake, (call, edit cargo) => call_right(link, call, edit cargo))
     }
   }
+
+  inline fn now() -> MonotonicTime? { A.now() else B.now() }
 }
 
 internal inline fn call_left<A: Cargo, B: Cargo>(

@@ -1,8 +1,9 @@
 import cores
+import sim
 import tasks
 import ./demand {
-  BatchSize, Failure, Fetched, GraphCargo, Items, Outlet, Progress, Source, Stream, Subscription,
-  Thread, from_source, unlimited,
+  BatchSize, Failure, Fetched, GraphCargo, Items, Outlet, Progress, Signal, Source, Stream,
+  Subscription, Thread, from_source, unlimited,
 }
 import ./hub { Hub }
 
@@ -85,6 +86,34 @@ pub fn collect<S: Copy + Stream of Copy>(
       _ = tasks.sleep(1s)
       expect stream.stats().open_lanes == 0 and open_boards(stream) == 0
       received
+    })
+  }
+}
+
+// The signals of a stream, each with the milliseconds from the first read until it came.
+pub type Timeline<T> = List<(Int, Signal<T>)>
+
+// Requests everything, and keeps reading until the end.
+pub fn read_timed<S: Stream>(edit subscription: Subscription<S>) -> Timeline<S.Item> {
+  start = Clock.monotonic()
+  var timeline = Timeline<S.Item>()
+  subscription.request(unlimited)
+  while take subscription.next() is some(signal) {
+    timeline.push(((Clock.monotonic() - start).ms(), signal))
+  }
+
+  timeline
+}
+
+// Runs a stream with no task ever late, and expects it to leave no lane or board open.
+pub fn timeline<S: Copy + Stream of Copy>(stream: S) -> Timeline<S.Item> {
+  sim.set_max_delay(0ms)
+  with Hub = stream.hub(thread_count) {
+    run(stream, (edit subscription) => {
+      signals = read_timed(edit subscription)
+      _ = tasks.sleep(1s)
+      expect stream.stats().open_lanes == 0 and open_boards(stream) == 0
+      signals
     })
   }
 }

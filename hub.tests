@@ -10,11 +10,8 @@ Batch is Cargo {
 
 fn call(take call: Call, take numbers: List<Int> = []) -> (Reply, List<Int>) {
   var cargo: Batch? = Batch { numbers }
-  reply = calls.answer_subscriber(
-    Caller { key: Notify.new(), unit: tasks.current_unit() },
-    call,
-    edit cargo,
-  )
+  var caller = Caller { key: Notify.new(), unit: tasks.current_unit() }
+  reply = calls.answer_subscriber(edit caller, call, edit cargo)
   (reply, cargo?.numbers else [])
 }
 

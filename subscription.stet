@@ -68,7 +68,7 @@ pub fn Subscription.request(edit self, count: Size) {
 pub fn Subscription.cancel(edit self) uses Hub {
   claim @is_over and @outstanding == old @outstanding
 
-  @input.cancel((call, edit cargo) => answer<S>(@caller, call, edit cargo))
+  @input.cancel((call, edit cargo) => answer<S>(edit @caller, call, edit cargo))
   @is_over = true
 }
 
@@ -140,7 +140,10 @@ inline fn Subscription.wait_for_items(edit self, max_items: BatchSize, emit: Emi
     if @outstanding == 0 or status is :ended(_) { return @yield() }
 
     // A pull never waits, so no wake since it began can be missed.
-    if status is :waiting { _ = @caller.key.wait() }
+    if status is :waiting {
+      _ = @caller.key.wait(calls.time_to_alarm<GraphCargo<S>>(@caller.alarms))
+    }
+
     @yield()
   }
 }
@@ -157,21 +160,22 @@ fn Subscription.yield(edit self) {
 inline fn Subscription.pull(edit self, max_items: BatchSize, emit: Emit<S.Item>) -> Status {
   proved require not @is_over
 
+  calls.ring_alarms<GraphCargo<S>>(edit @caller.alarms)
   var budget = Budget.new()
   status = @input.pull(
     min(max_items, @outstanding),
     edit budget,
     emit,
-    (call, edit cargo) => answer<S>(@caller, call, edit cargo),
+    (call, edit cargo) => answer<S>(edit @caller, call, edit cargo),
   )
 
   if budget.spent > max_steps_without_yield { @items_until_yield = 0 }
   status
 }
 
-inline fn answer<S: Stream>(caller: Caller, take call: Call, edit cargo: S.Cargo?) -> Reply {
+inline fn answer<S: Stream>(edit caller: Caller, take call: Call, edit cargo: S.Cargo?) -> Reply {
   call_hub<S>(
-    (sent, edit graph) => calls.answer_subscriber(caller, sent, edit graph),
+    (sent, edit graph) => calls.answer_subscriber(edit caller, sent, edit graph),
     call,
     edit cargo,
   )

@@ -79,9 +79,9 @@ fn next_job<C: Cargo>(server: Server, lane: Address, keys: Keys) -> Job<C>? {
 // Does one job, and returns false if its lane was closed before the end could be delivered.
 fn produce<C: Cargo>(take job: Job<C>, server: Server, lane: Address, keys: Keys) -> Bool {
   var is_open = true
-  caller = Caller { key: keys.wake, unit: server.unit, run: job.run }
+  var caller = Caller { key: keys.wake, unit: server.unit, run: job.run }
   job.cargo.produce(lane, keys.wake, (call, edit cargo) => {
-    reply = calls.answer(caller, tasks.Notify.wake_all, call, edit cargo)
+    reply = calls.answer(edit caller, tasks.Notify.wake_all, call, edit cargo)
     if reply is :closed { is_open = false }
     reply
   })

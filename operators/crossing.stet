@@ -153,6 +153,8 @@ pub Parcel<S: Stream> is Cargo {
       :items(_) => panic("a worker claims only jobs")
     }
   }
+
+  inline fn now() -> MonotonicTime? { S.Cargo.now() }
 }
 
 // Pulls and delivers until the stream ends, the lane is closed or the task is canceled.
@@ -172,6 +174,7 @@ inline fn Producer.pump(edit self, lane: Address, wake: Notify, link: Link<Parce
   most = half(@buffer)
   while not tasks.is_canceled() {
     wanted = min(owed, most)
+    _ = send(link, :ring_alarms, none)
     var budget = Budget.new()
     status = @input.fill(
       wanted,
@@ -187,7 +190,7 @@ inline fn Producer.pump(edit self, lane: Address, wake: Notify, link: Link<Parce
     if count == 0 and status is not :ended(_) {
       // A pull that's left waiting hasn't let other tasks run, and with nothing owed, nor has this
       // loop since its last delivery. So a wake from upstream or for a request can't be missed.
-      if status is :waiting { _ = wake.wait() }
+      if status is :waiting { _ = wake.wait(time_to_alarm(link)) }
       if not pacer.tick() { return false }
     }
 
@@ -199,6 +202,11 @@ inline fn Producer.pump(edit self, lane: Address, wake: Notify, link: Link<Parce
   }
 
   false
+}
+
+fn time_to_alarm<S: Stream>(link: Link<Parcel<S>>) -> Duration {
+  :time_left(time) = send(link, :time_to_alarm, none) else panic("a reader knows its alarms")
+  time
 }
 
 inline fn send<S: Stream>(

@@ -2,7 +2,7 @@
 //
 // Each input is asked only for what the ones before it didn't supply. So it never gets more than
 // was requested, and needs no buffer of its own. An input that has nothing is passed over until one
-// of its lanes posts it on the merge's board.
+// of its lanes or alarms posts it on the merge's board.
 import ../budget { Budget }
 import ../calls { Call }
 import ../cargo { Link }
@@ -157,6 +157,7 @@ inline fn for_input(take call: Call, board: Address, at: Size) -> Call {
   match call {
     :open(thread, count, none) => :open(thread, count, :merge(board, u32(at)))
     :open_board(none) => :open_board(:merge(board, u32(at)))
+    :set_alarm(due, none) => :set_alarm(due, :merge(board, u32(at)))
     else => call
   }
 }

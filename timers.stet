@@ -1,0 +1,36 @@
+// How an operator reads the clock and sets an alarm, through its link.
+import tasks { Notify }
+import ./alarms { Alarm }
+import ./calls { Call, Reply }
+import ./cargo { Cargo, Link }
+import ./hub { Address }
+
+// The cargo of an operator that has a timer, beside that of its input. It's never sent.
+pub type Timing {}
+
+pub Timing is Cargo {
+  fn absorb(edit self, edit _later: Timing) {}
+  fn produce(edit self, _lane: Address, _wake: Notify, _link: Link<Timing>) {}
+  fn now() -> MonotonicTime? uses Clock { Clock.monotonic() }
+}
+
+internal fn read_clock<C: Owned>(link: Link<C>) -> MonotonicTime {
+  :time(now) = ask(link, :read_clock) else panic("the clock can always be read")
+  now
+}
+
+// A stream that says it's waiting is pulled again at `due`. It has to clear the alarm once it has
+// no more use for it, and at the latest when it's canceled.
+internal fn set_alarm<C: Owned>(link: Link<C>, due: MonotonicTime) -> Alarm {
+  :alarm(alarm) = ask(link, :set_alarm(due, none)) else panic("an alarm can always be set")
+  alarm
+}
+
+internal fn clear_alarm<C: Owned>(link: Link<C>, alarm: Alarm) {
+  _ = ask(link, :clear_alarm(alarm))
+}
+
+inline fn ask<C: Owned>(link: Link<C>, take call: Call) -> Reply {
+  var cargo: C? = none
+  link(call, edit cargo)
+}
