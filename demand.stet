@@ -16,6 +16,7 @@ import ./operators/mapping
 import ./operators/merging
 import ./operators/one_of
 import ./operators/switching
+import ./operators/timing_out
 import ./operators/values
 import ./operators/zipping
 import ./subscription
@@ -131,6 +132,7 @@ pub type Merged<S: Stream> = merging.Merged<S>
 pub type Zipped<A: Stream, B: Stream> = zipping.Zipped<A, B>
 pub type Concatenated<S: Stream, Inner: Stream> = concatenating.Concatenated<S, Inner>
 pub type Switched<S: Stream, Inner: Stream> = switching.Switched<S, Inner>
+pub type Timed<S: Stream> = timing_out.Timed<S>
 
 pub type WithFallback<S: Stream, Second: Stream + Items of S.Item> =
   falling_back.WithFallback<S, Second>
@@ -233,6 +235,13 @@ pub fn Stream.fallback<Second: Stream + Items of Self.Item>(
   take replacement: fn(Failure) -> Second,
 ) -> WithFallback<Self, Second> {
   falling_back.WithFallback.new(self, replacement)
+}
+
+// Cancels this stream and fails with the code "timeout" if it's asked for an item, and gives none
+// for `limit`. An item or an end that's ready when it's read always wins. A negative limit counts
+// as 0.
+pub fn Stream.timeout(take self, limit: Duration) -> Timed<Self> {
+  timing_out.Timed.new(self, limit)
 }
 
 // What a subscriber receives. A stream gives any number of items, and then at most one of the
