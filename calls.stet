@@ -17,6 +17,8 @@ import ./lane { Collection }
 // - `deliver`: the cargo holds that many items, and comes back with only spent ones.
 // - `set_alarm`: the stream has news at that time, unless it clears the alarm first.
 // - `ring_alarms`, `time_to_alarm`: a producer makes these before it pulls, and before it waits.
+// - `look_for_stop`: the reply is `stopped` if the hub is. If it's stopped later, whoever listens
+//   to an open board is told.
 //
 // A lane, a board or an alarm that's given no listener reports to the calling task.
 internal type Call =
@@ -33,6 +35,7 @@ internal type Call =
   | clear_alarm(Alarm)
   | ring_alarms
   | time_to_alarm
+  | look_for_stop
 
 // - `opened`: the new lane, and whether the hub or its thread has stopped.
 // - `collected`: how many items have come, and what follows them.
@@ -48,6 +51,7 @@ internal type Reply =
   | time(MonotonicTime)
   | alarm(Alarm)
   | time_left(Duration)
+  | stopped
 
 // The key that the calling task waits on, its unit of work, the `run` that it's working for, and
 // the alarms that its streams have set.
@@ -124,6 +128,7 @@ internal inline fn answer<C: Cargo>(
       :done
     }
     :time_to_alarm => :time_left(time_to_alarm<C>(caller.alarms))
+    :look_for_stop => if Hub<C>.is_stopped(0) { :stopped } else { :done }
   }
 }
 
@@ -168,7 +173,8 @@ internal fn tell_all<C: Cargo>(listeners: [Listener]) {
   for listener in listeners { tell<C>(listener, key => Hub<C>.wake(0, key)) }
 }
 
-// Nobody is woken until every stripe has stopped.
+// Nobody is woken until every stripe has stopped. The first stripe stops first, so a board that was
+// open before that is among those that are told.
 internal fn stop<C: Cargo>() {
   var listeners = List<Listener>()
   for stripe in 0..Hub<C>.stripe_count(0) { listeners.append(Hub<C>.stop(stripe)) }

@@ -15,6 +15,7 @@ import ./operators/fetching
 import ./operators/mapping
 import ./operators/merging
 import ./operators/one_of
+import ./operators/retrying
 import ./operators/switching
 import ./operators/timing_out
 import ./operators/values
@@ -132,6 +133,7 @@ pub type Merged<S: Stream> = merging.Merged<S>
 pub type Zipped<A: Stream, B: Stream> = zipping.Zipped<A, B>
 pub type Concatenated<S: Stream, Inner: Stream> = concatenating.Concatenated<S, Inner>
 pub type Switched<S: Stream, Inner: Stream> = switching.Switched<S, Inner>
+pub type Retried<S: Stream> = retrying.Retried<S>
 pub type Timed<S: Stream> = timing_out.Timed<S>
 
 pub type WithFallback<S: Stream, Second: Stream + Items of S.Item> =
@@ -236,6 +238,26 @@ pub fn Stream.fallback<Second: Stream + Items of Self.Item>(
 ) -> WithFallback<Self, Second> {
   falling_back.WithFallback.new(self, replacement)
 }
+
+// The items of the streams that `attempt` makes, one after another until one completes. It's given
+// the attempt's number, from 1, and how many items have been passed on so far.
+//
+// An attempt that fails is released, and the next is made after a pause. Each pause is twice the
+// one before, but at most `longest_pause`, and a negative time counts as 0. An item starts the
+// pauses and the count of retries afresh. A failure is passed on at once if there have been
+// `max_retries` in a row, which may be `unlimited`, if it isn't worth retrying, or if it's
+// "interrupted". Stopping the hub ends a pause with that failure.
+pub fn retry<S: Stream>(
+  take attempt: fn(Int, Int) -> S,
+  max_retries: Size,
+  first_pause: Duration,
+  longest_pause: Duration,
+  take is_worth_retrying: fn(Failure) -> Bool = any_failure,
+) -> Retried<S> {
+  retrying.Retried.new(attempt, max_retries, first_pause, longest_pause, is_worth_retrying)
+}
+
+fn any_failure(_failure: Failure) -> Bool { true }
 
 // Cancels this stream and fails with the code "timeout" if it's asked for an item, and gives none
 // for `limit`. An item or an end that's ready when it's read always wins. A negative limit counts

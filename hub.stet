@@ -204,8 +204,12 @@ pub Stripe<C: Cargo> is Hub<C> {
       if lane.consumer is some(consumer) { result.has(consumer) }
     }
 
+    claim every board in @boards {
+      if board.listener is some(listener) { result.has(listener) }
+    }
+
     @has_stopped = true
-    var listeners = @lanes.filter_map(lane => lane.consumer)
+    var listeners = @all_listeners()
     if @desk is some(desk) { listeners.push(:task(desk.bells.stopped)) }
     listeners
   }
@@ -241,9 +245,7 @@ pub Stripe<C: Cargo> is Hub<C> {
 
   fn servers(self, _stripe: Int) -> List<Server> { @servers }
 
-  fn listeners(self, _stripe: Int) -> List<Listener> {
-    @lanes.filter_map(lane => lane.consumer) + @boards.filter_map(board => board.listener)
-  }
+  fn listeners(self, _stripe: Int) -> List<Listener> { @all_listeners() }
 
   fn sign_in(edit self, _stripe: Int) -> (Notify, EndWake) uses tasks {
     roster_of(edit @roster).sign_in()
@@ -442,6 +444,10 @@ fn close_lane<C: Cargo>(edit lane: Lane<C>, edit leftovers: C?) -> Closing {
   closing = lane.close(edit leftovers)
   if closing is :interrupt(producer) { wake_worker(producer) }
   closing
+}
+
+fn Stripe.all_listeners(self) -> List<Listener> {
+  @lanes.filter_map(lane => lane.consumer) + @boards.filter_map(board => board.listener)
 }
 
 fn Stripe.free_board(edit self, at: u32) {

@@ -30,7 +30,7 @@ internal fn clear_alarm<C: Owned>(link: Link<C>, alarm: Alarm) {
   _ = ask(link, :clear_alarm(alarm))
 }
 
-inline fn ask<C: Owned>(link: Link<C>, take call: Call) -> Reply {
+internal inline fn ask<C: Owned>(link: Link<C>, take call: Call) -> Reply {
   var cargo: C? = none
   link(call, edit cargo)
 }
