@@ -1,11 +1,13 @@
 import cores
 import sim
 import tasks
+import ./alarms { Alarm }
+import ./calls { Call, Reply }
 import ./demand {
   BatchSize, Failure, Fetched, GraphCargo, Items, Outlet, Progress, Signal, Source, Stream,
   Subscription, Thread, from_source, unlimited,
 }
-import ./hub { Hub }
+import ./hub { Address, Hub }
 
 pub const broken = Failure { code: "broken" }
 
@@ -115,6 +117,16 @@ pub fn timeline<S: Copy + Stream of Copy>(stream: S) -> Timeline<S.Item> {
       expect stream.stats().open_lanes == 0 and open_boards(stream) == 0
       signals
     })
+  }
+}
+
+// Stands in for a hub that never has news, and whose clock stands still.
+pub fn answer_quietly<C>(take call: Call, edit _cargo: C?) -> Reply {
+  match call {
+    :open_board(_) => :board(Address { stripe: 0, at: 0 })
+    :read_clock => :time(MonotonicTime.distant_past())
+    :set_alarm(due, _) => :alarm(Alarm { due, serial: 0 })
+    else => :posted([])
   }
 }
 

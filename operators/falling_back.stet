@@ -40,7 +40,10 @@ pub WithFallback<S: Stream, Second: Stream + Items of S.Item> is Items, Stream {
     @current = :right(@replacement(failure.value))
     budget.spend(1)
     if budget.is_spent() { return :ready }
-    @current.pull(missing, edit budget, emit, link)
+    second = @current.pull(missing, edit budget, emit, link)
+
+    // A pull of 0 doesn't show that it has no items.
+    if second is :waiting and missing < wanted { :ready } else { second }
   }
 
   fn cancel(edit self, link: Link<Either<S.Cargo, Second.Cargo>>) { @current.cancel(link) }

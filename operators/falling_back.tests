@@ -1,5 +1,7 @@
 import tasks
-import ../demand { Fetched, Listed, Outlet, Progress, Source, from_list, from_source, range }
+import ../demand {
+  Fetched, Listed, Outlet, Progress, Source, from_list, from_source, merge_all, range,
+}
 import ../helpers {
   Flood, Received, RequestLog, Requests, Script, collect, run, scripted, thread_count,
 }
@@ -77,6 +79,11 @@ test "a fallback takes over what's still requested, and its own failure is the e
       expect screen.next() == :failed(Failure { code: "b" })
     })
   }
+}
+
+test "a merge reads on if the first stream's last item used up the request" {
+  stream = merge_all([from_list([1], Failure { code: "a" }).fallback(backup)])
+  expect collect(stream, 1).items == [1, 10, 11, 12]
 }
 
 test "a stream that completes or is interrupted isn't replaced" {

@@ -82,6 +82,8 @@ pub Retried<S: Stream> is Items, Stream {
         (call, edit cargo) => call_left(link, call, edit cargo),
       )
 
+      // If an earlier attempt used up the request, a pull of 0 doesn't show that it has no items.
+      if status is :waiting and missing < wanted { return :ready }
       :ended(:failed(failure)) = status else return status
       if failure.is_interruption() or not @is_worth_retrying(failure.value) { return status }
       length = @backoff.next_pause() else return status

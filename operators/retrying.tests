@@ -42,6 +42,11 @@ test "with no retries, the first failure is passed on" {
     == Received { items: [(1, 1, 0), (2, 1, 0), (3, 1, 0)], failure: broken }
 }
 
+test "a merge reads on if an attempt's last item used up the request" {
+  expect collect(merge_all([retry(resumed_feed, 1, 0s, 0s)]), 1).items.map(item => item.0)
+    == numbers(1, 11)
+}
+
 // Logs the milliseconds since `start`, and fails at once.
 data Refusal { attempt: Int, start: MonotonicTime }
 

@@ -1,6 +1,6 @@
 // Streams of different types never share a hub, whichever operator it is that they differ by.
 import tasks
-import ../demand { Range, Stream, merge_all, range }
+import ../demand { Crossed, Failure, Range, Stream, merge_all, range, retry }
 import ../helpers { read_all }
 import ../hub { Hub }
 
@@ -9,6 +9,12 @@ fn doubled(number: Int) -> Int { number * 2 }
 fn is_odd(number: Int) -> Bool { number % 2 == 1 }
 
 fn count_to(count: Int) -> Range { range(0, count) }
+
+fn nothing(_failure: Failure) -> Range { range(0, 0) }
+
+fn feed_from(_attempt: Int, passed_on: Int) -> Crossed<Range> {
+  range(passed_on, 9).on_thread(0, 2)
+}
 
 fn expect_to_complete<S: Copy + Stream of Copy>(stream: S) {
   stream.run(0, (edit own) => expect read_all(edit own).failure is none)
@@ -24,6 +30,9 @@ test "each type of stream still completes after the hubs of the others have stop
   zipped = feed.zip(range(0, 9))
   expanded = feed.concat_map(count_to)
   switched = feed.switch_map(count_to)
+  replaced = feed.fallback(nothing)
+  retried = retry(feed_from, 1, 1s, 1s)
+  timed = feed.timeout(1h)
   with Hub = feed.hub(1),
       Hub = mapped.hub(1),
       Hub = filtered.hub(1),
@@ -32,7 +41,10 @@ test "each type of stream still completes after the hubs of the others have stop
       Hub = joined.hub(1),
       Hub = zipped.hub(1),
       Hub = expanded.hub(1),
-      Hub = switched.hub(1) {
+      Hub = switched.hub(1),
+      Hub = replaced.hub(1),
+      Hub = retried.hub(1),
+      Hub = timed.hub(1) {
     expect_to_complete(feed)
     expect_to_complete(mapped)
     expect_to_complete(filtered)
@@ -42,5 +54,8 @@ test "each type of stream still completes after the hubs of the others have stop
     expect_to_complete(zipped)
     expect_to_complete(expanded)
     expect_to_complete(switched)
+    expect_to_complete(replaced)
+    expect_to_complete(retried)
+    expect_to_complete(timed)
   }
 }

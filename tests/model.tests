@@ -5,7 +5,7 @@ import ../budget { Budget }
 import ../cargo { Either, Link, NoCargo, call_left, call_right }
 import ../demand {
   Crossed, Emit, Failure, Fetched, Fetching, Items, Listed, OneOf, Sift, Signal, Status, Stream,
-  Subscription, from_list, from_source, merge_all,
+  Subscription, from_list, from_source, merge_all, retry,
 }
 import ../helpers { Received, Script, Step, broken, open_boards, read_all, run, thread_count }
 import ../hub { Hub }
@@ -401,6 +401,62 @@ test "a switch never goes back, and finishes its last source" (
       plans[id].is_broken and counts[id] == plans[id].count and counts[id + 1..].sum() == 0
     })
   }
+}
+
+fn second_leaf(_failure: Failure, plan: Plan) -> Leaf { leaf(2, plan) }
+
+test "a fallback adds its items if the first stream fails" (
+  first: Plan,
+  second: Plan,
+  reader: Reader,
+) {
+  received = receive(counted(leaf(1, first).fallback(second_leaf(_, second))), reader)
+  expect received
+    == if first.is_broken {
+      Received { items: items_of(1, first) + items_of(2, second), failure: failure_of(second) }
+    } else {
+      plain_leaf(1, first)
+    }
+}
+
+// The leaf's number says what the attempt was told.
+fn attempt_leaf(attempt: Int, passed_on: Int, plans: [Plan]) -> Leaf {
+  leaf(attempt * 100 + passed_on, inner_plan(attempt - 1, plans))
+}
+
+fn plain_retry(plans: [Plan], max_retries: Int) -> Received<Int> {
+  var items = List<Int>(), retries = 0
+  for at, plan in plans {
+    items.extend(items_of((at + 1) * 100 + items.size, plan))
+    if not plan.is_broken { break }
+    if plan.count > 0 { retries = 0 }
+    if retries == max_retries { return Received { items, failure: broken } }
+    retries += 1
+  }
+
+  Received { items }
+}
+
+type Retries = Int where 0 <= it <= 2
+
+test "a retry joins its attempts, until one completes or the retries run out" (
+  plans: Plans,
+  max_retries: Retries,
+  pause: Count,
+  reader: Reader,
+) {
+  stream = retry(attempt_leaf(_, _, plans), max_retries, 1s * pause, 1m)
+  expect receive(counted(stream), reader) == plain_retry(plans, max_retries)
+}
+
+// No source takes as long as the limit, though a reader may rest for much longer.
+test "however slowly a screen asks, a stream that keeps up never times out" (
+  outer: Plan,
+  inners: Plans,
+  reader: Reader,
+) {
+  stream = leaf(0, outer).timeout(2m).concat_map(inner_leaf(_, inners)).timeout(4m)
+  expect receive(counted(stream), reader) == plain_concat(outer, inners)
 }
 
 fn first_is_odd(pair: (Int, Int)) -> Bool { is_odd(pair.0) }

@@ -4,11 +4,10 @@ import ../budget { Budget }
 import ../cargo { Link, NoCargo }
 import ../demand {
   Concatenated, Mapped, Merged, Switched, Zipped, merge_all, Emit, Filtered, Items, Range, Status,
-  Stream, range, unlimited,
+  Stream, range, unlimited, Failure, Retried, Timed, WithFallback, retry,
 }
-import ../helpers { Received, collect, numbers }
-import ../hub { Address, Hub }
-import ../calls { Call, Reply }
+import ../helpers { Received, answer_quietly, broken, collect, numbers }
+import ../hub { Hub }
 
 // The bound in README.md, for a graph with that many operators.
 fn most_items(operators: Int) -> Int { 4096 + 1024 * operators }
@@ -121,8 +120,11 @@ type Graph =
   | zip(Box<Zipped<Graph, Graph>>)
   | concat(Box<Concatenated<Graph, Graph>>)
   | switch(Box<Switched<Graph, Graph>>)
+  | fallback(Box<WithFallback<Graph, Graph>>)
+  | retry(Box<Retried<Graph>>)
+  | timeout(Box<Timed<Graph>>)
 
-data Feed { next: Int = 0, end: Int = Int.max_value() }
+data Feed { next: Int = 0, end: Int = Int.max_value(), is_broken: Bool = false }
 
 Graph is Items, Stream {
   Item = Int
@@ -141,20 +143,19 @@ Graph is Items, Stream {
   }
 }
 
-fn answer_merge<C>(take call: Call, edit _cargo: C?) -> Reply {
-  if call is :open_board(_) { :board(Address { stripe: 0, at: 0 }) } else { :posted([]) }
-}
-
 fn Graph.pull_list(edit self, wanted: Size, edit budget: Budget) -> (List<Int>, Status) {
   var items = List<Int>()
   status = match edit self {
     :feed(feed) => feed.fill(wanted, edit items)
-    :map(stream) => stream.pull(wanted, edit budget, item => items.push(item), answer_merge)
-    :filter(stream) => stream.pull(wanted, edit budget, item => items.push(item), answer_merge)
-    :merge(stream) => stream.pull(wanted, edit budget, item => items.push(item), answer_merge)
-    :zip(stream) => stream.pull(wanted, edit budget, pair => items.push(pair.0), answer_merge)
-    :concat(stream) => stream.pull(wanted, edit budget, item => items.push(item), answer_merge)
-    :switch(stream) => stream.pull(wanted, edit budget, item => items.push(item), answer_merge)
+    :map(stream) => stream.pull(wanted, edit budget, item => items.push(item), answer_quietly)
+    :filter(stream) => stream.pull(wanted, edit budget, item => items.push(item), answer_quietly)
+    :merge(stream) => stream.pull(wanted, edit budget, item => items.push(item), answer_quietly)
+    :zip(stream) => stream.pull(wanted, edit budget, pair => items.push(pair.0), answer_quietly)
+    :concat(stream) => stream.pull(wanted, edit budget, item => items.push(item), answer_quietly)
+    :switch(stream) => stream.pull(wanted, edit budget, item => items.push(item), answer_quietly)
+    :fallback(stream) => stream.pull(wanted, edit budget, item => items.push(item), answer_quietly)
+    :retry(stream) => stream.pull(wanted, edit budget, item => items.push(item), answer_quietly)
+    :timeout(stream) => stream.pull(wanted, edit budget, item => items.push(item), answer_quietly)
   }
 
   (items, status)
@@ -165,6 +166,7 @@ fn Feed.fill(edit self, wanted: Size, edit items: List<Int>) -> Status {
   expect Work.count_pull() and Work.count_items(count)
   items = numbers(@next, @next + count)
   @next += count
+  if @next == @end and @is_broken { return :ended(:failed(Box.of(broken))) }
   if @next == @end { :ended(:complete) } else if count > 0 { :ready } else { :waiting }
 }
 
@@ -192,8 +194,28 @@ fn filtered(take graph: Graph, rate: Rate) -> Graph {
   :map(Box.of(kept.map(renumbered(_, rate))))
 }
 
+// Drops that many items, and then fails.
+fn fruitless(count: Int) -> Graph {
+  filtered(:feed(Feed { end: count, is_broken: true }), :nothing)
+}
+
+fn fruitless_attempt(_attempt: Int, _passed_on: Int, count: Int) -> Graph { fruitless(count) }
+
+// A fallback to a fallback, and so on, of which the last completes.
+fn fallbacks(_failure: Failure, depth: Int) -> Graph {
+  if depth == 0 { return finite(0, 0) }
+  :fallback(Box.of(fruitless(900).fallback(fallbacks(_, depth - 1))))
+}
+
+fn after_failure(_failure: Failure, graph: Graph) -> Graph { graph }
+
+fn second_attempt(attempt: Int, _passed_on: Int, graph: Graph) -> Graph {
+  if attempt == 1 { fruitless(900) } else { graph }
+}
+
 // Each way in which an expansion can take much work and give little.
-type Expansion = kept(Rate) | wide | unpaired | sifted | restless
+type Expansion = kept(Rate) | wide | unpaired | sifted | restless | retried(Dropped) | replaced
+type Dropped = Int where 0 <= it <= 1024
 
 fn expanded(number: Int, expansion: Expansion) -> Graph {
   match expansion {
@@ -202,6 +224,8 @@ fn expanded(number: Int, expansion: Expansion) -> Graph {
     :unpaired => :zip(Box.of(endless().zip(finite(0, 0))))
     :sifted => filtered(finite(0, 900), :nothing)
     :restless => :switch(Box.of(endless().switch_map(expanded(_, :kept(:nothing)))))
+    :retried(count) => :retry(Box.of(retry(fruitless_attempt(_, _, count), unlimited, 0s, 0s)))
+    :replaced => fallbacks(broken, 30)
   }
 }
 
@@ -212,6 +236,9 @@ type Layer =
   | zip_right
   | concat(Expansion, Ahead)
   | switch(Expansion)
+  | fallback
+  | retry
+  | timeout
 
 type Ahead = Int where 0 <= it <= 100
 type Layers = List<Layer> where 2 <= it.size <= 4
@@ -225,6 +252,9 @@ fn stacked(take graph: Graph, layer: Layer) -> Graph {
     :zip_right => :zip(Box.of(endless().zip(graph)))
     :concat(expansion, ahead) => :concat(Box.of(graph.concat_map(expanded(_, expansion), ahead)))
     :switch(expansion) => :switch(Box.of(graph.switch_map(expanded(_, expansion))))
+    :fallback => :fallback(Box.of(fruitless(900).fallback(after_failure(_, graph))))
+    :retry => :retry(Box.of(retry(second_attempt(_, _, graph), 1, 0s, 0s)))
+    :timeout => :timeout(Box.of(graph.timeout(1s)))
   }
 }
 

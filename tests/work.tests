@@ -2,9 +2,12 @@
 import tasks
 import ../budget { Budget }
 import ../cargo { Link, NoCargo }
-import ../demand { Emit, Items, Range, Status, Stream, merge_all, range, unlimited }
-import ../helpers { RequestLog, Requests, run, thread_count }
-import ../hub { Address, Hub }
+import ../demand {
+  Emit, Failure, Filtered, Items, Range, Status, Stream, from_list, merge_all, range, retry,
+  unlimited,
+}
+import ../helpers { RequestLog, Requests, answer_quietly, broken, run, thread_count }
+import ../hub { Hub }
 
 with Requests = RequestLog {}
 
@@ -32,14 +35,7 @@ Tap is Items, Stream {
 // Returns how many items the stream passed on. None of its inputs ever has news.
 fn pull_once<S: Stream>(edit stream: S, wanted: Size) -> Int {
   var count = 0, budget = Budget.new()
-  _ = stream.pull(
-    wanted,
-    edit budget,
-    _ => count += 1,
-    (call, edit _cargo) => {
-      if call is :open_board(_) { :board(Address { stripe: 0, at: 0 }) } else { :posted([]) }
-    },
-  )
+  _ = stream.pull(wanted, edit budget, _ => count += 1, answer_quietly)
 
   count
 }
@@ -59,9 +55,26 @@ fn empty(_number: Int) -> Range { range(0, 0) }
 
 fn silent(_number: Int) -> Tap { Tap { ready: 0 } }
 
+fn dropped_after(_failure: Failure, ready: Size) -> Filtered<Tap> {
+  Tap { ready }.filter(is_negative)
+}
+
+fn tap_for(_attempt: Int, _passed_on: Int, ready: Size) -> Tap { Tap { ready } }
+
 type Amount = Int where 1 <= it <= 20_000
 
-type Operator = map | filter | merge | zip_left | zip_right | concat_empty | concat_silent | switch
+type Operator =
+  | map
+  | filter
+  | merge
+  | zip_left
+  | zip_right
+  | concat_empty
+  | concat_silent
+  | switch
+  | fallback
+  | retry
+  | timeout
 
 test "however much is wanted, no operator takes many more items than it passes on" (
   ready: Amount,
@@ -78,6 +91,10 @@ test "however much is wanted, no operator takes many more items than it passes o
     :concat_empty => expect_small_surplus(fast.concat_map(empty), wanted)
     :concat_silent => expect_small_surplus(fast.concat_map(silent, ahead: 3), wanted)
     :switch => expect_small_surplus(fast.switch_map(silent), wanted)
+    :fallback =>
+      expect_small_surplus(from_list<Int>([], broken).fallback(dropped_after(_, ready)), wanted)
+    :retry => expect_small_surplus(retry(tap_for(_, _, ready), unlimited, 0s, 0s), wanted)
+    :timeout => expect_small_surplus(fast.timeout(1s), wanted)
   }
 }
 
@@ -115,7 +132,7 @@ fn read_pages<S: Copy + Stream of Copy>(stream: S, pages: Size, page: Size) {
 
 fn tap_of(_number: Int) -> Tap { Tap { ready: 1 } }
 
-type Shape = merged | nested | crossed | zipped | half_quiet | started_ahead
+type Shape = merged | nested | crossed | zipped | half_quiet | started_ahead | half_timing
 
 test "however wide a graph is, it pulls its inputs only a few times for each input and item" (
   width: Width,
@@ -132,6 +149,11 @@ test "however wide a graph is, it pulls its inputs only a few times for each inp
     :zipped => read_pages(wide.zip(range(0, 1000).on_thread(1, buffer)), pages, page)
     :half_quiet =>
       read_pages(merge_all(List.filled_by(width, i => Tap { ready: (i + 1) % 2 })), pages, page)
+    :half_timing => read_pages(
+      merge_all(List.filled_by(width, i => Tap { ready: (i + 1) % 2 }.timeout(1h))),
+      pages,
+      page,
+    )
     :started_ahead => read_pages(range(0, 1000).concat_map(tap_of, ahead: width), pages, page)
   }
 
