@@ -59,7 +59,7 @@ internal data Caller { key: Notify, unit: UnitId, run: Run? = none, alarms: Alar
 
 // `wake` wakes the tasks that wait on a key.
 internal inline fn answer<C: Cargo>(
-  edit caller: Caller,
+  caller: Caller,
   wake: fn(Notify),
   take call: Call,
   edit cargo: C?,
@@ -117,6 +117,21 @@ internal inline fn answer<C: Cargo>(
       Hub<C>.close_board(board.stripe, board.at)
       :done
     }
+    :look_for_stop => if Hub<C>.is_stopped(0) { :stopped } else { :done }
+    :read_clock | :set_alarm(_, _) | :clear_alarm(_) | :ring_alarms | :time_to_alarm =>
+      panic("a reader keeps its own time")
+  }
+}
+
+// The calls about time don't go to the hub. They're kept out of `answer`, whose claims couldn't be
+// proved across a trait's member.
+internal inline fn answer_reader<C: Cargo>(
+  edit caller: Caller,
+  wake: fn(Notify),
+  take call: Call,
+  edit cargo: C?,
+) -> Reply {
+  match call {
     :read_clock => :time(C.now() else panic("a stream that has a timer says so in its cargo"))
     :set_alarm(due, listener) => :alarm(caller.alarms.set(due, listener else :task(caller.key)))
     :clear_alarm(alarm) => {
@@ -128,7 +143,7 @@ internal inline fn answer<C: Cargo>(
       :done
     }
     :time_to_alarm => :time_left(time_to_alarm<C>(caller.alarms))
-    :look_for_stop => if Hub<C>.is_stopped(0) { :stopped } else { :done }
+    else => answer(caller, wake, call, edit cargo)
   }
 }
 
@@ -155,7 +170,7 @@ internal inline fn answer_subscriber<C: Cargo>(
   take call: Call,
   edit cargo: C?,
 ) -> Reply {
-  answer(edit caller, key => Hub<C>.wake(0, key), call, edit cargo)
+  answer_reader(edit caller, key => Hub<C>.wake(0, key), call, edit cargo)
 }
 
 // Passes news down through the merges on its way, to the task that reads them.

@@ -22,8 +22,9 @@ import ./cargo { Either, Link, NoCargo }
 import ./demand {
   BatchSize, Concatenated, Crossed, Emit, End, Failure, Fetching, Filtered, Items, Listed, Mapped,
   Merged, OneOf, Outlet, Progress, Range, Sift, Signal, Source, Status, Stream, Subscription,
-  Switched, Zipped,
+  Retried, Switched, Timed, WithFallback, Zipped,
 }
 import ./input { Input }
 import ./lane { Lane }
 import ./operators/crossing { Parcel }
+import ./timers { Timing }

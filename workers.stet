@@ -81,7 +81,7 @@ fn produce<C: Cargo>(take job: Job<C>, server: Server, lane: Address, keys: Keys
   var is_open = true
   var caller = Caller { key: keys.wake, unit: server.unit, run: job.run }
   job.cargo.produce(lane, keys.wake, (call, edit cargo) => {
-    reply = calls.answer(edit caller, tasks.Notify.wake_all, call, edit cargo)
+    reply = calls.answer_reader(edit caller, tasks.Notify.wake_all, call, edit cargo)
     if reply is :closed { is_open = false }
     reply
   })

@@ -54,3 +54,6 @@ pub ArbitrarySource is Items, Source {
 
 // How an operator with two Arbitrary inputs calls the hub.
 type PairLink = Link<Either<NoCargo, NoCargo>>
+
+// How one with an Arbitrary input and a timer does.
+type TimerLink = Link<Either<NoCargo, Timing>>

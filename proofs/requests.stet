@@ -76,6 +76,9 @@ pub data EveryStream {
   one_of: OneOf<Arbitrary, Arbitrary>,
   concatenated: Concatenated<Arbitrary, Arbitrary>,
   switched: Switched<Arbitrary, Arbitrary>,
+  with_fallback: WithFallback<Arbitrary, Arbitrary>,
+  retried: Retried<Arbitrary>,
+  timed: Timed<Arbitrary>,
 }
 
 // Has the laws proved for each kind of stream, in any state and whatever the hub replies.
@@ -86,6 +89,7 @@ pub fn ask_every_stream(
   link: Link<NoCargo>,
   lane_link: Link<Parcel<Arbitrary>>,
   pair_link: PairLink,
+  timer_link: TimerLink,
 ) {
   _ = count_pulled(edit streams.range, wanted, edit budget, link)
   _ = count_pulled(edit streams.listed, wanted, edit budget, link)
@@ -97,6 +101,9 @@ pub fn ask_every_stream(
   _ = count_pulled(edit streams.one_of, wanted, edit budget, pair_link)
   _ = count_pulled(edit streams.concatenated, wanted, edit budget, pair_link)
   _ = count_pulled(edit streams.switched, wanted, edit budget, pair_link)
+  _ = count_pulled(edit streams.with_fallback, wanted, edit budget, pair_link)
+  _ = count_pulled(edit streams.retried, wanted, edit budget, timer_link)
+  _ = count_pulled(edit streams.timed, wanted, edit budget, timer_link)
 
   // Arbitrary has the trait's own `sift` and `fill`, which only pull. The others replace one.
   _ = count_sifted(edit streams.arbitrary, wanted, edit budget, link)
