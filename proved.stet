@@ -14,6 +14,7 @@ part proofs/lanes
 part proofs/requests
 part proofs/subscribing
 part proofs/switching
+part proofs/timeouts
 part proofs/zipping
 
 import ./budget { Budget }

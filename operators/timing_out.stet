@@ -8,11 +8,15 @@ import ../timers { Timing, clear_alarm, read_clock, set_alarm }
 const timed_out = Failure { code: "timeout", message: "no item came in time" }
 
 pub type Timed<S: Stream> { upstream: S, limit: Duration, countdown: Countdown? = none }
+  claim @limit >= 0s
+  claim if @countdown is some(countdown) { countdown.allowed >= @limit }
 
 // A running clock. `allowed` is the limit, plus any time that late reads have added.
 type Countdown { since: MonotonicTime, allowed: Duration, may_extend: Bool = true, alarm: Alarm }
 
 pub fn Timed.new(take upstream: S, limit: Duration) -> Timed<S> {
+  claim result.time_limit() == max(limit, 0s) and result.clock_start() is none
+
   Timed { upstream, limit: max(limit, 0s) }
 }
 
@@ -92,3 +96,8 @@ fn Countdown.make_up_for_lateness<C: Owned>(
   clear_alarm(link, @alarm)
   @alarm = set_alarm(link, @since + @allowed)
 }
+
+// What proofs/timeouts.stet needs to see.
+pub spec fn Timed.upstream_stream(self) -> S { @upstream }
+pub spec fn Timed.time_limit(self) -> Duration { @limit }
+pub spec fn Timed.clock_start(self) -> MonotonicTime? { @countdown?.since }
