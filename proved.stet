@@ -11,6 +11,7 @@ part proofs/arbitrary
 part proofs/budget
 part proofs/crossing
 part proofs/lanes
+part proofs/recovery
 part proofs/requests
 part proofs/subscribing
 part proofs/switching
@@ -25,6 +26,7 @@ import ./demand {
   Merged, OneOf, Outlet, Progress, Range, Sift, Signal, Source, Status, Stream, Subscription,
   Retried, Switched, Timed, WithFallback, Zipped,
 }
+import ./hub { Address }
 import ./input { Input }
 import ./lane { Lane }
 import ./operators/crossing { Parcel }

@@ -48,3 +48,7 @@ pub WithFallback<S: Stream, Second: Stream + Items of S.Item> is Items, Stream {
 
   fn cancel(edit self, link: Link<Either<S.Cargo, Second.Cargo>>) { @current.cancel(link) }
 }
+
+// What proofs/recovery.stet needs to see.
+pub spec fn WithFallback.current_stream(self) -> OneOf<S, Second> { @current }
+pub spec fn WithFallback.replacement_for(self, failure: Failure) -> Second { @replacement(failure) }

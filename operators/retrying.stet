@@ -11,7 +11,7 @@ pub type Retried<S: Stream> {
   is_worth_retrying: fn(Failure) -> Bool,
   backoff: Backoff,
   stage: Stage<S> = :due,
-  attempts_made: Int = 0,
+  attempts_made: Size = 0,
   passed_on: Int = 0,
 }
 
@@ -132,3 +132,14 @@ fn Pause.end<C: Owned>(self, link: Link<C>) {
 }
 
 fn is_hub_stopped<C: Owned>(link: Link<C>) -> Bool { ask(link, :look_for_stop) is :stopped }
+
+// What proofs/recovery.stet needs to see.
+pub spec fn Retried.attempt_count(self) -> Int { @attempts_made }
+
+pub spec fn Retried.attempt_for(self, number: Int, passed_on: Int) -> S {
+  @attempt(number, passed_on)
+}
+
+pub spec fn Retried.running_stream(self) -> S? {
+  if @stage is :running(stream) { stream } else { none }
+}
