@@ -1,0 +1,154 @@
+// Runs timeouts, retries and fallbacks on real threads and a real clock. A busy machine can make
+// anything late, so this checks only that nothing is early, lost or left waiting.
+import cores
+import demand {
+  Failure, Fetched, Items, Listed, Outlet, Progress, Retried, Source, Stream, Subscription, Timed,
+  WithFallback, from_list, from_source, merge_all, range, retry, unlimited,
+}
+import tasks
+import demand/hub { Hub }
+
+const thread_count = 4
+const placeholder = -1
+const offline = Failure { code: "offline" }
+
+fn check(holds: Bool, what: Str) {
+  if holds { return }
+  Log.line("failed: {what}")
+  panic("a check failed")
+}
+
+fn run<S: Copy + Stream of Copy, E: Copy>(
+  stream: S,
+  subscriber: concurrent fn(edit Subscription<S>) fails E,
+) {
+  cores.each(thread_count, thread => stream.run(thread, (edit screen) => {
+    screen.request(unlimited)
+    tasks.limit_waits(2m, () => subscriber(edit screen))
+    check(screen.is_over, "the stream ends")
+  }))
+
+  check(stream.stats().open_lanes == 0, "every lane is closed")
+}
+
+type Fate = arrives | breaks_down | stalls
+
+data Download { number: Int, fate: Fate }
+
+Download is Items, Source {
+  Item = Int
+
+  fn fetch(edit self, edit outlet: Outlet<Int>) -> Progress fails Failure {
+    match @fate {
+      :arrives => outlet.send(@number)
+      :breaks_down => fail offline
+      :stalls => _ = tasks.sleep(1h)
+    }
+
+    :complete
+  }
+}
+
+fn start(number: Int, fate: Fate, limit: Duration) -> Timed<Fetched<Download>> {
+  from_source(Download { number, fate }, 1 + number % 3, buffer: 1).timeout(limit)
+}
+
+fn show_placeholder(_failure: Failure) -> Listed<Int> { from_list([placeholder]) }
+
+type Picture = WithFallback<Retried<Timed<Fetched<Download>>>, Listed<Int>>
+
+// One picture in 100 fails at first, and one in 1,000 always does.
+fn flaky(attempt: Int, _passed_on: Int, number: Int) -> Timed<Fetched<Download>> {
+  is_broken = number % 1000 == 0 or (number % 100 == 0 and attempt == 1)
+  start(number, if is_broken { :breaks_down } else { :arrives }, 1m)
+}
+
+fn picture(number: Int) -> Picture {
+  retry(flaky(_, _, number), 2, 100us, 1ms).fallback(show_placeholder)
+}
+
+fn check_gallery(count: Int) {
+  stream = range(0, count).concat_map(picture, ahead: 8)
+  with Hub = stream.hub(thread_count) {
+    run(stream, (edit screen) => {
+      var seen = 0
+      while screen.next() is some(:item(number)) {
+        check(number == if seen % 1000 == 0 { placeholder } else { seen }, "pictures come in order")
+        seen += 1
+      }
+
+      check(seen == count, "no picture is lost")
+    })
+  }
+}
+
+fn stalled(_attempt: Int, _passed_on: Int, number: Int) -> Timed<Fetched<Download>> {
+  start(number, :stalls, 100ms)
+}
+
+fn hopeless(number: Int) -> Picture {
+  retry(stalled(_, _, number), 2, 50ms, 1s).fallback(show_placeholder)
+}
+
+fn check_stalls<S: Copy + Stream of Copy>(stream: S, count: Int) {
+  with Hub = stream.hub(thread_count) {
+    run(stream, (edit screen) => {
+      began = Clock.monotonic()
+      var seen = 0
+      while screen.next() is some(:item(_)) {
+        check(Clock.monotonic() - began >= 450ms, "no clock or pause is cut short")
+        seen += 1
+      }
+
+      check(seen == count, "every stalled download is replaced")
+    })
+  }
+}
+
+fn failing(_attempt: Int, _passed_on: Int) -> Listed<Int> { from_list([], offline) }
+
+// The fastest of three tries is checked, since a busy machine may hold up any one of them.
+fn check_endless_retries() {
+  stream = retry(failing, unlimited, 0s, 0s)
+  with Hub = stream.hub(1) {
+    times = List.filled_by(3, _ => (copy stream).subscribe((edit screen) => {
+      screen.request(1)
+      began = Clock.monotonic()
+      check(screen.try_next() is none, "try_next returns with no signal")
+      _ = tasks.limit_waits(50ms, () => screen.next()) catch :timed_out {
+        return Clock.monotonic() - began
+      }
+
+      forever
+    }))
+
+    check(times.any(time => time < 100ms), "endless retries notice a deadline")
+  }
+}
+
+fn check_stop_from_another_thread() {
+  stream = merge_all([retry(failing, 1, 1h, 1h)])
+  with Hub = stream.hub(2) {
+    cores.each(2, thread => {
+      if thread == 1 {
+        _ = tasks.sleep(50ms)
+        return stream.stop()
+      }
+
+      signal = tasks.limit_waits(1m, () => stream.subscribe((edit screen) => {
+        screen.request(1)
+        screen.next()
+      }))
+
+      check(signal is some(:failed(Failure { code: "interrupted", .. })), "a stop ends a pause")
+    })
+  }
+}
+
+fn main() {
+  check_endless_retries()
+  check_stop_from_another_thread()
+  check_gallery(200_000)
+  check_stalls(hopeless(0).on_thread(2), 1)
+  check_stalls(merge_all(List.filled_by(10_000, hopeless)), 10_000)
+}
