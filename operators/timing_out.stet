@@ -12,7 +12,14 @@ pub type Timed<S: Stream> { upstream: S, limit: Duration, countdown: Countdown? 
   claim if @countdown is some(countdown) { countdown.allowed >= @limit }
 
 // A running clock. `allowed` is the limit, plus any time that late reads have added.
-type Countdown { since: MonotonicTime, allowed: Duration, may_extend: Bool = true, alarm: Alarm }
+// `worked_until` is the end of the last pull in which the stream had something to do.
+type Countdown {
+  since: MonotonicTime,
+  allowed: Duration,
+  worked_until: MonotonicTime,
+  may_extend: Bool = true,
+  alarm: Alarm,
+}
 
 pub fn Timed.new(take upstream: S, limit: Duration) -> Timed<S> {
   claim result.time_limit() == max(limit, 0s) and result.clock_start() is none
@@ -56,12 +63,18 @@ pub Timed<S: Stream> is Items, Stream {
     if status is :ended(_) or (wanted == 0 and began is none) { return status }
     now = began else read_clock(link)
     if @countdown is none {
-      @countdown = Countdown { since: now, allowed: @limit, alarm: set_alarm(link, now + @limit) }
+      @countdown = Countdown {
+        since: now,
+        allowed: @limit,
+        worked_until: now,
+        alarm: set_alarm(link, now + @limit),
+      }
     }
 
     edit countdown = @countdown else panic("the clock has been started")
     if status is :ready or budget.spent > spent {
       countdown.make_up_for_lateness(now, @limit, link)
+      countdown.worked_until = read_clock(link)
     }
 
     // A pull of 0 can't tell whether an item is ready.
@@ -88,7 +101,7 @@ fn Countdown.make_up_for_lateness<C: Owned>(
   limit: Duration,
   link: Link<C>,
 ) {
-  lateness = now - @since - @allowed
+  lateness = min(now - @since - @allowed, now - @worked_until)
   if lateness <= 0s or (lateness < limit and not @may_extend) { return }
 
   @may_extend = lateness >= limit

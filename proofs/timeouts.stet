@@ -4,7 +4,7 @@ part of proved
 
 pub type AnyTimeout = Timed<Arbitrary>
 
-// What a pull passed on and returned, and the last reading of the clock that it took.
+// What a pull passed on and returned, and the first reading of the clock that it took.
 pub data Outcome { count: Int, status: Status, now: MonotonicTime? }
 
 // What the stream will say to its next pull.
@@ -49,7 +49,7 @@ pub fn read_timed(
     edit budget,
     _ => count += 1,
     (call, edit cargo) => {
-      is_reading = call is :read_clock
+      is_reading = call is :read_clock and reading is none
       reply = link(call, edit cargo)
       if is_reading and reply is :time(time) { reading = time }
       reply

@@ -126,6 +126,18 @@ fn check_endless_retries() {
   }
 }
 
+fn is_never_found(number: Int) -> Bool { "{number}".repeat(50_000).contains("x") }
+
+// Each pull of this filter takes longer than the limit. A simulated clock stands still for that.
+fn check_slow_filter() {
+  stream = range(0, Int.max_value()).filter(is_never_found).timeout(100us)
+  with Hub = stream.hub(thread_count) {
+    run(stream, (edit screen) => {
+      check(screen.next() is some(:failed(_)), "a stream's own work isn't taken for a late read")
+    })
+  }
+}
+
 fn check_stop_from_another_thread() {
   stream = merge_all([retry(failing, 1, 1h, 1h)])
   with Hub = stream.hub(2) {
@@ -147,6 +159,7 @@ fn check_stop_from_another_thread() {
 
 fn main() {
   check_endless_retries()
+  check_slow_filter()
   check_stop_from_another_thread()
   check_gallery(200_000)
   check_stalls(hopeless(0).on_thread(2), 1)
