@@ -12,11 +12,13 @@ pub type Timed<S: Stream> { upstream: S, limit: Duration, countdown: Countdown? 
   claim if @countdown is some(countdown) { countdown.allowed >= @limit }
 
 // A running clock. `allowed` is the limit, plus any time that late reads have added.
-// `worked_until` is the end of the last pull in which the stream had something to do.
+// `worked_until` is the end of the last pull in which the stream had something to do, and
+// `has_more_work` is whether it has said so of the next.
 type Countdown {
   since: MonotonicTime,
   allowed: Duration,
   worked_until: MonotonicTime,
+  has_more_work: Bool = false,
   may_extend: Bool = true,
   alarm: Alarm,
 }
@@ -72,7 +74,8 @@ pub Timed<S: Stream> is Items, Stream {
     }
 
     edit countdown = @countdown else panic("the clock has been started")
-    if status is :ready or budget.spent > spent {
+    had_work = replace(edit countdown.has_more_work, status is :ready)
+    if had_work or status is :ready or budget.spent > spent {
       countdown.make_up_for_lateness(now, @limit, link)
       countdown.worked_until = read_clock(link)
     }

@@ -459,6 +459,21 @@ test "however slowly a screen asks, a stream that keeps up never times out" (
   expect receive(counted(stream), reader) == plain_concat(outer, inners)
 }
 
+test "a source that a late read has only just started doesn't time out" {
+  outer = Plan { count: 0, is_broken: false, place: :source(0, 1, 0), manner: :stalls }
+  reader = Reader {
+    actions: [:next, :next],
+    rests: true,
+    page: 1,
+    thread: 0,
+    buffer: 1,
+    route: :direct,
+  }
+
+  stream = leaf(0, outer).timeout(2m).concat_map(inner_leaf(_, []))
+  expect receive(stream, reader) == Received { items: [] }
+}
+
 fn first_is_odd(pair: (Int, Int)) -> Bool { is_odd(pair.0) }
 
 test "operators can be stacked across threads" (
