@@ -1,7 +1,7 @@
 # Notes
 
 ## Open questions about the spec
-- Should a timeout fire on a late read that finds its stream still going through items, such as a filter's or a `concat_map`'s outer ones? That stream may only be late because nobody was reading it, so rule 10 wins and it gets more time (see below). The price is that a screen whose reads are always more than the limit apart never times out a stream that keeps dropping items.
+- What should `stream.retry` do about a stream that fails after it has given items? No case has one. Each attempt is a fresh run, and retries are counted as for `demand.retry`, so the next attempt's items are all passed on, even those that the screen has seen. And since an item starts the count afresh, a stream that always fails after an item is retried forever, whatever `max_retries` is. I take rule 5 to be about each run's items: skipping some would lose those of a live feed, which sends new ones each time.
 
 ## Rules that must always hold
 1. I never receive more items than I requested.
@@ -15,6 +15,8 @@
 9. I never wait on a thread that has stopped serving.
 10. A timeout never comes until its stream has been asked for an item and has given none for the whole limit. Being slow to ask never causes one.
 11. A retry or a fallback has at most one stream open at a time, and passes on nothing more from one that it has given up.
+12. Every attempt of `stream.retry` starts from the stream as I gave it, whatever earlier attempts did.
+13. A stream that doesn't fail is run just once by a retry, and gives the same items and end as it would without it.
 
 ## Other rules that a user would notice
 - Nothing starts until the subscriber first reads. From then on, each crossing fills its buffer whether or not anything has been requested.
