@@ -257,6 +257,18 @@ pub fn retry<S: Stream>(
   retrying.Retried.new(attempt, max_retries, first_pause, longest_pause, is_worth_retrying)
 }
 
+// Like `demand.retry`, but each attempt is a fresh copy of this stream. If one fails partway, the
+// next starts over, so its first items may come again.
+pub fn Stream.retry<Self: Copy>(
+  take self,
+  max_retries: Size,
+  first_pause: Duration,
+  longest_pause: Duration,
+  take is_worth_retrying: fn(Failure) -> Bool = any_failure,
+) -> Retried<Self> {
+  retrying.of_copies(self, max_retries, first_pause, longest_pause, is_worth_retrying)
+}
+
 fn any_failure(_failure: Failure) -> Bool { true }
 
 // Cancels this stream and fails with the code "timeout" if it's asked for an item, and gives none

@@ -120,6 +120,29 @@ pub fn timeline<S: Copy + Stream of Copy>(stream: S) -> Timeline<S.Item> {
   }
 }
 
+// Like `timeline`, but the hub is stopped at `stop_at`.
+pub fn read_until_stopped<S: Copy + Stream of Copy>(
+  stream: S,
+  stop_at: Duration,
+) -> Timeline<S.Item> {
+  sim.set_max_delay(0ms)
+  with Hub = stream.hub(thread_count) {
+    run(stream, (edit screen) => {
+      (signals, _) = tasks.all(
+        () => read_timed(edit screen),
+        () => {
+          _ = tasks.sleep(stop_at)
+          stream.stop()
+        },
+      )
+
+      _ = tasks.sleep(1s)
+      expect_all_released(stream)
+      signals
+    })
+  }
+}
+
 // Stands in for a hub that never has news, and whose clock stands still.
 pub fn answer_quietly<C>(take call: Call, edit _cargo: C?) -> Reply {
   match call {

@@ -7,13 +7,20 @@ import ../hub { Address, interrupted }
 import ../timers { Timing, ask, clear_alarm, read_clock, set_alarm }
 
 pub type Retried<S: Stream> {
-  attempt: fn(Int, Int) -> S,
+  attempts: Attempts<S>,
   is_worth_retrying: fn(Failure) -> Bool,
   backoff: Backoff,
   stage: Stage<S> = :due,
   attempts_made: Size = 0,
   passed_on: Int = 0,
 }
+
+// Where each attempt comes from.
+type Attempts<S: Stream> = made_by(fn(Int, Int) -> S) | copied_from(Box<Original<S>>)
+
+// A stream that's never run itself. It brings its own way to be copied, since the other kind of
+// retry has to accept streams that can't be. A stored call couldn't hold it unless it had `==`.
+type Original<S: Stream> { stream: S, duplicate: fn(S) -> S }
 
 type Stage<S: Stream> = due | running(S) | pausing(Pause)
 
@@ -37,11 +44,27 @@ pub fn Retried.new(
   take is_worth_retrying: fn(Failure) -> Bool,
 ) -> Retried<S> {
   Retried {
-    attempt,
+    attempts: :made_by(attempt),
     is_worth_retrying,
     backoff: Backoff { max_retries, first_pause, longest_pause },
   }
 }
+
+pub fn of_copies<S: Copy + Stream>(
+  take stream: S,
+  max_retries: Size,
+  first_pause: Duration,
+  longest_pause: Duration,
+  take is_worth_retrying: fn(Failure) -> Bool,
+) -> Retried<S> {
+  Retried {
+    attempts: :copied_from(Box.of(Original { stream, duplicate })),
+    is_worth_retrying,
+    backoff: Backoff { max_retries, first_pause, longest_pause },
+  }
+}
+
+fn duplicate<S: Copy + Stream>(stream: S) -> S { stream }
 
 pub Retried<S: Stream> is Items, Stream {
   Item = S.Item
@@ -65,7 +88,7 @@ pub Retried<S: Stream> is Items, Stream {
 
       if @stage is :due {
         @attempts_made += 1
-        @stage = :running(@attempt(@attempts_made, @passed_on))
+        @stage = :running(@attempts.make(@attempts_made, @passed_on))
         budget.spend(1)
       }
 
@@ -110,6 +133,13 @@ fn Retried.release(edit self, link: Link<Either<S.Cargo, Timing>>) {
   @stage = :due
 }
 
+fn Attempts.make(self, number: Int, passed_on: Int) -> S {
+  match self {
+    :made_by(attempt) => attempt(number, passed_on)
+    :copied_from(original) => original.value.duplicate(original.value.stream)
+  }
+}
+
 inline fn Backoff.start_afresh(edit self) { @retries = 0 }
 
 // Counts a retry and returns the pause before it, or returns none if they have run out.
@@ -137,7 +167,7 @@ fn is_hub_stopped<C: Owned>(link: Link<C>) -> Bool { ask(link, :look_for_stop) i
 pub spec fn Retried.attempt_count(self) -> Int { @attempts_made }
 
 pub spec fn Retried.attempt_for(self, number: Int, passed_on: Int) -> S {
-  @attempt(number, passed_on)
+  @attempts.make(number, passed_on)
 }
 
 pub spec fn Retried.running_stream(self) -> S? {

@@ -5,8 +5,8 @@ import ../demand {
   unlimited,
 }
 import ../helpers {
-  Received, RequestLog, Requests, Timeline, broken, collect, expect_all_released, numbers,
-  read_timed, run, scripted, thread_count, timeline, while_serving,
+  Received, RequestLog, Requests, broken, collect, expect_all_released, numbers, read_until_stopped,
+  run, scripted, thread_count, timeline, while_serving,
 }
 import ../hub { Hub }
 
@@ -135,25 +135,6 @@ test "a cancel ends a pause behind a crossing" {
 }
 
 fn refuse(_failure: Failure) -> Listed<Text> { panic("no fallback should be made") }
-
-fn read_until_stopped<S: Copy + Stream of Copy>(stream: S, stop_at: Duration) -> Timeline<S.Item> {
-  sim.set_max_delay(0ms)
-  with Hub = stream.hub(thread_count) {
-    run(stream, (edit screen) => {
-      (signals, _) = tasks.all(
-        () => read_timed(edit screen),
-        () => {
-          _ = tasks.sleep(stop_at)
-          stream.stop()
-        },
-      )
-
-      _ = tasks.sleep(1s)
-      expect_all_released(stream)
-      signals
-    })
-  }
-}
 
 test "stopping the hub ends a pause at once, and no fallback is made" {
   stream = search(1).fallback(refuse)

@@ -45,6 +45,16 @@ test "a download that always stalls is tried three times, and then replaced" {
   expect Requests.all() == [0, 150, 350]
 }
 
+test "the short form of retry gives a stalled download a new clock at each attempt" {
+  download = from_source(Stall { start: Clock.monotonic() }, 1)
+    .timeout(100ms)
+    .retry(2, 50ms, 1s)
+    .fallback(show_placeholder)
+  signals = if each(false, true) { timeline(download.on_thread(2)) } else { timeline(download) }
+  expect signals == [(450, :item(placeholder)), (450, :complete)]
+  expect Requests.all() == [0, 150, 350]
+}
+
 test "its clocks and pauses hold up no other input of a merge" {
   beats = List.filled_by(30, i => [Step.pause(20ms), :send(i + 1)]).flat_map(steps => steps)
   stream = hopeless_download().merge(scripted(beats))
