@@ -47,4 +47,5 @@ check 'demand.from_source(Slow {}, 0)' || { cat "$folder/report"; exit 1; }
 expect_refused waits 'demand.Fetching<Slow>.new(Slow {})'
 expect_refused waits 'demand.Fetching<Slow>.new(Slow {}).zip(demand.range(0, 9)).on_thread(0)'
 expect_refused waits 'demand.merge_all([demand.Fetching<Slow>.new(Slow {})]).on_thread(0)'
+expect_refused waits 'demand.Fetching<Slow>.new(Slow {}).retry(1, 0s, 0s).on_thread(0)'
 expect_refused private-field 'demand.Fetching<Slow> { source: Slow {} }'

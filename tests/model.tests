@@ -5,7 +5,7 @@ import ../budget { Budget }
 import ../cargo { Either, Link, NoCargo, call_left, call_right }
 import ../demand {
   Crossed, Emit, Failure, Fetched, Fetching, Items, Listed, OneOf, Sift, Signal, Status, Stream,
-  Subscription, from_list, from_source, merge_all, retry,
+  Subscription, from_list, from_source, merge_all, range, retry,
 }
 import ../helpers { Received, Script, Step, broken, open_boards, read_all, run, thread_count }
 import ../hub { Hub }
@@ -448,6 +448,28 @@ test "a retry joins its attempts, until one completes or the retries run out" (
   stream = retry(attempt_leaf(_, _, plans), max_retries, 1s * pause, 1m)
   expect receive(counted(stream), reader) == plain_retry(plans, max_retries)
 }
+
+// A graph that fails after an item is retried forever, so a zip ends it in its third run.
+test "the short form of retry runs a whole graph afresh, and just once if it doesn't fail" (
+  outer: Plan,
+  inners: Plans,
+  max_retries: Retries,
+  pause: Count,
+  reader: Reader,
+) {
+  once = plain_concat(outer, inners)
+  graph = leaf(0, outer).concat_map(inner_leaf(_, inners), ahead: 1)
+  stream = counted(graph.retry(max_retries, 1s * pause, 1m))
+  received = receive(stream.zip(range(0, 2 * once.items.size + 1)).map(left_of), reader)
+  expect received
+    == if max_retries > 0 and once.failure is not none and once.items.first() is some(first) {
+      Received { items: once.items + once.items + [first] }
+    } else {
+      once
+    }
+}
+
+fn left_of(pair: (Int, Int)) -> Int { pair.0 }
 
 // No source takes as long as the limit, though a reader may rest for much longer.
 test "however slowly a screen asks, a stream that keeps up never times out" (

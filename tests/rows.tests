@@ -238,6 +238,7 @@ type Layer =
   | switch(Expansion)
   | fallback
   | retry
+  | short_retry
   | timeout
 
 type Ahead = Int where 0 <= it <= 100
@@ -254,6 +255,7 @@ fn stacked(take graph: Graph, layer: Layer) -> Graph {
     :switch(expansion) => :switch(Box.of(graph.switch_map(expanded(_, expansion))))
     :fallback => :fallback(Box.of(fruitless(900).fallback(after_failure(_, graph))))
     :retry => :retry(Box.of(retry(second_attempt(_, _, graph), 1, 0s, 0s)))
+    :short_retry => :retry(Box.of(graph.retry(1, 0s, 0s)))
     :timeout => :timeout(Box.of(graph.timeout(1s)))
   }
 }

@@ -6,8 +6,8 @@ import ../demand {
   from_source, merge_all, range, retry, unlimited,
 }
 import ../helpers {
-  RequestLog, Requests, broken, collect, expect_all_released, numbers, read_until_stopped, run,
-  thread_count, timeline,
+  Received, RequestLog, Requests, broken, collect, expect_all_released, numbers, read_all,
+  read_timed, read_until_stopped, run, scripted, thread_count, timeline, while_serving,
 }
 import ../hub { Hub, interrupted }
 
@@ -147,4 +147,101 @@ test "stopping the hub during a pause interrupts it, and leaves no second attemp
   expect read_until_stopped(busy_picture().retry(5, 100ms, 1s), 50ms)
     == [(50, :failed(interrupted))]
   expect Requests.all() == [0]
+}
+
+test "a switch during a pause leaves no second attempt" {
+  queries = scripted([:send(3), :pause(20ms), :send(4), :pause(1s)])
+  expect timeline(queries.switch_map(picture(_, Clock.monotonic())))
+    == [(20, :item(4)), (1020, :complete)]
+  expect Requests.all() == [3, 4]
+}
+
+test "a stream that fails partway starts over, and its items start the retries afresh" {
+  feed = scripted([:send(1), :send(2), :break_down]).retry(1, 100ms, 1s)
+  expect timeline(range(0, 5).zip(feed)) == [
+    (0, :item((0, 1))),
+    (0, :item((1, 2))),
+    (100, :item((2, 1))),
+    (100, :item((3, 2))),
+    (200, :item((4, 1))),
+    (200, :complete),
+  ]
+}
+
+test "a stream that's interrupted isn't retried" {
+  expect collect(from_list([1], interrupted).retry(unlimited, 0s, 0s))
+    == Received { items: [1], failure: interrupted }
+}
+
+test "a retry inside another has all of its retries and pauses again at each outer attempt" {
+  expect timeline(download([7], opens: 1h).retry(2, 10ms, 1s).retry(1, 100ms, 1s))
+    == [(160, :failed(busy))]
+  expect Requests.all() == [0, 10, 30, 130, 140, 160]
+}
+
+fn mirror(attempt: Int, _passed_on: Int) -> Listed<Int> {
+  if attempt == 1 { from_list([], broken) } else { from_list([attempt]) }
+}
+
+test "the two forms have the same type, so they can be in one list" {
+  expect timeline(merge_all([retry(mirror, 1, 100ms, 1s), from_list([1]).retry(1, 100ms, 1s)]))
+    == [(0, :item(1)), (100, :item(2)), (100, :complete)]
+}
+
+// It can be copied, but a Path has no `==`.
+type Saved { file: Path, download: Download }
+
+Saved is Items, Source {
+  Item = Int
+
+  fn fetch(edit self, edit outlet: Outlet<Int>) -> Progress fails Failure {
+    @download.fetch(edit outlet)
+  }
+}
+
+test "a source that can't be compared can be retried" {
+  download = Download { items: Deque.of([7]), opens: 50ms, start: Clock.monotonic() }
+  stream = from_source(Saved { file: "7.png", download }, 1).retry(1, 100ms, 1s)
+  expect timeline(stream.on_thread(2)) == [(100, :item(7)), (100, :complete)]
+}
+
+unique type OneOff {}
+
+OneOff is Items, Source {
+  Item = Int
+
+  fn fetch(edit self, edit outlet: Outlet<Int>) -> Progress {
+    outlet.send(7)
+    :complete
+  }
+}
+
+fn one_off(_attempt: Int, _passed_on: Int) -> Fetched<OneOff> { from_source(OneOff {}, 1) }
+
+test "the other form still takes a source that can't be copied" {
+  stream = retry(one_off, 1, 0s, 0s)
+  with Hub = stream.hub(thread_count) {
+    while_serving(stream, () => {
+      expect retry(one_off, 1, 0s, 0s).subscribe((edit screen) => read_all(edit screen))
+        == Received { items: [7] }
+    })
+  }
+}
+
+test "screens that share a stream at once each have their own attempts" {
+  sim.set_max_delay(0ms)
+  stream = busy_picture().retry(2, 100ms, 1s)
+  with Hub = stream.hub(thread_count) {
+    simulate(only: [], () => while_serving(stream, () => {
+      tasks.each_index(3, _ => {
+        expect (copy stream).subscribe((edit screen) => read_timed(edit screen))
+          == [(300, :item(7)), (300, :complete)]
+      })
+
+      _ = tasks.sleep(1s)
+      expect_all_released(stream)
+    }))
+  }
+
+  expect Requests.all() == [0, 0, 0, 100, 100, 100, 300, 300, 300]
 }

@@ -74,6 +74,7 @@ type Operator =
   | switch
   | fallback
   | retry
+  | short_retry
   | timeout
 
 test "however much is wanted, no operator takes many more items than it passes on" (
@@ -94,6 +95,7 @@ test "however much is wanted, no operator takes many more items than it passes o
     :fallback =>
       expect_small_surplus(from_list<Int>([], broken).fallback(dropped_after(_, ready)), wanted)
     :retry => expect_small_surplus(retry(tap_for(_, _, ready), unlimited, 0s, 0s), wanted)
+    :short_retry => expect_small_surplus(fast.retry(unlimited, 0s, 0s), wanted)
     :timeout => expect_small_surplus(fast.timeout(1s), wanted)
   }
 }
