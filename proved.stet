@@ -8,6 +8,7 @@
 // A law says nothing about a call that panics. So operators count what's `missing` in an Int, since
 // the guard on a Size would meet the law by ending the program.
 part proofs/arbitrary
+part proofs/attempts
 part proofs/budget
 part proofs/crossing
 part proofs/lanes

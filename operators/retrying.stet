@@ -163,7 +163,8 @@ fn Pause.end<C: Owned>(self, link: Link<C>) {
 
 fn is_hub_stopped<C: Owned>(link: Link<C>) -> Bool { ask(link, :look_for_stop) is :stopped }
 
-// What proofs/recovery.stet needs to see.
+// What proofs/recovery.stet and proofs/attempts.stet need to see.
+pub spec fn Retried.is_due(self) -> Bool { @stage is :due }
 pub spec fn Retried.attempt_count(self) -> Int { @attempts_made }
 
 pub spec fn Retried.attempt_for(self, number: Int, passed_on: Int) -> S {

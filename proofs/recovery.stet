@@ -125,3 +125,71 @@ pub fn watch_retry(
 
   is_stale
 }
+
+// The short retry's attempts all start alike, so each asks its link for a number at its first pull.
+// One that wasn't a fresh copy would have an old number, and so be out of turn.
+pub data Unnumbered { has_number: Bool, reporting: Reporting }
+
+pub Unnumbered is Items, Stream {
+  Item = Size
+  Cargo = NoCargo
+
+  fn pull(
+    edit self,
+    wanted: Size,
+    edit budget: Budget,
+    emit: Emit<Size>,
+    link: Link<NoCargo>,
+  ) -> Status {
+    var cargo: NoCargo? = none
+    if not @has_number and link(:request(nowhere, 0), edit cargo) is :owed(number) {
+      @reporting.number = number
+      @has_number = true
+    }
+
+    @reporting.pull(wanted, edit budget, emit, link)
+  }
+
+  fn cancel(edit self, link: Link<NoCargo>) { @reporting.cancel(link) }
+}
+
+spec fn is_short_retry_at(retry: Retried<Unnumbered>, turn: Int, started: Int) -> Bool {
+  if retry.running_stream() is some(stream) {
+    turn == started and stream.has_number and stream.reporting.number == turn
+  } else {
+    turn == started + 1
+  }
+}
+
+pub fn watch_short_retry(
+  edit retry: Retried<Unnumbered>,
+  edit turns: Turns,
+  edit started: Size,
+  wanted: Size,
+  edit budget: Budget,
+  link: TimerLink,
+) -> Bool {
+  proved require every number: Int {
+    every passed_on: Int { not retry.attempt_for(number, passed_on).has_number }
+  }
+
+  proved require turns.is_kept and is_short_retry_at(retry, turns.turn, started)
+  claim turns.is_kept and is_short_retry_at(retry, turns.turn, started)
+  claim not result
+
+  first = turns.turn
+  var is_stale = false
+  _ = retry.pull(
+    wanted,
+    edit budget,
+    number => if number < first { is_stale = true },
+    (call, edit cargo) => {
+      turns.see_call(call)
+      if call is not :request(_, _) { return link(call, edit cargo) }
+      started += 1
+      :owed(started)
+    },
+  )
+
+  is_stale
+}
