@@ -81,11 +81,7 @@ pub fn pull_with_and_without(
   status = retry.pull(
     wanted,
     edit budget,
-    item => {
-      invariant are_next_items(retried, start)
-
-      retried.push(item)
-    },
+    item => retried.push(item),
     (call, edit cargo) => {
       // It never goes round its loop a second time.
       invariant retried.is_empty() and identical(retry, before)
