@@ -90,6 +90,27 @@ fn hopeless(number: Int) -> Picture {
   retry(stalled(_, _, number), 2, 50ms, 1s).fallback(show_placeholder)
 }
 
+fn hopeless_by_copies(number: Int) -> Picture {
+  start(number, :stalls, 100ms).retry(2, 50ms, 1s).fallback(show_placeholder)
+}
+
+// Each attempt gives the whole list from the start, and then fails.
+fn check_fresh_runs(count: Int) {
+  feed = from_list(List.filled_by(count, number => number), offline).on_thread(1)
+  stream = range(0, 3 * count).zip(feed.retry(1, 1ms, 1ms).on_thread(2))
+  with Hub = stream.hub(thread_count) {
+    run(stream, (edit screen) => {
+      var seen = 0
+      while screen.next() is some(:item((_, number))) {
+        check(number == seen % count, "each attempt starts from the stream as it was given")
+        seen += 1
+      }
+
+      check(seen == 3 * count, "no attempt loses an item")
+    })
+  }
+}
+
 fn check_stalls<S: Copy + Stream of Copy>(stream: S, count: Int) {
   with Hub = stream.hub(thread_count) {
     run(stream, (edit screen) => {
@@ -164,4 +185,6 @@ fn main() {
   check_gallery(200_000)
   check_stalls(hopeless(0).on_thread(2), 1)
   check_stalls(merge_all(List.filled_by(10_000, hopeless)), 10_000)
+  check_stalls(merge_all(List.filled_by(10_000, hopeless_by_copies)), 10_000)
+  check_fresh_runs(2_000_000)
 }
