@@ -133,7 +133,8 @@ pub type Merged<S: Stream> = merging.Merged<S>
 pub type Zipped<A: Stream, B: Stream> = zipping.Zipped<A, B>
 pub type Concatenated<S: Stream, Inner: Stream> = concatenating.Concatenated<S, Inner>
 pub type Switched<S: Stream, Inner: Stream> = switching.Switched<S, Inner>
-pub type Retried<S: Stream> = retrying.Retried<S>
+pub type Retried<S: Stream> = retrying.Retrying<S, MadeBy<S>>
+pub type Rerun<S: Copy + Stream> = retrying.Retrying<S, CopiesOf<S>>
 pub type Timed<S: Stream> = timing_out.Timed<S>
 
 pub type WithFallback<S: Stream, Second: Stream + Items of S.Item> =
@@ -254,7 +255,8 @@ pub fn retry<S: Stream>(
   longest_pause: Duration,
   take is_worth_retrying: fn(Failure) -> Bool = any_failure,
 ) -> Retried<S> {
-  retrying.Retried.new(attempt, max_retries, first_pause, longest_pause, is_worth_retrying)
+  attempts = MadeBy<S> { attempt }
+  retrying.Retrying.new(attempts, max_retries, first_pause, longest_pause, is_worth_retrying)
 }
 
 // Like `demand.retry`, but each attempt is a fresh copy of this stream. If one fails partway, the
@@ -265,8 +267,9 @@ pub fn Stream.retry<Self: Copy>(
   first_pause: Duration,
   longest_pause: Duration,
   take is_worth_retrying: fn(Failure) -> Bool = any_failure,
-) -> Retried<Self> {
-  retrying.of_copies(self, max_retries, first_pause, longest_pause, is_worth_retrying)
+) -> Rerun<Self> {
+  attempts = CopiesOf<Self> { original: self }
+  retrying.Retrying.new(attempts, max_retries, first_pause, longest_pause, is_worth_retrying)
 }
 
 fn any_failure(_failure: Failure) -> Bool { true }
@@ -353,3 +356,7 @@ pub fn Stream.stats(self) -> Stats uses Hub {
 pub type GraphCargo<S: Stream> = cargo.GraphCargo<S>
 pub type NoCargo = cargo.NoCargo
 pub type Either<A: Cargo, B: Cargo> = cargo.Either<A, B>
+
+// Nor these, which tell the two forms of retry apart.
+pub type MadeBy<S: Stream> = retrying.MadeBy<S>
+pub type CopiesOf<S: Copy + Stream> = retrying.CopiesOf<S>

@@ -24,7 +24,7 @@ import ./calls { Call }
 import ./cargo { Either, Link, NoCargo }
 import ./demand {
   BatchSize, Concatenated, Crossed, Emit, End, Failure, Fetching, Filtered, Items, Listed, Mapped,
-  Merged, OneOf, Outlet, Progress, Range, Sift, Signal, Source, Status, Stream, Subscription,
+  Merged, OneOf, Outlet, Progress, Range, Sift, Signal, Source, Status, Stream, Subscription, Rerun,
   Retried, Switched, Timed, WithFallback, Zipped,
 }
 import ./hub { Address }

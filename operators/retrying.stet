@@ -6,21 +6,32 @@ import ../demand { Emit, Failure, Items, Status, Stream, max_steps }
 import ../hub { Address, interrupted }
 import ../timers { Timing, ask, clear_alarm, read_clock, set_alarm }
 
-pub type Retried<S: Stream> {
-  attempts: Attempts<S>,
+// Where each attempt comes from. It's chosen by type, so that neither form pays for the other.
+pub trait Attempts<S: Stream>: Owned {
+  internal make(self, number: Int, passed_on: Int) -> S uses nothing
+}
+
+pub data MadeBy<S: Stream> { attempt: fn(Int, Int) -> S }
+
+pub MadeBy<S: Stream> is Attempts<S> {
+  inline fn make(self, number: Int, passed_on: Int) -> S { @attempt(number, passed_on) }
+}
+
+// The original is never run itself. A stored call couldn't hold it unless it had `==`.
+pub data CopiesOf<S: Copy + Stream> { original: S }
+
+pub CopiesOf<S: Copy + Stream> is Attempts<S> {
+  fn make(self, _number: Int, _passed_on: Int) -> S { @original }
+}
+
+pub type Retrying<S: Stream, A: Attempts<S>> {
+  attempts: A,
   is_worth_retrying: fn(Failure) -> Bool,
   backoff: Backoff,
   stage: Stage<S> = :due,
   attempts_made: Size = 0,
   passed_on: Int = 0,
 }
-
-// Where each attempt comes from.
-type Attempts<S: Stream> = made_by(fn(Int, Int) -> S) | copied_from(Box<Original<S>>)
-
-// A stream that's never run itself. It brings its own way to be copied, since the other kind of
-// retry has to accept streams that can't be. A stored call couldn't hold it unless it had `==`.
-type Original<S: Stream> { stream: S, duplicate: fn(S) -> S }
 
 type Stage<S: Stream> = due | running(S) | pausing(Pause)
 
@@ -36,37 +47,21 @@ type Backoff {
   last_pause: Duration = 0s,
 }
 
-pub fn Retried.new(
-  take attempt: fn(Int, Int) -> S,
+pub fn Retrying.new(
+  take attempts: A,
   max_retries: Size,
   first_pause: Duration,
   longest_pause: Duration,
   take is_worth_retrying: fn(Failure) -> Bool,
-) -> Retried<S> {
-  Retried {
-    attempts: :made_by(attempt),
+) -> Retrying<S, A> {
+  Retrying {
+    attempts,
     is_worth_retrying,
     backoff: Backoff { max_retries, first_pause, longest_pause },
   }
 }
 
-pub fn of_copies<S: Copy + Stream>(
-  take stream: S,
-  max_retries: Size,
-  first_pause: Duration,
-  longest_pause: Duration,
-  take is_worth_retrying: fn(Failure) -> Bool,
-) -> Retried<S> {
-  Retried {
-    attempts: :copied_from(Box.of(Original { stream, duplicate })),
-    is_worth_retrying,
-    backoff: Backoff { max_retries, first_pause, longest_pause },
-  }
-}
-
-fn duplicate<S: Copy + Stream>(stream: S) -> S { stream }
-
-pub Retried<S: Stream> is Items, Stream {
+pub Retrying<S: Stream, A: Attempts<S>> is Items, Stream {
   Item = S.Item
   Cargo = Either<S.Cargo, Timing>
 
@@ -123,7 +118,7 @@ pub Retried<S: Stream> is Items, Stream {
 }
 
 // Gives up the attempt or the pause that it has, if any.
-fn Retried.release(edit self, link: Link<Either<S.Cargo, Timing>>) {
+fn Retrying.release(edit self, link: Link<Either<S.Cargo, Timing>>) {
   match edit @stage {
     :due => {}
     :running(stream) => stream.cancel((call, edit cargo) => call_left(link, call, edit cargo))
@@ -131,13 +126,6 @@ fn Retried.release(edit self, link: Link<Either<S.Cargo, Timing>>) {
   }
 
   @stage = :due
-}
-
-fn Attempts.make(self, number: Int, passed_on: Int) -> S {
-  match self {
-    :made_by(attempt) => attempt(number, passed_on)
-    :copied_from(original) => original.value.duplicate(original.value.stream)
-  }
 }
 
 inline fn Backoff.start_afresh(edit self) { @retries = 0 }
@@ -164,13 +152,13 @@ fn Pause.end<C: Owned>(self, link: Link<C>) {
 fn is_hub_stopped<C: Owned>(link: Link<C>) -> Bool { ask(link, :look_for_stop) is :stopped }
 
 // What proofs/recovery.stet and proofs/attempts.stet need to see.
-pub spec fn Retried.is_due(self) -> Bool { @stage is :due }
-pub spec fn Retried.attempt_count(self) -> Int { @attempts_made }
+pub spec fn Retrying.is_due(self) -> Bool { @stage is :due }
+pub spec fn Retrying.attempt_count(self) -> Int { @attempts_made }
 
-pub spec fn Retried.attempt_for(self, number: Int, passed_on: Int) -> S {
+pub spec fn Retrying.attempt_for(self, number: Int, passed_on: Int) -> S {
   @attempts.make(number, passed_on)
 }
 
-pub spec fn Retried.running_stream(self) -> S? {
+pub spec fn Retrying.running_stream(self) -> S? {
   if @stage is :running(stream) { stream } else { none }
 }

@@ -1,8 +1,8 @@
 import sim
 import tasks
 import ../demand {
-  Fetched, Listed, OneOf, Outlet, Progress, Source, from_list, from_source, merge_all, retry,
-  unlimited,
+  Fetched, Listed, OneOf, Outlet, Progress, Retried, Source, from_list, from_source, merge_all,
+  retry, unlimited,
 }
 import ../helpers {
   Received, RequestLog, Requests, broken, collect, expect_all_released, numbers, read_until_stopped,

@@ -2,7 +2,7 @@
 // doesn't fail is run just once, as it would be without the retry.
 part of proved
 
-pub type ShortRetry = Retried<Arbitrary>
+pub type ShortRetry = Rerun<Arbitrary>
 
 // Whichever attempt comes next, it starts as `given`.
 spec fn starts_from(retry: ShortRetry, given: Arbitrary) -> Bool {

@@ -153,7 +153,7 @@ pub Unnumbered is Items, Stream {
   fn cancel(edit self, link: Link<NoCargo>) { @reporting.cancel(link) }
 }
 
-spec fn is_short_retry_at(retry: Retried<Unnumbered>, turn: Int, started: Int) -> Bool {
+spec fn is_short_retry_at(retry: Rerun<Unnumbered>, turn: Int, started: Int) -> Bool {
   if retry.running_stream() is some(stream) {
     turn == started and stream.has_number and stream.reporting.number == turn
   } else {
@@ -162,7 +162,7 @@ spec fn is_short_retry_at(retry: Retried<Unnumbered>, turn: Int, started: Int) -
 }
 
 pub fn watch_short_retry(
-  edit retry: Retried<Unnumbered>,
+  edit retry: Rerun<Unnumbered>,
   edit turns: Turns,
   edit started: Size,
   wanted: Size,

@@ -78,6 +78,7 @@ pub data EveryStream {
   switched: Switched<Arbitrary, Arbitrary>,
   with_fallback: WithFallback<Arbitrary, Arbitrary>,
   retried: Retried<Arbitrary>,
+  rerun: Rerun<Arbitrary>,
   timed: Timed<Arbitrary>,
 }
 
@@ -103,6 +104,7 @@ pub fn ask_every_stream(
   _ = count_pulled(edit streams.switched, wanted, edit budget, pair_link)
   _ = count_pulled(edit streams.with_fallback, wanted, edit budget, pair_link)
   _ = count_pulled(edit streams.retried, wanted, edit budget, timer_link)
+  _ = count_pulled(edit streams.rerun, wanted, edit budget, timer_link)
   _ = count_pulled(edit streams.timed, wanted, edit budget, timer_link)
 
   // Arbitrary has the trait's own `sift` and `fill`, which only pull. The others replace one.

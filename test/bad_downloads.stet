@@ -2,8 +2,8 @@
 // anything late, so this checks only that nothing is early, lost or left waiting.
 import cores
 import demand {
-  Failure, Fetched, Items, Listed, Outlet, Progress, Retried, Source, Stream, Subscription, Timed,
-  WithFallback, from_list, from_source, merge_all, range, retry, unlimited,
+  Failure, Fetched, Items, Listed, Outlet, Progress, Rerun, Retried, Source, Stream, Subscription,
+  Timed, WithFallback, from_list, from_source, merge_all, range, retry, unlimited,
 }
 import tasks
 import demand/hub { Hub }
@@ -90,7 +90,7 @@ fn hopeless(number: Int) -> Picture {
   retry(stalled(_, _, number), 2, 50ms, 1s).fallback(show_placeholder)
 }
 
-fn hopeless_by_copies(number: Int) -> Picture {
+fn hopeless_by_copies(number: Int) -> WithFallback<Rerun<Timed<Fetched<Download>>>, Listed<Int>> {
   start(number, :stalls, 100ms).retry(2, 50ms, 1s).fallback(show_placeholder)
 }
 

@@ -32,6 +32,7 @@ test "each type of stream still completes after the hubs of the others have stop
   switched = feed.switch_map(count_to)
   replaced = feed.fallback(nothing)
   retried = retry(feed_from, 1, 1s, 1s)
+  rerun = feed.retry(1, 1s, 1s)
   timed = feed.timeout(1h)
   with Hub = feed.hub(1),
       Hub = mapped.hub(1),
@@ -44,6 +45,7 @@ test "each type of stream still completes after the hubs of the others have stop
       Hub = switched.hub(1),
       Hub = replaced.hub(1),
       Hub = retried.hub(1),
+      Hub = rerun.hub(1),
       Hub = timed.hub(1) {
     expect_to_complete(feed)
     expect_to_complete(mapped)
@@ -56,6 +58,7 @@ test "each type of stream still completes after the hubs of the others have stop
     expect_to_complete(switched)
     expect_to_complete(replaced)
     expect_to_complete(retried)
+    expect_to_complete(rerun)
     expect_to_complete(timed)
   }
 }

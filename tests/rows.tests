@@ -4,7 +4,7 @@ import ../budget { Budget }
 import ../cargo { Link, NoCargo }
 import ../demand {
   Concatenated, Mapped, Merged, Switched, Zipped, merge_all, Emit, Filtered, Items, Range, Status,
-  Stream, range, unlimited, Failure, Retried, Timed, WithFallback, retry,
+  Stream, range, unlimited, Failure, Rerun, Retried, Timed, WithFallback, retry,
 }
 import ../helpers { Received, answer_quietly, broken, collect, numbers }
 import ../hub { Hub }
@@ -122,6 +122,7 @@ type Graph =
   | switch(Box<Switched<Graph, Graph>>)
   | fallback(Box<WithFallback<Graph, Graph>>)
   | retry(Box<Retried<Graph>>)
+  | rerun(Box<Rerun<Graph>>)
   | timeout(Box<Timed<Graph>>)
 
 data Feed { next: Int = 0, end: Int = Int.max_value(), is_broken: Bool = false }
@@ -155,6 +156,7 @@ fn Graph.pull_list(edit self, wanted: Size, edit budget: Budget) -> (List<Int>, 
     :switch(stream) => stream.pull(wanted, edit budget, item => items.push(item), answer_quietly)
     :fallback(stream) => stream.pull(wanted, edit budget, item => items.push(item), answer_quietly)
     :retry(stream) => stream.pull(wanted, edit budget, item => items.push(item), answer_quietly)
+    :rerun(stream) => stream.pull(wanted, edit budget, item => items.push(item), answer_quietly)
     :timeout(stream) => stream.pull(wanted, edit budget, item => items.push(item), answer_quietly)
   }
 
@@ -255,7 +257,7 @@ fn stacked(take graph: Graph, layer: Layer) -> Graph {
     :switch(expansion) => :switch(Box.of(graph.switch_map(expanded(_, expansion))))
     :fallback => :fallback(Box.of(fruitless(900).fallback(after_failure(_, graph))))
     :retry => :retry(Box.of(retry(second_attempt(_, _, graph), 1, 0s, 0s)))
-    :short_retry => :retry(Box.of(graph.retry(1, 0s, 0s)))
+    :short_retry => :rerun(Box.of(graph.retry(1, 0s, 0s)))
     :timeout => :timeout(Box.of(graph.timeout(1s)))
   }
 }

@@ -2,8 +2,8 @@
 import sim
 import tasks
 import ../demand {
-  Failure, Fetched, Items, Listed, Outlet, Progress, Retried, Source, Stream, from_list,
-  from_source, merge_all, range, retry, unlimited,
+  Failure, Fetched, Items, Listed, Outlet, Progress, Rerun, Source, Stream, from_list, from_source,
+  range, retry, unlimited,
 }
 import ../helpers {
   Received, RequestLog, Requests, broken, collect, expect_all_released, numbers, read_all,
@@ -101,7 +101,7 @@ Picture is Items, Source {
   }
 }
 
-fn picture(number: Int, start: MonotonicTime) -> Retried<Fetched<Picture>> {
+fn picture(number: Int, start: MonotonicTime) -> Rerun<Fetched<Picture>> {
   from_source(Picture { number, start }, 1).retry(5, 100ms, 1s)
 }
 
@@ -183,8 +183,8 @@ fn mirror(attempt: Int, _passed_on: Int) -> Listed<Int> {
   if attempt == 1 { from_list([], broken) } else { from_list([attempt]) }
 }
 
-test "the two forms have the same type, so they can be in one list" {
-  expect timeline(merge_all([retry(mirror, 1, 100ms, 1s), from_list([1]).retry(1, 100ms, 1s)]))
+test "the two forms can be merged" {
+  expect timeline(retry(mirror, 1, 100ms, 1s).merge(from_list([1]).retry(1, 100ms, 1s)))
     == [(0, :item(1)), (100, :item(2)), (100, :complete)]
 }
 
