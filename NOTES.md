@@ -1,7 +1,7 @@
 # Notes
 
 ## Open questions about the spec
-- What should `stream.retry` do about a stream that fails after it has given items? No case has one. Each attempt is a fresh run, and retries are counted as for `demand.retry`, so the next attempt's items are all passed on, even those that the screen has seen. And since an item starts the count afresh, a stream that always fails after an item is retried forever, whatever `max_retries` is. I take rule 5 to be about each run's items: skipping some would lose those of a live feed, which sends new ones each time.
+- What should `stream.retry` do about a stream that fails after it has given items? No case has one. Each attempt is a fresh run, and retries are counted as for `demand.retry`, so the next attempt's items are all passed on, even those that the screen has seen. And since an item starts the count afresh, a stream that always fails after an item is retried forever, unless `max_retries` is 0 or the test refuses its failure. I take rule 5 to be about each run's items: skipping some would lose those of a live feed, which sends new ones each time.
 
 ## Rules that must always hold
 1. I never receive more items than I requested.
