@@ -62,3 +62,90 @@ Each is named in README.md or NOTES.md, and each was tried.
 - **One screen's cancel can still cut off another.** Screens A and B call `run` in the same order on both threads, but B's call on thread 1 comes 5 ms after its call on thread 0. A is canceled at 50 ms. B got 4 of its 30 items, and then "interrupted". NOTES.md allows it ("any other takes them"), but rule 8 doesn't, and the README asks only for the same order.
 - **A source's own failure with the code "interrupted" skips both retry and fallback.** That's a natural code for a dropped connection. With 3 retries and a fallback, the screen got the failure at once.
 - **A second `run` after the first has ended gets "interrupted" and no items,** since the hub has stopped for good.
+
+## 2027-01-09, at 1cef5be
+A second review of the same code, which looked where the one above didn't. Everything here ran in optimized builds on real threads.
+
+### What was tried
+- Screens that each have their own provider of a port, or their own unit of work and limits, with bad screens among good ones. That found bugs 1 to 3.
+- Sources on the screen's own thread, under a screen that takes time to draw. That found bug 4.
+- Items that are optionals, empty records, 160 KB arrays, `Frozen` texts or streams themselves, and hubs of 1 to 256 threads. All were right.
+- A source that keeps a real socket, behind a timeout, a retry and two crossings, in a separate app. Each connection was closed at its timeout, or when its screen left or panicked.
+- Five million texts through a screen and a serving thread that each had a memory limit, 100 screens in a row that passed theirs, and 300,000 subscriptions in a row. Nothing leaked or was garbled.
+- About 400 runs of four screens, each with 3,000 switches over nested crossings, read by a random mix of `next`, `try_next` and `next_batch` under short deadlines. Half used `run`, and half two calls of `serve` on each thread. None hung, failed, or lost or reordered an item.
+
+### Bugs, worst first
+
+#### 1. A screen gets items that were fetched with another screen's account
+**Input.** The README says that a source may use ports, and that several screens can call `run` on one hub. `Account` is the app's own port, with one operation that returns the user's name. `download(n)` is a source on thread 1, with a buffer of 1, that sends `"{Account.name()}-{n}"` and completes. Each screen requests everything. The calls are in the same order on both threads, and none is delayed or canceled.
+```stet
+gallery = range(0, 4).concat_map(download, ahead: 2)
+with Hub = gallery.hub(2) {
+  cores.each(2, thread => tasks.each_index(screens, i => {
+    with Account = Named { who: "u{i}" } { gallery.run(thread, show) }
+  }))
+}
+```
+**Right answer.** Screen u64 gets u64-0 to u64-3, and likewise for the others. Each has its own account around all of its calls, and one user mustn't see another's data.
+
+**What it did.** With 65 screens, u64 got u15-0, u15-1, u15-2 and u15-3, and completed with no failure or warning.
+
+| Screens | Screens that got another's items |
+|-:|-|
+| 2, 10 or 64 | None, in 500 runs each |
+| 65 | 1, in each of 500 runs |
+| 100 | 36, in each of 10 runs |
+| 1,000 | 936, in each of 10 runs |
+
+Two screens, Ann's and Bob's, are enough in each of these cases:
+- Each subscriber opens a second screen with `subscribe`, as NOTES.md says to. In 200 runs, Bob's got only Ann's items 110 times and only his own 79 times. The rest were mixed, such as bob-0, bob-1, ann-2, bob-3.
+- Bob's call on thread 1 comes 5 ms late. He got Ann's items in all 200 runs.
+- The calls are in the opposite order on thread 1, which the README allows when neither is canceled. Each got the other's items in all 200 runs.
+
+NOTES.md lets another call take a crossing ("any other takes them"), but nothing says that the source then uses that call's providers.
+
+The first review's gap, in which one screen's cancel cuts off another, needs no late call either. With 64 screens started in the same order, one was canceled at 50 ms. In 2 of 64 runs, another got 3 or 4 of its 30 items, and then "interrupted".
+
+#### 2. When many screens panic, healthy screens are stopped too
+**Input.** A source on thread 1 sends 1, 2 and 3, a second apart. Thread 1 calls `serve`. On thread 0, each screen calls `subscribe` inside its own `tasks.isolated`, with a limit on its total CPU time. The healthy screens only count their items, and the bad ones panic at their first.
+
+**Right answer.** Every healthy screen gets its three items, by rule 8: "However a screen ends, … no other screen's items or end change."
+
+**What it did.** Some healthy screens were stopped with "the work used up its CPU time".
+
+| Healthy | Bad | Each one's limit | Healthy screens stopped, in five runs |
+|-:|-:|-:|-|
+| 1,000 | 1,000 | 100 ms | 0, 1, 0, 0, 1 |
+| 2,500 | 2,500 | 100 ms | 7, 1, 8, 7, 8 |
+| 5,000 | 5,000 | 1 s | 1, 0, 0, 2, 1 |
+| 10,000 | 200 | 50 ms | 3, 1, 2, 3, 2 |
+
+When the bad screens return in place of panicking, none is stopped, even with 5,000 of each and a limit of 20 ms.
+
+With no limits, it costs time. Screens that each read for 1 s and then panic took 1.3 s in all for 4,000, 9 s for 10,000 and 84 s for 30,000. When they return, 30,000 take 3.5 s.
+
+#### 3. One isolated screen that names a missing thread ends the whole program
+**Input.** A hub of 2 threads, with `serve` on thread 1. Two screens on thread 0 each call `subscribe` inside their own `tasks.isolated`, and catch its `StopReport`. One reads a source on thread 1 that sends 7 after 100 ms. The other reads the same source marked for thread 2.
+
+**Right answer.** The second screen is stopped, and the first gets 7 and completes. NOTES.md calls this mistake a panic, and the README says that if a panic stops a subscriber, "as in `tasks.isolated`, its stream is canceled as if it had returned". Rule 8 says the same. A panic in the subscriber's own code does stop only that screen.
+
+**What it did.** The process exited with 101 and "a stream names a thread that its hub doesn't have". The `catch` never ran, and the healthy screen got nothing.
+
+#### 4. A screen that takes time to draw times out a source on its own thread
+This breaks rule 10, as the first review's bug 1 does, but its stream is just one source that never waits.
+
+**Input.** `download(n)` is a source on thread 0, with a buffer of 1, that sends n at once and completes. The screen requests everything, reads by `next_batch`, and computes for 150 ms after each batch.
+```stet
+fn picture(n: Int) -> Timed<Fetched<Download>> { download(n).timeout(100ms) }
+
+range(0, 5).concat_map(picture)
+```
+**Right answer.** 0 to 4 and completion, since no download takes any time. That's what it gives with the source on thread 1, even if the screen computes for 500 ms.
+
+**What it did.** It gave 0 and then "timeout". With 50 ms of drawing it was right. A download of 10 ms timed out with 95 ms of drawing. By `next`, `picture(7).merge(range(1, 2))` gave 1 and then "timeout" with 150 ms of drawing.
+
+### Known gaps that could hurt a user, for the owner to decide
+Each follows from a line in README.md or NOTES.md, and each was tried.
+- **A subscription that's read inside another hub of the same type takes that hub's items.** "Streams of one type share the nearest hub", even one that's already running. The subscriber of `range(0, 6).on_thread(0, 2)` reads one item, and then makes a hub for `range(100, 106).on_thread(0, 2)` and runs it. The inner subscriber reads two items, sleeps for 10 ms, and reads the outer subscription. That gave 1, 102 and 103, and then waited until its deadline. The inner one went on with 104, and completed without 102 and 103.
+- **A crossing after a switch shows a buffer of old results.** A screen reads one result, the user types a newer query, and the screen reads on 900 ms later. With `.on_thread(1)` after the switch, it got 255 more results of the old query, and with the switch last it got none.
+- **A crossing to a thread that nobody serves waits with no error.** With `hub(3)`, `cores.each(2, …)` and a crossing to thread 2, `next` was still waiting at its deadline of 3 s.
