@@ -6,7 +6,7 @@ import ../demand {
   range, retry, unlimited,
 }
 import ../helpers {
-  Received, RequestLog, Requests, broken, collect, expect_all_released, numbers, read_all,
+  Received, RequestLog, Requests, Timeline, broken, collect, expect_all_released, numbers, read_all,
   read_timed, read_until_stopped, run, scripted, thread_count, timeline, while_serving,
 }
 import ../hub { Hub, interrupted }
@@ -156,16 +156,56 @@ test "a switch during a pause leaves no second attempt" {
   expect Requests.all() == [3, 4]
 }
 
-test "a stream that fails partway starts over, and its items start the retries afresh" {
-  feed = scripted([:send(1), :send(2), :break_down]).retry(1, 100ms, 1s)
-  expect timeline(range(0, 5).zip(feed)) == [
-    (0, :item((0, 1))),
-    (0, :item((1, 2))),
-    (100, :item((2, 1))),
-    (100, :item((3, 2))),
-    (200, :item((4, 1))),
-    (200, :complete),
-  ]
+// Logs each of its runs, and then sends 1 and 2 and fails.
+data Partial { start: MonotonicTime, sent: Int = 0 }
+
+Partial is Items, Source {
+  Item = Int
+
+  fn fetch(edit self, edit outlet: Outlet<Int>) -> Progress fails Failure {
+    if @sent == 0 { Requests.add((Clock.monotonic() - @start).ms()) }
+    if @sent == 2 { fail broken }
+    @sent += 1
+    outlet.send(@sent)
+    :more
+  }
+}
+
+fn partial() -> Fetched<Partial> {
+  from_source(Partial { start: Clock.monotonic() }, 1, buffer: 1)
+}
+
+// A feed that's repeated forever ends this at its fifth item.
+fn at_most_five<S: Copy + Stream of Copy>(stream: S) -> Timeline<S.Item> {
+  timeline(stream.zip(range(0, 5)).map(left_of<S.Item>))
+}
+
+fn left_of<T: Copy + Owned>(pair: (T, Int)) -> T { pair.0 }
+
+fn zero(_failure: Failure) -> Listed<Int> { from_list([0]) }
+
+fn is_never_asked(_failure: Failure) -> Bool { panic("the test shouldn't be called") }
+
+test "a failure after an item is passed on, without a call of the test" {
+  expect at_most_five(partial().retry(1, 100ms, 100ms, is_never_asked))
+    == [(0, :item(1)), (0, :item(2)), (0, :failed(broken))]
+  expect Requests.all() == [0]
+}
+
+test "a failure after an item reaches the fallback" {
+  expect at_most_five(partial().retry(1, 100ms, 100ms).fallback(zero))
+    == [(0, :item(1)), (0, :item(2)), (0, :item(0)), (0, :complete)]
+
+  stalling = scripted([:send(1), :pause(1h)]).timeout(100ms)
+  expect at_most_five(stalling.retry(3, 100ms, 100ms).fallback(zero))
+    == [(0, :item(1)), (100, :item(0)), (100, :complete)]
+}
+
+fn is_negative(number: Int) -> Bool { number < 0 }
+
+test "items that are dropped before the retry don't stop it" {
+  expect timeline(partial().filter(is_negative).retry(1, 100ms, 100ms)) == [(100, :failed(broken))]
+  expect Requests.all() == [0, 100]
 }
 
 test "a stream that's interrupted isn't retried" {
