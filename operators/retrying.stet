@@ -154,6 +154,7 @@ fn is_hub_stopped<C: Owned>(link: Link<C>) -> Bool { ask(link, :look_for_stop) i
 // What proofs/recovery.stet and proofs/attempts.stet need to see.
 pub spec fn Retrying.is_due(self) -> Bool { @stage is :due }
 pub spec fn Retrying.attempt_count(self) -> Int { @attempts_made }
+pub spec fn Retrying.item_count(self) -> Int { @passed_on }
 
 pub spec fn Retrying.attempt_for(self, number: Int, passed_on: Int) -> S {
   @attempts.make(number, passed_on)

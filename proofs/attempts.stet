@@ -1,5 +1,6 @@
 // Every attempt of the short retry starts from the stream that it was given, and a stream that
-// doesn't fail is run just once, as it would be without the retry.
+// doesn't fail is run just once, as it would be without the retry. Its items all come from
+// one attempt.
 part of proved
 
 pub type ShortRetry = Rerun<Arbitrary>
@@ -18,6 +19,7 @@ pub fn retry_given(
   longest: Duration,
 ) -> ShortRetry {
   claim starts_from(result, given) and result.is_due() and result.attempt_count() == 0
+  claim has_given(result, 0)
 
   given.retry(max_retries, first, longest)
 }
@@ -104,4 +106,32 @@ spec fn are_next_items(items: List<Numbered>, stream: Arbitrary) -> Bool {
   every i in 0..items.size {
     items[i].source == stream.source and items[i].number == stream.passed_on + i
   }
+}
+
+// The attempt that's running is the one that gave all `count` of the items so far.
+spec fn has_given(retry: ShortRetry, count: Int) -> Bool {
+  retry.item_count() == count and count == (retry.running_stream()?.passed_on else 0)
+}
+
+// Each attempt numbers its items from 0, so one from a second attempt would be out of turn. This
+// returns whether any was.
+pub fn watch_items(
+  edit retry: ShortRetry,
+  edit count: Int,
+  given: Arbitrary,
+  wanted: Size,
+  edit budget: Budget,
+  link: TimerLink,
+) -> Bool {
+  proved require starts_from(retry, given) and given.passed_on == 0 and has_given(retry, count)
+  claim has_given(retry, count)
+  claim not result
+
+  var is_repeated = false
+  _ = retry.pull(wanted, edit budget, item => {
+    if item.number != count { is_repeated = true }
+    count += 1
+  }, link)
+
+  is_repeated
 }

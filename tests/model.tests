@@ -449,8 +449,8 @@ test "a retry joins its attempts, until one completes or the retries run out" (
   expect receive(counted(stream), reader) == plain_retry(plans, max_retries)
 }
 
-// A graph that fails after an item is retried forever, so a zip ends it in its third run.
-test "the short form of retry runs a whole graph afresh, and just once if it doesn't fail" (
+// The zip would end a graph that was repeated forever.
+test "the short form of retry gives the items and the end of one run of a whole graph" (
   outer: Plan,
   inners: Plans,
   max_retries: Retries,
@@ -460,13 +460,8 @@ test "the short form of retry runs a whole graph afresh, and just once if it doe
   once = plain_concat(outer, inners)
   graph = leaf(0, outer).concat_map(inner_leaf(_, inners), ahead: 1)
   stream = counted(graph.retry(max_retries, 1s * pause, 1m))
-  received = receive(stream.zip(range(0, 2 * once.items.size + 1)).map(left_of), reader)
-  expect received
-    == if max_retries > 0 and once.failure is not none and once.items.first() is some(first) {
-      Received { items: once.items + once.items + [first] }
-    } else {
-      once
-    }
+  received = receive(stream.zip(range(0, once.items.size + 1)).map(left_of), reader)
+  expect received == once
 }
 
 fn left_of(pair: (Int, Int)) -> Int { pair.0 }
