@@ -1,14 +1,14 @@
 # Notes
 
 ## Open questions about the spec
-- What should `stream.retry` do about a stream that fails after it has given items? No case has one. Each attempt is a fresh run, and retries are counted as for `demand.retry`, so the next attempt's items are all passed on, even those that the screen has seen. And since an item starts the count afresh, a stream that always fails after an item is retried forever, unless `max_retries` is 0 or the test refuses its failure. I take rule 5 to be about each run's items: skipping some would lose those of a live feed, which sends new ones each time.
+None.
 
 ## Rules that must always hold
 1. I never receive more items than I requested.
 2. I never receive two signals at once.
 3. Nothing follows completion or an error.
 4. Once a switch accepts a newer source, it passes on nothing more from the old one.
-5. Items, errors and completion come out in order, and no item is lost or repeated on the way.
+5. Items, errors and completion come out in order, no item is lost on the way, and I get none twice.
 6. A fast source can't flood me: it's never asked to get further ahead than the fixed buffers between us.
 7. If I've requested an item that a source has produced, I get it. Nothing stays asleep with work to do.
 8. However a screen ends, all of its sources are released, each just once, and no other screen's items or end change.
@@ -16,7 +16,8 @@
 10. A timeout never comes until its stream has been asked for an item and has given none for the whole limit. Being slow to ask never causes one.
 11. A retry or a fallback has at most one stream open at a time, and passes on nothing more from one that it has given up.
 12. Every attempt of `stream.retry` starts from the stream as I gave it, whatever earlier attempts did.
-13. A stream that doesn't fail is run just once by a retry, and gives the same items and end as it would without it.
+13. A stream that doesn't fail is run just once by a retry, and gives the same items and end as it would without it. But a switch before the retry may skip different items than it would alone.
+14. `stream.retry` gives me the items of one attempt at most.
 
 ## Other rules that a user would notice
 - Nothing starts until the subscriber first reads. From then on, each crossing fills its buffer whether or not anything has been requested.

@@ -259,8 +259,8 @@ pub fn retry<S: Stream>(
   retrying.Retrying.new(attempts, max_retries, first_pause, longest_pause, is_worth_retrying)
 }
 
-// Like `demand.retry`, but each attempt is a fresh copy of this stream. If one fails partway, the
-// next starts over, so its first items may come again.
+// Like `demand.retry`, but each attempt is a fresh copy of this stream. Once it has passed on an
+// item, it passes on any failure without a call of `is_worth_retrying`, so no item comes twice.
 pub fn Stream.retry<Self: Copy>(
   take self,
   max_retries: Size,

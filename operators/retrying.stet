@@ -9,12 +9,16 @@ import ../timers { Timing, ask, clear_alarm, read_clock, set_alarm }
 // Where each attempt comes from. It's chosen by type, so that neither form pays for the other.
 pub trait Attempts<S: Stream>: Owned {
   internal make(self, number: Int, passed_on: Int) -> S uses nothing
+
+  // Whether an attempt can go on from where the items so far left off.
+  internal can_resume(self) -> Bool uses nothing
 }
 
 pub data MadeBy<S: Stream> { attempt: fn(Int, Int) -> S }
 
 pub MadeBy<S: Stream> is Attempts<S> {
   inline fn make(self, number: Int, passed_on: Int) -> S { @attempt(number, passed_on) }
+  inline fn can_resume(self) -> Bool { true }
 }
 
 // The original is never run itself. A stored call couldn't hold it unless it had `==`.
@@ -22,6 +26,7 @@ pub data CopiesOf<S: Copy + Stream> { original: S }
 
 pub CopiesOf<S: Copy + Stream> is Attempts<S> {
   fn make(self, _number: Int, _passed_on: Int) -> S { @original }
+  inline fn can_resume(self) -> Bool { false }
 }
 
 pub type Retrying<S: Stream, A: Attempts<S>> {
@@ -103,6 +108,7 @@ pub Retrying<S: Stream, A: Attempts<S>> is Items, Stream {
       // If an earlier attempt used up the request, a pull of 0 doesn't show that it has no items.
       if status is :waiting and missing < wanted { return :ready }
       :ended(:failed(failure)) = status else return status
+      if @passed_on > 0 and not @attempts.can_resume() { return status }
       if failure.is_interruption() or not @is_worth_retrying(failure.value) { return status }
       length = @backoff.next_pause() else return status
       @release(link)

@@ -94,19 +94,14 @@ fn hopeless_by_copies(number: Int) -> WithFallback<Rerun<Timed<Fetched<Download>
   start(number, :stalls, 100ms).retry(2, 50ms, 1s).fallback(show_placeholder)
 }
 
-// Each attempt gives the whole list from the start, and then fails.
-fn check_fresh_runs(count: Int) {
+// A second attempt would give the whole list again.
+fn check_one_run(count: Int) {
   feed = from_list(List.filled_by(count, number => number), offline).on_thread(1)
-  stream = range(0, 3 * count).zip(feed.retry(1, 1ms, 1ms).on_thread(2))
+  stream = feed.retry(1, 1ms, 1ms).on_thread(2)
   with Hub = stream.hub(thread_count) {
     run(stream, (edit screen) => {
-      var seen = 0
-      while screen.next() is some(:item((_, number))) {
-        check(number == seen % count, "each attempt starts from the stream as it was given")
-        seen += 1
-      }
-
-      check(seen == 3 * count, "no attempt loses an item")
+      for number in 0..count { check(screen.next() == :item(number), "each item comes once") }
+      check(screen.next() == :failed(offline), "a failure after an item is passed on")
     })
   }
 }
@@ -186,5 +181,5 @@ fn main() {
   check_stalls(hopeless(0).on_thread(2), 1)
   check_stalls(merge_all(List.filled_by(10_000, hopeless)), 10_000)
   check_stalls(merge_all(List.filled_by(10_000, hopeless_by_copies)), 10_000)
-  check_fresh_runs(2_000_000)
+  check_one_run(2_000_000)
 }
