@@ -43,7 +43,8 @@ None.
 - A screen's crossings are run by its own calls of `run`, which are matched across threads by the order in which each thread made them. A plain `subscribe`'s are run by a plain `serve`. On a thread that has no such call, any other takes them.
 - If a call of `serve` or `run` ends in any way, or the hub is stopped, the crossings that it was running fail with the code "interrupted". A stopped hub can't be started again.
 - If a thread has served and no call is serving it now, its crossings that haven't begun to run fail at once with "interrupted". Once it serves again, those that start after that run as usual.
-- Naming a thread that the hub doesn't have is a panic, and so is sending more than `outlet.wanted`. A crossing whose thread has never called `run` or `serve` waits until it does.
+- Naming a thread that the hub doesn't have is a panic in the subscriber, or in the `run` or `serve` that names it. Behind another crossing, the panic comes where a failure would, and no retry or fallback stops it. Sending more than `outlet.wanted` is a panic in the source.
+- A crossing whose thread has never called `run` or `serve` waits until it does.
 - A panic in a source or an operator's function ends the task's unit of work, which is the whole program unless the app has started a smaller one.
 - A stopped subscriber's stream is canceled by another call of `serve`, `subscribe` or `run` on its hub, as soon as that has a turn. If there's none, it's done by the next such call, or by `stats`. A stopped `run` counts as one whose subscriber has ended.
 - `subscribe` has a task that waits beside the subscriber. So `tasks.within` around it says `:cut_short` whenever the deadline passes, even if the subscriber wasn't waiting.

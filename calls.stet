@@ -4,7 +4,7 @@ import ./alarms { Alarm, Alarms }
 import ./board { Listener }
 import ./cargo { Cargo }
 import ./demand { End, Thread }
-import ./hub { Address, Hub, Run, Server, Stats }
+import ./hub { Address, Hub, Run, Server, Stats, panic_at_missing_thread }
 import ./lane { Collection }
 
 // A call from an operator or an end of a lane. Each comes with a cargo, which the hub may exchange.
@@ -38,11 +38,13 @@ internal type Call =
   | look_for_stop
 
 // - `opened`: the new lane, and whether the hub or its thread has stopped.
+// - `no_such_thread`: no lane was opened, since the hub doesn't have that thread.
 // - `collected`: how many items have come, and what follows them.
 // - `owed`: answers a delivery with the number of items that are requested and not delivered.
 internal type Reply =
   | done
   | opened(Address, Bool)
+  | no_such_thread
   | collected(Size, Collection)
   | owed(Size)
   | closed
@@ -76,7 +78,7 @@ internal inline fn answer<C: Cargo>(
 
   match take call {
     :open(thread, count, listener) => {
-      lease = Hub<C>.reserve(thread, caller.unit)
+      lease = Hub<C>.reserve(thread, caller.unit) else return :no_such_thread
       has_stopped = Hub<C>.open(
         lease.lane.stripe,
         lease,
@@ -170,7 +172,9 @@ internal inline fn answer_subscriber<C: Cargo>(
   take call: Call,
   edit cargo: C?,
 ) -> Reply {
-  answer_reader(edit caller, key => Hub<C>.wake(0, key), call, edit cargo)
+  reply = answer_reader(edit caller, key => Hub<C>.wake(0, key), call, edit cargo)
+  if reply is :no_such_thread { panic_at_missing_thread() }
+  reply
 }
 
 // Passes news down through the merges on its way, to the task that reads them.
@@ -194,6 +198,10 @@ internal fn stop<C: Cargo>() {
   var listeners = List<Listener>()
   for stripe in 0..Hub<C>.stripe_count(0) { listeners.append(Hub<C>.stop(stripe)) }
   tell_all<C>(listeners)
+}
+
+internal fn check_thread<C: Cargo>(thread: Thread) {
+  if thread >= Hub<C>.thread_count(0) { panic("a call serves a thread that its hub doesn't have") }
 }
 
 // The thread's first stripe is the first to be joined and the last to be left. So it lists every

@@ -297,8 +297,8 @@ pub const unlimited: Size = 1 << 56
 //       cores.each(2, thread => stream.run(thread, (edit subscription) => …))
 //     }
 //
-// It serves any number of subscriptions to streams of this type, until it's stopped. It's a panic
-// if one of them names a thread that isn't below `threads`.
+// It serves any number of subscriptions to streams of this type, until it's stopped. If one of them
+// names a thread that isn't below `threads`, its subscriber panics.
 pub fn Stream.hub(self, threads: Size) -> Lanes<GraphCargo<Self>> uses tasks { hub.new(threads) }
 
 // Call this on each of the hub's threads. It serves that thread, and on thread 0 it also runs
@@ -311,6 +311,7 @@ pub fn Stream.run<Self: Copy, E>(
   thread: Thread,
   subscriber: fn(edit Subscription<Self>) fails E,
 ) fails E uses tasks, Hub {
+  calls.check_thread<GraphCargo<Self>>(thread)
   run = Hub<GraphCargo<Self>>.next_run(thread)
 
   // A failure is held back, since it would cancel the workers that other screens may be using.
@@ -331,6 +332,7 @@ pub fn Stream.run<Self: Copy, E>(
 // the task is canceled. The crossings that it was running then fail, with the code "interrupted".
 // So do those that start later, for as long as no call is serving that thread.
 pub fn Stream.serve(self, thread: Thread) uses tasks, Hub {
+  calls.check_thread<GraphCargo<Self>>(thread)
   workers.serve<GraphCargo<Self>>(thread, none, () => {})
 }
 

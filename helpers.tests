@@ -3,6 +3,7 @@ import sim
 import tasks
 import ./alarms { Alarm }
 import ./calls { Call, Reply }
+import ./cargo { Cargo }
 import ./demand {
   BatchSize, Failure, Fetched, GraphCargo, Items, Outlet, Progress, Signal, Source, Stream,
   Subscription, Thread, from_source, unlimited,
@@ -219,14 +220,17 @@ pub fn while_serving<S: Stream, E: Copy>(stream: S, work: concurrent fn() fails 
   })
 }
 
+pub fn reserve<C: Cargo>(thread: Thread) -> Address {
+  Hub<C>.reserve(thread, tasks.current_unit())?.lane else panic("the hub has that thread")
+}
+
 // Expects nothing to be open, and each lane that was ever used to have been released just once.
 pub fn expect_all_released<S: Stream>(stream: S) {
   // The boards come first, since `stats` would clean up if no janitor had.
   expect open_boards(stream) == 0 and stream.stats().open_lanes == 0
   for thread in 0..thread_count {
     count = Hub<GraphCargo<S>>.lane_count(thread)
-    lanes =
-      List.filled_by(count + 1, _ => Hub<GraphCargo<S>>.reserve(thread, tasks.current_unit()).lane)
+    lanes = List.filled_by(count + 1, _ => reserve<GraphCargo<S>>(thread))
     expect Set.of(lanes).size == count + 1 and Hub<GraphCargo<S>>.lane_count(thread) == count + 1
     for lane in lanes { Hub<GraphCargo<S>>.release(thread, lane) }
   }

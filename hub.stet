@@ -18,6 +18,18 @@ internal const interrupted = Failure {
   message: "the thread that ran this stream was stopped",
 }
 
+// How a crossing ends if the hub doesn't have its thread. Its code keeps it from being retried or
+// replaced, and the screen panics when it gets there. A panic in the hub would end the program, and
+// one in a producer would stop a thread that other screens use.
+internal const missing_thread = Failure {
+  code: "interrupted",
+  message: "a stream names a thread that its hub doesn't have",
+}
+
+internal fn panic_at_missing_thread() -> never {
+  panic("a stream names a thread that its hub doesn't have")
+}
+
 // `open_lanes` counts the crossings that are in use. `wakeups` counts the times that one side of a
 // lane has had to wake the other with items, an end or a request.
 pub data Stats { open_lanes: Size, wakeups: Int }
@@ -73,8 +85,8 @@ pub port Hub<C: Cargo> {
   internal end_run(stripe: Int, run: Run) -> Bool
   internal end_runs_of(stripe: Int, unit: UnitId) -> Bool
 
-  // Takes one of the thread's free lanes, or adds one.
-  internal reserve(thread: Int, unit: UnitId) -> Lease
+  // Takes one of the thread's free lanes, or adds one. Returns none if there's no such thread.
+  internal reserve(thread: Int, unit: UnitId) -> Lease?
   internal release(thread: Int, lane: Address)
   internal lane_count(thread: Int) -> Size
   internal leases(thread: Int) -> List<Lease>
@@ -271,7 +283,10 @@ pub Stripe<C: Cargo> is Hub<C> {
     roster_of(edit @roster).end_runs_of(unit)
   }
 
-  fn reserve(edit self, thread: Int, unit: UnitId) -> Lease uses tasks {
+  fn reserve(edit self, thread: Int, unit: UnitId) -> Lease? uses tasks {
+    claim (result is none) == (thread >= @thread_count)
+
+    if thread >= @thread_count { return none }
     number = desk_of(edit @desk, thread).take_free_lane()
     lane = @locate(thread, number)
     edit desk = desk_of(edit @desk, thread)
@@ -458,7 +473,7 @@ fn Stripe.free_board(edit self, at: u32) {
 
 // A key wraps around, so a thread that the hub doesn't have could reach another's desk.
 fn desk_of(desk: Box<Desk>?, thread: Thread) -> edit Desk {
-  if desk?.thread != thread { panic("a stream names a thread that its hub doesn't have") }
+  if desk?.thread != thread { panic("a thread is checked before its desk is used") }
   (desk else panic("it was just found")).value
 }
 

@@ -1,5 +1,6 @@
 import ./calls { Call, Caller, Reply }
 import ./cargo { Link }
+import ./helpers { reserve }
 
 data Batch { numbers: List<Int> }
 
@@ -103,7 +104,7 @@ test "a lane is used again only when both of its ends have finished with it" {
 test "no two lanes have the same address, however many threads there are" {
   threads = each(1, 3, 128, 200)
   with Hub = new<Batch>(threads) {
-    lanes = List.filled_by(600, i => Hub<Batch>.reserve(i % threads, tasks.current_unit()).lane)
+    lanes = List.filled_by(600, i => reserve<Batch>(i % threads))
     expect Set.of(lanes).size == 600
   }
 }

@@ -7,7 +7,7 @@ import ./budget { Budget }
 import ./calls { Call, Caller, Reply }
 import ./cargo { GraphCargo, call_hub }
 import ./demand { BatchSize, Emit, Signal, Status, Stream, default_buffer, unlimited }
-import ./hub { Hub, Run }
+import ./hub { Hub, Run, missing_thread, panic_at_missing_thread }
 import ./input { Input }
 import ./janitor { Janitor }
 import ./pacer { Pacer }
@@ -201,7 +201,9 @@ inline fn Subscription.count_received(edit self, count: Size) {
 fn Subscription.take_end<S: Stream, T>(edit self) -> Signal<T>? {
   if @is_over or @input.end is none { return none }
   @is_over = true
-  if @input.end is some(:failed(failure)) { :failed(failure.value) } else { :complete }
+  some(:failed(failure)) = @input.end else return :complete
+  if failure.value == missing_thread { panic_at_missing_thread() }
+  :failed(failure.value)
 }
 
 // What proofs/subscribing.stet needs to see.

@@ -8,7 +8,7 @@ import ../buffers { Backlog, move_all }
 import ../calls { Call, Reply }
 import ../cargo { Cargo, Link, relay }
 import ../demand { BatchSize, Emit, End, Items, Sift, Status, Stream, Thread }
-import ../hub { Address, interrupted }
+import ../hub { Address, interrupted, missing_thread }
 import ../input { Input }
 import ../pacer { Pacer }
 
@@ -102,10 +102,14 @@ pub Crossed<S: Stream> is Items, Stream {
 fn Crossed.start(edit self, link: Link<Parcel<S>>) {
   :unstarted(producer) =
     take replace(edit @stage, :closed) else panic("a canceled stream isn't pulled")
-  :opened(lane, has_stopped) =
-    send(link, :open(@thread, @buffer, none), :job(producer)) else panic("a lane always opens")
-  @stage = :running(lane)
-  if has_stopped { @end = :failed(Box.of(interrupted)) }
+  match send(link, :open(@thread, @buffer, none), :job(producer)) {
+    :opened(lane, has_stopped) => {
+      @stage = :running(lane)
+      if has_stopped { @end = :failed(Box.of(interrupted)) }
+    }
+    :no_such_thread => @end = :failed(Box.of(missing_thread))
+    else => panic("a lane opens on any thread that the hub has")
+  }
 }
 
 fn Crossed.collect(edit self, link: Link<Parcel<S>>) {

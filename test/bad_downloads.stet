@@ -100,7 +100,10 @@ fn check_one_run(count: Int) {
   stream = feed.retry(1, 1ms, 1ms).on_thread(2)
   with Hub = stream.hub(thread_count) {
     run(stream, (edit screen) => {
-      for number in 0..count { check(screen.next() == :item(number), "each item comes once") }
+      for number in 0..count {
+        check(screen.next() == :item(number), "each item comes once")
+      }
+
       check(screen.next() == :failed(offline), "a failure after an item is passed on")
     })
   }
