@@ -1,0 +1,150 @@
+// Screens that each have their own provider of a port that their sources use.
+import cores
+import sim
+import tasks
+import ../demand {
+  Concatenated, Fetched, Items, Outlet, Progress, Range, Source, Stream, Subscription, Thread,
+  from_source, range,
+}
+import ../helpers { Received, Script, Step, Timeline, numbers, read_all, read_timed, scripted }
+import ../hub { Hub, interrupted }
+
+port Account {
+  name() -> Text
+}
+
+type Named { who: Text }
+
+Named is Account {
+  fn name(self) -> Text { @who }
+}
+
+data Download { number: Int }
+
+Download is Items, Source {
+  Item = Text
+
+  fn fetch(edit self, edit outlet: Outlet<Text>) -> Progress {
+    outlet.send("{Account.name()}-{@number}")
+    :complete
+  }
+}
+
+fn download(number: Int) -> Fetched<Download> { from_source(Download { number }, 1, buffer: 1) }
+
+type Gallery = Concatenated<Range, Fetched<Download>>
+
+fn gallery() -> Gallery { range(0, 4).concat_map(download, ahead: 2) }
+
+fn pictures_of(who: Str) -> List<Text> { List.filled_by(4, number => "{who}-{number}") }
+
+fn show_own_gallery(who: Str, thread: Thread) {
+  with Account = Named { who } {
+    gallery().run(thread, (edit screen) => {
+      expect read_all(edit screen) == Received { items: pictures_of(who) }
+    })
+  }
+}
+
+// Makes Ann's and then Bob's call on both threads. Bob's on thread 1 is 5 ms late.
+fn ann_and_bob(call: concurrent fn(Str, Thread)) {
+  sim.set_max_delay(0ms)
+  cores.each(2, thread => tasks.each_index(2, at => {
+    if at == 1 and thread == 1 { _ = tasks.sleep(5ms) }
+    call(if at == 0 { "ann" } else { "bob" }, thread)
+  }))
+}
+
+test "a screen whose call is late still gets its own account's items" {
+  with Hub = gallery().hub(threads: 2) {
+    ann_and_bob(show_own_gallery)
+    expect gallery().stats().open_lanes == 0
+  }
+}
+
+test "a thousand screens each get their own account's items" {
+  with Hub = gallery().hub(threads: 2) {
+    cores.each(2, thread => tasks.each_index(1000, at => show_own_gallery("u{at}", thread)))
+    expect gallery().stats().open_lanes == 0
+  }
+}
+
+fn serve_from_50ms() {
+  _ = tasks.sleep(50ms)
+  with Account = Named { who: "app" } { gallery().serve(1) }
+}
+
+fn expect_app_gallery(edit screen: Subscription<Gallery>) {
+  expected: Timeline<Text> = pictures_of("app").map(picture => (50, :item(picture)))
+  expect read_timed(edit screen) == expected + [(50, :complete)]
+}
+
+test "second screens wait for a plain serve, and get its account's items" {
+  sim.set_max_delay(0ms)
+  with Hub = gallery().hub(threads: 2) {
+    cores.each(2, thread => tasks.each_index(3, at => {
+      if at == 2 {
+        return if thread == 1 { serve_from_50ms() }
+      }
+
+      with Account = Named { who: if at == 0 { "ann" } else { "bob" } } {
+        gallery().run(thread, (edit _first) => gallery().subscribe(expect_app_gallery))
+      }
+    }))
+
+    expect gallery().stats().open_lanes == 0
+  }
+}
+
+test "a plain serve takes the crossings of a screen that has no call on its thread" {
+  sim.set_max_delay(0ms)
+  with Hub = gallery().hub(threads: 2) {
+    cores.each(2, thread => {
+      if thread == 1 { return serve_from_50ms() }
+      with Account = Named { who: "ann" } { gallery().run(0, expect_app_gallery) }
+    })
+
+    expect gallery().stats().open_lanes == 0
+  }
+}
+
+// Sends the numbers from 1 to 30, one every 10 ms.
+fn feed() -> Fetched<Script> {
+  steps = List.filled_by(30, i => [Step.pause(10ms), :send(i + 1)]).flat_map(pair => pair)
+  from_source(Script { steps: Deque.of(steps) }, 1, buffer: 1)
+}
+
+fn read_whole_feed(thread: Thread) {
+  feed().run(thread, (edit screen) => {
+    expect read_all(edit screen) == Received { items: numbers(1, 31) }
+  })
+}
+
+test "canceling one screen doesn't cut off another whose call was late" {
+  with Hub = feed().hub(threads: 2) {
+    ann_and_bob((who, thread) => {
+      if who == "bob" { return read_whole_feed(thread) }
+      tasks.limit_waits(50ms, () => feed()
+        .run(thread, (edit screen) => { _ = read_all(edit screen) })) catch tasks.CancelReason(_) {}
+    })
+
+    expect feed().stats().open_lanes == 0
+  }
+}
+
+test "a screen whose own call has ended is interrupted, though another's is going" {
+  with Hub = feed().hub(threads: 2) {
+    ann_and_bob((who, thread) => {
+      if who == "ann" { return read_whole_feed(thread) }
+      tasks.limit_waits(
+        if thread == 1 { 45ms } else { 1h },
+        () => feed().run(thread, (edit screen) => {
+          _ = tasks.sleep(100ms)
+          expect read_timed(edit screen) == [(0, :failed(interrupted))]
+        }),
+      )
+    })
+
+    expect feed().stats().open_lanes == 0
+  }
+}
