@@ -336,6 +336,11 @@ pub Stripe<C: Cargo> is Hub<C> {
   }
 
   fn claim(edit self, _stripe: Int, at: u32, server: Server) -> Job<C>? {
+    // A `run` is given no crossing but its own screen's.
+    claim if result is some(job) {
+      job.run == (old @lanes)[at].tenancy.run and (server.run is none or server.run == job.run)
+    }
+
     run = @lanes[at].tenancy.run
     if server.run != run and @servers.any(other => other.run == run) { return none }
     Job { cargo: try @lanes[at].claim(server.unit), run }

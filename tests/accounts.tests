@@ -3,10 +3,13 @@ import cores
 import sim
 import tasks
 import ../demand {
-  Concatenated, Fetched, Items, Outlet, Progress, Range, Source, Stream, Subscription, Thread,
-  from_source, range,
+  Concatenated, Crossed, Fetched, Signal, Items, Outlet, Progress, Range, Source, Stream,
+  Subscription, Thread, from_source, range,
 }
-import ../helpers { Received, Script, Step, Timeline, numbers, read_all, read_timed, scripted }
+import ../helpers {
+  Received, Script, expect_all_released, thread_count, Step, Timeline, numbers, read_all,
+  read_timed, scripted,
+}
 import ../hub { Hub, interrupted }
 
 port Account {
@@ -146,5 +149,93 @@ test "a screen whose own call has ended is interrupted, though another's is goin
     })
 
     expect feed().stats().open_lanes == 0
+  }
+}
+
+type Hour = Int where 0 <= it <= 3
+
+// A call on thread 1. It's a plain `serve`, or else the next screen's `run`.
+data Shift { is_plain: Bool, from: Hour, hours: Hour }
+type Shifts = List<Shift> where it.size <= 5
+
+// The minutes at which a call begins and ends. No two calls do either at the same minute.
+data Span { run: Int?, from: Int, until: Int }
+
+fn spans_of(shifts: [Shift]) -> List<Span> {
+  var spans = List<Span>(), runs = 0
+  for at, shift in shifts.sorted_by(shift => shift.from) {
+    from = 60 * shift.from + at
+    run: Int? = if shift.is_plain { none } else { runs }
+    if run is not none { runs += 1 }
+    spans.push(Span { run, from, until: from + 60 * shift.hours + 10 })
+  }
+
+  spans
+}
+
+fn account_of(run: Int?) -> Text {
+  if run is some(number) { "u{number}" } else { "app" }
+}
+
+const last_minute = 600
+
+// What a screen that starts at that minute should get, from the ticket's words alone. It's none if
+// the screen is left waiting.
+fn plain_signal(run: Int?, start: Int, spans: [Span]) -> Signal<Text>? {
+  for minute in start..last_minute {
+    made = spans.filter(span => span.from <= minute)
+    going = made.filter(span => minute < span.until)
+    if going.any(span => span.run == run) { return :item("{account_of(run)}-0") }
+    if going.any(span => span.run is none) { return :item("app-0") }
+    if made.any(span => span.run == run or span.run is none) { return :failed(interrupted) }
+    if not made.is_empty() and going.is_empty() { return :failed(interrupted) }
+  }
+
+  none
+}
+
+fn first_signal(edit screen: Subscription<Crossed<Fetched<Download>>>) -> Signal<Text>? {
+  screen.request(1)
+  tasks.limit_waits(1m * last_minute, () => screen.next()) catch :timed_out { none }
+}
+
+test "whenever calls begin and end, a crossing is run by its own or a plain one, or else fails" (
+  shifts: Shifts,
+  hours: [Hour; 3],
+) {
+  spans = spans_of(shifts)
+  stream = download(0).on_thread(2)
+  with Hub = stream.hub(thread_count), Account = Named { who: "app" } {
+    simulate(only: [], () => cores.each(thread_count, thread => match thread {
+      0 => tasks.each_index(hours.size, run => {
+        _ = tasks.sleep(1s * run)
+        stream.run(0, (edit screen) => {
+          start = 60 * hours[run] + 30
+          _ = tasks.sleep(1m * start)
+          (own, second) =
+            tasks.all(() => first_signal(edit screen), () => (copy stream).subscribe(first_signal))
+          expect own == plain_signal(run, start, spans)
+          expect second == plain_signal(none, start, spans)
+          screen.cancel()
+          _ = tasks.sleep(1m)
+        })
+      })
+      1 => tasks.each_index(spans.size, at => {
+        span = spans[at]
+        _ = tasks.sleep(1m * span.from)
+        with Account = Named { who: account_of(span.run) } {
+          tasks.limit_waits(1m * (span.until - span.from), () => {
+            if span.run is none {
+              stream.serve(1)
+            } else {
+              stream.run(1, (edit _screen) => {})
+            }
+          })
+        }
+      })
+      else => stream.serve(2)
+    }))
+
+    expect_all_released(stream)
   }
 }
