@@ -18,6 +18,7 @@ None.
 12. Every attempt of `stream.retry` starts from the stream as I gave it, whatever earlier attempts did.
 13. A stream that doesn't fail is run just once by a retry, and gives the same items and end as it would without it. But a switch before the retry may skip different items than it would alone.
 14. `stream.retry` gives me the items of one attempt at most.
+15. No screen's sources are run by another screen's calls.
 
 ## Other rules that a user would notice
 - Nothing starts until the subscriber first reads. From then on, each crossing fills its buffer whether or not anything has been requested.
@@ -39,12 +40,11 @@ None.
 - Any failure with the code "interrupted" is passed on, without a call of the retry's test or the fallback's function. On a stopped hub, every pause ends with it, even one of 0.
 - A timeout comes only in a read that asks its stream for an item. A crossing, a switch and a `concat_map` ask for items before the subscriber does, so they start the clock of a timeout above them.
 - If a read comes after a timeout's limit, and finds that the stream had work waiting but no item yet, the clock runs on for as long as that read was late, up to the limit. That happens once, except that a read that's a whole limit late starts the clock afresh. Time that the stream spends working doesn't make a read late.
-- A `run` counts as going from when it's called on thread 0 until its subscriber ends, and one that begins after the last has ended finds the hub stopped. `run` doesn't wait for plain `subscribe` calls. It does wait for every other `run`, so a subscriber opens a screen of its own with `subscribe`.
-- A screen's crossings are run by its own calls of `run`, which are matched across threads by the order in which each thread made them. A plain `subscribe`'s are run by a plain `serve`. On a thread that has no such call, any other takes them.
+- A `run` counts as going from when it's called on thread 0 until its subscriber ends, and one that begins after the last has ended finds the hub stopped. `run` doesn't wait for plain `subscribe` calls. It does wait for every other `run`, so a subscriber opens a screen of its own with `subscribe`, beside a `serve`.
+- A crossing stays with the call that began to run it, even if that's a plain `serve` and its screen's own call comes later.
 - If a call of `serve` or `run` ends in any way, or the hub is stopped, the crossings that it was running fail with the code "interrupted". A stopped hub can't be started again.
-- If a thread has served and no call is serving it now, its crossings that haven't begun to run fail at once with "interrupted". Once it serves again, those that start after that run as usual.
+- A crossing that hasn't begun to run fails at once with "interrupted" if a call that may run it has been made and none is still going, or if its thread has served and no call is serving it now. Once such a call is going again, those that start after that run as usual. Otherwise it waits for one.
 - Naming a thread that the hub doesn't have is a panic in the subscriber, or in the `run` or `serve` that names it. Behind another crossing, the panic comes where a failure would, and no retry or fallback stops it. Sending more than `outlet.wanted` is a panic in the source.
-- A crossing whose thread has never called `run` or `serve` waits until it does.
 - A panic in a source or an operator's function ends the task's unit of work, which is the whole program unless the app has started a smaller one.
 - A stopped subscriber's stream is canceled by another call of `serve`, `subscribe` or `run` on its hub, as soon as that has a turn. If there's none, it's done by the next such call, or by `stats`. A stopped `run` counts as one whose subscriber has ended.
 - `subscribe` has a task that waits beside the subscriber. So `tasks.within` around it says `:cut_short` whenever the deadline passes, even if the subscriber wasn't waiting.

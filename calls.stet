@@ -37,7 +37,7 @@ internal type Call =
   | time_to_alarm
   | look_for_stop
 
-// - `opened`: the new lane, and whether the hub or its thread has stopped.
+// - `opened`: the new lane, and whether the hub has stopped or the calls that may run it have left.
 // - `no_such_thread`: no lane was opened, since the hub doesn't have that thread.
 // - `collected`: how many items have come, and what follows them.
 // - `owed`: answers a delivery with the number of items that are requested and not delivered.
@@ -198,10 +198,6 @@ internal fn stop<C: Cargo>() {
   var listeners = List<Listener>()
   for stripe in 0..Hub<C>.stripe_count(0) { listeners.append(Hub<C>.stop(stripe)) }
   tell_all<C>(listeners)
-}
-
-internal fn check_thread<C: Cargo>(thread: Thread) {
-  if thread >= Hub<C>.thread_count(0) { panic("a call serves a thread that its hub doesn't have") }
 }
 
 // The thread's first stripe is the first to be joined and the last to be left. So it lists every

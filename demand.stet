@@ -301,22 +301,19 @@ pub const unlimited: Size = 1 << 56
 // names a thread that isn't below `threads`, its subscriber panics.
 pub fn Stream.hub(self, threads: Size) -> Lanes<GraphCargo<Self>> uses tasks { hub.new(threads) }
 
-// Call this on each of the hub's threads. It serves that thread, and on thread 0 it also runs
-// `subscriber`. The hub is stopped once no `run` on it has its subscriber going, and then all of
-// the calls return. This one then fails if its subscriber did.
+// Call this on each of the hub's threads. It runs this screen's crossings there, and on thread 0 it
+// also runs `subscriber`. The hub is stopped once no `run` on it has its subscriber going, and then
+// all of the calls return. This one then fails if its subscriber did.
 //
-// If a screen's calls may be canceled, make the screens' calls in the same order on every thread.
+// Calls are matched by their order, so several screens have to keep the same order on every thread.
 pub fn Stream.run<Self: Copy, E>(
   self,
   thread: Thread,
   subscriber: fn(edit Subscription<Self>) fails E,
 ) fails E uses tasks, Hub {
-  calls.check_thread<GraphCargo<Self>>(thread)
-  run = Hub<GraphCargo<Self>>.next_run(thread)
-
-  // A failure is held back, since it would cancel the workers that other screens may be using.
+  // A failure is held back, so that this call too returns only once the hub has stopped.
   var failure: E? = none
-  workers.serve<GraphCargo<Self>>(thread, run, () => {
+  workers.run<GraphCargo<Self>>(thread, run => {
     if thread > 0 { return }
     Hub<GraphCargo<Self>>.begin_run(0, run)
     subscription.subscribe(copy self, run, subscriber) catch cause { failure = cause }
@@ -328,12 +325,11 @@ pub fn Stream.run<Self: Copy, E>(
 
 // `serve`, `stop` and `subscribe` are the parts of `run`, for an app that has several subscribers.
 
-// Runs the parts of this type of stream that are marked for `thread`, until the hub is stopped or
-// the task is canceled. The crossings that it was running then fail, with the code "interrupted".
-// So do those that start later, for as long as no call is serving that thread.
+// Runs the crossings to `thread` of each plain `subscribe`, and of each `run` that has no call of
+// its own there, until the hub is stopped or the task is canceled. Those that it was running then
+// fail, with the code "interrupted". So do those that start later, while no call may run them.
 pub fn Stream.serve(self, thread: Thread) uses tasks, Hub {
-  calls.check_thread<GraphCargo<Self>>(thread)
-  workers.serve<GraphCargo<Self>>(thread, none, () => {})
+  workers.serve<GraphCargo<Self>>(thread)
 }
 
 // Stops the hub for good. A crossing that hasn't ended then fails, with the code "interrupted".
@@ -341,6 +337,7 @@ pub fn Stream.stop(self) uses Hub { calls.stop<GraphCargo<Self>>() }
 
 // Calls `subscriber` with a subscription that has requested nothing yet, and cancels that when it
 // returns or fails, or when a panic or a limit stops it. Any task on any thread can call this.
+// Its crossings are run only by `serve`, and never by `run`.
 pub fn Stream.subscribe<R: Owned, E>(
   take self,
   subscriber: fn(edit Subscription<Self>) -> R fails E,

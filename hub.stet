@@ -11,6 +11,7 @@ import ./cargo { Cargo }
 import ./demand { End, Failure, Thread }
 import ./lane { Closing, Collection, Delivery, Keys, Lane }
 import ./roster { Roster }
+import ./staff { Staff }
 
 // How a lane ends if its thread stops serving it.
 internal const interrupted = Failure {
@@ -65,13 +66,13 @@ pub port Hub<C: Cargo> {
   internal stop(stripe: Int) -> List<Listener>
   internal is_stopped(stripe: Int) -> Bool
   internal bells(thread: Int) -> Bells
-  internal next_run(thread: Int) -> Run
+  internal next_run(thread: Int, unit: UnitId) -> Run
 
-  // Each of a thread's stripes lists its servers. If the last one leaves, the jobs that are waiting
-  // there fail, and `leave` returns who needs to hear of that.
+  // Each of a thread's stripes keeps its Staff. When a server leaves, the waiting jobs that no
+  // other may run fail, and `leave` returns who needs to hear of that.
   internal join(stripe: Int, server: Server)
   internal leave(stripe: Int, server: Server) -> List<Listener>
-  internal servers(stripe: Int) -> List<Server>
+  internal servers(thread: Int) -> List<Server>
 
   // All who listen to any of the stripe's lanes and boards.
   internal listeners(stripe: Int) -> List<Listener>
@@ -95,8 +96,8 @@ pub port Hub<C: Cargo> {
   internal address(thread: Int, number: Size) -> Address
 
   // These call the methods of Lane. `open`, `request` and `close` wake the worker themselves.
-  // `open` returns whether the hub or the thread has stopped, and `collect` also says how many
-  // items it found.
+  // `open` returns whether the hub has stopped or the job's servers have left, and `collect` also
+  // says how many items it found.
   internal keys(stripe: Int, at: u32) -> Keys
 
   internal open(
@@ -108,8 +109,6 @@ pub port Hub<C: Cargo> {
     edit job: C?,
   ) -> Bool
 
-  // A job is left for the server of its own run, if that's here, so that one screen's end doesn't
-  // interrupt another's crossings.
   internal claim(stripe: Int, at: u32, server: Server) -> Job<C>?
 
   internal request(stripe: Int, at: u32, count: Size)
@@ -135,7 +134,8 @@ pub port Hub<C: Cargo> {
 }
 
 // A thread's lanes. The last one to be freed is used first, since it's likeliest to be in a cache.
-// `leases` has an entry for each lane, by its number.
+// `leases` has an entry for each lane, by its number, and `runs` has the unit of each call of `run`
+// that has yet to leave.
 type Desk {
   thread: Thread,
   bells: Bells,
@@ -143,6 +143,7 @@ type Desk {
   last_serial: Int = 0,
   free: List<Size> = [],
   run_count: Size = 0,
+  runs: Map<Run, UnitId> = Map(),
 }
 
 // Whatever changes often is boxed, so that it doesn't share a cache line with the next stripe.
@@ -153,14 +154,13 @@ pub locked type Stripe<C: Cargo> {
   roster: Box<Roster>?,
   lanes: List<Box<Lane<C>>> = [],
   has_stopped: Bool = false,
-  servers: List<Server> = [],
-  has_lost_a_server: Bool = false,
+  staff: Staff = Staff.new(),
   boards: List<Board> = [],
   free_boards: List<u32> = [],
   last_board_stripe: Size = 0,
 }
   // No job waits for a thread that has stopped serving.
-  claim if @has_lost_a_server and @servers.is_empty() {
+  claim if @staff.is_deserted() {
     every lane in @lanes { not lane.has_job() }
   }
 
@@ -230,21 +230,22 @@ pub Stripe<C: Cargo> is Hub<C> {
 
   fn bells(self, thread: Int) -> Bells { desk_of(@desk, thread).bells }
 
-  fn next_run(edit self, thread: Int) -> Run {
+  fn next_run(edit self, thread: Int, unit: UnitId) -> Run {
     edit desk = desk_of(edit @desk, thread)
     desk.run_count += 1
+    desk.runs[desk.run_count] = unit
     desk.run_count
   }
 
-  fn join(edit self, _stripe: Int, server: Server) { @servers.push(server) }
+  fn join(edit self, _stripe: Int, server: Server) { @staff.join(server) }
 
   fn leave(edit self, _stripe: Int, server: Server) -> List<Listener> uses tasks {
     var listeners = List<Listener>()
-    if @servers.find(server) is some(at) { _ = @servers.swap_remove(at) }
-    @has_lost_a_server = true
+    @staff.leave(server)
+    if server.run is some(run) and edit @desk is some(desk) { desk.runs.swap_remove(run) }
     for edit lane in @lanes {
       if not lane.has_job() { continue }
-      if not @servers.is_empty() {
+      if not @staff.has_left(lane.tenancy.run) {
         // The job may have been left for this server.
         wake_worker(lane.keys.job)
       } else if lane.interrupt() is some(consumer) {
@@ -255,7 +256,10 @@ pub Stripe<C: Cargo> is Hub<C> {
     listeners
   }
 
-  fn servers(self, _stripe: Int) -> List<Server> { @servers }
+  fn servers(self, thread: Int) -> List<Server> {
+    desk_of(@desk, thread).runs.map((run, unit) => Server { unit, run })
+      + @staff.plain.map(unit => Server { unit, run: none })
+  }
 
   fn listeners(self, _stripe: Int) -> List<Listener> { @all_listeners() }
 
@@ -325,14 +329,14 @@ pub Stripe<C: Cargo> is Hub<C> {
     count: Size,
     edit job: C?,
   ) -> Bool uses tasks {
-    claim result == (@has_stopped or (@has_lost_a_server and @servers.is_empty()))
+    claim result == (@has_stopped or @staff.has_left(run))
     claim wake_worker(@lanes[lease.lane.at].keys.job) called
 
     @add_lanes_through(lease.lane.at)
     wake_worker(@lanes[lease.lane.at].open(lease, consumer, run, count, edit job))
-    is_deserted = @has_lost_a_server and @servers.is_empty()
-    if is_deserted { _ = @lanes[lease.lane.at].interrupt() }
-    @has_stopped or is_deserted
+    is_stranded = @staff.has_left(run)
+    if is_stranded { _ = @lanes[lease.lane.at].interrupt() }
+    @has_stopped or is_stranded
   }
 
   fn claim(edit self, _stripe: Int, at: u32, server: Server) -> Job<C>? {
@@ -342,7 +346,7 @@ pub Stripe<C: Cargo> is Hub<C> {
     }
 
     run = @lanes[at].tenancy.run
-    if server.run != run and @servers.any(other => other.run == run) { return none }
+    if not @staff.may_run(server, run) { return none }
     Job { cargo: try @lanes[at].claim(server.unit), run }
   }
 

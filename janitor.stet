@@ -8,18 +8,22 @@ import ./calls
 import ./cargo { Cargo }
 import ./hub { Hub }
 
-// The type only names the hub.
-internal type Janitor<C: Cargo> {}
+internal type Janitor<C: Cargo> { alarm: tasks.Notify, end_wake: tasks.EndWake }
 
-// Runs `work`, and meanwhile cleans up after the others. They do the same if this unit is stopped.
-internal fn Janitor.attend<C: Cargo, R: Owned, E>(work: fn() -> R fails E) -> R fails E {
+// From now on, the others clean up if this unit is stopped. `attend` has to follow.
+internal fn Janitor.sign_in() -> Janitor<C> {
   (alarm, end_wake) = Hub<C>.sign_in(0)
-  result = tasks.cancel_when(work, () => watch<C>(alarm)) catch failure {
-    Hub<C>.sign_out(0, end_wake)
+  Janitor { alarm, end_wake }
+}
+
+// Runs `work`, and meanwhile cleans up after the others. Then it signs out.
+internal fn Janitor.attend<C: Cargo, R: Owned, E>(self, work: fn() -> R fails E) -> R fails E {
+  result = tasks.cancel_when(work, () => watch<C>(@alarm)) catch failure {
+    Hub<C>.sign_out(0, @end_wake)
     fail failure
   }
 
-  Hub<C>.sign_out(0, end_wake)
+  Hub<C>.sign_out(0, @end_wake)
   result
 }
 

@@ -46,7 +46,7 @@ internal fn subscribe<S: Stream, R: Owned, E>(
     caller: Caller { key: Notify.new(), unit: tasks.current_unit(), run },
   }
 
-  Janitor<GraphCargo<S>>.attend(() => {
+  Janitor<GraphCargo<S>>.sign_in().attend(() => {
     result = subscriber(edit subscription) catch failure {
       subscription.cancel()
       fail failure

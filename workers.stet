@@ -10,14 +10,31 @@ import ./hub { Address, Hub, Job, Run, Server }
 import ./janitor { Janitor }
 import ./lane { Keys }
 
-// Does the thread's jobs until the hub is stopped or the task is canceled. `beside` runs meanwhile,
-// and the thread counts as served before that begins.
-internal fn serve<C: Cargo>(thread: Thread, run: Run?, beside: fn()) {
+// Does the jobs that a plain `serve` may, until the hub is stopped or the task is canceled.
+internal fn serve<C: Cargo>(thread: Thread) {
+  serve_as<C>(thread, () => none, _ => {})
+}
+
+// The same, for the jobs of the thread's next run. `beside` runs meanwhile.
+internal fn run<C: Cargo>(thread: Thread, beside: fn(Run)) {
+  serve_as<C>(
+    thread,
+    () => Hub<C>.next_run(thread, tasks.current_unit()),
+    own => beside(own else panic("a run has a number")),
+  )
+}
+
+fn serve_as<C: Cargo>(thread: Thread, number: fn() -> Run?, beside: fn(Run?)) {
+  if thread >= Hub<C>.thread_count(0) { panic("a call serves a thread that its hub doesn't have") }
   bell = Hub<C>.bells(thread).stopped
-  server = Server { unit: tasks.current_unit(), run }
-  Janitor<C>.attend(() => {
+
+  // A run is numbered before any wait, which could change the order of the calls. It has signed in
+  // by then, so its crossings can't be left waiting for a call that was stopped.
+  janitor = Janitor<C>.sign_in()
+  server = Server { unit: tasks.current_unit(), run: number() }
+  janitor.attend(() => {
     calls.join<C>(thread, server)
-    _ = tasks.all(beside, () => serve_until<C>(thread, server, bell))
+    _ = tasks.all(() => beside(server.run), () => serve_until<C>(thread, server, bell))
   })
 }
 

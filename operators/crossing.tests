@@ -1,7 +1,7 @@
 import cores
 import tasks
 import ../demand { Failure, GraphCargo, Range, from_list, range, unlimited }
-import ../helpers { Received, broken, collect, numbers, read_all, run, thread_count }
+import ../helpers { Received, broken, collect, numbers, read_all, run, thread_count, while_serving }
 import ../hub { Hub }
 
 test "items cross in order, whatever the sizes of the buffer and the requests" {
@@ -140,7 +140,7 @@ test "a screen that finishes doesn't stop another, whose stream differs only bel
 test "the lanes of canceled streams are used again" {
   stream = range(0, 1000).on_thread(1, 4)
   with Hub = stream.hub(thread_count) {
-    run(stream, (edit _unused) => {
+    while_serving(stream, () => {
       for _ in 0..5 {
         stream.subscribe((edit subscription) => {
           subscription.request(1)
