@@ -2,7 +2,9 @@
 import cores
 import sim
 import tasks
-import ../demand { Crossed, Failure, Fetched, Stream, Subscription, Thread }
+import ../demand {
+  Concatenated, Crossed, Failure, Fetched, Range, Stream, Subscription, Thread, range,
+}
 import ../helpers { Received, Script, Step, broken, numbers, read_all, scripted, thread_count }
 import ../hub { Hub, interrupted }
 
@@ -185,4 +187,49 @@ test "a job that was left for a run's server is taken by another if that one end
       }),
     ),
   )
+}
+
+type Gallery = Concatenated<Range, Fetched<Script>>
+type Crowd = Int where 5 <= it <= 15
+
+// How thread 1 is served. A screen's own call may be late, or may leave before the screen reads.
+type Service = own_calls | late_calls | plain_serve | both | own_calls_and_then_plain
+
+const pictures = 6
+
+fn picture(_number: Int) -> Fetched<Script> { feed(1, 1) }
+
+fn serve_crowd(gallery: Gallery, service: Service, screens: Int) {
+  _ = tasks.all(
+    () => if service is not :own_calls | :late_calls { gallery.serve(1) },
+    () => if service is not :plain_serve {
+      if service is :late_calls { _ = tasks.sleep(1s) }
+      time = if service is :own_calls_and_then_plain { 1m } else { forever }
+      tasks.limit_waits(
+        time,
+        () => tasks.each_index(screens, _ => gallery.run(1, (edit _own) => {})),
+      )
+    },
+  )
+}
+
+fn bytes_for(screens: Int, ahead: Size, service: Service) -> Int {
+  gallery = range(0, pictures).concat_map(picture, ahead)
+  with Hub = gallery.hub(threads: 2) {
+    sim.bytes_allocated(() => cores.each(2, thread => {
+      if thread == 1 { return serve_crowd(gallery, service, screens) }
+      tasks.each_index(screens, _ => gallery.run(0, (edit screen) => {
+        if service is :own_calls_and_then_plain { _ = tasks.sleep(2m) }
+        expect read_all(edit screen) == Received { items: List.filled(pictures, 1) }
+      }))
+    }))
+  }
+}
+
+test "however their thread is served, four times the screens cost about four times as much" (
+  screens: Crowd,
+  ahead: Few,
+) {
+  service = each(Service.all)
+  expect bytes_for(4 * screens, ahead, service) <= 5 * bytes_for(screens, ahead, service)
 }
