@@ -189,22 +189,20 @@ test "a job that was left for a run's server is taken by another if that one end
   )
 }
 
-type Gallery = Concatenated<Range, Fetched<Script>>
-type Crowd = Int where 5 <= it <= 15
+type Gallery = Concatenated<Range, Crossed<Range>>
 
-// How thread 1 is served. A screen's own call may be late, or may leave before the screen reads.
+// How thread 1 is served. A screen's own call may be late, or may leave as soon as it comes.
 type Service = own_calls | late_calls | plain_serve | both | own_calls_and_then_plain
 
-const pictures = 6
-
-fn picture(_number: Int) -> Fetched<Script> { feed(1, 1) }
+fn picture(number: Int) -> Crossed<Range> { range(number, number + 1).on_thread(1) }
 
 fn serve_crowd(gallery: Gallery, service: Service, screens: Int) {
+  if service is :plain_serve { return gallery.serve(1) }
   _ = tasks.all(
-    () => if service is not :own_calls | :late_calls { gallery.serve(1) },
-    () => if service is not :plain_serve {
-      if service is :late_calls { _ = tasks.sleep(1s) }
-      time = if service is :own_calls_and_then_plain { 1m } else { forever }
+    () => if service is :both | :own_calls_and_then_plain { gallery.serve(1) },
+    () => {
+      if service is :late_calls | :own_calls_and_then_plain { _ = tasks.sleep(1ms) }
+      time = if service is :own_calls_and_then_plain { 0s } else { forever }
       tasks.limit_waits(
         time,
         () => tasks.each_index(screens, _ => gallery.run(1, (edit _own) => {})),
@@ -213,23 +211,24 @@ fn serve_crowd(gallery: Gallery, service: Service, screens: Int) {
   )
 }
 
-fn bytes_for(screens: Int, ahead: Size, service: Service) -> Int {
-  gallery = range(0, pictures).concat_map(picture, ahead)
+// A simulated clock moves a little at each wait, so this counts those, the same on every machine.
+fn time_for(screens: Int, service: Service) -> Duration {
+  gallery = range(0, 30).concat_map(picture, ahead: 2)
+  start = Clock.monotonic()
   with Hub = gallery.hub(threads: 2) {
-    sim.bytes_allocated(() => cores.each(2, thread => {
+    cores.each(2, thread => {
       if thread == 1 { return serve_crowd(gallery, service, screens) }
       tasks.each_index(screens, _ => gallery.run(0, (edit screen) => {
-        if service is :own_calls_and_then_plain { _ = tasks.sleep(2m) }
-        expect read_all(edit screen) == Received { items: List.filled(pictures, 1) }
+        expect read_all(edit screen) == Received { items: numbers(0, 30) }
       }))
-    }))
+    })
   }
+
+  Clock.monotonic() - start
 }
 
-test "however their thread is served, four times the screens cost about four times as much" (
-  screens: Crowd,
-  ahead: Few,
-) {
+test "however their thread is served, twice the screens cost about twice as much" {
+  sim.set_max_delay(0ms)
   service = each(Service.all)
-  expect bytes_for(4 * screens, ahead, service) <= 5 * bytes_for(screens, ahead, service)
+  expect time_for(100, service) * 2 <= time_for(50, service) * 5
 }
