@@ -78,7 +78,7 @@ internal inline fn answer<C: Cargo>(
 
   match take call {
     :open(thread, count, listener) => {
-      lease = Hub<C>.reserve(thread, caller.unit) else return :no_such_thread
+      lease = Hub<C>.reserve(thread, caller.unit, caller.run) else return :no_such_thread
       has_stopped = Hub<C>.open(
         lease.lane.stripe,
         lease,
@@ -201,13 +201,20 @@ internal fn stop<C: Cargo>() {
 }
 
 // The thread's first stripe is the first to be joined and the last to be left. So it lists every
-// server that any of them does, even one that was stopped halfway.
+// plain `serve` that any of them does, even one that was stopped halfway. The desk lists a run
+// until it has left them all.
 internal fn join<C: Cargo>(thread: Thread, server: Server) {
   for stripe in stripes_of<C>(thread) { Hub<C>.join(stripe, server) }
 }
 
 internal fn leave<C: Cargo>(thread: Thread, server: Server) {
   for stripe in stripes_of<C>(thread).reversed() { tell_all<C>(Hub<C>.leave(stripe, server)) }
+  run = server.run else return
+  for lane in Hub<C>.lanes_for(thread, run, 0) {
+    if Hub<C>.offer_again(lane.stripe, lane.at) is some(consumer) { tell_all<C>([consumer]) }
+  }
+
+  Hub<C>.dismiss(thread, run)
 }
 
 fn stripes_of<C: Cargo>(thread: Thread) -> List<Int> {

@@ -8,7 +8,7 @@ import ./demand {
   BatchSize, Failure, Fetched, GraphCargo, Items, Outlet, Progress, Signal, Source, Stream,
   Subscription, Thread, from_source, unlimited,
 }
-import ./hub { Address, Hub }
+import ./hub { Address, Hub, Run }
 
 pub const broken = Failure { code: "broken" }
 
@@ -220,8 +220,8 @@ pub fn while_serving<S: Stream, E: Copy>(stream: S, work: concurrent fn() fails 
   })
 }
 
-pub fn reserve<C: Cargo>(thread: Thread) -> Address {
-  Hub<C>.reserve(thread, tasks.current_unit())?.lane else panic("the hub has that thread")
+pub fn reserve<C: Cargo>(thread: Thread, own: Run? = none) -> Address {
+  Hub<C>.reserve(thread, tasks.current_unit(), own)?.lane else panic("the hub has that thread")
 }
 
 // Expects nothing to be open, and each lane that was ever used to have been released just once.
@@ -230,7 +230,17 @@ pub fn expect_all_released<S: Stream>(stream: S) {
   expect open_boards(stream) == 0 and stream.stats().open_lanes == 0
   for thread in 0..thread_count {
     count = Hub<GraphCargo<S>>.lane_count(thread)
-    lanes = List.filled_by(count + 1, _ => reserve<GraphCargo<S>>(thread))
+
+    // A run that's still going has its own lanes set aside.
+    var lanes = List<Address>()
+    for server in Hub<GraphCargo<S>>.servers(thread) {
+      if server.run is none { continue }
+      for _ in Hub<GraphCargo<S>>.lanes_for(thread, server.run, 0) {
+        lanes.push(reserve<GraphCargo<S>>(thread, server.run))
+      }
+    }
+
+    while lanes.size <= count { lanes.push(reserve<GraphCargo<S>>(thread)) }
     expect Set.of(lanes).size == count + 1 and Hub<GraphCargo<S>>.lane_count(thread) == count + 1
     for lane in lanes { Hub<GraphCargo<S>>.release(thread, lane) }
   }

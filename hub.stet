@@ -9,6 +9,7 @@ import tasks { EndWake, Notify, UnitId }
 import ./board { Board, Listener }
 import ./cargo { Cargo }
 import ./demand { End, Failure, Thread }
+import ./desk { Desk }
 import ./lane { Closing, Collection, Delivery, Keys, Lane }
 import ./roster { Roster }
 import ./staff { Staff }
@@ -52,7 +53,7 @@ internal data Job<C: Cargo> { cargo: C, run: Run? }
 // A call of `serve`, which may be part of a `run`.
 internal data Server { unit: UnitId, run: Run? }
 
-// The keys that wake a thread when it has a lane with no worker, and when the hub is stopped.
+// The keys that wake a server when it has a lane with no worker, and when the hub is stopped.
 internal data Bells { lane_added: Notify, stopped: Notify }
 
 // Each operation's first argument picks a stripe. A thread's number picks the one with its desk.
@@ -65,13 +66,16 @@ pub port Hub<C: Cargo> {
   // Stops one stripe, and returns all who need to hear of it.
   internal stop(stripe: Int) -> List<Listener>
   internal is_stopped(stripe: Int) -> Bool
-  internal bells(thread: Int) -> Bells
+  internal bells(thread: Int, run: Run?) -> Bells
   internal next_run(thread: Int, unit: UnitId) -> Run
 
-  // Each of a thread's stripes keeps its Staff. When a server leaves, the waiting jobs that no
-  // other may run fail, and `leave` returns who needs to hear of that.
+  // Each of a thread's stripes keeps its Staff. When a server leaves, each job that's waiting is
+  // offered again, or fails if no other may run it, and these return who needs to hear of that. But
+  // while the thread is still served, a run's are left to `offer_again`, so that its end needn't
+  // look at other screens' lanes.
   internal join(stripe: Int, server: Server)
   internal leave(stripe: Int, server: Server) -> List<Listener>
+  internal offer_again(stripe: Int, at: u32) -> Listener?
   internal servers(thread: Int) -> List<Server>
 
   // All who listen to any of the stripe's lanes and boards.
@@ -86,14 +90,13 @@ pub port Hub<C: Cargo> {
   internal end_run(stripe: Int, run: Run) -> Bool
   internal end_runs_of(stripe: Int, unit: UnitId) -> Bool
 
-  // Takes one of the thread's free lanes, or adds one. Returns none if there's no such thread.
-  internal reserve(thread: Int, unit: UnitId) -> Lease?
+  // These call the methods of the thread's Desk. `reserve` returns none if there's no such thread.
+  internal reserve(thread: Int, unit: UnitId, run: Run?) -> Lease?
   internal release(thread: Int, lane: Address)
   internal lane_count(thread: Int) -> Size
   internal leases(thread: Int) -> List<Lease>
-
-  // Where the thread's lane with that number is, or will be.
-  internal address(thread: Int, number: Size) -> Address
+  internal lanes_for(thread: Int, run: Run?, known: Size) -> List<Address>
+  internal dismiss(thread: Int, run: Run)
 
   // These call the methods of Lane. `open`, `request` and `close` wake the worker themselves.
   // `open` returns whether the hub has stopped or the job's servers have left, and `collect` also
@@ -133,19 +136,6 @@ pub port Hub<C: Cargo> {
   internal place_board(stripe: Int) -> u32
 }
 
-// A thread's lanes. The last one to be freed is used first, since it's likeliest to be in a cache.
-// `leases` has an entry for each lane, by its number, and `runs` has the unit of each call of `run`
-// that has yet to leave.
-type Desk {
-  thread: Thread,
-  bells: Bells,
-  leases: List<Lease?> = [],
-  last_serial: Int = 0,
-  free: List<Size> = [],
-  run_count: Size = 0,
-  runs: Map<Run, UnitId> = Map(),
-}
-
 // Whatever changes often is boxed, so that it doesn't share a cache line with the next stripe.
 pub locked type Stripe<C: Cargo> {
   thread_count: Size,
@@ -183,14 +173,7 @@ internal fn new<C: Cargo>(thread_count: Size) -> Lanes<C> {
   owners = max(thread_count, 1)
   stripe_count = owners * max(max_locks / owners, 1)
   List.filled_by(stripe_count, stripe => {
-    var desk: Box<Desk>? = none
-    if stripe < thread_count {
-      desk = Box.of(Desk {
-        thread: stripe,
-        bells: Bells { lane_added: Notify.new(), stopped: Notify.new() },
-      })
-    }
-
+    desk: Box<Desk>? = if stripe < thread_count { Box.of(Desk.new()) } else { none }
     roster: Box<Roster>? = if stripe == 0 { Box.of(Roster.new()) } else { none }
     Stripe { thread_count, stripe_count, desk, roster }
   })
@@ -222,19 +205,16 @@ pub Stripe<C: Cargo> is Hub<C> {
 
     @has_stopped = true
     var listeners = @all_listeners()
-    if @desk is some(desk) { listeners.push(:task(desk.bells.stopped)) }
+    if @desk is some(desk) { listeners.push(:task(desk.bells_for(none).stopped)) }
     listeners
   }
 
   fn is_stopped(self, _stripe: Int) -> Bool { @has_stopped }
 
-  fn bells(self, thread: Int) -> Bells { desk_of(@desk, thread).bells }
+  fn bells(self, _thread: Int, run: Run?) -> Bells { desk_of(@desk).bells_for(run) }
 
-  fn next_run(edit self, thread: Int, unit: UnitId) -> Run {
-    edit desk = desk_of(edit @desk, thread)
-    desk.run_count += 1
-    desk.runs[desk.run_count] = unit
-    desk.run_count
+  fn next_run(edit self, _thread: Int, unit: UnitId) -> Run uses tasks {
+    desk_of(edit @desk).next_run(unit)
   }
 
   fn join(edit self, _stripe: Int, server: Server) { @staff.join(server) }
@@ -242,23 +222,21 @@ pub Stripe<C: Cargo> is Hub<C> {
   fn leave(edit self, _stripe: Int, server: Server) -> List<Listener> uses tasks {
     var listeners = List<Listener>()
     @staff.leave(server)
-    if server.run is some(run) and edit @desk is some(desk) { desk.runs.swap_remove(run) }
+    if server.run is not none and not @staff.is_deserted() { return listeners }
     for edit lane in @lanes {
-      if not lane.has_job() { continue }
-      if not @staff.has_left(lane.tenancy.run) {
-        // The job may have been left for this server.
-        wake_worker(lane.keys.job)
-      } else if lane.interrupt() is some(consumer) {
-        listeners.push(consumer)
-      }
+      if offer_job(edit lane.value, @staff) is some(consumer) { listeners.push(consumer) }
     }
 
     listeners
   }
 
-  fn servers(self, thread: Int) -> List<Server> {
-    desk_of(@desk, thread).runs.map((run, unit) => Server { unit, run })
-      + @staff.plain.map(unit => Server { unit, run: none })
+  fn offer_again(edit self, _stripe: Int, at: u32) -> Listener? uses tasks {
+    if at >= @lanes.size { return none }
+    offer_job(edit @lanes[at].value, @staff)
+  }
+
+  fn servers(self, _thread: Int) -> List<Server> {
+    desk_of(@desk).servers() + @staff.plain.map(unit => Server { unit, run: none })
   }
 
   fn listeners(self, _stripe: Int) -> List<Listener> { @all_listeners() }
@@ -287,33 +265,30 @@ pub Stripe<C: Cargo> is Hub<C> {
     roster_of(edit @roster).end_runs_of(unit)
   }
 
-  fn reserve(edit self, thread: Int, unit: UnitId) -> Lease? uses tasks {
+  fn reserve(edit self, thread: Int, unit: UnitId, run: Run?) -> Lease? uses tasks {
     claim (result is none) == (thread >= @thread_count)
 
+    // A key wraps around, so a thread that the hub doesn't have could reach another's desk.
     if thread >= @thread_count { return none }
-    number = desk_of(edit @desk, thread).take_free_lane()
+    number = desk_of(edit @desk).take_lane(run)
     lane = @locate(thread, number)
-    edit desk = desk_of(edit @desk, thread)
-    desk.last_serial += 1
-    lease = Lease { lane, serial: desk.last_serial, unit }
-    desk.leases[number] = lease
-    lease
+    desk_of(edit @desk).lease(number, lane, unit)
   }
 
-  fn release(edit self, thread: Int, lane: Address) {
+  fn release(edit self, _thread: Int, lane: Address) {
     number = @number_of(lane)
-    edit desk = desk_of(edit @desk, thread)
-    if desk.leases[number].take() is none { panic("a lane is released only once") }
-    desk.free.push(number)
+    desk_of(edit @desk).release(number)
   }
 
-  fn lane_count(self, thread: Int) -> Size { desk_of(@desk, thread).leases.size }
+  fn lane_count(self, _thread: Int) -> Size { desk_of(@desk).lane_count() }
 
-  fn leases(self, thread: Int) -> List<Lease> {
-    desk_of(@desk, thread).leases.filter_map(lease => lease)
+  fn leases(self, _thread: Int) -> List<Lease> { desk_of(@desk).leases() }
+
+  fn lanes_for(self, thread: Int, run: Run?, known: Size) -> List<Address> {
+    desk_of(@desk).lanes_for(run, known).map(number => @locate(thread, number))
   }
 
-  fn address(self, thread: Int, number: Size) -> Address { @locate(thread, number) }
+  fn dismiss(edit self, _thread: Int, run: Run) { desk_of(edit @desk).dismiss(run) }
 
   fn keys(edit self, _stripe: Int, at: u32) -> Keys uses tasks {
     @add_lanes_through(at)
@@ -461,6 +436,16 @@ pub Stripe<C: Cargo> is Hub<C> {
 // A claim can't name `wake_all` itself.
 inline fn wake_worker(key: Notify) { key.wake_all() }
 
+// A waiting job may have been left for a server that has gone. Returns whom to tell if it fails.
+fn offer_job<C: Cargo>(edit lane: Lane<C>, staff: Staff) -> Listener? {
+  claim if staff.has_left(lane.tenancy.run) { not lane.has_job() }
+
+  if not lane.has_job() { return none }
+  if staff.has_left(lane.tenancy.run) { return lane.interrupt() }
+  wake_worker(lane.keys.job)
+  none
+}
+
 // The producer is woken here, since a caller could be stopped before it got to that.
 fn close_lane<C: Cargo>(edit lane: Lane<C>, edit leftovers: C?) -> Closing {
   claim if (old lane).has_producer() { wake_worker(lane.keys.stop) called }
@@ -480,22 +465,12 @@ fn Stripe.free_board(edit self, at: u32) {
   @free_boards.push(at)
 }
 
-// A key wraps around, so a thread that the hub doesn't have could reach another's desk.
-fn desk_of(desk: Box<Desk>?, thread: Thread) -> edit Desk {
-  if desk?.thread != thread { panic("a thread is checked before its desk is used") }
-  (desk else panic("it was just found")).value
+fn desk_of(desk: Box<Desk>?) -> edit Desk {
+  (desk else panic("a thread is checked before its desk is used")).value
 }
 
 fn roster_of(roster: Box<Roster>?) -> edit Roster {
   (roster else panic("the roster is in the first stripe")).value
-}
-
-// Returns the lane's number. If none is free, it adds one.
-fn Desk.take_free_lane(edit self) -> Size {
-  if @free.pop() is some(number) { return number }
-  @leases.push(none)
-  @bells.lane_added.wake_all()
-  @leases.size - 1
 }
 
 // Each thread has its own stripes. Its lanes begin at the second, to leave its desk's lock free.

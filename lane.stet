@@ -11,7 +11,7 @@ import ./demand { End }
 import ./hub { Lease, Run, interrupted }
 
 // The keys that wake a lane's workers when it has a job, its producer when it has requests or news,
-// and when it's abandoned. Every call of `serve` has a worker there, so `job` can wake many.
+// and when it's abandoned. Every plain `serve` has a worker there, so `job` can wake many.
 internal data Keys { job: Notify, wake: Notify, stop: Notify }
 
 // What follows the items that were collected. With `ended`, the lane has been closed as well, and

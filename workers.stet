@@ -26,39 +26,40 @@ internal fn run<C: Cargo>(thread: Thread, beside: fn(Run)) {
 
 fn serve_as<C: Cargo>(thread: Thread, number: fn() -> Run?, beside: fn(Run?)) {
   if thread >= Hub<C>.thread_count(0) { panic("a call serves a thread that its hub doesn't have") }
-  bell = Hub<C>.bells(thread).stopped
 
   // A run is numbered before any wait, which could change the order of the calls. It has signed in
   // by then, so its crossings can't be left waiting for a call that was stopped.
   janitor = Janitor<C>.sign_in()
   server = Server { unit: tasks.current_unit(), run: number() }
+  calls.join<C>(thread, server)
   janitor.attend(() => {
-    calls.join<C>(thread, server)
-    _ = tasks.all(() => beside(server.run), () => serve_until<C>(thread, server, bell))
+    _ = tasks.all(() => beside(server.run), () => serve_until<C>(thread, server))
   })
 }
 
-fn serve_until<C: Cargo>(thread: Thread, server: Server, bell: tasks.Notify) {
+fn serve_until<C: Cargo>(thread: Thread, server: Server) {
+  bells = Hub<C>.bells(thread, server.run)
   tasks.cancel_when(
-    () => hire<C>(thread, server, 0),
+    () => hire<C>(thread, server, bells.lane_added, 0),
     () => {
       // It leaves as soon as it's canceled, since its workers' sources may be slow to finish.
-      _ = bell.wait_until(() => Hub<C>.is_stopped(thread))
+      _ = bells.stopped.wait_until(() => Hub<C>.is_stopped(thread))
       calls.leave<C>(thread, server)
     },
   )
 }
 
-// Starts workers for the thread's lanes from number `first` on, as those are added. It starts a few
-// more than are needed, so that a slow growth doesn't take a call for each lane.
+// Starts workers for the server's lanes after the first `known`, as those are added.
 // allow(may-not-terminate): each call waits for more lanes than there are workers, and a cancel ends it.
-fn hire<C: Cargo>(thread: Thread, server: Server, first: Size) {
-  bell = Hub<C>.bells(thread).lane_added
-  if tasks.is_canceled() or not bell.wait_until(() => Hub<C>.lane_count(thread) > first) { return }
-  count = max(Hub<C>.lane_count(thread) - first, first / 4)
+fn hire<C: Cargo>(thread: Thread, server: Server, bell: tasks.Notify, known: Size) {
+  :ok(lanes) = bell.wait_for_item(() => {
+    added = Hub<C>.lanes_for(thread, server.run, known)
+    if added.is_empty() { none } else { added }
+  }) else return
+
   _ = tasks.all(
-    () => tasks.each_index(count, i => work<C>(thread, server, Hub<C>.address(thread, first + i))),
-    () => hire<C>(thread, server, first + count),
+    () => tasks.each_index(lanes.size, at => work<C>(thread, server, lanes[at])),
+    () => hire<C>(thread, server, bell, known + lanes.size),
   )
 }
 

@@ -65,9 +65,9 @@ test "a screen whose call is late still gets its own account's items" {
   }
 }
 
-test "a hundred screens each get their own account's items" {
+test "a thousand screens each get their own account's items" {
   with Hub = gallery().hub(threads: 2) {
-    cores.each(2, thread => tasks.each_index(100, at => show_own_gallery("u{at}", thread)))
+    cores.each(2, thread => tasks.each_index(1000, at => show_own_gallery("u{at}", thread)))
     expect gallery().stats().open_lanes == 0
   }
 }

@@ -1,0 +1,29 @@
+type RunNumber = Int where 1 <= it <= 4
+type Step = reserve(RunNumber?) | release(u8) | call | leave(RunNumber)
+
+test "whatever runs come and go, no lane is lost or shared, and each run has a worker at its own" (
+  steps: List<Step>,
+) {
+  var desk = Desk.new(), taken = List<Size>()
+  unit = tasks.current_unit()
+  for step in steps {
+    match step {
+      :reserve(run) => {
+        number = desk.take_lane(run)
+        _ = desk.lease(number, Address { stripe: 0, at: 0 }, unit)
+        expect not taken.has(number)
+        taken.push(number)
+        for server in desk.servers() {
+          expect desk.lanes_for(server.run, 0).has(number) == (server.run == run)
+        }
+      }
+      :release(at) => if at < taken.size { desk.release(taken.swap_remove(at)) }
+      :call => _ = desk.next_run(unit)
+      :leave(run) => if run <= desk.run_count { desk.dismiss(run) }
+    }
+  }
+
+  for number in taken { desk.release(number) }
+  for run in 1..=desk.run_count { desk.dismiss(run) }
+  expect desk.teams.is_empty() and desk.free.sorted() == List.filled_by(desk.lane_count(), i => i)
+}
