@@ -5,11 +5,13 @@ import ./hub { Run }
 // `keeper` is the unit that will take the entry away: the unit itself, or else its janitor's.
 type Entry { calls: Size = 0, keeper: UnitId }
 
+// `settled_at` is the `end_wake_count` when it was last found to have no stopped unit.
 internal type Roster {
   alarm: Notify,
   units: Map<UnitId, Entry> = Map(),
   runs: Map<Run, UnitId> = Map(),
   has_had_runs: Bool = false,
+  settled_at: Int? = none,
 }
 
 internal fn Roster.new() -> Roster { Roster { alarm: Notify.new() } }
@@ -34,12 +36,15 @@ internal fn Roster.sign_out(edit self, end_wake: EndWake) {
 // the caller's to clean up after, and then to forget.
 internal fn Roster.adopt_stopped(edit self) -> List<UnitId> {
   var adopted = List<UnitId>()
+  count = tasks.end_wake_count()
+  if @settled_at == count { return adopted }
   for unit, edit entry in @units {
     if not entry.keeper.has_ended() { continue }
     entry.keeper = tasks.current_unit()
     adopted.push(unit)
   }
 
+  if @units.all((unit, entry) => entry.keeper == unit) { @settled_at = count }
   adopted
 }
 

@@ -1,5 +1,4 @@
-// Many screens cost about the same by `run` as by `serve` and `subscribe`. An argument sets how
-// many there are.
+// Many screens cost about the same by `run` as by `serve` and `subscribe`.
 import cores
 import demand {
   Concatenated, Fetched, Items, Outlet, Progress, Range, Source, Stream, Subscription, from_source,
@@ -67,15 +66,35 @@ fn time(way: Way, screens: Int) -> Duration {
   Clock.monotonic() - began
 }
 
-// It has three tries, since a busy machine may hold up any one of them.
-fn main() {
-  screens = if Env.args() is [count] { count.to_int() else panic("it takes a number") } else { 500 }
-  for _ in 0..3 {
-    plain = time(:by_subscribe, screens)
-    runs = time(:by_run, screens)
-    Console.print("{screens} screens took {plain.ms()} ms by subscribe, and {runs.ms()} ms by run")
-    if runs <= plain * 5 { return }
+// Each call is a unit of work of its own, and the screens stay long enough to overlap.
+fn time_isolated(screens: Int) -> Duration {
+  began = Clock.monotonic()
+  with Hub = gallery().hub(thread_count) {
+    cores.each(thread_count, thread => tasks.each_index(screens, _ => {
+      tasks.isolated(() => gallery().run(thread, (edit _screen) => { _ = tasks.sleep(100ms) }))
+    }))
   }
 
-  check(false, "run takes at most five times as long")
+  Clock.monotonic() - began
+}
+
+// There are three tries, since a busy machine may hold up any one of them.
+fn check_ratio<E>(what: Str, most: Int, times: fn() -> (Duration, Duration) fails E) fails E {
+  for _ in 0..3 {
+    (base, time) = times()
+    Console.print("{what}: {base.ms()} ms and {time.ms()} ms")
+    if time <= base * most { return }
+  }
+
+  check(false, "{what}: the second takes at most {most} times as long")
+}
+
+fn main() {
+  check_ratio("500 screens by subscribe and by run", 5, () => {
+    (time(:by_subscribe, 500), time(:by_run, 500))
+  })
+
+  check_ratio("1,000 and 8,000 isolated screens", 12, () => {
+    (time_isolated(1000), time_isolated(8000))
+  })
 }
