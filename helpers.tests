@@ -220,6 +220,17 @@ pub fn while_serving<S: Stream, E: Copy>(stream: S, work: concurrent fn() fails 
   })
 }
 
+// The same, for work that has a result.
+pub fn serve_while<S: Stream, R: Copy + Owned, E: Copy>(
+  stream: S,
+  work: concurrent fn() -> R fails E,
+) -> R fails E {
+  with Outcome = Slot<R> {} {
+    while_serving(stream, () => Outcome<R>.put(work()))
+    Outcome<R>.get() else panic("thread 0 has done the work")
+  }
+}
+
 pub fn reserve<C: Cargo>(thread: Thread, own: Run? = none) -> Address {
   Hub<C>.reserve(thread, tasks.current_unit(), own)?.lane else panic("the hub has that thread")
 }

@@ -1,0 +1,148 @@
+// Timeouts under screens that rest or draw between their reads.
+import sim
+import tasks
+import ../demand {
+  Concatenated, Fetched, Items, Outlet, Progress, Signal, Source, Stream, Subscription, Thread,
+  Timed, from_list, from_source, range, unlimited,
+}
+import ../helpers { Timeline, expect_all_released, numbers, run, serve_while, thread_count }
+import ../hub { Hub }
+
+type Way = by_run | by_subscribe | isolated
+
+// A simulation holds up every thread while a screen draws, and not just the screen's.
+type Action = next | next_batch | try_next | rest(Duration) | draw(Duration)
+
+// Takes the actions in turn, for that many rounds or until the stream ends. A batch requests
+// everything, and any other read requests one item.
+fn act<S: Stream of Copy>(
+  edit screen: Subscription<S>,
+  actions: [Action],
+  rounds: Int,
+) -> Timeline<S.Item> {
+  start = Clock.monotonic()
+  var timeline = Timeline<S.Item>()
+  for at in 0..rounds * actions.size {
+    if screen.is_over { break }
+    if screen.outstanding == 0 { screen.request(1) }
+    var signals = List<Signal<S.Item>?>()
+    match actions[at % actions.size] {
+      :next => signals.push(screen.next())
+      :try_next => signals.push(screen.try_next())
+      :next_batch => {
+        screen.request(unlimited)
+        match screen.next_batch() else panic("items were requested") {
+          :item(batch) => for item in batch { signals.push(:item(item)) }
+          :complete => signals.push(:complete)
+          :failed(failure) => signals.push(:failed(failure))
+        }
+      }
+      :rest(time) => _ = tasks.sleep(time)
+      :draw(time) => sim.block_core(time)
+    }
+
+    for signal in signals.filter_map(given => given) {
+      timeline.push(((Clock.monotonic() - start).ms(), signal))
+    }
+  }
+
+  timeline
+}
+
+fn show<S: Copy + Stream of Copy>(
+  stream: S,
+  way: Way,
+  actions: [Action],
+  rounds: Int = 10_000,
+) -> Timeline<S.Item> {
+  sim.set_max_delay(0ms)
+  with Hub = stream.hub(thread_count) {
+    timeline = match way {
+      :by_run => run(stream, (edit screen) => act(edit screen, actions, rounds))
+      :by_subscribe => serve_while(stream, () => {
+        (copy stream).subscribe((edit screen) => act(edit screen, actions, rounds))
+      })
+      :isolated => serve_while(stream, () => tasks.isolated(() => {
+        (copy stream).subscribe((edit screen) => act(edit screen, actions, rounds))
+      }))
+    }
+
+    expect_all_released(stream)
+    timeline
+  }
+}
+
+// The items of a stream that has to complete.
+fn items_of<T: Copy + Owned>(timeline: Timeline<T>) -> List<T> {
+  expect timeline.last() is some((_, :complete))
+  timeline.filter_map(((_, signal)) => if signal is :item(item) { item } else { none })
+}
+
+// When a stream timed out, if that's all that it did.
+fn time_of_timeout<T: Owned>(timeline: Timeline<T>) -> Int? {
+  [(ms, :failed(failure))] = timeline else return none
+  if failure.code == "timeout" { ms } else { none }
+}
+
+// Sleeps for each of `waits` in turn, and then sends its number and completes.
+data Download { number: Int, waits: List<Duration> }
+
+Download is Items, Source {
+  Item = Int
+
+  fn fetch(edit self, edit outlet: Outlet<Int>) -> Progress {
+    for time in @waits { _ = tasks.sleep(time) }
+    outlet.send(@number)
+    :complete
+  }
+}
+
+fn download(number: Int, time: Duration, thread: Thread) -> Fetched<Download> {
+  from_source(Download { number, waits: if time > 0s { [time] } else { [] } }, thread, buffer: 1)
+}
+
+fn lookup_and_download() -> Timed<Concatenated<Fetched<Download>, Fetched<Download>>> {
+  download(7, 100ms, 1).concat_map(download(_, 300ms, 1)).timeout(1s)
+}
+
+test "a rest doesn't count while a download is waiting to be started" {
+  stream = lookup_and_download().merge(from_list([1]))
+  expect items_of(show(stream, each(Way.all), [:next, :rest(each(0ms, 500ms, 900ms, 2s))]))
+    == [1, 7]
+}
+
+fn is_2000(number: Int) -> Bool { number == 2000 }
+
+test "a rest doesn't count while items are waiting to be dropped" {
+  stream = range(0, 2001).on_thread(1).filter(is_2000).timeout(100ms).merge(range(-10, 0))
+  expect items_of(show(stream, each(Way.all), [:next, :rest(each(30ms, 90ms))])).sorted()
+    == numbers(-10, 0) + [2000]
+}
+
+fn picture(number: Int, time: Duration) -> Timed<Fetched<Download>> {
+  download(number, time, 0).timeout(100ms)
+}
+
+test "drawing doesn't count while a download needs the screen's thread" {
+  gallery = range(0, 5).concat_map(picture(_, each(0ms, 10ms)))
+  expect items_of(show(gallery, each(Way.all), [:next_batch, :draw(150ms)])) == numbers(0, 5)
+}
+
+fn is_negative(number: Int) -> Bool { number < 0 }
+
+test "polls of a stream that always has work waiting don't time it out" {
+  stream = range(0, Int.max_value()).filter(is_negative).timeout(100ms)
+  polls: List<Action> = [:try_next, :rest(150ms), :try_next, :rest(120ms), :try_next]
+  expect show(stream, each(Way.all), polls, rounds: 1) == []
+}
+
+fn stalled(thread: Thread) -> Fetched<Download> { download(0, 1h, thread) }
+
+test "a stalled source on any thread times out a screen that waits" {
+  expect time_of_timeout(show(stalled(each(0, 1)).timeout(100ms), each(Way.all), [:next])) == 100
+}
+
+test "a stalled source on another thread times out a screen that only polls" {
+  expect time_of_timeout(show(stalled(1).timeout(100ms), each(Way.all), [:try_next, :rest(16ms)]))
+    == 112
+}
