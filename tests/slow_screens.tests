@@ -1,9 +1,10 @@
 // Timeouts under screens that rest or draw between their reads.
+import arrays
 import sim
 import tasks
 import ../demand {
-  Concatenated, Fetched, Items, Outlet, Progress, Signal, Source, Stream, Subscription, Thread,
-  Timed, from_list, from_source, range, unlimited,
+  Concatenated, Crossed, OneOf, Fetched, Items, Outlet, Progress, Signal, Source, Stream,
+  Subscription, Thread, Timed, from_list, from_source, range, unlimited,
 }
 import ../helpers { Timeline, expect_all_released, numbers, run, serve_while, thread_count }
 import ../hub { Hub }
@@ -145,4 +146,97 @@ test "a stalled source on any thread times out a screen that waits" {
 test "a stalled source on another thread times out a screen that only polls" {
   expect time_of_timeout(show(stalled(1).timeout(100ms), each(Way.all), [:try_next, :rest(16ms)]))
     == 112
+}
+
+type Wait = Int where 0 <= it <= 12
+type Waits = List<Wait> where it.size <= 2
+type ThreadNumber = Int where 0 <= it <= 2
+type Pause = Int where 1 <= it <= 250
+type Move = next | try_next | rest(Pause) | draw(Pause)
+type Moves = List<Move> where it.size <= 6
+
+// A step of a search takes up to 24 ms, on a thread that it may reach by way of another.
+data Stage { waits: Waits, thread: ThreadNumber, via: ThreadNumber? }
+
+type Staged = OneOf<Fetched<Download>, Crossed<Fetched<Download>>>
+
+fn start_stage(number: Int, stage: Stage) -> Staged {
+  source = from_source(Download { number, waits: stage.waits.map(ms => 1ms * ms) }, stage.thread, 1)
+  if stage.via is some(thread) { :right(source.on_thread(thread)) } else { :left(source) }
+}
+
+fn slow_copy(number: Int, time: Duration) -> Fetched<Download> { download(number, time, 1) }
+
+fn left_of(pair: (Int, Int)) -> Int { pair.0 }
+
+// What's between a timeout and its screen. The last two stop asking while they wait for others.
+type Setting = alone | merged | crossed(ThreadNumber) | zipped(Pause) | expanded(Pause)
+
+test "whatever a screen does between its reads, a search that needs less than its limit is found" (
+  stages: [Stage; 3],
+  setting: Setting,
+  moves: Moves,
+  way: Way,
+) {
+  actions: List<Action> = moves.map(move => match move {
+    :next => Action.next
+    :try_next => :try_next
+    :rest(ms) => :rest(1ms * ms)
+    :draw(ms) => :draw(1ms * ms)
+  }) + [:next]
+
+  // Drawing holds up every simulated thread, so it's only fair to sources on the screen's.
+  [first, second, third] = arrays.map(stages, stage => {
+    if moves.any(move => move is :draw(_)) { Stage { ..stage, thread: 0 } } else { stage }
+  })
+
+  search = start_stage(7, first)
+    .concat_map(start_stage(_, second))
+    .concat_map(start_stage(_, third))
+    .timeout(120ms)
+  with_others = search.merge(range(0, 3))
+  timeline = match setting {
+    :alone => show(search, way, actions)
+    :merged => show(with_others, way, actions)
+    :crossed(thread) => show(with_others.on_thread(thread, buffer: 1), way, actions)
+    :zipped(ms) => {
+      ticks = range(0, 9).concat_map(slow_copy(_, 1ms * ms))
+      show(with_others.zip(ticks).map(left_of), way, actions)
+    }
+    :expanded(ms) => show(with_others.concat_map(slow_copy(_, 1ms * ms)), way, actions)
+  }
+
+  expect items_of(timeline).has(7)
+}
+
+fn time_out<S: Copy + Stream of Copy>(
+  stream: S,
+  reader: Thread?,
+  way: Way,
+  actions: [Action],
+) -> Int? {
+  timed = stream.timeout(100ms)
+  if reader is some(thread) {
+    time_of_timeout(show(timed.on_thread(thread), way, actions))
+  } else {
+    time_of_timeout(show(timed, way, actions))
+  }
+}
+
+test "by any route, a stalled source times out a screen that waits, or polls from another thread" (
+  thread: ThreadNumber,
+  via: ThreadNumber?,
+  reader: ThreadNumber?,
+  way: Way,
+) {
+  source: Staged = if via is some(other) {
+    :right(stalled(thread).on_thread(other))
+  } else {
+    :left(stalled(thread))
+  }
+
+  expect time_out(source, reader, way, [:next]) == 100
+  if thread != 0 and via != 0 {
+    expect time_out(source, reader, way, [:try_next, :rest(16ms)]) == 112
+  }
 }
