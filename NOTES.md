@@ -39,7 +39,7 @@ None.
 - A stream that's given up is canceled before the next is made. Its source hears of that on its own thread, so it may still be leaving `fetch` when the next one begins.
 - Any failure with the code "interrupted" is passed on, without a call of the retry's test or the fallback's function. On a stopped hub, every pause ends with it, even one of 0.
 - A timeout comes only in a read that asks its stream for an item. A crossing, a switch and a `concat_map` ask for items before the subscriber does, so they start the clock of a timeout above them.
-- If a read comes after a timeout's limit, and finds that the stream had work waiting but no item yet, the clock runs on for as long as that read was late, up to the limit. That happens once, except that a read that's a whole limit late starts the clock afresh. Time that the stream spends working doesn't make a read late.
+- Time inside a read counts toward a timeout, whatever the read spends it on. That includes a slow `map`, and another screen's use of the thread while this one waits.
 - A `run` counts as going from when it's called on thread 0 until its subscriber ends, and one that begins after the last has ended finds the hub stopped. `run` doesn't wait for plain `subscribe` calls. It does wait for every other `run`, so a subscriber opens a screen of its own with `subscribe`, beside a `serve`.
 - A crossing stays with the call that began to run it, even if that's a plain `serve` and its screen's own call comes later.
 - If a call of `serve` or `run` ends in any way, or the hub is stopped, the crossings that it was running fail with the code "interrupted". A stopped hub can't be started again.

@@ -29,6 +29,8 @@ internal fn Alarms.clear(edit self, alarm: Alarm) {
   if edit @pending is some(pending) { _ = pending.remove(alarm) }
 }
 
+internal inline fn Alarms.is_empty(self) -> Bool { (@pending else return true).is_empty() }
+
 internal inline fn Alarms.next_due(self) -> MonotonicTime? { (try @pending).first()?.key.due }
 
 // Removes the earliest alarm if it's due, and returns whom to tell.

@@ -1,6 +1,7 @@
 // What streams ask of the hub. Each call makes its changes under one lock at a time.
 import tasks { Notify, UnitId }
 import ./alarms { Alarm, Alarms }
+import ./attention { Attention, Look, Need, Screen }
 import ./board { Listener }
 import ./cargo { Cargo }
 import ./demand { End, Thread }
@@ -16,6 +17,8 @@ import ./lane { Collection }
 // - `close`: the cargo is set to whatever the lane held.
 // - `deliver`: the cargo holds that many items, and comes back with only spent ones.
 // - `set_alarm`: the stream has news at that time, unless it clears the alarm first.
+// - `look`: a timeout with that need and that limit reads the clock.
+// - `may_hold_screen`: the reply says whether the screen may be on that thread.
 // - `ring_alarms`, `time_to_alarm`: a producer makes these before it pulls, and before it waits.
 // - `look_for_stop`: the reply is `stopped` if the hub is. If it's stopped later, whoever listens
 //   to an open board is told.
@@ -31,6 +34,8 @@ internal type Call =
   | read_board(Address)
   | close_board(Address)
   | read_clock
+  | look(Need, Duration)
+  | may_hold_screen(Thread)
   | set_alarm(MonotonicTime, Listener?)
   | clear_alarm(Alarm)
   | ring_alarms
@@ -51,13 +56,20 @@ internal type Reply =
   | board(Address)
   | posted(List<u32>)
   | time(MonotonicTime)
+  | looked(Look)
+  | may_hold_screen(Bool)
   | alarm(Alarm)
   | time_left(Duration)
   | stopped
 
-// The key that the calling task waits on, its unit of work, the `run` that it's working for, and
-// the alarms that its streams have set.
-internal data Caller { key: Notify, unit: UnitId, run: Run? = none, alarms: Alarms = Alarms.new() }
+// The key that the calling task waits on, its unit of work, what it knows of the screen that it's
+// working for, and the alarms that its streams have set.
+internal data Caller {
+  key: Notify,
+  unit: UnitId,
+  attention: Attention = Attention.new(Screen {}),
+  alarms: Alarms = Alarms.new(),
+}
 
 // `wake` wakes the tasks that wait on a key.
 internal inline fn answer<C: Cargo>(
@@ -78,12 +90,13 @@ internal inline fn answer<C: Cargo>(
 
   match take call {
     :open(thread, count, listener) => {
-      lease = Hub<C>.reserve(thread, caller.unit, caller.run) else return :no_such_thread
+      lease =
+        Hub<C>.reserve(thread, caller.unit, caller.attention.screen.run) else return :no_such_thread
       has_stopped = Hub<C>.open(
         lease.lane.stripe,
         lease,
         listener else :task(caller.key),
-        caller.run,
+        caller.attention.screen,
         count,
         edit cargo,
       )
@@ -120,6 +133,7 @@ internal inline fn answer<C: Cargo>(
       :done
     }
     :look_for_stop => if Hub<C>.is_stopped(0) { :stopped } else { :done }
+    :look(_, _) | :may_hold_screen(_) => panic("a reader knows its own screen")
     :read_clock | :set_alarm(_, _) | :clear_alarm(_) | :ring_alarms | :time_to_alarm =>
       panic("a reader keeps its own time")
   }
@@ -134,14 +148,16 @@ internal inline fn answer_reader<C: Cargo>(
   edit cargo: C?,
 ) -> Reply {
   match call {
-    :read_clock => :time(C.now() else panic("a stream that has a timer says so in its cargo"))
+    :read_clock => :time(read_clock<C>())
+    :look(need, limit) => :looked(caller.attention.look<C>(read_clock<C>(), need, limit))
+    :may_hold_screen(thread) => :may_hold_screen(caller.attention.screen.may_be_on(thread))
     :set_alarm(due, listener) => :alarm(caller.alarms.set(due, listener else :task(caller.key)))
     :clear_alarm(alarm) => {
       caller.alarms.clear(alarm)
       :done
     }
     :ring_alarms => {
-      ring_alarms<C>(edit caller.alarms)
+      ring_alarms<C>(edit caller)
       :done
     }
     :time_to_alarm => :time_left(time_to_alarm<C>(caller.alarms))
@@ -149,12 +165,24 @@ internal inline fn answer_reader<C: Cargo>(
   }
 }
 
+inline fn read_clock<C: Cargo>() -> MonotonicTime {
+  C.now() else panic("a stream that has a timer says so in its cargo")
+}
+
+// Notes that the caller is still in its read, and returns the time. That only matters while it has
+// an alarm, so otherwise the clock isn't read.
+internal inline fn attend<C: Cargo>(edit caller: Caller) -> MonotonicTime? {
+  if caller.alarms.is_empty() { return none }
+  now = try C.now()
+  caller.attention.see(now)
+  now
+}
+
 // Has the merges look again at each input whose alarm is due. Their task is the caller, which is
 // about to pull them, so it isn't woken.
-internal inline fn ring_alarms<C: Cargo>(edit alarms: Alarms) {
-  if alarms.next_due() is none { return }
-  now = C.now() else return
-  while alarms.take_due(now) is some(listener) {
+internal inline fn ring_alarms<C: Cargo>(edit caller: Caller) {
+  now = attend<C>(edit caller) else return
+  while caller.alarms.take_due(now) is some(listener) {
     tell<C>(listener, _ => {})
   }
 }

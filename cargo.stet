@@ -21,6 +21,9 @@ pub trait Cargo: Owned {
   // Reads the clock, if the graph has a timer. The type decides, so that an app whose graphs have
   // none doesn't reach Clock, needn't grant it, and pays nothing for alarms.
   internal concurrent nonblocking now() -> MonotonicTime? { none }
+
+  // The most crossings that an item may pass through, one after another.
+  internal depth() -> Int uses nothing { 0 }
 }
 
 // The cargo of a stream that has no crossings. It's never sent.
@@ -58,6 +61,7 @@ pub GraphCargo<S: Stream> is Cargo {
   }
 
   inline fn now() -> MonotonicTime? { S.Cargo.now() }
+  inline fn depth() -> Int { S.Cargo.depth() }
 }
 
 internal inline fn call_hub<S: Stream>(
@@ -91,6 +95,7 @@ pub Either<A: Cargo, B: Cargo> is Cargo {
   }
 
   inline fn now() -> MonotonicTime? { A.now() else B.now() }
+  inline fn depth() -> Int { max(A.depth(), B.depth()) }
 }
 
 internal inline fn call_left<A: Cargo, B: Cargo>(

@@ -275,8 +275,9 @@ pub fn Stream.retry<Self: Copy>(
 fn any_failure(_failure: Failure) -> Bool { true }
 
 // Cancels this stream and fails with the code "timeout" if it's asked for an item, and gives none
-// for `limit`. An item or an end that's ready when it's read always wins. A negative limit counts
-// as 0.
+// for `limit`. The time between two reads doesn't count if the stream had work waiting in it, or a
+// source that needed the screen's thread. An item or an end that's ready when it's read always
+// wins. A negative limit counts as 0.
 pub fn Stream.timeout(take self, limit: Duration) -> Timed<Self> {
   timing_out.Timed.new(self, limit)
 }

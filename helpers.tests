@@ -2,6 +2,7 @@ import cores
 import sim
 import tasks
 import ./alarms { Alarm }
+import ./attention { Look }
 import ./calls { Call, Reply }
 import ./cargo { Cargo }
 import ./demand {
@@ -149,6 +150,7 @@ pub fn answer_quietly<C>(take call: Call, edit _cargo: C?) -> Reply {
   match call {
     :open_board(_) => :board(Address { stripe: 0, at: 0 })
     :read_clock => :time(MonotonicTime.distant_past())
+    :look(_, _) => :looked(Look { now: MonotonicTime.distant_past() })
     :set_alarm(due, _) => :alarm(Alarm { due, serial: 0 })
     else => :posted([])
   }

@@ -6,11 +6,13 @@
 pub module
 
 import tasks { EndWake, Notify, UnitId }
+import ./attention { Screen }
 import ./board { Board, Listener }
 import ./cargo { Cargo }
 import ./demand { End, Failure, Thread }
 import ./desk { Desk }
 import ./lane { Closing, Collection, Delivery, Keys, Lane }
+import ./pulse { Pulse }
 import ./roster { Roster }
 import ./staff { Staff }
 
@@ -47,8 +49,8 @@ internal data Lease { lane: Address, serial: Int, unit: UnitId }
 // screen's. Nothing else could match them up.
 internal type Run = Size
 
-// The lanes that a job opens are for the same run.
-internal data Job<C: Cargo> { cargo: C, run: Run? }
+// The lanes that a job opens are for the same screen.
+internal data Job<C: Cargo> { cargo: C, screen: Screen }
 
 // A call of `serve`, which may be part of a `run`.
 internal data Server { unit: UnitId, run: Run? }
@@ -77,6 +79,9 @@ pub port Hub<C: Cargo> {
   internal leave(stripe: Int, server: Server) -> List<Listener>
   internal offer_again(stripe: Int, at: u32) -> Listener?
   internal servers(thread: Int) -> List<Server>
+
+  // Whether the unit is known to be on that thread, by calling `serve` or having made the hub.
+  internal has_unit(thread: Int, unit: UnitId) -> Bool
 
   // All who listen to any of the stripe's lanes and boards.
   internal listeners(stripe: Int) -> List<Listener>
@@ -107,7 +112,7 @@ pub port Hub<C: Cargo> {
     stripe: Int,
     lease: Lease,
     consumer: Listener,
-    run: Run?,
+    screen: Screen,
     count: Size,
     edit job: C?,
   ) -> Bool
@@ -132,7 +137,16 @@ pub port Hub<C: Cargo> {
   internal evict(stripe: Int, lease: Lease, unit: UnitId) -> Bool
   internal close_boards_of(stripe: Int, unit: UnitId)
 
-  // Picks a stripe for a new board. Boards are dealt out from the last, and lanes from the first.
+  // A pulse's number picks its stripe. A producer may still read one that has been closed.
+  internal open_pulse(stripe: Int, unit: UnitId) -> (Int, Notify)
+  internal read_pulse(pulse: Int, now: MonotonicTime, limit: Duration) -> Duration
+  internal beat(pulse: Int, now: MonotonicTime) -> Duration
+  internal close_pulse(pulse: Int)
+  internal close_pulses_of(stripe: Int, unit: UnitId)
+  internal open_pulse_count(stripe: Int) -> Size
+
+  // Picks a stripe for a new board or pulse. Those are dealt out from the last, and lanes from the
+  // first.
   internal place_board(stripe: Int) -> u32
 }
 
@@ -140,6 +154,7 @@ pub port Hub<C: Cargo> {
 pub locked type Stripe<C: Cargo> {
   thread_count: Size,
   stripe_count: Size,
+  maker: UnitId,
   desk: Box<Desk>?,
   roster: Box<Roster>?,
   lanes: List<Box<Lane<C>>> = [],
@@ -148,6 +163,8 @@ pub locked type Stripe<C: Cargo> {
   boards: List<Board> = [],
   free_boards: List<u32> = [],
   last_board_stripe: Size = 0,
+  pulses: Map<Int, Pulse> = Map(),
+  pulses_opened: Int = 0,
 }
   // No job waits for a thread that has stopped serving.
   claim if @staff.is_deserted() {
@@ -175,7 +192,7 @@ internal fn new<C: Cargo>(thread_count: Size) -> Lanes<C> {
   List.filled_by(stripe_count, stripe => {
     desk: Box<Desk>? = if stripe < thread_count { Box.of(Desk.new()) } else { none }
     roster: Box<Roster>? = if stripe == 0 { Box.of(Roster.new()) } else { none }
-    Stripe { thread_count, stripe_count, desk, roster }
+    Stripe { thread_count, stripe_count, maker: tasks.current_unit(), desk, roster }
   })
 }
 
@@ -239,6 +256,10 @@ pub Stripe<C: Cargo> is Hub<C> {
     desk_of(@desk).servers() + @staff.plain.map(unit => Server { unit, run: none })
   }
 
+  fn has_unit(self, thread: Int, unit: UnitId) -> Bool {
+    (thread == 0 and unit == @maker) or @staff.plain.has(unit)
+  }
+
   fn listeners(self, _stripe: Int) -> List<Listener> { @all_listeners() }
 
   fn sign_in(edit self, _stripe: Int) -> (Notify, EndWake) uses tasks {
@@ -300,16 +321,16 @@ pub Stripe<C: Cargo> is Hub<C> {
     _stripe: Int,
     lease: Lease,
     consumer: Listener,
-    run: Run?,
+    screen: Screen,
     count: Size,
     edit job: C?,
   ) -> Bool uses tasks {
-    claim result == (@has_stopped or @staff.has_left(run))
+    claim result == (@has_stopped or @staff.has_left(screen.run))
     claim wake_worker(@lanes[lease.lane.at].keys.job) called
 
     @add_lanes_through(lease.lane.at)
-    wake_worker(@lanes[lease.lane.at].open(lease, consumer, run, count, edit job))
-    is_stranded = @staff.has_left(run)
+    wake_worker(@lanes[lease.lane.at].open(lease, consumer, screen, count, edit job))
+    is_stranded = @staff.has_left(screen.run)
     if is_stranded { _ = @lanes[lease.lane.at].interrupt() }
     @has_stopped or is_stranded
   }
@@ -317,12 +338,13 @@ pub Stripe<C: Cargo> is Hub<C> {
   fn claim(edit self, _stripe: Int, at: u32, server: Server) -> Job<C>? {
     // A `run` is given no crossing but its own screen's.
     claim if result is some(job) {
-      job.run == (old @lanes)[at].tenancy.run and (server.run is none or server.run == job.run)
+      identical(job.screen, (old @lanes)[at].tenancy.screen)
+        and (server.run is none or server.run == job.screen.run)
     }
 
-    run = @lanes[at].tenancy.run
-    if not @staff.may_run(server, run) { return none }
-    Job { cargo: try @lanes[at].claim(server.unit), run }
+    screen = @lanes[at].tenancy.screen
+    if not @staff.may_run(server, screen.run) { return none }
+    Job { cargo: try @lanes[at].claim(server.unit), screen }
   }
 
   fn request(edit self, _stripe: Int, at: u32, count: Size) uses tasks {
@@ -427,6 +449,29 @@ pub Stripe<C: Cargo> is Hub<C> {
     }
   }
 
+  fn open_pulse(edit self, stripe: Int, unit: UnitId) -> (Int, Notify) uses tasks {
+    @pulses_opened += 1
+    number = @pulses_opened * @stripe_count + stripe
+    (number, @pulses.get_or_insert(number, Pulse.new(unit)).key)
+  }
+
+  fn read_pulse(edit self, pulse: Int, now: MonotonicTime, limit: Duration) -> Duration uses tasks {
+    if edit @pulses.get(pulse) is some(open) { open.read(now, limit) } else { 0s }
+  }
+
+  fn beat(edit self, pulse: Int, now: MonotonicTime) -> Duration {
+    edit open = @pulses.get(pulse) else panic("a pulse is closed after its last beat")
+    open.beat(now)
+  }
+
+  fn close_pulse(edit self, pulse: Int) { @pulses.swap_remove(pulse) }
+
+  fn close_pulses_of(edit self, _stripe: Int, unit: UnitId) {
+    @pulses.retain((_, pulse) => pulse.holder != unit)
+  }
+
+  fn open_pulse_count(self, _stripe: Int) -> Size { @pulses.size }
+
   fn place_board(edit self, _stripe: Int) -> u32 {
     @last_board_stripe = (@last_board_stripe - 1).floor_mod(@stripe_count)
     u32(@last_board_stripe)
@@ -438,10 +483,10 @@ inline fn wake_worker(key: Notify) { key.wake_all() }
 
 // A waiting job may have been left for a server that has gone. Returns whom to tell if it fails.
 fn offer_job<C: Cargo>(edit lane: Lane<C>, staff: Staff) -> Listener? {
-  claim if staff.has_left(lane.tenancy.run) { not lane.has_job() }
+  claim if staff.has_left(lane.tenancy.screen.run) { not lane.has_job() }
 
   if not lane.has_job() { return none }
-  if staff.has_left(lane.tenancy.run) { return lane.interrupt() }
+  if staff.has_left(lane.tenancy.screen.run) { return lane.interrupt() }
   wake_worker(lane.keys.job)
   none
 }

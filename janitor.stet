@@ -48,7 +48,11 @@ internal fn Janitor.sweep() {
       }
     }
 
-    for stripe in 0..Hub<C>.stripe_count(0) { Hub<C>.close_boards_of(stripe, unit) }
+    for stripe in 0..Hub<C>.stripe_count(0) {
+      Hub<C>.close_boards_of(stripe, unit)
+      Hub<C>.close_pulses_of(stripe, unit)
+    }
+
     if Hub<C>.end_runs_of(0, unit) { calls.stop<C>() }
 
     // The unit may have been stopped while it was passing news down, so everyone looks again.

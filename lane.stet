@@ -5,10 +5,11 @@
 // other. A side is woken only if it has found nothing to do. Whichever side is the last to finish
 // with the lane releases it for another crossing, so neither can reach somebody else's.
 import tasks { Notify, UnitId }
+import ./attention { Screen }
 import ./board { Listener }
 import ./cargo { Cargo }
 import ./demand { End }
-import ./hub { Lease, Run, interrupted }
+import ./hub { Lease, interrupted }
 
 // The keys that wake a lane's workers when it has a job, its producer when it has requests or news,
 // and when it's abandoned. Every plain `serve` has a worker there, so `job` can wake many.
@@ -29,7 +30,7 @@ type Work = idle | posted | producing | starved
 
 // Who is using a lane, or used it last.
 internal data Tenancy {
-  run: Run? = none,
+  screen: Screen = Screen {},
   // The serial number of the lease that opened it.
   serial: Int = 0,
   // The unit of work that has to release it: the consumer's, until that leaves it to the
@@ -105,7 +106,7 @@ internal fn Lane.open(
   edit self,
   lease: Lease,
   consumer: Listener,
-  run: Run?,
+  screen: Screen,
   count: Size,
   edit job: C?,
 ) -> Notify {
@@ -119,7 +120,7 @@ internal fn Lane.open(
   @owed = count
   @work = :posted
   @consumer = consumer
-  @tenancy.run = run
+  @tenancy.screen = screen
   @tenancy.serial = lease.serial
   @tenancy.holder = lease.unit
   @is_consumer_waiting = true

@@ -19,6 +19,7 @@ part proofs/switching
 part proofs/timeouts
 part proofs/zipping
 
+import ./attention { Look }
 import ./budget { Budget }
 import ./calls { Call }
 import ./cargo { Either, Link, NoCargo }

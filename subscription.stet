@@ -3,6 +3,7 @@
 pub module
 
 import tasks { CancelReason, Notify }
+import ./attention { Attention, as_screen }
 import ./budget { Budget }
 import ./calls { Call, Caller, Reply }
 import ./cargo { GraphCargo, call_hub }
@@ -43,10 +44,11 @@ internal fn subscribe<S: Stream, R: Owned, E>(
 ) -> R fails E {
   var subscription = Subscription {
     input: Input.new(stream),
-    caller: Caller { key: Notify.new(), unit: tasks.current_unit(), run },
+    caller: Caller { key: Notify.new(), unit: tasks.current_unit() },
   }
 
-  Janitor<GraphCargo<S>>.sign_in().attend(() => {
+  Janitor<GraphCargo<S>>.sign_in().attend(() => as_screen<GraphCargo<S>, R, E>(run, screen => {
+    subscription.caller.attention = Attention.new(screen)
     result = subscriber(edit subscription) catch failure {
       subscription.cancel()
       fail failure
@@ -54,7 +56,7 @@ internal fn subscribe<S: Stream, R: Owned, E>(
 
     subscription.cancel()
     result
-  })
+  }))
 }
 
 // Allows `count` more items. Requests add up, as far as `unlimited`.
@@ -118,6 +120,7 @@ pub fn Subscription.try_next(edit self) -> Signal<S.Item>? uses Hub {
   claim ends_once(old @is_over, result, @is_over)
 
   if @is_over { return none }
+  @caller.attention.begin_read()
   var arrived: S.Item? = none
   _ = @pull(1, item => receive(edit arrived, item))
   @signal(arrived)
@@ -128,6 +131,7 @@ inline fn Subscription.wait_for_items(edit self, max_items: BatchSize, emit: Emi
   claim @outstanding == old @outstanding and @is_over == old @is_over
 
   if @is_over { return }
+  @caller.attention.begin_read()
   if max_items < @items_until_yield { @items_until_yield -= max_items } else { @yield() }
   loop {
     var has_items = false
@@ -136,6 +140,7 @@ inline fn Subscription.wait_for_items(edit self, max_items: BatchSize, emit: Emi
       emit(item)
     })
 
+    if @caller.attention.is_needed { _ = calls.attend<GraphCargo<S>>(edit @caller) }
     if has_items { return }
     if @outstanding == 0 or status is :ended(_) { return @yield() }
 
@@ -151,6 +156,7 @@ inline fn Subscription.wait_for_items(edit self, max_items: BatchSize, emit: Emi
 // Lets other tasks run if they're due, and fails if this one is canceled.
 fn Subscription.yield(edit self) {
   @items_until_yield = items_between_yields
+  _ = calls.attend<GraphCargo<S>>(edit @caller)
   if not @pacer.tick() {
     fail tasks.cancel_reason() else panic("the task was canceled")
   }
@@ -160,7 +166,7 @@ fn Subscription.yield(edit self) {
 inline fn Subscription.pull(edit self, max_items: BatchSize, emit: Emit<S.Item>) -> Status {
   proved require not @is_over
 
-  calls.ring_alarms<GraphCargo<S>>(edit @caller.alarms)
+  calls.ring_alarms<GraphCargo<S>>(edit @caller)
   var budget = Budget.new()
   status = @input.pull(
     min(max_items, @outstanding),

@@ -1,6 +1,7 @@
 // How an operator reads the clock and sets an alarm, through its link.
 import tasks { Notify }
 import ./alarms { Alarm }
+import ./attention { Look, Need }
 import ./calls { Call, Reply }
 import ./cargo { Cargo, Link }
 import ./hub { Address }
@@ -17,6 +18,18 @@ pub Timing is Cargo {
 internal fn read_clock<C: Owned>(link: Link<C>) -> MonotonicTime {
   :time(now) = ask(link, :read_clock) else panic("the clock can always be read")
   now
+}
+
+internal fn look<C: Owned>(link: Link<C>, need: Need, limit: Duration) -> Look {
+  :looked(seen) = ask(link, :look(need, limit)) else panic("the clock can always be read")
+  seen
+}
+
+// An operator that may leave an input unread while its reader waits passes that input's replies
+// through this. `breaks` has to be higher after each time that it does.
+internal inline fn with_breaks(take reply: Reply, breaks: Int) -> Reply {
+  if edit reply is :looked(seen) { seen.breaks += breaks }
+  reply
 }
 
 // A stream that says it's waiting is pulled again at `due`. It has to clear the alarm once it has

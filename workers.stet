@@ -3,6 +3,7 @@
 // Each lane has a task to itself, so a stream that waits doesn't hold up the others on its thread.
 // These aren't `tasks.workers`, since that would copy every batch on its way through the hub.
 import tasks
+import ./attention { Attention }
 import ./calls { Caller }
 import ./cargo { Cargo }
 import ./demand { Thread }
@@ -74,7 +75,7 @@ fn work<C: Cargo>(thread: Thread, server: Server, lane: Address) {
     was_abandoned = tasks.cancel_when(
       () => {
         while take (first.take() else next_job<C>(server, lane, keys)) is some(next) {
-          if not produce(next, server, lane, keys) { return true }
+          if not produce(next, thread, server, lane, keys) { return true }
         }
 
         false
@@ -95,9 +96,20 @@ fn next_job<C: Cargo>(server: Server, lane: Address, keys: Keys) -> Job<C>? {
 }
 
 // Does one job, and returns false if its lane was closed before the end could be delivered.
-fn produce<C: Cargo>(take job: Job<C>, server: Server, lane: Address, keys: Keys) -> Bool {
+fn produce<C: Cargo>(
+  take job: Job<C>,
+  thread: Thread,
+  server: Server,
+  lane: Address,
+  keys: Keys,
+) -> Bool {
   var is_open = true
-  var caller = Caller { key: keys.wake, unit: server.unit, run: job.run }
+  var caller = Caller {
+    key: keys.wake,
+    unit: server.unit,
+    attention: Attention.new(job.screen, thread),
+  }
+
   job.cargo.produce(lane, keys.wake, (call, edit cargo) => {
     reply = calls.answer_reader(edit caller, tasks.Notify.wake_all, call, edit cargo)
     if reply is :closed { is_open = false }

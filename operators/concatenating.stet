@@ -4,6 +4,7 @@ import ../budget { Budget }
 import ../cargo { Either, Link, call_left, call_right }
 import ../demand { Emit, Items, Status, Stream, max_steps }
 import ../input { Input }
+import ../timers { with_breaks }
 
 // The outer stream is asked for this many items, each time that the last ones have been expanded.
 const outer_batch = 32
@@ -13,6 +14,8 @@ pub type Concatenated<S: Stream, Inner: Stream> {
   expand: fn(S.Item) -> Inner,
   ahead: Size,
   unexpanded: Deque<S.Item> = Deque(),
+  // After each batch, the outer stream isn't read for a while.
+  batches: Int = 0,
   // The inner stream that's being read, and up to `ahead` that have been started early.
   inners: Deque<Input<Inner>> = Deque(),
 }
@@ -86,22 +89,29 @@ fn Concatenated.expand_more(
 ) -> Status {
   while @inners.size <= @ahead {
     if @unexpanded.is_empty() {
+      batches = @batches
       status = @outer.pull(
         outer_batch,
         edit budget,
         item => @unexpanded.push_back(item),
-        (call, edit cargo) => call_left(link, call, edit cargo),
+        (call, edit cargo) => with_breaks(call_left(link, call, edit cargo), batches),
       )
       budget.spend(@unexpanded.size)
       if @unexpanded.is_empty() { return status }
+      @batches += 1
     }
 
     item = @unexpanded.pop_front() else panic("it was just found to have an item")
     var inner = Input.new(@expand(item))
 
-    // Its Input remembers an early end until its turn comes.
+    // Its Input remembers an early end until its turn comes. It isn't read again before then.
     if not @inners.is_empty() {
-      _ = inner.pull(0, edit budget, emit, (call, edit cargo) => call_right(link, call, edit cargo))
+      _ = inner.pull(
+        0,
+        edit budget,
+        emit,
+        (call, edit cargo) => with_breaks(call_right(link, call, edit cargo), -1),
+      )
     }
 
     @inners.push_back(inner)

@@ -159,6 +159,7 @@ pub Parcel<S: Stream> is Cargo {
   }
 
   inline fn now() -> MonotonicTime? { S.Cargo.now() }
+  inline fn depth() -> Int { S.Cargo.depth() + 1 }
 }
 
 // Pulls and delivers until the stream ends, the lane is closed or the task is canceled.

@@ -1,15 +1,29 @@
 // A timeout never comes until its stream has been asked for an item, and has given none for the
-// whole limit.
+// whole limit. The time that it was kept waiting by its screen doesn't count.
 part of proved
 
 pub type AnyTimeout = Timed<Arbitrary>
 
-// What a pull passed on and returned, and the first reading of the clock that it took.
-pub data Outcome { count: Int, status: Status, now: MonotonicTime? }
+// What a pull passed on and returned, and the first look at the clock that it took.
+pub data Outcome { count: Int, status: Status, look: Look? }
 
 // What the stream will say to its next pull.
 spec fn next_status(timed: AnyTimeout) -> Status {
   timed.upstream_stream().turns.last()?.status else :waiting
+}
+
+spec fn has_work_waiting(timed: AnyTimeout) -> Bool {
+  timed.said_ready()
+    or next_status(timed) is :ready
+    or (timed.upstream_stream().turns.last()?.steps else 0) > 0
+}
+
+// Time doesn't go backward or on forever, and a screen isn't away for more of it than has passed.
+spec fn are_in_order(start: MonotonicTime, last: Look, look: Look) -> Bool {
+  start <= last.now
+    and look.now - start < forever
+    and 0s <= look.away - last.away <= look.now - last.now
+    and look.held_up >= last.held_up
 }
 
 pub fn read_timed(
@@ -24,7 +38,7 @@ pub fn read_timed(
   claim if result.count > 0 {
     timed.clock_start() is none
   } else if since is none and timed.clock_start() is not none {
-    wanted > 0 and timed.clock_start() == result.now
+    wanted > 0 and timed.clock_start() == result.look?.now
   } else {
     timed.clock_start() == since
   }
@@ -37,24 +51,39 @@ pub fn read_timed(
   claim if result.status is :ended(_) and next_status(old timed) is not :ended(_) {
     wanted > 0
       and timed.clock_start() is some(start)
-      and result.now is some(now)
-      and now - start >= (old timed).time_limit()
+      and result.look is some(look)
+      and look.now - start >= (old timed).time_limit()
+  }
+
+  // Being slow to ask never causes one. It would have come without the time that the screen was
+  // away while work was waiting, and without the time that the screen held up a source.
+  claim if result.status is :ended(_)
+      and next_status(old timed) is not :ended(_)
+      and (old timed).last_look() is some(last)
+      and result.look is some(look)
+      and since is some(start)
+      and are_in_order(start, last, look) {
+    gap = look.now - last.now
+    away = look.away - last.away
+    time_left = (old timed).time_left()
+    gap - min(look.held_up - last.held_up, away) >= time_left
+      and (not look.is_by_screen or not has_work_waiting(old timed) or gap - away >= time_left)
   }
 
   claim timed.time_limit() == (old timed).time_limit()
 
-  var count = 0, reading: MonotonicTime? = none
+  var count = 0, reading: Look? = none
   status = timed.pull(
     wanted,
     edit budget,
     _ => count += 1,
     (call, edit cargo) => {
-      is_reading = call is :read_clock and reading is none
+      is_reading = call is :look(_, _) and reading is none
       reply = link(call, edit cargo)
-      if is_reading and reply is :time(time) { reading = time }
+      if is_reading and reply is :looked(look) { reading = look }
       reply
     },
   )
 
-  Outcome { count, status, now: reading }
+  Outcome { count, status, look: reading }
 }

@@ -37,11 +37,11 @@ fn draw(time: Duration) {
 // A screen that calls `run` is on thread 0.
 type Way = by_run | by_subscribe(Thread) | isolated(Thread)
 
-type Habit = draws_each_batch | polls_and_draws | polls_and_rests
+type Habit = draws_each_batch | polls_and_draws | polls_and_rests | reads_on
 
 type Unexpected { what: Text }
 
-// A screen that draws has to get 0 to 4, and one that polls has to time out at about 100 ms.
+// A screen that draws has to get 0 to 4, and any other has to time out, after at least 100 ms.
 fn follow<S: Stream>(edit screen: Subscription<S>, habit: Habit) {
   screen.request(unlimited)
   if habit is :draws_each_batch {
@@ -56,9 +56,11 @@ fn follow<S: Stream>(edit screen: Subscription<S>, habit: Habit) {
   }
 
   began = Clock.monotonic()
-  while screen.try_next() is none {
-    if Clock.monotonic() - began > 1s { fail Unexpected { what: "it didn't time out" } }
-    if habit is :polls_and_draws { draw(16ms) } else { _ = tasks.sleep(16ms) }
+  while (if habit is :reads_on { screen.next() } else { screen.try_next() })
+      is not some(:failed(_)) {
+    if Clock.monotonic() - began > 2s { fail Unexpected { what: "it didn't time out" } }
+    if habit is :polls_and_draws { draw(16ms) }
+    if habit is :polls_and_rests { _ = tasks.sleep(16ms) }
   }
 
   if Clock.monotonic() - began < 100ms { fail Unexpected { what: "it timed out early" } }
@@ -106,6 +108,7 @@ fn main() {
     gallery = range(0, 5).concat_map(picture(_, own))
     check(gallery, way, :draws_each_batch)
     check(gallery.on_thread(2, buffer: 1), way, :draws_each_batch)
+    check(download(0, 1h, own).timeout(100ms).merge(range(0, Int.max_value())), way, :reads_on)
 
     stalled = download(0, 1h, 2).timeout(100ms)
     check(stalled, way, :polls_and_rests)

@@ -3,10 +3,12 @@ import arrays
 import sim
 import tasks
 import ../demand {
-  Concatenated, Crossed, OneOf, Fetched, Items, Outlet, Progress, Signal, Source, Stream,
-  Subscription, Thread, Timed, from_list, from_source, range, unlimited,
+  Concatenated, GraphCargo, Listed, Crossed, OneOf, Fetched, Items, Outlet, Progress, Signal,
+  Source, Stream, Subscription, Thread, Timed, from_list, from_source, range, unlimited,
 }
-import ../helpers { Timeline, expect_all_released, numbers, run, serve_while, thread_count }
+import ../helpers {
+  Script, Step, scripted, Timeline, expect_all_released, numbers, run, serve_while, thread_count,
+}
 import ../hub { Hub }
 
 type Way = by_run | by_subscribe | isolated
@@ -50,6 +52,11 @@ fn act<S: Stream of Copy>(
   timeline
 }
 
+fn open_pulses<S: Stream>(_stream: S) -> Int {
+  stripes = Hub<GraphCargo<S>>.stripe_count(0)
+  List.filled_by(stripes, stripe => Int(Hub<GraphCargo<S>>.open_pulse_count(stripe))).sum()
+}
+
 fn show<S: Copy + Stream of Copy>(
   stream: S,
   way: Way,
@@ -69,6 +76,7 @@ fn show<S: Copy + Stream of Copy>(
     }
 
     expect_all_released(stream)
+    expect open_pulses(stream) == 0
     timeline
   }
 }
@@ -102,7 +110,9 @@ fn download(number: Int, time: Duration, thread: Thread) -> Fetched<Download> {
   from_source(Download { number, waits: if time > 0s { [time] } else { [] } }, thread, buffer: 1)
 }
 
-fn lookup_and_download() -> Timed<Concatenated<Fetched<Download>, Fetched<Download>>> {
+type Search = Timed<Concatenated<Fetched<Download>, Fetched<Download>>>
+
+fn lookup_and_download() -> Search {
   download(7, 100ms, 1).concat_map(download(_, 300ms, 1)).timeout(1s)
 }
 
@@ -238,5 +248,61 @@ test "by any route, a stalled source times out a screen that waits, or polls fro
   expect time_out(source, reader, way, [:next]) == 100
   if thread != 0 and via != 0 {
     expect time_out(source, reader, way, [:try_next, :rest(16ms)]) == 112
+  }
+}
+
+fn slow_then_search(number: Int) -> OneOf<Fetched<Download>, Concatenated<Search, Listed<Int>>> {
+  if number == 0 {
+    :left(slow_copy(0, 900ms))
+  } else {
+    :right(lookup_and_download().concat_map(just))
+  }
+}
+
+fn just(number: Int) -> Listed<Int> { from_list([number]) }
+
+test "time doesn't count while an operator leaves a stream's work waiting" {
+  stream = lookup_and_download().merge(from_list([1]))
+  expect items_of(show(stream.concat_map(slow_copy(_, 900ms)), :by_run, [:next])) == [1, 7]
+  expect items_of(show(range(0, 2).concat_map(slow_then_search, ahead: 1), :by_run, [:next]))
+    == [0, 7]
+
+  // The filter can't get on while the zip asks for nothing.
+  filtered = range(0, 2001).on_thread(1).filter(is_2000).timeout(100ms).merge(range(0, 1))
+  zipped = filtered.zip(range(0, 2).concat_map(slow_copy(_, 900ms))).map(left_of)
+  expect items_of(show(zipped, :by_run, [:next])) == [0, 2000]
+  expect items_of(show(filtered.on_thread(2, 1), :by_run, [:try_next, :rest(900ms)])) == [0, 2000]
+}
+
+fn beats(gap: Duration) -> Fetched<Script> {
+  scripted(List.filled(99, [Step.pause(gap), :send(0)]).flat_map(steps => steps))
+}
+
+test "a screen that keeps reading other items is timed out at the limit" {
+  way = each(Way.all)
+  for timeline in [
+    show(stalled(0).timeout(100ms).merge(beats(7ms)), way, [:next]),
+    show(beats(30ms).filter(is_negative).timeout(100ms).merge(beats(7ms)), way, [:next]),
+  ] {
+    expect time_of_timeout(copy timeline.last_items(1)) == 100
+  }
+}
+
+test "a source on the screen's thread holds off a timeout only while it's open, and only its own" {
+  polls: List<Action> = [:try_next, :draw(16ms)]
+  looked_up = download(1, 0s, 0).concat_map(download(_, 1h, 1)).timeout(100ms)
+  expect time_of_timeout(show(looked_up, :by_run, [Action.try_next, :rest(16ms)])) == 128
+  expect time_of_timeout(show(stalled(1).timeout(100ms).merge(stalled(0)), :by_run, polls)) == 112
+}
+
+test "a screen that panics leaves no pulse behind" {
+  sim.allow_panics(1)
+  stream = stalled(1).timeout(1s)
+  with Hub = stream.hub(thread_count) {
+    expect tasks.isolated(() => (copy stream).subscribe((edit screen) => {
+      if screen.try_next() is none { panic("the screen has a bug") }
+    })) fails tasks.StopReport { .. }
+
+    expect stream.stats().open_lanes == 0 and open_pulses(stream) == 0
   }
 }

@@ -1,0 +1,110 @@
+// What a reader can tell a timeout about the time since its last pull.
+import tasks
+import ./cargo { Cargo }
+import ./demand { Thread }
+import ./hub { Hub, Run }
+
+// The screen that a reader works for. Only a graph with a timer has a `pulse`, or needs `thread`,
+// which is none if it can't be told.
+internal data Screen { run: Run? = none, thread: Thread? = none, pulse: Int? = none }
+
+internal fn Screen.may_be_on(self, thread: Thread) -> Bool { @thread is none or @thread == thread }
+
+// What a timeout needs of its screen.
+//
+// - `nothing`: it has only just begun to wait for other threads.
+// - `reads`: its stream may have work for the reader, though no source is on the screen's thread.
+// - `thread`: it has a source there, or one that's there if the screen's thread can't be told.
+// - `any_thread`: it may have one behind a second crossing, where it can't see.
+internal type Need = nothing | reads | thread | any_thread
+
+// A reading of the clock, and of totals that only mean something beside an earlier look's.
+//
+// - `away`: time that the screen wasn't seen to be reading. A producer can't see it at all.
+// - `held_up`: time that the screen's thread may have kept a source waiting.
+// - `breaks`: times that an operator has stopped asking for items, without a pull of 0.
+internal data Look {
+  now: MonotonicTime,
+  is_by_screen: Bool = false,
+  away: Duration = 0s,
+  held_up: Duration = 0s,
+  breaks: Int = 0,
+}
+
+// A reader is its screen's subscriber, or else a producer on that thread. `attended` adds up the
+// time between two readings of the clock in the same read, of which `last_seen` is the latest. The
+// end of each pull is worth a reading only if a timeout needs something of the screen.
+internal type Attention {
+  pub readonly screen: Screen = Screen {},
+  producer_thread: Thread? = none,
+  attended: Duration = 0s,
+  last_seen: MonotonicTime? = none,
+  pub readonly is_needed: Bool = false,
+}
+
+internal fn Attention.new(screen: Screen, producer_thread: Thread? = none) -> Attention {
+  Attention { screen, producer_thread }
+}
+
+internal inline fn Attention.begin_read(edit self) { @last_seen = none }
+
+internal inline fn Attention.see(edit self, now: MonotonicTime) {
+  @attended += now - (@last_seen else now)
+  @last_seen = now
+}
+
+internal fn Attention.look<C: Cargo>(
+  edit self,
+  now: MonotonicTime,
+  need: Need,
+  limit: Duration,
+) -> Look {
+  elapsed = now - MonotonicTime.distant_past()
+  if @producer_thread is some(thread) {
+    is_exposed = need is :thread | :any_thread or @screen.may_be_on(thread)
+    return Look { now, away: elapsed, held_up: if is_exposed { @pulse<C>(now, limit) } else { 0s } }
+  }
+
+  @see(now)
+  if need is not :nothing { @is_needed = true }
+  away = elapsed - @attended
+  held_up = match need {
+    :nothing | :reads => 0s
+    :thread if @screen.thread is not none => away
+    :thread | :any_thread => @pulse<C>(now, limit)
+  }
+
+  Look { now, is_by_screen: true, away, held_up }
+}
+
+fn Attention.pulse<C: Cargo>(self, now: MonotonicTime, limit: Duration) -> Duration {
+  Hub<C>.read_pulse(@screen.pulse else panic("a graph with a timer has a pulse"), now, limit)
+}
+
+// Runs a subscriber, and beats its pulse meanwhile if it needs one.
+internal fn as_screen<C: Cargo, R: Owned, E>(run: Run?, work: fn(Screen) -> R fails E) -> R
+    fails E {
+  if C.now() is none { return work(Screen { run }) }
+
+  (pulse, key) = Hub<C>.open_pulse(Hub<C>.place_board(0), tasks.current_unit())
+  screen = Screen { run, thread: if run is none { own_thread<C>() } else { 0 }, pulse }
+  result = tasks.cancel_when(() => work(screen), () => beat<C>(pulse, key)) catch failure {
+    Hub<C>.close_pulse(pulse)
+    fail failure
+  }
+
+  Hub<C>.close_pulse(pulse)
+  result
+}
+
+fn beat<C: Cargo>(pulse: Int, key: tasks.Notify) {
+  while not tasks.is_canceled() and C.now() is some(now) { _ = key.wait(Hub<C>.beat(pulse, now)) }
+}
+
+// A package can't ask which thread it's on, but each thread's tasks share a unit of work, unless
+// they're in a smaller one.
+fn own_thread<C: Cargo>() -> Thread? {
+  unit = tasks.current_unit()
+  threads = List.filled_by(Hub<C>.thread_count(0), thread => thread)
+  if threads.filter(thread => Hub<C>.has_unit(thread, unit)) is [only] { only } else { none }
+}
