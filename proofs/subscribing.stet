@@ -1,6 +1,7 @@
 // A subscriber receives exactly the items that its stream passes on, and only those it requested.
 //
 // Subscription also checks that as it runs, and `never panics` shows that those checks can't fail.
+// A stream that names a missing thread is meant to panic there.
 part of proved
 
 pub type AnySubscription = Subscription<Arbitrary>
@@ -19,7 +20,7 @@ spec fn holds_all(signal: Signal<Numbered>?, before: Int, after: Int) -> Bool {
 pub fn read_next(edit subscription: AnySubscription) -> Signal<Numbered>? {
   spec before = passed_on(old subscription)
 
-  claim never panics except [Arbitrary.next_item, Subscription.yield]
+  claim never panics except [panic_at_missing_thread, Arbitrary.next_item, Subscription.yield]
   claim passed_on(subscription) <= before + (old subscription).outstanding
   claim if succeeds {
     holds_all(result, before, passed_on(subscription))
@@ -38,7 +39,7 @@ pub fn read_next(edit subscription: AnySubscription) -> Signal<Numbered>? {
 pub fn try_read_next(edit subscription: AnySubscription) -> Signal<Numbered>? {
   spec before = passed_on(old subscription)
 
-  claim never panics except [Arbitrary.next_item]
+  claim never panics except [panic_at_missing_thread, Arbitrary.next_item]
   claim passed_on(subscription) <= before + (old subscription).outstanding
   claim holds_all(result, before, passed_on(subscription))
 
@@ -51,7 +52,7 @@ pub fn read_batch(
 ) -> Signal<List<Numbered>>? {
   spec before = passed_on(old subscription)
 
-  claim never panics except [Arbitrary.next_item, Subscription.yield]
+  claim never panics except [panic_at_missing_thread, Arbitrary.next_item, Subscription.yield]
   claim passed_on(subscription) <= before + min((old subscription).outstanding, max_items)
   claim passed_on(subscription)
     == before + if succeeds and result is some(:item(batch)) { batch.size } else { 0 }
