@@ -148,8 +148,36 @@ fn check_runs() {
   }
 }
 
+// The missing thread is named by the screen itself, and then by a thread that serves it.
+fn check_missing_threads() {
+  stream = range(0, 9).on_thread(1).on_thread(2)
+  with Hub = stream.hub(3) {
+    cores.each(3, thread => {
+      if thread > 0 { return stream.serve(thread) }
+      for (first, second) in [(1, 3), (3, 2), (1, 2)] {
+        signal = tasks.isolated(
+          () => range(0, 9).on_thread(first).on_thread(second).subscribe((edit screen) => {
+            screen.request(1)
+            screen.next()
+          })
+        ) catch tasks.StopReport(_) {
+          none
+        }
+
+        check(
+          signal == if max(first, second) < 3 { :item(0) } else { none },
+          "only a screen with a missing thread is stopped",
+        )
+      }
+
+      stream.stop()
+    })
+  }
+}
+
 fn main() {
   check_stopped_screens()
   check_unreliable_thread()
   check_runs()
+  check_missing_threads()
 }

@@ -5,7 +5,10 @@ import tasks
 import ../demand {
   Concatenated, Crossed, Failure, Fetched, Range, Stream, Subscription, Thread, range,
 }
-import ../helpers { Received, Script, Step, broken, numbers, read_all, scripted, thread_count }
+import ../helpers {
+  Footprint, Received, RequestLog, Requests, Script, Step, broken, numbers, read_all, scripted,
+  thread_count,
+}
 import ../hub { Hub, interrupted }
 
 // Sends the numbers from 1 to `count`, one every 10 ms.
@@ -231,4 +234,34 @@ test "however their thread is served, twice the screens cost about twice as much
   sim.set_max_delay(0ms)
   service = each(Service.all)
   expect time_for(100, service) * 2 <= time_for(50, service) * 5
+}
+
+type Micros = Int where 1 <= it <= 150
+
+test "wherever a limit stops a screen's call on another thread, just that screen is interrupted" (
+  cpu: Micros,
+) with Requests = RequestLog {} {
+  sim.allow_panics(1)
+  gallery = range(0, 30).concat_map(picture, ahead: 2)
+  with Hub = gallery.hub(thread_count) {
+    simulate(only: [], () => cores.each(2, thread => tasks.each_index(2, at => {
+      _ = tasks.sleep(1s * at)
+      if thread == 1 and at == 1 {
+        return tasks.isolated(limits: tasks.Limits { cpu: :total(1us * cpu) }, () => {
+          _footprint = Footprint.new()
+          gallery.run(1, (edit _screen) => {})
+        }) catch tasks.StopReport(_) {}
+      }
+
+      gallery.run(thread, (edit screen) => {
+        _ = tasks.sleep(1m)
+        received = tasks.limit_waits(1h, () => read_all(edit screen))
+        expect received.items == numbers(0, received.items.size)
+        expect received.failure == if received.items.size < 30 { interrupted } else { none }
+        expect at == 1 or received.failure is none
+      })
+    })))
+
+    expect gallery.stats().open_lanes == 0
+  }
 }
