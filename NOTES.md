@@ -1,7 +1,7 @@
 # Notes
 
 ## Open questions about the spec
-- Should `subscribe` be told its thread? A package can't find that out, so inside `tasks.isolated` a timeout can't tell whether a source shares it. The same goes for a source behind a second crossing. There I leave out the time for which the screen's thread was busy. So a screen that polls and never waits isn't timed out, even by a source on another thread, and a busy spell can count for up to a sixteenth of the limit, against rule 10. Leaving out all the time between reads would keep rule 10 exactly, but then no such screen that polls would ever time out.
+- Should `subscribe` be told its thread? A package can't find that out, so inside `tasks.isolated` a timeout can't tell whether a source shares it. The same goes for a source behind a second crossing. There I leave out the time for which the screen's thread was busy. So a screen that polls and never waits isn't timed out, even by a source on another thread, and a busy spell of less than about a sixteenth of the limit can be missed, against rule 10. Leaving out all the time between reads would keep rule 10 exactly, but then no such screen that polls would ever time out.
 
 ## Rules that must always hold
 1. I never receive more items than I requested.

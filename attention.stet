@@ -14,7 +14,7 @@ internal fn Screen.may_be_on(self, thread: Thread) -> Bool { @thread is none or 
 //
 // - `nothing`: it has only just begun to wait for other threads.
 // - `reads`: its stream may have work for the reader, though no source is on the screen's thread.
-// - `thread`: it has a source there, or one that's there if the screen's thread can't be told.
+// - `thread`: it has a source there, or may have, since the screen's thread can't be told.
 // - `any_thread`: it may have one behind a second crossing, where it can't see.
 internal type Need = nothing | reads | thread | any_thread
 

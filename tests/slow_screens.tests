@@ -139,6 +139,12 @@ test "drawing doesn't count while a download needs the screen's thread" {
   expect items_of(show(gallery, each(Way.all), [:next_batch, :draw(150ms)])) == numbers(0, 5)
 }
 
+test "nor does it add up, for a download that needs that thread many times" {
+  chunked = from_source(Download { number: -1, waits: List.filled(50, 1ms) }, 0).timeout(100ms)
+  actions: List<Action> = [:try_next, :rest(1ms), :draw(each(20ms, 150ms))]
+  expect items_of(show(chunked, each(Way.all), actions)) == [-1]
+}
+
 fn is_negative(number: Int) -> Bool { number < 0 }
 
 test "polls of a stream that always has work waiting don't time it out" {
