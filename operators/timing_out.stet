@@ -179,9 +179,4 @@ pub spec fn Timed.time_limit(self) -> Duration { @limit }
 pub spec fn Timed.clock_start(self) -> MonotonicTime? { @countdown?.since }
 pub spec fn Timed.last_look(self) -> Look? { @countdown?.last }
 pub spec fn Timed.said_ready(self) -> Bool { @countdown?.has_more_work == true }
-
-// As of the end of its last pull.
-pub spec fn Timed.time_left(self) -> Duration {
-  countdown = @countdown else return @limit
-  countdown.allowed - (countdown.last.now - countdown.since)
-}
+pub spec fn Timed.time_allowed(self) -> Duration { @countdown?.allowed else @limit }

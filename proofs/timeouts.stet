@@ -18,12 +18,9 @@ spec fn has_work_waiting(timed: AnyTimeout) -> Bool {
     or (timed.upstream_stream().turns.last()?.steps else 0) > 0
 }
 
-// Time doesn't go backward or on forever, and a screen isn't away for more of it than has passed.
-spec fn are_in_order(start: MonotonicTime, last: Look, look: Look) -> Bool {
-  start <= last.now
-    and look.now - start < forever
-    and 0s <= look.away - last.away <= look.now - last.now
-    and look.held_up >= last.held_up
+// A screen isn't away for more time than has passed.
+spec fn are_in_order(last: Look, look: Look) -> Bool {
+  look.away - last.away <= look.now - last.now
 }
 
 pub fn read_timed(
@@ -53,21 +50,24 @@ pub fn read_timed(
       and timed.clock_start() is some(start)
       and result.look is some(look)
       and look.now - start >= (old timed).time_limit()
+      and look.now - start >= timed.time_allowed()
   }
 
-  // Being slow to ask never causes one. It would have come without the time that the screen was
-  // away while work was waiting, and without the time that the screen held up a source.
-  claim if result.status is :ended(_)
+  // Being slow to ask never causes one. The stream gets back the time that its screen held up a
+  // source, and all the time that the screen was away if work was waiting.
+  claim if result.count == 0
       and next_status(old timed) is not :ended(_)
       and (old timed).last_look() is some(last)
       and result.look is some(look)
-      and since is some(start)
-      and are_in_order(start, last, look) {
-    gap = look.now - last.now
+      and are_in_order(last, look) {
     away = look.away - last.away
-    time_left = (old timed).time_left()
-    gap - min(look.held_up - last.held_up, away) >= time_left
-      and (not look.is_by_screen or not has_work_waiting(old timed) or gap - away >= time_left)
+    was_kept_waiting = look.is_by_screen and has_work_waiting(old timed)
+    owed = if was_kept_waiting { away } else { min(look.held_up - last.held_up, away) }
+    timed.time_allowed() >= (old timed).time_allowed() + owed
+  }
+
+  claim if since is not none and result.count == 0 {
+    timed.time_allowed() >= (old timed).time_allowed()
   }
 
   claim timed.time_limit() == (old timed).time_limit()
