@@ -1,7 +1,7 @@
 // Measures how long a screen's thread is held up, for timeouts that can't see that for themselves.
 //
-// A task beside the subscriber beats every so often. If a beat is late, the thread may have been busy
-// ever since the one before. It starts when it's first read, and slows down while it isn't.
+// A task beside the subscriber beats every so often. If a beat is late, the thread may have been
+// busy ever since the one before. It starts when it's first read, and slows down while it isn't.
 import tasks { Notify, UnitId }
 
 // A busy spell that's shorter than this fraction of a timeout's limit may fall between two beats.

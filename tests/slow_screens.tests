@@ -1,5 +1,4 @@
 // Timeouts under screens that rest or draw between their reads.
-import arrays
 import sim
 import tasks
 import ../demand {
@@ -202,13 +201,11 @@ test "whatever a screen does between its reads, a search that needs less than it
   }) + [:next]
 
   // Drawing holds up every simulated thread, so it's only fair to sources on the screen's.
-  [first, second, third] = arrays.map(stages, stage => {
-    if moves.any(move => move is :draw(_)) { Stage { ..stage, thread: 0 } } else { stage }
-  })
-
-  search = start_stage(7, first)
-    .concat_map(start_stage(_, second))
-    .concat_map(start_stage(_, third))
+  has_drawing = moves.any(move => move is :draw(_))
+  fair = stages.map(stage => if has_drawing { Stage { ..stage, thread: 0 } } else { stage })
+  search = start_stage(7, fair[0])
+    .concat_map(start_stage(_, fair[1]))
+    .concat_map(start_stage(_, fair[2]))
     .timeout(120ms)
   with_others = search.merge(range(0, 3))
   timeline = match setting {
