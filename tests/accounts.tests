@@ -111,6 +111,46 @@ test "a plain serve takes the crossings of a screen that has no call on its thre
   }
 }
 
+// Sends its account's name with 1 to 4, one every 20 ms.
+data Slideshow { sent: Int = 0 }
+
+Slideshow is Items, Source {
+  Item = Text
+
+  fn fetch(edit self, edit outlet: Outlet<Text>) -> Progress {
+    _ = tasks.sleep(20ms)
+    @sent += 1
+    outlet.send("{Account.name()}-{@sent}")
+    if @sent == 4 { :complete } else { :more }
+  }
+}
+
+fn slideshow(_number: Int) -> Fetched<Slideshow> { from_source(Slideshow {}, 1, buffer: 1) }
+
+test "a plain serve keeps a crossing that it has begun, and the screen's late call gets the next" {
+  sim.set_max_delay(0ms)
+  stream = range(0, 2).concat_map(slideshow)
+  names = ["app-1", "app-2", "app-3", "app-4", "ann-1", "ann-2", "ann-3", "ann-4"]
+  expected: Timeline<Text> = List.filled_by(8, at => (20 * (at + 1), :item(names[at])))
+  with Hub = stream.hub(threads: 2) {
+    cores.each(2, thread => {
+      _ = tasks.all(
+        () => if thread == 1 {
+          with Account = Named { who: "app" } { stream.serve(1) }
+        },
+        () => with Account = Named { who: "ann" } {
+          if thread == 1 { _ = tasks.sleep(50ms) }
+          stream.run(thread, (edit screen) => {
+            expect read_timed(edit screen) == expected + [(160, :complete)]
+          })
+        },
+      )
+    })
+
+    expect stream.stats().open_lanes == 0
+  }
+}
+
 // Sends the numbers from 1 to 30, one every 10 ms.
 fn feed() -> Fetched<Script> {
   steps = List.filled_by(30, i => [Step.pause(10ms), :send(i + 1)]).flat_map(pair => pair)

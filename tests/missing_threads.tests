@@ -6,7 +6,8 @@ import ../demand {
   Crossed, Failure, Fetched, Listed, Stream, Thread, from_list, merge_all, range, unlimited,
 }
 import ../helpers {
-  Received, Script, expect_all_released, read_all, scripted, thread_count, while_serving,
+  Received, RequestLog, Requests, Script, expect_all_released, read_all, scripted, thread_count,
+  while_serving,
 }
 import ../hub { Hub }
 
@@ -32,6 +33,29 @@ test "a screen that names a missing thread is stopped, and another completes" {
       expect good == Received { items: [7] } and bad is none and stream.stats().open_lanes == 0
       stream.stop()
     })
+  }
+}
+
+fn from_own_thread(number: Int) -> Fetched<Script> { scripted([:send(number)], number) }
+
+test "behind a crossing, the items before a missing thread come first, and no end follows"
+    with Requests = RequestLog {} {
+  sim.allow_panics(1)
+  stream = scripted([:send(1), :send(2)]).concat_map(from_own_thread).on_thread(1)
+  with Hub = stream.hub(threads: 2) {
+    cores.each(2, thread => {
+      if thread == 1 { return stream.serve(1) }
+      expect tasks.isolated(() => (copy stream).subscribe((edit screen) => {
+        screen.request(unlimited)
+        while screen.next() is some(signal) {
+          Requests.add(if signal is :item(number) { number } else { -1 })
+        }
+      })) fails StopReport { reason: :panic, .. }
+
+      stream.stop()
+    })
+
+    expect Requests.all() == [1] and stream.stats().open_lanes == 0
   }
 }
 
