@@ -2,11 +2,12 @@
 import tasks
 import ./cargo { Cargo }
 import ./demand { Thread }
-import ./hub { Hub, Run }
+import ./hub { Hub }
+import ./staff { Team }
 
 // The screen that a reader works for. Only a graph with a timer has a `pulse`, or needs `thread`,
 // which is none if it can't be told.
-internal data Screen { run: Run? = none, thread: Thread? = none, pulse: Int? = none }
+internal data Screen { team: Team = :plain, thread: Thread? = none, pulse: Int? = none }
 
 internal fn Screen.may_be_on(self, thread: Thread) -> Bool { @thread is none or @thread == thread }
 
@@ -82,12 +83,12 @@ fn Attention.pulse<C: Cargo>(self, now: MonotonicTime, limit: Duration) -> Durat
 }
 
 // Runs a subscriber, and beats its pulse meanwhile if it needs one.
-internal fn as_screen<C: Cargo, R: Owned, E>(run: Run?, work: fn(Screen) -> R fails E) -> R
+internal fn as_screen<C: Cargo, R: Owned, E>(team: Team, work: fn(Screen) -> R fails E) -> R
     fails E {
-  if C.now() is none { return work(Screen { run }) }
+  if C.now() is none { return work(Screen { team }) }
 
   (pulse, key) = Hub<C>.open_pulse(Hub<C>.place_board(0), tasks.current_unit())
-  screen = Screen { run, thread: if run is none { own_thread<C>() } else { 0 }, pulse }
+  screen = Screen { team, thread: if team is :plain { own_thread<C>() } else { 0 }, pulse }
   result = tasks.cancel_when(() => work(screen), () => beat<C>(pulse, key)) catch failure {
     Hub<C>.close_pulse(pulse)
     fail failure

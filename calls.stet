@@ -5,7 +5,7 @@ import ./attention { Attention, Look, Need, Screen }
 import ./board { Listener }
 import ./cargo { Cargo }
 import ./demand { End, Thread }
-import ./hub { Address, Hub, Run, Server, Stats, panic_at_missing_thread }
+import ./hub { Address, Hub, Stats, panic_at_missing_thread }
 import ./lane { Collection }
 
 // A call from an operator or an end of a lane. Each comes with a cargo, which the hub may exchange.
@@ -90,8 +90,8 @@ internal inline fn answer<C: Cargo>(
 
   match take call {
     :open(thread, count, listener) => {
-      lease =
-        Hub<C>.reserve(thread, caller.unit, caller.attention.screen.run) else return :no_such_thread
+      lease = Hub<C>.reserve(thread, caller.unit, caller.attention.screen.team)
+        else return :no_such_thread
       has_stopped = Hub<C>.open(
         lease.lane.stripe,
         lease,
@@ -218,43 +218,6 @@ fn tell<C: Cargo>(first: Listener, wake: fn(Notify)) {
 
 internal fn tell_all<C: Cargo>(listeners: [Listener]) {
   for listener in listeners { tell<C>(listener, key => Hub<C>.wake(0, key)) }
-}
-
-// Nobody is woken until every stripe has stopped. The first stripe stops first, so a board that was
-// open before that is among those that are told.
-internal fn stop<C: Cargo>() {
-  var listeners = List<Listener>()
-  for stripe in 0..Hub<C>.stripe_count(0) { listeners.append(Hub<C>.stop(stripe)) }
-  tell_all<C>(listeners)
-}
-
-// The thread's first stripe is the first to be joined and the last to be left. So it lists every
-// plain `serve` that any of them does, even one that was stopped halfway. The desk lists a run
-// until it has left them all.
-internal fn join<C: Cargo>(thread: Thread, server: Server) {
-  for stripe in stripes_of<C>(thread) { Hub<C>.join(stripe, server) }
-}
-
-internal fn leave<C: Cargo>(thread: Thread, server: Server) {
-  for stripe in stripes_of<C>(thread).reversed() { tell_all<C>(Hub<C>.leave(stripe, server)) }
-  run = server.run else return
-  for lane in Hub<C>.lanes_for(thread, run, 0) {
-    if Hub<C>.offer_again(lane.stripe, lane.at) is some(consumer) { tell_all<C>([consumer]) }
-  }
-
-  Hub<C>.dismiss(thread, run)
-}
-
-fn stripes_of<C: Cargo>(thread: Thread) -> List<Int> {
-  threads = Hub<C>.thread_count(0)
-  List.filled_by(Hub<C>.stripe_count(0) / threads, round => round * threads + thread)
-}
-
-// Stops the hub if this was the last `run` that had its subscriber going.
-internal fn end_run<C: Cargo>(run: Run) {
-  // A `run` that was started along with this one may not have had a turn yet.
-  _ = tasks.sleep(0s)
-  if Hub<C>.end_run(0, run) { stop<C>() }
 }
 
 internal fn stats<C: Cargo>() -> Stats {

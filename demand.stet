@@ -20,6 +20,7 @@ import ./operators/switching
 import ./operators/timing_out
 import ./operators/values
 import ./operators/zipping
+import ./serving
 import ./subscription
 import ./workers
 
@@ -316,15 +317,15 @@ pub fn Stream.run<Self: Copy, E>(
   var failure: E? = none
   workers.run<GraphCargo<Self>>(thread, run => {
     if thread > 0 { return }
-    Hub<GraphCargo<Self>>.begin_run(0, run)
-    subscription.subscribe(copy self, run, subscriber) catch cause { failure = cause }
-    calls.end_run<GraphCargo<Self>>(run)
+    Hub<GraphCargo<Self>>.begin_subscriber(0, run)
+    subscription.subscribe(copy self, :run(run), subscriber) catch cause { failure = cause }
+    serving.end_subscriber<GraphCargo<Self>>(run)
   })
 
   if take failure is some(cause) { fail cause }
 }
 
-// `serve`, `stop` and `subscribe` are the parts of `run`, for an app that has several subscribers.
+// An app whose screens come and go uses `serve`, `subscribe` and `stop` in place of `run`.
 
 // Runs the crossings to `thread` of each plain `subscribe`, and of each `run` that has no call of
 // its own there, until the hub is stopped or the task is canceled. Those that it was running then
@@ -334,7 +335,7 @@ pub fn Stream.serve(self, thread: Thread) uses tasks, Hub {
 }
 
 // Stops the hub for good. A crossing that hasn't ended then fails, with the code "interrupted".
-pub fn Stream.stop(self) uses Hub { calls.stop<GraphCargo<Self>>() }
+pub fn Stream.stop(self) uses Hub { serving.stop<GraphCargo<Self>>() }
 
 // Calls `subscriber` with a subscription that has requested nothing yet, and cancels that when it
 // returns or fails, or when a panic or a limit stops it. Any task on any thread can call this.
@@ -343,7 +344,7 @@ pub fn Stream.subscribe<R: Owned, E>(
   take self,
   subscriber: fn(edit Subscription<Self>) -> R fails E,
 ) -> R fails E uses tasks, Hub {
-  subscription.subscribe(self, none, subscriber)
+  subscription.subscribe(self, :plain, subscriber)
 }
 
 // Reports on the hub that serves this type of stream.

@@ -2,28 +2,30 @@
 //
 // A call has a worker at each lane whose jobs it may run. For a plain `serve`, that's all of them.
 // A run's crossings keep to a few lanes, so that it needs no workers at other screens'.
+// staff.stet says how this record of the calls differs from the hub's others.
 import tasks { Notify, UnitId }
-import ./hub { Address, Bells, Lease, Run, Server }
+import ./hub { Address, Bells, Lease }
+import ./staff { Run, Server, Team }
 
 // The lanes that are set aside for a run. `unit` is none until its call on this thread is made.
-type Team {
+type Allotment {
   lane_added: Notify,
   unit: UnitId? = none,
   lanes: List<Size> = [],
   free: List<Size> = [],
 }
 
-type Place { lease: Lease? = none, team: Run? = none }
+type Place { lease: Lease? = none, allotted_to: Run? = none }
 
-// `free` has the free lanes that are in no team. The last one to be freed is used first, since it's
-// likeliest to be in a cache.
+// `free` has the free lanes that are in no allotment. The last one to be freed is used first, since
+// it's likeliest to be in a cache. `latest_run` is the last number that a call here was given.
 internal type Desk {
   bells: Bells,
   places: List<Place> = [],
   free: List<Size> = [],
-  teams: Map<Run, Team> = Map(),
+  allotments: Map<Run, Allotment> = Map(),
   last_serial: Int = 0,
-  run_count: Size = 0,
+  latest_run: Size = 0,
 }
 
 internal fn Desk.new() -> Desk {
@@ -34,33 +36,37 @@ internal fn Desk.lane_count(self) -> Size { @places.size }
 
 internal fn Desk.leases(self) -> List<Lease> { @places.filter_map(place => place.lease) }
 
-internal fn Desk.bells_for(self, run: Run?) -> Bells {
-  Bells { ..@bells, lane_added: @team(run)?.lane_added else @bells.lane_added }
+internal fn Desk.bells_for(self, team: Team) -> Bells {
+  Bells { ..@bells, lane_added: @allotment(team)?.lane_added else @bells.lane_added }
 }
 
 // The calls of `run` that have yet to be dismissed.
 internal fn Desk.servers(self) -> List<Server> {
-  @teams.filter_map((run, team) => team.unit.map(unit => Server { unit, run }))
+  @allotments.filter_map((run, allotment) => allotment.unit.map(unit => Server {
+    unit,
+    team: :run(run),
+  }))
 }
 
 internal fn Desk.next_run(edit self, unit: UnitId) -> Run {
-  @run_count += 1
-  @teams.get_or_insert_by(@run_count, new_team).unit = unit
-  @run_count
+  @latest_run += 1
+  @allotments.get_or_insert_by(@latest_run, new_allotment).unit = unit
+  @latest_run
 }
 
-// The lanes at which that run, or else a plain `serve`, needs workers, apart from the first
-// `known`. They come a few at a time, so that a slow growth doesn't take a round for each lane.
-internal fn Desk.lanes_for(self, run: Run?, known: Size) -> List<Size> {
-  if run is not none { return copy (@team(run) else return []).lanes[known..] }
+// The lanes at which that team's call needs workers, apart from the first `known`. They come a few
+// at a time, so that a slow growth doesn't take a round for each lane.
+internal fn Desk.lanes_for(self, team: Team, known: Size) -> List<Size> {
+  if team is :run(_) { return copy (@allotment(team) else return []).lanes[known..] }
   if @places.size <= known { return [] }
   List.filled_by(max(@places.size - known, known / 4), i => known + i)
 }
 
-// Takes a free lane for a crossing of that run, or adds one. It then has to be leased.
-internal fn Desk.take_lane(edit self, run: Run?) -> Size {
-  if run is some(own) and (own > @run_count or @teams.has(own)) {
-    @take_from_team(own)
+// Takes a free lane for a crossing of that team, or adds one. It then has to be leased. A run has
+// lanes set aside unless its call here has come and gone.
+internal fn Desk.take_lane(edit self, team: Team) -> Size {
+  if team is :run(run) and (run > @latest_run or @allotments.has(run)) {
+    @take_allotted_lane(run)
   } else {
     @take_free_lane()
   }
@@ -75,32 +81,35 @@ internal fn Desk.lease(edit self, number: Size, lane: Address, unit: UnitId) -> 
 
 internal fn Desk.release(edit self, number: Size) {
   if @places[number].lease.take() is none { panic("a lane is released only once") }
-  run = @places[number].team else return @free.push(number)
-  edit team = @teams.get(run) else panic("a lane leaves a team that's dismissed")
-  team.free.push(number)
+  run = @places[number].allotted_to else return @free.push(number)
+  edit allotment = @allotments.get(run) else panic("a run that's dismissed has no lanes")
+  allotment.free.push(number)
 
   // The call may never come.
-  if team.unit is none and team.free.size == team.lanes.size { @dismiss(run) }
+  if allotment.unit is none and allotment.free.size == allotment.lanes.size { @dismiss(run) }
 }
 
 // Lets any crossing have the run's lanes, as they become free.
 internal fn Desk.dismiss(edit self, run: Run) {
-  team = @teams.swap_remove(run) else return
-  for number in team.lanes { @places[number].team = none }
-  @free.extend(team.free)
+  allotment = @allotments.swap_remove(run) else return
+  for number in allotment.lanes { @places[number].allotted_to = none }
+  @free.extend(allotment.free)
 }
 
-fn new_team() -> Team { Team { lane_added: Notify.new() } }
+fn new_allotment() -> Allotment { Allotment { lane_added: Notify.new() } }
 
-fn Desk.team(self, run: Run?) -> read Team? { @teams.get(try run) }
+fn Desk.allotment(self, team: Team) -> read Allotment? {
+  :run(run) = team else return none
+  @allotments.get(run)
+}
 
-fn Desk.take_from_team(edit self, run: Run) -> Size {
-  edit team = @teams.get_or_insert_by(run, new_team)
-  if team.free.pop() is some(number) { return number }
+fn Desk.take_allotted_lane(edit self, run: Run) -> Size {
+  edit allotment = @allotments.get_or_insert_by(run, new_allotment)
+  if allotment.free.pop() is some(number) { return number }
 
-  added = List.filled_by(max(team.lanes.size / 4, 1), _ => @take_free_lane())
-  for number in added { @places[number].team = run }
-  edit grown = @teams.get(run) else panic("it was just found")
+  added = List.filled_by(max(allotment.lanes.size / 4, 1), _ => @take_free_lane())
+  for number in added { @places[number].allotted_to = run }
+  edit grown = @allotments.get(run) else panic("it was just found")
   grown.lanes.extend(added)
   grown.free.extend(added[1..])
   grown.lane_added.wake_all()

@@ -9,21 +9,23 @@ test "whatever runs come and go, no lane is lost or shared, and each run has a w
   for step in steps {
     match step {
       :reserve(run) => {
-        number = desk.take_lane(run)
+        team: Team = if run is some(own) { :run(own) } else { :plain }
+        number = desk.take_lane(team)
         _ = desk.lease(number, Address { stripe: 0, at: 0 }, unit)
         expect not taken.has(number)
         taken.push(number)
         for server in desk.servers() {
-          expect desk.lanes_for(server.run, 0).has(number) == (server.run == run)
+          expect desk.lanes_for(server.team, 0).has(number) == (server.team == team)
         }
       }
       :release(at) => if at < taken.size { desk.release(taken.swap_remove(at)) }
       :call => _ = desk.next_run(unit)
-      :leave(run) => if run <= desk.run_count { desk.dismiss(run) }
+      :leave(run) => if run <= desk.latest_run { desk.dismiss(run) }
     }
   }
 
   for number in taken { desk.release(number) }
-  for run in 1..=desk.run_count { desk.dismiss(run) }
-  expect desk.teams.is_empty() and desk.free.sorted() == List.filled_by(desk.lane_count(), i => i)
+  for run in 1..=desk.latest_run { desk.dismiss(run) }
+  expect desk.allotments.is_empty()
+    and desk.free.sorted() == List.filled_by(desk.lane_count(), i => i)
 }

@@ -9,7 +9,8 @@ import ./demand {
   BatchSize, Failure, Fetched, GraphCargo, Items, Outlet, Progress, Signal, Source, Stream,
   Subscription, Thread, from_source, unlimited,
 }
-import ./hub { Address, Hub, Run }
+import ./hub { Address, Hub }
+import ./staff { Team }
 
 pub const broken = Failure { code: "broken" }
 
@@ -233,8 +234,8 @@ pub fn serve_while<S: Stream, R: Copy + Owned, E: Copy>(
   }
 }
 
-pub fn reserve<C: Cargo>(thread: Thread, own: Run? = none) -> Address {
-  Hub<C>.reserve(thread, tasks.current_unit(), own)?.lane else panic("the hub has that thread")
+pub fn reserve<C: Cargo>(thread: Thread, team: Team = :plain) -> Address {
+  Hub<C>.reserve(thread, tasks.current_unit(), team)?.lane else panic("the hub has that thread")
 }
 
 // Expects nothing to be open, and each lane that was ever used to have been released just once.
@@ -247,9 +248,9 @@ pub fn expect_all_released<S: Stream>(stream: S) {
     // A run that's still going has its own lanes set aside.
     var lanes = List<Address>()
     for server in Hub<GraphCargo<S>>.servers(thread) {
-      if server.run is none { continue }
-      for _ in Hub<GraphCargo<S>>.lanes_for(thread, server.run, 0) {
-        lanes.push(reserve<GraphCargo<S>>(thread, server.run))
+      if server.team is :plain { continue }
+      for _ in Hub<GraphCargo<S>>.lanes_for(thread, server.team, 0) {
+        lanes.push(reserve<GraphCargo<S>>(thread, server.team))
       }
     }
 

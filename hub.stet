@@ -14,7 +14,7 @@ import ./desk { Desk }
 import ./lane { Closing, Collection, Delivery, Keys, Lane }
 import ./pulse { Pulse }
 import ./roster { Roster }
-import ./staff { Staff }
+import ./staff { Run, Server, Staff, Team }
 
 // How a lane ends if its thread stops serving it.
 internal const interrupted = Failure {
@@ -45,15 +45,8 @@ internal data Address { stripe: u32, at: u32 }
 // serial numbers.
 internal data Lease { lane: Address, serial: Int, unit: UnitId }
 
-// Each thread numbers its calls of `run` in order, and those with the same number count as one
-// screen's. Nothing else could match them up.
-internal type Run = Size
-
 // The lanes that a job opens are for the same screen.
 internal data Job<C: Cargo> { cargo: C, screen: Screen }
-
-// A call of `serve`, which may be part of a `run`.
-internal data Server { unit: UnitId, run: Run? }
 
 // The keys that wake a server when it has a lane with no worker, and when the hub is stopped.
 internal data Bells { lane_added: Notify, stopped: Notify }
@@ -68,15 +61,13 @@ pub port Hub<C: Cargo> {
   // Stops one stripe, and returns all who need to hear of it.
   internal stop(stripe: Int) -> List<Listener>
   internal is_stopped(stripe: Int) -> Bool
-  internal bells(thread: Int, run: Run?) -> Bells
+  internal bells(thread: Int, team: Team) -> Bells
   internal next_run(thread: Int, unit: UnitId) -> Run
 
-  // Each of a thread's stripes keeps its Staff. When a server leaves, each job that's waiting is
-  // offered again, or fails if no other may run it, and these return who needs to hear of that. But
-  // while the thread is still served, a run's are left to `offer_again`, so that its end needn't
-  // look at other screens' lanes.
-  internal join(stripe: Int, server: Server)
-  internal leave(stripe: Int, server: Server) -> List<Listener>
+  // Each of a thread's stripes keeps a copy of its Staff. Removing a server, or offering a waiting
+  // job again, may fail jobs, and these return who needs to hear of that.
+  internal add_server(stripe: Int, server: Server)
+  internal remove_server(stripe: Int, server: Server) -> List<Listener>
   internal offer_again(stripe: Int, at: u32) -> Listener?
   internal servers(thread: Int) -> List<Server>
 
@@ -91,16 +82,16 @@ pub port Hub<C: Cargo> {
   internal sign_out(stripe: Int, end_wake: EndWake)
   internal adopt_stopped(stripe: Int) -> List<UnitId>
   internal forget(stripe: Int, unit: UnitId)
-  internal begin_run(stripe: Int, run: Run)
-  internal end_run(stripe: Int, run: Run) -> Bool
-  internal end_runs_of(stripe: Int, unit: UnitId) -> Bool
+  internal begin_subscriber(stripe: Int, run: Run)
+  internal end_subscriber(stripe: Int, run: Run) -> Bool
+  internal end_subscribers_of(stripe: Int, unit: UnitId) -> Bool
 
   // These call the methods of the thread's Desk. `reserve` returns none if there's no such thread.
-  internal reserve(thread: Int, unit: UnitId, run: Run?) -> Lease?
+  internal reserve(thread: Int, unit: UnitId, team: Team) -> Lease?
   internal release(thread: Int, lane: Address)
   internal lane_count(thread: Int) -> Size
   internal leases(thread: Int) -> List<Lease>
-  internal lanes_for(thread: Int, run: Run?, known: Size) -> List<Address>
+  internal lanes_for(thread: Int, team: Team, known: Size) -> List<Address>
   internal dismiss(thread: Int, run: Run)
 
   // These call the methods of Lane. `open`, `request` and `close` wake the worker themselves.
@@ -222,24 +213,26 @@ pub Stripe<C: Cargo> is Hub<C> {
 
     @has_stopped = true
     var listeners = @all_listeners()
-    if @desk is some(desk) { listeners.push(:task(desk.bells_for(none).stopped)) }
+    if @desk is some(desk) { listeners.push(:task(desk.bells_for(:plain).stopped)) }
     listeners
   }
 
   fn is_stopped(self, _stripe: Int) -> Bool { @has_stopped }
 
-  fn bells(self, _thread: Int, run: Run?) -> Bells { desk_of(@desk).bells_for(run) }
+  fn bells(self, _thread: Int, team: Team) -> Bells { desk_of(@desk).bells_for(team) }
 
   fn next_run(edit self, _thread: Int, unit: UnitId) -> Run uses tasks {
     desk_of(edit @desk).next_run(unit)
   }
 
-  fn join(edit self, _stripe: Int, server: Server) { @staff.join(server) }
+  fn add_server(edit self, _stripe: Int, server: Server) { @staff.add(server) }
 
-  fn leave(edit self, _stripe: Int, server: Server) -> List<Listener> uses tasks {
+  // A run that leaves a thread which is still served has just its own lanes offered again, by
+  // `serving.leave`.
+  fn remove_server(edit self, _stripe: Int, server: Server) -> List<Listener> uses tasks {
     var listeners = List<Listener>()
-    @staff.leave(server)
-    if server.run is not none and not @staff.is_deserted() { return listeners }
+    @staff.remove(server)
+    if server.team is :run(_) and not @staff.is_deserted() { return listeners }
     for edit lane in @lanes {
       if offer_job(edit lane.value, @staff) is some(consumer) { listeners.push(consumer) }
     }
@@ -253,11 +246,11 @@ pub Stripe<C: Cargo> is Hub<C> {
   }
 
   fn servers(self, _thread: Int) -> List<Server> {
-    desk_of(@desk).servers() + @staff.plain.map(unit => Server { unit, run: none })
+    desk_of(@desk).servers() + @staff.plain_units.map(unit => Server { unit, team: :plain })
   }
 
   fn has_unit(self, thread: Int, unit: UnitId) -> Bool {
-    (thread == 0 and unit == @maker) or @staff.plain.has(unit)
+    (thread == 0 and unit == @maker) or @staff.plain_units.has(unit)
   }
 
   fn listeners(self, _stripe: Int) -> List<Listener> { @all_listeners() }
@@ -276,22 +269,24 @@ pub Stripe<C: Cargo> is Hub<C> {
 
   fn forget(edit self, _stripe: Int, unit: UnitId) { roster_of(edit @roster).forget(unit) }
 
-  fn begin_run(edit self, _stripe: Int, run: Run) uses tasks {
-    roster_of(edit @roster).begin_run(run)
+  fn begin_subscriber(edit self, _stripe: Int, run: Run) uses tasks {
+    roster_of(edit @roster).begin_subscriber(run)
   }
 
-  fn end_run(edit self, _stripe: Int, run: Run) -> Bool { roster_of(edit @roster).end_run(run) }
-
-  fn end_runs_of(edit self, _stripe: Int, unit: UnitId) -> Bool {
-    roster_of(edit @roster).end_runs_of(unit)
+  fn end_subscriber(edit self, _stripe: Int, run: Run) -> Bool {
+    roster_of(edit @roster).end_subscriber(run)
   }
 
-  fn reserve(edit self, thread: Int, unit: UnitId, run: Run?) -> Lease? uses tasks {
+  fn end_subscribers_of(edit self, _stripe: Int, unit: UnitId) -> Bool {
+    roster_of(edit @roster).end_subscribers_of(unit)
+  }
+
+  fn reserve(edit self, thread: Int, unit: UnitId, team: Team) -> Lease? uses tasks {
     claim (result is none) == (thread >= @thread_count)
 
     // A key wraps around, so a thread that the hub doesn't have could reach another's desk.
     if thread >= @thread_count { return none }
-    number = desk_of(edit @desk).take_lane(run)
+    number = desk_of(edit @desk).take_lane(team)
     lane = @locate(thread, number)
     desk_of(edit @desk).lease(number, lane, unit)
   }
@@ -305,8 +300,8 @@ pub Stripe<C: Cargo> is Hub<C> {
 
   fn leases(self, _thread: Int) -> List<Lease> { desk_of(@desk).leases() }
 
-  fn lanes_for(self, thread: Int, run: Run?, known: Size) -> List<Address> {
-    desk_of(@desk).lanes_for(run, known).map(number => @locate(thread, number))
+  fn lanes_for(self, thread: Int, team: Team, known: Size) -> List<Address> {
+    desk_of(@desk).lanes_for(team, known).map(number => @locate(thread, number))
   }
 
   fn dismiss(edit self, _thread: Int, run: Run) { desk_of(edit @desk).dismiss(run) }
@@ -325,12 +320,12 @@ pub Stripe<C: Cargo> is Hub<C> {
     count: Size,
     edit job: C?,
   ) -> Bool uses tasks {
-    claim result == (@has_stopped or @staff.has_left(screen.run))
+    claim result == (@has_stopped or @staff.is_stranded(screen.team))
     claim wake_worker(@lanes[lease.lane.at].keys.job) called
 
     @add_lanes_through(lease.lane.at)
     wake_worker(@lanes[lease.lane.at].open(lease, consumer, screen, count, edit job))
-    is_stranded = @staff.has_left(screen.run)
+    is_stranded = @staff.is_stranded(screen.team)
     if is_stranded { _ = @lanes[lease.lane.at].interrupt() }
     @has_stopped or is_stranded
   }
@@ -339,11 +334,11 @@ pub Stripe<C: Cargo> is Hub<C> {
     // A `run` is given no crossing but its own screen's.
     claim if result is some(job) {
       identical(job.screen, (old @lanes)[at].tenancy.screen)
-        and (server.run is none or server.run == job.screen.run)
+        and (server.team is :plain or server.team == job.screen.team)
     }
 
     screen = @lanes[at].tenancy.screen
-    if not @staff.may_run(server, screen.run) { return none }
+    if not @staff.may_run(server, screen.team) { return none }
     Job { cargo: try @lanes[at].claim(server.unit), screen }
   }
 
@@ -483,10 +478,10 @@ inline fn wake_worker(key: Notify) { key.wake_all() }
 
 // A waiting job may have been left for a server that has gone. Returns whom to tell if it fails.
 fn offer_job<C: Cargo>(edit lane: Lane<C>, staff: Staff) -> Listener? {
-  claim if staff.has_left(lane.tenancy.screen.run) { not lane.has_job() }
+  claim if staff.is_stranded(lane.tenancy.screen.team) { not lane.has_job() }
 
   if not lane.has_job() { return none }
-  if staff.has_left(lane.tenancy.screen.run) { return lane.interrupt() }
+  if staff.is_stranded(lane.tenancy.screen.team) { return lane.interrupt() }
   wake_worker(lane.keys.job)
   none
 }

@@ -22,7 +22,7 @@ fn open(job: Int, count: Size = 1) -> Address {
 }
 
 fn claim_job(lane: Address) -> Batch? {
-  Hub<Batch>.claim(lane.stripe, lane.at, Server { unit: tasks.current_unit(), run: none })?.cargo
+  Hub<Batch>.claim(lane.stripe, lane.at, Server { unit: tasks.current_unit(), team: :plain })?.cargo
 }
 
 // Opens a lane that has a producer, and has requested `count` items.

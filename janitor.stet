@@ -7,6 +7,7 @@ import tasks { UnitId }
 import ./calls
 import ./cargo { Cargo }
 import ./hub { Hub }
+import ./serving
 
 internal type Janitor<C: Cargo> { alarm: tasks.Notify, end_wake: tasks.EndWake }
 
@@ -40,7 +41,7 @@ internal fn Janitor.sweep() {
   for unit in Hub<C>.adopt_stopped(0) {
     for thread in 0..Hub<C>.thread_count(0) {
       for server in Hub<C>.servers(thread) {
-        if server.unit == unit { calls.leave<C>(thread, server) }
+        if server.unit == unit { serving.leave<C>(thread, server) }
       }
 
       for lease in Hub<C>.leases(thread) {
@@ -53,7 +54,7 @@ internal fn Janitor.sweep() {
       Hub<C>.close_pulses_of(stripe, unit)
     }
 
-    if Hub<C>.end_runs_of(0, unit) { calls.stop<C>() }
+    if Hub<C>.end_subscribers_of(0, unit) { serving.stop<C>() }
 
     // The unit may have been stopped while it was passing news down, so everyone looks again.
     for stripe in 0..Hub<C>.stripe_count(0) { calls.tell_all<C>(Hub<C>.listeners(stripe)) }

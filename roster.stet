@@ -1,6 +1,7 @@
 // The units of work that are using a hub, and the calls of `run` whose subscribers are going.
+// staff.stet says how this record of those calls differs from the hub's others.
 import tasks { EndWake, Notify, UnitId }
-import ./hub { Run }
+import ./staff { Run }
 
 // `keeper` is the unit that will take the entry away: the unit itself, or else its janitor's.
 type Entry { calls: Size = 0, keeper: UnitId }
@@ -9,8 +10,8 @@ type Entry { calls: Size = 0, keeper: UnitId }
 internal type Roster {
   alarm: Notify,
   units: Map<UnitId, Entry> = Map(),
-  runs: Map<Run, UnitId> = Map(),
-  has_had_runs: Bool = false,
+  run_subscribers: Map<Run, UnitId> = Map(),
+  has_had_a_run: Bool = false,
   settled_at: Int? = none,
 }
 
@@ -50,19 +51,19 @@ internal fn Roster.adopt_stopped(edit self) -> List<UnitId> {
 
 internal fn Roster.forget(edit self, unit: UnitId) { @units.swap_remove(unit) }
 
-internal fn Roster.begin_run(edit self, run: Run) {
-  @runs[run] = tasks.current_unit()
-  @has_had_runs = true
+internal fn Roster.begin_subscriber(edit self, run: Run) {
+  @run_subscribers[run] = tasks.current_unit()
+  @has_had_a_run = true
 }
 
 // Returns whether it was the last, so that the hub has to be stopped.
-internal fn Roster.end_run(edit self, run: Run) -> Bool {
-  @runs.swap_remove(run)
-  @runs.is_empty()
+internal fn Roster.end_subscriber(edit self, run: Run) -> Bool {
+  @run_subscribers.swap_remove(run)
+  @run_subscribers.is_empty()
 }
 
-// The same, for any runs that a stopped unit had going.
-internal fn Roster.end_runs_of(edit self, unit: UnitId) -> Bool {
-  @runs.retain((_, own) => own != unit)
-  @has_had_runs and @runs.is_empty()
+// The same, for those that a stopped unit had going.
+internal fn Roster.end_subscribers_of(edit self, unit: UnitId) -> Bool {
+  @run_subscribers.retain((_, own) => own != unit)
+  @has_had_a_run and @run_subscribers.is_empty()
 }

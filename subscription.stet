@@ -8,10 +8,11 @@ import ./budget { Budget }
 import ./calls { Call, Caller, Reply }
 import ./cargo { GraphCargo, call_hub }
 import ./demand { BatchSize, Emit, Signal, Status, Stream, default_buffer, unlimited }
-import ./hub { Hub, Run, missing_thread, panic_at_missing_thread }
+import ./hub { Hub, missing_thread, panic_at_missing_thread }
 import ./input { Input }
 import ./janitor { Janitor }
 import ./pacer { Pacer }
+import ./staff { Team }
 
 // A subscriber that never has to wait still has to notice a cancel, and let the streams that are
 // marked for its thread have their turn. Checking for that costs several times as much as an item.
@@ -39,7 +40,7 @@ pub unique type Subscription<S: Stream> {
 
 internal fn subscribe<S: Stream, R: Owned, E>(
   take stream: S,
-  run: Run?,
+  team: Team,
   subscriber: fn(edit Subscription<S>) -> R fails E,
 ) -> R fails E {
   var subscription = Subscription {
@@ -47,7 +48,7 @@ internal fn subscribe<S: Stream, R: Owned, E>(
     caller: Caller { key: Notify.new(), unit: tasks.current_unit() },
   }
 
-  Janitor<GraphCargo<S>>.sign_in().attend(() => as_screen<GraphCargo<S>, R, E>(run, screen => {
+  Janitor<GraphCargo<S>>.sign_in().attend(() => as_screen<GraphCargo<S>, R, E>(team, screen => {
     subscription.caller.attention = Attention.new(screen)
     result = subscriber(edit subscription) catch failure {
       subscription.cancel()

@@ -7,45 +7,46 @@ import ./attention { Attention }
 import ./calls { Caller }
 import ./cargo { Cargo }
 import ./demand { Thread }
-import ./hub { Address, Hub, Job, Run, Server }
+import ./hub { Address, Hub, Job }
 import ./janitor { Janitor }
 import ./lane { Keys }
+import ./serving
+import ./staff { Run, Server, Team }
 
 // Does the jobs that a plain `serve` may, until the hub is stopped or the task is canceled.
 internal fn serve<C: Cargo>(thread: Thread) {
-  serve_as<C>(thread, () => none, _ => {})
+  janitor = sign_in<C>(thread)
+  serve_team(janitor, thread, :plain, () => {})
 }
 
 // The same, for the jobs of the thread's next run. `beside` runs meanwhile.
 internal fn run<C: Cargo>(thread: Thread, beside: fn(Run)) {
-  serve_as<C>(
-    thread,
-    () => Hub<C>.next_run(thread, tasks.current_unit()),
-    own => beside(own else panic("a run has a number")),
-  )
-}
-
-fn serve_as<C: Cargo>(thread: Thread, number: fn() -> Run?, beside: fn(Run?)) {
-  if thread >= Hub<C>.thread_count(0) { panic("a call serves a thread that its hub doesn't have") }
-
   // A run is numbered before any wait, which could change the order of the calls. It has signed in
   // by then, so its crossings can't be left waiting for a call that was stopped.
-  janitor = Janitor<C>.sign_in()
-  server = Server { unit: tasks.current_unit(), run: number() }
-  calls.join<C>(thread, server)
-  janitor.attend(() => {
-    _ = tasks.all(() => beside(server.run), () => serve_until<C>(thread, server))
-  })
+  janitor = sign_in<C>(thread)
+  number = Hub<C>.next_run(thread, tasks.current_unit())
+  serve_team(janitor, thread, :run(number), () => beside(number))
+}
+
+fn sign_in<C: Cargo>(thread: Thread) -> Janitor<C> {
+  if thread >= Hub<C>.thread_count(0) { panic("a call serves a thread that its hub doesn't have") }
+  Janitor<C>.sign_in()
+}
+
+fn serve_team<C: Cargo>(janitor: Janitor<C>, thread: Thread, team: Team, beside: fn()) {
+  server = Server { unit: tasks.current_unit(), team }
+  serving.join<C>(thread, server)
+  janitor.attend(() => { _ = tasks.all(beside, () => serve_until<C>(thread, server)) })
 }
 
 fn serve_until<C: Cargo>(thread: Thread, server: Server) {
-  bells = Hub<C>.bells(thread, server.run)
+  bells = Hub<C>.bells(thread, server.team)
   tasks.cancel_when(
     () => hire<C>(thread, server, bells.lane_added, 0),
     () => {
       // It leaves as soon as it's canceled, since its workers' sources may be slow to finish.
       _ = bells.stopped.wait_until(() => Hub<C>.is_stopped(thread))
-      calls.leave<C>(thread, server)
+      serving.leave<C>(thread, server)
     },
   )
 }
@@ -54,7 +55,7 @@ fn serve_until<C: Cargo>(thread: Thread, server: Server) {
 // allow(may-not-terminate): each call waits for more lanes than there are workers, and a cancel ends it.
 fn hire<C: Cargo>(thread: Thread, server: Server, bell: tasks.Notify, known: Size) {
   :ok(lanes) = bell.wait_for_item(() => {
-    added = Hub<C>.lanes_for(thread, server.run, known)
+    added = Hub<C>.lanes_for(thread, server.team, known)
     if added.is_empty() { none } else { added }
   }) else return
 
