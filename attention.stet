@@ -29,63 +29,91 @@ internal data Look {
   is_by_screen: Bool = false,
   away: Duration = 0s,
   held_up: Duration = 0s,
-  breaks: Int = 0,
+  breaks: Size = 0,
 }
 
-// A reader is its screen's subscriber, or else a producer on that thread. `attended` adds up the
-// time between two readings of the clock in the same read, of which `last_seen` is the latest. The
-// end of each pull is worth a reading only if a timeout needs something of the screen.
-internal type Attention {
-  pub readonly screen: Screen = Screen {},
-  producer_thread: Thread? = none,
+// What one kind of reader can see of its screen. The type decides, so that a read never has to ask.
+internal trait Attention: Owned {
+  // Notes that the reader is still in its read.
+  see(edit self, now: MonotonicTime) uses nothing
+
+  // `read_pulse` gives the total time for which the screen's thread has been busy.
+  look(
+    edit self,
+    screen: Screen,
+    now: MonotonicTime,
+    need: Need,
+    read_pulse: nonblocking fn() -> Duration,
+  ) -> Look
+}
+
+// A subscriber times its own reads. `attended` adds up the time between two readings of the clock
+// in the same read, of which `last_seen` is the latest.
+internal type SubscriberAttention {
   attended: Duration = 0s,
   last_seen: MonotonicTime? = none,
+  // The end of each pull is worth a reading only if a timeout needs something of the screen.
   pub readonly is_needed: Bool = false,
 }
 
-internal fn Attention.new(screen: Screen, producer_thread: Thread? = none) -> Attention {
-  Attention { screen, producer_thread }
-}
+internal fn SubscriberAttention.new() -> SubscriberAttention { SubscriberAttention {} }
 
-internal inline fn Attention.begin_read(edit self) { @last_seen = none }
+internal inline fn SubscriberAttention.begin_read(edit self) { @last_seen = none }
 
-internal inline fn Attention.see(edit self, now: MonotonicTime) {
-  @attended += now - (@last_seen else now)
-  @last_seen = now
-}
-
-internal fn Attention.look<C: Cargo>(
-  edit self,
-  now: MonotonicTime,
-  need: Need,
-  limit: Duration,
-) -> Look {
-  elapsed = now - MonotonicTime.distant_past()
-  if @producer_thread is some(thread) {
-    is_exposed = need is :thread | :any_thread or @screen.may_be_on(thread)
-    return Look { now, away: elapsed, held_up: if is_exposed { @pulse<C>(now, limit) } else { 0s } }
+pub SubscriberAttention is Attention {
+  inline fn see(edit self, now: MonotonicTime) {
+    @attended += now - (@last_seen else now)
+    @last_seen = now
   }
 
-  @see(now)
-  if need is not :nothing { @is_needed = true }
-  away = elapsed - @attended
-  held_up = match need {
-    :nothing | :reads => 0s
-    :thread if @screen.thread is not none => away
-    :thread | :any_thread => @pulse<C>(now, limit)
-  }
+  fn look(
+    edit self,
+    screen: Screen,
+    now: MonotonicTime,
+    need: Need,
+    read_pulse: nonblocking fn() -> Duration,
+  ) -> Look {
+    @see(now)
+    if need is not :nothing { @is_needed = true }
+    away = all_time_until(now) - @attended
+    held_up = match need {
+      :nothing | :reads => 0s
+      :thread if screen.thread is not none => away
+      :thread | :any_thread => read_pulse()
+    }
 
-  Look { now, is_by_screen: true, away, held_up }
+    Look { now, is_by_screen: true, away, held_up }
+  }
 }
 
-fn Attention.pulse<C: Cargo>(self, now: MonotonicTime, limit: Duration) -> Duration {
-  Hub<C>.read_pulse(@screen.pulse else panic("a graph with a timer has a pulse"), now, limit)
+// A producer on that thread can't see its screen's reads, so it has only the pulse to go by.
+internal data ProducerAttention { thread: Thread }
+
+pub ProducerAttention is Attention {
+  inline fn see(edit self, _now: MonotonicTime) {}
+
+  fn look(
+    edit self,
+    screen: Screen,
+    now: MonotonicTime,
+    need: Need,
+    read_pulse: nonblocking fn() -> Duration,
+  ) -> Look {
+    may_be_held_up = need is :thread | :any_thread or screen.may_be_on(@thread)
+    Look { now, away: all_time_until(now), held_up: if may_be_held_up { read_pulse() } else { 0s } }
+  }
+}
+
+fn all_time_until(now: MonotonicTime) -> Duration { now - MonotonicTime.distant_past() }
+
+internal fn Screen.read_pulse<C: Cargo>(self, now: MonotonicTime, limit: Duration) -> Duration {
+  Hub<C>.read_pulse(@pulse else panic("a graph with a timer has a pulse"), now, limit)
 }
 
 // Runs a subscriber, and beats its pulse meanwhile if it needs one.
 internal fn as_screen<C: Cargo, R: Owned, E>(team: Team, work: fn(Screen) -> R fails E) -> R
     fails E {
-  if C.now() is none { return work(Screen { team }) }
+  if not C.has_timer() { return work(Screen { team }) }
 
   (pulse, key) = Hub<C>.open_pulse(Hub<C>.place_board(0), tasks.current_unit())
   screen = Screen { team, thread: if team is :plain { own_thread<C>() } else { 0 }, pulse }

@@ -1,11 +1,11 @@
 // What streams ask of the hub. Each call makes its changes under one lock at a time.
 import tasks { Notify, UnitId }
-import ./alarms { Alarm, Alarms }
-import ./attention { Attention, Look, Need, Screen }
+import ./alarms { Alarm }
+import ./attention { Look, Need, Screen }
 import ./board { Listener }
 import ./cargo { Cargo }
 import ./demand { End, Thread }
-import ./hub { Address, Hub, Stats, panic_at_missing_thread }
+import ./hub { Address, Hub, Stats }
 import ./lane { Collection }
 
 // A call from an operator or an end of a lane. Each comes with a cargo, which the hub may exchange.
@@ -62,14 +62,8 @@ internal type Reply =
   | time_left(Duration)
   | stopped
 
-// The key that the calling task waits on, its unit of work, what it knows of the screen that it's
-// working for, and the alarms that its streams have set.
-internal data Caller {
-  key: Notify,
-  unit: UnitId,
-  attention: Attention = Attention.new(Screen {}),
-  alarms: Alarms = Alarms.new(),
-}
+// The key that the calling task waits on, its unit of work, and the screen that it's working for.
+internal data Caller { key: Notify, unit: UnitId, screen: Screen = Screen {} }
 
 // `wake` wakes the tasks that wait on a key.
 internal inline fn answer<C: Cargo>(
@@ -90,13 +84,12 @@ internal inline fn answer<C: Cargo>(
 
   match take call {
     :open(thread, count, listener) => {
-      lease = Hub<C>.reserve(thread, caller.unit, caller.attention.screen.team)
-        else return :no_such_thread
+      lease = Hub<C>.reserve(thread, caller.unit, caller.screen.team) else return :no_such_thread
       has_stopped = Hub<C>.open(
         lease.lane.stripe,
         lease,
         listener else :task(caller.key),
-        caller.attention.screen,
+        caller.screen,
         count,
         edit cargo,
       )
@@ -139,74 +132,8 @@ internal inline fn answer<C: Cargo>(
   }
 }
 
-// The calls about time don't go to the hub. They're kept out of `answer`, whose claims couldn't be
-// proved across a trait's member.
-internal inline fn answer_reader<C: Cargo>(
-  edit caller: Caller,
-  wake: fn(Notify),
-  take call: Call,
-  edit cargo: C?,
-) -> Reply {
-  match call {
-    :read_clock => :time(read_clock<C>())
-    :look(need, limit) => :looked(caller.attention.look<C>(read_clock<C>(), need, limit))
-    :may_hold_screen(thread) => :may_hold_screen(caller.attention.screen.may_be_on(thread))
-    :set_alarm(due, listener) => :alarm(caller.alarms.set(due, listener else :task(caller.key)))
-    :clear_alarm(alarm) => {
-      caller.alarms.clear(alarm)
-      :done
-    }
-    :ring_alarms => {
-      ring_alarms<C>(edit caller)
-      :done
-    }
-    :time_to_alarm => :time_left(time_to_alarm<C>(caller.alarms))
-    else => answer(caller, wake, call, edit cargo)
-  }
-}
-
-inline fn read_clock<C: Cargo>() -> MonotonicTime {
-  C.now() else panic("a stream that has a timer says so in its cargo")
-}
-
-// Notes that the caller is still in its read, and returns the time. That only matters while it has
-// an alarm, so otherwise the clock isn't read.
-internal inline fn attend<C: Cargo>(edit caller: Caller) -> MonotonicTime? {
-  if caller.alarms.is_empty() { return none }
-  now = try C.now()
-  caller.attention.see(now)
-  now
-}
-
-// Has the merges look again at each input whose alarm is due. Their task is the caller, which is
-// about to pull them, so it isn't woken.
-internal inline fn ring_alarms<C: Cargo>(edit caller: Caller) {
-  now = attend<C>(edit caller) else return
-  while caller.alarms.take_due(now) is some(listener) {
-    tell<C>(listener, _ => {})
-  }
-}
-
-// How long a reader may wait, if nothing wakes it.
-internal inline fn time_to_alarm<C: Cargo>(alarms: Alarms) -> Duration {
-  due = alarms.next_due() else return forever
-  now = C.now() else return forever
-  max(due - now, 0s)
-}
-
-// A subscriber's wakes go through the hub, so that `try_next` and `cancel` use no other port.
-internal inline fn answer_subscriber<C: Cargo>(
-  edit caller: Caller,
-  take call: Call,
-  edit cargo: C?,
-) -> Reply {
-  reply = answer_reader(edit caller, key => Hub<C>.wake(0, key), call, edit cargo)
-  if reply is :no_such_thread { panic_at_missing_thread() }
-  reply
-}
-
 // Passes news down through the merges on its way, to the task that reads them.
-fn tell<C: Cargo>(first: Listener, wake: fn(Notify)) {
+internal fn tell<C: Cargo>(first: Listener, wake: fn(Notify)) {
   var listener = first
   loop {
     match listener {

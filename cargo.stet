@@ -22,6 +22,9 @@ pub trait Cargo: Owned {
   // none doesn't reach Clock, needn't grant it, and pays nothing for alarms.
   internal concurrent nonblocking now() -> MonotonicTime? { none }
 
+  // Whether `now` would give a time.
+  internal has_timer() -> Bool uses nothing { false }
+
   // The most crossings that an item may pass through, one after another.
   internal depth() -> Int uses nothing { 0 }
 }
@@ -61,6 +64,7 @@ pub GraphCargo<S: Stream> is Cargo {
   }
 
   inline fn now() -> MonotonicTime? { S.Cargo.now() }
+  inline fn has_timer() -> Bool { S.Cargo.has_timer() }
   inline fn depth() -> Int { S.Cargo.depth() }
 }
 
@@ -95,6 +99,7 @@ pub Either<A: Cargo, B: Cargo> is Cargo {
   }
 
   inline fn now() -> MonotonicTime? { A.now() else B.now() }
+  inline fn has_timer() -> Bool { A.has_timer() or B.has_timer() }
   inline fn depth() -> Int { max(A.depth(), B.depth()) }
 }
 

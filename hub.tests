@@ -11,8 +11,8 @@ Batch is Cargo {
 
 fn call(take call: Call, take numbers: List<Int> = []) -> (Reply, List<Int>) {
   var cargo: Batch? = Batch { numbers }
-  var caller = Caller { key: Notify.new(), unit: tasks.current_unit() }
-  reply = calls.answer_subscriber(edit caller, call, edit cargo)
+  caller = Caller { key: Notify.new(), unit: tasks.current_unit() }
+  reply = calls.answer(caller, Notify.wake_all, call, edit cargo)
   (reply, cargo?.numbers else [])
 }
 

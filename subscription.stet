@@ -3,7 +3,7 @@
 pub module
 
 import tasks { CancelReason, Notify }
-import ./attention { Attention, as_screen }
+import ./attention { SubscriberAttention, as_screen }
 import ./budget { Budget }
 import ./calls { Call, Caller, Reply }
 import ./cargo { GraphCargo, call_hub }
@@ -12,6 +12,7 @@ import ./hub { Hub, missing_thread, panic_at_missing_thread }
 import ./input { Input }
 import ./janitor { Janitor }
 import ./pacer { Pacer }
+import ./reader { Reader }
 import ./staff { Team }
 
 // A subscriber that never has to wait still has to notice a cancel, and let the streams that are
@@ -24,7 +25,7 @@ const max_steps_without_yield = 64
 // Every method that returns a signal edits the subscription, so only one can run at a time.
 pub unique type Subscription<S: Stream> {
   input: Input<S>,
-  caller: Caller,
+  reader: Reader<GraphCargo<S>, SubscriberAttention>,
   // How many items have been requested and not yet received.
   pub readonly outstanding: Size = 0,
   // Whether it has been canceled or has returned its end, so that it will return nothing more.
@@ -45,11 +46,14 @@ internal fn subscribe<S: Stream, R: Owned, E>(
 ) -> R fails E {
   var subscription = Subscription {
     input: Input.new(stream),
-    caller: Caller { key: Notify.new(), unit: tasks.current_unit() },
+    reader: Reader<GraphCargo<S>, SubscriberAttention> {
+      caller: Caller { key: Notify.new(), unit: tasks.current_unit() },
+      attention: SubscriberAttention.new(),
+    },
   }
 
   Janitor<GraphCargo<S>>.sign_in().attend(() => as_screen<GraphCargo<S>, R, E>(team, screen => {
-    subscription.caller.attention = Attention.new(screen)
+    subscription.reader.caller.screen = screen
     result = subscriber(edit subscription) catch failure {
       subscription.cancel()
       fail failure
@@ -71,7 +75,7 @@ pub fn Subscription.request(edit self, count: Size) {
 pub fn Subscription.cancel(edit self) uses Hub {
   claim @is_over and @outstanding == old @outstanding
 
-  @input.cancel((call, edit cargo) => answer<S>(edit @caller, call, edit cargo))
+  @input.cancel((call, edit cargo) => link<S>(edit @reader, call, edit cargo))
   @is_over = true
 }
 
@@ -121,7 +125,7 @@ pub fn Subscription.try_next(edit self) -> Signal<S.Item>? uses Hub {
   claim ends_once(old @is_over, result, @is_over)
 
   if @is_over { return none }
-  @caller.attention.begin_read()
+  @reader.attention.begin_read()
   var arrived: S.Item? = none
   _ = @pull(1, item => receive(edit arrived, item))
   @signal(arrived)
@@ -132,7 +136,7 @@ inline fn Subscription.wait_for_items(edit self, max_items: BatchSize, emit: Emi
   claim @outstanding == old @outstanding and @is_over == old @is_over
 
   if @is_over { return }
-  @caller.attention.begin_read()
+  @reader.attention.begin_read()
   if max_items < @items_until_yield { @items_until_yield -= max_items } else { @yield() }
   loop {
     var has_items = false
@@ -141,14 +145,12 @@ inline fn Subscription.wait_for_items(edit self, max_items: BatchSize, emit: Emi
       emit(item)
     })
 
-    if @caller.attention.is_needed { _ = calls.attend<GraphCargo<S>>(edit @caller) }
+    if @reader.attention.is_needed { _ = @reader.attend() }
     if has_items { return }
     if @outstanding == 0 or status is :ended(_) { return @yield() }
 
     // A pull never waits, so no wake since it began can be missed.
-    if status is :waiting {
-      _ = @caller.key.wait(calls.time_to_alarm<GraphCargo<S>>(@caller.alarms))
-    }
+    if status is :waiting { _ = @reader.caller.key.wait(@reader.time_to_alarm()) }
 
     @yield()
   }
@@ -157,7 +159,7 @@ inline fn Subscription.wait_for_items(edit self, max_items: BatchSize, emit: Emi
 // Lets other tasks run if they're due, and fails if this one is canceled.
 fn Subscription.yield(edit self) {
   @items_until_yield = items_between_yields
-  _ = calls.attend<GraphCargo<S>>(edit @caller)
+  _ = @reader.attend()
   if not @pacer.tick() {
     fail tasks.cancel_reason() else panic("the task was canceled")
   }
@@ -167,25 +169,34 @@ fn Subscription.yield(edit self) {
 inline fn Subscription.pull(edit self, max_items: BatchSize, emit: Emit<S.Item>) -> Status {
   proved require not @is_over
 
-  calls.ring_alarms<GraphCargo<S>>(edit @caller)
+  @reader.ring_alarms()
   var budget = Budget.new()
   status = @input.pull(
     min(max_items, @outstanding),
     edit budget,
     emit,
-    (call, edit cargo) => answer<S>(edit @caller, call, edit cargo),
+    (call, edit cargo) => link<S>(edit @reader, call, edit cargo),
   )
 
   if budget.spent > max_steps_without_yield { @items_until_yield = 0 }
   status
 }
 
-inline fn answer<S: Stream>(edit caller: Caller, take call: Call, edit cargo: S.Cargo?) -> Reply {
-  call_hub<S>(
-    (sent, edit graph) => calls.answer_subscriber(edit caller, sent, edit graph),
+// The link that a subscriber gives its stream. Its wakes go through the hub, so that `try_next` and
+// `cancel` use no other port.
+inline fn link<S: Stream>(
+  edit reader: Reader<GraphCargo<S>, SubscriberAttention>,
+  take call: Call,
+  edit cargo: S.Cargo?,
+) -> Reply {
+  reply = call_hub<S>(
+    (sent, edit graph) => reader.answer(key => Hub<GraphCargo<S>>.wake(0, key), sent, edit graph),
     call,
     edit cargo,
   )
+
+  if reply is :no_such_thread { panic_at_missing_thread() }
+  reply
 }
 
 inline fn receive<T: Owned>(edit arrived: T?, take item: T) {

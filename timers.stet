@@ -13,6 +13,7 @@ pub Timing is Cargo {
   fn absorb(edit self, edit _later: Timing) {}
   fn produce(edit self, _lane: Address, _wake: Notify, _link: Link<Timing>) {}
   fn now() -> MonotonicTime? uses Clock { Clock.monotonic() }
+  inline fn has_timer() -> Bool { true }
 }
 
 internal fn read_clock<C: Owned>(link: Link<C>) -> MonotonicTime {
@@ -26,9 +27,11 @@ internal fn look<C: Owned>(link: Link<C>, need: Need, limit: Duration) -> Look {
 }
 
 // An operator that may leave an input unread while its reader waits passes that input's replies
-// through this. `breaks` has to be higher after each time that it does.
-internal inline fn with_breaks(take reply: Reply, breaks: Int) -> Reply {
-  if edit reply is :looked(seen) { seen.breaks += breaks }
+// through this, with the number of times that it has done so. A timeout in the input sees the sum
+// for all such operators below it. If that has changed between two of its pulls, then it wasn't
+// being asked for items all the while. No count ever falls, so one change can't hide another.
+internal inline fn with_breaks<C: Cargo>(take reply: Reply, breaks: Size) -> Reply {
+  if C.has_timer() and edit reply is :looked(seen) { seen.breaks += breaks }
   reply
 }
 

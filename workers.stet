@@ -3,13 +3,14 @@
 // Each lane has a task to itself, so a stream that waits doesn't hold up the others on its thread.
 // These aren't `tasks.workers`, since that would copy every batch on its way through the hub.
 import tasks
-import ./attention { Attention }
+import ./attention { ProducerAttention }
 import ./calls { Caller }
 import ./cargo { Cargo }
 import ./demand { Thread }
 import ./hub { Address, Hub, Job }
 import ./janitor { Janitor }
 import ./lane { Keys }
+import ./reader { Reader }
 import ./serving
 import ./staff { Run, Server, Team }
 
@@ -105,14 +106,13 @@ fn produce<C: Cargo>(
   keys: Keys,
 ) -> Bool {
   var is_open = true
-  var caller = Caller {
-    key: keys.wake,
-    unit: server.unit,
-    attention: Attention.new(job.screen, thread),
+  var reader = Reader<C, ProducerAttention> {
+    caller: Caller { key: keys.wake, unit: server.unit, screen: job.screen },
+    attention: ProducerAttention { thread },
   }
 
   job.cargo.produce(lane, keys.wake, (call, edit cargo) => {
-    reply = calls.answer_reader(edit caller, tasks.Notify.wake_all, call, edit cargo)
+    reply = reader.answer(tasks.Notify.wake_all, call, edit cargo)
     if reply is :closed { is_open = false }
     reply
   })

@@ -9,13 +9,16 @@ import ../timers { with_breaks }
 // The outer stream is asked for this many items, each time that the last ones have been expanded.
 const outer_batch = 32
 
+// An inner stream may be pulled once when it's started early, and then isn't read until its turn.
+const breaks_before_turn = 1
+
 pub type Concatenated<S: Stream, Inner: Stream> {
   outer: Input<S>,
   expand: fn(S.Item) -> Inner,
   ahead: Size,
   unexpanded: Deque<S.Item> = Deque(),
-  // After each batch, the outer stream isn't read for a while.
-  batches: Int = 0,
+  // Each batch is followed by a break in the reading of the outer stream.
+  batches: Size = 0,
   // The inner stream that's being read, and up to `ahead` that have been started early.
   inners: Deque<Input<Inner>> = Deque(),
 }
@@ -52,7 +55,10 @@ pub Concatenated<S: Stream, Inner: Stream> is Items, Stream {
             missing -= 1
             emit(item)
           },
-          (call, edit cargo) => call_right(link, call, edit cargo),
+          (call, edit cargo) => with_breaks<Inner.Cargo>(
+            call_right(link, call, edit cargo),
+            breaks_before_turn,
+          ),
         )
       } else if outer is :ended(_) {
         return outer
@@ -94,7 +100,7 @@ fn Concatenated.expand_more(
         outer_batch,
         edit budget,
         item => @unexpanded.push_back(item),
-        (call, edit cargo) => with_breaks(call_left(link, call, edit cargo), batches),
+        (call, edit cargo) => with_breaks<S.Cargo>(call_left(link, call, edit cargo), batches),
       )
       budget.spend(@unexpanded.size)
       if @unexpanded.is_empty() { return status }
@@ -104,14 +110,9 @@ fn Concatenated.expand_more(
     item = @unexpanded.pop_front() else panic("it was just found to have an item")
     var inner = Input.new(@expand(item))
 
-    // Its Input remembers an early end until its turn comes. It isn't read again before then.
+    // Its Input remembers an early end until its turn comes.
     if not @inners.is_empty() {
-      _ = inner.pull(
-        0,
-        edit budget,
-        emit,
-        (call, edit cargo) => with_breaks(call_right(link, call, edit cargo), -1),
-      )
+      _ = inner.pull(0, edit budget, emit, (call, edit cargo) => call_right(link, call, edit cargo))
     }
 
     @inners.push_back(inner)

@@ -159,6 +159,7 @@ pub Parcel<S: Stream> is Cargo {
   }
 
   inline fn now() -> MonotonicTime? { S.Cargo.now() }
+  inline fn has_timer() -> Bool { S.Cargo.has_timer() }
   inline fn depth() -> Int { S.Cargo.depth() + 1 }
 }
 
