@@ -6,6 +6,7 @@ import tasks
 import ./budget { Budget }
 import ./calls
 import ./cargo { Cargo, Link }
+import ./faults { Fault }
 import ./hub { Hub, Lanes, Stats }
 import ./janitor { Janitor }
 import ./operators/concatenating
@@ -34,11 +35,8 @@ Failure is Shown {
   }
 }
 
-// Whether a hub or a thread has stopped, so that no other stream should be tried.
-internal fn Failure.is_interruption(self) -> Bool { @code == hub.interrupted.code }
-
 // How a stream ended. The box keeps a Status small enough to be returned in registers.
-internal type End = complete | failed(Box<Failure>)
+internal type End = complete | failed(Box<Fault>)
 
 // What a pull found, besides the items that it passed on.
 //

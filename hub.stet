@@ -9,30 +9,12 @@ import tasks { EndWake, Notify, UnitId }
 import ./attention { Screen }
 import ./board { Board, Listener }
 import ./cargo { Cargo }
-import ./demand { End, Failure, Thread }
+import ./demand { End, Thread }
 import ./desk { Desk }
 import ./lane { Closing, Collection, Delivery, Keys, Lane }
 import ./pulse { Pulse }
 import ./roster { Roster }
 import ./staff { Run, Server, Staff, Team }
-
-// How a lane ends if its thread stops serving it.
-internal const interrupted = Failure {
-  code: "interrupted",
-  message: "the thread that ran this stream was stopped",
-}
-
-// How a crossing ends if the hub doesn't have its thread. Its code keeps it from being retried or
-// replaced, and the screen panics when it gets there. A panic in the hub would end the program, and
-// one in a producer would stop a thread that other screens use.
-internal const missing_thread = Failure {
-  code: "interrupted",
-  message: "a stream names a thread that its hub doesn't have",
-}
-
-internal fn panic_at_missing_thread() -> never {
-  panic("a stream names a thread that its hub doesn't have")
-}
 
 // `open_lanes` counts the crossings that are in use. `wakeups` counts the times that one side of a
 // lane has had to wake the other with items, an end or a request.

@@ -9,7 +9,8 @@ import ./attention { Screen }
 import ./board { Listener }
 import ./cargo { Cargo }
 import ./demand { End }
-import ./hub { Lease, interrupted }
+import ./faults { failed_with, interrupted }
+import ./hub { Lease }
 
 // The keys that wake a lane's workers when it has a job, its producer when it has requests or news,
 // and when it's abandoned. Every plain `serve` has a worker there, so `job` can wake many.
@@ -283,7 +284,7 @@ internal fn Lane.interrupt(edit self) -> Listener? {
   if @has_job() { @cargo = none }
   @work = :idle
   if @consumer is none { return none }
-  @end = :failed(Box.of(interrupted))
+  @end = failed_with(interrupted)
   if replace(edit @is_consumer_waiting, false) { @consumer } else { none }
 }
 

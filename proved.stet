@@ -28,7 +28,8 @@ import ./demand {
   Merged, OneOf, Outlet, Progress, Range, Sift, Signal, Source, Status, Stream, Subscription, Rerun,
   Retried, Switched, Timed, WithFallback, Zipped,
 }
-import ./hub { Address, panic_at_missing_thread }
+import ./faults { panic_at_missing_thread }
+import ./hub { Address }
 import ./input { Input }
 import ./lane { Lane }
 import ./operators/crossing { Parcel }

@@ -8,7 +8,8 @@ import ./budget { Budget }
 import ./calls { Call, Caller, Reply }
 import ./cargo { GraphCargo, call_hub }
 import ./demand { BatchSize, Emit, Signal, Status, Stream, default_buffer, unlimited }
-import ./hub { Hub, missing_thread, panic_at_missing_thread }
+import ./faults { panic_at_missing_thread }
+import ./hub { Hub }
 import ./input { Input }
 import ./janitor { Janitor }
 import ./pacer { Pacer }
@@ -219,9 +220,11 @@ inline fn Subscription.count_received(edit self, count: Size) {
 fn Subscription.take_end<S: Stream, T>(edit self) -> Signal<T>? {
   if @is_over or @input.end is none { return none }
   @is_over = true
-  some(:failed(failure)) = @input.end else return :complete
-  if failure.value == missing_thread { panic_at_missing_thread() }
-  :failed(failure.value)
+  some(:failed(fault)) = @input.end else return :complete
+  match fault.value {
+    :failure(failure) => :failed(failure)
+    :missing_thread => panic_at_missing_thread()
+  }
 }
 
 // What proofs/subscribing.stet needs to see.

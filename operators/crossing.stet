@@ -8,7 +8,8 @@ import ../buffers { Backlog, move_all }
 import ../calls { Call, Reply }
 import ../cargo { Cargo, Link, relay }
 import ../demand { BatchSize, Emit, End, Items, Sift, Status, Stream, Thread }
-import ../hub { Address, interrupted, missing_thread }
+import ../faults { failed_with, interrupted }
+import ../hub { Address }
 import ../input { Input }
 import ../pacer { Pacer }
 
@@ -105,9 +106,9 @@ fn Crossed.start(edit self, link: Link<Parcel<S>>) {
   match send(link, :open(@thread, @buffer, none), :job(producer)) {
     :opened(lane, has_stopped) => {
       @stage = :running(lane)
-      if has_stopped { @end = :failed(Box.of(interrupted)) }
+      if has_stopped { @end = failed_with(interrupted) }
     }
-    :no_such_thread => @end = :failed(Box.of(missing_thread))
+    :no_such_thread => @end = :failed(Box.of(:missing_thread))
     else => panic("a lane opens on any thread that the hub has")
   }
 }
@@ -125,7 +126,7 @@ fn Crossed.collect(edit self, link: Link<Parcel<S>>) {
   @collected = Backlog.of(items)
   match take found {
     :more => {}
-    :interrupted => @end = :failed(Box.of(interrupted))
+    :interrupted => @end = failed_with(interrupted)
     :ended(end) => {
       @stage = :closed
       @end = end
@@ -170,7 +171,7 @@ fn Producer.run(edit self, lane: Address, wake: Notify, link: Link<Parcel<S>>) {
 
   // The task was canceled. If the consumer is still there, it mustn't be left waiting.
   if not has_finished {
-    _ = send(link, :deliver(lane, 0, :failed(Box.of(interrupted))), none)
+    _ = send(link, :deliver(lane, 0, failed_with(interrupted)), none)
   }
 }
 

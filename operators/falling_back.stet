@@ -33,11 +33,12 @@ pub WithFallback<S: Stream, Second: Stream + Items of S.Item> is Items, Stream {
       emit(item)
     }, link)
 
-    :ended(:failed(failure)) = status else return status
-    if @current is :right(_) or failure.is_interruption() { return status }
+    :ended(:failed(fault)) = status else return status
+    if @current is :right(_) { return status }
+    failure = fault.recoverable() else return status
 
     @current.cancel(link)
-    @current = :right(@replacement(failure.value))
+    @current = :right(@replacement(failure))
     budget.spend(1)
     if budget.is_spent() { return :ready }
     second = @current.pull(missing, edit budget, emit, link)

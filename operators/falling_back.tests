@@ -2,10 +2,11 @@ import tasks
 import ../demand {
   Fetched, Listed, Outlet, Progress, Source, from_list, from_source, merge_all, range,
 }
+import ../faults { interrupted }
 import ../helpers {
   Flood, Received, RequestLog, Requests, Script, collect, run, scripted, thread_count,
 }
-import ../hub { Hub, interrupted }
+import ../hub { Hub }
 
 with Requests = RequestLog {}
 

@@ -2,6 +2,7 @@
 import ../budget { Budget }
 import ../cargo { Link, NoCargo }
 import ../demand { Emit, Items, Source, Status, Stream }
+import ../faults { failed_with }
 
 // If its source waits, this can only be read by `fill`, and so only directly behind a crossing.
 // There it waits in a task of its own, and everything that it fetched earlier has been delivered by
@@ -57,7 +58,7 @@ inline fn Fetching.fetch(edit self, wanted: Size, edit batch: List<F.Item>) -> S
   status: Status = {
     if @source.fetch(edit outlet) is :complete { :ended(:complete) } else { :ready }
   } catch failure {
-    :ended(:failed(Box.of(failure)))
+    :ended(failed_with(failure))
   }
 
   batch = take outlet.items

@@ -1,10 +1,11 @@
 import tasks
 import ../demand { Failure, Fetched, Range, from_list, from_source, merge_all, range, unlimited }
+import ../faults { interrupted }
 import ../helpers {
   Flood, Received, RequestLog, Requests, Script, Step, broken, collect, numbers, open_boards,
   read_all, run, scripted, thread_count,
 }
-import ../hub { Address, Hub, interrupted }
+import ../hub { Address, Hub }
 
 with Requests = RequestLog {}
 

@@ -3,7 +3,8 @@ import ../alarms { Alarm }
 import ../budget { Budget }
 import ../cargo { Either, Link, call_left }
 import ../demand { Emit, Failure, Items, Status, Stream, max_steps }
-import ../hub { Address, interrupted }
+import ../faults { failed_with, interrupted }
+import ../hub { Address }
 import ../timers { Timing, ask, clear_alarm, read_clock, set_alarm }
 
 // Where each attempt comes from. It's chosen by type, so that neither form pays for the other.
@@ -81,7 +82,7 @@ pub Retrying<S: Stream, A: Attempts<S>> is Items, Stream {
     var missing: Int = wanted
     for _ in 0..max_steps {
       if @stage is :pausing(pause) {
-        if is_hub_stopped(link) { return :ended(:failed(Box.of(interrupted))) }
+        if is_hub_stopped(link) { return :ended(failed_with(interrupted)) }
         if read_clock(link) < pause.alarm.due { return :waiting }
         @release(link)
       }
@@ -107,9 +108,10 @@ pub Retrying<S: Stream, A: Attempts<S>> is Items, Stream {
 
       // If an earlier attempt used up the request, a pull of 0 doesn't show that it has no items.
       if status is :waiting and missing < wanted { return :ready }
-      :ended(:failed(failure)) = status else return status
+      :ended(:failed(fault)) = status else return status
       if @passed_on > 0 and not @attempts.can_resume() { return status }
-      if failure.is_interruption() or not @is_worth_retrying(failure.value) { return status }
+      failure = fault.recoverable() else return status
+      if not @is_worth_retrying(failure) { return status }
       length = @backoff.next_pause() else return status
       @release(link)
       @stage = :pausing(Pause.begin(length, link))

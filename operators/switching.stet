@@ -51,7 +51,7 @@ pub Switched<S: Stream, Inner: Stream> is Items, Stream {
       emit,
       (call, edit cargo) => call_right(link, call, edit cargo),
     ) {
-      :ended(:failed(failure)) => :ended(:failed(failure))
+      :ended(:failed(fault)) => :ended(:failed(fault))
       :ended(:complete) => outer
       :ready => :ready
       :waiting => if outer is :ready { :ready } else { :waiting }

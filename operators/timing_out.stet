@@ -6,6 +6,7 @@ import ../budget { Budget }
 import ../calls { Call, Reply }
 import ../cargo { Cargo, Either, Link, call_left }
 import ../demand { Emit, Failure, Items, Status, Stream, Thread }
+import ../faults { failed_with }
 import ../timers { Timing, ask, look }
 import ./countdown { Countdown, EmptyPull, Work }
 
@@ -64,7 +65,7 @@ pub Timed<S: Stream> is Items, Stream {
       @start_clock(found.work, link)
     }
 
-    if is_asking and has_run_out { :ended(:failed(Box.of(timed_out))) } else { found.status }
+    if is_asking and has_run_out { :ended(failed_with(timed_out)) } else { found.status }
   }
 
   fn cancel(edit self, link: TimedLink<S.Cargo>) {

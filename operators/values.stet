@@ -1,8 +1,9 @@
 // Streams whose items are already at hand.
 import ../budget { Budget }
+import ../buffers { Backlog }
 import ../cargo { Link, NoCargo }
 import ../demand { Emit, End, Failure, Items, Status, Stream }
-import ../buffers { Backlog }
+import ../faults { failed_with }
 
 pub type Range { next: Int, end: Int }
 
@@ -29,7 +30,7 @@ pub Range is Items, Stream {
 pub type Listed<T: Owned> { items: Backlog<T>, end: End }
 
 pub fn Listed.new(take items: List<T>, take failure: Failure?) -> Listed<T> {
-  end: End = if take failure is some(cause) { :failed(Box.of(cause)) } else { :complete }
+  end: End = if take failure is some(cause) { failed_with(cause) } else { :complete }
   Listed { items: Backlog.of(items), end }
 }
 

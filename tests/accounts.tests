@@ -6,11 +6,12 @@ import ../demand {
   Concatenated, Crossed, Fetched, Signal, Items, Outlet, Progress, Range, Source, Stream,
   Subscription, Thread, from_source, range,
 }
+import ../faults { interrupted }
 import ../helpers {
   Received, Script, expect_all_released, thread_count, Step, Timeline, numbers, read_all,
   read_timed, scripted,
 }
-import ../hub { Hub, interrupted }
+import ../hub { Hub }
 
 port Account {
   name() -> Text

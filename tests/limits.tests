@@ -6,8 +6,9 @@ import ../demand {
   Failure, Fetched, Items, Listed, Outlet, Progress, Range, Source, Stream, Subscription, Timed,
   WithFallback, Crossed, from_list, from_source, range, unlimited,
 }
+import ../faults { interrupted }
 import ../helpers { Received, Script, Step, numbers, read_all, read_timed }
-import ../hub { Hub, interrupted }
+import ../hub { Hub }
 
 fn source(take steps: List<Step>, thread: Size = 1) -> Fetched<Script> {
   from_source(Script { steps: Deque.of(steps) }, thread, buffer: 1)

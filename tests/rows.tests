@@ -6,6 +6,7 @@ import ../demand {
   Concatenated, Mapped, Merged, Switched, Zipped, merge_all, Emit, Filtered, Items, Range, Status,
   Stream, range, unlimited, Failure, Rerun, Retried, Timed, WithFallback, retry,
 }
+import ../faults { failed_with }
 import ../helpers { Received, answer_quietly, broken, collect, numbers }
 import ../hub { Hub }
 
@@ -168,7 +169,7 @@ fn Feed.fill(edit self, wanted: Size, edit items: List<Int>) -> Status {
   expect Work.count_pull() and Work.count_items(count)
   items = numbers(@next, @next + count)
   @next += count
-  if @next == @end and @is_broken { return :ended(:failed(Box.of(broken))) }
+  if @next == @end and @is_broken { return :ended(failed_with(broken)) }
   if @next == @end { :ended(:complete) } else if count > 0 { :ready } else { :waiting }
 }
 

@@ -5,11 +5,12 @@ import tasks
 import ../demand {
   Concatenated, Crossed, Failure, Fetched, Range, Stream, Subscription, Thread, range,
 }
+import ../faults { interrupted }
 import ../helpers {
   Footprint, Received, RequestLog, Requests, Script, Step, broken, numbers, read_all, scripted,
   thread_count,
 }
-import ../hub { Hub, interrupted }
+import ../hub { Hub }
 
 // Sends the numbers from 1 to `count`, one every 10 ms.
 fn feed(count: Int, thread: Thread) -> Fetched<Script> {

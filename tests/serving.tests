@@ -6,10 +6,11 @@ import ../demand {
   Crossed, Items, Listed, Merged, Outlet, Progress, Range, Source, Stream, from_list, from_source,
   merge_all, range,
 }
+import ../faults { interrupted }
 import ../helpers {
   Footprint, Received, RequestLog, Requests, expect_all_released, numbers, read_all, thread_count,
 }
-import ../hub { Hub, interrupted }
+import ../hub { Hub }
 
 fn download() -> Crossed<Listed<Int>> { from_list([1, 2, 3]).on_thread(1) }
 

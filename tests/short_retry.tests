@@ -5,11 +5,12 @@ import ../demand {
   Failure, Fetched, Items, Listed, Outlet, Progress, Rerun, Source, Stream, from_list, from_source,
   range, retry, unlimited,
 }
+import ../faults { interrupted }
 import ../helpers {
   Received, RequestLog, Requests, Timeline, broken, collect, expect_all_released, numbers, read_all,
   read_timed, read_until_stopped, run, scripted, thread_count, timeline, while_serving,
 }
-import ../hub { Hub, interrupted }
+import ../hub { Hub }
 
 with Requests = RequestLog {}
 
