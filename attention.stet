@@ -115,7 +115,7 @@ internal fn as_screen<C: Cargo, R: Owned, E>(team: Team, work: fn(Screen) -> R f
     fails E {
   if not C.has_timer() { return work(Screen { team }) }
 
-  (pulse, key) = Hub<C>.open_pulse(Hub<C>.place_board(0), tasks.current_unit())
+  (pulse, key) = Hub<C>.open_pulse(Hub<C>.deal_stripe(0), tasks.current_unit())
   screen = Screen { team, thread: if team is :plain { own_thread<C>() } else { 0 }, pulse }
   result = tasks.cancel_when(() => work(screen), () => beat<C>(pulse, key)) catch failure {
     Hub<C>.close_pulse(pulse)
@@ -134,6 +134,6 @@ fn beat<C: Cargo>(pulse: Int, key: tasks.Notify) {
 // they're in a smaller one.
 fn own_thread<C: Cargo>() -> Thread? {
   unit = tasks.current_unit()
-  threads = List.filled_by(Hub<C>.thread_count(0), thread => thread)
+  threads = List.filled_by(Hub<C>.layout(0).thread_count, thread => thread)
   if threads.filter(thread => Hub<C>.has_unit(thread, unit)) is [only] { only } else { none }
 }

@@ -1,6 +1,6 @@
 // How a merge hears which of its inputs have news, so that it needn't look at the quiet ones.
 import tasks { Notify, UnitId }
-import ./hub { Address }
+import ./layout { Address }
 
 // Whom a lane or a board tells of news: a task, or a merge's board, with the number of an input.
 internal type Listener = task(Notify) | merge(Address, u32)

@@ -5,8 +5,9 @@ import ./attention { Look, Need, Screen }
 import ./board { Listener }
 import ./cargo { Cargo }
 import ./demand { End, Thread }
-import ./hub { Address, Hub, Stats }
+import ./hub { Hub, Stats }
 import ./lane { Collection }
+import ./layout { Address }
 
 // A call from an operator or an end of a lane. Each comes with a cargo, which the hub may exchange.
 //
@@ -114,7 +115,7 @@ internal inline fn answer<C: Cargo>(
       :owed(delivery.owed)
     }
     :open_board(listener) => {
-      stripe = Hub<C>.place_board(0)
+      stripe = Hub<C>.deal_stripe(0)
       :board(Address {
         stripe,
         at: Hub<C>.open_board(stripe, listener else :task(caller.key), caller.unit),
@@ -148,7 +149,7 @@ internal fn tell_all<C: Cargo>(listeners: [Listener]) {
 }
 
 internal fn stats<C: Cargo>() -> Stats {
-  parts = List.filled_by(Hub<C>.stripe_count(0), stripe => Hub<C>.stats(stripe))
+  parts = List.filled_by(Hub<C>.layout(0).stripe_count, stripe => Hub<C>.stats(stripe))
   Stats {
     open_lanes: parts.sum(part => Int(part.open_lanes)),
     wakeups: parts.sum(part => part.wakeups),

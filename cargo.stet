@@ -6,7 +6,7 @@
 import tasks { Notify }
 import ./calls { Call, Reply }
 import ./demand { Stream }
-import ./hub { Address }
+import ./layout { Address }
 
 // How a stream calls the hub.
 internal type Link<C> = nonblocking fn(take Call, edit C?) -> Reply

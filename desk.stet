@@ -4,8 +4,16 @@
 // A run's crossings keep to a few lanes, so that it needs no workers at other screens'.
 // staff.stet says how this record of the calls differs from the hub's others.
 import tasks { Notify, UnitId }
-import ./hub { Address, Bells, Lease }
+import ./demand { Thread }
+import ./layout { Address, Layout }
 import ./staff { Run, Server, Team }
+
+// One use of a lane, from when `unit` reserves it until it's released. Later ones have higher
+// serial numbers.
+internal data Lease { lane: Address, serial: Int, unit: UnitId }
+
+// The keys that wake a server when it has a lane with no worker, and when the hub is stopped.
+internal data Bells { lane_added: Notify, stopped: Notify }
 
 // The lanes that are set aside for a run. `unit` is none until its call on this thread is made.
 type Allotment {
@@ -20,6 +28,8 @@ type Place { lease: Lease? = none, allotted_to: Run? = none }
 // `free` has the free lanes that are in no allotment. The last one to be freed is used first, since
 // it's likeliest to be in a cache. `latest_run` is the last number that a call here was given.
 internal type Desk {
+  layout: Layout,
+  thread: Thread,
   bells: Bells,
   places: List<Place> = [],
   free: List<Size> = [],
@@ -28,8 +38,8 @@ internal type Desk {
   latest_run: Size = 0,
 }
 
-internal fn Desk.new() -> Desk {
-  Desk { bells: Bells { lane_added: Notify.new(), stopped: Notify.new() } }
+internal fn Desk.new(layout: Layout, thread: Thread) -> Desk {
+  Desk { layout, thread, bells: Bells { lane_added: Notify.new(), stopped: Notify.new() } }
 }
 
 internal fn Desk.lane_count(self) -> Size { @places.size }
@@ -56,30 +66,33 @@ internal fn Desk.next_run(edit self, unit: UnitId) -> Run {
 
 // The lanes at which that team's call needs workers, apart from the first `known`. They come a few
 // at a time, so that a slow growth doesn't take a round for each lane.
-internal fn Desk.lanes_for(self, team: Team, known: Size) -> List<Size> {
-  if team is :run(_) { return copy (@allotment(team) else return []).lanes[known..] }
+internal fn Desk.lanes_for(self, team: Team, known: Size) -> List<Address> {
+  if team is :run(_) {
+    allotment = @allotment(team) else return []
+    return allotment.lanes[known..].map(number => @layout.locate(@thread, number))
+  }
+
   if @places.size <= known { return [] }
-  List.filled_by(max(@places.size - known, known / 4), i => known + i)
+  List.filled_by(max(@places.size - known, known / 4), i => @layout.locate(@thread, known + i))
 }
 
-// Takes a free lane for a crossing of that team, or adds one. It then has to be leased. A run has
-// lanes set aside unless its call here has come and gone.
-internal fn Desk.take_lane(edit self, team: Team) -> Size {
-  if team is :run(run) and (run > @latest_run or @allotments.has(run)) {
+// Takes a free lane for a crossing of that team, or adds one. A run has lanes set aside unless its
+// call here has come and gone.
+internal fn Desk.reserve(edit self, unit: UnitId, team: Team) -> Lease {
+  number = if team is :run(run) and (run > @latest_run or @allotments.has(run)) {
     @take_allotted_lane(run)
   } else {
     @take_free_lane()
   }
-}
 
-internal fn Desk.lease(edit self, number: Size, lane: Address, unit: UnitId) -> Lease {
   @last_serial += 1
-  lease = Lease { lane, serial: @last_serial, unit }
+  lease = Lease { lane: @layout.locate(@thread, number), serial: @last_serial, unit }
   @places[number].lease = lease
   lease
 }
 
-internal fn Desk.release(edit self, number: Size) {
+internal fn Desk.release(edit self, lane: Address) {
+  number = @layout.number_of(lane)
   if @places[number].lease.take() is none { panic("a lane is released only once") }
   run = @places[number].allotted_to else return @free.push(number)
   edit allotment = @allotments.get(run) else panic("a run that's dismissed has no lanes")

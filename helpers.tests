@@ -9,7 +9,8 @@ import ./demand {
   BatchSize, Failure, Fetched, GraphCargo, Items, Outlet, Progress, Signal, Source, Stream,
   Subscription, Thread, from_source, unlimited,
 }
-import ./hub { Address, Hub }
+import ./hub { Census, Hub }
+import ./layout { Address }
 import ./staff { Team }
 
 pub const broken = Failure { code: "broken" }
@@ -69,14 +70,16 @@ pub fn run<S: Copy + Stream, R: Copy + Owned, E: Copy>(
   }
 }
 
-// How many merges of that type of stream have a board in the hub.
-pub fn open_boards<S: Stream>(_stream: S) -> Int {
-  List
-    .filled_by(
-      Hub<GraphCargo<S>>.stripe_count(0),
-      stripe => Hub<GraphCargo<S>>.open_board_count(stripe),
-    )
-    .sum()
+// What each stripe holds, in the hub of that type of stream.
+fn census<S: Stream>(_stream: S) -> List<Census> {
+  List.filled_by(Hub<GraphCargo<S>>.layout(0).stripe_count, at => Hub<GraphCargo<S>>.census(at))
+}
+
+// How many merges and pauses have a board.
+pub fn open_boards<S: Stream>(stream: S) -> Int { census(stream).sum(part => part.open_boards) }
+
+pub fn open_pulses<S: Stream>(stream: S) -> Int {
+  census(stream).sum(part => Int(part.open_pulses))
 }
 
 // Runs a stream, and expects it to leave no lane or board open.
@@ -243,7 +246,7 @@ pub fn expect_all_released<S: Stream>(stream: S) {
   // The boards come first, since `stats` would clean up if no janitor had.
   expect open_boards(stream) == 0 and stream.stats().open_lanes == 0
   for thread in 0..thread_count {
-    count = Hub<GraphCargo<S>>.lane_count(thread)
+    count = Hub<GraphCargo<S>>.census(thread).lanes
 
     // A run that's still going has its own lanes set aside.
     var lanes = List<Address>()
@@ -255,7 +258,7 @@ pub fn expect_all_released<S: Stream>(stream: S) {
     }
 
     while lanes.size <= count { lanes.push(reserve<GraphCargo<S>>(thread)) }
-    expect Set.of(lanes).size == count + 1 and Hub<GraphCargo<S>>.lane_count(thread) == count + 1
+    expect Set.of(lanes).size == count + 1 and Hub<GraphCargo<S>>.census(thread).lanes == count + 1
     for lane in lanes { Hub<GraphCargo<S>>.release(thread, lane) }
   }
 }

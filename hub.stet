@@ -9,9 +9,10 @@ import tasks { EndWake, Notify, UnitId }
 import ./attention { Screen }
 import ./board { Board, Listener }
 import ./cargo { Cargo }
-import ./demand { End, Thread }
-import ./desk { Desk }
-import ./lane { Closing, Collection, Delivery, Keys, Lane }
+import ./demand { End }
+import ./desk { Bells, Desk, Lease }
+import ./lane { Closing, Collection, Delivery, Job, Keys, Lane }
+import ./layout { Address, Layout }
 import ./pulse { Pulse }
 import ./roster { Roster }
 import ./staff { Run, Server, Staff, Team }
@@ -20,23 +21,13 @@ import ./staff { Run, Server, Staff, Team }
 // lane has had to wake the other with items, an end or a request.
 pub data Stats { open_lanes: Size, wakeups: Int }
 
-// Where a lane or a board is kept.
-internal data Address { stripe: u32, at: u32 }
-
-// One use of a lane, from when `unit` reserves it until it's released. Later ones have higher
-// serial numbers.
-internal data Lease { lane: Address, serial: Int, unit: UnitId }
-
-// The lanes that a job opens are for the same screen.
-internal data Job<C: Cargo> { cargo: C, screen: Screen }
-
-// The keys that wake a server when it has a lane with no worker, and when the hub is stopped.
-internal data Bells { lane_added: Notify, stopped: Notify }
+// What a stripe holds, for tests that look for leaks. `lanes` counts those that the desk has ever
+// handed out, if this stripe has one.
+internal data Census { lanes: Size, open_boards: Int, open_pulses: Size }
 
 // Each operation's first argument picks a stripe. A thread's number picks the one with its desk.
 pub port Hub<C: Cargo> {
-  internal stripe_count(stripe: Int) -> Size
-  internal thread_count(stripe: Int) -> Size
+  internal layout(stripe: Int) -> Layout
   internal stats(stripe: Int) -> Stats
   internal wake(stripe: Int, key: Notify)
 
@@ -71,7 +62,6 @@ pub port Hub<C: Cargo> {
   // These call the methods of the thread's Desk. `reserve` returns none if there's no such thread.
   internal reserve(thread: Int, unit: UnitId, team: Team) -> Lease?
   internal release(thread: Int, lane: Address)
-  internal lane_count(thread: Int) -> Size
   internal leases(thread: Int) -> List<Lease>
   internal lanes_for(thread: Int, team: Team, known: Size) -> List<Address>
   internal dismiss(thread: Int, run: Run)
@@ -102,7 +92,6 @@ pub port Hub<C: Cargo> {
   internal post(stripe: Int, at: u32, input: u32) -> Listener?
   internal read_board(stripe: Int, at: u32) -> List<u32>
   internal close_board(stripe: Int, at: u32)
-  internal open_board_count(stripe: Int) -> Int
 
   // Does what a stopped unit had left to do with the lane, and returns whether that leaves it to be
   // released. If this closes it, its producer cancels whatever is above it. If the unit was its
@@ -116,17 +105,18 @@ pub port Hub<C: Cargo> {
   internal beat(pulse: Int, now: MonotonicTime) -> Duration
   internal close_pulse(pulse: Int)
   internal close_pulses_of(stripe: Int, unit: UnitId)
-  internal open_pulse_count(stripe: Int) -> Size
 
   // Picks a stripe for a new board or pulse. Those are dealt out from the last, and lanes from the
   // first.
-  internal place_board(stripe: Int) -> u32
+  internal deal_stripe(stripe: Int) -> u32
+
+  // Only tests call this.
+  internal census(stripe: Int) -> Census
 }
 
 // Whatever changes often is boxed, so that it doesn't share a cache line with the next stripe.
 pub locked type Stripe<C: Cargo> {
-  thread_count: Size,
-  stripe_count: Size,
+  layout: Layout,
   maker: UnitId,
   desk: Box<Desk>?,
   roster: Box<Roster>?,
@@ -135,7 +125,7 @@ pub locked type Stripe<C: Cargo> {
   staff: Staff = Staff.new(),
   boards: List<Board> = [],
   free_boards: List<u32> = [],
-  last_board_stripe: Size = 0,
+  last_dealt: Size = 0,
   pulses: Map<Int, Pulse> = Map(),
   pulses_opened: Int = 0,
 }
@@ -156,23 +146,17 @@ pub locked type Stripe<C: Cargo> {
 
 pub type Lanes<C: Cargo> = List<Stripe<C>>
 
-// More stripes than this would share locks.
-const max_locks = 128
-
 internal fn new<C: Cargo>(thread_count: Size) -> Lanes<C> {
-  owners = max(thread_count, 1)
-  stripe_count = owners * max(max_locks / owners, 1)
-  List.filled_by(stripe_count, stripe => {
-    desk: Box<Desk>? = if stripe < thread_count { Box.of(Desk.new()) } else { none }
+  layout = Layout.new(thread_count)
+  List.filled_by(layout.stripe_count, stripe => {
+    desk: Box<Desk>? = if stripe < thread_count { Box.of(Desk.new(layout, stripe)) } else { none }
     roster: Box<Roster>? = if stripe == 0 { Box.of(Roster.new()) } else { none }
-    Stripe { thread_count, stripe_count, maker: tasks.current_unit(), desk, roster }
+    Stripe { layout, maker: tasks.current_unit(), desk, roster }
   })
 }
 
 pub Stripe<C: Cargo> is Hub<C> {
-  fn stripe_count(self, _stripe: Int) -> Size { @stripe_count }
-
-  fn thread_count(self, _stripe: Int) -> Size { @thread_count }
+  fn layout(self, _stripe: Int) -> Layout { @layout }
 
   fn wake(self, _stripe: Int, key: Notify) uses tasks { key.wake_all() }
 
@@ -264,26 +248,19 @@ pub Stripe<C: Cargo> is Hub<C> {
   }
 
   fn reserve(edit self, thread: Int, unit: UnitId, team: Team) -> Lease? uses tasks {
-    claim (result is none) == (thread >= @thread_count)
+    claim (result is none) == (thread >= @layout.thread_count)
 
     // A key wraps around, so a thread that the hub doesn't have could reach another's desk.
-    if thread >= @thread_count { return none }
-    number = desk_of(edit @desk).take_lane(team)
-    lane = @locate(thread, number)
-    desk_of(edit @desk).lease(number, lane, unit)
+    if thread >= @layout.thread_count { return none }
+    desk_of(edit @desk).reserve(unit, team)
   }
 
-  fn release(edit self, _thread: Int, lane: Address) {
-    number = @number_of(lane)
-    desk_of(edit @desk).release(number)
-  }
-
-  fn lane_count(self, _thread: Int) -> Size { desk_of(@desk).lane_count() }
+  fn release(edit self, _thread: Int, lane: Address) { desk_of(edit @desk).release(lane) }
 
   fn leases(self, _thread: Int) -> List<Lease> { desk_of(@desk).leases() }
 
-  fn lanes_for(self, thread: Int, team: Team, known: Size) -> List<Address> {
-    desk_of(@desk).lanes_for(team, known).map(number => @locate(thread, number))
+  fn lanes_for(self, _thread: Int, team: Team, known: Size) -> List<Address> {
+    desk_of(@desk).lanes_for(team, known)
   }
 
   fn dismiss(edit self, _thread: Int, run: Run) { desk_of(edit @desk).dismiss(run) }
@@ -381,8 +358,6 @@ pub Stripe<C: Cargo> is Hub<C> {
 
   fn close_board(edit self, _stripe: Int, at: u32) { @free_board(at) }
 
-  fn open_board_count(self, _stripe: Int) -> Int { @boards.size - @free_boards.size }
-
   fn evict(edit self, _stripe: Int, lease: Lease, unit: UnitId) -> Bool uses tasks {
     spec at = lease.lane.at
 
@@ -428,7 +403,7 @@ pub Stripe<C: Cargo> is Hub<C> {
 
   fn open_pulse(edit self, stripe: Int, unit: UnitId) -> (Int, Notify) uses tasks {
     @pulses_opened += 1
-    number = @pulses_opened * @stripe_count + stripe
+    number = @pulses_opened * @layout.stripe_count + stripe
     (number, @pulses.get_or_insert(number, Pulse.new(unit)).key)
   }
 
@@ -447,11 +422,17 @@ pub Stripe<C: Cargo> is Hub<C> {
     @pulses.retain((_, pulse) => pulse.holder != unit)
   }
 
-  fn open_pulse_count(self, _stripe: Int) -> Size { @pulses.size }
+  fn deal_stripe(edit self, _stripe: Int) -> u32 {
+    @last_dealt = (@last_dealt - 1).floor_mod(@layout.stripe_count)
+    u32(@last_dealt)
+  }
 
-  fn place_board(edit self, _stripe: Int) -> u32 {
-    @last_board_stripe = (@last_board_stripe - 1).floor_mod(@stripe_count)
-    u32(@last_board_stripe)
+  fn census(self, _stripe: Int) -> Census {
+    Census {
+      lanes: @desk?.lane_count() else 0,
+      open_boards: @boards.size - @free_boards.size,
+      open_pulses: @pulses.size,
+    }
   }
 }
 
@@ -493,16 +474,6 @@ fn desk_of(desk: Box<Desk>?) -> edit Desk {
 
 fn roster_of(roster: Box<Roster>?) -> edit Roster {
   (roster else panic("the roster is in the first stripe")).value
-}
-
-// Each thread has its own stripes. Its lanes begin at the second, to leave its desk's lock free.
-fn Stripe.locate(self, thread: Thread, number: Size) -> Address {
-  place = (number + 1) * @thread_count + thread
-  Address { stripe: u32(place % @stripe_count), at: u32(place / @stripe_count) }
-}
-
-fn Stripe.number_of(self, lane: Address) -> Size {
-  (Int(lane.at) * @stripe_count + Int(lane.stripe)) / @thread_count - 1
 }
 
 // A lane is made by its worker or by its first consumer, whichever comes first.

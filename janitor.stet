@@ -39,7 +39,7 @@ fn watch<C: Cargo>(alarm: tasks.Notify) {
 // Cleans up after each stopped unit that nobody else is seeing to. Every step is safe to repeat.
 internal fn Janitor.sweep() {
   for unit in Hub<C>.adopt_stopped(0) {
-    for thread in 0..Hub<C>.thread_count(0) {
+    for thread in 0..Hub<C>.layout(0).thread_count {
       for server in Hub<C>.servers(thread) {
         if server.unit == unit { serving.leave<C>(thread, server) }
       }
@@ -49,7 +49,7 @@ internal fn Janitor.sweep() {
       }
     }
 
-    for stripe in 0..Hub<C>.stripe_count(0) {
+    for stripe in 0..Hub<C>.layout(0).stripe_count {
       Hub<C>.close_boards_of(stripe, unit)
       Hub<C>.close_pulses_of(stripe, unit)
     }
@@ -57,7 +57,7 @@ internal fn Janitor.sweep() {
     if Hub<C>.end_subscribers_of(0, unit) { serving.stop<C>() }
 
     // The unit may have been stopped while it was passing news down, so everyone looks again.
-    for stripe in 0..Hub<C>.stripe_count(0) { calls.tell_all<C>(Hub<C>.listeners(stripe)) }
+    for stripe in 0..Hub<C>.layout(0).stripe_count { calls.tell_all<C>(Hub<C>.listeners(stripe)) }
     Hub<C>.forget(0, unit)
   }
 }

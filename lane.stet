@@ -9,8 +9,11 @@ import ./attention { Screen }
 import ./board { Listener }
 import ./cargo { Cargo }
 import ./demand { End }
+import ./desk { Lease }
 import ./faults { failed_with, interrupted }
-import ./hub { Lease }
+
+// The lanes that a job opens are for the same screen.
+internal data Job<C: Cargo> { cargo: C, screen: Screen }
 
 // The keys that wake a lane's workers when it has a job, its producer when it has requests or news,
 // and when it's abandoned. Every plain `serve` has a worker there, so `job` can wake many.

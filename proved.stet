@@ -29,8 +29,8 @@ import ./demand {
   Retried, Switched, Timed, WithFallback, Zipped,
 }
 import ./faults { panic_at_missing_thread }
-import ./hub { Address }
 import ./input { Input }
 import ./lane { Lane }
+import ./layout { Address }
 import ./operators/crossing { Parcel }
 import ./timers { Timing }

@@ -11,13 +11,13 @@ import ./staff { Run, Server }
 // A janitor looks for a stopped `serve` in the Staff of its thread's first stripe. So that one is
 // the first to be joined, and the last to be left.
 internal fn join<C: Cargo>(thread: Thread, server: Server) {
-  for stripe in stripes_of<C>(thread) { Hub<C>.add_server(stripe, server) }
+  for stripe in Hub<C>.layout(0).stripes_of(thread) { Hub<C>.add_server(stripe, server) }
 }
 
 // Takes the server out of every Staff. Each job that's waiting for it is then offered to the
 // others, or fails if none may run it. A janitor can repeat this, if the call was stopped halfway.
 internal fn leave<C: Cargo>(thread: Thread, server: Server) {
-  for stripe in stripes_of<C>(thread).reversed() {
+  for stripe in Hub<C>.layout(0).stripes_of(thread).reversed() {
     tell_all<C>(Hub<C>.remove_server(stripe, server))
   }
 
@@ -31,11 +31,6 @@ internal fn leave<C: Cargo>(thread: Thread, server: Server) {
   Hub<C>.dismiss(thread, run)
 }
 
-fn stripes_of<C: Cargo>(thread: Thread) -> List<Int> {
-  threads = Hub<C>.thread_count(0)
-  List.filled_by(Hub<C>.stripe_count(0) / threads, round => round * threads + thread)
-}
-
 // Stops the hub if this was the last `run` that had its subscriber going.
 internal fn end_subscriber<C: Cargo>(run: Run) {
   // A `run` that was started along with this one may not have had a turn yet.
@@ -47,6 +42,6 @@ internal fn end_subscriber<C: Cargo>(run: Run) {
 // open before that is among those that are told.
 internal fn stop<C: Cargo>() {
   var listeners = List<Listener>()
-  for stripe in 0..Hub<C>.stripe_count(0) { listeners.append(Hub<C>.stop(stripe)) }
+  for stripe in 0..Hub<C>.layout(0).stripe_count { listeners.append(Hub<C>.stop(stripe)) }
   tell_all<C>(listeners)
 }

@@ -4,7 +4,7 @@ import ./alarms { Alarm }
 import ./attention { Look, Need }
 import ./calls { Call, Reply }
 import ./cargo { Cargo, Link }
-import ./hub { Address }
+import ./layout { Address }
 
 // The cargo of an operator that has a timer, beside that of its input. It's never sent.
 pub type Timing {}

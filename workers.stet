@@ -7,9 +7,10 @@ import ./attention { ProducerAttention }
 import ./calls { Caller }
 import ./cargo { Cargo }
 import ./demand { Thread }
-import ./hub { Address, Hub, Job }
+import ./hub { Hub }
 import ./janitor { Janitor }
-import ./lane { Keys }
+import ./lane { Job, Keys }
+import ./layout { Address }
 import ./reader { Reader }
 import ./serving
 import ./staff { Run, Server, Team }
@@ -30,7 +31,10 @@ internal fn run<C: Cargo>(thread: Thread, beside: fn(Run)) {
 }
 
 fn sign_in<C: Cargo>(thread: Thread) -> Janitor<C> {
-  if thread >= Hub<C>.thread_count(0) { panic("a call serves a thread that its hub doesn't have") }
+  if thread >= Hub<C>.layout(0).thread_count {
+    panic("a call serves a thread that its hub doesn't have")
+  }
+
   Janitor<C>.sign_in()
 }
 

@@ -9,8 +9,8 @@ import ../calls { Call, Reply }
 import ../cargo { Cargo, Link, relay }
 import ../demand { BatchSize, Emit, End, Items, Sift, Status, Stream, Thread }
 import ../faults { failed_with, interrupted }
-import ../hub { Address }
 import ../input { Input }
+import ../layout { Address }
 import ../pacer { Pacer }
 
 // A stream, on its way to the thread that will run it.

@@ -150,7 +150,7 @@ test "the lanes of canceled streams are used again" {
         _ = tasks.sleep(1s)
       }
 
-      expect Hub<GraphCargo<Crossed<Range>>>.lane_count(1) == 1
+      expect Hub<GraphCargo<Crossed<Range>>>.census(1).lanes == 1
     })
   }
 }

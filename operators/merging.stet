@@ -7,8 +7,8 @@ import ../budget { Budget }
 import ../calls { Call }
 import ../cargo { Link }
 import ../demand { BatchSize, Emit, Items, Status, Stream }
-import ../hub { Address }
 import ../index_set { IndexSet }
+import ../layout { Address }
 
 // A merge that's never idle still reads its board this often, so that posts can't pile up there.
 const max_rounds_unread = 1024

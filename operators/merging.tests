@@ -5,7 +5,8 @@ import ../helpers {
   Flood, Received, RequestLog, Requests, Script, Step, broken, collect, numbers, open_boards,
   read_all, run, scripted, thread_count,
 }
-import ../hub { Address, Hub }
+import ../hub { Hub }
+import ../layout { Address }
 
 with Requests = RequestLog {}
 

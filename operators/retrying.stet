@@ -4,7 +4,7 @@ import ../budget { Budget }
 import ../cargo { Either, Link, call_left }
 import ../demand { Emit, Failure, Items, Status, Stream, max_steps }
 import ../faults { failed_with, interrupted }
-import ../hub { Address }
+import ../layout { Address }
 import ../timers { Timing, ask, clear_alarm, read_clock, set_alarm }
 
 // Where each attempt comes from. It's chosen by type, so that neither form pays for the other.

@@ -2,11 +2,12 @@
 import sim
 import tasks
 import ../demand {
-  Concatenated, GraphCargo, Listed, Crossed, OneOf, Fetched, Items, Outlet, Progress, Signal,
-  Source, Stream, Subscription, Thread, Timed, from_list, from_source, range, unlimited,
+  Concatenated, Listed, Crossed, OneOf, Fetched, Items, Outlet, Progress, Signal, Source, Stream,
+  Subscription, Thread, Timed, from_list, from_source, range, unlimited,
 }
 import ../helpers {
-  Script, Step, scripted, Timeline, expect_all_released, numbers, run, serve_while, thread_count,
+  Script, Step, scripted, Timeline, expect_all_released, numbers, open_pulses, run, serve_while,
+  thread_count,
 }
 import ../hub { Hub }
 
@@ -49,11 +50,6 @@ fn act<S: Stream of Copy>(
   }
 
   timeline
-}
-
-fn open_pulses<S: Stream>(_stream: S) -> Int {
-  stripes = Hub<GraphCargo<S>>.stripe_count(0)
-  List.filled_by(stripes, stripe => Int(Hub<GraphCargo<S>>.open_pulse_count(stripe))).sum()
 }
 
 fn show<S: Copy + Stream of Copy>(
