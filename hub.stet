@@ -7,13 +7,13 @@ pub module
 
 import tasks { EndWake, Notify, UnitId }
 import ./attention { Screen }
-import ./board { Board, Listener }
+import ./board { BoardTable, Listener }
 import ./cargo { Cargo }
 import ./demand { End }
 import ./desk { Bells, Desk, Lease }
 import ./lane { Closing, Collection, Delivery, Job, Keys, Lane }
 import ./layout { Address, Layout }
-import ./pulse { Pulse }
+import ./pulse { PulseTable }
 import ./roster { Roster }
 import ./staff { Run, Server, Staff, Team }
 
@@ -97,14 +97,15 @@ pub port Hub<C: Cargo> {
   // released. If this closes it, its producer cancels whatever is above it. If the unit was its
   // producer, it fails, and the caller has to tell its consumer.
   internal evict(stripe: Int, lease: Lease, unit: UnitId) -> Bool
-  internal close_boards_of(stripe: Int, unit: UnitId)
 
-  // A pulse's number picks its stripe. A producer may still read one that has been closed.
+  // Closes the boards and pulses that a stopped unit held.
+  internal close_all_of(stripe: Int, unit: UnitId)
+
+  // A pulse's number picks its stripe.
   internal open_pulse(stripe: Int, unit: UnitId) -> (Int, Notify)
   internal read_pulse(pulse: Int, now: MonotonicTime, limit: Duration) -> Duration
   internal beat(pulse: Int, now: MonotonicTime) -> Duration
   internal close_pulse(pulse: Int)
-  internal close_pulses_of(stripe: Int, unit: UnitId)
 
   // Picks a stripe for a new board or pulse. Those are dealt out from the last, and lanes from the
   // first.
@@ -123,21 +124,13 @@ pub locked type Stripe<C: Cargo> {
   lanes: List<Box<Lane<C>>> = [],
   has_stopped: Bool = false,
   staff: Staff = Staff.new(),
-  boards: List<Board> = [],
-  free_boards: List<u32> = [],
+  boards: BoardTable = BoardTable.new(),
   last_dealt: Size = 0,
-  pulses: Map<Int, Pulse> = Map(),
-  pulses_opened: Int = 0,
+  pulses: PulseTable = PulseTable.new(),
 }
   // No job waits for a thread that has stopped serving.
   claim if @staff.is_deserted() {
     every lane in @lanes { not lane.has_job() }
-  }
-
-  // No two merges are given the same board.
-  claim every at in @free_boards { at < @boards.size and not @boards[at].is_open() }
-  claim every i in 0..@free_boards.size {
-    every j in 0..i { @free_boards[i] != @free_boards[j] }
   }
 
   claim every method {
@@ -173,7 +166,7 @@ pub Stripe<C: Cargo> is Hub<C> {
       if lane.consumer is some(consumer) { result.has(consumer) }
     }
 
-    claim every board in @boards {
+    claim every board in @boards.boards {
       if board.listener is some(listener) { result.has(listener) }
     }
 
@@ -336,27 +329,12 @@ pub Stripe<C: Cargo> is Hub<C> {
   fn is_abandoned(self, _stripe: Int, at: u32) -> Bool { @lanes[at].is_abandoned() }
 
   fn open_board(edit self, _stripe: Int, listener: Listener, unit: UnitId) -> u32 {
-    claim result >= (old @boards).size or not (old @boards)[result].is_open()
-    claim identical(@boards[result], Board.new(listener, unit))
-    claim every at in 0..(old @boards).size {
-      at == result or identical(@boards[at], (old @boards)[at])
-    }
-
-    board = Board.new(listener, unit)
-    if @free_boards.pop() is some(at) {
-      @boards[at] = board
-      return at
-    }
-
-    @boards.push(board)
-    u32(@boards.size - 1)
+    @boards.open(listener, unit)
   }
 
-  fn post(edit self, _stripe: Int, at: u32, input: u32) -> Listener? { @boards[at].post(input) }
-
-  fn read_board(edit self, _stripe: Int, at: u32) -> List<u32> { @boards[at].read() }
-
-  fn close_board(edit self, _stripe: Int, at: u32) { @free_board(at) }
+  fn post(edit self, _stripe: Int, at: u32, input: u32) -> Listener? { @boards.post(at, input) }
+  fn read_board(edit self, _stripe: Int, at: u32) -> List<u32> { @boards.read(at) }
+  fn close_board(edit self, _stripe: Int, at: u32) { @boards.close(at) }
 
   fn evict(edit self, _stripe: Int, lease: Lease, unit: UnitId) -> Bool uses tasks {
     spec at = lease.lane.at
@@ -386,41 +364,21 @@ pub Stripe<C: Cargo> is Hub<C> {
     lane.is_free() and lane.tenancy.holder == unit
   }
 
-  fn close_boards_of(edit self, _stripe: Int, unit: UnitId) {
-    claim @boards.size == (old @boards).size
-    claim every at in 0..@boards.size {
-      if (old @boards)[at].is_held_by(unit) {
-        not @boards[at].is_open()
-      } else {
-        identical(@boards[at], (old @boards)[at])
-      }
-    }
-
-    for at in 0..@boards.size {
-      if @boards[at].is_held_by(unit) { @free_board(u32(at)) }
-    }
+  fn close_all_of(edit self, _stripe: Int, unit: UnitId) {
+    @boards.close_all_of(unit)
+    @pulses.close_all_of(unit)
   }
 
   fn open_pulse(edit self, stripe: Int, unit: UnitId) -> (Int, Notify) uses tasks {
-    @pulses_opened += 1
-    number = @pulses_opened * @layout.stripe_count + stripe
-    (number, @pulses.get_or_insert(number, Pulse.new(unit)).key)
+    @pulses.open(@layout, stripe, unit)
   }
 
   fn read_pulse(edit self, pulse: Int, now: MonotonicTime, limit: Duration) -> Duration uses tasks {
-    if edit @pulses.get(pulse) is some(open) { open.read(now, limit) } else { 0s }
+    @pulses.read(pulse, now, limit)
   }
 
-  fn beat(edit self, pulse: Int, now: MonotonicTime) -> Duration {
-    edit open = @pulses.get(pulse) else panic("a pulse is closed after its last beat")
-    open.beat(now)
-  }
-
-  fn close_pulse(edit self, pulse: Int) { @pulses.swap_remove(pulse) }
-
-  fn close_pulses_of(edit self, _stripe: Int, unit: UnitId) {
-    @pulses.retain((_, pulse) => pulse.holder != unit)
-  }
+  fn beat(edit self, pulse: Int, now: MonotonicTime) -> Duration { @pulses.beat(pulse, now) }
+  fn close_pulse(edit self, pulse: Int) { @pulses.close(pulse) }
 
   fn deal_stripe(edit self, _stripe: Int) -> u32 {
     @last_dealt = (@last_dealt - 1).floor_mod(@layout.stripe_count)
@@ -430,8 +388,8 @@ pub Stripe<C: Cargo> is Hub<C> {
   fn census(self, _stripe: Int) -> Census {
     Census {
       lanes: @desk?.lane_count() else 0,
-      open_boards: @boards.size - @free_boards.size,
-      open_pulses: @pulses.size,
+      open_boards: @boards.open_count(),
+      open_pulses: @pulses.open_count(),
     }
   }
 }
@@ -459,13 +417,7 @@ fn close_lane<C: Cargo>(edit lane: Lane<C>, edit leftovers: C?) -> Closing {
 }
 
 fn Stripe.all_listeners(self) -> List<Listener> {
-  @lanes.filter_map(lane => lane.consumer) + @boards.filter_map(board => board.listener)
-}
-
-fn Stripe.free_board(edit self, at: u32) {
-  if not @boards[at].is_open() { panic("a board is closed only once") }
-  @boards[at] = Board.closed()
-  @free_boards.push(at)
+  @lanes.filter_map(lane => lane.consumer) + @boards.listeners()
 }
 
 fn desk_of(desk: Box<Desk>?) -> edit Desk {

@@ -49,11 +49,7 @@ internal fn Janitor.sweep() {
       }
     }
 
-    for stripe in 0..Hub<C>.layout(0).stripe_count {
-      Hub<C>.close_boards_of(stripe, unit)
-      Hub<C>.close_pulses_of(stripe, unit)
-    }
-
+    for stripe in 0..Hub<C>.layout(0).stripe_count { Hub<C>.close_all_of(stripe, unit) }
     if Hub<C>.end_subscribers_of(0, unit) { serving.stop<C>() }
 
     // The unit may have been stopped while it was passing news down, so everyone looks again.
