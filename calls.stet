@@ -5,7 +5,7 @@ import ./attention { Look, Need, Screen }
 import ./board { Listener }
 import ./cargo { Cargo }
 import ./demand { End, Thread }
-import ./hub { Hub, Stats }
+import ./hub { Hub }
 import ./lane { Collection }
 import ./layout { Address }
 
@@ -146,12 +146,4 @@ internal fn tell<C: Cargo>(first: Listener, wake: fn(Notify)) {
 
 internal fn tell_all<C: Cargo>(listeners: [Listener]) {
   for listener in listeners { tell<C>(listener, key => Hub<C>.wake(0, key)) }
-}
-
-internal fn stats<C: Cargo>() -> Stats {
-  parts = List.filled_by(Hub<C>.layout(0).stripe_count, stripe => Hub<C>.stats(stripe))
-  Stats {
-    open_lanes: parts.sum(part => Int(part.open_lanes)),
-    wakeups: parts.sum(part => part.wakeups),
-  }
 }

@@ -4,7 +4,6 @@ pub module
 
 import tasks
 import ./budget { Budget }
-import ./calls
 import ./cargo { Cargo, Link }
 import ./faults { Fault }
 import ./hub { Hub, Lanes, Stats }
@@ -348,7 +347,7 @@ pub fn Stream.subscribe<R: Owned, E>(
 // Reports on the hub that serves this type of stream.
 pub fn Stream.stats(self) -> Stats uses Hub {
   Janitor<GraphCargo<Self>>.sweep()
-  calls.stats<GraphCargo<Self>>()
+  hub.total_stats<GraphCargo<Self>>()
 }
 
 // These appear in the type of a hub. An app doesn't need to name them.

@@ -52,12 +52,12 @@ test "a consumer is woken once, and only after it has found nothing" {
   _ = call(:collect(0, lane))
 
   // It had nothing when it opened the lane.
-  expect calls.stats<Batch>().wakeups == 1
+  expect total_stats<Batch>().wakeups == 1
 
   _ = call(:collect(0, lane))
   _ = call(:deliver(lane, 1, none), [3])
   _ = call(:deliver(lane, 1, none), [4])
-  expect calls.stats<Batch>().wakeups == 2
+  expect total_stats<Batch>().wakeups == 2
 }
 
 test "a producer is woken once, and only after it has run out of requests" {
@@ -66,11 +66,11 @@ test "a producer is woken once, and only after it has run out of requests" {
   expect call(:deliver(lane, 2, none), [1, 2]).0 == :owed(0)
 
   // This one is the consumer's.
-  expect calls.stats<Batch>().wakeups == 1
+  expect total_stats<Batch>().wakeups == 1
 
   _ = call(:request(lane, 1))
   _ = call(:request(lane, 1))
-  expect calls.stats<Batch>().wakeups == 2
+  expect total_stats<Batch>().wakeups == 2
 }
 
 test "a closed lane hands back its items, and takes no more" {
@@ -78,7 +78,7 @@ test "a closed lane hands back its items, and takes no more" {
   _ = call(:deliver(lane, 1, none), [1])
   expect call(:close(0, lane)) == (:done, [1])
   expect call(:deliver(lane, 1, none), [2]) == (:closed, [2])
-  expect not Hub<Batch>.is_abandoned(lane.stripe, lane.at) and calls.stats<Batch>().open_lanes == 0
+  expect not Hub<Batch>.is_abandoned(lane.stripe, lane.at) and total_stats<Batch>().open_lanes == 0
 }
 
 test "each job is claimed once, apart from those that were withdrawn" {
