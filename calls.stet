@@ -1,15 +1,21 @@
-// What streams ask of the hub. Each call makes its changes under one lock at a time.
+// What a stream can ask through its link, and how the hub carries out its share of that.
 import tasks { Notify, UnitId }
 import ./alarms { Alarm }
 import ./attention { Look, Need, Screen }
 import ./board { Listener }
-import ./cargo { Cargo }
+import ./cargo { Cargo, Link }
 import ./demand { End, Thread }
 import ./hub { Hub }
 import ./lane { Collection }
 import ./layout { Address }
 
-// A call from an operator or an end of a lane. Each comes with a cargo, which the hub may exchange.
+// A call is for the hub, or for the task that's reading the stream, which is in reader.stet. Both
+// kinds take the one link, so that an operator has only one closure to pass on.
+//
+// A lane, a board or an alarm that's given no listener reports to that task.
+internal type Call = hub(HubCall) | reader(ReaderCall)
+
+// Each of these makes its changes under one lock at a time, and may exchange the call's cargo.
 //
 // - `open`: the cargo is a job for that thread, which may deliver that many items.
 // - `request`: the producer may deliver that many more items.
@@ -17,15 +23,9 @@ import ./layout { Address }
 //   any.
 // - `close`: the cargo is set to whatever the lane held.
 // - `deliver`: the cargo holds that many items, and comes back with only spent ones.
-// - `set_alarm`: the stream has news at that time, unless it clears the alarm first.
-// - `look`: a timeout with that need and that limit reads the clock.
-// - `may_hold_screen`: the reply says whether the screen may be on that thread.
-// - `ring_alarms`, `time_to_alarm`: a producer makes these before it pulls, and before it waits.
 // - `look_for_stop`: the reply is `stopped` if the hub is. If it's stopped later, whoever listens
 //   to an open board is told.
-//
-// A lane, a board or an alarm that's given no listener reports to the calling task.
-internal type Call =
+internal type HubCall =
   | open(Thread, Size, Listener?)
   | request(Address, Size)
   | collect(Thread, Address)
@@ -34,6 +34,15 @@ internal type Call =
   | open_board(Listener?)
   | read_board(Address)
   | close_board(Address)
+  | look_for_stop
+
+// These are about the reader's own time and screen, and have no cargo.
+//
+// - `look`: a timeout with that need and that limit reads the clock.
+// - `may_hold_screen`: the reply says whether the screen may be on that thread.
+// - `set_alarm`: the stream has news at that time, unless it clears the alarm first.
+// - `ring_alarms`, `time_to_alarm`: a producer makes these before it pulls, and before it waits.
+internal type ReaderCall =
   | read_clock
   | look(Need, Duration)
   | may_hold_screen(Thread)
@@ -41,14 +50,16 @@ internal type Call =
   | clear_alarm(Alarm)
   | ring_alarms
   | time_to_alarm
-  | look_for_stop
 
+// A link has one type of result, and each caller matches just the cases that it expects.
+//
 // - `opened`: the new lane, and whether the hub has stopped or the calls that may run it have left.
 // - `no_such_thread`: no lane was opened, since the hub doesn't have that thread.
 // - `collected`: how many items have come, and what follows them.
 // - `owed`: answers a delivery with the number of items that are requested and not delivered.
 internal type Reply =
   | done
+  // From the hub.
   | opened(Address, Bool)
   | no_such_thread
   | collected(Size, Collection)
@@ -56,21 +67,34 @@ internal type Reply =
   | closed
   | board(Address)
   | posted(List<u32>)
+  | stopped
+  // From the reader.
   | time(MonotonicTime)
   | looked(Look)
   | may_hold_screen(Bool)
   | alarm(Alarm)
   | time_left(Duration)
-  | stopped
+
+// These two make a call that has no cargo.
+internal inline fn ask_hub<C: Owned>(link: Link<C>, take call: HubCall) -> Reply {
+  var cargo: C? = none
+  link(:hub(call), edit cargo)
+}
+
+internal inline fn ask_reader<C: Owned>(link: Link<C>, take call: ReaderCall) -> Reply {
+  var cargo: C? = none
+  link(:reader(call), edit cargo)
+}
 
 // The key that the calling task waits on, its unit of work, and the screen that it's working for.
 internal data Caller { key: Notify, unit: UnitId, screen: Screen = Screen {} }
 
-// `wake` wakes the tasks that wait on a key.
-internal inline fn answer<C: Cargo>(
+// Makes a call of the hub, and does whatever that leaves to do. `wake` wakes the tasks that wait on
+// a key.
+internal inline fn carry_out<C: Cargo>(
   caller: Caller,
   wake: fn(Notify),
-  take call: Call,
+  take call: HubCall,
   edit cargo: C?,
 ) -> Reply {
   // Whatever a lane leaves to its caller is done.
@@ -127,9 +151,6 @@ internal inline fn answer<C: Cargo>(
       :done
     }
     :look_for_stop => if Hub<C>.is_stopped(0) { :stopped } else { :done }
-    :look(_, _) | :may_hold_screen(_) => panic("a reader knows its own screen")
-    :read_clock | :set_alarm(_, _) | :clear_alarm(_) | :ring_alarms | :time_to_alarm =>
-      panic("a reader keeps its own time")
   }
 }
 

@@ -8,7 +8,7 @@ import ./calls { Call, Reply }
 import ./demand { Stream }
 import ./layout { Address }
 
-// How a stream calls the hub.
+// How a stream calls its reader, and through that the hub.
 internal type Link<C> = nonblocking fn(take Call, edit C?) -> Reply
 
 pub trait Cargo: Owned {
@@ -60,7 +60,7 @@ pub GraphCargo<S: Stream> is Cargo {
   fn absorb(edit self, edit later: GraphCargo<S>) { @inner.absorb(edit later.inner) }
 
   fn produce(edit self, lane: Address, wake: Notify, link: Link<GraphCargo<S>>) {
-    @inner.produce(lane, wake, (call, edit cargo) => call_hub<S>(link, call, edit cargo))
+    @inner.produce(lane, wake, (call, edit cargo) => call_graph<S>(link, call, edit cargo))
   }
 
   inline fn now() -> MonotonicTime? { S.Cargo.now() }
@@ -68,7 +68,7 @@ pub GraphCargo<S: Stream> is Cargo {
   inline fn depth() -> Int { S.Cargo.depth() }
 }
 
-internal inline fn call_hub<S: Stream>(
+internal inline fn call_graph<S: Stream>(
   link: Link<GraphCargo<S>>,
   take call: Call,
   edit cargo: S.Cargo?,

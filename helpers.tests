@@ -152,10 +152,10 @@ pub fn read_until_stopped<S: Copy + Stream of Copy>(
 // Stands in for a hub that never has news, and whose clock stands still.
 pub fn answer_quietly<C>(take call: Call, edit _cargo: C?) -> Reply {
   match call {
-    :open_board(_) => :board(Address { stripe: 0, at: 0 })
-    :read_clock => :time(MonotonicTime.distant_past())
-    :look(_, _) => :looked(Look { now: MonotonicTime.distant_past() })
-    :set_alarm(due, _) => :alarm(Alarm { due, serial: 0 })
+    :hub(:open_board(_)) => :board(Address { stripe: 0, at: 0 })
+    :reader(:read_clock) => :time(MonotonicTime.distant_past())
+    :reader(:look(_, _)) => :looked(Look { now: MonotonicTime.distant_past() })
+    :reader(:set_alarm(due, _)) => :alarm(Alarm { due, serial: 0 })
     else => :posted([])
   }
 }

@@ -1,4 +1,4 @@
-import ./calls { Call, Caller, Reply }
+import ./calls { Caller, HubCall, Reply }
 import ./cargo { Link }
 import ./helpers { reserve }
 
@@ -9,10 +9,10 @@ Batch is Cargo {
   fn produce(edit self, _lane: Address, _wake: Notify, _link: Link<Batch>) {}
 }
 
-fn call(take call: Call, take numbers: List<Int> = []) -> (Reply, List<Int>) {
+fn call(take call: HubCall, take numbers: List<Int> = []) -> (Reply, List<Int>) {
   var cargo: Batch? = Batch { numbers }
   caller = Caller { key: Notify.new(), unit: tasks.current_unit() }
-  reply = calls.answer(caller, Notify.wake_all, call, edit cargo)
+  reply = calls.carry_out(caller, Notify.wake_all, call, edit cargo)
   (reply, cargo?.numbers else [])
 }
 
@@ -97,7 +97,7 @@ test "a lane is used again only when both of its ends have finished with it" {
   another = open(0)
   expect unread != abandoned and another != abandoned and another != unread
 
-  _ = call(each(Call.collect(0, unread), Call.close(0, unread)))
+  _ = call(each(HubCall.collect(0, unread), HubCall.close(0, unread)))
   expect running_lane(1) == unread and call(:collect(0, unread)) == (:collected(0, :more), [])
 }
 

@@ -21,7 +21,7 @@ part proofs/zipping
 
 import ./attention { Look }
 import ./budget { Budget }
-import ./calls { Call }
+import ./calls { Call, ask_hub }
 import ./cargo { Either, Link, NoCargo }
 import ./demand {
   BatchSize, Concatenated, Crossed, Emit, End, Failure, Fetching, Filtered, Items, Listed, Mapped,

@@ -3,7 +3,7 @@
 import tasks { Notify }
 import ./alarms { Alarms }
 import ./attention { Attention }
-import ./calls { Call, Caller, Reply, tell }
+import ./calls { Call, Caller, ReaderCall, Reply, tell }
 import ./cargo { Cargo }
 
 internal data Reader<C: Cargo, A: Attention> {
@@ -19,6 +19,13 @@ internal inline fn Reader.answer(
   take call: Call,
   edit cargo: C?,
 ) -> Reply {
+  match take call {
+    :hub(sent) => calls.carry_out(@caller, wake, sent, edit cargo)
+    :reader(own) => @answer_own(own)
+  }
+}
+
+inline fn Reader.answer_own(edit self, call: ReaderCall) -> Reply {
   match call {
     :read_clock => :time(read_clock<C>())
     :look(need, limit) => {
@@ -37,7 +44,6 @@ internal inline fn Reader.answer(
       :done
     }
     :time_to_alarm => :time_left(@time_to_alarm())
-    else => calls.answer(@caller, wake, call, edit cargo)
   }
 }
 

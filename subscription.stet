@@ -6,7 +6,7 @@ import tasks { CancelReason, Notify }
 import ./attention { SubscriberAttention, as_screen }
 import ./budget { Budget }
 import ./calls { Call, Caller, Reply }
-import ./cargo { GraphCargo, call_hub }
+import ./cargo { GraphCargo, call_graph }
 import ./demand { BatchSize, Emit, Signal, Status, Stream, default_buffer, unlimited }
 import ./faults { panic_at_missing_thread }
 import ./hub { Hub }
@@ -190,7 +190,7 @@ inline fn link<S: Stream>(
   take call: Call,
   edit cargo: S.Cargo?,
 ) -> Reply {
-  reply = call_hub<S>(
+  reply = call_graph<S>(
     (sent, edit graph) => reader.answer(key => Hub<GraphCargo<S>>.wake(0, key), sent, edit graph),
     call,
     edit cargo,

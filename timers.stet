@@ -2,7 +2,7 @@
 import tasks { Notify }
 import ./alarms { Alarm }
 import ./attention { Look, Need }
-import ./calls { Call, Reply }
+import ./calls { Reply, ask_reader }
 import ./cargo { Cargo, Link }
 import ./layout { Address }
 
@@ -17,12 +17,12 @@ pub Timing is Cargo {
 }
 
 internal fn read_clock<C: Owned>(link: Link<C>) -> MonotonicTime {
-  :time(now) = ask(link, :read_clock) else panic("the clock can always be read")
+  :time(now) = ask_reader(link, :read_clock) else panic("the clock can always be read")
   now
 }
 
 internal fn look<C: Owned>(link: Link<C>, need: Need, limit: Duration) -> Look {
-  :looked(seen) = ask(link, :look(need, limit)) else panic("the clock can always be read")
+  :looked(seen) = ask_reader(link, :look(need, limit)) else panic("the clock can always be read")
   seen
 }
 
@@ -38,15 +38,10 @@ internal inline fn with_breaks<C: Cargo>(take reply: Reply, breaks: Size) -> Rep
 // A stream that says it's waiting is pulled again at `due`. It has to clear the alarm once it has
 // no more use for it, and at the latest when it's canceled.
 internal fn set_alarm<C: Owned>(link: Link<C>, due: MonotonicTime) -> Alarm {
-  :alarm(alarm) = ask(link, :set_alarm(due, none)) else panic("an alarm can always be set")
+  :alarm(alarm) = ask_reader(link, :set_alarm(due, none)) else panic("an alarm can always be set")
   alarm
 }
 
 internal fn clear_alarm<C: Owned>(link: Link<C>, alarm: Alarm) {
-  _ = ask(link, :clear_alarm(alarm))
-}
-
-internal inline fn ask<C: Owned>(link: Link<C>, take call: Call) -> Reply {
-  var cargo: C? = none
-  link(call, edit cargo)
+  _ = ask_reader(link, :clear_alarm(alarm))
 }

@@ -5,7 +5,7 @@
 import tasks { Notify }
 import ../budget { Budget }
 import ../buffers { Backlog, move_all }
-import ../calls { Call, Reply }
+import ../calls { Call, HubCall, Reply, ask_hub, ask_reader }
 import ../cargo { Cargo, Link, relay }
 import ../demand { BatchSize, Emit, End, Items, Sift, Status, Stream, Thread }
 import ../faults { failed_with, interrupted }
@@ -94,7 +94,7 @@ pub Crossed<S: Stream> is Items, Stream {
     @spent = []
     @collected = Backlog.of([])
     if take replace(edit @stage, :closed) is :running(lane) {
-      _ = send(link, :close(@thread, lane), none)
+      _ = ask_hub(link, :close(@thread, lane))
     }
   }
 }
@@ -103,7 +103,8 @@ pub Crossed<S: Stream> is Items, Stream {
 fn Crossed.start(edit self, link: Link<Parcel<S>>) {
   :unstarted(producer) =
     take replace(edit @stage, :closed) else panic("a canceled stream isn't pulled")
-  match send(link, :open(@thread, @buffer, none), :job(producer)) {
+  var job: Parcel<S>? = :job(producer)
+  match link(:hub(:open(@thread, @buffer, none)), edit job) {
     :opened(lane, has_stopped) => {
       @stage = :running(lane)
       if has_stopped { @end = failed_with(interrupted) }
@@ -135,7 +136,7 @@ fn Crossed.collect(edit self, link: Link<Parcel<S>>) {
 }
 
 fn Crossed.replenish(edit self, link: Link<Parcel<S>>) {
-  if @end is none and @stage is :running(lane) { _ = send(link, :request(lane, @passed_on), none) }
+  if @end is none and @stage is :running(lane) { _ = ask_hub(link, :request(lane, @passed_on)) }
   @passed_on = 0
 }
 
@@ -171,7 +172,7 @@ fn Producer.run(edit self, lane: Address, wake: Notify, link: Link<Parcel<S>>) {
 
   // The task was canceled. If the consumer is still there, it mustn't be left waiting.
   if not has_finished {
-    _ = send(link, :deliver(lane, 0, failed_with(interrupted)), none)
+    _ = ask_hub(link, :deliver(lane, 0, failed_with(interrupted)))
   }
 }
 
@@ -181,7 +182,7 @@ inline fn Producer.pump(edit self, lane: Address, wake: Notify, link: Link<Parce
   most = half(@buffer)
   while not tasks.is_canceled() {
     wanted = min(owed, most)
-    _ = send(link, :ring_alarms, none)
+    _ = ask_reader(link, :ring_alarms)
     var budget = Budget.new()
     status = @input.fill(
       wanted,
@@ -212,27 +213,18 @@ inline fn Producer.pump(edit self, lane: Address, wake: Notify, link: Link<Parce
 }
 
 fn time_to_alarm<S: Stream>(link: Link<Parcel<S>>) -> Duration {
-  :time_left(time) = send(link, :time_to_alarm, none) else panic("a reader knows its alarms")
+  :time_left(time) = ask_reader(link, :time_to_alarm) else panic("a reader knows its alarms")
   time
-}
-
-inline fn send<S: Stream>(
-  link: Link<Parcel<S>>,
-  take call: Call,
-  take parcel: Parcel<S>?,
-) -> Reply {
-  var cargo = parcel
-  link(call, edit cargo)
 }
 
 // Lends `buffer` to the hub, which may swap it for another or keep it.
 inline fn exchange<S: Stream>(
   link: Link<Parcel<S>>,
-  take call: Call,
+  take call: HubCall,
   edit buffer: List<S.Item>,
 ) -> Reply {
   var cargo: Parcel<S>? = :items(buffer.take())
-  reply = link(call, edit cargo)
+  reply = link(:hub(call), edit cargo)
   if take cargo is some(:items(returned)) { buffer = returned }
   reply
 }

@@ -170,7 +170,7 @@ test "a producer that's busy with nothing to deliver still shares its thread" {
 
 // Answers as the hub would for a lane that delivers three items along with its end.
 fn answer_with_last_batch(take call: Call, edit cargo: Parcel<Range>?) -> Reply {
-  if call is :open(_, _, _) { return :opened(Address { stripe: 0, at: 0 }, false) }
+  if call is :hub(:open(_, _, _)) { return :opened(Address { stripe: 0, at: 0 }, false) }
   cargo = :items([0, 1, 2])
   :collected(3, :ended(:complete))
 }

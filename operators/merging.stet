@@ -4,7 +4,7 @@
 // was requested, and needs no buffer of its own. An input that has nothing is passed over until one
 // of its lanes or alarms posts it on the merge's board.
 import ../budget { Budget }
-import ../calls { Call }
+import ../calls { Call, ask_hub }
 import ../cargo { Link }
 import ../demand { BatchSize, Emit, Items, Status, Stream }
 import ../index_set { IndexSet }
@@ -81,8 +81,7 @@ pub Merged<S: Stream> is Items, Stream {
       input = none
     }
 
-    var cargo: S.Cargo? = none
-    if @board.take() is some(board) { _ = link(:close_board(board), edit cargo) }
+    if @board.take() is some(board) { _ = ask_hub(link, :close_board(board)) }
   }
 }
 
@@ -155,9 +154,9 @@ inline fn Merged.round(
 // Has whatever an input opens report to the board, unless a merge inside it has spoken for that.
 inline fn for_input(take call: Call, board: Address, at: Size) -> Call {
   match call {
-    :open(thread, count, none) => :open(thread, count, :merge(board, u32(at)))
-    :open_board(none) => :open_board(:merge(board, u32(at)))
-    :set_alarm(due, none) => :set_alarm(due, :merge(board, u32(at)))
+    :hub(:open(thread, count, none)) => :hub(:open(thread, count, :merge(board, u32(at))))
+    :hub(:open_board(none)) => :hub(:open_board(:merge(board, u32(at))))
+    :reader(:set_alarm(due, none)) => :reader(:set_alarm(due, :merge(board, u32(at))))
     else => call
   }
 }
@@ -196,16 +195,14 @@ inline fn Merged.empty_round(
 }
 
 fn Merged.open_board(edit self, link: Link<S.Cargo>) -> Address {
-  var cargo: S.Cargo? = none
-  :board(board) = link(:open_board(none), edit cargo) else panic("a board always opens")
+  :board(board) = ask_hub(link, :open_board(none)) else panic("a board always opens")
   @board = board
   board
 }
 
 // Wakes the inputs that have been posted, and returns whether there were any posts.
 fn Merged.read_board(edit self, board: Address, link: Link<S.Cargo>) -> Bool {
-  var cargo: S.Cargo? = none
-  :posted(posted) = link(:read_board(board), edit cargo) else panic("a board can always be read")
+  :posted(posted) = ask_hub(link, :read_board(board)) else panic("a board can always be read")
   @rounds_unread = 0
   for at in posted {
     if at >= @inputs.size or @inputs[at] is none { continue }

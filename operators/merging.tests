@@ -189,7 +189,7 @@ fn calls_of_pull(edit merge: Merged<Range>) -> List<Call> {
     _ => {},
     (call, edit _cargo) => {
       calls.push(call)
-      if call is :open_board(_) { :board(Address { stripe: 0, at: 0 }) } else { :posted([]) }
+      if call is :hub(:open_board(_)) { :board(Address { stripe: 0, at: 0 }) } else { :posted([]) }
     },
   )
 
@@ -202,7 +202,7 @@ test "a merge that's never idle reads its board, but only now and then" {
   for _ in 0..3 {
     var calls = List<Call>()
     for _ in 0..=max_rounds_unread { calls.append(calls_of_pull(edit merge)) }
-    expect calls == [:read_board(Address { stripe: 0, at: 0 })]
+    expect calls == [:hub(:read_board(Address { stripe: 0, at: 0 }))]
   }
 }
 
@@ -228,7 +228,7 @@ test "a merge ignores late posts for inputs that have ended, or that it never ha
       edit budget,
       item => items.push(item),
       (call, edit _cargo) => {
-        if call is :open_board(_) {
+        if call is :hub(:open_board(_)) {
           :board(Address { stripe: 0, at: 0 })
         } else {
           :posted([0, 2, 999])

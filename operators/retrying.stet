@@ -1,11 +1,12 @@
 // Retry: a stream that fails is made again, after a pause.
 import ../alarms { Alarm }
 import ../budget { Budget }
+import ../calls { ask_hub }
 import ../cargo { Either, Link, call_left }
 import ../demand { Emit, Failure, Items, Status, Stream, max_steps }
 import ../faults { failed_with, interrupted }
 import ../layout { Address }
-import ../timers { Timing, ask, clear_alarm, read_clock, set_alarm }
+import ../timers { Timing, clear_alarm, read_clock, set_alarm }
 
 // Where each attempt comes from. It's chosen by type, so that neither form pays for the other.
 pub trait Attempts<S: Stream>: Owned {
@@ -148,16 +149,16 @@ fn Backoff.next_pause(edit self) -> Duration? {
 }
 
 fn Pause.begin<C: Owned>(length: Duration, link: Link<C>) -> Pause {
-  :board(board) = ask(link, :open_board(none)) else panic("a board always opens")
+  :board(board) = ask_hub(link, :open_board(none)) else panic("a board always opens")
   Pause { alarm: set_alarm(link, read_clock(link) + length), board }
 }
 
 fn Pause.end<C: Owned>(self, link: Link<C>) {
   clear_alarm(link, @alarm)
-  _ = ask(link, :close_board(@board))
+  _ = ask_hub(link, :close_board(@board))
 }
 
-fn is_hub_stopped<C: Owned>(link: Link<C>) -> Bool { ask(link, :look_for_stop) is :stopped }
+fn is_hub_stopped<C: Owned>(link: Link<C>) -> Bool { ask_hub(link, :look_for_stop) is :stopped }
 
 // What proofs/recovery.stet and proofs/attempts.stet need to see.
 pub spec fn Retrying.is_due(self) -> Bool { @stage is :due }

@@ -3,11 +3,11 @@
 // This reads the stream, and looks at the clock around each pull. countdown.stet keeps the time.
 import ../attention { Look, Need }
 import ../budget { Budget }
-import ../calls { Call, Reply }
+import ../calls { Call, Reply, ask_reader }
 import ../cargo { Cargo, Either, Link, call_left }
 import ../demand { Emit, Failure, Items, Status, Stream, Thread }
 import ../faults { failed_with }
-import ../timers { Timing, ask, look }
+import ../timers { Timing, look }
 import ./countdown { Countdown, EmptyPull, Work }
 
 const timed_out = Failure { code: "timeout", message: "no item came in time" }
@@ -150,17 +150,17 @@ inline fn count_near_lanes<C: Cargo>(
   take call: Call,
   edit cargo: C?,
 ) -> Reply {
-  thread: Thread? = if call is :open(own, _, _) | :collect(own, _) | :close(own, _) {
+  thread: Thread? = if call is :hub(:open(own, _, _) | :collect(own, _) | :close(own, _)) {
     own
   } else {
     none
   }
 
-  is_closing = call is :close(_, _)
+  is_closing = call is :hub(:close(_, _))
   reply = call_left(link, call, edit cargo)
   has_ended = is_closing or reply is :collected(_, :ended(_))
   if thread is some(own) and (has_ended or reply is :opened(_, _)) {
-    if C.depth() > 1 or ask(link, :may_hold_screen(own)) is :may_hold_screen(true) {
+    if C.depth() > 1 or ask_reader(link, :may_hold_screen(own)) is :may_hold_screen(true) {
       count += if has_ended { -1 } else { 1 }
     }
   }

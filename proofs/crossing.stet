@@ -8,7 +8,7 @@ pub type AnyCrossing = Crossed<Arbitrary>
 pub data Traffic { passed_on: Int, requested: Int, has_ended: Bool }
 
 fn items_requested(call: Call) -> Int {
-  if call is :open(_, count, _) | :request(_, count) { count } else { 0 }
+  if call is :hub(:open(_, count, _) | :request(_, count)) { count } else { 0 }
 }
 
 // The three ways to read a crossing. With `sift`, the reader chooses which items are spent.

@@ -21,26 +21,21 @@ pub Reporting is Items, Stream {
     emit: Emit<Size>,
     link: Link<NoCargo>,
   ) -> Status {
-    report(:collect(@number, nowhere), link)
+    _ = ask_hub(link, :collect(@number, nowhere))
     @stream.pull(wanted, edit budget, _ => emit(@number), link)
   }
 
-  fn cancel(edit self, link: Link<NoCargo>) { report(:close(@number, nowhere), link) }
+  fn cancel(edit self, link: Link<NoCargo>) { _ = ask_hub(link, :close(@number, nowhere)) }
 }
 
 const nowhere = Address { stripe: 0, at: 0 }
-
-fn report(take call: Call, link: Link<NoCargo>) {
-  var cargo: NoCargo? = none
-  _ = link(call, edit cargo)
-}
 
 // `turn` is the number of the first stream that hasn't been canceled.
 pub data Turns { turn: Int, is_kept: Bool = true }
 
 fn Turns.see_call(edit self, call: Call) {
-  if call is :collect(number, _) | :close(number, _) and number != @turn { @is_kept = false }
-  if call is :close(_, _) { @turn += 1 }
+  if call is :hub(:collect(number, _) | :close(number, _)) and number != @turn { @is_kept = false }
+  if call is :hub(:close(_, _)) { @turn += 1 }
 }
 
 pub type AnyFallback = WithFallback<Reporting, Reporting>
@@ -141,8 +136,7 @@ pub Unnumbered is Items, Stream {
     emit: Emit<Size>,
     link: Link<NoCargo>,
   ) -> Status {
-    var cargo: NoCargo? = none
-    if not @has_number and link(:request(nowhere, 0), edit cargo) is :owed(number) {
+    if not @has_number and ask_hub(link, :request(nowhere, 0)) is :owed(number) {
       @reporting.number = number
       @has_number = true
     }
@@ -185,7 +179,7 @@ pub fn watch_short_retry(
     number => if number < first { is_stale = true },
     (call, edit cargo) => {
       turns.see_call(call)
-      if call is not :request(_, _) { return link(call, edit cargo) }
+      if call is not :hub(:request(_, _)) { return link(call, edit cargo) }
       started += 1
       :owed(started)
     },

@@ -78,7 +78,7 @@ pub fn read_timed(
     edit budget,
     _ => count += 1,
     (call, edit cargo) => {
-      is_reading = call is :look(_, _) and reading is none
+      is_reading = call is :reader(:look(_, _)) and reading is none
       reply = link(call, edit cargo)
       if is_reading and reply is :looked(look) { reading = look }
       reply
