@@ -113,7 +113,8 @@ inline fn Timed.start_clock(edit self, work: Work, link: TimedLink<S.Cargo>) -> 
   countdown.has_run_out(first.now)
 }
 
-inline fn Timed.keep_time(
+// This isn't inline, so that `pull` stays small for the reads that find an item.
+fn Timed.keep_time(
   edit self,
   before: Look,
   found: Found,
