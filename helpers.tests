@@ -6,8 +6,8 @@ import ./attention { Look }
 import ./calls { Call, Reply }
 import ./cargo { Cargo }
 import ./demand {
-  BatchSize, Failure, Fetched, GraphCargo, Items, Outlet, Progress, Signal, Source, Stream,
-  Subscription, Thread, from_source, unlimited,
+  BatchSize, Failure, Fetched, GraphCargo, Items, Listed, Outlet, Progress, Range, Signal, Source,
+  Stream, Subscription, Thread, default_buffer, from_list, from_source, range, unlimited,
 }
 import ./hub { Census, Hub }
 import ./layout { Address }
@@ -162,6 +162,16 @@ pub fn answer_quietly<C>(take call: Call, edit _cargo: C?) -> Reply {
 
 pub fn numbers(start: Int, end: Int) -> List<Int> { List.filled_by(end - start, i => start + i) }
 
+// Small functions for operators to call.
+pub fn is_negative(number: Int) -> Bool { number < 0 }
+pub fn is_odd(number: Int) -> Bool { number % 2 == 1 }
+pub fn is_multiple(number: Int, of: Int) -> Bool { number % of == 0 }
+pub fn doubled(number: Int) -> Int { number * 2 }
+pub fn left_of<T: Copy + Owned>(pair: (T, Int)) -> T { pair.0 }
+pub fn empty(_number: Int) -> Range { range(0, 0) }
+pub fn count_to(count: Int) -> Range { range(0, count) }
+pub fn zero(_failure: Failure) -> Listed<Int> { from_list([0]) }
+
 // A source's next step: to send a number, to sleep, or to fail with `broken`.
 pub type Step = send(Int) | pause(Duration) | break_down
 
@@ -183,8 +193,22 @@ pub Script is Items, Source {
   }
 }
 
-pub fn scripted(take steps: List<Step>, thread: Thread = 1) -> Fetched<Script> {
-  from_source(Script { steps: Deque.of(steps) }, thread)
+pub fn scripted(
+  take steps: List<Step>,
+  thread: Thread = 1,
+  buffer: BatchSize = default_buffer,
+) -> Fetched<Script> {
+  from_source(Script { steps: Deque.of(steps) }, thread, buffer)
+}
+
+// A feed that waits for `gap` before each of its items, and then completes.
+pub fn steady(
+  items: [Int],
+  gap: Duration,
+  thread: Thread = 1,
+  buffer: BatchSize = default_buffer,
+) -> Fetched<Script> {
+  scripted(items.flat_map(item => [Step.pause(gap), :send(item)]), thread, buffer)
 }
 
 // Records how many items each fetch of a Flood was asked for.
@@ -213,26 +237,22 @@ pub Flood is Items, Source {
   }
 }
 
-// Serves the stream's hub while `work` runs on thread 0, and then stops it.
-pub fn while_serving<S: Stream, E: Copy>(stream: S, work: concurrent fn() fails E) fails E {
-  cores.each(thread_count, thread => {
-    if thread > 0 { return stream.serve(thread) }
-    tasks.cancel_when(work, () => stream.serve(0)) catch failure {
-      stream.stop()
-      fail failure
-    }
-
-    stream.stop()
-  })
-}
-
-// The same, for work that has a result.
-pub fn serve_while<S: Stream, R: Copy + Owned, E: Copy>(
+// Serves the stream's hub while `work` runs on thread 0, and then stops it and returns the result.
+pub fn while_serving<S: Stream, R: Copy + Owned, E: Copy>(
   stream: S,
   work: concurrent fn() -> R fails E,
 ) -> R fails E {
   with Outcome = Slot<R> {} {
-    while_serving(stream, () => Outcome<R>.put(work()))
+    cores.each(thread_count, thread => {
+      if thread > 0 { return stream.serve(thread) }
+      tasks.cancel_when(() => Outcome<R>.put(work()), () => stream.serve(0)) catch failure {
+        stream.stop()
+        fail failure
+      }
+
+      stream.stop()
+    })
+
     Outcome<R>.get() else panic("thread 0 has done the work")
   }
 }

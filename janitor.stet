@@ -3,7 +3,7 @@
 // A `cleanup` can't do that, since it can't name a port that has a type parameter. So the hub
 // records which unit holds each lane and board, and whoever else is using the hub does the work.
 // A limit can stop a unit between any two calls of the hub, and that includes a janitor's.
-import tasks { UnitId }
+import tasks
 import ./calls
 import ./cargo { Cargo }
 import ./hub { Hub }

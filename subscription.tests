@@ -1,4 +1,5 @@
 import ./demand { Failure, Range, from_list, range }
+import ./helpers { is_negative }
 
 with Hub = range(0, 0).hub(1), Hub = from_list<Text>([]).hub(1)
 
@@ -99,8 +100,6 @@ fn peek_and_leave(edit numbers: Subscription<Range>) -> Signal<Int>? uses Hub {
 test "the calls that never wait can be made by code that only uses the hub" {
   expect range(0, 0).subscribe(peek_and_leave) == :complete
 }
-
-fn is_negative(number: Int) -> Bool { number < 0 }
 
 test "a deadline around a whole subscription is reported as one, and only if it passes" {
   stream = range(0, 0).filter(is_negative)

@@ -1,13 +1,12 @@
 import tasks
 import ../demand { Crossed, Fetched, Range, from_list, from_source, range, unlimited }
 import ../helpers {
-  Flood, Received, RequestLog, Requests, Script, broken, collect, run, scripted, thread_count,
+  Flood, Received, RequestLog, Requests, Script, broken, collect, count_to, run, scripted,
+  thread_count,
 }
 import ../hub { Hub }
 
 with Requests = RequestLog {}
-
-fn count_to(count: Int) -> Range { range(0, count) }
 
 fn count_elsewhere(count: Int) -> Crossed<Range> { range(0, count).on_thread(2, 2) }
 

@@ -1,7 +1,10 @@
 import cores
 import tasks
 import ../demand { Failure, GraphCargo, Range, from_list, range, unlimited }
-import ../helpers { Received, broken, collect, numbers, read_all, run, thread_count, while_serving }
+import ../helpers {
+  Received, broken, collect, is_negative, is_odd, numbers, read_all, run, thread_count,
+  while_serving,
+}
 import ../hub { Hub }
 
 test "items cross in order, whatever the sizes of the buffer and the requests" {
@@ -119,8 +122,6 @@ test "streams of different types share threads, with a hub for each" {
   }
 }
 
-fn is_odd(number: Int) -> Bool { number % 2 == 1 }
-
 test "a screen that finishes doesn't stop another, whose stream differs only below its crossing" {
   short = range(0, 3).on_thread(1)
   long = range(0, 6).on_thread(1, 2).filter(is_odd)
@@ -154,8 +155,6 @@ test "the lanes of canceled streams are used again" {
     })
   }
 }
-
-fn is_negative(number: Int) -> Bool { number < 0 }
 
 test "a producer that's busy with nothing to deliver still shares its thread" {
   stream =

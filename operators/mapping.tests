@@ -1,15 +1,14 @@
 import tasks
 import ../demand { Stream, from_list, from_source, range, unlimited }
-import ../helpers { Flood, Received, RequestLog, Requests, broken, collect, run, thread_count }
+import ../helpers {
+  Flood, Received, RequestLog, Requests, broken, collect, is_multiple, is_negative, run,
+  thread_count,
+}
 import ../hub { Hub }
 
 with Requests = RequestLog {}
 
 fn label(number: Int, prefix: Str) -> Text { "{prefix}{number}" }
-
-fn is_multiple(number: Int, of: Int) -> Bool { number % of == 0 }
-
-fn is_negative(number: Int) -> Bool { number < 0 }
 
 test "items can change their type between two crossings" {
   stream = from_list([1, 2, 3], broken).on_thread(1, 2).map(label(_, "#")).on_thread(2, 2)

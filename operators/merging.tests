@@ -2,7 +2,7 @@ import tasks
 import ../demand { Failure, Fetched, Range, from_list, from_source, merge_all, range, unlimited }
 import ../faults { interrupted }
 import ../helpers {
-  Flood, Received, RequestLog, Requests, Script, Step, broken, collect, numbers, open_boards,
+  Flood, Received, RequestLog, Requests, Script, Step, broken, collect, empty, numbers, open_boards,
   read_all, run, scripted, thread_count,
 }
 import ../hub { Hub }
@@ -70,8 +70,6 @@ test "a late failure needs no request, whether its input was asked for items or 
     })
   }
 }
-
-fn empty(_number: Int) -> Range { range(0, 0) }
 
 test "with no request, a merge keeps looking at an input that needs many pulls to find its end" {
   stream = merge_all([merge_all([range(0, 5000).concat_map(empty)])])

@@ -4,8 +4,8 @@ import ../demand {
   Fetched, Outlet, Progress, Source, from_list, from_source, merge_all, range, unlimited,
 }
 import ../helpers {
-  Received, RequestLog, Requests, Script, Step, Timeline, broken, collect, read_timed, run,
-  scripted, thread_count, timeline,
+  Received, RequestLog, Requests, Script, Step, Timeline, broken, collect, is_negative, read_timed,
+  run, scripted, steady, thread_count, timeline,
 }
 import ../hub { Hub }
 
@@ -102,15 +102,12 @@ test "a download that couldn't start until a late read gets its time" {
 }
 
 test "a stream that only ever drops items times out" {
-  beats = List.filled(99, [Step.pause(20ms), :send(0)]).flat_map(steps => steps)
-  expect timeline(scripted(beats).filter(is_at_least(_, 1)).timeout(100ms))
-    == [(100, :failed(timed_out))]
+  beats = steady(List.filled(99, 0), 20ms)
+  expect timeline(beats.filter(is_at_least(_, 1)).timeout(100ms)) == [(100, :failed(timed_out))]
 
   busy = timeline(range(0, Int.max_value()).filter(is_negative).timeout(5ms))
   expect busy is [(5..=8, :failed(_))]
 }
-
-fn is_negative(number: Int) -> Bool { number < 0 }
 
 test "a read with nothing requested neither starts the clock nor times out" {
   stream = after(1h, []).timeout(100ms).merge(from_list([7]))

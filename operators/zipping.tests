@@ -2,8 +2,8 @@ import tasks
 import ../cargo { NoCargo }
 import ../demand { from_list, from_source, range, unlimited }
 import ../helpers {
-  Flood, Received, RequestLog, Requests, Step, broken, collect, numbers, read_all, run, scripted,
-  thread_count,
+  Flood, Received, RequestLog, Requests, Step, broken, collect, is_odd, numbers, read_all, run,
+  scripted, thread_count,
 }
 import ../hub { Hub }
 
@@ -93,8 +93,6 @@ Late is Items, Stream {
     :waiting
   }
 }
-
-fn is_odd(number: Int) -> Bool { number % 2 == 1 }
 
 test "a zip that has used up one side's items isn't waiting, since that side may have an end" {
   var pairs = from_list([1, 2]).filter(is_odd).zip(Late {}), budget = Budget.new()

@@ -3,13 +3,13 @@ import cores
 import sim
 import tasks
 import ../demand {
-  Concatenated, Crossed, Fetched, Signal, Items, Outlet, Progress, Range, Source, Stream,
+  Concatenated, Crossed, Fetched, Items, Outlet, Progress, Range, Signal, Source, Stream,
   Subscription, Thread, from_source, range,
 }
 import ../faults { interrupted }
 import ../helpers {
-  Received, Script, expect_all_released, thread_count, Step, Timeline, numbers, read_all,
-  read_timed, scripted,
+  Received, Script, Timeline, expect_all_released, numbers, read_all, read_timed, steady,
+  thread_count,
 }
 import ../hub { Hub }
 
@@ -152,11 +152,7 @@ test "a plain serve keeps a crossing that it has begun, and the screen's late ca
   }
 }
 
-// Sends the numbers from 1 to 30, one every 10 ms.
-fn feed() -> Fetched<Script> {
-  steps = List.filled_by(30, i => [Step.pause(10ms), :send(i + 1)]).flat_map(pair => pair)
-  from_source(Script { steps: Deque.of(steps) }, 1, buffer: 1)
-}
+fn feed() -> Fetched<Script> { steady(numbers(1, 31), 10ms, buffer: 1) }
 
 fn read_whole_feed(thread: Thread) {
   feed().run(thread, (edit screen) => {

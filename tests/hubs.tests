@@ -1,14 +1,8 @@
 // Streams of different types never share a hub, whichever operator it is that they differ by.
 import tasks
 import ../demand { Crossed, Failure, Range, Stream, merge_all, range, retry }
-import ../helpers { read_all }
+import ../helpers { count_to, doubled, is_odd, read_all }
 import ../hub { Hub }
-
-fn doubled(number: Int) -> Int { number * 2 }
-
-fn is_odd(number: Int) -> Bool { number % 2 == 1 }
-
-fn count_to(count: Int) -> Range { range(0, count) }
 
 fn nothing(_failure: Failure) -> Range { range(0, 0) }
 

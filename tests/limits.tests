@@ -3,18 +3,16 @@ import cores
 import sim
 import tasks
 import ../demand {
-  Failure, Fetched, Items, Listed, Outlet, Progress, Range, Source, Stream, Subscription, Timed,
-  WithFallback, Crossed, from_list, from_source, range, unlimited,
+  Crossed, Failure, Fetched, Items, Listed, Outlet, Progress, Range, Source, Stream, Subscription,
+  Timed, WithFallback, from_source, range, unlimited,
 }
 import ../faults { interrupted }
-import ../helpers { Received, Script, Step, numbers, read_all, read_timed }
+import ../helpers { Received, Script, Step, numbers, read_all, read_timed, scripted, zero }
 import ../hub { Hub }
 
 fn source(take steps: List<Step>, thread: Size = 1) -> Fetched<Script> {
-  from_source(Script { steps: Deque.of(steps) }, thread, buffer: 1)
+  scripted(steps, thread, buffer: 1)
 }
-
-fn zero(_failure: Failure) -> Listed<Int> { from_list([0]) }
 
 // Calls `run` on both threads of the hub, and expects no lane to stay open.
 fn run_on_two<S: Copy + Stream of Copy, E: Copy>(

@@ -2,12 +2,10 @@
 import cores
 import sim
 import tasks { StopReport }
-import ../demand {
-  Crossed, Failure, Fetched, Listed, Stream, Thread, from_list, merge_all, range, unlimited,
-}
+import ../demand { Crossed, Fetched, Stream, Thread, merge_all, range, unlimited }
 import ../helpers {
   Received, RequestLog, Requests, Script, expect_all_released, read_all, scripted, thread_count,
-  while_serving,
+  while_serving, zero,
 }
 import ../hub { Hub }
 
@@ -67,8 +65,6 @@ fn download(_number: Int, route: Route) -> Crossed<Fetched<Script>> {
   slow_seven(route[0]).on_thread(route[1])
 }
 
-fn placeholder(_failure: Failure) -> Listed<Int> { from_list([0]) }
-
 test "wherever a graph names a missing thread, just that graph's screen is stopped" (
   routes: Routes,
 ) {
@@ -78,9 +74,9 @@ test "wherever a graph names a missing thread, just that graph's screen is stopp
   streams = routes.map(
     route => merge_all([range(0, 1).concat_map(download(_, route))])
       .retry(unlimited, 0s, 0s)
-      .fallback(placeholder)
+      .fallback(zero)
       .on_thread(route[2])
-      .fallback(placeholder)
+      .fallback(zero)
   )
 
   with Hub = streams[0].hub(thread_count) {

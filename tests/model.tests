@@ -7,7 +7,9 @@ import ../demand {
   Crossed, Emit, Failure, Fetched, Fetching, Items, Listed, OneOf, Sift, Signal, Status, Stream,
   Subscription, from_list, from_source, merge_all, range, retry,
 }
-import ../helpers { Received, Script, Step, broken, open_boards, read_all, run, thread_count }
+import ../helpers {
+  Received, Script, Step, broken, is_odd, left_of, open_boards, read_all, run, thread_count,
+}
 import ../hub { Hub }
 import ../operators/crossing { Parcel }
 
@@ -334,8 +336,6 @@ fn count_from(id: Int, plan: Plan, received: Received<Int>) -> Int {
   own.size
 }
 
-fn is_odd(number: Int) -> Bool { number % 2 == 1 }
-
 fn tripled(number: Int) -> Int { number * 3 }
 
 test "map and filter agree with a list's" (plan: Plan, reader: Reader) {
@@ -463,8 +463,6 @@ test "the short form of retry gives the items and the end of one run of a whole 
   received = receive(stream.zip(range(0, once.items.size + 1)).map(left_of), reader)
   expect received == once
 }
-
-fn left_of(pair: (Int, Int)) -> Int { pair.0 }
 
 // No source takes as long as the limit, though a reader may rest for much longer.
 test "however slowly a screen asks, a stream that keeps up never times out" (

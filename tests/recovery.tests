@@ -6,8 +6,8 @@ import ../demand {
   from_list, from_source, merge_all, range, retry,
 }
 import ../helpers {
-  RequestLog, Requests, Script, Step, Timeline, expect_all_released, read_timed, scripted,
-  thread_count, timeline, while_serving,
+  RequestLog, Requests, Script, Step, Timeline, expect_all_released, left_of, numbers, read_timed,
+  scripted, steady, thread_count, timeline, while_serving,
 }
 import ../hub { Hub }
 
@@ -56,8 +56,7 @@ test "the short form of retry gives a stalled download a new clock at each attem
 }
 
 test "its clocks and pauses hold up no other input of a merge" {
-  beats = List.filled_by(30, i => [Step.pause(20ms), :send(i + 1)]).flat_map(steps => steps)
-  stream = hopeless_download().merge(scripted(beats))
+  stream = hopeless_download().merge(steady(numbers(1, 31), 20ms))
   signals = if each(false, true) { timeline(stream.on_thread(2)) } else { timeline(stream) }
 
   var expected: Timeline<Int> = List.filled_by(30, i => (20 * (i + 1), :item(i + 1)))
@@ -151,8 +150,6 @@ fn stream_of(
   download.stream()
 }
 
-fn first(pair: (Int, Int)) -> Int { pair.0 }
-
 type Setting = alone | crossed | merged | zipped | expanded | switched
 
 test "every signal comes just when a plain model says, inside any operator" (
@@ -164,7 +161,7 @@ test "every signal comes just when a plain model says, inside any operator" (
     :alone => timeline(stream)
     :crossed => timeline(merge_all([stream]).on_thread(2, 2))
     :merged => timeline(merge_all([merge_all([stream])]))
-    :zipped => timeline(merge_all([stream.zip(range(0, 99)).map(first)]))
+    :zipped => timeline(merge_all([stream.zip(range(0, 99)).map(left_of)]))
     :expanded => timeline(merge_all([range(0, 1).concat_map(stream_of(_, download))]))
     :switched => timeline(merge_all([range(0, 1).switch_map(stream_of(_, download))]))
   }

@@ -3,11 +3,13 @@ import tasks
 import ../budget { Budget }
 import ../cargo { Link, NoCargo }
 import ../demand {
-  Concatenated, Mapped, Merged, Switched, Zipped, merge_all, Emit, Filtered, Items, Range, Status,
-  Stream, range, unlimited, Failure, Rerun, Retried, Timed, WithFallback, retry,
+  Concatenated, Emit, Failure, Filtered, Items, Mapped, Merged, Range, Rerun, Retried, Status,
+  Stream, Switched, Timed, WithFallback, Zipped, merge_all, range, retry, unlimited,
 }
 import ../faults { failed_with }
-import ../helpers { Received, answer_quietly, broken, collect, numbers }
+import ../helpers {
+  Received, answer_quietly, broken, collect, empty, is_multiple, is_negative, numbers,
+}
 import ../hub { Hub }
 
 // The bound in README.md, for a graph with that many operators.
@@ -33,12 +35,6 @@ Metered is Items, Stream {
     if wanted > 0 { :ready } else { :waiting }
   }
 }
-
-fn is_multiple(number: Int, of: Int) -> Bool { number % of == 0 }
-
-fn is_negative(number: Int) -> Bool { number < 0 }
-
-fn empty(_number: Int) -> Range { range(0, 0) }
 
 fn millions<S: Stream + Items of Int>(take numbers: S) -> Filtered<Filtered<S>> {
   numbers.filter(is_multiple(_, 1000)).filter(is_multiple(_, 1_000_000))

@@ -7,16 +7,14 @@ import ../demand {
 }
 import ../faults { interrupted }
 import ../helpers {
-  Footprint, Received, RequestLog, Requests, Script, Step, broken, numbers, read_all, scripted,
+  Footprint, Received, RequestLog, Requests, Script, broken, numbers, read_all, steady,
   thread_count,
 }
 import ../hub { Hub }
 
 // Sends the numbers from 1 to `count`, one every 10 ms.
 fn feed(count: Int, thread: Thread) -> Fetched<Script> {
-  var steps = List<Step>()
-  for number in 1..=count { steps.extend([Step.pause(10ms), :send(number)]) }
-  scripted(steps, thread)
+  steady(numbers(1, count + 1), 10ms, thread)
 }
 
 with Hub = feed(0, 0).hub(threads: 2)

@@ -7,8 +7,9 @@ import ../demand {
 }
 import ../faults { interrupted }
 import ../helpers {
-  Received, RequestLog, Requests, Timeline, broken, collect, expect_all_released, numbers, read_all,
-  read_timed, read_until_stopped, run, scripted, thread_count, timeline, while_serving,
+  Received, RequestLog, Requests, Timeline, broken, collect, expect_all_released, is_negative,
+  left_of, numbers, read_all, read_timed, read_until_stopped, run, scripted, thread_count, timeline,
+  while_serving, zero,
 }
 import ../hub { Hub }
 
@@ -181,10 +182,6 @@ fn at_most_five<S: Copy + Stream of Copy>(stream: S) -> Timeline<S.Item> {
   timeline(stream.zip(range(0, 5)).map(left_of<S.Item>))
 }
 
-fn left_of<T: Copy + Owned>(pair: (T, Int)) -> T { pair.0 }
-
-fn zero(_failure: Failure) -> Listed<Int> { from_list([0]) }
-
 fn is_never_asked(_failure: Failure) -> Bool { panic("the test shouldn't be called") }
 
 test "a failure after an item is passed on, without a call of the test" {
@@ -201,8 +198,6 @@ test "a failure after an item reaches the fallback" {
   expect at_most_five(stalling.retry(3, 100ms, 100ms).fallback(zero))
     == [(0, :item(1)), (100, :item(0)), (100, :complete)]
 }
-
-fn is_negative(number: Int) -> Bool { number < 0 }
 
 test "items that are dropped before the retry don't stop it" {
   expect timeline(partial().filter(is_negative).retry(1, 100ms, 100ms)) == [(100, :failed(broken))]

@@ -2,12 +2,12 @@
 import sim
 import tasks
 import ../demand {
-  Concatenated, Listed, Crossed, OneOf, Fetched, Items, Outlet, Progress, Signal, Source, Stream,
+  Concatenated, Crossed, Fetched, Items, Listed, OneOf, Outlet, Progress, Signal, Source, Stream,
   Subscription, Thread, Timed, from_list, from_source, range, unlimited,
 }
 import ../helpers {
-  Script, Step, scripted, Timeline, expect_all_released, numbers, open_pulses, run, serve_while,
-  thread_count,
+  Script, Timeline, expect_all_released, is_negative, left_of, numbers, open_pulses, run, steady,
+  thread_count, while_serving,
 }
 import ../hub { Hub }
 
@@ -62,10 +62,10 @@ fn show<S: Copy + Stream of Copy>(
   with Hub = stream.hub(thread_count) {
     timeline = match way {
       :by_run => run(stream, (edit screen) => act(edit screen, actions, rounds))
-      :by_subscribe => serve_while(stream, () => {
+      :by_subscribe => while_serving(stream, () => {
         (copy stream).subscribe((edit screen) => act(edit screen, actions, rounds))
       })
-      :isolated => serve_while(stream, () => tasks.isolated(() => {
+      :isolated => while_serving(stream, () => tasks.isolated(() => {
         (copy stream).subscribe((edit screen) => act(edit screen, actions, rounds))
       }))
     }
@@ -140,8 +140,6 @@ test "nor does it add up, for a download that needs that thread many times" {
   expect items_of(show(chunked, each(Way.all), actions)) == [-1]
 }
 
-fn is_negative(number: Int) -> Bool { number < 0 }
-
 test "polls of a stream that always has work waiting don't time it out" {
   stream = range(0, Int.max_value()).filter(is_negative).timeout(100ms)
   polls: List<Action> = [:try_next, :rest(150ms), :try_next, :rest(120ms), :try_next]
@@ -177,8 +175,6 @@ fn start_stage(number: Int, stage: Stage) -> Staged {
 }
 
 fn slow_copy(number: Int, time: Duration) -> Fetched<Download> { download(number, time, 1) }
-
-fn left_of(pair: (Int, Int)) -> Int { pair.0 }
 
 // What's between a timeout and its screen. The last two stop asking while they wait for others.
 type Setting = alone | merged | crossed(ThreadNumber) | zipped(Pause) | expanded(Pause)
@@ -273,9 +269,7 @@ test "time doesn't count while an operator leaves a stream's work waiting" {
   expect items_of(show(filtered.on_thread(2, 1), :by_run, [:try_next, :rest(900ms)])) == [0, 2000]
 }
 
-fn beats(gap: Duration) -> Fetched<Script> {
-  scripted(List.filled(99, [Step.pause(gap), :send(0)]).flat_map(steps => steps))
-}
+fn beats(gap: Duration) -> Fetched<Script> { steady(List.filled(99, 0), gap) }
 
 test "a screen that keeps reading other items is timed out at the limit" {
   way = each(Way.all)

@@ -3,10 +3,11 @@ import tasks
 import ../budget { Budget }
 import ../cargo { Link, NoCargo }
 import ../demand {
-  Emit, Failure, Filtered, Items, Range, Status, Stream, from_list, merge_all, range, retry,
-  unlimited,
+  Emit, Failure, Filtered, Items, Status, Stream, from_list, merge_all, range, retry, unlimited,
 }
-import ../helpers { RequestLog, Requests, answer_quietly, broken, run, thread_count }
+import ../helpers {
+  RequestLog, Requests, answer_quietly, broken, doubled, empty, is_negative, run, thread_count,
+}
 import ../hub { Hub }
 
 with Requests = RequestLog {}
@@ -46,12 +47,6 @@ fn expect_small_surplus<S: Stream>(take stream: S, wanted: Size) {
   passed_on = pull_once(edit stream, wanted)
   expect Requests.all().sum() - passed_on <= 2048
 }
-
-fn doubled(number: Int) -> Int { number * 2 }
-
-fn is_negative(number: Int) -> Bool { number < 0 }
-
-fn empty(_number: Int) -> Range { range(0, 0) }
 
 fn silent(_number: Int) -> Tap { Tap { ready: 0 } }
 
