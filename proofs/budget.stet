@@ -1,5 +1,6 @@
 // A filter pays for each item that it drops, and a switch for each outer item. They stop asking for
-// more once the budget is spent. tests/rows.tests covers the other operators, and whole graphs.
+// more once the budget is spent. tests/read_budget.tests covers the other operators, and whole
+// graphs.
 part of proved
 
 // `late_pulls` counts those that began with the budget already spent.

@@ -23,9 +23,10 @@ Named is Account {
   fn name(self) -> Text { @who }
 }
 
-data Download { number: Int }
+// Sends its number, with the name of the account that it's run under.
+data AccountPicture { number: Int }
 
-Download is Items, Source {
+AccountPicture is Items, Source {
   Item = Text
 
   fn fetch(edit self, edit outlet: Outlet<Text>) -> Progress {
@@ -34,9 +35,11 @@ Download is Items, Source {
   }
 }
 
-fn download(number: Int) -> Fetched<Download> { from_source(Download { number }, 1, buffer: 1) }
+fn download(number: Int) -> Fetched<AccountPicture> {
+  from_source(AccountPicture { number }, 1, buffer: 1)
+}
 
-type Gallery = Concatenated<Range, Fetched<Download>>
+type Gallery = Concatenated<Range, Fetched<AccountPicture>>
 
 fn gallery() -> Gallery { range(0, 4).concat_map(download, ahead: 2) }
 
@@ -216,8 +219,8 @@ fn account_of(run: Int?) -> Text {
 
 const last_minute = 600
 
-// What a screen that starts at that minute should get, from the ticket's words alone. It's none if
-// the screen is left waiting.
+// What a screen that starts at that minute should get, by the rules in README.md. This shares no
+// code with Staff, which it checks. It's none if the screen is left waiting.
 fn plain_signal(run: Int?, start: Int, spans: [Span]) -> Signal<Text>? {
   for minute in start..last_minute {
     made = spans.filter(span => span.from <= minute)
@@ -231,7 +234,7 @@ fn plain_signal(run: Int?, start: Int, spans: [Span]) -> Signal<Text>? {
   none
 }
 
-fn first_signal(edit screen: Subscription<Crossed<Fetched<Download>>>) -> Signal<Text>? {
+fn first_signal(edit screen: Subscription<Crossed<Fetched<AccountPicture>>>) -> Signal<Text>? {
   screen.request(1)
   tasks.limit_waits(1m * last_minute, () => screen.next()) catch :timed_out { none }
 }

@@ -73,7 +73,7 @@ type Ending = completes | breaks_down | stalls
 data Attempt { gaps: Gaps, last_gap: Ticks, ending: Ending }
 type Attempts = List<Attempt> where it.size <= 5
 
-data Download {
+data DownloadPlan {
   attempts: Attempts,
   limit: Ticks,
   max_retries: Ticks,
@@ -82,11 +82,11 @@ data Download {
   retries_timeouts: Bool,
 }
 
-fn Download.attempt(self, number: Int) -> Attempt {
+fn DownloadPlan.attempt(self, number: Int) -> Attempt {
   @attempts.get(number - 1) else Attempt { gaps: [], last_gap: 0, ending: :stalls }
 }
 
-fn make_attempt(number: Int, passed_on: Int, download: Download) -> Timed<Fetched<Script>> {
+fn make_attempt(number: Int, passed_on: Int, download: DownloadPlan) -> Timed<Fetched<Script>> {
   attempt = download.attempt(number)
   var steps = List<Step>()
   for at, gap in attempt.gaps {
@@ -108,7 +108,7 @@ fn explain(failure: Failure) -> Listed<Int> {
   from_list([if failure.code == "timeout" { -1 } else { -2 }])
 }
 
-fn Download.stream(self) -> WithFallback<Retried<Timed<Fetched<Script>>>, Listed<Int>> {
+fn DownloadPlan.stream(self) -> WithFallback<Retried<Timed<Fetched<Script>>>, Listed<Int>> {
   retry(
     make_attempt(_, _, self),
     @max_retries,
@@ -118,8 +118,9 @@ fn Download.stream(self) -> WithFallback<Retried<Timed<Fetched<Script>>>, Listed
   ).fallback(explain)
 }
 
-// What a screen that keeps reading should get, from the ticket's words alone.
-fn Download.plain_timeline(self) -> Timeline<Int> {
+// What a screen that keeps reading should get, by the rules in demand.stet's comments. This shares
+// no code with the operators that it checks.
+fn DownloadPlan.plain_timeline(self) -> Timeline<Int> {
   var signals = Timeline<Int>(), now = 0, retries = 0, number = 0
   loop {
     number += 1
@@ -145,7 +146,7 @@ fn Download.plain_timeline(self) -> Timeline<Int> {
 
 fn stream_of(
   _number: Int,
-  download: Download,
+  download: DownloadPlan,
 ) -> WithFallback<Retried<Timed<Fetched<Script>>>, Listed<Int>> {
   download.stream()
 }
@@ -153,7 +154,7 @@ fn stream_of(
 type Setting = alone | crossed | merged | zipped | expanded | switched
 
 test "every signal comes just when a plain model says, inside any operator" (
-  download: Download,
+  download: DownloadPlan,
   setting: Setting,
 ) {
   stream = download.stream()
@@ -169,9 +170,9 @@ test "every signal comes just when a plain model says, inside any operator" (
   expect signals == download.plain_timeline()
 }
 
-type Downloads = List<Download> where 2 <= it.size <= 4
+type DownloadPlans = List<DownloadPlan> where 2 <= it.size <= 4
 
-test "screens that read at once each keep their own time" (downloads: Downloads) {
+test "screens that read at once each keep their own time" (downloads: DownloadPlans) {
   sim.set_max_delay(0ms)
   any_stream = downloads[0].stream()
   with Hub = any_stream.hub(thread_count) {

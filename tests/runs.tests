@@ -155,7 +155,9 @@ test "however the others end, each screen gets what it would alone, and every ru
   closings = screens.map(_ => tasks.Notify.new())
   start = Clock.monotonic() + 1m
 
-  // Runs that are canceled have to be called in the same order on every thread.
+  // An app has to make all of its calls in the same order on every thread, and a simulation may
+  // reorder those that are made together. These sources use no providers, so that shows only when a
+  // screen is canceled. The calls are spaced out then, and otherwise are left to race.
   gap = if screens.any(screen => screen.exit is :is_canceled) { 10s } else { 0s }
   with Hub = any_stream.hub(thread_count) {
     simulate(only: [], () => cores.each(thread_count, thread => {
@@ -169,7 +171,7 @@ test "however the others end, each screen gets what it would alone, and every ru
   }
 }
 
-test "a job that was left for a run's server is taken by another if that one ends first" {
+test "a screen whose own call ends just as its crossing starts isn't left waiting" {
   sim.set_max_delay(0ms)
   closing = tasks.Notify.new()
   simulate(

@@ -18,9 +18,14 @@ with Requests = RequestLog {}
 const busy = Failure { code: "busy" }
 
 // Logs the milliseconds since `start` at which it's run, and is refused if that's before `opens`.
-data Download { items: Deque<Int>, opens: Duration, start: MonotonicTime, has_begun: Bool = false }
+data BusyDownload {
+  items: Deque<Int>,
+  opens: Duration,
+  start: MonotonicTime,
+  has_begun: Bool = false,
+}
 
-Download is Items, Source {
+BusyDownload is Items, Source {
   Item = Int
 
   fn fetch(edit self, edit outlet: Outlet<Int>) -> Progress fails Failure {
@@ -35,11 +40,11 @@ Download is Items, Source {
   }
 }
 
-fn download(take items: List<Int>, opens: Duration) -> Fetched<Download> {
-  from_source(Download { items: Deque.of(items), opens, start: Clock.monotonic() }, 1)
+fn download(take items: List<Int>, opens: Duration) -> Fetched<BusyDownload> {
+  from_source(BusyDownload { items: Deque.of(items), opens, start: Clock.monotonic() }, 1)
 }
 
-fn busy_picture() -> Fetched<Download> { download([7], opens: 250ms) }
+fn busy_picture() -> Fetched<BusyDownload> { download([7], opens: 250ms) }
 
 test "a download is attempted until its server stops refusing it" {
   expect timeline(busy_picture().retry(5, 100ms, 1s)) == [(300, :item(7)), (300, :complete)]
@@ -225,7 +230,7 @@ test "the two forms can be merged" {
 }
 
 // It can be copied, but a Path has no `==`.
-type Saved { file: Path, download: Download }
+type Saved { file: Path, download: BusyDownload }
 
 Saved is Items, Source {
   Item = Int
@@ -236,7 +241,7 @@ Saved is Items, Source {
 }
 
 test "a source that can't be compared can be retried" {
-  download = Download { items: Deque.of([7]), opens: 50ms, start: Clock.monotonic() }
+  download = BusyDownload { items: Deque.of([7]), opens: 50ms, start: Clock.monotonic() }
   stream = from_source(Saved { file: "7.png", download }, 1).retry(1, 100ms, 1s)
   expect timeline(stream.on_thread(2)) == [(100, :item(7)), (100, :complete)]
 }

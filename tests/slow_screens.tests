@@ -89,9 +89,9 @@ fn time_of_timeout<T: Owned>(timeline: Timeline<T>) -> Int? {
 }
 
 // Sleeps for each of `waits` in turn, and then sends its number and completes.
-data Download { number: Int, waits: List<Duration> }
+data SlowDownload { number: Int, waits: List<Duration> }
 
-Download is Items, Source {
+SlowDownload is Items, Source {
   Item = Int
 
   fn fetch(edit self, edit outlet: Outlet<Int>) -> Progress {
@@ -101,11 +101,15 @@ Download is Items, Source {
   }
 }
 
-fn download(number: Int, time: Duration, thread: Thread) -> Fetched<Download> {
-  from_source(Download { number, waits: if time > 0s { [time] } else { [] } }, thread, buffer: 1)
+fn download(number: Int, time: Duration, thread: Thread) -> Fetched<SlowDownload> {
+  from_source(
+    SlowDownload { number, waits: if time > 0s { [time] } else { [] } },
+    thread,
+    buffer: 1,
+  )
 }
 
-type Search = Timed<Concatenated<Fetched<Download>, Fetched<Download>>>
+type Search = Timed<Concatenated<Fetched<SlowDownload>, Fetched<SlowDownload>>>
 
 fn lookup_and_download() -> Search {
   download(7, 100ms, 1).concat_map(download(_, 300ms, 1)).timeout(1s)
@@ -125,7 +129,7 @@ test "a rest doesn't count while items are waiting to be dropped" {
     == numbers(-10, 0) + [2000]
 }
 
-fn picture(number: Int, time: Duration) -> Timed<Fetched<Download>> {
+fn picture(number: Int, time: Duration) -> Timed<Fetched<SlowDownload>> {
   download(number, time, 0).timeout(100ms)
 }
 
@@ -135,7 +139,7 @@ test "drawing doesn't count while a download needs the screen's thread" {
 }
 
 test "nor does it add up, for a download that needs that thread many times" {
-  chunked = from_source(Download { number: -1, waits: List.filled(50, 1ms) }, 0).timeout(100ms)
+  chunked = from_source(SlowDownload { number: -1, waits: List.filled(50, 1ms) }, 0).timeout(100ms)
   actions: List<Action> = [:try_next, :rest(1ms), :draw(each(20ms, 150ms))]
   expect items_of(show(chunked, each(Way.all), actions)) == [-1]
 }
@@ -146,7 +150,7 @@ test "polls of a stream that always has work waiting don't time it out" {
   expect show(stream, each(Way.all), polls, rounds: 1) == []
 }
 
-fn stalled(thread: Thread) -> Fetched<Download> { download(0, 1h, thread) }
+fn stalled(thread: Thread) -> Fetched<SlowDownload> { download(0, 1h, thread) }
 
 test "a stalled source on any thread times out a screen that waits" {
   expect time_of_timeout(show(stalled(each(0, 1)).timeout(100ms), each(Way.all), [:next])) == 100
@@ -167,14 +171,15 @@ type Moves = List<Move> where it.size <= 6
 // A step of a search takes up to 24 ms, on a thread that it may reach by way of another.
 data Stage { waits: Waits, thread: ThreadNumber, via: ThreadNumber? }
 
-type Staged = OneOf<Fetched<Download>, Crossed<Fetched<Download>>>
+type Staged = OneOf<Fetched<SlowDownload>, Crossed<Fetched<SlowDownload>>>
 
 fn start_stage(number: Int, stage: Stage) -> Staged {
-  source = from_source(Download { number, waits: stage.waits.map(ms => 1ms * ms) }, stage.thread, 1)
+  source =
+    from_source(SlowDownload { number, waits: stage.waits.map(ms => 1ms * ms) }, stage.thread, 1)
   if stage.via is some(thread) { :right(source.on_thread(thread)) } else { :left(source) }
 }
 
-fn slow_copy(number: Int, time: Duration) -> Fetched<Download> { download(number, time, 1) }
+fn slow_copy(number: Int, time: Duration) -> Fetched<SlowDownload> { download(number, time, 1) }
 
 // What's between a timeout and its screen. The last two stop asking while they wait for others.
 type Setting = alone | merged | crossed(ThreadNumber) | zipped(Pause) | expanded(Pause)
@@ -246,7 +251,9 @@ test "by any route, a stalled source times out a screen that waits, or polls fro
   }
 }
 
-fn slow_then_search(number: Int) -> OneOf<Fetched<Download>, Concatenated<Search, Listed<Int>>> {
+fn slow_then_search(
+  number: Int,
+) -> OneOf<Fetched<SlowDownload>, Concatenated<Search, Listed<Int>>> {
   if number == 0 {
     :left(slow_copy(0, 900ms))
   } else {

@@ -49,9 +49,9 @@ test "screens that panic leave nothing open, and another screen notices nothing"
 }
 
 // Sends its number, and then sleeps for an hour. It logs its number if that's interrupted.
-data Download { number: Int, has_sent: Bool = false }
+data HangingDownload { number: Int, has_sent: Bool = false }
 
-Download is Items, Source {
+HangingDownload is Items, Source {
   Item = Int
 
   fn fetch(edit self, edit outlet: Outlet<Int>) -> Progress {
@@ -65,9 +65,9 @@ Download is Items, Source {
   }
 }
 
-fn download(number: Int) -> Fetched<Download> { from_source(Download { number }, 2) }
+fn download(number: Int) -> Fetched<HangingDownload> { from_source(HangingDownload { number }, 2) }
 
-fn downloads(_query: Int) -> Concatenated<Range, Fetched<Download>> {
+fn downloads(_query: Int) -> Concatenated<Range, Fetched<HangingDownload>> {
   range(0, 9).concat_map(download, ahead: 2)
 }
 
