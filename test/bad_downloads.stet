@@ -2,55 +2,18 @@
 // anything late, so this checks only that nothing is early, lost or left waiting.
 import cores
 import demand {
-  Failure, Fetched, Items, Listed, Outlet, Progress, Rerun, Retried, Source, Stream, Subscription,
-  Timed, WithFallback, from_list, from_source, merge_all, range, retry, unlimited,
+  Failure, Fetched, Listed, Rerun, Retried, Stream, Timed, WithFallback, from_list, merge_all,
+  range, retry, unlimited,
 }
 import tasks
 import demand/hub { Hub }
+import ./support/checks { check, run, thread_count }
+import ./support/downloads { Download, Fate, download, offline }
 
-const thread_count = 4
 const placeholder = -1
-const offline = Failure { code: "offline" }
-
-fn check(holds: Bool, what: Str) {
-  if holds { return }
-  Log.line("failed: {what}")
-  panic("a check failed")
-}
-
-fn run<S: Copy + Stream of Copy, E: Copy>(
-  stream: S,
-  subscriber: concurrent fn(edit Subscription<S>) fails E,
-) {
-  cores.each(thread_count, thread => stream.run(thread, (edit screen) => {
-    screen.request(unlimited)
-    tasks.limit_waits(2m, () => subscriber(edit screen))
-    check(screen.is_over, "the stream ends")
-  }))
-
-  check(stream.stats().open_lanes == 0, "every lane is closed")
-}
-
-type Fate = arrives | breaks_down | stalls
-
-data Download { number: Int, fate: Fate }
-
-Download is Items, Source {
-  Item = Int
-
-  fn fetch(edit self, edit outlet: Outlet<Int>) -> Progress fails Failure {
-    match @fate {
-      :arrives => outlet.send(@number)
-      :breaks_down => fail offline
-      :stalls => _ = tasks.sleep(1h)
-    }
-
-    :complete
-  }
-}
 
 fn start(number: Int, fate: Fate, limit: Duration) -> Timed<Fetched<Download>> {
-  from_source(Download { number, fate }, 1 + number % 3, buffer: 1).timeout(limit)
+  download(number, fate, 1 + number % 3).timeout(limit)
 }
 
 fn show_placeholder(_failure: Failure) -> Listed<Int> { from_list([placeholder]) }
@@ -71,6 +34,7 @@ fn check_gallery(count: Int) {
   stream = range(0, count).concat_map(picture, ahead: 8)
   with Hub = stream.hub(thread_count) {
     run(stream, (edit screen) => {
+      screen.request(unlimited)
       var seen = 0
       while screen.next() is some(:item(number)) {
         check(number == if seen % 1000 == 0 { placeholder } else { seen }, "pictures come in order")
@@ -100,6 +64,7 @@ fn check_one_run(count: Int) {
   stream = feed.retry(1, 1ms, 1ms).on_thread(2)
   with Hub = stream.hub(thread_count) {
     run(stream, (edit screen) => {
+      screen.request(unlimited)
       for number in 0..count {
         check(screen.next() == :item(number), "each item comes once")
       }
@@ -112,6 +77,7 @@ fn check_one_run(count: Int) {
 fn check_stalls<S: Copy + Stream of Copy>(stream: S, count: Int) {
   with Hub = stream.hub(thread_count) {
     run(stream, (edit screen) => {
+      screen.request(unlimited)
       began = Clock.monotonic()
       var seen = 0
       while screen.next() is some(:item(_)) {
@@ -152,6 +118,7 @@ fn check_slow_filter() {
   stream = range(0, Int.max_value()).filter(is_never_found).timeout(100us)
   with Hub = stream.hub(thread_count) {
     run(stream, (edit screen) => {
+      screen.request(unlimited)
       check(screen.next() is some(:failed(_)), "a stream's own work isn't taken for a late read")
     })
   }

@@ -4,16 +4,9 @@ import cores
 import demand { Concatenated, Crossed, Failure, Merged, Range, Stream, merge_all, range, unlimited }
 import tasks
 import demand/hub { Hub }
-
-const thread_count = 4
+import ./support/checks { check, thread_count }
 
 type Pages = Concatenated<Range, Merged<Crossed<Crossed<Range>>>>
-
-fn check(holds: Bool, what: Str) {
-  if holds { return }
-  Log.line("failed: {what}")
-  panic("a check failed")
-}
 
 fn page(number: Int) -> Merged<Crossed<Crossed<Range>>> {
   items = range(number * 3, number * 3 + 3)

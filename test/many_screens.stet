@@ -1,44 +1,22 @@
 // Many screens cost about the same by `run` as by `serve` and `subscribe`.
 import cores
-import demand {
-  Concatenated, Fetched, Items, Outlet, Progress, Range, Source, Stream, Subscription, from_source,
-  range, unlimited,
-}
+import demand { Concatenated, Fetched, Range, Stream, Subscription, range, unlimited }
 import tasks
 import demand/hub { Hub }
+import ./support/checks { check, thread_count }
+import ./support/downloads { Download, download }
 
-const thread_count = 4
-const downloads = 1000
+const pictures = 1000
 
-fn check(holds: Bool, what: Str) {
-  if holds { return }
-  Log.line("failed: {what}")
-  panic("a check failed")
-}
-
-data Download { number: Int }
-
-Download is Items, Source {
-  Item = Int
-
-  fn fetch(edit self, edit outlet: Outlet<Int>) -> Progress {
-    _ = tasks.sleep(0s)
-    outlet.send(@number)
-    :complete
-  }
-}
-
-fn download(number: Int) -> Fetched<Download> {
-  from_source(Download { number }, 1 + number % 3, buffer: 1)
-}
+fn picture(number: Int) -> Fetched<Download> { download(number, :yields, 1 + number % 3) }
 
 type Gallery = Concatenated<Range, Fetched<Download>>
 
-fn gallery() -> Gallery { range(0, downloads).concat_map(download, ahead: 2) }
+fn gallery() -> Gallery { range(0, pictures).concat_map(picture, ahead: 2) }
 
 fn show(edit screen: Subscription<Gallery>) {
   screen.request(unlimited)
-  for number in 0..downloads {
+  for number in 0..pictures {
     check(screen.next() == :item(number), "pictures come in order")
   }
 

@@ -1,29 +1,9 @@
 // Runs long streams on real threads, where the tests have only simulated ones. The buffers are
 // small, so that the threads put each other to sleep often, and a lost wakeup shows as a timeout.
-import cores
-import demand { Crossed, Range, Stream, Subscription, merge_all, range, unlimited }
+import demand { Crossed, Range, Stream, merge_all, range, unlimited }
 import tasks
 import demand/hub { Hub }
-
-const thread_count = 4
-
-fn check(holds: Bool, what: Str) {
-  if holds { return }
-  Log.line("failed: {what}")
-  panic("a check failed")
-}
-
-fn run<S: Copy + Stream of Copy, E: Copy>(
-  stream: S,
-  subscriber: concurrent fn(edit Subscription<S>) fails E,
-) {
-  cores.each(thread_count, thread => stream.run(thread, (edit subscription) => {
-    tasks.limit_waits(2m, () => subscriber(edit subscription))
-    check(subscription.is_over, "the stream ends")
-  }))
-
-  check(stream.stats().open_lanes == 0, "every lane is closed")
-}
+import ./support/checks { check, run, thread_count }
 
 fn as_text(number: Int) -> Text { "item {number}" }
 

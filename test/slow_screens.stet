@@ -1,32 +1,14 @@
 // Screens that compute between their reads, on real threads, where that holds up only their own.
 import cores
-import demand {
-  Fetched, Items, Outlet, Progress, Source, Stream, Subscription, Thread, Timed, from_source, range,
-  unlimited,
-}
+import demand { Fetched, Stream, Subscription, Thread, Timed, range, unlimited }
 import tasks
 import demand/hub { Hub }
+import ./support/downloads { Download, download }
 
 const thread_count = 3
 
-data Download { number: Int, time: Duration }
-
-Download is Items, Source {
-  Item = Int
-
-  fn fetch(edit self, edit outlet: Outlet<Int>) -> Progress {
-    if @time > 0s { _ = tasks.sleep(@time) }
-    outlet.send(@number)
-    :complete
-  }
-}
-
-fn download(number: Int, time: Duration, thread: Thread) -> Fetched<Download> {
-  from_source(Download { number, time }, thread, buffer: 1)
-}
-
 fn picture(number: Int, thread: Thread) -> Timed<Fetched<Download>> {
-  download(number, 0s, thread).timeout(100ms)
+  download(number, :arrives, thread).timeout(100ms)
 }
 
 fn draw(time: Duration) {
@@ -89,7 +71,7 @@ fn show<S: Copy + Stream of Copy>(stream: S, way: Way, habit: Habit) {
 }
 
 // There are three tries, since a busy machine may hold up a download for longer than its limit.
-fn check<S: Copy + Stream of Copy>(stream: S, way: Way, habit: Habit) {
+fn check_screen<S: Copy + Stream of Copy>(stream: S, way: Way, habit: Habit) {
   for _ in 0..3 {
     show(stream, way, habit) catch Unexpected(problem) {
       Log.line("{way}, {habit}: {problem.what}")
@@ -106,12 +88,16 @@ fn main() {
   for way in [Way.by_run, :by_subscribe(0), :by_subscribe(1), :isolated(0), :isolated(1)] {
     own = if way is :by_subscribe(thread) | :isolated(thread) { thread } else { 0 }
     gallery = range(0, 5).concat_map(picture(_, own))
-    check(gallery, way, :draws_each_batch)
-    check(gallery.on_thread(2, buffer: 1), way, :draws_each_batch)
-    check(download(0, 1h, own).timeout(100ms).merge(range(0, Int.max_value())), way, :reads_on)
+    check_screen(gallery, way, :draws_each_batch)
+    check_screen(gallery.on_thread(2, buffer: 1), way, :draws_each_batch)
+    check_screen(
+      download(0, :stalls, own).timeout(100ms).merge(range(0, Int.max_value())),
+      way,
+      :reads_on,
+    )
 
-    stalled = download(0, 1h, 2).timeout(100ms)
-    check(stalled, way, :polls_and_rests)
-    if way is not :isolated(_) { check(stalled, way, :polls_and_draws) }
+    stalled = download(0, :stalls, 2).timeout(100ms)
+    check_screen(stalled, way, :polls_and_rests)
+    if way is not :isolated(_) { check_screen(stalled, way, :polls_and_draws) }
   }
 }
