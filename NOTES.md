@@ -27,7 +27,6 @@ These are written as a subscriber would say them. README.md's limits say where t
 - A source's items leave when its `fetch` returns. A cancel interrupts the waits inside `fetch`, and the source is then dropped. It hears of that on its own thread, so it may still be leaving `fetch` when a retry or a fallback begins its next stream.
 - A crossing sends its items in batches of up to half its buffer, and notices a cancel between batches. So give a small buffer to one whose `map` is slow.
 - When a map or a filter reads a crossing, the items that it has finished with may be dropped a batch or two later, on the thread that sent them. None is kept once a read finds the crossing empty, or it has ended or been canceled.
-- Sources and items move between threads, so the compiler refuses one that has a `cleanup` or holds a `net.Conn`. A source can keep a `net.MovableConn`, but then can't be copied, so it needs `serve` and `subscribe` in place of `run`.
 
 ### Operators
 - A failure waits behind its own stream's items, and not behind those of a merge's or a switch's other inputs. A merge fails as soon as it reaches one, and cancels the other inputs. A merge of no streams completes.
