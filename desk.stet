@@ -52,10 +52,7 @@ internal fn Desk.bells_for(self, team: Team) -> Bells {
 
 // The calls of `run` that have yet to be dismissed.
 internal fn Desk.servers(self) -> List<Server> {
-  @allotments.filter_map((run, allotment) => allotment.unit.map(unit => Server {
-    unit,
-    team: :run(run),
-  }))
+  @allotments.filter_map((run, allotment) => Server { unit: try allotment.unit, team: :run(run) })
 }
 
 internal fn Desk.next_run(edit self, unit: UnitId) -> Run {

@@ -145,6 +145,8 @@ internal fn total_stats<C: Cargo>() -> Stats {
   }
 }
 
+// Where a table's method has claims, the one here claims to call it, so that those hold of the
+// port.
 pub Stripe<C: Cargo> is Hub<C> {
   fn layout(self, _stripe: Int) -> Layout { @layout }
 
@@ -180,6 +182,8 @@ pub Stripe<C: Cargo> is Hub<C> {
   }
 
   fn close_all_of(edit self, _stripe: Int, unit: UnitId) {
+    claim BoardTable.close_all_of(_, unit) called
+
     @board_table.close_all_of(unit)
     @pulse_table.close_all_of(unit)
   }
@@ -207,6 +211,7 @@ pub Stripe<C: Cargo> is Hub<C> {
     edit job: C?,
   ) -> Bool uses tasks {
     claim result == (@has_stopped or @lane_table.staff.is_stranded(screen.team))
+    claim LaneTable<C>.open(_, lease) called
 
     is_stranded = @lane_table.open(lease, consumer, screen, count, edit job)
     @has_stopped or is_stranded
@@ -242,12 +247,20 @@ pub Stripe<C: Cargo> is Hub<C> {
   }
 
   fn request(edit self, _stripe: Int, at: u32, count: Size) uses tasks {
+    claim LaneTable<C>.request(_, at, count) called
+
     @lane_table.request(at, count)
   }
 
   fn keys(edit self, _stripe: Int, at: u32) -> Keys uses tasks { @lane_table.keys(at) }
 
   fn claim(edit self, _stripe: Int, at: u32, server: Server) -> Job<C>? {
+    // A `run` is given no crossing but its own screen's.
+    claim if result is some(job) {
+      identical(job.screen, (old @lane_table).lanes[at].tenancy.screen)
+        and (server.team is :plain or server.team == job.screen.team)
+    }
+
     @lane_table.claim(at, server)
   }
 
@@ -264,10 +277,14 @@ pub Stripe<C: Cargo> is Hub<C> {
   }
 
   fn evict(edit self, _stripe: Int, lease: Lease, unit: UnitId) -> Bool uses tasks {
+    claim LaneTable<C>.evict(_, lease, unit) returned result
+
     @lane_table.evict(lease, unit)
   }
 
   fn open_board(edit self, _stripe: Int, listener: Listener, unit: UnitId) -> u32 {
+    claim BoardTable.open(_, listener, unit) returned result
+
     @board_table.open(listener, unit)
   }
 

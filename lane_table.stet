@@ -56,12 +56,6 @@ internal inline fn LaneTable.open(
 }
 
 internal inline fn LaneTable.claim(edit self, at: u32, server: Server) -> Job<C>? {
-  // A `run` is given no crossing but its own screen's.
-  claim if result is some(job) {
-    identical(job.screen, (old @lanes)[at].tenancy.screen)
-      and (server.team is :plain or server.team == job.screen.team)
-  }
-
   screen = @lanes[at].tenancy.screen
   if not @staff.may_run(server, screen.team) { return none }
   Job { cargo: try @lanes[at].claim(server.unit), screen }
